@@ -1,5 +1,6 @@
 // These tests break each rule in `State.rules` on purpose. The routes never do, so nothing else
 // would notice if a rule were weakened or removed.
+import ./samples
 
 // Returns the name of the rule that the edit breaks, if any.
 fn broken_rule(before: State, user_id: Str, role: Int = 0, make_edit: fn(edit State)) -> Text? {
@@ -9,9 +10,18 @@ fn broken_rule(before: State, user_id: Str, role: Int = 0, make_edit: fn(edit St
   tx.broken_rule.map(failure => "{failure.text()}")
 }
 
+fn change_catalog(edit state: State, part: Int) {
+  match part {
+    0 => state.hoops.put("small", samples.hoop)
+    1 => state.fabrics.put("denim", samples.fabric)
+    else => state.prices = samples.prices
+  }
+}
+
 test "only the owner changes the catalog" {
-  hoop = Hoop { width_mm: 100, height_mm: 100 }
-  expect broken_rule(State {}, "olga", owner_role, state => state.hoops.put("small", hoop)) is none
-  expect broken_rule(State {}, "ann", 0, state => state.hoops.put("small", hoop))
+  part = each(0..3)
+  expect broken_rule(State {}, "olga", owner_role, state => change_catalog(edit state, part))
+    is none
+  expect broken_rule(State {}, "ann", 0, state => change_catalog(edit state, part))
     == "only the owner changes the catalog"
 }
