@@ -1,5 +1,6 @@
 // Values that several modules' tests share.
 import ./catalog { Fabric, Hoop, Prices }
+import ./design { Color, Design, Move, Point }
 
 pub const hoop = Hoop { width_mm: 100, height_mm: 60 }
 
@@ -12,3 +13,11 @@ pub const fabric = Fabric {
 }
 
 pub const prices = Prices { per_order: 25, per_garment: 2, per_thousand_stitches: 1.25 }
+
+// Makes any moves a design, by starting with a thread and a stitch. Each thread has its own color.
+pub fn design_of(moves: [Move]) -> Design {
+  var all_moves: List<Move> = [:change_thread, :stitch(Point { x: 0, y: 0 })]
+  all_moves.extend(moves)
+  threads = all_moves.count(move => move is :change_thread)
+  Design { moves: all_moves, colors: List.filled_by(threads, i => Color("#{i.hex(6)}")) }
+}

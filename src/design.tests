@@ -1,0 +1,57 @@
+import ./samples
+
+test "each command is read, whatever the spacing, the comments and the line endings" {
+  text = "\u{feff}// A leaf\r\nthread #00AA7f\r\n\r\n  jump\t-1000 1000\r\nstitch 2.5  -0.1\r\ntrim"
+  expect parse(text) == Design {
+    moves: [
+      :change_thread,
+      :jump(Point { x: -10_000, y: 10_000 }),
+      :stitch(Point { x: 25, y: -1 }),
+      :trim,
+    ],
+    colors: ["#00aa7f"],
+  }
+}
+
+fn mistake_in(text: Str) -> (Int, Mistake)? {
+  _ = parse(text) catch e { return (e.line, e.mistake) }
+  none
+}
+
+test "a mistake is reported with its line" {
+  start = "thread #000000\n\n"
+  for line in ["sew 1 1", "stitch 1", "stitch 1 2 3", "trim 1", "thread", "thread #000000 black"] {
+    expect mistake_in(start + line) == (3, :unknown_command)
+  }
+
+  for x in ["1.25", "1000.1", "-1000.1", "1,5", "NaN", "99999999999999999999"] {
+    expect mistake_in("{start}jump {x} 0") == (3, :bad_position)
+  }
+
+  for color in ["red", "#12345", "#1234567", "#12345g", "1234567"] {
+    expect mistake_in("{start}thread {color}") == (3, :bad_color)
+  }
+
+  expect mistake_in("\nstitch 0 0") == (2, :no_thread)
+  expect mistake_in("{start}jump 1 1\n") == (3, :no_stitches)
+  expect mistake_in("") == (1, :no_stitches)
+}
+
+test "a design may reach each limit, but not pass it" {
+  most_threads = "thread #000000\n".repeat(500) + "stitch 0 0\n"
+  expect mistake_in(most_threads) is none
+  expect mistake_in(most_threads + "thread #000000") == (502, :too_many_colors)
+
+  most_moves = most_threads + "trim\n".repeat(499_499)
+  expect mistake_in(most_moves) is none
+  expect mistake_in(most_moves + "trim") == (500_001, :too_many_moves)
+}
+
+test "a design reads back as it was written, unless it has too many threads" (moves: List<Move>) {
+  design = samples.design_of(moves)
+  if design.colors.size <= 500 {
+    expect parse(design.to_text()) == design
+  } else {
+    expect parse(design.to_text()) fails Unreadable { mistake: :too_many_colors, .. }
+  }
+}
