@@ -12,7 +12,8 @@ pub const max_moves = 500_000
 pub const max_threads = 500
 
 // Tenths of a millimeter from the hoop's center. x goes right, and y goes up.
-pub type Coordinate = Int where -10_000 <= it <= 10_000
+pub type Coordinate = Int where -max_coordinate <= it <= max_coordinate
+pub const max_coordinate = 10_000
 pub data Point { x: Coordinate, y: Coordinate }
 
 // A stitch goes to a point and makes a hole there. A jump goes there without one, and pulls the

@@ -1,0 +1,51 @@
+fn points(places: [(Int, Int)]) -> List<Point> { places.map(((x, y)) => Point { x, y }) }
+
+test "a cluster is found once, even where grid lines would cut it in four" {
+  found = find(points([(-1, -1), (-1, 0), (0, -1), (0, 0), (500, 500)]), 3)
+  expect found.most_in_a_patch == 4
+  expect found.crowded.map(patch => patch.stitches) == [4]
+}
+
+test "holes that are 2 mm apart aren't in one patch" {
+  expect find(points([(0, 0), (19, 19)]), 1).most_in_a_patch == 2
+  expect find(points([(0, 0), (20, 0), (0, 20), (20, 20)]), 1).most_in_a_patch == 1
+  expect find([], 1) == Crowding { most_in_a_patch: 0, crowded: [] }
+}
+
+test "a patch at the limit isn't crowded, and the worst comes first, even in the far corners" {
+  low = (-10_000, -10_000)
+  high = (10_000, 10_000)
+  holes = points([low, low, high, high, high])
+  expect find(holes, 3).crowded == []
+  expect find(holes, 1).crowded.map(patch => patch.stitches) == [3, 2]
+}
+
+// A small area, so that the holes often share a patch.
+type Nearby = Int where -30 <= it <= 30
+type SmallLimit = Int where 1 <= it <= 6
+type FewHoles = List<(Nearby, Nearby)> where it.size <= 40
+
+fn count_in(holes: [Point], left: Int, bottom: Int) -> Int {
+  holes.count(hole => left <= hole.x < left + 20 and bottom <= hole.y < bottom + 20)
+}
+
+test "the sweep agrees with counting the holes in every square" (
+  near: FewHoles,
+  limit: SmallLimit,
+) {
+  holes = near.map(((x, y)) => Point { x, y })
+  var most = 0
+  for left in -30..=30 {
+    for bottom in -30..=30 { most = max(most, count_in(holes, left, bottom)) }
+  }
+
+  found = find(holes, limit)
+  expect found.most_in_a_patch == most
+  expect found.crowded.first()?.stitches == if most > limit { most } else { none }
+  for at, patch in found.crowded {
+    expect patch.stitches == count_in(holes, patch.left, patch.bottom) and patch.stitches > limit
+    for other in found.crowded[..at] {
+      expect max((patch.left - other.left).abs(), (patch.bottom - other.bottom).abs()) >= 20
+    }
+  }
+}
