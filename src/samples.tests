@@ -21,3 +21,8 @@ pub fn design_of(moves: [Move]) -> Design {
   threads = all_moves.count(move => move is :change_thread)
   Design { moves: all_moves, colors: List.filled_by(threads, i => Color("#{i.hex(6)}")) }
 }
+
+// The commands are separated by semicolons.
+pub fn design_in_black(commands: Str) -> Design {
+  design.parse("thread #000000\n" + commands.replace(";", "\n"))
+}
