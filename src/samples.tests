@@ -1,6 +1,7 @@
 // Values that several modules' tests share.
 import ./catalog { Fabric, Hoop, Prices }
 import ./design { Color, Design, Move, Point }
+import ./proposal { Terms }
 
 pub const hoop = Hoop { width_mm: 100, height_mm: 60 }
 
@@ -13,6 +14,15 @@ pub const fabric = Fabric {
 }
 
 pub const prices = Prices { per_order: 25, per_garment: 2, per_thousand_stitches: 1.25 }
+
+pub const terms = Terms {
+  fabric_name: "denim",
+  fabric,
+  hoop_name: "small",
+  hoop,
+  prices,
+  garments: 40,
+}
 
 // Makes any moves a design, by starting with a thread and a stitch. Each thread has its own color.
 pub fn design_of(moves: [Move]) -> Design {

@@ -1,0 +1,119 @@
+// What one revision proposes to sew, with its measurements and its price.
+import codec
+import sha256
+import server/store
+import ./catalog { Count, Fabric, Hoop, Money, Prices }
+import ./checks { Check, Report }
+import ./design { Color, Design, Move }
+import ./measure
+
+// What the designer chose. It copies the catalog's entries, which the owner may change later.
+pub data Terms {
+  fabric_name: Text,
+  fabric: Fabric,
+  hoop_name: Text,
+  hoop: Hoop,
+  prices: Prices,
+  garments: Count,
+}
+
+// Only `new` makes one, so the report and the price are always those of the fingerprinted moves.
+pub type Proposal {
+  pub readonly fingerprint: Text,
+  pub readonly colors: List<Color>,
+  pub readonly terms: Terms,
+  pub readonly report: Report,
+  pub readonly price: Money,
+}
+
+pub Proposal is store.Row, Equal
+
+pub fn Proposal.new(design: Design, terms: Terms) -> Proposal {
+  claim result.terms == terms and result.colors == design.colors
+  claim result.passes(:hoop)
+    == measure.stays_within(design.moves, terms.hoop.width_mm.units, terms.hoop.height_mm.units)
+  claim is_exact_price(result.price, design.moves.count(move => move is :stitch(_)), terms)
+
+  report = checks.inspect(design.moves, terms.fabric)
+  Proposal {
+    fingerprint: fingerprint(design.moves),
+    colors: design.colors,
+    terms,
+    report,
+    price: price(report.stitches, terms),
+  }
+}
+
+// The same for two designs that differ only in their colors, comments or spacing. It's taken of
+// numbers chosen here, and not of a library's encoding, since later releases have to agree with it.
+fn fingerprint(moves: [Move]) -> Text {
+  var encoded = List<u8>()
+  for move in moves {
+    (kind, x, y): (u8, Int, Int) = match move {
+      :stitch(to) => ('s', to.x, to.y)
+      :jump(to) => ('j', to.x, to.y)
+      :trim => ('t', 0, 0)
+      :change_thread => ('c', 0, 0)
+    }
+
+    encoded.push(kind)
+    encoded.put_be16(u16(x + design.max_coordinate))
+    encoded.put_be16(u16(y + design.max_coordinate))
+  }
+
+  codec.hex(sha256.sha256(encoded))
+}
+
+// ## Shop checks
+
+pub fn Proposal.passes(self, check: Check) -> Bool {
+  @report.passes(check, @terms.hoop, @terms.fabric)
+}
+
+pub fn Proposal.passes_checks(self) -> Bool {
+  claim result == every check: Check { @passes(check) }
+
+  Check.all.all(check => @passes(check))
+}
+
+// ## Price
+
+// The stitches of the whole order are priced together, so there's one rounding, to the nearest
+// cent.
+fn price(stitches: Int, terms: Terms) -> Money {
+  require 0 <= stitches <= design.max_moves
+  claim is_exact_price(result, stitches, terms)
+
+  Prices { per_order, per_garment, per_thousand_stitches } = terms.prices
+  sewing = (stitches * terms.garments * per_thousand_stitches.units + 500) / 1_000
+  Money.units(per_order.units + per_garment.units * terms.garments + sewing)
+}
+
+// Whether `total` is within half a cent of what the stitches cost. This counts thousandths of a
+// cent.
+spec fn is_exact_price(total: Money, stitches: Int, terms: Terms) -> Bool {
+  prices = terms.prices
+  garment = 1_000 * prices.per_garment.units + stitches * prices.per_thousand_stitches.units
+  exact = 1_000 * prices.per_order.units + terms.garments * garment
+  -500 < 1_000 * total.units - exact <= 500
+}
+
+// ## What each approval covers
+
+// The customer approves how it looks and what it costs. The hoop changes neither.
+pub fn Proposal.has_same_look_and_price(self, other: Proposal) -> Bool {
+  @fingerprint == other.fingerprint
+    and @colors == other.colors
+    and @terms.fabric_name == other.terms.fabric_name
+    and @terms.garments == other.terms.garments
+    and @price == other.price
+}
+
+// A trial shows how the machine sews. Colors, quantities and prices don't change that.
+pub fn Proposal.has_same_sewing(self, other: Proposal) -> Bool {
+  @fingerprint == other.fingerprint
+    and @terms.fabric_name == other.terms.fabric_name
+    and @terms.fabric.stitches_per_minute == other.terms.fabric.stitches_per_minute
+    and @terms.hoop_name == other.terms.hoop_name
+    and @terms.hoop == other.terms.hoop
+}

@@ -1,0 +1,67 @@
+import ./samples { terms }
+
+test "every stitch is priced, and the order's total is rounded once" {
+  expect price(8_000, terms) == 505.00  // 25 + 40 * (2 + 8 * 1.25)
+  expect price(8_001, terms) == 505.05
+  expect price(3, Terms { ..terms, garments: 1 }) == 27.00
+  expect price(4, Terms { ..terms, garments: 1 }) == 27.01  // Half a cent goes up.
+}
+
+test "the dearest order can be priced" {
+  prices = Prices { per_order: 100_000, per_garment: 100_000, per_thousand_stitches: 100_000 }
+  expect price(500_000, Terms { ..terms, prices, garments: 100_000 }) == 5_010_000_100_000
+}
+
+const leaf = "thread #008000\nstitch 0 0\nstitch 3 0\nthread #a52a2a\nstitch 6 0\nstitch 9 0\n"
+
+// Says which approvals of the leaf would still hold after a change.
+fn still_covered(text: Str, new_terms: Terms = terms) -> Text {
+  before = Proposal(design.parse(leaf), terms)
+  after = Proposal(design.parse(text), new_terms)
+  match (after.has_same_look_and_price(before), after.has_same_sewing(before)) {
+    (true, true) => "both"
+    (true, false) => "customer"
+    (false, true) => "trial"
+    (false, false) => "neither"
+  }
+}
+
+test "how a design is written doesn't matter" {
+  expect still_covered("// Again\n" + leaf.replace("3 0", "3.0  0").replace("a52a", "A52A"))
+    == "both"
+}
+
+test "a change of color alone keeps the trial" {
+  expect still_covered(leaf.replace("#a52a2a", "#a52a2b")) == "trial"
+  expect still_covered(leaf.replace("#a52a2a", "#008000")) == "trial"
+}
+
+test "any change of the moves keeps nothing, even moving a change of thread" {
+  expect still_covered(leaf.replace("9 0", "9 0.1")) == "neither"
+  expect still_covered(leaf.replace("9 0", "0 9")) == "neither"
+  expect still_covered(leaf + "trim") == "neither"
+  expect still_covered(leaf + "jump 0 0") == "neither"
+  expect still_covered(leaf.replace("stitch 3 0\nthread #a52a2a", "thread #a52a2a\nstitch 3 0"))
+    == "neither"
+}
+
+test "a change of terms keeps the approvals that it has no bearing on" {
+  expect still_covered(leaf, Terms { ..terms, fabric_name: "silk" }) == "neither"
+  expect still_covered(leaf, Terms { ..terms, garments: 41 }) == "trial"
+  expect still_covered(leaf, Terms { ..terms, prices: Prices { ..terms.prices, per_order: 26 } })
+    == "trial"
+
+  expect still_covered(leaf, Terms { ..terms, hoop_name: "magnetic" }) == "customer"
+  expect still_covered(leaf, Terms { ..terms, hoop: Hoop { width_mm: 90, height_mm: 60 } })
+    == "customer"
+
+  faster = Fabric { ..terms.fabric, stitches_per_minute: 900 }
+  expect still_covered(leaf, Terms { ..terms, fabric: faster }) == "customer"
+  stricter = Fabric { ..terms.fabric, max_stitch_mm: 4 }
+  expect still_covered(leaf, Terms { ..terms, fabric: stricter }) == "both"
+}
+
+test "a fingerprint stays the same from release to release" {
+  expect fingerprint(design.parse("thread #000000\njump -1 2\nstitch 3 4\ntrim").moves)
+    == "da4e3eec3a771a4f5afc27fa46c5ff07be30f23b7ddd04acf632c28c413db250"
+}
