@@ -10,11 +10,13 @@ import server/members
 import server/saved_state
 import ./accounts
 import ./catalog_routes
+import ./staff_routes
 import ./state { database, owner_role }
 
 fn add_routes(edit router: http.Router<Text>) {
   accounts.add_routes(edit router)
   catalog_routes.add_routes(edit router)
+  staff_routes.add_routes(edit router)
   router.health("/healthz", () => true)
 }
 

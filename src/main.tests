@@ -17,6 +17,9 @@ fn log_in(name: Str) -> TestClient {
 }
 
 const small_hoop = `{"width_mm":100,"height_mm":60}`
+const as_designer = `{"designer":true,"operator":false}`
+const as_operator = `{"designer":false,"operator":true}`
+const dismissed = `{"designer":false,"operator":false}`
 
 // Enters the sample catalog, and returns the owner.
 fn stock_the_shop() -> TestClient {
@@ -58,5 +61,25 @@ test "the catalog shows what the owner has entered and not removed" with scenari
     }
 
     expect ann.get("/catalog").body.starts_with(`{"hoops":{},"fabrics":{},`)
+  })
+}
+
+// ## Staff
+
+test "the owner appoints and dismisses staff" with scenarios {
+  with_server(() => {
+    (owner, dee) = (log_in("olga"), sign_up("dee"))
+    expect dee.put("/staff/dee", as_designer).status() == 403
+    expect owner.put("/staff/nobody", as_designer).status() == 404
+    expect owner.put("/staff/dee", `{"designer":true}`).status() == 400
+
+    for duties in [as_designer, as_operator] {
+      expect owner.put("/staff/dee", duties).status() == 200
+      expect owner.get("/staff").json_at("dee") == duties
+    }
+
+    expect dee.get("/staff").status() == 403
+    expect owner.put("/staff/dee", dismissed).status() == 200
+    expect owner.get("/staff").body == `{}`
   })
 }

@@ -25,3 +25,10 @@ test "only the owner changes the catalog" {
   expect broken_rule(State {}, "ann", 0, state => change_catalog(edit state, part))
     == "only the owner changes the catalog"
 }
+
+test "only the owner appoints staff" {
+  duties = Duties { is_operator: true }
+  expect broken_rule(State {}, "olga", owner_role, state => state.appoint("ann", duties)) is none
+  expect broken_rule(State {}, "ann", 0, state => state.appoint("ann", duties))
+    == "only the owner appoints staff"
+}
