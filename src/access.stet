@@ -1,5 +1,8 @@
-// Who may see and do what. Handlers don't test the caller themselves.
+// Who may see and do what. The tables of orders are private, so handlers get their rows from these
+// functions, and don't test the caller themselves.
 part of state
+
+// ## Staff
 
 // What the owner has appointed someone to. One person may be both, and so may the owner.
 pub data Duties { is_designer: Bool = false, is_operator: Bool = false }
@@ -17,3 +20,64 @@ pub fn State.appoint(edit self, member_id: Str, duties: Duties) {
 
 // The ids of those who have a duty.
 pub fn State.staff_ids(self) -> List<Text> { @staff.all().keys() }
+
+// ## Callers
+
+// Who is asking. Only this module can make one, so a handler can't ask as someone else.
+pub check Viewer { id: Text, is_owner: Bool, duties: Duties }
+
+pub fn State.viewer(self, caller: http.SignedIn<Text>) -> Viewer {
+  claim result.id == caller.id and result.duties == @duties_of(caller.id)
+  claim result.is_owner == (caller.role >= owner_role)
+
+  Viewer { id: caller.id, is_owner: caller.role >= owner_role, duties: @duties_of(caller.id) }
+}
+
+// Who a change is for. Use this inside a change, so that a proof of the rules knows it too.
+pub fn State.writer(self, tx: Tx) -> Viewer {
+  claim result.id == tx.user_id and result.duties == @duties_of(tx.user_id)
+  claim result.is_owner == (tx.role >= owner_role)
+
+  Viewer { id: tx.user_id, is_owner: tx.role >= owner_role, duties: @duties_of(tx.user_id) }
+}
+
+pub type Work = design | operate
+
+pub fn Viewer.permit(self, work: Work) {
+  match work {
+    :design => if not @duties.is_designer { fail error.forbidden("only a designer can do that") }
+    :operate => if not @duties.is_operator { fail error.forbidden("only an operator can do that") }
+  }
+}
+
+fn Viewer.works_here(self) -> Bool {
+  claim result == (@is_owner or @duties.is_designer or @duties.is_operator)
+
+  @is_owner or @duties != Duties {}
+}
+
+fn Viewer.may_see(self, wanted: Order) -> Bool { @works_here() or wanted.customer_id == @id }
+
+// ## Orders
+
+// Another customer's order gets 404, as if it didn't exist.
+pub fn State.order(self, viewer: Viewer, id: Str) -> Order {
+  claim if succeeds { viewer.works_here() or result.customer_id == viewer.id }
+
+  if @orders.get(id) is some(found) and viewer.may_see(found) { return found }
+  fail error.not_found()
+}
+
+// The newest come first.
+pub fn State.page_of_orders(
+  self,
+  viewer: Viewer,
+  cursor: Str,
+  limit: Int,
+) -> store.Page<(Text, Order)> {
+  claim every item in result.items { viewer.works_here() or item.1.customer_id == viewer.id }
+
+  customer_id = if viewer.works_here() { "" } else { viewer.id }
+  rows = @orders.all_with_key(it => it.lists, customer_id).reversed()
+  rows.page(cursor, limit, (id, row) => if viewer.may_see(row) { (id, row) } else { none })
+}

@@ -10,6 +10,7 @@ import server/members
 import server/saved_state
 import ./accounts
 import ./catalog_routes
+import ./order_routes
 import ./staff_routes
 import ./state { database, owner_role }
 
@@ -17,6 +18,7 @@ fn add_routes(edit router: http.Router<Text>) {
   accounts.add_routes(edit router)
   catalog_routes.add_routes(edit router)
   staff_routes.add_routes(edit router)
+  order_routes.add_routes(edit router)
   router.health("/healthz", () => true)
 }
 
@@ -28,7 +30,7 @@ fn main() {
   system.private_file_modes()  // so that this machine's other users can't read what it saves
   host = settings.host("HOST") else "127.0.0.1"
   port = settings.port("PORT") else 8080
-  http_config = http.Config { max_body: 65_536, staff_role: owner_role }
+  http_config = http.Config { max_body: 65_536, staff_role: owner_role, logged_params: ["id"] }
 
   // Check the settings first, since opening the data may upgrade it, and that can't be undone.
   http_config.validate(host)

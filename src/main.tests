@@ -30,6 +30,27 @@ fn stock_the_shop() -> TestClient {
   owner
 }
 
+data Shop { owner: TestClient, designer: TestClient, operator: TestClient, ann: TestClient }
+
+fn open_the_shop() -> Shop {
+  shop = Shop {
+    owner: stock_the_shop(),
+    designer: sign_up("dee"),
+    operator: sign_up("otto"),
+    ann: sign_up("ann"),
+  }
+
+  expect shop.owner.put("/staff/dee", as_designer).status() == 200
+  expect shop.owner.put("/staff/otto", as_operator).status() == 200
+  shop
+}
+
+// Returns the order's path.
+fn Shop.open_order(self, customer: Str = "ann") -> Text {
+  body = json.object().put("customer", customer).put("title", "Jackets for {customer}").finish()
+  "/orders/{@designer.post("/orders", body).text_at("id")}"
+}
+
 // ## The catalog
 
 test "only the owner adds a hoop, and it has to have a size" with scenarios {
@@ -81,5 +102,42 @@ test "the owner appoints and dismisses staff" with scenarios {
     expect dee.get("/staff").status() == 403
     expect owner.put("/staff/dee", dismissed).status() == 200
     expect owner.get("/staff").body == `{}`
+  })
+}
+
+// ## Orders
+
+test "a designer opens an order for someone who has an account" with scenarios {
+  with_server(() => {
+    shop = open_the_shop()
+    jackets = `{"customer":"Ann","title":"Jackets"}`
+    for other in [shop.ann, shop.operator, shop.owner] {
+      expect other.post("/orders", jackets).status() == 403
+    }
+
+    expect shop.designer.post("/orders", `{"customer":"bo","title":"Caps"}`).status() == 400
+    opened = shop.designer.post("/orders", jackets)
+    expect opened.status() == 201 and opened.text_at("customer") == "ann"
+    expect shop.ann.get("/orders/{opened.text_at("id")}").body == opened.body
+  })
+}
+
+test "customers see their own orders, and staff see all until they're dismissed" with scenarios {
+  with_server(() => {
+    (shop, bo) = (open_the_shop(), sign_up("bo"))
+    anns = shop.open_order("ann")
+    _ = shop.open_order("bo")
+    expect bo.get(anns).status() == 404
+    expect bo.get("/orders").int_at("orders.size") == 1
+
+    for staff in [shop.owner, shop.designer, shop.operator] {
+      first = staff.get("/orders?limit=1")
+      expect first.text_at("orders.0.customer") == "bo"
+      expect staff.get("/orders?from={first.text_at("next")}").text_at("orders.0.customer") == "ann"
+    }
+
+    expect shop.owner.put("/staff/dee", dismissed).status() == 200
+    expect shop.designer.get(anns).status() == 404
+    expect shop.designer.get("/orders").int_at("orders.size") == 0
   })
 }

@@ -1,6 +1,7 @@
 // Values that several modules' tests share.
 import ./catalog { Fabric, Hoop, Prices }
 import ./design { Color, Design, Move, Point }
+import ./order { Order }
 import ./proposal { Terms }
 
 pub const hoop = Hoop { width_mm: 100, height_mm: 60 }
@@ -22,6 +23,10 @@ pub const terms = Terms {
   hoop,
   prices,
   garments: 40,
+}
+
+pub fn new_order() -> Order {
+  Order { customer_id: "ann", customer_name: "ann", title: "Jackets", opened_at: Moment.epoch() }
 }
 
 // Makes any moves a design, by starting with a thread and a stitch. Each thread has its own color.

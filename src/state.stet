@@ -1,30 +1,46 @@
 // The stored data, and the rules that every change to it has to follow.
 part access
 
+import error
+import server/http
 import server/saved_state { Tx }
 import server/store
 import ./catalog { Fabric, Hoop, Prices }
+import ./order { Order }
 
 // The account role of the shop's owner. Everyone who signs up has role 0.
 pub const owner_role = 1
+
+// The lists that an order is in, by its customer's id. "" stands for any customer.
+pub data OrderIndexes { lists: store.Index<Text> }
+
+pub OrderIndexes is store.Indexes<Text, Order> {
+  fn add_keys(edit self, _id: Text, row: Order) {
+    @lists.add("")
+    @lists.add(row.customer_id)
+  }
+}
 
 pub type State {
   pub hoops: store.Table<Text, Hoop> = store.Table(),      // by name
   pub fabrics: store.Table<Text, Fabric> = store.Table(),  // by name
   pub prices: Prices? = none,
   staff: store.Table<Text, Duties> = store.Table(),  // by account id
+  orders: store.Table<Text, Order, store.InMemory, OrderIndexes> = store.Table(),
 }
 
 pub State is store.Tables
 
 pub const database = saved_state.Database<State>.new()
 
+pub fn State.add_order(edit self, id: Str, take new: Order) { @orders.insert(id, new) }
+
 pub State is saved_state.Stored {
   keeps_members = true
 
   fn rules(before: State, after: State, edit tx: Tx) {
     // A new table won't compile until it's listed here.
-    State { hoops, fabrics, prices, staff } = after
+    State { hoops, fabrics, prices, staff, orders } = after
 
     same_catalog = hoops.all_changes(before.hoops, (_, _, _) => false)
       and fabrics.all_changes(before.fabrics, (_, _, _) => false)
@@ -33,5 +49,12 @@ pub State is saved_state.Stored {
 
     same_staff = staff.all_changes(before.staff, (_, _, _) => false)
     tx.guard_rule("only the owner appoints staff", same_staff or tx.role >= owner_role)
+
+    stays_theirs = orders.all_changes(before.orders, (_, was, now) => {
+      was is none or now?.customer_id == was?.customer_id
+    })
+
+    kept_stays_theirs = tx.keeps_rule("an order stays its customer's", stays_theirs)
+    proved require kept_stays_theirs
   }
 }

@@ -32,3 +32,23 @@ test "only the owner appoints staff" {
   expect broken_rule(State {}, "ann", 0, state => state.appoint("ann", duties))
     == "only the owner appoints staff"
 }
+
+fn shop_with(take row: Order) -> State {
+  var state = State {}
+  state.appoint("dee", Duties { is_designer: true })
+  state.appoint("otto", Duties { is_operator: true })
+  state.add_order("1", row)
+  state
+}
+
+// Returns the rule that's broken if `user_id` edits an order in this way.
+fn broken_by_edit(row: Order, user_id: Str, make_edit: fn(edit Order)) -> Text? {
+  broken_rule(shop_with(row), user_id, 0, state => { _ = state.orders.update("1", make_edit) })
+}
+
+test "an order stays its customer's" {
+  rule = "an order stays its customer's"
+  expect broken_by_edit(samples.new_order(), "dee", row => { row.customer_id = "bo" }) == rule
+  expect broken_rule(shop_with(samples.new_order()), "dee", 0, state => state.orders.remove("1"))
+    == rule
+}

@@ -1,0 +1,50 @@
+// The routes that open, list and show orders.
+import error
+import json { Json }
+import server/http { Created, Reply, Request, Response, SignedIn }
+import server/verbs { Verbs }
+import ./order { Order, Title }
+import ./state { database }
+import ./views { OrderView }
+
+pub fn add_routes(edit router: http.Router<Text>) {
+  router.write("POST /orders", open)
+  router.read("GET /orders", list)
+  router.read("GET /orders/:id", show)
+}
+
+data NewOrder is Json { customer: Text, title: Title }
+
+fn open(caller: SignedIn<Text>, request: Request, new: NewOrder) -> Response {
+  database.write(request, caller, (state, tx) => {
+    state.writer(tx).permit(:design)
+    customer = error.check_field("customer", tx.members.by_name(new.customer), "has no account")
+    id = tx.new_id()
+    opened = Order {
+      customer_id: customer.id,
+      customer_name: customer.name,
+      title: new.title,
+      opened_at: tx.now,
+    }
+
+    state.add_order(id, opened)
+    Created(views.of_order(id, opened)).respond()
+  })
+}
+
+type PageSize = Int where 1 <= it <= 200
+data Wanted is http.Query { from: Text = "", limit: PageSize = 50 }
+
+data OrderList { orders: List<OrderView>, next: Text? }
+OrderList is Json { writes_null = true }
+
+fn list(caller: SignedIn<Text>, request: Request, wanted: Wanted) -> OrderList {
+  database.read(request, state => {
+    page = state.page_of_orders(state.viewer(caller), wanted.from, wanted.limit)
+    OrderList { orders: page.items.map(((id, each)) => views.of_order(id, each)), next: page.next }
+  })
+}
+
+fn show(caller: SignedIn<Text>, request: Request, id: Str) -> OrderView {
+  database.read(request, state => views.of_order(id, state.order(state.viewer(caller), id)))
+}
