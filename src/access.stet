@@ -81,3 +81,25 @@ pub fn State.page_of_orders(
   rows = @orders.all_with_key(it => it.lists, customer_id).reversed()
   rows.page(cursor, limit, (id, row) => if viewer.may_see(row) { (id, row) } else { none })
 }
+
+pub fn State.revision(self, viewer: Viewer, id: Str, number: Int) -> Revision {
+  if @order(viewer, id).latest is some(latest) and latest.number == number { return latest }
+  error.found(@superseded.get((id, number)))
+}
+
+// ## Steps
+
+fn signature(tx: Tx) -> Signature {
+  member = tx.members.get(tx.user_id) else panic("a signed-in caller has an account")
+  Signature { name: member.name, at: tx.now }
+}
+
+pub fn State.add_revision(edit self, tx: Tx, id: Str, proposed: Proposal) -> Revision {
+  writer = @writer(tx)
+  writer.permit(:design)
+  var revised = @order(writer, id)
+  if revised.latest is some(previous) { @superseded.insert((id, previous.number), previous) }
+  revision = revised.revise(proposed, signature(tx))
+  @orders.put(id, revised)
+  revision
+}

@@ -8,9 +8,11 @@ import server/config
 import server/http
 import server/members
 import server/saved_state
+import server/saved_state_disk
 import ./accounts
 import ./catalog_routes
 import ./order_routes
+import ./revision_routes
 import ./staff_routes
 import ./state { database, owner_role }
 
@@ -19,6 +21,7 @@ fn add_routes(edit router: http.Router<Text>) {
   catalog_routes.add_routes(edit router)
   staff_routes.add_routes(edit router)
   order_routes.add_routes(edit router)
+  revision_routes.add_routes(edit router)
   router.health("/healthz", () => true)
 }
 
@@ -30,11 +33,15 @@ fn main() {
   system.private_file_modes()  // so that this machine's other users can't read what it saves
   host = settings.host("HOST") else "127.0.0.1"
   port = settings.port("PORT") else 8080
-  http_config = http.Config { max_body: 65_536, staff_role: owner_role, logged_params: ["id"] }
+  http_config = http.Config {
+    max_body: 65_536,
+    staff_role: owner_role,
+    logged_params: ["id", "number"],
+  }
 
   // Check the settings first, since opening the data may upgrade it, and that can't be undone.
   http_config.validate(host)
-  with saved_state.Store = database.open() {
+  with saved_state.Store = saved_state_disk.open(database) {
     members.add_admin_from_env("OWNER_NAME", "OWNER_PASSWORD", database, owner_role)
     cores.each(config.core_count(port), _ => {
       http.serve(

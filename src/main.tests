@@ -1,7 +1,7 @@
 // These tests run the real server on a simulated network, disk and clock.
 import json
-import server/scenarios { TestClient, anonymous, as_user }
-import ./samples
+import server/scenarios { Reply, TestClient, anonymous, as_user }
+import ./samples { leaf }
 
 fn with_server(scene: fn()) {
   scenarios.run(main, settings: ["OWNER_NAME=olga", "OWNER_PASSWORD=olga password"], scene)
@@ -49,6 +49,12 @@ fn open_the_shop() -> Shop {
 fn Shop.open_order(self, customer: Str = "ann") -> Text {
   body = json.object().put("customer", customer).put("title", "Jackets for {customer}").finish()
   "/orders/{@designer.post("/orders", body).text_at("id")}"
+}
+
+const usual_choices = "fabric=denim&hoop=small&garments=40"
+
+fn Shop.submit(self, order: Str, text: Str, choices: Str = usual_choices) -> Reply {
+  @designer.post("{order}/revisions?{choices}", text, :text)
 }
 
 // ## The catalog
@@ -139,5 +145,62 @@ test "customers see their own orders, and staff see all until they're dismissed"
     expect shop.owner.put("/staff/dee", dismissed).status() == 200
     expect shop.designer.get(anns).status() == 404
     expect shop.designer.get("/orders").int_at("orders.size") == 0
+  })
+}
+
+// ## Revisions
+
+test "each revision is measured and priced, and keeps its price when the rates change"
+    with scenarios {
+  with_server(() => {
+    shop = open_the_shop()
+    order = shop.open_order()
+    first = shop.submit(order, leaf)
+    expect first.status() == 201 and first.int_at("number") == 1 and first.int_at("stitches") == 4
+    expect first.json_at("price") == "105.20" and first.json_at("checks.failed") == "[]"
+
+    dearer = `{"per_order":30,"per_garment":2,"per_thousand_stitches":1.25}`
+    expect shop.owner.put("/prices", dearer).status() == 200
+    expect shop.submit(order, leaf + "stitch 9 1").json_at("price") == "110.25"
+    expect shop.ann.get(order).int_at("latest_revision") == 2
+    expect shop.ann.get("{order}/revisions/1").body == first.body
+    for number in [0, 3] {
+      expect shop.ann.get("{order}/revisions/{number}").status() == 404
+    }
+  })
+}
+
+test "a failed check says what was measured, and where" with scenarios {
+  with_server(() => {
+    shop = open_the_shop()
+    reply = shop.submit(shop.open_order(), leaf + "stitch 51 2\n".repeat(5))
+    expect reply.json_at("checks.failed") == `["hoop","long_stitches","crowded_patches"]`
+    expect reply.json_at("checks.hoop") == `{"needed_mm":[102.0,4.0],"limit_mm":[100.0,60.0]}`
+    expect reply.json_at("checks.size") == `{"width_mm":51.0,"height_mm":2.0,"limit_mm":80.0}`
+    expect reply.json_at("checks.sewing_time") == `{"seconds":49,"limit_seconds":120}`
+    expect reply.json_at("checks.long_stitches.worst")
+      == `[{"stitch":5,"length_mm":42.1,"from_mm":[9.0,0.0],"to_mm":[51.0,2.0]}]`
+    expect reply.json_at("checks.crowded_patches.worst")
+      == `[{"center_mm":[52.0,1.1],"stitches":5}]`
+  })
+}
+
+test "a submission that can't be used is refused, and leaves no revision" with scenarios {
+  with_server(() => {
+    shop = open_the_shop()
+    order = shop.open_order()
+    expect shop.submit(order, leaf + "stitch 1.25 0")
+      .text_at("message")
+      .starts_with("line 7: a position")
+    expect shop.submit(order, leaf, "fabric=silk&hoop=small&garments=1").text_at("field")
+      == "fabric"
+    expect shop.submit(order, leaf, "fabric=denim&hoop=big&garments=1").text_at("field") == "hoop"
+    expect shop.submit(order, leaf, "fabric=denim&hoop=small&garments=0").status() == 400
+    expect shop.submit("/orders/none", leaf).status() == 404
+    for other in [shop.ann, shop.operator] {
+      expect other.post("{order}/revisions?{usual_choices}", leaf, :text).status() == 403
+    }
+
+    expect shop.ann.get(order).json_at("latest_revision") == "null"
   })
 }

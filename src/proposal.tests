@@ -1,4 +1,4 @@
-import ./samples { terms }
+import ./samples { leaf, proposal_of, terms }
 
 test "every stitch is priced, and the order's total is rounded once" {
   expect price(8_000, terms) == 505.00  // 25 + 40 * (2 + 8 * 1.25)
@@ -12,12 +12,10 @@ test "the dearest order can be priced" {
   expect price(500_000, Terms { ..terms, prices, garments: 100_000 }) == 5_010_000_100_000
 }
 
-const leaf = "thread #008000\nstitch 0 0\nstitch 3 0\nthread #a52a2a\nstitch 6 0\nstitch 9 0\n"
-
 // Says which approvals of the leaf would still hold after a change.
 fn still_covered(text: Str, new_terms: Terms = terms) -> Text {
-  before = Proposal(design.parse(leaf), terms)
-  after = Proposal(design.parse(text), new_terms)
+  before = proposal_of(leaf)
+  after = proposal_of(text, new_terms)
   match (after.has_same_look_and_price(before), after.has_same_sewing(before)) {
     (true, true) => "both"
     (true, false) => "customer"

@@ -1,8 +1,8 @@
 // Values that several modules' tests share.
 import ./catalog { Fabric, Hoop, Prices }
 import ./design { Color, Design, Move, Point }
-import ./order { Order }
-import ./proposal { Terms }
+import ./order { Order, Signature }
+import ./proposal { Proposal, Terms }
 
 pub const hoop = Hoop { width_mm: 100, height_mm: 60 }
 
@@ -24,6 +24,14 @@ pub const terms = Terms {
   prices,
   garments: 40,
 }
+
+pub const leaf = "thread #008000\nstitch 0 0\nstitch 3 0\nthread #a52a2a\nstitch 6 0\nstitch 9 0\n"
+
+pub fn proposal_of(text: Str, chosen: Terms = terms) -> Proposal {
+  Proposal(design.parse(text), chosen)
+}
+
+pub fn signed(name: Str) -> Signature { Signature { name, at: Moment.epoch() } }
 
 pub fn new_order() -> Order {
   Order { customer_id: "ann", customer_name: "ann", title: "Jackets", opened_at: Moment.epoch() }

@@ -6,7 +6,8 @@ import server/http
 import server/saved_state { Tx }
 import server/store
 import ./catalog { Fabric, Hoop, Prices }
-import ./order { Order }
+import ./order { Order, Revision, Signature }
+import ./proposal { Proposal }
 
 // The account role of the shop's owner. Everyone who signs up has role 0.
 pub const owner_role = 1
@@ -27,6 +28,9 @@ pub type State {
   pub prices: Prices? = none,
   staff: store.Table<Text, Duties> = store.Table(),  // by account id
   orders: store.Table<Text, Order, store.InMemory, OrderIndexes> = store.Table(),
+
+  // Every revision but an order's latest, by the order's id and the revision's number.
+  superseded: store.Table<(Text, Int), Revision, store.OnDisk> = store.Table(),
 }
 
 pub State is store.Tables
@@ -40,7 +44,7 @@ pub State is saved_state.Stored {
 
   fn rules(before: State, after: State, edit tx: Tx) {
     // A new table won't compile until it's listed here.
-    State { hoops, fabrics, prices, staff, orders } = after
+    State { hoops, fabrics, prices, staff, orders, superseded } = after
 
     same_catalog = hoops.all_changes(before.hoops, (_, _, _) => false)
       and fabrics.all_changes(before.fabrics, (_, _, _) => false)
@@ -56,5 +60,16 @@ pub State is saved_state.Stored {
 
     kept_stays_theirs = tx.keeps_rule("an order stays its customer's", stays_theirs)
     proved require kept_stays_theirs
+
+    history_is_fixed = superseded.all_old_rows(before.superseded, _ => false)
+      and orders.all_changes(before.orders, (id, was, now) => {
+        previous = was?.latest else return true
+        latest = now?.latest else return false
+        if latest.number == previous.number { return latest.proposal == previous.proposal }
+        latest.number == previous.number + 1 and superseded.get((id, previous.number)) == previous
+      })
+
+    kept_history = tx.keeps_rule("a revision is never edited or lost", history_is_fixed)
+    proved require kept_history
   }
 }

@@ -1,6 +1,6 @@
 // These tests break each rule in `State.rules` on purpose. The routes never do, so nothing else
 // would notice if a rule were weakened or removed.
-import ./samples
+import ./samples { leaf, proposal_of, signed }
 
 // Returns the name of the rule that the edit breaks, if any.
 fn broken_rule(before: State, user_id: Str, role: Int = 0, make_edit: fn(edit State)) -> Text? {
@@ -51,4 +51,27 @@ test "an order stays its customer's" {
   expect broken_by_edit(samples.new_order(), "dee", row => { row.customer_id = "bo" }) == rule
   expect broken_rule(shop_with(samples.new_order()), "dee", 0, state => state.orders.remove("1"))
     == rule
+}
+
+fn submitted(text: Str) -> Order {
+  var row = samples.new_order()
+  _ = row.revise(proposal_of(text), signed("dee"))
+  row
+}
+
+fn Order.edit_latest(edit self, make_edit: fn(edit Revision)) {
+  if edit @latest is some(latest) { make_edit(edit latest) }
+}
+
+test "a revision is never edited or lost" {
+  (rule, longer) = ("a revision is never edited or lost", proposal_of(leaf + "stitch 9 1"))
+  row = submitted(leaf)
+  expect broken_by_edit(row, "dee", it => it.edit_latest(latest => { latest.proposal = longer }))
+    == rule
+  expect broken_by_edit(row, "dee", it => { it.latest = none }) == rule
+  expect broken_by_edit(row, "dee", it => { _ = it.revise(longer, signed("dee")) }) == rule
+
+  var shop = shop_with(row)
+  shop.superseded.put(("1", 0), row.latest else panic("it was submitted"))
+  expect broken_rule(shop, "dee", 0, state => state.superseded.remove(("1", 0))) == rule
 }

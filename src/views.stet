@@ -1,11 +1,149 @@
 // What the API shows of an order. These are separate from the stored types, so that a field that's
 // added to one of those isn't sent by accident.
 import json { Json }
-import ./order { Order }
+import ./catalog { Millimeters, Money, Prices }
+import ./checks { Check, Report }
+import ./crowding { Patch, patch_side }
+import ./measure { Extent, Strand }
+import ./order { Order, Revision, Signature }
+import ./proposal { Proposal }
 
-pub data OrderView { id: Text, title: Text, customer: Text, opened_at: Moment }
+// ## Orders
+
+pub data OrderView {
+  id: Text,
+  title: Text,
+  customer: Text,
+  opened_at: Moment,
+  latest_revision: Int?,
+}
+
 pub OrderView is Json { writes_null = true }
 
 pub fn of_order(id: Str, shown: Order) -> OrderView {
-  OrderView { id, title: shown.title, customer: shown.customer_name, opened_at: shown.opened_at }
+  OrderView {
+    id,
+    title: shown.title,
+    customer: shown.customer_name,
+    opened_at: shown.opened_at,
+    latest_revision: shown.latest?.number,
+  }
 }
+
+pub data SignatureView { by: Text, at: Moment }
+
+fn of_signature(signature: Signature) -> SignatureView {
+  SignatureView { by: signature.name, at: signature.at }
+}
+
+// ## Revisions
+
+pub data RevisionView is Json {
+  number: Int,
+  submitted: SignatureView,
+  fabric: Text,
+  hoop: Text,
+  garments: Int,
+  colors: List<Text>,
+  stitches: Int,
+  price: Money,
+  rates: Prices,
+  checks: ChecksView,
+}
+
+pub fn of_revision(revision: Revision) -> RevisionView {
+  proposed = revision.proposal
+  RevisionView {
+    number: revision.number,
+    submitted: of_signature(revision.submitted),
+    fabric: proposed.terms.fabric_name,
+    hoop: proposed.terms.hoop_name,
+    garments: proposed.terms.garments,
+    colors: proposed.colors.map(color => Text(color)),
+    stitches: proposed.report.stitches,
+    price: proposed.price,
+    rates: proposed.terms.prices,
+    checks: of_checks(proposed),
+  }
+}
+
+// ## Shop checks
+// Each has what was measured beside its limit.
+
+pub data ChecksView {
+  failed: List<Check>,
+  hoop: HoopView,
+  size: SizeView,
+  long_stitches: LongStitchesView,
+  crowded_patches: CrowdingView,
+  sewing_time: TimeView,
+}
+
+pub data HoopView { needed_mm: [Millimeters; 2], limit_mm: [Millimeters; 2] }
+pub data SizeView { width_mm: Millimeters, height_mm: Millimeters, limit_mm: Millimeters }
+pub data TimeView { seconds: Int, limit_seconds: Int }
+
+pub data LongStitchesView {
+  longest_mm: Millimeters,
+  limit_mm: Millimeters,
+  count: Int,
+  worst: List<StrandView>,
+}
+
+pub data StrandView {
+  stitch: Int,
+  length_mm: Millimeters,
+  from_mm: [Millimeters; 2],
+  to_mm: [Millimeters; 2],
+}
+
+pub data CrowdingView { most_stitches: Int, limit: Int, count: Int, worst: List<PatchView> }
+pub data PatchView { center_mm: [Millimeters; 2], stitches: Int }
+
+fn of_checks(proposed: Proposal) -> ChecksView {
+  (report, hoop, fabric) = (proposed.report, proposed.terms.hoop, proposed.terms.fabric)
+  ChecksView {
+    failed: Check.all.filter(check => not proposed.passes(check)),
+    hoop: HoopView {
+      needed_mm: [mm(report.hoop_needed.width), mm(report.hoop_needed.height)],
+      limit_mm: [hoop.width_mm, hoop.height_mm],
+    },
+    size: SizeView {
+      width_mm: mm(report.size.width),
+      height_mm: mm(report.size.height),
+      limit_mm: fabric.max_design_mm,
+    },
+    long_stitches: LongStitchesView {
+      longest_mm: mm(report.longest_stitch),
+      limit_mm: fabric.max_stitch_mm,
+      count: report.long_stitches,
+      worst: report.worst_stitches.map(of_strand),
+    },
+    crowded_patches: CrowdingView {
+      most_stitches: report.most_in_a_patch,
+      limit: fabric.max_stitches_per_patch,
+      count: report.crowded_patches,
+      worst: report.worst_patches.map(of_patch),
+    },
+    sewing_time: TimeView {
+      seconds: report.sewing_seconds,
+      limit_seconds: fabric.max_sewing_minutes * 60,
+    },
+  }
+}
+
+fn of_strand(strand: Strand) -> StrandView {
+  StrandView {
+    stitch: strand.stitch,
+    length_mm: mm(strand.length()),
+    from_mm: [mm(strand.from.x), mm(strand.from.y)],
+    to_mm: [mm(strand.to.x), mm(strand.to.y)],
+  }
+}
+
+fn of_patch(patch: Patch) -> PatchView {
+  center_mm = [mm(patch.left + patch_side / 2), mm(patch.bottom + patch_side / 2)]
+  PatchView { center_mm, stitches: patch.stitches }
+}
+
+fn mm(tenths: Int) -> Millimeters { Millimeters.units(tenths) }

@@ -1,0 +1,64 @@
+// The routes that submit and show an order's revisions.
+import error
+import server/http { Created, Reply, Request, Response, SignedIn }
+import server/verbs { Verbs }
+import ./catalog { Count }
+import ./design { Design }
+import ./proposal { Proposal, Terms }
+import ./state { database, State }
+import ./views { RevisionView }
+
+pub fn add_routes(edit router: http.Router<Text>) {
+  // There's room for a design of the most moves, with some 30 bytes for each.
+  router.with(http.Options { max_body: 16 << 20 }, group => {
+    group.write("POST /orders/:id/revisions", submit)
+  })
+
+  router.read("GET /orders/:id/revisions/:number", show)
+}
+
+data Choices is http.Query { fabric: Text, hoop: Text, garments: Count }
+
+fn submit(
+  caller: SignedIn<Text>,
+  request: Request,
+  id: Str,
+  choices: Choices,
+  body: http.Body,
+) -> Response {
+  // Measuring takes a while, so it's done before the change, and only for a designer.
+  terms = database.read(request, state => {
+    state.viewer(caller).permit(:design)
+    look_up(state, choices)
+  })
+
+  proposed = request.compute(() => Proposal(read_design(body.bytes), terms))
+  database.write(request, caller, (state, tx) => {
+    Created(views.of_revision(state.add_revision(tx, id, proposed))).respond()
+  })
+}
+
+fn look_up(state: State, choices: Choices) -> Terms {
+  Terms {
+    fabric_name: choices.fabric,
+    fabric: error.check_field("fabric", state.fabrics.get(choices.fabric), "isn't in the catalog"),
+    hoop_name: choices.hoop,
+    hoop: error.check_field("hoop", state.hoops.get(choices.hoop), "isn't in the catalog"),
+    prices: state.prices else fail error.conflict("the owner hasn't set prices", code: "no_prices"),
+    garments: choices.garments,
+  }
+}
+
+fn read_design(body: [u8]) -> Design {
+  text = body.utf8() else fail error.bad_request("a design is UTF-8 text", code: "bad_design")
+  design.parse(text) catch e {
+    fail error.bad_request("line {e.line}: {e.mistake.words}", code: "bad_design")
+  }
+}
+
+fn show(caller: SignedIn<Text>, request: Request, id: Str, number: Int) -> RevisionView {
+  database.read(
+    request,
+    state => views.of_revision(state.revision(state.viewer(caller), id, number)),
+  )
+}
