@@ -87,6 +87,13 @@ pub fn State.revision(self, viewer: Viewer, id: Str, number: Int) -> Revision {
   error.found(@superseded.get((id, number)))
 }
 
+pub fn State.design(self, viewer: Viewer, id: Str, number: Int) -> Design {
+  proposed = @revision(viewer, id, number).proposal
+  pattern =
+    @patterns.get((id, proposed.fingerprint)) else panic("a revision is saved with its moves")
+  Design { moves: pattern.moves, colors: proposed.colors }
+}
+
 // ## Steps
 
 fn signature(tx: Tx) -> Signature {
@@ -94,11 +101,22 @@ fn signature(tx: Tx) -> Signature {
   Signature { name: member.name, at: tx.now }
 }
 
-pub fn State.add_revision(edit self, tx: Tx, id: Str, proposed: Proposal) -> Revision {
+// `moves` are those that the proposal was made from.
+pub fn State.add_revision(
+  edit self,
+  tx: Tx,
+  id: Str,
+  proposed: Proposal,
+  moves: [Move],
+) -> Revision {
   writer = @writer(tx)
   writer.permit(:design)
   var revised = @order(writer, id)
   if revised.latest is some(previous) { @superseded.insert((id, previous.number), previous) }
+  if not @patterns.has((id, proposed.fingerprint)) {
+    @patterns.insert((id, proposed.fingerprint), Pattern { moves })
+  }
+
   revision = revised.revise(proposed, signature(tx))
   @orders.put(id, revised)
   revision

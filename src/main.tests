@@ -1,6 +1,6 @@
 // These tests run the real server on a simulated network, disk and clock.
 import json
-import server/scenarios { Reply, TestClient, anonymous, as_user }
+import server/scenarios { Reply, TestClient, anonymous, as_user, power_loss, start }
 import ./samples { leaf }
 
 fn with_server(scene: fn()) {
@@ -202,5 +202,26 @@ test "a submission that can't be used is refused, and leaves no revision" with s
     }
 
     expect shop.ann.get(order).json_at("latest_revision") == "null"
+  })
+}
+
+test "each revision's design comes back in its own colors, after a power failure" with scenarios {
+  with_server(() => {
+    shop = open_the_shop()
+    order = shop.open_order()
+    designs = [
+      "thread #008000\njump -1.5 0.0\nstitch 0.0 2.0\ntrim\n",
+      "thread #0000ff\njump -1.5 0.0\nstitch 0.0 2.0\ntrim\n",
+      "thread #0000ff\nstitch 4.0 -0.1\n",
+    ]
+
+    for text in designs { expect shop.submit(order, text).status() == 201 }
+    power_loss()
+    start([])
+    for at, text in designs {
+      expect shop.operator.get("{order}/revisions/{at + 1}/design").body == text
+    }
+
+    expect sign_up("bo").get("{order}/revisions/1/design").status() == 404
   })
 }

@@ -15,6 +15,7 @@ pub fn add_routes(edit router: http.Router<Text>) {
   })
 
   router.read("GET /orders/:id/revisions/:number", show)
+  router.read("GET /orders/:id/revisions/:number/design", show_design)
 }
 
 data Choices is http.Query { fabric: Text, hoop: Text, garments: Count }
@@ -32,9 +33,10 @@ fn submit(
     look_up(state, choices)
   })
 
-  proposed = request.compute(() => Proposal(read_design(body.bytes), terms))
+  submitted = request.compute(() => Frozen.of(read_design(body.bytes)))
+  proposed = request.compute(() => Proposal(submitted, terms))
   database.write(request, caller, (state, tx) => {
-    Created(views.of_revision(state.add_revision(tx, id, proposed))).respond()
+    Created(views.of_revision(state.add_revision(tx, id, proposed, submitted.moves))).respond()
   })
 }
 
@@ -61,4 +63,9 @@ fn show(caller: SignedIn<Text>, request: Request, id: Str, number: Int) -> Revis
     request,
     state => views.of_revision(state.revision(state.viewer(caller), id, number)),
   )
+}
+
+fn show_design(caller: SignedIn<Text>, request: Request, id: Str, number: Int) -> Response {
+  text = database.read(request, state => state.design(state.viewer(caller), id, number).to_text())
+  http.text(200, text)
 }

@@ -6,6 +6,7 @@ import server/http
 import server/saved_state { Tx }
 import server/store
 import ./catalog { Fabric, Hoop, Prices }
+import ./design { Design, Move }
 import ./order { Order, Revision, Signature }
 import ./proposal { Proposal }
 
@@ -22,6 +23,9 @@ pub OrderIndexes is store.Indexes<Text, Order> {
   }
 }
 
+// A design without its colors.
+data Pattern { moves: List<Move> }
+
 pub type State {
   pub hoops: store.Table<Text, Hoop> = store.Table(),      // by name
   pub fabrics: store.Table<Text, Fabric> = store.Table(),  // by name
@@ -31,6 +35,9 @@ pub type State {
 
   // Every revision but an order's latest, by the order's id and the revision's number.
   superseded: store.Table<(Text, Int), Revision, store.OnDisk> = store.Table(),
+
+  // By the order's id and a proposal's fingerprint, so revisions with the same moves share a row.
+  patterns: store.Table<(Text, Text), Pattern, store.OnDisk> = store.Table(),
 }
 
 pub State is store.Tables
@@ -44,7 +51,7 @@ pub State is saved_state.Stored {
 
   fn rules(before: State, after: State, edit tx: Tx) {
     // A new table won't compile until it's listed here.
-    State { hoops, fabrics, prices, staff, orders, superseded } = after
+    State { hoops, fabrics, prices, staff, orders, superseded, patterns } = after
 
     same_catalog = hoops.all_changes(before.hoops, (_, _, _) => false)
       and fabrics.all_changes(before.fabrics, (_, _, _) => false)
@@ -62,6 +69,7 @@ pub State is saved_state.Stored {
     proved require kept_stays_theirs
 
     history_is_fixed = superseded.all_old_rows(before.superseded, _ => false)
+      and patterns.all_old_rows(before.patterns, _ => false)
       and orders.all_changes(before.orders, (id, was, now) => {
         previous = was?.latest else return true
         latest = now?.latest else return false

@@ -74,4 +74,6 @@ test "a revision is never edited or lost" {
   var shop = shop_with(row)
   shop.superseded.put(("1", 0), row.latest else panic("it was submitted"))
   expect broken_rule(shop, "dee", 0, state => state.superseded.remove(("1", 0))) == rule
+  shop.patterns.put(("1", "a"), Pattern { moves: [] })
+  expect broken_rule(shop, "dee", 0, state => state.patterns.remove(("1", "a"))) == rule
 }
