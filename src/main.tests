@@ -225,3 +225,14 @@ test "each revision's design comes back in its own colors, after a power failure
     expect sign_up("bo").get("{order}/revisions/1/design").status() == 404
   })
 }
+
+test "the customer gets a picture of the revision" with scenarios {
+  with_server(() => {
+    shop = open_the_shop()
+    order = shop.open_order()
+    expect shop.submit(order, leaf).status() == 201
+    picture = shop.ann.get("{order}/revisions/1/picture")
+    expect picture.header("content-type").starts_with("image/svg+xml")
+    expect picture.body.contains(`stroke="#a52a2a"`)
+  })
+}

@@ -4,6 +4,7 @@ import server/http { Created, Reply, Request, Response, SignedIn }
 import server/verbs { Verbs }
 import ./catalog { Count }
 import ./design { Design }
+import ./picture
 import ./proposal { Proposal, Terms }
 import ./state { database, State }
 import ./views { RevisionView }
@@ -16,6 +17,7 @@ pub fn add_routes(edit router: http.Router<Text>) {
 
   router.read("GET /orders/:id/revisions/:number", show)
   router.read("GET /orders/:id/revisions/:number/design", show_design)
+  router.read("GET /orders/:id/revisions/:number/picture", show_picture)
 }
 
 data Choices is http.Query { fabric: Text, hoop: Text, garments: Count }
@@ -68,4 +70,9 @@ fn show(caller: SignedIn<Text>, request: Request, id: Str, number: Int) -> Revis
 fn show_design(caller: SignedIn<Text>, request: Request, id: Str, number: Int) -> Response {
   text = database.read(request, state => state.design(state.viewer(caller), id, number).to_text())
   http.text(200, text)
+}
+
+fn show_picture(caller: SignedIn<Text>, request: Request, id: Str, number: Int) -> Response {
+  svg = database.read(request, state => picture.svg(state.design(state.viewer(caller), id, number)))
+  http.bytes(200, "image/svg+xml", svg.into_bytes())
 }
