@@ -121,3 +121,47 @@ pub fn State.add_revision(
   @orders.put(id, revised)
   revision
 }
+
+pub fn State.decide(
+  edit self,
+  tx: Tx,
+  id: Str,
+  number: Int,
+  approval: Approval,
+  is_approved: Bool,
+  note: Note,
+) {
+  writer = @writer(tx)
+  if approval == :trial { writer.permit(:operate) }
+  var decided = @order_with_revision(writer, id, number)
+  if approval == :customer and decided.customer_id != writer.id {
+    fail error.forbidden("only the order's customer can do that")
+  }
+
+  decision = Decision { revision: number, by: signature(tx), note }
+  {
+    if is_approved {
+      decided.approve(approval, decision)
+    } else {
+      decided.reject(approval, decision)
+    }
+  } catch refusal {
+    fail conflict(refusal)
+  }
+
+  @orders.put(id, decided)
+}
+
+// A revision that never existed gets 404, where one that's been superseded goes on to get 409.
+fn State.order_with_revision(self, viewer: Viewer, id: Str, number: Int) -> Order {
+  found = @order(viewer, id)
+  if not (1 <= number <= (found.latest?.number else 0)) { fail error.not_found() }
+  found
+}
+
+fn conflict(refusal: Refusal) -> error.Error {
+  match refusal {
+    :superseded => error.conflict("there's a newer revision", code: "superseded")
+    :wrong_stage(stage) => error.conflict("{stage.words}", code: "{stage}")
+  }
+}

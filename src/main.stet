@@ -10,6 +10,7 @@ import server/members
 import server/saved_state
 import server/saved_state_disk
 import ./accounts
+import ./approval_routes
 import ./catalog_routes
 import ./order_routes
 import ./revision_routes
@@ -22,6 +23,7 @@ fn add_routes(edit router: http.Router<Text>) {
   staff_routes.add_routes(edit router)
   order_routes.add_routes(edit router)
   revision_routes.add_routes(edit router)
+  approval_routes.add_routes(edit router)
   router.health("/healthz", () => true)
 }
 

@@ -57,6 +57,11 @@ fn Shop.submit(self, order: Str, text: Str, choices: Str = usual_choices) -> Rep
   @designer.post("{order}/revisions?{choices}", text, :text)
 }
 
+const yes = `{"approved":true}`
+const no = `{"approved":false,"note":"Too dark"}`
+
+fn Shop.stage(self, order: Str) -> Text { @owner.get(order).text_at("stage") }
+
 // ## The catalog
 
 test "only the owner adds a hoop, and it has to have a size" with scenarios {
@@ -234,5 +239,40 @@ test "the customer gets a picture of the revision" with scenarios {
     picture = shop.ann.get("{order}/revisions/1/picture")
     expect picture.header("content-type").starts_with("image/svg+xml")
     expect picture.body.contains(`stroke="#a52a2a"`)
+  })
+}
+
+// ## Approvals
+
+test "only the customer approves the look, and only an operator the trial" with scenarios {
+  with_server(() => {
+    (shop, bo) = (open_the_shop(), sign_up("bo"))
+    order = shop.open_order()
+    expect shop.submit(order, leaf).text_at("customer_approval.status") == "pending"
+    (approval, trial) = ("{order}/revisions/1/approval", "{order}/revisions/1/trial")
+
+    expect shop.operator.post(trial, yes).text_at("error") == "needs_customer"
+    for answer in [yes, no] {
+      for staff in [shop.owner, shop.designer, shop.operator] {
+        expect staff.post(approval, answer).status() == 403
+      }
+
+      expect bo.post(approval, answer).status() == 404
+    }
+
+    expect shop.ann.post(approval, `{}`).status() == 400
+    expect shop.ann.post("{order}/revisions/2/approval", yes).status() == 404
+    expect shop.ann.post(approval, yes).text_at("customer_approval.by") == "ann"
+    expect shop.stage(order) == "needs_trial"
+
+    for other in [shop.owner, shop.designer, shop.ann] {
+      for answer in [yes, no] { expect other.post(trial, answer).status() == 403 }
+    }
+
+    expect shop.operator.post(trial, yes).text_at("trial.by") == "otto"
+    expect shop.stage(order) == "ready"
+
+    expect shop.ann.post(approval, no).text_at("customer_approval.note") == "Too dark"
+    expect shop.stage(order) == "rejected"
   })
 }

@@ -2,12 +2,32 @@
 import ./proposal { Proposal }
 
 pub type Title = Text where 1 <= it.char_count() <= 200 and not it.is_blank()
+pub type Note = Text where it.char_count() <= 2_000
 
 // Who took a step, by their account's name, and when.
 pub data Signature { name: Text, at: Moment }
 
+// The two steps that a person decides. The service makes the shop checks itself.
+pub type Approval = customer | trial
+
+pub data Decision { revision: Int, by: Signature, note: Note }
+pub type Verdict = pending | approved(Decision) | rejected(Decision)
+
 // An order's revisions are numbered from 1.
-pub data Revision { number: Int, proposal: Proposal, submitted: Signature }
+pub data Revision {
+  number: Int,
+  proposal: Proposal,
+  submitted: Signature,
+  customer: Verdict = :pending,
+  trial: Verdict = :pending,
+}
+
+pub fn Revision.verdict(self, approval: Approval) -> Verdict {
+  match approval {
+    :customer => @customer
+    :trial => @trial
+  }
+}
 
 pub data Order {
   customer_id: Text,
@@ -17,9 +37,77 @@ pub data Order {
   latest: Revision? = none,
 }
 
+// ## Stages
+
+// `words` says why a step can't be taken at that stage.
+pub table Stage  | words: Literal {
+  needs_design   | "no design has been submitted"
+  failed_checks  | "the revision failed the shop checks"
+  rejected       | "the revision was rejected, so it takes a new one"
+  needs_customer | "the revision is waiting for the customer's approval"
+  needs_trial    | "the customer has approved, and the revision is waiting for a trial"
+  ready          | "the revision has both approvals"
+}
+
+pub fn Order.stage(self) -> Stage {
+  latest = @latest else return :needs_design
+  if not latest.proposal.passes_checks() { return :failed_checks }
+  stage_of_verdicts(latest.customer, latest.trial)
+}
+
+table stage_of_verdicts(customer: Verdict, trial: Verdict) -> Stage {
+  :rejected(_) | _            => :rejected
+  _            | :rejected(_) => :rejected
+  :pending     | _            => :needs_customer
+  :approved(_) | :pending     => :needs_trial
+  :approved(_) | :approved(_) => :ready
+}
+
+// ## Steps
+
+pub type Refusal = superseded | wrong_stage(Stage)
+
 // Makes the proposal the latest revision, and returns that.
 pub fn Order.revise(edit self, proposal: Proposal, by: Signature) -> Revision {
   revision = Revision { number: (@latest?.number else 0) + 1, proposal, submitted: by }
   @latest = revision
   revision
+}
+
+// The customer comes before the trial, so that no scrap is sewn for a look that they don't want.
+pub fn Order.approve(edit self, approval: Approval, decision: Decision) {
+  claim succeeds
+    == (old @latest is some(latest)
+      and latest.number == decision.revision
+      and latest.proposal.passes_checks()
+      and match approval {
+        :customer => latest.customer is :pending and latest.trial is not :rejected(_)
+        :trial => latest.customer is :approved(_) and latest.trial is :pending
+      })
+
+  @refuse_unless_latest(decision.revision)
+  due: Stage = if approval == :customer { :needs_customer } else { :needs_trial }
+  if @stage() != due { fail Refusal.wrong_stage(@stage()) }
+  @record(approval, :approved(decision))
+}
+
+// This also takes back an approval. It's final for the revision, so an approval that's slow to
+// arrive can't undo it.
+pub fn Order.reject(edit self, approval: Approval, decision: Decision) {
+  @refuse_unless_latest(decision.revision)
+  if @latest?.verdict(approval) is some(:rejected(_)) { fail Refusal.wrong_stage(:rejected) }
+  @record(approval, :rejected(decision))
+}
+
+// A step names its revision, so that nobody approves one that came in while they were looking.
+fn Order.refuse_unless_latest(self, number: Int) {
+  if @latest?.number != number { fail Refusal.superseded }
+}
+
+fn Order.record(edit self, approval: Approval, take verdict: Verdict) {
+  edit latest = @latest else panic("only a revision gets a verdict")
+  match approval {
+    :customer => latest.customer = verdict
+    :trial => latest.trial = verdict
+  }
 }

@@ -1,7 +1,7 @@
 // Values that several modules' tests share.
 import ./catalog { Fabric, Hoop, Prices }
 import ./design { Color, Design, Move, Point }
-import ./order { Order, Signature }
+import ./order { Decision, Order, Signature }
 import ./proposal { Proposal, Terms }
 
 pub const hoop = Hoop { width_mm: 100, height_mm: 60 }
@@ -35,6 +35,21 @@ pub fn signed(name: Str) -> Signature { Signature { name, at: Moment.epoch() } }
 
 pub fn new_order() -> Order {
   Order { customer_id: "ann", customer_name: "ann", title: "Jackets", opened_at: Moment.epoch() }
+}
+
+pub fn decided(revision: Int) -> Decision { Decision { revision, by: signed("someone"), note: "" } }
+
+pub fn submitted(text: Str) -> Order {
+  var row = new_order()
+  _ = row.revise(proposal_of(text), signed("dee"))
+  row
+}
+
+pub fn approved(text: Str) -> Order {
+  var row = submitted(text)
+  row.approve(:customer, decided(1))
+  row.approve(:trial, decided(1))
+  row
 }
 
 // Makes any moves a design, by starting with a thread and a stitch. Each thread has its own color.

@@ -7,7 +7,7 @@ import server/saved_state { Tx }
 import server/store
 import ./catalog { Fabric, Hoop, Prices }
 import ./design { Design, Move }
-import ./order { Order, Revision, Signature }
+import ./order { Approval, Decision, Note, Order, Refusal, Revision, Signature }
 import ./proposal { Proposal }
 
 // The account role of the shop's owner. Everyone who signs up has role 0.

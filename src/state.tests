@@ -1,6 +1,6 @@
 // These tests break each rule in `State.rules` on purpose. The routes never do, so nothing else
 // would notice if a rule were weakened or removed.
-import ./samples { leaf, proposal_of, signed }
+import ./samples { leaf, proposal_of, signed, submitted }
 
 // Returns the name of the rule that the edit breaks, if any.
 fn broken_rule(before: State, user_id: Str, role: Int = 0, make_edit: fn(edit State)) -> Text? {
@@ -51,12 +51,6 @@ test "an order stays its customer's" {
   expect broken_by_edit(samples.new_order(), "dee", row => { row.customer_id = "bo" }) == rule
   expect broken_rule(shop_with(samples.new_order()), "dee", 0, state => state.orders.remove("1"))
     == rule
-}
-
-fn submitted(text: Str) -> Order {
-  var row = samples.new_order()
-  _ = row.revise(proposal_of(text), signed("dee"))
-  row
 }
 
 fn Order.edit_latest(edit self, make_edit: fn(edit Revision)) {

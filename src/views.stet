@@ -5,7 +5,7 @@ import ./catalog { Millimeters, Money, Prices }
 import ./checks { Check, Report }
 import ./crowding { Patch, patch_side }
 import ./measure { Extent, Strand }
-import ./order { Order, Revision, Signature }
+import ./order { Decision, Order, Revision, Signature, Stage, Verdict }
 import ./proposal { Proposal }
 
 // ## Orders
@@ -15,6 +15,7 @@ pub data OrderView {
   title: Text,
   customer: Text,
   opened_at: Moment,
+  stage: Stage,
   latest_revision: Int?,
 }
 
@@ -26,6 +27,7 @@ pub fn of_order(id: Str, shown: Order) -> OrderView {
     title: shown.title,
     customer: shown.customer_name,
     opened_at: shown.opened_at,
+    stage: shown.stage(),
     latest_revision: shown.latest?.number,
   }
 }
@@ -49,6 +51,8 @@ pub data RevisionView is Json {
   price: Money,
   rates: Prices,
   checks: ChecksView,
+  customer_approval: VerdictView,
+  trial: VerdictView,
 }
 
 pub fn of_revision(revision: Revision) -> RevisionView {
@@ -64,7 +68,27 @@ pub fn of_revision(revision: Revision) -> RevisionView {
     price: proposed.price,
     rates: proposed.terms.prices,
     checks: of_checks(proposed),
+    customer_approval: of_verdict(revision.customer),
+    trial: of_verdict(revision.trial),
   }
+}
+
+pub type VerdictView = pending | approved(DecisionView) | rejected(DecisionView)
+pub VerdictView is Json { tag = :member("status") }
+
+pub data DecisionView { revision: Int, by: Text, at: Moment, note: Text }
+
+fn of_verdict(verdict: Verdict) -> VerdictView {
+  match verdict {
+    :pending => :pending
+    :approved(decision) => :approved(of_decision(decision))
+    :rejected(decision) => :rejected(of_decision(decision))
+  }
+}
+
+fn of_decision(decision: Decision) -> DecisionView {
+  Decision { revision, by, note } = decision
+  DecisionView { revision, by: by.name, at: by.at, note }
 }
 
 // ## Shop checks

@@ -1,0 +1,48 @@
+// The routes by which people take a revision to production.
+import json { Json }
+import server/http { Request, Response, SignedIn }
+import server/verbs { Verbs }
+import ./order { Approval, Note }
+import ./state { database }
+import ./views
+
+pub fn add_routes(edit router: http.Router<Text>) {
+  router.write("POST /orders/:id/revisions/:number/approval", decide_look_and_price)
+  router.write("POST /orders/:id/revisions/:number/trial", decide_trial)
+}
+
+data Answer is Json { approved: Bool, note: Note = "" }
+
+fn decide_look_and_price(
+  caller: SignedIn<Text>,
+  request: Request,
+  id: Str,
+  number: Int,
+  answer: Answer,
+) -> Response {
+  decide(caller, request, id, number, :customer, answer)
+}
+
+fn decide_trial(
+  caller: SignedIn<Text>,
+  request: Request,
+  id: Str,
+  number: Int,
+  answer: Answer,
+) -> Response {
+  decide(caller, request, id, number, :trial, answer)
+}
+
+fn decide(
+  caller: SignedIn<Text>,
+  request: Request,
+  id: Str,
+  number: Int,
+  approval: Approval,
+  answer: Answer,
+) -> Response {
+  database.write(request, caller, (state, tx) => {
+    state.decide(tx, id, number, approval, answer.approved, answer.note)
+    http.json_of(200, views.of_revision(state.revision(state.writer(tx), id, number)))
+  })
+}
