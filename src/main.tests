@@ -62,6 +62,15 @@ const no = `{"approved":false,"note":"Too dark"}`
 
 fn Shop.stage(self, order: Str) -> Text { @owner.get(order).text_at("stage") }
 
+// Returns the path of an order whose first revision is the leaf, with both approvals.
+fn Shop.ready_order(self) -> Text {
+  order = @open_order()
+  expect @submit(order, leaf).status() == 201
+  expect @ann.post("{order}/revisions/1/approval", yes).status() == 200
+  expect @operator.post("{order}/revisions/1/trial", yes).status() == 200
+  order
+}
+
 // ## The catalog
 
 test "only the owner adds a hoop, and it has to have a size" with scenarios {
@@ -274,5 +283,28 @@ test "only the customer approves the look, and only an operator the trial" with 
 
     expect shop.ann.post(approval, no).text_at("customer_approval.note") == "Too dark"
     expect shop.stage(order) == "rejected"
+  })
+}
+
+test "a revision says which steps have to be repeated" with scenarios {
+  with_server(() => {
+    shop = open_the_shop()
+    expect shop.owner.put("/fabrics/twill", json.encode(samples.fabric)).status() == 200
+    expect shop.owner.put("/hoops/tiny", `{"width_mm":10,"height_mm":10}`).status() == 200
+    expect shop.owner.put("/hoops/large", `{"width_mm":200,"height_mm":200}`).status() == 200
+
+    cases: List<(Text, Text, Text)> = [
+      (leaf, usual_choices, `[]`),
+      (leaf.replace("#008000", "#0000ff"), usual_choices, `["customer_approval"]`),
+      (leaf, "fabric=denim&hoop=small&garments=41", `["customer_approval"]`),
+      (leaf, "fabric=denim&hoop=large&garments=40", `["trial"]`),
+      (leaf, "fabric=denim&hoop=tiny&garments=40", `["shop_checks","trial"]`),
+      (leaf, "fabric=twill&hoop=small&garments=40", `["customer_approval","trial"]`),
+      (leaf + "stitch 9 1", usual_choices, `["customer_approval","trial"]`),
+    ]
+
+    for (text, choices, steps) in cases {
+      expect shop.submit(shop.ready_order(), text, choices).json_at("steps_left") == steps
+    }
   })
 }

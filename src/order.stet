@@ -1,5 +1,6 @@
 // An order, and the steps that take it to production.
-import ./proposal { Proposal }
+import ./design { Design }
+import ./proposal { Proposal, Terms }
 
 pub type Title = Text where 1 <= it.char_count() <= 200 and not it.is_blank()
 pub type Note = Text where it.char_count() <= 2_000
@@ -7,9 +8,10 @@ pub type Note = Text where it.char_count() <= 2_000
 // Who took a step, by their account's name, and when.
 pub data Signature { name: Text, at: Moment }
 
-// The two steps that a person decides. The service makes the shop checks itself.
+// The two steps that a person decides. The service makes the shop checks itself, on every revision.
 pub type Approval = customer | trial
 
+// `revision` is the one that was decided, which for an approval that was kept is an earlier one.
 pub data Decision { revision: Int, by: Signature, note: Note }
 pub type Verdict = pending | approved(Decision) | rejected(Decision)
 
@@ -69,9 +71,42 @@ pub type Refusal = superseded | wrong_stage(Stage)
 
 // Makes the proposal the latest revision, and returns that.
 pub fn Order.revise(edit self, proposal: Proposal, by: Signature) -> Revision {
-  revision = Revision { number: (@latest?.number else 0) + 1, proposal, submitted: by }
+  revision = @next_revision(proposal, by)
   @latest = revision
   revision
+}
+
+// It keeps each approval of the revision before it, if nothing that the approval covers has
+// changed.
+fn Order.next_revision(self, proposal: Proposal, by: Signature) -> Revision {
+  previous = @latest else return Revision { number: 1, proposal, submitted: by }
+  Revision {
+    number: previous.number + 1,
+    proposal,
+    submitted: by,
+    customer: previous.customer.kept_if(proposal.has_same_look_and_price(previous.proposal)),
+    trial: previous.trial.kept_if(proposal.has_same_sewing(previous.proposal)),
+  }
+}
+
+// A rejection is never kept, since a new revision asks again.
+fn Verdict.kept_if(self, still_applies: Bool) -> Verdict {
+  if self is :approved(_) and still_applies { self } else { :pending }
+}
+
+pub proof fn color_alone_needs_the_customer_but_no_trial(
+  order: Order,
+  first: Design,
+  recolored: Design,
+  terms: Terms,
+  by: Signature,
+) {
+  require recolored.moves == first.moves and recolored.colors != first.colors
+  require order.latest?.proposal == Proposal(first, terms)
+  claim order.next_revision(Proposal(recolored, terms), by).customer is :pending
+  claim if order.latest?.trial is some(:approved(_)) {
+    order.next_revision(Proposal(recolored, terms), by).trial is :approved(_)
+  }
 }
 
 // The customer comes before the trial, so that no scrap is sewn for a look that they don't want.

@@ -30,3 +30,26 @@ test "an approval can be taken back, and a rejection stands until the next revis
   expect order.reject(approval, decided(1)) fails :wrong_stage(:rejected)
   expect order.revise(proposal_of(leaf), signed("dee")).verdict(approval) == :pending
 }
+
+fn stage_after(edit order: Order, text: Str) -> Stage {
+  _ = order.revise(proposal_of(text), signed("dee"))
+  order.stage()
+}
+
+test "a change of color doesn't skip the trial that an earlier change of stitches needs" {
+  var order = samples.approved(leaf)
+  longer = leaf + "stitch 9 1"
+  expect stage_after(edit order, longer) == :needs_customer
+  expect stage_after(edit order, longer.replace("#008000", "#0000ff")) == :needs_customer
+  order.approve(:customer, decided(3))
+  expect order.stage() == :needs_trial
+}
+
+test "a trial outlasts any number of colors, and going back to one asks the customer again" {
+  var order = samples.approved(leaf)
+  expect stage_after(edit order, leaf.replace("#008000", "#0000ff")) == :needs_customer
+  order.reject(:customer, decided(2))
+  expect stage_after(edit order, leaf) == :needs_customer
+  order.approve(:customer, decided(3))
+  expect order.stage() == :ready and order.latest?.trial == :approved(decided(1))
+}

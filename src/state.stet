@@ -8,6 +8,7 @@ import server/store
 import ./catalog { Fabric, Hoop, Prices }
 import ./design { Design, Move }
 import ./order { Approval, Decision, Note, Order, Refusal, Revision, Signature }
+import ./order_rules
 import ./proposal { Proposal }
 
 // The account role of the shop's owner. Everyone who signs up has role 0.
@@ -79,5 +80,22 @@ pub State is saved_state.Stored {
 
     kept_history = tx.keeps_rule("a revision is never edited or lost", history_is_fixed)
     proved require kept_history
+
+    customer_agreed = orders.all_changes(before.orders, (_, was, now) => {
+      latest = now?.latest else return true
+      order_rules.has_true_customer_approval(was?.latest, latest, was?.customer_id == tx.user_id)
+    })
+
+    kept_customer_agreed =
+      tx.keeps_rule("the customer approved this look and price", customer_agreed)
+    proved require kept_customer_agreed
+
+    is_an_operator = before.duties_of(tx.user_id).is_operator
+    was_tried = orders.all_changes(before.orders, (_, was, now) => {
+      order_rules.has_true_trial(was?.latest, now?.latest else return true, is_an_operator)
+    })
+
+    kept_was_tried = tx.keeps_rule("an operator approved a trial of this sewing", was_tried)
+    proved require kept_was_tried
   }
 }

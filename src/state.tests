@@ -1,6 +1,7 @@
 // These tests break each rule in `State.rules` on purpose. The routes never do, so nothing else
 // would notice if a rule were weakened or removed.
-import ./samples { leaf, proposal_of, signed, submitted }
+import ./proposal { Terms }
+import ./samples { decided, leaf, proposal_of, signed, submitted, terms }
 
 // Returns the name of the rule that the edit breaks, if any.
 fn broken_rule(before: State, user_id: Str, role: Int = 0, make_edit: fn(edit State)) -> Text? {
@@ -70,4 +71,55 @@ test "a revision is never edited or lost" {
   expect broken_rule(shop, "dee", 0, state => state.superseded.remove(("1", 0))) == rule
   shop.patterns.put(("1", "a"), Pattern { moves: [] })
   expect broken_rule(shop, "dee", 0, state => state.patterns.remove(("1", "a"))) == rule
+}
+
+// Returns the rule that's broken by a new revision that keeps one approval, whatever has changed.
+fn broken_by_keeping(approval: Approval, proposed: Proposal) -> Text? {
+  row = samples.approved(leaf)
+  previous = row.latest else panic("it was submitted")
+  var next = Revision { number: 2, proposal: proposed, submitted: signed("dee") }
+  if approval == :customer {
+    next.customer = previous.customer
+  } else {
+    next.trial = previous.trial
+  }
+
+  broken_rule(shop_with(row), "dee", 0, state => {
+    state.superseded.insert(("1", 1), previous)
+    state.orders.put("1", Order { ..row, latest: next })
+  })
+}
+
+test "the customer approved this look and price" {
+  rule = "the customer approved this look and price"
+  approve = submitted(leaf)
+  expect broken_by_edit(approve, "ann", it => it.approve(:customer, decided(1)) catch _ {}) is none
+  expect broken_by_edit(approve, "dee", it => it.approve(:customer, decided(1)) catch _ {}) == rule
+
+  expect broken_by_keeping(:customer, proposal_of(leaf)) is none
+  changed = [
+    proposal_of(leaf + "trim"),
+    proposal_of(leaf.replace("#008000", "#0000ff")),
+    proposal_of(leaf, Terms { ..terms, fabric_name: "silk" }),
+    proposal_of(leaf, Terms { ..terms, prices: Prices { ..terms.prices, per_order: 26 } }),
+  ]
+
+  for proposed in changed { expect broken_by_keeping(:customer, proposed) == rule }
+}
+
+test "an operator approved a trial of this sewing" {
+  rule = "an operator approved a trial of this sewing"
+  var row = submitted(leaf)
+  row.approve(:customer, decided(1))
+  expect broken_by_edit(row, "otto", it => it.approve(:trial, decided(1)) catch _ {}) is none
+  expect broken_by_edit(row, "dee", it => it.approve(:trial, decided(1)) catch _ {}) == rule
+
+  expect broken_by_keeping(:trial, proposal_of(leaf.replace("#008000", "#0000ff"))) is none
+  changed = [
+    proposal_of(leaf + "trim"),
+    proposal_of(leaf, Terms { ..terms, fabric_name: "silk" }),
+    proposal_of(leaf, Terms { ..terms, hoop_name: "magnetic" }),
+  ]
+
+  for proposed in changed { expect broken_by_keeping(:trial, proposed) == rule }
 }

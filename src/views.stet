@@ -43,6 +43,7 @@ fn of_signature(signature: Signature) -> SignatureView {
 pub data RevisionView is Json {
   number: Int,
   submitted: SignatureView,
+  steps_left: List<Step>,
   fabric: Text,
   hoop: Text,
   garments: Int,
@@ -60,6 +61,7 @@ pub fn of_revision(revision: Revision) -> RevisionView {
   RevisionView {
     number: revision.number,
     submitted: of_signature(revision.submitted),
+    steps_left: steps_left(revision),
     fabric: proposed.terms.fabric_name,
     hoop: proposed.terms.hoop_name,
     garments: proposed.terms.garments,
@@ -71,6 +73,16 @@ pub fn of_revision(revision: Revision) -> RevisionView {
     customer_approval: of_verdict(revision.customer),
     trial: of_verdict(revision.trial),
   }
+}
+
+pub type Step = shop_checks | customer_approval | trial
+
+fn steps_left(revision: Revision) -> List<Step> {
+  Step.all.filter(step => match step {
+    :shop_checks => not revision.proposal.passes_checks()
+    :customer_approval => revision.customer is not :approved(_)
+    :trial => revision.trial is not :approved(_)
+  })
 }
 
 pub type VerdictView = pending | approved(DecisionView) | rejected(DecisionView)
