@@ -117,7 +117,7 @@ pub fn State.add_revision(
     @patterns.insert((id, proposed.fingerprint), Pattern { moves })
   }
 
-  revision = revised.revise(proposed, signature(tx))
+  revision = revised.revise(proposed, signature(tx)) catch refusal { fail conflict(refusal) }
   @orders.put(id, revised)
   revision
 }
@@ -150,6 +150,14 @@ pub fn State.decide(
   }
 
   @orders.put(id, decided)
+}
+
+pub fn State.release(edit self, tx: Tx, id: Str, number: Int) {
+  writer = @writer(tx)
+  writer.permit(:operate)
+  var released = @order_with_revision(writer, id, number)
+  released.release(number, signature(tx)) catch refusal { fail conflict(refusal) }
+  @orders.put(id, released)
 }
 
 // A revision that never existed gets 404, where one that's been superseded goes on to get 409.

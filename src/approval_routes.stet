@@ -9,6 +9,7 @@ import ./views
 pub fn add_routes(edit router: http.Router<Text>) {
   router.write("POST /orders/:id/revisions/:number/approval", decide_look_and_price)
   router.write("POST /orders/:id/revisions/:number/trial", decide_trial)
+  router.write("POST /orders/:id/revisions/:number/production", release)
 }
 
 data Answer is Json { approved: Bool, note: Note = "" }
@@ -44,5 +45,12 @@ fn decide(
   database.write(request, caller, (state, tx) => {
     state.decide(tx, id, number, approval, answer.approved, answer.note)
     http.json_of(200, views.of_revision(state.revision(state.writer(tx), id, number)))
+  })
+}
+
+fn release(caller: SignedIn<Text>, request: Request, id: Str, number: Int) -> Response {
+  database.write(request, caller, (state, tx) => {
+    state.release(tx, id, number)
+    http.json_of(200, views.of_order(id, state.order(state.writer(tx), id)))
   })
 }

@@ -308,3 +308,48 @@ test "a revision says which steps have to be repeated" with scenarios {
     }
   })
 }
+
+// ## Production
+
+test "a recolored order is sewn at its approved price with no new trial, and is then final"
+    with scenarios {
+  with_server(() => {
+    shop = open_the_shop()
+    order = shop.ready_order()
+    expect shop.submit(order, leaf.replace("#008000", "#0000ff")).int_at("trial.revision") == 1
+    second = "{order}/revisions/2"
+    expect shop.operator.post("{order}/revisions/1/production", "").text_at("error") == "superseded"
+    expect shop.operator.post("{second}/production", "").text_at("error") == "needs_customer"
+    expect shop.ann.post("{second}/approval", yes).status() == 200
+
+    dearer = `{"per_order":90,"per_garment":9,"per_thousand_stitches":9}`
+    expect shop.owner.put("/prices", dearer).status() == 200
+    for other in [shop.owner, shop.designer, shop.ann] {
+      expect other.post("{second}/production", "").status() == 403
+    }
+
+    released = shop.operator.post("{second}/production", "")
+    expect released.text_at("stage") == "in_production"
+    expect released.int_at("production.revision") == 2
+      and released.int_at("production.stitches") == 4
+    expect released.json_at("production.price") == "105.20"
+
+    expect shop.submit(order, leaf).text_at("error") == "in_production"
+    expect shop.ann.post("{second}/approval", no).text_at("error") == "in_production"
+    expect shop.operator.post("{second}/trial", no).text_at("error") == "in_production"
+    expect shop.operator.post("{second}/production", "").text_at("error") == "in_production"
+  })
+}
+
+test "a design that exceeds the hoop gets no further, even if it was approved in a larger one"
+    with scenarios {
+  with_server(() => {
+    shop = open_the_shop()
+    order = shop.ready_order()
+    expect shop.owner.put("/hoops/tiny", `{"width_mm":17.9,"height_mm":10}`).status() == 200
+    expect shop.submit(order, leaf, "fabric=denim&hoop=tiny&garments=40").status() == 201
+    expect shop.operator.post("{order}/revisions/2/trial", yes).text_at("error") == "failed_checks"
+    expect shop.operator.post("{order}/revisions/2/production", "").text_at("error")
+      == "failed_checks"
+  })
+}

@@ -37,6 +37,7 @@ pub data Order {
   title: Title,
   opened_at: Moment,
   latest: Revision? = none,
+  released: Signature? = none,  // when the latest revision went to production
 }
 
 // ## Stages
@@ -49,9 +50,11 @@ pub table Stage  | words: Literal {
   needs_customer | "the revision is waiting for the customer's approval"
   needs_trial    | "the customer has approved, and the revision is waiting for a trial"
   ready          | "the revision has both approvals"
+  in_production  | "the order is in production"
 }
 
 pub fn Order.stage(self) -> Stage {
+  if @released is not none { return :in_production }
   latest = @latest else return :needs_design
   if not latest.proposal.passes_checks() { return :failed_checks }
   stage_of_verdicts(latest.customer, latest.trial)
@@ -71,6 +74,7 @@ pub type Refusal = superseded | wrong_stage(Stage)
 
 // Makes the proposal the latest revision, and returns that.
 pub fn Order.revise(edit self, proposal: Proposal, by: Signature) -> Revision {
+  if @released is not none { fail Refusal.wrong_stage(:in_production) }
   revision = @next_revision(proposal, by)
   @latest = revision
   revision
@@ -112,7 +116,8 @@ pub proof fn color_alone_needs_the_customer_but_no_trial(
 // The customer comes before the trial, so that no scrap is sewn for a look that they don't want.
 pub fn Order.approve(edit self, approval: Approval, decision: Decision) {
   claim succeeds
-    == (old @latest is some(latest)
+    == (old @released is none
+      and old @latest is some(latest)
       and latest.number == decision.revision
       and latest.proposal.passes_checks()
       and match approval {
@@ -130,8 +135,23 @@ pub fn Order.approve(edit self, approval: Approval, decision: Decision) {
 // arrive can't undo it.
 pub fn Order.reject(edit self, approval: Approval, decision: Decision) {
   @refuse_unless_latest(decision.revision)
+  if @released is not none { fail Refusal.wrong_stage(:in_production) }
   if @latest?.verdict(approval) is some(:rejected(_)) { fail Refusal.wrong_stage(:rejected) }
   @record(approval, :rejected(decision))
+}
+
+pub fn Order.release(edit self, number: Int, by: Signature) {
+  claim succeeds
+    == (old @released is none
+      and old @latest is some(latest)
+      and latest.number == number
+      and latest.proposal.passes_checks()
+      and latest.customer is :approved(_)
+      and latest.trial is :approved(_))
+
+  @refuse_unless_latest(number)
+  if @stage() != :ready { fail Refusal.wrong_stage(@stage()) }
+  @released = by
 }
 
 // A step names its revision, so that nobody approves one that came in while they were looking.

@@ -1,6 +1,8 @@
 // What `State.rules` asks of each change to an order. These spell out their own comparisons, and
 // don't call the functions that make the changes, so that one slip can't be in both.
+import ./design { Move }
 import ./order { Revision }
+import ./proposal { Proposal }
 
 // An approval is given by the customer, of the proposal that's there, or else it's kept from a
 // revision that looked the same and cost the same.
@@ -29,4 +31,25 @@ pub fn has_true_trial(was: Revision?, now: Revision, is_an_operator: Bool) -> Bo
     and tried.terms.fabric.stitches_per_minute == proposed.terms.fabric.stitches_per_minute
     and tried.terms.hoop_name == proposed.terms.hoop_name
     and tried.terms.hoop == proposed.terms.hoop
+}
+
+pub fn may_be_sewn(revision: Revision) -> Bool {
+  proposed = revision.proposal
+  proposed.passes(:hoop)
+    and proposed.passes(:size)
+    and proposed.passes(:long_stitches)
+    and proposed.passes(:crowded_patches)
+    and proposed.passes(:sewing_time)
+    and revision.customer is :approved(_)
+    and revision.trial is :approved(_)
+}
+
+// A last look at the stored moves, which are what the operator downloads and sews.
+pub fn are_as_proposed(moves: [Move], proposed: Proposal) -> Bool {
+  (width, height) = (proposed.terms.hoop.width_mm.units, proposed.terms.hoop.height_mm.units)
+  moves.count(move => move is :stitch(_)) == proposed.report.stitches
+    and moves.all(move => match move {
+      :stitch(to) | :jump(to) => 2 * to.x.abs() <= width and 2 * to.y.abs() <= height
+      :trim | :change_thread => true
+    })
 }

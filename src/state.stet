@@ -97,5 +97,30 @@ pub State is saved_state.Stored {
 
     kept_was_tried = tx.keeps_rule("an operator approved a trial of this sewing", was_tried)
     proved require kept_was_tried
+
+    took_every_step = orders.all_changes(before.orders, (_, _, now) => {
+      now?.released is none
+        or (is_an_operator and now?.latest is some(sewn) and order_rules.may_be_sewn(sewn))
+    })
+
+    kept_every_step =
+      tx.keeps_rule("production takes the checks and both approvals", took_every_step)
+    proved require kept_every_step
+
+    is_final = orders.all_old_rows(before.orders, row => row.released is none)
+    kept_final = tx.keeps_rule("an order in production doesn't change", is_final)
+    proved require kept_final
+
+    moves_agree = orders.all_changes(before.orders, (id, _, now) => {
+      if now?.released is none { return true }
+      sewn = now?.latest?.proposal else return false
+      patterns.get((id, sewn.fingerprint)) is some(pattern)
+        and order_rules.are_as_proposed(pattern.moves, sewn)
+    })
+
+    tx.guard_rule(
+      "the moves in production fit the hoop, and are as many as were priced",
+      moves_agree,
+    )
   }
 }

@@ -64,7 +64,9 @@ test "a revision is never edited or lost" {
   expect broken_by_edit(row, "dee", it => it.edit_latest(latest => { latest.proposal = longer }))
     == rule
   expect broken_by_edit(row, "dee", it => { it.latest = none }) == rule
-  expect broken_by_edit(row, "dee", it => { _ = it.revise(longer, signed("dee")) }) == rule
+  expect broken_by_edit(row, "dee", it => {
+    _ = it.revise(longer, signed("dee")) catch _ { return }
+  }) == rule
 
   var shop = shop_with(row)
   shop.superseded.put(("1", 0), row.latest else panic("it was submitted"))
@@ -122,4 +124,47 @@ test "an operator approved a trial of this sewing" {
   ]
 
   for proposed in changed { expect broken_by_keeping(:trial, proposed) == rule }
+}
+
+// Returns the rule that's broken if the order goes to production, with `stored` as its moves.
+fn broken_by_release(row: Order, user_id: Str, stored: Str) -> Text? {
+  var shop = shop_with(row)
+  latest = row.latest else panic("it was submitted")
+  shop.patterns.put(("1", latest.proposal.fingerprint), Pattern {
+    moves: design.parse(stored).moves,
+  })
+
+  broken_rule(shop, user_id, 0, state => state.orders.put("1", Order {
+    ..row,
+    released: signed(user_id),
+  }))
+}
+
+test "production takes the checks and both approvals" {
+  rule = "production takes the checks and both approvals"
+  expect broken_by_release(samples.approved(leaf), "otto", leaf) is none
+  expect broken_by_release(samples.approved(leaf), "dee", leaf) == rule
+
+  var withdrawn = samples.approved(leaf)
+  withdrawn.reject(each(Approval.all), decided(1))
+  expect broken_by_release(withdrawn, "otto", leaf) == rule
+
+  var too_wide = samples.approved(leaf)
+  outside = proposal_of(leaf + "jump 50.1 0")
+  too_wide.edit_latest(latest => { latest.proposal = outside })
+  expect broken_by_release(too_wide, "otto", leaf + "jump 50.1 0") == rule
+}
+
+test "the moves in production fit the hoop, and are as many as were priced" {
+  expect broken_by_release(
+    samples.approved(leaf),
+    "otto",
+    leaf + each("jump 0 -30.1", "stitch 9 0"),
+  ) == "the moves in production fit the hoop, and are as many as were priced"
+}
+
+test "an order in production doesn't change" {
+  row = Order { ..samples.approved(leaf), released: signed("otto") }
+  expect broken_by_edit(row, "otto", it => { it.released = none })
+    == "an order in production doesn't change"
 }

@@ -17,6 +17,7 @@ pub data OrderView {
   opened_at: Moment,
   stage: Stage,
   latest_revision: Int?,
+  production: ProductionView?,
 }
 
 pub OrderView is Json { writes_null = true }
@@ -29,6 +30,33 @@ pub fn of_order(id: Str, shown: Order) -> OrderView {
     opened_at: shown.opened_at,
     stage: shown.stage(),
     latest_revision: shown.latest?.number,
+    production: of_production(shown),
+  }
+}
+
+// What's being sewn, and what the customer owes for it.
+pub data ProductionView {
+  revision: Int,
+  released: SignatureView,
+  garments: Int,
+  stitches: Int,
+  price: Money,
+}
+
+fn of_production(shown: Order) -> ProductionView? {
+  claim if shown.released is not none and shown.latest is some(sewn) {
+    result?.price == sewn.proposal.price
+  }
+
+  released = try shown.released
+  Revision { number, proposal: approved, .. } =
+    shown.latest else panic("only a revision is released")
+  ProductionView {
+    revision: number,
+    released: of_signature(released),
+    garments: approved.terms.garments,
+    stitches: approved.report.stitches,
+    price: approved.price,
   }
 }
 
