@@ -156,7 +156,15 @@ pub fn State.release(edit self, tx: Tx, id: Str, number: Int) {
   writer = @writer(tx)
   writer.permit(:operate)
   var released = @order_with_revision(writer, id, number)
+  is_outdated = @is_outdated(released)
   released.release(number, signature(tx)) catch refusal { fail conflict(refusal) }
+  if is_outdated {
+    fail error.conflict(
+      "its hoop or fabric has changed, so submit the design again",
+      code: "outdated",
+    )
+  }
+
   @orders.put(id, released)
 }
 

@@ -51,6 +51,6 @@ fn decide(
 fn release(caller: SignedIn<Text>, request: Request, id: Str, number: Int) -> Response {
   database.write(request, caller, (state, tx) => {
     state.release(tx, id, number)
-    http.json_of(200, views.of_order(id, state.order(state.writer(tx), id)))
+    http.json_of(200, views.of_order(state, id, state.order(state.writer(tx), id)))
   })
 }

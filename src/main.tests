@@ -353,3 +353,30 @@ test "a design that exceeds the hoop gets no further, even if it was approved in
       == "failed_checks"
   })
 }
+
+test "a hoop that turns out to be smaller stops an order that was ready" with scenarios {
+  with_server(() => {
+    shop = open_the_shop()
+    order = shop.ready_order()
+    expect shop.owner.put("/hoops/small", `{"width_mm":10,"height_mm":6}`).status() == 200
+    expect shop.ann.get(order).json_at("outdated") == "true"
+    expect shop.operator.post("{order}/revisions/1/production", "").text_at("error") == "outdated"
+    expect shop.submit(order, leaf).json_at("checks.failed") == `["hoop"]`
+  })
+}
+
+test "after a fabric's limits change, the same design is checked again and keeps its approvals"
+    with scenarios {
+  with_server(() => {
+    shop = open_the_shop()
+    order = shop.ready_order()
+    stricter = json.encode(samples.fabric).replace(`"max_stitch_mm":5.0`, `"max_stitch_mm":3`)
+    expect shop.owner.put("/fabrics/denim", stricter).status() == 200
+    expect shop.operator.post("{order}/revisions/1/production", "").text_at("error") == "outdated"
+    expect shop.submit(order, leaf).json_at("steps_left") == "[]"
+    expect shop.operator.post("{order}/revisions/2/production", "").status() == 200
+
+    expect shop.owner.delete("/fabrics/denim").status() == 204
+    expect shop.ann.get(order).json_at("outdated") == "false"
+  })
+}

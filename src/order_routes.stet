@@ -28,7 +28,7 @@ fn open(caller: SignedIn<Text>, request: Request, new: NewOrder) -> Response {
     }
 
     state.add_order(id, opened)
-    Created(views.of_order(id, opened)).respond()
+    Created(views.of_order(state, id, opened)).respond()
   })
 }
 
@@ -41,10 +41,13 @@ OrderList is Json { writes_null = true }
 fn list(caller: SignedIn<Text>, request: Request, wanted: Wanted) -> OrderList {
   database.read(request, state => {
     page = state.page_of_orders(state.viewer(caller), wanted.from, wanted.limit)
-    OrderList { orders: page.items.map(((id, each)) => views.of_order(id, each)), next: page.next }
+    OrderList {
+      orders: page.items.map(((id, each)) => views.of_order(state, id, each)),
+      next: page.next,
+    }
   })
 }
 
 fn show(caller: SignedIn<Text>, request: Request, id: Str) -> OrderView {
-  database.read(request, state => views.of_order(id, state.order(state.viewer(caller), id)))
+  database.read(request, state => views.of_order(state, id, state.order(state.viewer(caller), id)))
 }

@@ -47,6 +47,15 @@ pub const database = saved_state.Database<State>.new()
 
 pub fn State.add_order(edit self, id: Str, take new: Order) { @orders.insert(id, new) }
 
+// Whether the owner has changed or removed the hoop or the fabric since the order's latest revision
+// was checked against them. That no longer matters once it's in production.
+pub fn State.is_outdated(self, row: Order) -> Bool {
+  terms = row.latest?.proposal.terms else return false
+  row.released is none
+    and (@hoops.get(terms.hoop_name) != terms.hoop
+      or @fabrics.get(terms.fabric_name) != terms.fabric)
+}
+
 pub State is saved_state.Stored {
   keeps_members = true
 
@@ -106,6 +115,16 @@ pub State is saved_state.Stored {
     kept_every_step =
       tx.keeps_rule("production takes the checks and both approvals", took_every_step)
     proved require kept_every_step
+
+    checks_are_current = orders.all_changes(before.orders, (_, _, now) => {
+      if now?.released is none { return true }
+      terms = now?.latest?.proposal.terms else return false
+      hoops.get(terms.hoop_name) == terms.hoop and fabrics.get(terms.fabric_name) == terms.fabric
+    })
+
+    kept_current =
+      tx.keeps_rule("production uses the hoop and fabric that were checked", checks_are_current)
+    proved require kept_current
 
     is_final = orders.all_old_rows(before.orders, row => row.released is none)
     kept_final = tx.keeps_rule("an order in production doesn't change", is_final)

@@ -38,6 +38,8 @@ fn shop_with(take row: Order) -> State {
   var state = State {}
   state.appoint("dee", Duties { is_designer: true })
   state.appoint("otto", Duties { is_operator: true })
+  state.hoops.put("small", samples.hoop)
+  state.fabrics.put("denim", samples.fabric)
   state.add_order("1", row)
   state
 }
@@ -161,6 +163,18 @@ test "the moves in production fit the hoop, and are as many as were priced" {
     "otto",
     leaf + each("jump 0 -30.1", "stitch 9 0"),
   ) == "the moves in production fit the hoop, and are as many as were priced"
+}
+
+test "production uses the hoop and fabric that were checked" {
+  var row = samples.new_order()
+  chosen = each(
+    Terms { ..terms, hoop: Hoop { width_mm: 200, height_mm: 60 } },
+    Terms { ..terms, fabric_name: "silk" },
+  )
+  _ = row.revise(proposal_of(leaf, chosen), signed("dee"))
+  for approval in Approval.all { row.approve(approval, decided(1)) }
+  expect broken_by_release(row, "otto", leaf)
+    == "production uses the hoop and fabric that were checked"
 }
 
 test "an order in production doesn't change" {

@@ -7,6 +7,7 @@ import ./crowding { Patch, patch_side }
 import ./measure { Extent, Strand }
 import ./order { Decision, Order, Revision, Signature, Stage, Verdict }
 import ./proposal { Proposal }
+import ./state { State }
 
 // ## Orders
 
@@ -16,19 +17,21 @@ pub data OrderView {
   customer: Text,
   opened_at: Moment,
   stage: Stage,
+  outdated: Bool,
   latest_revision: Int?,
   production: ProductionView?,
 }
 
 pub OrderView is Json { writes_null = true }
 
-pub fn of_order(id: Str, shown: Order) -> OrderView {
+pub fn of_order(state: State, id: Str, shown: Order) -> OrderView {
   OrderView {
     id,
     title: shown.title,
     customer: shown.customer_name,
     opened_at: shown.opened_at,
     stage: shown.stage(),
+    outdated: state.is_outdated(shown),
     latest_revision: shown.latest?.number,
     production: of_production(shown),
   }
