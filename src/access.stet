@@ -72,13 +72,14 @@ pub fn State.order(self, viewer: Viewer, id: Str) -> Order {
 pub fn State.page_of_orders(
   self,
   viewer: Viewer,
+  stage: Stage?,
   cursor: Str,
   limit: Int,
 ) -> store.Page<(Text, Order)> {
   claim every item in result.items { viewer.works_here() or item.1.customer_id == viewer.id }
 
   customer_id = if viewer.works_here() { "" } else { viewer.id }
-  rows = @orders.all_with_key(it => it.lists, customer_id).reversed()
+  rows = @orders.all_with_key(it => it.lists, (customer_id, stage?.name else "")).reversed()
   rows.page(cursor, limit, (id, row) => if viewer.may_see(row) { (id, row) } else { none })
 }
 

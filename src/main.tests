@@ -309,6 +309,23 @@ test "a revision says which steps have to be repeated" with scenarios {
   })
 }
 
+test "orders can be listed by the step that they wait for" with scenarios {
+  with_server(() => {
+    shop = open_the_shop()
+    _ = sign_up("bo")
+    (ready, anns, bos) = (shop.ready_order(), shop.open_order("ann"), shop.open_order("bo"))
+    for order in [anns, bos] { expect shop.submit(order, leaf).status() == 201 }
+
+    expect shop.designer.get("/orders?stage=needs_design").int_at("orders.size") == 0
+    expect shop.designer.get("/orders?stage=needs_customer").int_at("orders.size") == 2
+    expect shop.ann.get("/orders?stage=needs_customer").json_at("orders")
+      == "[{shop.ann.get(anns).body}]"
+    expect shop.operator.get("/orders?stage=ready").json_at("orders")
+      == "[{shop.ann.get(ready).body}]"
+    expect shop.operator.get("/orders?stage=done").status() == 400
+  })
+}
+
 // ## Production
 
 test "a recolored order is sewn at its approved price with no new trial, and is then final"

@@ -3,7 +3,7 @@ import error
 import json { Json }
 import server/http { Created, Reply, Request, Response, SignedIn }
 import server/verbs { Verbs }
-import ./order { Order, Title }
+import ./order { Order, Stage, Title }
 import ./state { database }
 import ./views { OrderView }
 
@@ -33,14 +33,14 @@ fn open(caller: SignedIn<Text>, request: Request, new: NewOrder) -> Response {
 }
 
 type PageSize = Int where 1 <= it <= 200
-data Wanted is http.Query { from: Text = "", limit: PageSize = 50 }
+data Wanted is http.Query { stage: Stage?, from: Text = "", limit: PageSize = 50 }
 
 data OrderList { orders: List<OrderView>, next: Text? }
 OrderList is Json { writes_null = true }
 
 fn list(caller: SignedIn<Text>, request: Request, wanted: Wanted) -> OrderList {
   database.read(request, state => {
-    page = state.page_of_orders(state.viewer(caller), wanted.from, wanted.limit)
+    page = state.page_of_orders(state.viewer(caller), wanted.stage, wanted.from, wanted.limit)
     OrderList {
       orders: page.items.map(((id, each)) => views.of_order(state, id, each)),
       next: page.next,

@@ -7,20 +7,23 @@ import server/saved_state { Tx }
 import server/store
 import ./catalog { Fabric, Hoop, Prices }
 import ./design { Design, Move }
-import ./order { Approval, Decision, Note, Order, Refusal, Revision, Signature }
+import ./order { Approval, Decision, Note, Order, Refusal, Revision, Signature, Stage }
 import ./order_rules
 import ./proposal { Proposal }
 
 // The account role of the shop's owner. Everyone who signs up has role 0.
 pub const owner_role = 1
 
-// The lists that an order is in, by its customer's id. "" stands for any customer.
-pub data OrderIndexes { lists: store.Index<Text> }
+// The lists that an order is in, by its customer's id and its stage's name. "" stands for any.
+pub data OrderIndexes { lists: store.Index<(Text, Text)> }
 
 pub OrderIndexes is store.Indexes<Text, Order> {
   fn add_keys(edit self, _id: Text, row: Order) {
-    @lists.add("")
-    @lists.add(row.customer_id)
+    stage = row.stage().name
+    @lists.add(("", ""))
+    @lists.add(("", stage))
+    @lists.add((row.customer_id, ""))
+    @lists.add((row.customer_id, stage))
   }
 }
 
