@@ -1,5 +1,6 @@
 // These tests run the real server on a simulated network, disk and clock.
 import json
+import tasks
 import server/scenarios { Reply, TestClient, anonymous, as_user, power_loss, start }
 import ./samples { leaf }
 
@@ -395,5 +396,74 @@ test "after a fabric's limits change, the same design is checked again and keeps
 
     expect shop.owner.delete("/fabrics/denim").status() == 204
     expect shop.ann.get(order).json_at("outdated") == "false"
+  })
+}
+
+// ## Races and failures
+// With `only: []` there are no faults, and just the order of the server's tasks changes.
+
+test "an approval that races with a change of color never covers the new color" with scenarios {
+  with_server(() => {
+    shop = open_the_shop()
+    order = shop.open_order()
+    expect shop.submit(order, leaf).status() == 201
+    statuses = simulate(only: [], () => tasks.map_index(2, i => match i {
+      0 => shop.ann.post("{order}/revisions/1/approval", yes).status()
+      else => shop.submit(order, leaf.replace("#008000", "#0000ff")).status()
+    }))
+
+    first = shop.ann.get("{order}/revisions/1").text_at("customer_approval.status")
+    expect statuses == if first == "approved" { [200, 201] } else { [409, 201] }
+    expect shop.stage(order) == "needs_customer"
+  })
+}
+
+test "when a release races with a withdrawal or a revision, just one of them happens"
+    with scenarios {
+  with_server(() => {
+    shop = open_the_shop()
+    order = shop.ready_order()
+    statuses = simulate(only: [], () => tasks.map_index(3, i => match i {
+      0 => shop.operator.post("{order}/revisions/1/production", "").status()
+      1 => shop.ann.post("{order}/revisions/1/approval", no).status()
+      else => shop.submit(order, leaf + "stitch 9 1").status()
+    }))
+
+    if shop.stage(order) == "in_production" {
+      expect statuses == [200, 409, 409]
+    } else {
+      expect statuses[0] == 409 and statuses[2] == 201 and shop.stage(order) == "needs_customer"
+    }
+  })
+}
+
+fn numbered_design(i: Int) -> Text { "thread #000000\nstitch {i}.0 0.0\n" }
+
+fn Shop.submit_with_key(self, order: Str, i: Int) -> Reply {
+  keyed = @designer.with_header("idempotency-key", "key-{i}")
+  keyed.post("{order}/revisions?{usual_choices}", numbered_design(i), :text)
+}
+
+// This runs many times, each with a different crash, power loss, full disk or failed sync.
+test "whatever fails, an acknowledged revision is kept, and a retry doesn't add it twice"
+    with scenarios {
+  set_time_limit(5m)
+  with_server(() => {
+    shop = open_the_shop()
+    order = shop.open_order()
+    replies = simulate(() => tasks.map_index(2, i => shop.submit_with_key(order, i)))
+    for i, reply in replies {
+      if reply.end is :status(201) {
+        expect shop.ann.get("{order}/revisions/{reply.int_at("number")}/design").body
+          == numbered_design(i)
+      }
+    }
+
+    for i in 0..2 {
+      number = shop.submit_with_key(order, i).int_at("number")
+      expect shop.ann.get("{order}/revisions/{number}/design").body == numbered_design(i)
+    }
+
+    expect shop.ann.get(order).int_at("latest_revision") == 2
   })
 }
