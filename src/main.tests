@@ -1,6 +1,8 @@
 // These tests run the real server on a simulated network, disk and clock.
 import json
 import tasks
+import server/access_test { Customer }
+import server/request_search
 import server/scenarios { Reply, TestClient, anonymous, as_user, power_loss, start }
 import ./samples { leaf }
 
@@ -466,4 +468,56 @@ test "whatever fails, an acknowledged revision is kept, and a retry doesn't add 
 
     expect shop.ann.get(order).int_at("latest_revision") == 2
   })
+}
+
+// ## Every route, as every kind of caller
+// These find each route by themselves, including any that's added later.
+
+fn with_open_shop(scene: fn()) {
+  with_server(() => {
+    _ = open_the_shop()
+    scene()
+  })
+}
+
+// A customer who has one order in production, and another that's waiting for them.
+fn set_up_customer(name: Str) -> Customer {
+  shop = Shop {
+    owner: log_in("olga"),
+    designer: log_in("dee"),
+    operator: log_in("otto"),
+    ann: sign_up(name),
+  }
+
+  (sewn, waiting) = (shop.open_order(name), shop.open_order(name))
+  for order in [sewn, waiting] { expect shop.submit(order, leaf).status() == 201 }
+  expect shop.ann.post("{sewn}/revisions/1/approval", yes).status() == 200
+  expect shop.operator.post("{sewn}/revisions/1/trial", yes).status() == 200
+  expect shop.operator.post("{sewn}/revisions/1/production", "").status() == 200
+
+  spare = log_in(name)
+  Customer {
+    people: [shop.ann],
+    staff: [shop.owner, shop.designer, shop.operator],
+    staff_only: [
+      "/hoops/*",
+      "/fabrics/*",
+      "/prices",
+      "/staff/*",
+      "POST /orders",
+      "POST /orders/:id/revisions",
+      "/orders/:id/revisions/:number/trial",
+      "/orders/:id/revisions/:number/production",
+    ],
+    leavers: [(spare, spare.new_request("POST", "/logout", ""))],
+  }
+}
+
+test "each route keeps customers apart" with scenarios {
+  set_time_limit(5m)
+  access_test.run(with_open_shop, set_up_customer)
+}
+
+test "no sequence of requests breaks a rule" (seed: request_search.Seed) with scenarios {
+  request_search.run(with_open_shop, seed, set_up_customer)
 }
