@@ -251,6 +251,7 @@ test "the customer gets a picture of the revision" with scenarios {
     picture = shop.ann.get("{order}/revisions/1/picture")
     expect picture.header("content-type").starts_with("image/svg+xml")
     expect picture.body.contains(`stroke="#a52a2a"`)
+    expect sign_up("bo").get("{order}/revisions/1/picture").status() == 404
   })
 }
 
@@ -515,7 +516,7 @@ fn set_up_customer(name: Str) -> Customer {
 
 test "each route keeps customers apart" with scenarios {
   set_time_limit(5m)
-  access_test.run(with_open_shop, set_up_customer)
+  access_test.run(with_open_shop, set_up_customer, [:shared("/catalog")])
 }
 
 test "no sequence of requests breaks a rule" (seed: request_search.Seed) with scenarios {

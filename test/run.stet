@@ -1,32 +1,117 @@
-// Tries the built server, on real sockets and files. This starts in an empty folder, with the
-// program's path in PROGRAM, a free port in PORT, and its address in URL.
+// Takes the largest designs through the built server, on real sockets and files. This starts in an
+// empty folder, with the program's path in PROGRAM, a free port in PORT, and its address in URL.
 import exec
-import json { Json }
+import json
 import settings
 import web
 
-data Login is Json { name: Text, password: Text }
-data Session is Json { token: Text }
+const most_stitches = 499_999  // With its thread, a design then has the most commands.
 
 // Starts the server, and waits until it says that it's ready.
 fn start() -> exec.Child {
   program = settings.program("PROGRAM") else panic("PROGRAM isn't set")
-  options = exec.Start { output: :pipe, error: :inherit, overrides: exec.any_environment() }
+  options = exec.Start {
+    output: :pipe,
+    error: :inherit,
+    settings: [
+      exec.EnvVar { name: "OWNER_NAME", value: "olga" },
+      exec.EnvVar { name: "OWNER_PASSWORD", value: "a long password" },
+    ],
+    overrides: exec.any_environment(),
+  }
+
   :started(server) = exec.start(program, options) else panic("the server didn't start")
   if Exec.stream(server, :output)?.next() is none { panic("the server didn't start") }
   server
 }
 
-fn main() {
+// `path` is /join or /login.
+fn sign_in(path: Url, name: Str) -> web.Client {
   url = settings.url("URL") else panic("URL isn't set")
-  var api = web.Client { site: web.site(url) }, server = start()
-  login = json.encode(Login { name: "ann", password: "a long password" })
-  _ = api.post_json<Session>("/join", login)
+  var client = web.Client { site: web.site(url), timeout: 60s }
+  login = json.object().put("name", name).put("password", "a long password").finish()
+  client.auth = web.bearer_from_secret(send(client, "POST", path, login).at("token").text(), url)
+  client
+}
 
-  // The account is really on the disk.
+// This fails unless the status is a 2xx.
+fn send(client: web.Client, method: Str, path: Url, body: Str) -> json.Doc {
+  json.parse(
+    client.request(path, web.Request { method, body: :bytes("application/json", body) }).body
+  )
+}
+
+fn submit(designer: web.Client, id: Str, design: Str) -> json.Doc {
+  path: Url = "/orders/{id}/revisions?fabric=canvas&hoop=huge&garments=40"
+  json.parse(designer.post(path, :bytes("text/plain", design)).body)
+}
+
+// Rows of 1,000 stitches, which go back and forth.
+fn field_of_stitches(pitch_mm: Int) -> Text {
+  var text = "thread #1f3a93\n"
+  for i in 0..most_stitches {
+    row = i / 1_000
+    column = if row % 2 == 0 { i % 1_000 } else { 999 - i % 1_000 }
+    text.add("stitch {(column - 500) * pitch_mm}.0 {(row - 250) * pitch_mm}.0\n")
+  }
+
+  text
+}
+
+// Every stitch is too long, and every hole is used twice, so this has the most to report.
+fn worst_design() -> Text {
+  var text = "thread #1f3a93\n"
+  for i in 0..most_stitches {
+    hole = i % 250_000 * 7_919 % 250_000
+    text.add("stitch {hole % 500 * 4 - 1_000} {hole / 500 * 4 - 1_000}\n")
+  }
+
+  text
+}
+
+fn check(holds: Bool, what: Literal) {
+  if not holds { panic("expected that {what}") }
+}
+
+fn main() {
+  var server = start()
+  (olga, ann) = (sign_in("/login", "olga"), sign_in("/join", "ann"))
+  _ = send(olga, "PUT", "/staff/olga", `{"designer":true,"operator":true}`)
+  _ = send(olga, "PUT", "/hoops/huge", `{"width_mm":2000,"height_mm":2000}`)
+  _ = send(olga, "PUT", "/prices", `{"per_order":25,"per_garment":2,"per_thousand_stitches":1.25}`)
+  canvas = json.object()
+    .put("max_design_mm", 2_000)
+    .put("max_stitch_mm", 3)
+    .put("max_stitches_per_patch", 1)
+    .put("max_sewing_minutes", 1_000)
+    .put("stitches_per_minute", 800)
+  _ = send(olga, "PUT", "/fabrics/canvas", canvas.finish())
+  id = send(olga, "POST", "/orders", `{"customer":"ann","title":"Banners"}`).at("id").text()
+
+  checks = submit(olga, id, worst_design())
+  check(
+    checks.at("checks").at("long_stitches").at("count").int() == 499_998,
+    "every stitch is long",
+  )
+  check(
+    checks.at("checks").at("crowded_patches").at("count").int() == 249_999,
+    "each pair is crowded",
+  )
+
+  // Blank lines fill the body to its limit.
+  design = field_of_stitches(2)
+  _ = submit(olga, id, "\n".repeat((16 << 20) - design.size) + design)
+  check(
+    ann.get("/orders/{id}/revisions/2/picture").body.count(byte => byte == 'L') == 2 * 499_998,
+    "it's all drawn",
+  )
+  _ = send(ann, "POST", "/orders/{id}/revisions/2/approval", `{"approved":true}`)
+  _ = send(olga, "POST", "/orders/{id}/revisions/2/trial", `{"approved":true}`)
+
   _ = exec.stop(server, :kill, 0s)
   server = start()
-  _ = api.post_json<Session>("/login", login)
-
-  if exec.stop(server, :term, 10s) is not :exited(0) { panic("the server didn't stop cleanly") }
+  released = send(olga, "POST", "/orders/{id}/revisions/2/production", "")
+  check(released.at("production").at("price").json() == "25104.95", "each stitch is priced")
+  check(olga.get("/orders/{id}/revisions/2/design").body == design.bytes, "the design is intact")
+  check(exec.stop(server, :term, 10s) is :exited(0), "the server stops cleanly")
 }
