@@ -108,7 +108,19 @@ test "the catalog shows what the owner has entered and not removed" with scenari
   })
 }
 
-// ## Staff
+// ## Accounts and staff
+
+test "a new password takes the old one, and ends a stolen session" with scenarios {
+  with_server(() => {
+    (ann, thief) = (sign_up("ann"), log_in("ann"))
+    expect thief.post("/password", `{"old_password":"a guess","new_password":"a better one"}`)
+        .status()
+      == 403
+    changed = ann.post("/password", `{"old_password":"ann password","new_password":"a better one"}`)
+    expect as_user("ann").with_login(changed).get("/orders").status() == 200
+    expect thief.get("/orders").status() == 401
+  })
+}
 
 test "the owner appoints and dismisses staff" with scenarios {
   with_server(() => {
