@@ -495,11 +495,16 @@ fn with_open_shop(scene: fn()) {
 
 // A customer who has one order in production, and another that's waiting for them.
 fn set_up_customer(name: Str) -> Customer {
+  passwords =
+    json.object().put("old_password", "a first password").put("new_password", "{name} password")
+  joined = anonymous().post("/join", "name={name}&password=a+first+password", :form)
+  expect as_user(name).with_login(joined).post("/password", passwords.finish()).status() == 200
+
   shop = Shop {
     owner: log_in("olga"),
     designer: log_in("dee"),
     operator: log_in("otto"),
-    ann: sign_up(name),
+    ann: log_in(name),
   }
 
   (sewn, waiting) = (shop.open_order(name), shop.open_order(name))
