@@ -84,11 +84,19 @@ pub fn State.page_of_orders(
 }
 
 pub fn State.revision(self, viewer: Viewer, id: Str, number: Int) -> Revision {
+  claim if succeeds {
+    viewer.works_here() or @orders.row(id)?.customer_id == viewer.id
+  }
+
   if @order(viewer, id).latest is some(latest) and latest.number == number { return latest }
   error.found(@superseded.get((id, number)))
 }
 
 pub fn State.design(self, viewer: Viewer, id: Str, number: Int) -> Design {
+  claim if succeeds {
+    viewer.works_here() or @orders.row(id)?.customer_id == viewer.id
+  }
+
   proposed = @revision(viewer, id, number).proposal
   pattern =
     @patterns.get((id, proposed.fingerprint)) else panic("a revision is saved with its moves")

@@ -1,11 +1,7 @@
 // Measures a design's moves. Lengths here are in tenths of a millimeter.
 import ./design { Move, Point }
 
-pub fn stitch_count(moves: [Move]) -> Int {
-  claim result == moves.count(move => move is :stitch(_))
-
-  moves.count(move => move is :stitch(_))
-}
+pub fn stitch_count(moves: [Move]) -> Int { moves.count(move => move is :stitch(_)) }
 
 // Where the needle goes through the cloth, in the order of sewing.
 pub fn holes(moves: [Move]) -> List<Point> {

@@ -31,6 +31,7 @@ pub Proposal is store.Row, Equal
 pub fn Proposal.new(design: Design, terms: Terms) -> Proposal {
   claim result.terms == terms and result.colors == design.colors
   claim result.fingerprint == fingerprint(design.moves)
+  claim result.report.stitches == design.moves.count(move => move is :stitch(_))
   claim result.passes(:hoop)
     == measure.stays_within(design.moves, terms.hoop.width_mm.units, terms.hoop.height_mm.units)
   claim is_exact_price(result.price, design.moves.count(move => move is :stitch(_)), terms)

@@ -62,6 +62,7 @@ pub fn State.is_outdated(self, row: Order) -> Bool {
 pub State is saved_state.Stored {
   keeps_members = true
 
+  // This runs after every change, which saves nothing if it breaks a rule. state.tests breaks each.
   fn rules(before: State, after: State, edit tx: Tx) {
     // A new table won't compile until it's listed here.
     State { hoops, fabrics, prices, staff, orders, superseded, patterns } = after
@@ -81,6 +82,7 @@ pub State is saved_state.Stored {
     kept_stays_theirs = tx.keeps_rule("an order stays its customer's", stays_theirs)
     proved require kept_stays_theirs
 
+    // The latest revision's verdicts may change, but not what it proposes.
     history_is_fixed = superseded.all_old_rows(before.superseded, _ => false)
       and patterns.all_old_rows(before.patterns, _ => false)
       and orders.all_changes(before.orders, (id, was, now) => {
@@ -110,9 +112,10 @@ pub State is saved_state.Stored {
     kept_was_tried = tx.keeps_rule("an operator approved a trial of this sewing", was_tried)
     proved require kept_was_tried
 
-    took_every_step = orders.all_changes(before.orders, (_, _, now) => {
-      now?.released is none
-        or (is_an_operator and now?.latest is some(sewn) and order_rules.may_be_sewn(sewn))
+    took_every_step = orders.all_changes(before.orders, (_, was, now) => {
+      if now?.released is none { return true }
+      sewn = now?.latest else return false
+      is_an_operator and was?.latest == sewn and order_rules.may_be_sewn(sewn)
     })
 
     kept_every_step =
@@ -133,6 +136,7 @@ pub State is saved_state.Stored {
     kept_final = tx.keeps_rule("an order in production doesn't change", is_final)
     proved require kept_final
 
+    // The proofs don't follow a design's moves into the table, so this is checked on each release.
     moves_agree = orders.all_changes(before.orders, (id, _, now) => {
       if now?.released is none { return true }
       sewn = now?.latest?.proposal else return false

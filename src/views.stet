@@ -48,7 +48,7 @@ pub data ProductionView {
 
 fn of_production(shown: Order) -> ProductionView? {
   claim if shown.released is not none and shown.latest is some(sewn) {
-    result?.price == sewn.proposal.price
+    result?.price == sewn.proposal.price and result?.stitches == sewn.proposal.report.stitches
   }
 
   released = try shown.released
