@@ -15,3 +15,17 @@ Each has the answer that the service uses today.
 4. I pay the price that I approved, and it comes from the exact stitch count of that revision.
 5. Nobody approves in my place, and no other customer sees my order.
 6. A revision doesn't change once it's submitted, and an order doesn't change once it's in production.
+
+## Other rules
+- The customer or an operator may reject a revision at any time before production, even one that's been approved. The rejection replaces that approval, and stands until the next revision, which asks again.
+- The trial can only be approved after the customer has approved.
+- A revision that fails the shop checks is saved, and can be looked at, but not approved.
+- A revision is priced at the rates of the day it's submitted, and later rates don't change it. Half a cent rounds up. Prices have no currency and no tax.
+- A measurement that's exactly at its limit passes.
+- Sewing time counts a jump as a stitch, and adds 5 seconds for each trim and 20 for each thread, including the first.
+- A crowded patch includes its left and bottom edges, and not the other two. Those that are counted don't overlap. A report lists the 20 worst patches and the 20 longest stitches.
+- Adding, removing or moving a change of thread changes the moves, even between two threads of one color, so it needs a new trial.
+- A design has at least one stitch, at most 500,000 commands and 500 threads, and takes at most 16 MiB. Its positions are within 1,000 mm of the center. Its comments and spacing aren't kept.
+- Anyone may make an account, and is a customer until the owner appoints them. The owner can design or operate only by appointing themselves, and can never approve for a customer.
+- What a designer or an operator has done still stands after they're dismissed.
+- Accounts and orders can't be removed, and a forgotten password can't be reset.
