@@ -30,6 +30,13 @@ test "each of the fabric's limits may be reached, but not passed" {
   expect failed("stitch 0 0;" + "jump 0 0;".repeat(100)) == [:sewing_time]
 }
 
+test "the fabric limits a design's height as it does its width" {
+  tall_hoop = Hoop { width_mm: 100, height_mm: 100 }
+  expect report_on("stitch 0 -40; trim; stitch 0 40").passes(:size, tall_hoop, fabric)
+  expect not report_on("stitch 0 -40; trim; stitch 0 40.1").passes(:size, tall_hoop, fabric)
+  expect report_on("stitch -40 -40; trim; stitch 40 40").passes(:size, tall_hoop, fabric)
+}
+
 test "a report counts every fault, and lists the worst" {
   var commands = ""
   for i in 0..30 { commands.add("stitch {i * 10} 0;".repeat(5)) }

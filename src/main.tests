@@ -153,6 +153,8 @@ test "a designer opens an order for someone who has an account" with scenarios {
     expect shop.designer.post("/orders", `{"customer":"bo","title":"Caps"}`).status() == 400
     opened = shop.designer.post("/orders", jackets)
     expect opened.status() == 201 and opened.text_at("customer") == "ann"
+    expect opened.text_at("title") == "Jackets" and opened.text_at("stage") == "needs_design"
+    expect opened.text_at("opened_at").starts_with("2027-03-01T09:")
     expect shop.ann.get("/orders/{opened.text_at("id")}").body == opened.body
   })
 }
@@ -187,6 +189,7 @@ test "each revision is measured and priced, and keeps its price when the rates c
     first = shop.submit(order, leaf)
     expect first.status() == 201 and first.int_at("number") == 1 and first.int_at("stitches") == 4
     expect first.json_at("price") == "105.20" and first.json_at("checks.failed") == "[]"
+    expect first.json_at("rates") == json.encode(samples.prices)
 
     dearer = `{"per_order":30,"per_garment":2,"per_thousand_stitches":1.25}`
     expect shop.owner.put("/prices", dearer).status() == 200
@@ -366,6 +369,7 @@ test "a recolored order is sewn at its approved price with no new trial, and is 
     expect released.int_at("production.revision") == 2
       and released.int_at("production.stitches") == 4
     expect released.json_at("production.price") == "105.20"
+    expect released.int_at("production.garments") == 40
 
     expect shop.submit(order, leaf).text_at("error") == "in_production"
     expect shop.ann.post("{second}/approval", no).text_at("error") == "in_production"
