@@ -22,6 +22,27 @@ pub data Report {
 }
 
 pub fn inspect(moves: [Move], fabric: Fabric) -> Report {
+  claim result.stitches == moves.count(move => move is :stitch(_))
+  claim every hoop: Hoop {
+    result.passes(:hoop, hoop, fabric)
+      == measure.stays_within(moves, hoop.width_mm.units, hoop.height_mm.units)
+  }
+
+  claim every hoop: Hoop {
+    result.passes(:size, hoop, fabric)
+      == measure.is_no_larger_than(moves, fabric.max_design_mm.units)
+  }
+
+  claim every hoop: Hoop {
+    result.passes(:long_stitches, hoop, fabric)
+      == measure.has_no_stitch_over(moves, fabric.max_stitch_mm.units)
+  }
+
+  claim every hoop: Hoop {
+    result.passes(:sewing_time, hoop, fabric)
+      == measure.is_sewn_within(moves, fabric.stitches_per_minute, fabric.max_sewing_minutes)
+  }
+
   holes = measure.holes(moves)
   strands = measure.strands(moves)
   var too_long = strands.filter(strand => strand.length() > fabric.max_stitch_mm.units)
