@@ -1,7 +1,7 @@
 // What `State.rules` asks of each change to an order. These spell out their own comparisons, and
 // don't call the functions that make the changes, so that one slip can't be in both.
 import ./design { Move }
-import ./order { Revision }
+import ./order { Order, Revision, Signature, Verdict }
 import ./proposal { Proposal }
 
 // An approval is given by the customer, of the proposal that's there, or else it's kept from a
@@ -33,15 +33,74 @@ pub fn has_true_trial(was: Revision?, now: Revision, is_an_operator: Bool) -> Bo
     and tried.terms.hoop == proposed.terms.hoop
 }
 
+// A rejection is of a revision that's already there, and comes from whoever decides that step.
+pub fn has_true_rejections(
+  was: Revision?,
+  now: Revision,
+  is_the_customer: Bool,
+  is_an_operator: Bool,
+) -> Bool {
+  if now.customer is not :rejected(_) and now.trial is not :rejected(_) { return true }
+  earlier = was else return false
+  earlier.number == now.number
+    and (now.customer is not :rejected(_) or now.customer == earlier.customer or is_the_customer)
+    and (now.trial is not :rejected(_) or now.trial == earlier.trial or is_an_operator)
+}
+
+// While a revision is the latest, the only way to undo a verdict is to reject what was approved.
+pub fn keeps_verdicts(was: Revision, now: Revision) -> Bool {
+  was.number != now.number
+    or (may_follow(was.customer, now.customer) and may_follow(was.trial, now.trial))
+}
+
+fn may_follow(was: Verdict, now: Verdict) -> Bool {
+  was == now or was is :pending or (was is :approved(_) and now is :rejected(_))
+}
+
+// A new approval is of a revision that was already there, passed the checks and wasn't rejected.
+// A trial also needs the customer's approval to stand.
+pub fn approves_in_turn(was: Revision, now: Revision) -> Bool {
+  customer_approves = now.customer is :approved(_) and now.customer != was.customer
+  operator_approves = now.trial is :approved(_) and now.trial != was.trial
+  if not customer_approves and not operator_approves { return true }
+
+  was.number == now.number
+    and passes_every_check(now.proposal)
+    and now.trial is not :rejected(_)
+    and now.customer is :approved(_)
+    and (not operator_approves or was.customer is :approved(_))
+}
+
+// Each step that's new since `was` has this signature, and a decision names its own revision.
+pub fn is_signed(was: Order?, now: Order, signature: Signature) -> Bool {
+  latest = now.latest else return true
+  earlier = was?.latest
+  (now.released == was?.released or now.released == signature)
+    and (earlier?.number == latest.number or latest.submitted == signature)
+    and (earlier?.customer == latest.customer or is_from(latest.customer, latest.number, signature))
+    and (earlier?.trial == latest.trial or is_from(latest.trial, latest.number, signature))
+}
+
+fn is_from(verdict: Verdict, number: Int, signature: Signature) -> Bool {
+  match verdict {
+    :pending => true
+    :approved(decision) | :rejected(decision) =>
+      decision.revision == number and decision.by == signature
+  }
+}
+
 pub fn may_be_sewn(revision: Revision) -> Bool {
-  proposed = revision.proposal
+  passes_every_check(revision.proposal)
+    and revision.customer is :approved(_)
+    and revision.trial is :approved(_)
+}
+
+fn passes_every_check(proposed: Proposal) -> Bool {
   proposed.passes(:hoop)
     and proposed.passes(:size)
     and proposed.passes(:long_stitches)
     and proposed.passes(:crowded_patches)
     and proposed.passes(:sewing_time)
-    and revision.customer is :approved(_)
-    and revision.trial is :approved(_)
 }
 
 // A last look at the stored moves, which are what the operator downloads and sews.

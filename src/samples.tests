@@ -37,7 +37,9 @@ pub fn new_order() -> Order {
   Order { customer_id: "ann", customer_name: "ann", title: "Jackets", opened_at: Moment.epoch() }
 }
 
-pub fn decided(revision: Int) -> Decision { Decision { revision, by: signed("someone"), note: "" } }
+pub fn decided(revision: Int, name: Str = "someone") -> Decision {
+  Decision { revision, by: signed(name), note: "" }
+}
 
 pub fn submitted(text: Str) -> Order {
   var row = new_order()

@@ -112,6 +112,30 @@ pub State is saved_state.Stored {
     kept_was_tried = tx.keeps_rule("an operator approved a trial of this sewing", was_tried)
     proved require kept_was_tried
 
+    rejections_are_true = orders.all_changes(before.orders, (_, was, now) => {
+      latest = now?.latest else return true
+      is_the_customer = was?.customer_id == tx.user_id
+      order_rules.has_true_rejections(was?.latest, latest, is_the_customer, is_an_operator)
+    })
+
+    kept_rejections = tx.keeps_rule("only whoever decides a step rejects it", rejections_are_true)
+    proved require kept_rejections
+
+    verdicts_stand = orders.all_changes(before.orders, (_, was, now) => {
+      order_rules.keeps_verdicts(was?.latest else return true, now?.latest else return false)
+    })
+
+    kept_verdicts = tx.keeps_rule("a verdict isn't cleared or rewritten", verdicts_stand)
+    proved require kept_verdicts
+
+    in_turn = orders.all_changes(before.orders, (_, was, now) => {
+      order_rules.approves_in_turn(was?.latest else return true, now?.latest else return false)
+    })
+
+    kept_in_turn =
+      tx.keeps_rule("the checks come first, then the customer, then the trial", in_turn)
+    proved require kept_in_turn
+
     took_every_step = orders.all_changes(before.orders, (_, was, now) => {
       if now?.released is none { return true }
       sewn = now?.latest else return false
@@ -135,6 +159,15 @@ pub State is saved_state.Stored {
     is_final = orders.all_old_rows(before.orders, row => row.released is none)
     kept_final = tx.keeps_rule("an order in production doesn't change", is_final)
     proved require kept_final
+
+    // Only a test makes a change for someone who has no account.
+    signer = Signature { name: tx.members.get(tx.user_id)?.name else tx.user_id, at: tx.now }
+    is_signed = orders.all_changes(before.orders, (_, was, now) => {
+      order_rules.is_signed(was, now else return true, signer)
+    })
+
+    kept_signed = tx.keeps_rule("a step is signed by whoever took it", is_signed)
+    proved require kept_signed
 
     // The proofs don't follow a design's moves into the table, so this is checked on each release.
     moves_agree = orders.all_changes(before.orders, (id, _, now) => {

@@ -1,5 +1,6 @@
 // These tests break each rule in `State.rules` on purpose. The routes never do, so nothing else
 // would notice if a rule were weakened or removed.
+import ./order { Verdict }
 import ./proposal { Terms }
 import ./samples { decided, leaf, proposal_of, signed, submitted, terms }
 
@@ -88,16 +89,14 @@ fn broken_by_keeping(approval: Approval, proposed: Proposal) -> Text? {
     next.trial = previous.trial
   }
 
-  broken_rule(shop_with(row), "dee", 0, state => {
-    state.superseded.insert(("1", 1), previous)
-    state.orders.put("1", Order { ..row, latest: next })
-  })
+  broken_by_revision(row, next)
 }
 
 test "the customer approved this look and price" {
   rule = "the customer approved this look and price"
   approve = submitted(leaf)
-  expect broken_by_edit(approve, "ann", it => it.approve(:customer, decided(1)) catch _ {}) is none
+  expect broken_by_edit(approve, "ann", it => it.approve(:customer, decided(1, "ann")) catch _ {})
+    is none
   expect broken_by_edit(approve, "dee", it => it.approve(:customer, decided(1)) catch _ {}) == rule
 
   expect broken_by_keeping(:customer, proposal_of(leaf)) is none
@@ -115,7 +114,8 @@ test "an operator approved a trial of this sewing" {
   rule = "an operator approved a trial of this sewing"
   var row = submitted(leaf)
   row.approve(:customer, decided(1))
-  expect broken_by_edit(row, "otto", it => it.approve(:trial, decided(1)) catch _ {}) is none
+  expect broken_by_edit(row, "otto", it => it.approve(:trial, decided(1, "otto")) catch _ {})
+    is none
   expect broken_by_edit(row, "dee", it => it.approve(:trial, decided(1)) catch _ {}) == rule
 
   expect broken_by_keeping(:trial, proposal_of(leaf.replace("#008000", "#0000ff"))) is none
@@ -126,6 +126,102 @@ test "an operator approved a trial of this sewing" {
   ]
 
   for proposed in changed { expect broken_by_keeping(:trial, proposed) == rule }
+}
+
+// Returns the rule that's broken if `user_id` sets a verdict, without asking whether they may.
+fn broken_by_verdict(row: Order, user_id: Str, approval: Approval, verdict: Verdict) -> Text? {
+  broken_by_edit(row, user_id, it => it.edit_latest(latest => match approval {
+    :customer => latest.customer = verdict
+    :trial => latest.trial = verdict
+  }))
+}
+
+// Returns the rule that's broken if the designer makes `next` the latest revision.
+fn broken_by_revision(row: Order, next: Revision) -> Text? {
+  broken_rule(shop_with(row), "dee", 0, state => {
+    if row.latest is some(previous) { state.superseded.insert(("1", previous.number), previous) }
+    state.orders.put("1", Order { ..row, latest: next })
+  })
+}
+
+fn second_leaf() -> Revision {
+  Revision { number: 2, proposal: proposal_of(leaf), submitted: signed("dee") }
+}
+
+fn decider_of(approval: Approval) -> Text {
+  if approval == :customer { "ann" } else { "otto" }
+}
+
+test "only whoever decides a step rejects it" {
+  (rule, approval) = ("only whoever decides a step rejects it", each(Approval.all))
+  row = if each(true, false) { submitted(leaf) } else { samples.approved(leaf) }
+  for name in ["ann", "otto", "dee", "bo"] {
+    expect broken_by_verdict(row, name, approval, :rejected(decided(1, name)))
+      == if name == decider_of(approval) { none } else { rule }
+  }
+}
+
+test "a new revision doesn't start out rejected" {
+  var row = submitted(leaf)
+  row.reject(:customer, decided(1))
+  expect broken_by_revision(row, second_leaf()) is none
+  expect broken_by_revision(row, Revision { ..second_leaf(), customer: :rejected(decided(1)) })
+    == "only whoever decides a step rejects it"
+}
+
+test "a verdict isn't cleared or rewritten" {
+  (rule, approval) = ("a verdict isn't cleared or rewritten", each(Approval.all))
+  name = decider_of(approval)
+  var row = samples.approved(leaf)
+  for verdict in [Verdict.pending, :approved(decided(1, name))] {
+    expect broken_by_verdict(row, name, approval, verdict) == rule
+  }
+
+  row.reject(approval, decided(1))
+  for verdict in [Verdict.pending, :approved(decided(1, name)), :rejected(decided(1, name))] {
+    expect broken_by_verdict(row, name, approval, verdict) == rule
+  }
+}
+
+test "the checks come first, then the customer, then the trial" {
+  rule = "the checks come first, then the customer, then the trial"
+  (by_ann, by_otto) = (Verdict.approved(decided(1, "ann")), Verdict.approved(decided(1, "otto")))
+  expect broken_by_verdict(submitted(leaf + "stitch 20 0"), "ann", :customer, by_ann) == rule
+  expect broken_by_verdict(submitted(leaf), "otto", :trial, by_otto) == rule
+
+  var unwanted = submitted(leaf), puckered = submitted(leaf)
+  unwanted.reject(:customer, decided(1))
+  expect broken_by_verdict(unwanted, "otto", :trial, by_otto) == rule
+  puckered.reject(:trial, decided(1))
+  expect broken_by_verdict(puckered, "ann", :customer, by_ann) == rule
+
+  // Someone who is both the customer and an operator still takes one step at a time.
+  ottos = Order { ..submitted(leaf), customer_id: "otto" }
+  expect broken_by_edit(ottos, "otto", it => it.edit_latest(latest => {
+    (latest.customer, latest.trial) = (by_otto, by_otto)
+  })) == rule
+
+  // Nor can a designer who is the customer submit a revision that's already approved.
+  dees = Order { ..submitted(leaf), customer_id: "dee" }
+  expect broken_by_revision(dees, Revision {
+    ..second_leaf(),
+    customer: :approved(decided(2, "dee")),
+  }) == rule
+}
+
+test "a step is signed by whoever took it" {
+  (rule, approval) = ("a step is signed by whoever took it", each(Approval.all))
+  name = decider_of(approval)
+  backdated = Decision { ..decided(1), by: Signature { name, at: Moment.epoch() - 1s } }
+  for decision in [decided(1, "bo"), decided(2, name), backdated] {
+    expect broken_by_verdict(submitted(leaf), name, approval, :rejected(decision)) == rule
+  }
+
+  expect broken_by_verdict(submitted(leaf), "ann", :customer, :approved(decided(1, "bo"))) == rule
+  expect broken_by_revision(submitted(leaf), Revision { ..second_leaf(), submitted: signed("bo") })
+    == rule
+  expect broken_by_edit(samples.approved(leaf), "otto", it => { it.released = signed("bo") })
+    == rule
 }
 
 // Returns the rule that's broken if the order goes to production, with `stored` as its moves.
