@@ -9,9 +9,14 @@ import ./proposal { Proposal }
 pub fn has_true_customer_approval(was: Revision?, now: Revision, is_the_customer: Bool) -> Bool {
   if now.customer is not :approved(_) { return true }
   earlier = was else return false
-  (seen, proposed) = (earlier.proposal, now.proposal)
-  if earlier.customer != now.customer { return is_the_customer and seen == proposed }
+  if earlier.customer != now.customer {
+    return is_the_customer and earlier.proposal == now.proposal
+  }
 
+  looks_and_costs_the_same(earlier.proposal, now.proposal)
+}
+
+fn looks_and_costs_the_same(seen: Proposal, proposed: Proposal) -> Bool {
   seen.fingerprint == proposed.fingerprint
     and seen.colors == proposed.colors
     and seen.terms.fabric_name == proposed.terms.fabric_name
@@ -23,14 +28,25 @@ pub fn has_true_customer_approval(was: Revision?, now: Revision, is_the_customer
 pub fn has_true_trial(was: Revision?, now: Revision, is_an_operator: Bool) -> Bool {
   if now.trial is not :approved(_) { return true }
   earlier = was else return false
-  (tried, proposed) = (earlier.proposal, now.proposal)
-  if earlier.trial != now.trial { return is_an_operator and tried == proposed }
+  if earlier.trial != now.trial { return is_an_operator and earlier.proposal == now.proposal }
+  sews_the_same(earlier.proposal, now.proposal)
+}
 
+fn sews_the_same(tried: Proposal, proposed: Proposal) -> Bool {
   tried.fingerprint == proposed.fingerprint
     and tried.terms.fabric_name == proposed.terms.fabric_name
     and tried.terms.fabric.stitches_per_minute == proposed.terms.fabric.stitches_per_minute
     and tried.terms.hoop_name == proposed.terms.hoop_name
     and tried.terms.hoop == proposed.terms.hoop
+}
+
+// The other half of those two: a new revision doesn't lose an approval that still applies.
+pub fn repeats_no_step_needlessly(was: Revision, now: Revision) -> Bool {
+  if was.number == now.number { return true }
+  still_wanted =
+    was.customer is :approved(_) and looks_and_costs_the_same(was.proposal, now.proposal)
+  still_tried = was.trial is :approved(_) and sews_the_same(was.proposal, now.proposal)
+  (not still_wanted or now.customer == was.customer) and (not still_tried or now.trial == was.trial)
 }
 
 // A rejection is of a revision that's already there, and comes from whoever decides that step.

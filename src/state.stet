@@ -88,12 +88,35 @@ pub State is saved_state.Stored {
       and orders.all_changes(before.orders, (id, was, now) => {
         previous = was?.latest else return true
         latest = now?.latest else return false
-        if latest.number == previous.number { return latest.proposal == previous.proposal }
+        if latest.number == previous.number {
+          return latest.proposal == previous.proposal and latest.submitted == previous.submitted
+        }
+
         latest.number == previous.number + 1 and superseded.get((id, previous.number)) == previous
       })
 
     kept_history = tx.keeps_rule("a revision is never edited or lost", history_is_fixed)
     proved require kept_history
+
+    history_is_true = superseded.all_changes(before.superseded, ((id, number), _, now) => {
+      now?.number == number
+        and before.orders.get(id)?.latest == now
+        and orders.get(id)?.latest?.number != number
+    })
+      and orders.all_changes(before.orders, (_, was, now) => {
+        was?.latest is not none or (now?.latest?.number else 1) == 1
+      })
+
+    kept_true_history = tx.keeps_rule("no earlier revision is made up", history_is_true)
+    proved require kept_true_history
+
+    is_a_designer = before.duties_of(tx.user_id).is_designer
+    is_designed = orders.all_changes(before.orders, (_, was, now) => {
+      is_a_designer or (was is not none and was?.latest?.number == now?.latest?.number)
+    })
+
+    kept_designed = tx.keeps_rule("only a designer opens an order or submits to one", is_designed)
+    proved require kept_designed
 
     customer_agreed = orders.all_changes(before.orders, (_, was, now) => {
       latest = now?.latest else return true
@@ -111,6 +134,14 @@ pub State is saved_state.Stored {
 
     kept_was_tried = tx.keeps_rule("an operator approved a trial of this sewing", was_tried)
     proved require kept_was_tried
+
+    none_repeated = orders.all_changes(before.orders, (_, was, now) => {
+      previous = was?.latest else return true
+      order_rules.repeats_no_step_needlessly(previous, now?.latest else return false)
+    })
+
+    kept_approvals = tx.keeps_rule("a revision keeps the approvals that still apply", none_repeated)
+    proved require kept_approvals
 
     rejections_are_true = orders.all_changes(before.orders, (_, was, now) => {
       latest = now?.latest else return true

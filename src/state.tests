@@ -66,7 +66,10 @@ test "a revision is never edited or lost" {
   row = submitted(leaf)
   expect broken_by_edit(row, "dee", it => it.edit_latest(latest => { latest.proposal = longer }))
     == rule
+  expect broken_by_edit(row, "dee", it => it.edit_latest(latest => latest.submitted = signed("bo")))
+    == rule
   expect broken_by_edit(row, "dee", it => { it.latest = none }) == rule
+  expect broken_by_revision(row, Revision { ..second_leaf(), number: 3 }) == rule
   expect broken_by_edit(row, "dee", it => {
     _ = it.revise(longer, signed("dee")) catch _ { return }
   }) == rule
@@ -76,6 +79,45 @@ test "a revision is never edited or lost" {
   expect broken_rule(shop, "dee", 0, state => state.superseded.remove(("1", 0))) == rule
   shop.patterns.put(("1", "a"), Pattern { moves: [] })
   expect broken_rule(shop, "dee", 0, state => state.patterns.remove(("1", "a"))) == rule
+}
+
+test "no earlier revision is made up" {
+  (rule, row) = ("no earlier revision is made up", submitted(leaf))
+  first = row.latest else panic("it was submitted")
+  for (key, forged) in [(("1", 1), first), (("1", 2), second_leaf()), (("2", 1), first)] {
+    expect broken_rule(shop_with(row), "dee", 0, state => state.superseded.insert(key, forged))
+      == rule
+  }
+
+  expect broken_rule(shop_with(row), "dee", 0, state => {
+    for number in [0, 1] { state.superseded.insert(("1", number), first) }
+    state.orders.put("1", Order { ..row, latest: second_leaf() })
+  }) == rule
+
+  expect broken_by_revision(samples.new_order(), first) is none
+  expect broken_by_revision(samples.new_order(), second_leaf()) == rule
+}
+
+test "only a designer opens an order or submits to one" {
+  name = each("dee", "ann", "otto")
+  rule: Text? = if name == "dee" {
+    none
+  } else {
+    "only a designer opens an order or submits to one"
+  }
+
+  row = samples.new_order()
+  expect broken_rule(shop_with(row), name, 0, state => state.add_order("2", row)) == rule
+  expect broken_by_revision(
+    row,
+    Revision { ..second_leaf(), number: 1, submitted: signed(name) },
+    name,
+  ) == rule
+  expect broken_by_revision(
+    submitted(leaf),
+    Revision { ..second_leaf(), submitted: signed(name) },
+    name,
+  ) == rule
 }
 
 // Returns the rule that's broken by a new revision that keeps one approval, whatever has changed.
@@ -99,12 +141,19 @@ test "the customer approved this look and price" {
     is none
   expect broken_by_edit(approve, "dee", it => it.approve(:customer, decided(1)) catch _ {}) == rule
 
-  expect broken_by_keeping(:customer, proposal_of(leaf)) is none
+  expect broken_by_keeping(:customer, proposal_of(leaf, Terms { ..terms, hoop_name: "magnetic" }))
+    is none
   changed = [
     proposal_of(leaf + "trim"),
     proposal_of(leaf.replace("#008000", "#0000ff")),
     proposal_of(leaf, Terms { ..terms, fabric_name: "silk" }),
     proposal_of(leaf, Terms { ..terms, prices: Prices { ..terms.prices, per_order: 26 } }),
+    // Half as many garments, for the same total.
+    proposal_of(leaf, Terms {
+      ..terms,
+      garments: 20,
+      prices: Prices { ..terms.prices, per_order: 65.10 },
+    }),
   ]
 
   for proposed in changed { expect broken_by_keeping(:customer, proposed) == rule }
@@ -123,9 +172,25 @@ test "an operator approved a trial of this sewing" {
     proposal_of(leaf + "trim"),
     proposal_of(leaf, Terms { ..terms, fabric_name: "silk" }),
     proposal_of(leaf, Terms { ..terms, hoop_name: "magnetic" }),
+    proposal_of(leaf, Terms { ..terms, hoop: Hoop { width_mm: 90, height_mm: 60 } }),
+    proposal_of(leaf, Terms {
+      ..terms,
+      fabric: Fabric { ..terms.fabric, stitches_per_minute: 90 },
+    }),
   ]
 
   for proposed in changed { expect broken_by_keeping(:trial, proposed) == rule }
+}
+
+test "a revision keeps the approvals that still apply" {
+  rule = "a revision keeps the approvals that still apply"
+  expect broken_by_keeping(each(Approval.all), proposal_of(leaf)) == rule
+  recolored = Revision {
+    ..second_leaf(),
+    proposal: proposal_of(leaf.replace("#008000", "#0000ff")),
+  }
+
+  expect broken_by_revision(samples.approved(leaf), recolored) == rule
 }
 
 // Returns the rule that's broken if `user_id` sets a verdict, without asking whether they may.
@@ -136,9 +201,9 @@ fn broken_by_verdict(row: Order, user_id: Str, approval: Approval, verdict: Verd
   }))
 }
 
-// Returns the rule that's broken if the designer makes `next` the latest revision.
-fn broken_by_revision(row: Order, next: Revision) -> Text? {
-  broken_rule(shop_with(row), "dee", 0, state => {
+// Returns the rule that's broken if `user_id` makes `next` the latest revision.
+fn broken_by_revision(row: Order, next: Revision, user_id: Str = "dee") -> Text? {
+  broken_rule(shop_with(row), user_id, 0, state => {
     if row.latest is some(previous) { state.superseded.insert(("1", previous.number), previous) }
     state.orders.put("1", Order { ..row, latest: next })
   })
