@@ -23,24 +23,8 @@ pub data Report {
 
 pub fn inspect(moves: [Move], fabric: Fabric) -> Report {
   claim result.stitches == moves.count(move => move is :stitch(_))
-  claim every hoop: Hoop {
-    result.passes(:hoop, hoop, fabric)
-      == measure.stays_within(moves, hoop.width_mm.units, hoop.height_mm.units)
-  }
-
-  claim every hoop: Hoop {
-    result.passes(:size, hoop, fabric)
-      == measure.is_no_larger_than(moves, fabric.max_design_mm.units)
-  }
-
-  claim every hoop: Hoop {
-    result.passes(:long_stitches, hoop, fabric)
-      == measure.has_no_stitch_over(moves, fabric.max_stitch_mm.units)
-  }
-
-  claim every hoop: Hoop {
-    result.passes(:sewing_time, hoop, fabric)
-      == measure.is_sewn_within(moves, fabric.stitches_per_minute, fabric.max_sewing_minutes)
+  claim every check: Check, hoop: Hoop {
+    result.passes(check, hoop, fabric) == is_met(check, moves, hoop, fabric)
   }
 
   holes = measure.holes(moves)
@@ -64,6 +48,21 @@ pub fn inspect(moves: [Move], fabric: Fabric) -> Report {
 }
 
 pub type Check = hoop | size | long_stitches | crowded_patches | sewing_time
+
+// What each check means, in terms of the moves themselves.
+pub spec fn is_met(check: Check, moves: [Move], hoop: Hoop, fabric: Fabric) -> Bool {
+  match check {
+    :hoop => measure.stays_within(moves, hoop.width_mm.units, hoop.height_mm.units)
+    :size => measure.is_no_larger_than(moves, fabric.max_design_mm.units)
+    :long_stitches => measure.has_no_stitch_over(moves, fabric.max_stitch_mm.units)
+    :crowded_patches => {
+      holes = moves.filter_map(move => if move is :stitch(hole) { hole } else { none })
+      crowding.has_no_patch_over(holes, fabric.max_stitches_per_patch)
+    }
+    :sewing_time =>
+      measure.is_sewn_within(moves, fabric.stitches_per_minute, fabric.max_sewing_minutes)
+  }
+}
 
 // A measurement that's exactly at its limit passes.
 pub fn Report.passes(self, check: Check, hoop: Hoop, fabric: Fabric) -> Bool {
