@@ -110,25 +110,28 @@ fn signature(tx: Tx) -> Signature {
   Signature { name: member.name, at: tx.now }
 }
 
-// `moves` are those that the proposal was made from.
-pub fn State.add_revision(
-  edit self,
-  tx: Tx,
-  id: Str,
-  proposed: Proposal,
-  moves: [Move],
-) -> Revision {
+pub fn State.add_revision(edit self, tx: Tx, id: Str, submitted: Submission) -> Revision {
+  claim if succeeds and (old self).has_true_moves() { @has_true_moves() }
+
   writer = @writer(tx)
   writer.permit(:design)
   var revised = @order(writer, id)
   if revised.latest is some(previous) { @superseded.insert((id, previous.number), previous) }
-  if not @patterns.has((id, proposed.fingerprint)) {
-    @patterns.insert((id, proposed.fingerprint), Pattern { moves })
+  @keep_moves(id, submitted.proposal.fingerprint, submitted.design.moves)
+  revision = revised.revise(submitted.proposal, signature(tx)) catch refusal {
+    fail conflict(refusal)
   }
 
-  revision = revised.revise(proposed, signature(tx)) catch refusal { fail conflict(refusal) }
   @orders.put(id, revised)
   revision
+}
+
+// This compares the moves, so that no rule rests on the fingerprint alone.
+fn State.keep_moves(edit self, id: Str, fingerprint: Str, moves: [Move]) {
+  match @patterns.get((id, fingerprint)) {
+    none => @patterns.insert((id, fingerprint), Pattern { moves })
+    some(kept) => if kept.moves != moves { panic("different moves have different fingerprints") }
+  }
 }
 
 pub fn State.decide(

@@ -121,8 +121,11 @@ fn passes_every_check(proposed: Proposal) -> Bool {
 
 // A last look at the stored moves, which are what the operator downloads and sews.
 pub fn are_as_proposed(moves: [Move], proposed: Proposal) -> Bool {
+  claim if proposed.describes(moves) and proposed.passes(:hoop) { result }
+
   (width, height) = (proposed.terms.hoop.width_mm.units, proposed.terms.hoop.height_mm.units)
-  moves.count(move => move is :stitch(_)) == proposed.report.stitches
+  proposal.fingerprint(moves) == proposed.fingerprint
+    and moves.count(move => move is :stitch(_)) == proposed.report.stitches
     and moves.all(move => match move {
       :stitch(to) | :jump(to) => 2 * to.x.abs() <= width and 2 * to.y.abs() <= height
       :trim | :change_thread => true

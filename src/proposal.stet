@@ -5,7 +5,6 @@ import server/store
 import ./catalog { Count, Fabric, Hoop, Money, Prices }
 import ./checks { Check, Report }
 import ./design { Color, Design, Move }
-import ./measure
 
 // What the designer chose. It copies the catalog's entries, which the owner may change later.
 pub data Terms {
@@ -30,11 +29,7 @@ pub Proposal is store.Row, Equal
 
 pub fn Proposal.new(design: Design, terms: Terms) -> Proposal {
   claim result.terms == terms and result.colors == design.colors
-  claim result.fingerprint == fingerprint(design.moves)
-  claim result.report.stitches == design.moves.count(move => move is :stitch(_))
-  claim result.passes(:hoop)
-    == measure.stays_within(design.moves, terms.hoop.width_mm.units, terms.hoop.height_mm.units)
-  claim is_exact_price(result.price, design.moves.count(move => move is :stitch(_)), terms)
+  claim result.describes(design.moves)
 
   report = checks.inspect(design.moves, terms.fabric)
   Proposal {
@@ -46,11 +41,41 @@ pub fn Proposal.new(design: Design, terms: Terms) -> Proposal {
   }
 }
 
+// Whether its fingerprint, its stitch count, its checks and its price are those of these moves.
+pub spec fn Proposal.describes(self, moves: [Move]) -> Bool {
+  opaque
+  stitches = moves.count(move => move is :stitch(_))
+  moves.size <= design.max_moves
+    and @fingerprint == fingerprint(moves)
+    and @colors.size == moves.count(move => move is :change_thread)
+    and @report.stitches == stitches
+    and is_exact_price(@price, stitches, @terms)
+    and every check: Check {
+      @passes(check) == checks.is_met(check, moves, @terms.hoop, @terms.fabric)
+    }
+}
+
+// A design with its proposal, so that one design's moves can't be saved with another's report.
+pub type Submission { pub readonly design: Design, pub readonly proposal: Proposal }
+  claim @proposal.describes(@design.moves) and @proposal.colors == @design.colors
+
+pub fn Submission.new(take design: Design, terms: Terms) -> Submission {
+  claim result.design == design and result.proposal.terms == terms
+
+  proposal = Proposal(design, terms)
+  Submission { design, proposal }
+}
+
 // The same for two designs that differ only in their colors, comments or spacing. It's taken of
 // numbers chosen here, and not of a library's encoding, since later releases have to agree with it.
-fn fingerprint(moves: [Move]) -> Text {
+pub fn fingerprint(moves: [Move]) -> Text {
+  require moves.size <= design.max_moves
+  claim never panics
+
   var encoded = List<u8>()
-  for move in moves {
+  for at, move in moves {
+    invariant encoded.size == 5 * at
+
     (kind, x, y): (u8, Int, Int) = match move {
       :stitch(to) => ('s', to.x, to.y)
       :jump(to) => ('j', to.x, to.y)

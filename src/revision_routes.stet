@@ -5,7 +5,7 @@ import server/verbs { Verbs }
 import ./catalog { Count }
 import ./design { Design }
 import ./picture
-import ./proposal { Proposal, Terms }
+import ./proposal { Submission, Terms }
 import ./state { database, State }
 import ./views { RevisionView }
 
@@ -35,10 +35,9 @@ fn submit(
     look_up(state, choices)
   })
 
-  submitted = request.compute(() => Frozen.of(read_design(body.bytes)))
-  proposed = request.compute(() => Proposal(submitted, terms))
+  submitted = request.compute(() => Frozen.of(Submission(read_design(body.bytes), terms)))
   database.write(request, caller, (state, tx) => {
-    Created(views.of_revision(state.add_revision(tx, id, proposed, submitted.moves))).respond()
+    Created(views.of_revision(state.add_revision(tx, id, submitted))).respond()
   })
 }
 

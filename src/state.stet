@@ -9,7 +9,7 @@ import ./catalog { Fabric, Hoop, Prices }
 import ./design { Design, Move }
 import ./order { Approval, Decision, Note, Order, Refusal, Revision, Signature, Stage }
 import ./order_rules
-import ./proposal { Proposal }
+import ./proposal { Proposal, Submission }
 
 // The account role of the shop's owner. Everyone who signs up has role 0.
 pub const owner_role = 1
@@ -58,6 +58,31 @@ pub fn State.is_outdated(self, row: Order) -> Bool {
     and (@hoops.get(terms.hoop_name) != terms.hoop
       or @fabrics.get(terms.fabric_name) != terms.fabric)
 }
+
+// Whether every revision is stored under its own number, with the moves that it was measured and
+// priced from. A new store starts that way, and `rules` has every change prove that it stays so.
+pub spec fn State.has_true_moves(self) -> Bool {
+  latest_are_true = every id: Text {
+    if @orders.row(id)?.latest is some(latest) {
+      is_made_from(latest, @patterns.row((id, latest.proposal.fingerprint)))
+    }
+  }
+
+  earlier_are_true = every id: Text, number: Int {
+    if @superseded.row((id, number)) is some(earlier) {
+      earlier.number == number
+        and is_made_from(earlier, @patterns.row((id, earlier.proposal.fingerprint)))
+    }
+  }
+
+  latest_are_true and earlier_are_true
+}
+
+spec fn is_made_from(revision: Revision, stored: Pattern?) -> Bool {
+  stored is some(pattern) and revision.proposal.describes(pattern.moves)
+}
+
+pub proof fn new_state_has_true_moves() { claim State {}.has_true_moves() }
 
 pub State is saved_state.Stored {
   keeps_members = true
@@ -200,7 +225,7 @@ pub State is saved_state.Stored {
     kept_signed = tx.keeps_rule("a step is signed by whoever took it", is_signed)
     proved require kept_signed
 
-    // The proofs don't follow a design's moves into the table, so this is checked on each release.
+    // The proof of this starts from an empty store, so it's also checked on each release.
     moves_agree = orders.all_changes(before.orders, (id, _, now) => {
       if now?.released is none { return true }
       sewn = now?.latest?.proposal else return false
@@ -208,9 +233,11 @@ pub State is saved_state.Stored {
         and order_rules.are_as_proposed(pattern.moves, sewn)
     })
 
-    tx.guard_rule(
-      "the moves in production fit the hoop, and are as many as were priced",
-      moves_agree,
-    )
+    tx.guard_rule("the moves in production are those that were approved", moves_agree)
+
+    if not tx.skips_proof {
+      proved require if before.has_true_moves() { after.has_true_moves() }
+      proved require if before.has_true_moves() { moves_agree }
+    }
   }
 }

@@ -1,5 +1,7 @@
 // These tests break each rule in `State.rules` on purpose. The routes never do, so nothing else
 // would notice if a rule were weakened or removed.
+import sim
+import tasks
 import ./order { Verdict }
 import ./proposal { Terms }
 import ./samples { decided, leaf, proposal_of, signed, submitted, terms }
@@ -318,12 +320,24 @@ test "production takes the checks and both approvals" {
   expect broken_by_release(too_wide, "otto", leaf + "jump 50.1 0") == rule
 }
 
-test "the moves in production fit the hoop, and are as many as were priced" {
-  expect broken_by_release(
-    samples.approved(leaf),
-    "otto",
-    leaf + each("jump 0 -30.1", "stitch 9 0"),
-  ) == "the moves in production fit the hoop, and are as many as were priced"
+test "the moves in production are those that were approved" {
+  rule = "the moves in production are those that were approved"
+  stored =
+    each(leaf + "jump 0 -30.1", leaf + "stitch 9 0", leaf.replace("9 0", "9 0.1"), leaf + "trim")
+  expect broken_by_release(samples.approved(leaf), "otto", stored) == rule
+  expect broken_by_edit(samples.approved(leaf), "otto", it => { it.released = signed("otto") })
+    == rule
+}
+
+fn keep_twice(first: Str, second: Str) {
+  var state = State {}
+  for text in [first, second] { state.keep_moves("1", "the same", design.parse(text).moves) }
+}
+
+test "two designs don't share moves just because they have the same fingerprint" {
+  keep_twice(leaf, leaf)
+  sim.allow_panics(1)
+  expect tasks.isolated(() => keep_twice(leaf, leaf + "trim")) fails _
 }
 
 test "production uses the hoop and fabric that were checked" {
