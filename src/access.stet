@@ -60,9 +60,19 @@ fn Viewer.may_see(self, wanted: Order) -> Bool { @works_here() or wanted.custome
 
 // ## Orders
 
+spec fn is_shown_to(viewer: Viewer, row: Order?) -> Bool {
+  row is some(found) and (viewer.works_here() or found.customer_id == viewer.id)
+}
+
+// An order's revision of that number, given what `superseded` has under it.
+spec fn numbered(number: Int, row: Order?, superseded: Revision?) -> Revision? {
+  if row?.latest?.number == number { row?.latest } else { superseded }
+}
+
 // Another customer's order gets 404, as if it didn't exist.
 pub fn State.order(self, viewer: Viewer, id: Str) -> Order {
-  claim if succeeds { viewer.works_here() or result.customer_id == viewer.id }
+  claim succeeds == is_shown_to(viewer, @orders.row(id))
+  claim if succeeds { result == @orders.row(id) }
 
   if @orders.get(id) is some(found) and viewer.may_see(found) { return found }
   fail error.not_found()
@@ -76,7 +86,9 @@ pub fn State.page_of_orders(
   cursor: Str,
   limit: Int,
 ) -> store.Page<(Text, Order)> {
-  claim every item in result.items { viewer.works_here() or item.1.customer_id == viewer.id }
+  claim every item in result.items {
+    is_shown_to(viewer, item.1) and @orders.row(item.0) == item.1
+  }
 
   customer_id = if viewer.works_here() { "" } else { viewer.id }
   rows = @orders.all_with_key(it => it.lists, (customer_id, stage?.name else "")).reversed()
@@ -84,17 +96,25 @@ pub fn State.page_of_orders(
 }
 
 pub fn State.revision(self, viewer: Viewer, id: Str, number: Int) -> Revision {
-  claim if succeeds {
-    viewer.works_here() or @orders.row(id)?.customer_id == viewer.id
-  }
+  spec wanted = numbered(number, @orders.row(id), @superseded.row((id, number)))
+  claim succeeds == (is_shown_to(viewer, @orders.row(id)) and wanted is not none)
+  claim if succeeds { result == wanted }
+  claim if succeeds and @has_true_moves() { result.number == number }
 
   if @order(viewer, id).latest is some(latest) and latest.number == number { return latest }
   error.found(@superseded.get((id, number)))
 }
 
 pub fn State.design(self, viewer: Viewer, id: Str, number: Int) -> Design {
-  claim if succeeds {
-    viewer.works_here() or @orders.row(id)?.customer_id == viewer.id
+  spec wanted = numbered(number, @orders.row(id), @superseded.row((id, number)))
+  claim succeeds == (is_shown_to(viewer, @orders.row(id)) and wanted is not none)
+  claim if succeeds and wanted?.proposal is some(shown) {
+    result.colors == shown.colors and @patterns.row((id, shown.fingerprint))?.moves == result.moves
+  }
+
+  // What's drawn and downloaded is what was measured and priced.
+  claim if succeeds and @has_true_moves() and wanted is some(shown) {
+    shown.proposal.describes(result.moves)
   }
 
   proposed = @revision(viewer, id, number).proposal

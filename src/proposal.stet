@@ -49,7 +49,7 @@ pub spec fn Proposal.describes(self, moves: [Move]) -> Bool {
     and @fingerprint == fingerprint(moves)
     and @colors.size == moves.count(move => move is :change_thread)
     and @report.stitches == stitches
-    and is_exact_price(@price, stitches, @terms)
+    and is_exact_price(@price, stitches, @terms.garments, @terms.prices)
     and every check: Check {
       @passes(check) == checks.is_met(check, moves, @terms.hoop, @terms.fabric)
     }
@@ -109,7 +109,7 @@ pub fn Proposal.passes_checks(self) -> Bool {
 // cent.
 fn price(stitches: Int, terms: Terms) -> Money {
   require 0 <= stitches <= design.max_moves
-  claim is_exact_price(result, stitches, terms)
+  claim is_exact_price(result, stitches, terms.garments, terms.prices)
 
   Prices { per_order, per_garment, per_thousand_stitches } = terms.prices
   sewing = (stitches * terms.garments * per_thousand_stitches.units + 500) / 1_000
@@ -118,10 +118,9 @@ fn price(stitches: Int, terms: Terms) -> Money {
 
 // Whether `total` is within half a cent of what the stitches cost. This counts thousandths of a
 // cent.
-spec fn is_exact_price(total: Money, stitches: Int, terms: Terms) -> Bool {
-  prices = terms.prices
+pub spec fn is_exact_price(total: Money, stitches: Int, garments: Int, prices: Prices) -> Bool {
   garment = 1_000 * prices.per_garment.units + stitches * prices.per_thousand_stitches.units
-  exact = 1_000 * prices.per_order.units + terms.garments * garment
+  exact = 1_000 * prices.per_order.units + garments * garment
   -500 < 1_000 * total.units - exact <= 500
 }
 

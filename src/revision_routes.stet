@@ -42,6 +42,15 @@ fn submit(
 }
 
 fn look_up(state: State, choices: Choices) -> Terms {
+  claim if succeeds {
+    result.fabric_name == choices.fabric
+      and result.fabric == state.fabrics.row(choices.fabric)
+      and result.hoop_name == choices.hoop
+      and result.hoop == state.hoops.row(choices.hoop)
+      and result.prices == state.prices
+      and result.garments == choices.garments
+  }
+
   Terms {
     fabric_name: choices.fabric,
     fabric: error.check_field("fabric", state.fabrics.get(choices.fabric), "isn't in the catalog"),

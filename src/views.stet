@@ -4,6 +4,7 @@ import json { Json }
 import ./catalog { Millimeters, Money, Prices }
 import ./checks { Check, Report }
 import ./crowding { Patch, patch_side }
+import ./design { Move }
 import ./measure { Extent, Strand }
 import ./order { Decision, Order, Revision, Signature, Stage, Verdict }
 import ./proposal { Proposal }
@@ -25,6 +26,8 @@ pub data OrderView {
 pub OrderView is Json { writes_null = true }
 
 pub fn of_order(state: State, id: Str, shown: Order) -> OrderView {
+  claim result.id == id and result.production == of_production(shown)
+
   OrderView {
     id,
     title: shown.title,
@@ -47,8 +50,13 @@ pub data ProductionView {
 }
 
 fn of_production(shown: Order) -> ProductionView? {
-  claim if shown.released is not none and shown.latest is some(sewn) {
-    result?.price == sewn.proposal.price and result?.stitches == sewn.proposal.report.stitches
+  claim (result is none) == (shown.released is none)
+  claim if result is some(view) {
+    shown.latest is some(sewn)
+      and view.revision == sewn.number
+      and view.garments == sewn.proposal.terms.garments
+      and view.stitches == sewn.proposal.report.stitches
+      and view.price == sewn.proposal.price
   }
 
   released = try shown.released
@@ -88,6 +96,24 @@ pub data RevisionView is Json {
 }
 
 pub fn of_revision(revision: Revision) -> RevisionView {
+  // The customer can work out the price from the numbers beside it, and it's the one that's saved.
+  claim every moves: List<Move> {
+    if revision.proposal.describes(moves) {
+      result.stitches == moves.count(move => move is :stitch(_))
+        and proposal.is_exact_price(result.price, result.stitches, result.garments, result.rates)
+    }
+  }
+
+  claim result.number == revision.number and result.price == revision.proposal.price
+  claim result.garments == revision.proposal.terms.garments
+    and result.rates == revision.proposal.terms.prices
+  claim every check: Check {
+    result.checks.failed.has(check) != revision.proposal.passes(check)
+  }
+
+  claim result.steps_left.has(:customer_approval) == (revision.customer is not :approved(_))
+  claim result.steps_left.has(:trial) == (revision.trial is not :approved(_))
+
   proposed = revision.proposal
   RevisionView {
     number: revision.number,
