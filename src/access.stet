@@ -131,7 +131,41 @@ fn signature(tx: Tx) -> Signature {
 }
 
 pub fn State.add_revision(edit self, tx: Tx, id: Str, submitted: Submission) -> Revision {
-  claim if succeeds and (old self).has_true_moves() { @has_true_moves() }
+  spec was = (old @orders).row(id)
+  spec previous = was?.latest
+  spec previous_moves = if previous is some(earlier) {
+    (old @patterns).row((id, earlier.proposal.fingerprint))?.moves
+  } else {
+    none
+  }
+
+  spec had_true_moves = (old self).has_true_moves()
+
+  claim succeeds
+    == ((old self).duties_of(tx.user_id).is_designer and was is some(row) and row.released is none)
+  claim if succeeds and had_true_moves { @has_true_moves() }
+  claim if succeeds {
+    @orders.differs_only_at(old @orders, id)
+      and @orders.row(id)?.latest == result
+      and result.proposal == submitted.proposal
+      and @patterns.row((id, result.proposal.fingerprint))?.moves == submitted.design.moves
+  }
+
+  // A change of thread color alone needs the customer again, but no new trial.
+  claim if succeeds
+      and had_true_moves
+      and previous is some(earlier)
+      and previous_moves == submitted.design.moves
+      and earlier.proposal.terms == submitted.proposal.terms
+      and earlier.proposal.colors != submitted.design.colors {
+    result.customer is :pending
+      and (earlier.trial is not :approved(_) or result.trial == earlier.trial)
+  }
+
+  // No approval is kept for moves that differ in any way from those that were approved.
+  claim if succeeds and had_true_moves and previous_moves != submitted.design.moves {
+    result.customer is :pending and result.trial is :pending
+  }
 
   writer = @writer(tx)
   writer.permit(:design)
@@ -163,6 +197,38 @@ pub fn State.decide(
   is_approved: Bool,
   note: Note,
 ) {
+  spec was = (old @orders).row(id)
+  spec may_decide = match approval {
+    :customer => was?.customer_id == tx.user_id
+    :trial => (old self).duties_of(tx.user_id).is_operator
+  }
+
+  claim succeeds
+    == (may_decide
+      and was is some(row)
+      and row.released is none
+      and row.latest is some(latest)
+      and 1 <= number == latest.number
+      and if is_approved {
+        latest.is_ready_for(approval)
+      } else {
+        latest.verdict(approval) is not :rejected(_)
+      })
+
+  // It saves the answer that was given, and leaves the other verdict and other orders alone.
+  claim if succeeds {
+    @orders.differs_only_at(old @orders, id)
+      and @orders.row(id)?.latest is some(latest)
+      and match latest.verdict(approval) {
+        :pending => false
+        :approved(decision) => is_approved and decision.note == note
+        :rejected(decision) => not is_approved and decision.note == note
+      }
+      and every other: Approval {
+        other == approval or was?.latest?.verdict(other) == latest.verdict(other)
+      }
+  }
+
   writer = @writer(tx)
   if approval == :trial { writer.permit(:operate) }
   var decided = @order_with_revision(writer, id, number)
@@ -185,6 +251,19 @@ pub fn State.decide(
 }
 
 pub fn State.release(edit self, tx: Tx, id: Str, number: Int) {
+  claim succeeds
+    == ((old self).duties_of(tx.user_id).is_operator
+      and old @orders.row(id) is some(row)
+      and row.released is none
+      and row.latest is some(sewn)
+      and 1 <= number == sewn.number
+      and order_rules.may_be_sewn(sewn)
+      and old @hoops.row(sewn.proposal.terms.hoop_name) == sewn.proposal.terms.hoop
+      and old @fabrics.row(sewn.proposal.terms.fabric_name) == sewn.proposal.terms.fabric)
+  claim if succeeds {
+    @orders.differs_only_at(old @orders, id) and @orders.row(id)?.released is not none
+  }
+
   writer = @writer(tx)
   writer.permit(:operate)
   var released = @order_with_revision(writer, id, number)

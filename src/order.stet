@@ -114,16 +114,19 @@ pub proof fn color_alone_needs_the_customer_but_no_trial(
 }
 
 // The customer comes before the trial, so that no scrap is sewn for a look that they don't want.
+pub spec fn Revision.is_ready_for(self, approval: Approval) -> Bool {
+  @proposal.passes_checks() and match approval {
+    :customer => @customer is :pending and @trial is not :rejected(_)
+    :trial => @customer is :approved(_) and @trial is :pending
+  }
+}
+
 pub fn Order.approve(edit self, approval: Approval, decision: Decision) {
   claim succeeds
     == (old @released is none
       and old @latest is some(latest)
       and latest.number == decision.revision
-      and latest.proposal.passes_checks()
-      and match approval {
-        :customer => latest.customer is :pending and latest.trial is not :rejected(_)
-        :trial => latest.customer is :approved(_) and latest.trial is :pending
-      })
+      and latest.is_ready_for(approval))
 
   @refuse_unless_latest(decision.revision)
   due: Stage = if approval == :customer { :needs_customer } else { :needs_trial }
