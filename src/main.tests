@@ -1,4 +1,5 @@
 // These tests run the real server on a simulated network, disk and clock.
+import codec
 import json
 import tasks
 import server/access_test { Customer }
@@ -497,6 +498,10 @@ fn with_open_shop(scene: fn()) {
   })
 }
 
+// The access test needs each customer's design to be their own. A design has no words, so this puts
+// the name in a color.
+fn design_for(name: Str) -> Text { leaf.replace("008000", codec.hex(name.bytes[..3])) }
+
 // A customer who has one order in production, and another that's waiting for them.
 fn set_up_customer(name: Str) -> Customer {
   passwords =
@@ -512,7 +517,7 @@ fn set_up_customer(name: Str) -> Customer {
   }
 
   (sewn, waiting) = (shop.open_order(name), shop.open_order(name))
-  for order in [sewn, waiting] { expect shop.submit(order, leaf).status() == 201 }
+  for order in [sewn, waiting] { expect shop.submit(order, design_for(name)).status() == 201 }
   expect shop.ann.post("{sewn}/revisions/1/approval", yes).status() == 200
   expect shop.operator.post("{sewn}/revisions/1/trial", yes).status() == 200
   expect shop.operator.post("{sewn}/revisions/1/production", "").status() == 200
