@@ -5,6 +5,7 @@ import tasks
 import server/access_test { Customer }
 import server/request_search
 import server/scenarios { Reply, TestClient, anonymous, as_user, power_loss, start }
+import server/two_worlds
 import ./samples { leaf }
 
 fn with_server(scene: fn()) {
@@ -547,4 +548,45 @@ test "each route keeps customers apart" with scenarios {
 
 test "no sequence of requests breaks a rule" (seed: request_search.Seed) with scenarios {
   request_search.run(with_open_shop, seed, set_up_customer)
+}
+
+// ## What another customer can learn
+// These play a scene with and without a secret, and compare every reply to Bo and to a stranger.
+
+test "Bo can't tell that Ann has an order, or how far it has got" with scenarios {
+  set_time_limit(5m)
+  two_worlds.run(with_server, worlds => {
+    (shop, bo) = (open_the_shop(), sign_up("bo"))
+    earlier = shop.open_order("bo")
+    _ = worlds.secretly(owner: shop.ann, outsiders: [bo, anonymous()], () => {
+      order = shop.ready_order()
+      expect shop.submit(order, leaf).status() == 201
+      shop.operator.post("{order}/revisions/2/production", "")
+    })
+
+    // Bo's orders lie on both sides of Ann's, and have the same design.
+    for order in [earlier, shop.open_order("bo")] {
+      expect shop.submit(order, leaf).status() == 201
+    }
+
+    worlds.also_get(["/orders?limit=1", "/orders?stage=in_production"])
+  })
+}
+
+test "Bo can't tell whether Ann approved or rejected" with scenarios {
+  set_time_limit(5m)
+  two_worlds.run(with_server, worlds => {
+    (shop, bo) = (open_the_shop(), sign_up("bo"))
+    order = shop.open_order("ann")
+    expect shop.submit(order, leaf).status() == 201
+    approval = "{order}/revisions/1/approval"
+    _ = worlds.secretly_either(
+      owner: shop.ann,
+      outsiders: [bo, anonymous()],
+      () => shop.ann.post(approval, yes),
+      () => shop.ann.post(approval, no),
+    )
+
+    for answer in [yes, no] { expect bo.post(approval, answer).status() == 404 }
+  })
 }
