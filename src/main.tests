@@ -6,6 +6,8 @@ import server/access_test { Customer }
 import server/request_search
 import server/scenarios { Reply, TestClient, anonymous, as_user, power_loss, start }
 import server/two_worlds
+import ./catalog { Fabric, Money }
+import ./model { Catalog, Cloth, Draft, Frame, Garments, Model, Shape, Thread }
 import ./samples { leaf }
 
 fn with_server(scene: fn()) {
@@ -417,6 +419,137 @@ test "after a fabric's limits change, the same design is checked again and keeps
 
     expect shop.owner.delete("/fabrics/denim").status() == 204
     expect shop.ann.get(order).json_at("outdated") == "false"
+  })
+}
+
+// ## The server against a plain model
+
+// Each revision changes one thing at most, so that approvals are often kept.
+type Change =
+  | none_at_all
+  | shape(Shape)
+  | thread(Thread)
+  | cloth(Cloth)
+  | frame(Frame)
+  | garments(Garments)
+
+// The revision that a step names, counted from the latest.
+type Offset = Int where -1 <= it <= 1
+
+type Action =
+  | revise(Change)
+  | revise_and_approve(Change)
+  | decide(offset: Offset, is_trial: Bool, is_approved: Bool)
+  | release(Offset)
+  | raise_prices
+  | widen_hoop
+  | speed_up_denim
+  | lose_power
+
+type Actions = List<Action> where it.size <= 14
+
+fn changed(take draft: Draft, change: Change) -> Draft {
+  match change {
+    :none_at_all => draft
+    :shape(shape) => Draft { ..draft, shape }
+    :thread(thread) => Draft { ..draft, thread }
+    :cloth(cloth) => Draft { ..draft, cloth }
+    :frame(frame) => Draft { ..draft, frame }
+    :garments(garments) => Draft { ..draft, garments }
+  }
+}
+
+fn Shop.enter(self, catalog: Catalog) {
+  hoop = json.object().put("width_mm", catalog.small_width).put("height_mm", 60)
+  denim = Fabric { ..samples.fabric, stitches_per_minute: catalog.denim_speed }
+  prices = json.object()
+    .put("per_order", catalog.per_order)
+    .put("per_garment", 2)
+    .put("per_thousand_stitches", 10)
+  expect @owner.put("/hoops/small", hoop.finish()).status() == 200
+  expect @owner.put("/fabrics/denim", json.encode(denim)).status() == 200
+  expect @owner.put("/prices", prices.finish()).status() == 200
+}
+
+// Takes the action on the server and in the model, and expects the same status from each.
+fn Shop.act(self, order: Str, edit plain: Model, action: Action) {
+  match action {
+    :revise(change) => {
+      draft = changed(plain.versions.last()?.draft else Draft {}, change)
+      choices = "fabric={draft.cloth}&hoop={draft.frame}&garments={draft.garments}"
+      expect @submit(order, draft.text(), choices).status() == plain.submit(draft)
+    }
+    :revise_and_approve(change) => {
+      @act(order, edit plain, :revise(change))
+      for is_trial in [false, true] { @act(order, edit plain, :decide(0, is_trial, true)) }
+    }
+    :decide(offset, is_trial, is_approved) => {
+      number = plain.versions.size + offset
+      answer = if is_approved { yes } else { no }
+      reply = if is_trial {
+        @operator.post("{order}/revisions/{number}/trial", answer)
+      } else {
+        @ann.post("{order}/revisions/{number}/approval", answer)
+      }
+
+      expect reply.status() == plain.decide(number, is_trial, is_approved)
+    }
+    :release(offset) => {
+      number = plain.versions.size + offset
+      expect @operator.post("{order}/revisions/{number}/production", "").status()
+        == plain.release(number)
+    }
+    :raise_prices => plain.catalog.per_order += 1
+    :widen_hoop => plain.catalog.small_width += 1
+    :speed_up_denim => plain.catalog.denim_speed += 1
+    :lose_power => {
+      power_loss()
+      start([])
+    }
+  }
+
+  if action is :raise_prices | :widen_hoop | :speed_up_denim { @enter(plain.catalog) }
+  shown = @ann.get(order)
+  expect shown.text_at("stage") == plain.stage()
+  expect shown.json_at("outdated") == "{plain.is_outdated()}"
+}
+
+fn Shop.expect_history(self, order: Str, plain: Model) {
+  for at, version in plain.versions {
+    (path, draft) = ("{order}/revisions/{at + 1}", version.draft)
+    (shown, price) = (@ann.get(path), "{Money.units(version.cents())}")
+    expect shown.int_at("number") == at + 1 and shown.int_at("garments") == draft.garments
+    expect shown.json_at("price") == price
+    expect shown.text_at("customer_approval.status") == version.customer.name
+    expect shown.text_at("trial.status") == version.trial.name
+    expect @operator.get("{path}/design").body == draft.text()
+    drawing = @ann.get("{path}/picture")
+    expect drawing.contains(draft.color()) and drawing.contains("L60 0") == (draft.shape == :long)
+    if plain.is_sewn and at + 1 == plain.versions.size {
+      expect @ann.get(order).json_at("production.price") == price
+      expect @ann.get(order).int_at("production.garments") == draft.garments
+    }
+  }
+}
+
+test "the server agrees with a plain model of an order" (actions: Actions) with scenarios {
+  set_time_limit(5m)
+  with_server(() => {
+    shop = open_the_shop()
+    var plain = Model {}
+    shop.enter(plain.catalog)
+    expect shop.owner.put("/fabrics/twill", json.encode(samples.fabric)).status() == 200
+    expect shop.owner.put("/hoops/large", `{"width_mm":200,"height_mm":200}`).status() == 200
+    (order, bystander) = (shop.open_order(), shop.ready_order())
+    untouched = shop.ann.get("{bystander}/revisions/1").body
+
+    // It starts from an approved revision, and ends by trying to release whatever it has come to.
+    shop.act(order, edit plain, :revise_and_approve(:none_at_all))
+    for action in actions { shop.act(order, edit plain, action) }
+    shop.act(order, edit plain, :release(0))
+
+    shop.expect_history(order, plain)
+    expect shop.ann.get("{bystander}/revisions/1").body == untouched
   })
 }
 
