@@ -1,6 +1,7 @@
 // What `State.rules` asks of each change to an order. These spell out their own comparisons, and
 // don't call the functions that make the changes, so that one slip can't be in both.
 import ./design { Move }
+import ./measure
 import ./order { Order, Revision, Signature, Verdict }
 import ./proposal { Proposal }
 
@@ -121,6 +122,12 @@ fn passes_every_check(proposed: Proposal) -> Bool {
 
 // A last look at the stored moves, which are what the operator downloads and sews.
 pub fn are_as_proposed(moves: [Move], proposed: Proposal) -> Bool {
+  spec hoop = proposed.terms.hoop
+  claim if result {
+    measure.stays_within(moves, hoop.width_mm.units, hoop.height_mm.units)
+      and proposed.report.stitches == moves.count(move => move is :stitch(_))
+  }
+
   claim if proposed.describes(moves) and proposed.passes(:hoop) { result }
 
   (width, height) = (proposed.terms.hoop.width_mm.units, proposed.terms.hoop.height_mm.units)

@@ -2,6 +2,7 @@
 // would notice if a rule were weakened or removed.
 import sim
 import tasks
+import ./checks { Check }
 import ./order { Verdict }
 import ./proposal { Terms }
 import ./samples { decided, leaf, proposal_of, signed, submitted, terms }
@@ -318,6 +319,41 @@ test "production takes the checks and both approvals" {
   outside = proposal_of(leaf + "jump 50.1 0")
   too_wide.edit_latest(latest => { latest.proposal = outside })
   expect broken_by_release(too_wide, "otto", leaf + "jump 50.1 0") == rule
+
+  var untried = submitted(leaf)
+  untried.approve(:customer, decided(1))
+  expect broken_by_edit(untried, "otto", it => {
+    it.approve(:trial, decided(1, "otto")) catch _ {}
+    it.released = signed("otto")
+  }) == rule
+}
+
+// A design that fails just this check.
+table failing(check: Check) -> Text {
+  :hoop            => leaf + "jump 50.1 0"
+  :size            => leaf + "trim\nstitch -40 0\ntrim\nstitch 40.1 0"
+  :long_stitches   => leaf + "stitch 20 0"
+  :crowded_patches => leaf + "stitch 9 0\n".repeat(4)
+  :sewing_time     => leaf + "trim\n".repeat(16)
+}
+
+test "any one failed check stops both an approval and production" {
+  check = each(Check.all)
+  (text, proposed) = (failing(check), proposal_of(failing(check)))
+  expect Check.all.filter(it => not proposed.passes(it)) == [check]
+  expect broken_by_verdict(submitted(text), "ann", :customer, :approved(decided(1, "ann")))
+    == "the checks come first, then the customer, then the trial"
+
+  var row = samples.approved(leaf)
+  row.edit_latest(latest => { latest.proposal = proposed })
+  expect broken_by_release(row, "otto", text) == "production takes the checks and both approvals"
+}
+
+test "nobody approves a proposal in the change that submits it" {
+  next = Revision { ..second_leaf(), proposal: proposal_of(leaf + "trim") }
+  dees = Order { ..submitted(leaf), customer_id: "dee" }
+  expect broken_by_revision(dees, Revision { ..next, customer: :approved(decided(2, "dee")) })
+    == "the customer approved this look and price"
 }
 
 test "the moves in production are those that were approved" {
@@ -327,6 +363,11 @@ test "the moves in production are those that were approved" {
   expect broken_by_release(samples.approved(leaf), "otto", stored) == rule
   expect broken_by_edit(samples.approved(leaf), "otto", it => { it.released = signed("otto") })
     == rule
+}
+
+test "the last look at the moves refuses those that leave the hoop" {
+  text = leaf + each("jump 50.1 0", "jump -50.1 0", "stitch 0 30.1", "stitch 0 -30.1")
+  expect not order_rules.are_as_proposed(design.parse(text).moves, proposal_of(text))
 }
 
 fn keep_twice(first: Str, second: Str) {
