@@ -37,6 +37,11 @@ test "the fabric limits a design's height as it does its width" {
   expect report_on("stitch -40 -40; trim; stitch 40 40").passes(:size, tall_hoop, fabric)
 }
 
+test "a stitch that's at its limit isn't listed as a fault" {
+  report = report_on("stitch 0 0; stitch 3 4; stitch 3 9.1")
+  expect report.long_stitches == 1 and report.worst_stitches.map(strand => strand.stitch) == [3]
+}
+
 test "a report counts every fault, and lists the worst" {
   var commands = ""
   for i in 0..30 { commands.add("stitch {i * 10} 0;".repeat(5)) }

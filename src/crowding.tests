@@ -20,6 +20,11 @@ test "a patch at the limit isn't crowded, and the worst comes first, even in the
   expect find(holes, 1).crowded.map(patch => patch.stitches) == [3, 2]
 }
 
+test "two crowded patches that touch are both counted" {
+  holes = points([(0, 0), (0, 0), (20, 0), (20, 0), (0, 20), (0, 20)])
+  expect find(holes, 1).crowded.size == 3
+}
+
 // A small area, so that the holes often share a patch.
 type Nearby = Int where -30 <= it <= 30
 type SmallLimit = Int where 1 <= it <= 6

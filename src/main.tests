@@ -109,6 +109,7 @@ test "the catalog shows what the owner has entered and not removed" with scenari
     }
 
     expect ann.get("/catalog").body.starts_with(`{"hoops":{},"fabrics":{},`)
+    expect ann.get("/catalog").json_at("prices") == json.encode(samples.prices)
   })
 }
 
@@ -133,7 +134,7 @@ test "the owner appoints and dismisses staff" with scenarios {
     expect owner.put("/staff/nobody", as_designer).status() == 404
     expect owner.put("/staff/dee", `{"designer":true}`).status() == 400
 
-    for duties in [as_designer, as_operator] {
+    for duties in [as_designer, as_operator, `{"designer":true,"operator":true}`] {
       expect owner.put("/staff/dee", duties).status() == 200
       expect owner.get("/staff").json_at("dee") == duties
     }
@@ -180,6 +181,21 @@ test "customers see their own orders, and staff see all until they're dismissed"
     expect shop.owner.put("/staff/dee", dismissed).status() == 200
     expect shop.designer.get(anns).status() == 404
     expect shop.designer.get("/orders").int_at("orders.size") == 0
+  })
+}
+
+test "someone who is dismissed can't see an order by repeating an old request" with scenarios {
+  with_server(() => {
+    shop = open_the_shop()
+    order = shop.ready_order()
+    (keyed, path) =
+      (shop.operator.with_header("idempotency-key", "k"), "{order}/revisions/1/production")
+    expect keyed.post(path, "").text_at("title") == "Jackets for ann"
+    expect keyed.post(path, "").text_at("title") == "Jackets for ann"
+
+    expect shop.owner.put("/staff/otto", dismissed).status() == 200
+    repeat = keyed.post(path, "")
+    expect repeat.status() == 409 and not repeat.contains("Jackets")
   })
 }
 
@@ -233,11 +249,35 @@ test "a submission that can't be used is refused, and leaves no revision" with s
     expect shop.submit(order, leaf, "fabric=denim&hoop=big&garments=1").text_at("field") == "hoop"
     expect shop.submit(order, leaf, "fabric=denim&hoop=small&garments=0").status() == 400
     expect shop.submit("/orders/none", leaf).status() == 404
+    latin1 = concat([leaf, "// caf", [0xe9]])
+    sent = shop.designer.call_with_bytes("POST", "{order}/revisions?{usual_choices}", latin1)
+    expect sent.text_at("error") == "bad_design"
     for other in [shop.ann, shop.operator] {
       expect other.post("{order}/revisions?{usual_choices}", leaf, :text).status() == 403
     }
 
     expect shop.ann.get(order).json_at("latest_revision") == "null"
+  })
+}
+
+test "nothing is submitted until the owner has set prices" with scenarios {
+  with_server(() => {
+    owner = log_in("olga")
+    shop = Shop { owner, designer: owner, operator: owner, ann: sign_up("ann") }
+    expect owner.put("/staff/olga", as_designer).status() == 200
+    expect owner.put("/hoops/small", small_hoop).status() == 200
+    expect owner.put("/fabrics/denim", json.encode(samples.fabric)).status() == 200
+    expect shop.submit(shop.open_order(), leaf).text_at("error") == "no_prices"
+  })
+}
+
+test "a key that's used again for other choices isn't taken for a retry" with scenarios {
+  with_server(() => {
+    shop = open_the_shop()
+    keyed = shop.designer.with_header("idempotency-key", "k")
+    path = "{shop.open_order()}/revisions?fabric=denim&hoop=small"
+    expect keyed.post("{path}&garments=40", leaf, :text).status() == 201
+    expect keyed.post("{path}&garments=41", leaf, :text).text_at("error") == "key_reused"
   })
 }
 
@@ -301,7 +341,8 @@ test "only the customer approves the look, and only an operator the trial" with 
       for answer in [yes, no] { expect other.post(trial, answer).status() == 403 }
     }
 
-    expect shop.operator.post(trial, yes).text_at("trial.by") == "otto"
+    tried = shop.operator.post(trial, `{"approved":true,"note":"Lies flat"}`)
+    expect tried.text_at("trial.by") == "otto" and tried.text_at("trial.note") == "Lies flat"
     expect shop.stage(order) == "ready"
 
     expect shop.ann.post(approval, no).text_at("customer_approval.note") == "Too dark"
@@ -511,6 +552,7 @@ fn Shop.act(self, order: Str, edit plain: Model, action: Action) {
   if action is :raise_prices | :widen_hoop | :speed_up_denim { @enter(plain.catalog) }
   shown = @ann.get(order)
   expect shown.text_at("stage") == plain.stage()
+  expect shown.int_at("latest_revision") == plain.versions.size
   expect shown.json_at("outdated") == "{plain.is_outdated()}"
 }
 

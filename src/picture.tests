@@ -11,3 +11,8 @@ test "the picture has each thread in its color, at its real size" {
   expect image.contains(`<path d="M0 0h0L30 0" stroke="#008000"`)
   expect image.contains(`<path d="M60 0h0L90 0L90 -20" stroke="#a52a2a"`)
 }
+
+test "the picture frames the stitches, wherever they begin" {
+  image = svg(samples.design_in_black("jump 40 40; stitch 1 2; stitch -3 5; stitch 4 -6"))
+  expect image.contains(`width="13.0mm" height="17.0mm" viewBox="-60 -80 130 170"`)
+}
