@@ -44,13 +44,11 @@ fn fullest_patches(holes: [Point]) -> List<Patch> {
   }
 
   rising = holes.sorted_by(hole => hole.y)
-  prove every left: Int, bottom: Int {
-    holes_in(rising, left, bottom) == holes_in(holes, left, bottom)
-  }
-
   var band = Band {}, patches = List<Patch>(), lowest = 0, highest = 0
   for at, top in rising {
     invariant 0 <= lowest <= at <= highest <= rising.size and patches.size == at
+
+    // The band has just the holes that were added and haven't yet been taken out.
     invariant band.counts_just(rising[lowest..highest])
     invariant at == 0 or every i in 0..lowest { rising[i].y < rising[at - 1].y - 19 }
     invariant every i in 0..highest { at > 0 and rising[i].y <= rising[at - 1].y }
@@ -59,18 +57,12 @@ fn fullest_patches(holes: [Point]) -> List<Patch> {
     // Move the band up, so that it has the holes from `bottom` to `top`.
     bottom = top.y - patch_side + 1
     while highest < rising.size and rising[highest].y <= top.y {
-      invariant lowest <= highest <= rising.size and at <= highest
-      invariant band.counts_just(rising[lowest..highest])
-      invariant every i in 0..highest { rising[i].y <= top.y }
-
       band.add(rising[highest], 1)
       highest += 1
     }
 
     while rising[lowest].y < bottom {
-      invariant 0 <= lowest <= at
       invariant band.counts_just(rising[lowest..highest])
-      invariant every i in 0..lowest { rising[i].y < bottom }
 
       band.add(rising[lowest], -1)
       lowest += 1

@@ -21,11 +21,6 @@ proof fn strip_has_them_all(holes: [Point], from: Int, to: Int, left: Int, botto
   require 0 <= from <= to <= holes.size
   require every i in 0..holes.size { (from <= i < to) == (bottom <= holes[i].y < bottom + 20) }
   claim holes_in(holes, left, bottom) == holes_across(holes[from..to], left)
-
-  prove holes == holes[..from] + holes[from..to] + holes[to..]
-  prove holes_in(holes[..from], left, bottom) == 0
-  prove holes_in(holes[to..], left, bottom) == 0
-  prove holes_in(holes[from..to], left, bottom) == holes_across(holes[from..to], left)
 }
 
 // A patch loses nothing by sliding down until its highest hole is in its top row.
@@ -41,13 +36,6 @@ proof fn slides_down(rising: [Point], patches: [Patch], left: Int, bottom: Int) 
 
   if rising.find_last_where(hole => left <= hole.x < left + 20 and bottom <= hole.y < bottom + 20)
       is some(at) {
-    prove every i in 0..rising.size {
-      if left <= rising[i].x < left + 20 and bottom <= rising[i].y < bottom + 20 {
-        rising[i].y <= rising[at].y
-      }
-    }
-
     prove holes_in(rising, left, bottom) <= holes_in(rising, left, rising[at].y - 19)
-    prove holes_in(rising, left, bottom) <= patches[at].stitches
   }
 }

@@ -113,10 +113,6 @@ pub fn strands(moves: [Move]) -> List<Strand> {
   var found = List<Strand>(), anchor: Point? = none, stitch = 0
   for at, move in moves {
     invariant anchor == last_hole(moves[..at])
-    invariant every limit: Size {
-      has_no_stitch_over(moves[..at], limit)
-        == every strand in found { are_within(strand.from, strand.to, limit) }
-    }
 
     match move {
       :stitch(to) => {

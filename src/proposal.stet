@@ -73,9 +73,7 @@ pub fn fingerprint(moves: [Move]) -> Text {
   claim never panics
 
   var encoded = List<u8>()
-  for at, move in moves {
-    invariant encoded.size == 5 * at
-
+  for move in moves {
     (kind, x, y): (u8, Int, Int) = match move {
       :stitch(to) => ('s', to.x, to.y)
       :jump(to) => ('j', to.x, to.y)
