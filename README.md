@@ -92,18 +92,36 @@ A revision keeps an approval of the one before it, unless this table says to rep
 An order's stage is `needs_design`, `failed_checks`, `needs_customer`, `needs_trial`, `rejected`, `ready` or `in_production`. A step that's out of turn gets 409, with the stage as its `error`, or `superseded` if there's a newer revision. If the owner changes or removes the hoop or the fabric, the order is `outdated`, and can't be released until the design is submitted again. A write may have an `idempotency-key` header, which makes it safe to retry.
 
 ## What's proved, and what's tested
-Proved, for every input and every route, taking the store and sign-in on trust:
-- A design passes the hoop check exactly when each of its stitches and jumps is inside the hoop.
-- An order goes to production only by an operator, with all five checks passed, both approvals, and its hoop and fabric still as they are in the catalog. After that it never changes. A revision is never edited or lost.
-- An approval was given by the order's customer, or for a trial by an operator, either of this revision or of an earlier one that's the same in all that the table above lists. Moves are compared by a SHA-256 fingerprint, and it's only tested that different moves get different ones.
-- A change of thread color alone needs the customer again, and keeps an approved trial.
-- A revision's price is the formula's, for its exact number of stitches, to the nearest cent. An order in production shows that revision's price and count.
-- The lookups that the routes use give an order, a revision or a design only to staff or to the order's customer.
+The proofs take the store and sign-in on trust. They start from a design that has been read, and end at the values in a reply. They're about calls that return, so they don't rule out a panic or a timeout.
 
-Checked at run time, on every release to production: the stored moves, which the operator downloads, fit the hoop and have as many stitches as were priced.
+**Proved for every design** (src/checks.stet, src/proposal.stet):
+- Each of the five shop checks fails exactly when the table above says that it does.
+- The price is the formula's, for the exact number of stitches, to the nearest cent.
 
-Only tested:
-- Reading a design, drawing it, and the measurements behind the other four checks. Crowding is compared with a count of every square.
-- That only the owner changes the catalog and the staff, which is also checked on every write, and that only a designer opens orders and submits.
+**Proved for every route,** including any that's added later (`State.rules` in src/state.stet):
+- Only a designer opens an order or submits a revision. An order stays its customer's. Revisions are numbered from 1, and none is lost or made up, or changes in anything but its verdicts.
+- Only the order's customer approves or rejects the look and price, and only an operator the trial. The checks come first, then the customer, then the trial. A rejection is never cleared or rewritten, and an approval gives way only to a rejection.
+- Each submission, verdict and release has the name of whoever made it, and the time.
+- A new revision keeps an approval exactly when the table above says so, and keeps no rejection. So a change of thread color alone needs the customer again, and keeps an approved trial.
+- An order goes to production only by an operator, with all five checks passed, both approvals, and its hoop and fabric still as they are in the catalog. After that it never changes.
+- Every revision is stored with the moves that its checks, its stitch count and its price came from. So the moves of an order in production fit its hoop. This proof starts from an empty store, and so doesn't cover one that has revisions from before it was written.
+
+**Proved of the functions that the routes call** (src/access.stet, src/privacy.stet, src/views.stet):
+- A submission, a verdict or a release is accepted exactly when the right person makes it at the right stage, and for a release, the order isn't outdated. It saves the design or the answer that it was given, and changes no other order.
+- A lookup gives the order, the revision or the moves and colors that were asked for, to staff and to the order's customer, and refuses everyone else. To another customer, that refusal is the same as for an order that doesn't exist. A list has only stored orders that its reader may see.
+- The price that a customer is shown before approving is the revision's, and is the formula's for the stitches, garments and rates that are shown with it. An order in production shows its revision's price, stitches and garments.
+
+**Checked at run time:**
+- On every write, that only the owner changes the catalog and the staff.
+- On every submission, that moves with the same SHA-256 fingerprint as earlier ones in the order are the same moves. The proofs about stored moves and kept approvals rest on that check, and not on SHA-256.
+- On every release, even of an older revision, that the stored moves have the approved fingerprint, fit the hoop and have as many stitches as were priced.
+- On every write, all but the last of the rules that are proved for every route.
+
+**Only tested:**
+- That each route passes on the caller, the order, the revision and the answer that it was sent, and writes its reply correctly. The server is compared with a plain model of an order (src/model.tests), and every route is tried as every kind of caller.
+- Reading a design, writing it back as text and drawing it.
+- The measurements as they're shown, and the counts and lists of faults. Only whether each check passes is proved.
+- That a list of orders is complete and newest first, and that nothing in it gives away another customer's order. How long a reply takes isn't tested.
+- That each rule in `State.rules` refuses a bad change. A rule that allowed too much would still be proved.
 - Races between people, and crashes, power failures and full disks while a revision is saved.
 - Designs of the largest size, which test/run.stet takes through the built server.
