@@ -3,6 +3,7 @@
 import exec
 import json
 import settings
+import tasks
 import web
 
 const most_stitches = 499_999  // With its thread, a design then has the most commands.
@@ -73,6 +74,34 @@ fn check(holds: Bool, what: Literal) {
   if not holds { panic("expected that {what}") }
 }
 
+// The owner keeps raising the rates while a large design is measured, and submits a small one at
+// each. Measuring takes no time in a scene, so only a real server has this race.
+fn race_with_rising_rates(olga: web.Client) {
+  id = send(olga, "POST", "/orders", `{"customer":"ann","title":"Flags"}`).at("id").text()
+  (large, rises) = (worst_design(), 40)
+  _ = tasks.map_index(2, task => {
+    if task == 0 { _ = submit(olga, id, large) } else { raise_rates(olga, id, rises) }
+  })
+
+  rates = List.filled_by(rises + 1, i => {
+    revision = json.parse(olga.get("/orders/{id}/revisions/{i + 1}").body)
+    revision.at("rates").at("per_order").float()
+  })
+
+  check(rates.is_sorted(), "no revision has older rates than the one before it")
+}
+
+fn raise_rates(olga: web.Client, id: Str, rises: Int) {
+  for rise in 0..rises {
+    prices = json.object()
+      .put("per_order", 30 + rise)
+      .put("per_garment", 2)
+      .put("per_thousand_stitches", 1)
+    _ = send(olga, "PUT", "/prices", prices.finish())
+    _ = submit(olga, id, "thread #1f3a93\nstitch 0 0\n")
+  }
+}
+
 fn main() {
   var server = start()
   (olga, ann) = (sign_in("/login", "olga"), sign_in("/join", "ann"))
@@ -113,5 +142,7 @@ fn main() {
   released = send(olga, "POST", "/orders/{id}/revisions/2/production", "")
   check(released.at("production").at("price").json() == "25104.95", "each stitch is priced")
   check(olga.get("/orders/{id}/revisions/2/design").body == design.bytes, "the design is intact")
+
+  race_with_rising_rates(olga)
   check(exec.stop(server, :term, 10s) is :exited(0), "the server stops cleanly")
 }
