@@ -143,6 +143,17 @@ pub State is saved_state.Stored {
     kept_designed = tx.keeps_rule("only a designer opens an order or submits to one", is_designed)
     proved require kept_designed
 
+    terms_are_current = orders.all_changes(before.orders, (_, was, now) => {
+      if was?.latest?.number == now?.latest?.number { return true }
+      terms = now?.latest?.proposal.terms else return false
+      prices == terms.prices
+        and hoops.get(terms.hoop_name) == terms.hoop
+        and fabrics.get(terms.fabric_name) == terms.fabric
+    })
+
+    kept_terms = tx.keeps_rule("a new revision uses the catalog as it is", terms_are_current)
+    proved require kept_terms
+
     customer_agreed = orders.all_changes(before.orders, (_, was, now) => {
       latest = now?.latest else return true
       order_rules.has_true_customer_approval(was?.latest, latest, was?.customer_id == tx.user_id)

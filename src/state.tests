@@ -44,6 +44,7 @@ fn shop_with(take row: Order) -> State {
   state.appoint("otto", Duties { is_operator: true })
   state.hoops.put("small", samples.hoop)
   state.fabrics.put("denim", samples.fabric)
+  state.prices = samples.prices
   state.add_order("1", row)
   state
 }
@@ -121,6 +122,24 @@ test "only a designer opens an order or submits to one" {
     Revision { ..second_leaf(), submitted: signed(name) },
     name,
   ) == rule
+}
+
+fn broken_by_terms(chosen: Terms) -> Text? {
+  broken_by_edit(samples.new_order(), "dee", it => {
+    _ = it.revise(proposal_of(leaf, chosen), signed("dee")) catch _ { return }
+  })
+}
+
+test "a new revision uses the catalog as it is" {
+  expect broken_by_terms(terms) is none
+  stale = each(
+    Terms { ..terms, prices: Prices { ..terms.prices, per_order: 26 } },
+    Terms { ..terms, hoop: Hoop { width_mm: 200, height_mm: 60 } },
+    Terms { ..terms, hoop_name: "magnetic" },
+    Terms { ..terms, fabric: Fabric { ..terms.fabric, max_stitch_mm: 9 } },
+    Terms { ..terms, fabric_name: "silk" },
+  )
+  expect broken_by_terms(stale) == "a new revision uses the catalog as it is"
 }
 
 // Returns the rule that's broken by a new revision that keeps one approval, whatever has changed.
@@ -204,9 +223,15 @@ fn broken_by_verdict(row: Order, user_id: Str, approval: Approval, verdict: Verd
   }))
 }
 
-// Returns the rule that's broken if `user_id` makes `next` the latest revision.
+// Returns the rule that's broken if `user_id` makes `next` the latest revision, in a shop whose
+// catalog has its terms.
 fn broken_by_revision(row: Order, next: Revision, user_id: Str = "dee") -> Text? {
-  broken_rule(shop_with(row), user_id, 0, state => {
+  var shop = shop_with(row)
+  chosen = next.proposal.terms
+  shop.hoops.put(chosen.hoop_name, chosen.hoop)
+  shop.fabrics.put(chosen.fabric_name, chosen.fabric)
+  shop.prices = chosen.prices
+  broken_rule(shop, user_id, 0, state => {
     if row.latest is some(previous) { state.superseded.insert(("1", previous.number), previous) }
     state.orders.put("1", Order { ..row, latest: next })
   })
