@@ -16,7 +16,8 @@ pub data Terms {
   garments: Count,
 }
 
-// Only `new` makes one, so the report and the price are always those of the fingerprinted moves.
+// Only this module makes one, so the report and the price are always those of the fingerprinted
+// moves.
 pub type Proposal {
   pub readonly fingerprint: Text,
   pub readonly colors: List<Color>,
@@ -64,6 +65,19 @@ pub fn Submission.new(take design: Design, terms: Terms) -> Submission {
 
   proposal = Proposal(design, terms)
   Submission { design, proposal }
+}
+
+// The same design on other terms. It's measured again only for another fabric or hoop.
+pub fn Submission.under(self, terms: Terms) -> Submission {
+  claim result.design == @design and result.proposal.terms == terms
+
+  checked = @proposal.terms
+  if terms.fabric != checked.fabric or terms.hoop != checked.hoop {
+    return Submission(@design, terms)
+  }
+
+  proposal = Proposal { ..@proposal, terms, price: price(@proposal.report.stitches, terms) }
+  Submission { design: @design, proposal }
 }
 
 // The same for two designs that differ only in their colors, comments or spacing. It's taken of

@@ -59,6 +59,16 @@ test "a change of terms keeps the approvals that it has no bearing on" {
   expect still_covered(leaf, Terms { ..terms, fabric: stricter }) == "both"
 }
 
+test "a submission on other terms is just what it would have been from the start" {
+  chosen = each(
+    terms,
+    Terms { ..terms, prices: Prices { ..terms.prices, per_thousand_stitches: 9 } },
+    Terms { ..terms, hoop: Hoop { width_mm: 10, height_mm: 10 } },
+    Terms { ..terms, fabric: Fabric { ..terms.fabric, max_stitch_mm: 1, stitches_per_minute: 9 } },
+  )
+  expect Submission(design.parse(leaf), terms).under(chosen).proposal == proposal_of(leaf, chosen)
+}
+
 test "a fingerprint stays the same from release to release" {
   expect fingerprint(design.parse("thread #000000\njump -1 2\nstitch 3 4\ntrim").moves)
     == "da4e3eec3a771a4f5afc27fa46c5ff07be30f23b7ddd04acf632c28c413db250"

@@ -35,8 +35,10 @@ fn submit(
     look_up(state, choices)
   })
 
-  submitted = request.compute(() => Frozen.of(Submission(read_design(body.bytes), terms)))
+  measured = request.compute(() => Frozen.of(Submission(read_design(body.bytes), terms)))
   database.write(request, caller, (state, tx) => {
+    // The owner may have changed the catalog in the meantime.
+    submitted = measured.under(look_up(state, choices))
     Created(views.of_revision(state.add_revision(tx, id, submitted))).respond()
   })
 }
