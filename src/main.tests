@@ -281,6 +281,17 @@ test "a key that's used again for other choices isn't taken for a retry" with sc
   })
 }
 
+test "a retry gets the saved revision, even if its hoop has since been removed" with scenarios {
+  with_server(() => {
+    shop = open_the_shop()
+    order = shop.open_order()
+    first = shop.submit_with_key(order, 1)
+    expect shop.owner.delete("/hoops/small").status() == 204
+    retry = shop.submit_with_key(order, 1)
+    expect retry.status() == 201 and retry.body == first.body
+  })
+}
+
 test "each revision's design comes back in its own colors, after a power failure" with scenarios {
   with_server(() => {
     shop = open_the_shop()
