@@ -675,6 +675,58 @@ test "whatever fails, an acknowledged revision is kept, and a retry doesn't add 
   })
 }
 
+// What may happen between a write and its retry.
+type Meanwhile =
+  | hoop_removed
+  | fabric_removed
+  | hoop_shrunk
+  | rates_raised
+  | revised
+  | released
+  | power_lost
+
+fn Shop.let_happen(self, order: Str, event: Meanwhile) {
+  dearer = `{"per_order":90,"per_garment":9,"per_thousand_stitches":9}`
+  match event {
+    :hoop_removed => expect @owner.delete("/hoops/small").status() == 204
+    :fabric_removed => expect @owner.delete("/fabrics/denim").status() == 204
+    :hoop_shrunk =>
+      expect @owner.put("/hoops/small", `{"width_mm":1,"height_mm":1}`).status() == 200
+    :rates_raised => expect @owner.put("/prices", dearer).status() == 200
+    :revised => expect @submit(order, leaf).status() == 201
+    :released => expect @operator.post("{order}/revisions/1/production", "").status() == 200
+    :power_lost => {
+      power_loss()
+      start([])
+    }
+  }
+}
+
+// Takes a new order as far as its trial, with a key on each write, and returns the replies.
+fn Shop.write_with_keys(self) -> List<Reply> {
+  opened = @designer.with_header("idempotency-key", "open")
+    .post("/orders", `{"customer":"ann","title":"Caps"}`)
+  order = "/orders/{opened.text_at("id")}"
+  [
+    opened,
+    @submit_with_key(order, 1),
+    @ann.with_header("idempotency-key", "look").post("{order}/revisions/1/approval", yes),
+    @operator.with_header("idempotency-key", "trial").post("{order}/revisions/1/trial", yes),
+  ]
+}
+
+test "a retry of any step gets the first reply, whatever has happened since" with scenarios {
+  with_server(() => {
+    shop = open_the_shop()
+    first = shop.write_with_keys()
+    expect first.map(reply => reply.status()) == [201, 201, 200, 200]
+    shop.let_happen("/orders/{first[0].text_at("id")}", each(Meanwhile.all))
+    for at, retry in shop.write_with_keys() {
+      expect retry.status() == first[at].status() and retry.body == first[at].body
+    }
+  })
+}
+
 // ## Every route, as every kind of caller
 // These find each route by themselves, including any that's added later.
 
