@@ -30,17 +30,27 @@ fn submit(
   body: http.Body,
 ) -> Response {
   // Measuring takes a while, so it's done before the change, and only for a designer.
-  terms = database.read(request, state => {
-    state.viewer(caller).permit(:design)
-    look_up(state, choices)
-  })
+  database.read(request, state => state.viewer(caller).permit(:design))
+  measuring = Measuring.done(measure(request, choices, body)) catch e { Measuring.refused(e) }
 
-  measured = request.compute(() => Frozen.of(Submission(read_design(body.bytes), terms)))
   database.write(request, caller, (state, tx) => {
-    // The owner may have changed the catalog in the meantime.
-    submitted = measured.under(look_up(state, choices))
-    Created(views.of_revision(state.add_revision(tx, id, submitted))).respond()
+    match measuring {
+      // It's refused in here, so that a retry of one that was saved gets the first reply instead.
+      :refused(e) => fail e
+      :done(measured) => {
+        // The owner may have changed the catalog in the meantime.
+        submitted = measured.under(look_up(state, choices))
+        Created(views.of_revision(state.add_revision(tx, id, submitted))).respond()
+      }
+    }
   })
+}
+
+type Measuring = done(Frozen<Submission>) | refused(error.Error)
+
+fn measure(request: Request, choices: Choices, body: http.Body) -> Frozen<Submission> {
+  terms = database.read(request, state => look_up(state, choices))
+  request.compute(() => Frozen.of(Submission(read_design(body.bytes), terms)))
 }
 
 fn look_up(state: State, choices: Choices) -> Terms {
