@@ -25,6 +25,12 @@ test "two crowded patches that touch are both counted" {
   expect find(holes, 1).crowded.size == 3
 }
 
+test "a knot is counted, even if the fullest patch around it overlaps one that's counted" {
+  (across, up) = each((15, 0), (0, 15))
+  knots = points([0, 1, 2].flat_map(i => List.filled(5, (i * across, i * up))))
+  expect find(knots, 4).crowded.map(patch => patch.stitches) == [10, 5]
+}
+
 // A small area, so that the holes often share a patch.
 type Nearby = Int where -30 <= it <= 30
 type SmallLimit = Int where 1 <= it <= 6
