@@ -60,3 +60,25 @@ test "the sweep agrees with counting the holes in every square" (
     }
   }
 }
+
+// The holes may also lie in a corner of the largest hoop.
+type Corner = Int where -1 <= it <= 1
+
+test "every crowded square overlaps one that's counted, and the worst come first" (
+  near: FewHoles,
+  limit: SmallLimit,
+  corner: Corner,
+) {
+  center = corner * 9_970
+  holes = near.map(((x, y)) => Point { x: center + x, y: center + y })
+  counted = find(holes, limit).crowded
+  expect counted.map(patch => -patch.stitches).is_sorted()
+  for left in center - 49..=center + 30 {
+    for bottom in center - 49..=center + 30 {
+      expect count_in(holes, left, bottom) <= limit
+        or counted.any(
+          patch => (patch.left - left).abs() < 20 and (patch.bottom - bottom).abs() < 20
+        )
+    }
+  }
+}
