@@ -23,7 +23,7 @@ Each has the answer that the service uses today.
 - A revision is priced at the rates of the day it's submitted, and later rates don't change it. Half a cent rounds up. Prices have no currency and no tax.
 - A measurement that's exactly at its limit passes.
 - Sewing time counts a jump as a stitch, and adds 5 seconds for each trim and 20 for each thread, including the first.
-- A crowded patch includes its left and bottom edges, and not the other two. Those that are counted don't overlap. A report lists the 20 worst patches and the 20 longest stitches.
+- A crowded patch includes its left and bottom edges, and not the other two. Those that are counted don't overlap, they include the fullest of all, and every other crowded patch overlaps one of them. A report lists the 20 worst that were counted, and the 20 longest stitches.
 - Adding, removing or moving a change of thread changes the moves, even between two threads of one color, so it needs a new trial.
 - A design has at least one stitch, at most 500,000 commands and 500 threads, and takes at most 16 MiB. Its positions are within 1,000 mm of the center. Its comments and spacing aren't kept.
 - Anyone may make an account, and is a customer until the owner appoints them. The owner can design or operate only by appointing themselves, and can never approve for a customer.

@@ -9,7 +9,8 @@ pub const patch_side = 20
 
 pub data Patch { left: Int, bottom: Int, stitches: Int }
 
-// `crowded` has patches that are over the limit and don't overlap, with the worst first.
+// `crowded` has patches that are over the limit and don't overlap, with the worst first. Any other
+// patch that's over the limit overlaps one of them.
 pub data Crowding { most_in_a_patch: Int, crowded: List<Patch> }
 
 pub spec fn holes_in(holes: [Point], left: Int, bottom: Int) -> Int {
@@ -30,7 +31,7 @@ pub fn find(holes: [Point], limit: Int) -> Crowding {
   patches.sort_by_int(patch => -patch.stitches)
   Crowding {
     most_in_a_patch: patches.first()?.stitches else 0,
-    crowded: without_overlaps(patches.filter(patch => patch.stitches > limit)),
+    crowded: crowded_patches(patches, holes, limit),
   }
 }
 
@@ -117,6 +118,16 @@ fn Band.fullest_patch(self, hole: Point, bottom: Int) -> Patch {
   Patch { left: best, bottom, stitches: @counts[best - leftmost] }
 }
 
+// ## Counting the crowded patches
+
+// `fullest` has the fullest patch around each hole, with the worst first.
+fn crowded_patches(fullest: [Patch], holes: [Point], limit: Int) -> List<Patch> {
+  var crowded = without_overlaps(fullest.filter(patch => patch.stitches > limit))
+  if not crowded.is_empty() { crowded.append(crowded_between(crowded, holes, limit)) }
+  crowded.sort_by_int(patch => -patch.stitches)
+  crowded
+}
+
 // Keeps each patch that doesn't overlap one that was kept before it.
 fn without_overlaps(patches: [Patch]) -> List<Patch> {
   var kept = Map<(Int, Int), Patch>()
@@ -135,4 +146,64 @@ fn without_overlaps(patches: [Patch]) -> List<Patch> {
 
 fn Patch.overlaps(self, other: Patch) -> Bool {
   (@left - other.left).abs() < patch_side and (@bottom - other.bottom).abs() < patch_side
+}
+
+// The fullest patch around a hole may overlap one that's counted, where another that's crowded
+// doesn't. This finds those, by sweeping up a row at a time and taking each that it has room for.
+fn crowded_between(counted: [Patch], holes: [Point], limit: Int) -> List<Patch> {
+  holes_at = holes.group_by(hole => Int(hole.y))
+  var patches_at = counted.group_by(patch => patch.bottom)
+  var band = Band {}, room = Room {}, found = List<Patch>()
+  for top in leftmost..design.max_coordinate + patch_side {
+    bottom = top - patch_side + 1
+    if holes_at.get(bottom - 1) is some(row) {
+      for hole in row { band.add(hole, -1) }
+    }
+
+    if patches_at.get(top) is some(row) {
+      for patch in row { room.occupy(patch) }
+    }
+
+    // It's only worth looking again where a hole has come in, or a patch has been left behind.
+    var spans = List<(Int, Int)>()
+    if holes_at.get(top) is some(row) {
+      for hole in row { band.add(hole, 1) }
+      spans.append(row.map(hole => (hole.x - patch_side + 1, Int(hole.x))))
+    }
+
+    if patches_at.get(bottom - patch_side) is some(row) {
+      spans.append(row.map(patch => patch.lefts_in_reach()))
+    }
+
+    for (from, to) in spans {
+      for left in from..=to {
+        patch = Patch { left, bottom, stitches: band.counts[left - leftmost] }
+        if patch.stitches <= limit or not room.has_place_for(patch) { continue }
+        room.occupy(patch)
+        patches_at.get_or_insert(bottom, []).push(patch)
+        found.push(patch)
+      }
+    }
+  }
+
+  found
+}
+
+// For each place where a patch's left edge could be, the lowest bottom that clears the patches that
+// a sweep has reached.
+type Room { floors: List<Int> = List.filled(design.max_coordinate - leftmost + 1, leftmost) }
+
+fn Room.has_place_for(self, patch: Patch) -> Bool { @floors[patch.left - leftmost] <= patch.bottom }
+
+fn Room.occupy(edit self, patch: Patch) {
+  (from, to) = patch.lefts_in_reach()
+  for left in from..=to {
+    edit floor = @floors[left - leftmost]
+    floor = max(floor, patch.bottom + patch_side)
+  }
+}
+
+// The first and the last left edge of a patch that could overlap this one.
+fn Patch.lefts_in_reach(self) -> (Int, Int) {
+  (max(@left - patch_side + 1, leftmost), min(@left + patch_side - 1, design.max_coordinate))
 }

@@ -61,6 +61,10 @@ test "the sweep agrees with counting the holes in every square" (
   }
 }
 
+fn shares_ground(patch: Patch, left: Int, bottom: Int) -> Bool {
+  (patch.left - left).abs() < 20 and (patch.bottom - bottom).abs() < 20
+}
+
 // The holes may also lie in a corner of the largest hoop.
 type Corner = Int where -1 <= it <= 1
 
@@ -73,12 +77,15 @@ test "every crowded square overlaps one that's counted, and the worst come first
   holes = near.map(((x, y)) => Point { x: center + x, y: center + y })
   counted = find(holes, limit).crowded
   expect counted.map(patch => -patch.stitches).is_sorted()
+  for at, patch in counted {
+    expect patch.stitches == count_in(holes, patch.left, patch.bottom) and patch.stitches > limit
+    expect not counted[..at].any(other => shares_ground(other, patch.left, patch.bottom))
+  }
+
   for left in center - 49..=center + 30 {
     for bottom in center - 49..=center + 30 {
       expect count_in(holes, left, bottom) <= limit
-        or counted.any(
-          patch => (patch.left - left).abs() < 20 and (patch.bottom - bottom).abs() < 20
-        )
+        or counted.any(patch => shares_ground(patch, left, bottom))
     }
   }
 }
