@@ -13,6 +13,11 @@ test "each command is read, whatever the spacing, the comments and the line endi
   }
 }
 
+test "a comment ends at a carriage return" {
+  text = "thread #000000\nstitch 0 0\n// The stem\rstitch 1 1\rstitch 2 2\r"
+  expect parse(text).moves.count(move => move is :stitch(_)) == 3
+}
+
 fn mistake_in(text: Str) -> (Int, Mistake)? {
   _ = parse(text) catch e { return (e.line, e.mistake) }
   none
