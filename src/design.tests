@@ -60,3 +60,20 @@ test "a design reads back as it was written, unless it has too many threads" (mo
     expect parse(design.to_text()) fails Unreadable { mistake: :too_many_colors, .. }
   }
 }
+
+table Ending | bytes: Str {
+  lf         | "\n"
+  cr_lf      | "\r\n"
+  cr         | "\r"
+}
+
+type Endings = List<Ending> where it.size <= 50
+
+test "however each line ends, every stitch is read and a mistake has its own line" (
+  endings: Endings,
+) {
+  var text = "thread #000000\nstitch 0 0\n"
+  for ending in endings { text.add("// Next{ending.bytes}stitch 1 1{ending.bytes}") }
+  expect parse(text).moves.count(move => move is :stitch(_)) == 1 + endings.size
+  expect mistake_in(text + "sew") == (3 + 2 * endings.size, :unknown_command)
+}
