@@ -40,7 +40,7 @@ as $otto $order/revisions/2/production -X POST
 ```
 
 ## Designs
-A design is plain text, with one command on each line, and it begins with a thread. Blank lines, and lines that begin with `//`, are skipped. Positions are millimeters from the hoop's center, with at most one decimal place. x goes right, and y goes up.
+A design is plain text, with one command on each line, and it begins with a thread. A line may end in LF, CR LF or CR. Blank lines, and lines that begin with `//`, are skipped. Positions are millimeters from the hoop's center, with at most one decimal place. x goes right, and y goes up.
 
 | Command | Meaning |
 |-|-|

@@ -48,7 +48,8 @@ pub data Unreadable { line: Int, mistake: Mistake }
 
 pub fn parse(text: Str) -> Design {
   var moves = List<Move>(), colors = List<Color>(), line = 0
-  for words in text.trim_prefix("\u{feff}").trim_end().split('\n') {
+  with_line_feeds = text.replace("\r\n", "\n").replace("\r", "\n")
+  for words in with_line_feeds.trim_prefix("\u{feff}").trim_end().split('\n') {
     line += 1
     if words.is_blank() or words.trim_start().starts_with("//") { continue }
     move = parse_command(words, edit colors) catch mistake { fail Unreadable { line, mistake } }
