@@ -127,6 +127,15 @@ test "a new password takes the old one, and ends a stolen session" with scenario
   })
 }
 
+test "an email address isn't taken as a name" with scenarios {
+  with_server(() => {
+    login = `{"name":"kim@example.com","password":"kim password"}`
+    refused = anonymous().post("/join", login)
+    expect refused.status() == 400 and refused.text_at("error") == "bad_name"
+    expect anonymous().post("/login", login).status() == 401
+  })
+}
+
 test "the owner appoints and dismisses staff" with scenarios {
   with_server(() => {
     (owner, dee) = (log_in("olga"), sign_up("dee"))
