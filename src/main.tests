@@ -136,6 +136,27 @@ test "an email address isn't taken as a name" with scenarios {
   })
 }
 
+fn Shop.expect_usable_or_refused(self, name: Str) {
+  login = json.object().put("name", name).put("password", "a long password").finish()
+  joined = anonymous().post("/join", login)
+  if joined.status() == 200 {
+    expect as_user("kim").with_login(joined).get(@open_order(name)).status() == 200
+    expect @owner.put("/staff/{name.percent_encode()}", as_operator).status() == 200
+  } else {
+    expect joined.text_at("error") == "bad_name"
+  }
+}
+
+test "whoever has joined can be given an order and a duty" with scenarios {
+  with_server(() => {
+    shop = open_the_shop()
+    marks = ["é", "@", ".", " ", "+", "%", "/"]
+    for first in marks {
+      for second in marks { shop.expect_usable_or_refused("{first}Kim{second}Lee") }
+    }
+  })
+}
+
 test "the owner appoints and dismisses staff" with scenarios {
   with_server(() => {
     (owner, dee) = (log_in("olga"), sign_up("dee"))
