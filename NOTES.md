@@ -26,6 +26,7 @@ Each has the answer that the service uses today.
 - A crowded patch includes its left and bottom edges, and not the other two. Those that are counted don't overlap, they include the fullest of all, and every other crowded patch overlaps one of them. A report lists the 20 worst that were counted, and the 20 longest stitches.
 - Adding, removing or moving a change of thread changes the moves, even between two threads of one color, so it needs a new trial.
 - A design has at least one stitch, at most 500,000 commands and 500 threads, and takes at most 16 MiB. Its positions are within 1,000 mm of the center. Its comments and spacing aren't kept.
+- A name can't look like an email address, with an @ after its first character, since nothing checks whose address it is. Anyone who already has such an account has to join again to be given an order or a duty.
 - Anyone may make an account, and is a customer until the owner appoints them. The owner can design or operate only by appointing themselves, and can never approve for a customer.
 - What a designer or an operator has done still stands after they're dismissed.
 - Accounts and orders can't be removed, and a forgotten password can't be reset.
