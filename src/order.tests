@@ -15,6 +15,13 @@ test "a revision that failed a check can't be approved" {
   expect order.approve(each(Approval.all), decided(1)) fails :wrong_stage(:failed_checks)
 }
 
+test "a second rejection of a revision that failed a check is refused with its stage" {
+  var order = submitted(leaf + "stitch 20 0")
+  order.reject(:customer, decided(1))
+  expect order.stage() == :failed_checks
+  expect order.reject(:customer, decided(1)) fails :wrong_stage(:failed_checks)
+}
+
 test "only the latest revision can be decided" {
   var order = submitted(leaf)
   _ = order.revise(proposal_of(leaf + "trim"), signed("dee"))
