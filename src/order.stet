@@ -74,6 +74,8 @@ pub type Refusal = superseded | wrong_stage(Stage)
 
 // Makes the proposal the latest revision, and returns that.
 pub fn Order.revise(edit self, proposal: Proposal, by: Signature) -> Revision {
+  claim if fails :wrong_stage(named) { named == @stage() }
+
   if @released is not none { fail Refusal.wrong_stage(:in_production) }
   revision = @next_revision(proposal, by)
   @latest = revision
@@ -127,6 +129,7 @@ pub fn Order.approve(edit self, approval: Approval, decision: Decision) {
       and old @latest is some(latest)
       and latest.number == decision.revision
       and latest.is_ready_for(approval))
+  claim if fails :wrong_stage(named) { named == @stage() }
 
   @refuse_unless_latest(decision.revision)
   due: Stage = if approval == :customer { :needs_customer } else { :needs_trial }
@@ -137,6 +140,8 @@ pub fn Order.approve(edit self, approval: Approval, decision: Decision) {
 // This also takes back an approval. It's final for the revision, so an approval that's slow to
 // arrive can't undo it.
 pub fn Order.reject(edit self, approval: Approval, decision: Decision) {
+  claim if fails :wrong_stage(named) { named == @stage() }
+
   @refuse_unless_latest(decision.revision)
   if @released is not none { fail Refusal.wrong_stage(:in_production) }
   if @latest?.verdict(approval) is some(:rejected(_)) { fail Refusal.wrong_stage(:rejected) }
@@ -151,6 +156,7 @@ pub fn Order.release(edit self, number: Int, by: Signature) {
       and latest.proposal.passes_checks()
       and latest.customer is :approved(_)
       and latest.trial is :approved(_))
+  claim if fails :wrong_stage(named) { named == @stage() }
 
   @refuse_unless_latest(number)
   if @stage() != :ready { fail Refusal.wrong_stage(@stage()) }
