@@ -144,7 +144,7 @@ pub fn Order.reject(edit self, approval: Approval, decision: Decision) {
 
   @refuse_unless_latest(decision.revision)
   if @released is not none { fail Refusal.wrong_stage(:in_production) }
-  if @latest?.verdict(approval) is some(:rejected(_)) { fail Refusal.wrong_stage(:rejected) }
+  if @latest?.verdict(approval) is some(:rejected(_)) { fail Refusal.wrong_stage(@stage()) }
   @record(approval, :rejected(decision))
 }
 
