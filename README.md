@@ -7,7 +7,7 @@ Build it with `stet build`, and start it with the name and password of the shop'
 
     OWNER_NAME=olga OWNER_PASSWORD='a long password' tmp/main
 
-It listens on 127.0.0.1:8080 and keeps its data in data/. `HOST`, `PORT` and `DATA` change those.
+It listens on 127.0.0.1:8080 and keeps its data in data/. `HOST`, `PORT` and `DATA` change those. Starting it with another `OWNER_NAME` adds a second owner, and the first stays one. A new `OWNER_PASSWORD` doesn't change an owner's password.
 
 ## An order, from start to finish
 ```sh
@@ -55,7 +55,7 @@ Every revision gets five shop checks. Its `checks` shows each measurement beside
 |-|-|
 | `hoop` | a stitch or a jump goes outside the hoop |
 | `size` | the stitches are wider or taller than the fabric allows |
-| `long_stitches` | the uncut thread between two holes is longer than the fabric allows, even across jumps |
+| `long_stitches` | two holes that an uncut thread joins are further apart than the fabric allows, in a straight line, whatever jumps lie between |
 | `crowded_patches` | a square of 2 mm by 2 mm, wherever it lies, has more holes than the fabric allows |
 | `sewing_time` | one garment takes longer than the fabric allows, at the fabric's speed |
 
@@ -89,7 +89,9 @@ A revision keeps an approval of the one before it, unless this table says to rep
 | `POST REVISION/production` | operator | Releases it for sewing |
 | `GET /healthz` | anyone | Whether the server is up |
 
-An order's stage is `needs_design`, `failed_checks`, `needs_customer`, `needs_trial`, `rejected`, `ready` or `in_production`. A step that's out of turn gets 409, with the stage as its `error`, or `superseded` if there's a newer revision. If the owner changes or removes the hoop or the fabric, the order is `outdated`, and can't be released until the design is submitted again. A write may have an `idempotency-key` header, which makes it safe to retry.
+An order's stage is `needs_design`, `failed_checks`, `needs_customer`, `needs_trial`, `rejected`, `ready` or `in_production`. A step that's out of turn gets 409, with the stage as its `error`, or `superseded` if there's a newer revision. If the owner changes or removes the hoop or the fabric, the order is `outdated`, and can't be released until the design is submitted again or the change is undone. Its stage and `steps_left` don't show that.
+
+A write may have an `idempotency-key` header, and a retry within a day then gets the first reply. That doesn't cover the four routes for accounts, so if the reply to one of those is lost, log in.
 
 ## What's proved, and what's tested
 The proofs take the store and sign-in on trust. They start from a design that has been read, and end at the values in a reply. They're about calls that return, so they don't rule out a panic or a timeout.
@@ -100,6 +102,7 @@ The proofs take the store and sign-in on trust. They start from a design that ha
 
 **Proved for every route,** including any that's added later (`State.rules` in src/state.stet):
 - Only a designer opens an order or submits a revision. An order stays its customer's. Revisions are numbered from 1, and none is lost or made up, or changes in anything but its verdicts.
+- A revision has the rates, the hoop and the fabric that the catalog had when it was saved.
 - Only the order's customer approves or rejects the look and price, and only an operator the trial. The checks come first, then the customer, then the trial. A rejection is never cleared or rewritten, and an approval gives way only to a rejection.
 - Each submission, verdict and release has the name of whoever made it, and the time.
 - A new revision keeps an approval exactly when the table above says so, and keeps no rejection. So a change of thread color alone needs the customer again, and keeps an approved trial.
@@ -121,6 +124,8 @@ The proofs take the store and sign-in on trust. They start from a design that ha
 - That each route passes on the caller, the order, the revision and the answer that it was sent, and writes its reply correctly. The server is compared with a plain model of an order (src/model.tests), and every route is tried as every kind of caller.
 - Reading a design, writing it back as text and drawing it.
 - The measurements as they're shown, and the counts and lists of faults. Only whether each check passes is proved.
+- An order's title, customer's name, stage and `outdated` as they're shown, and whether `steps_left` has the shop checks.
+- That a retry gets the first reply, and that whoever can join can be given an order.
 - That a list of orders is complete and newest first, and that nothing in it gives away another customer's order. How long a reply takes isn't tested.
 - That each rule in `State.rules` refuses a bad change. A rule that allowed too much would still be proved.
 - Races between people, and crashes, power failures and full disks while a revision is saved.
