@@ -102,7 +102,7 @@ The proofs take the store and sign-in on trust. They start from a design that ha
 
 **Proved for every route,** including any that's added later (`State.rules` in src/state.stet):
 - Only a designer opens an order or submits a revision. An order stays its customer's. Revisions are numbered from 1, and none is lost or made up, or changes in anything but its verdicts.
-- A revision has the rates, the hoop and the fabric that the catalog had when it was saved.
+- A new revision has the rates, the hoop and the fabric that the catalog has when it's saved.
 - Only the order's customer approves or rejects the look and price, and only an operator the trial. The checks come first, then the customer, then the trial. A rejection is never cleared or rewritten, and an approval gives way only to a rejection.
 - Each submission, verdict and release has the name of whoever made it, and the time.
 - A new revision keeps an approval exactly when the table above says so, and keeps no rejection. So a change of thread color alone needs the customer again, and keeps an approved trial.
