@@ -69,13 +69,36 @@ const no = `{"approved":false,"note":"Too dark"}`
 
 fn Shop.stage(self, order: Str) -> Text { @owner.get(order).text_at("stage") }
 
-// Returns the path of an order whose first revision is the leaf, with both approvals.
-fn Shop.ready_order(self) -> Text {
+// Returns the path of an order whose first revision has both approvals.
+fn Shop.ready_order(self, text: Str = leaf, choices: Str = usual_choices) -> Text {
   order = @open_order()
-  expect @submit(order, leaf).status() == 201
+  expect @submit(order, text, choices).status() == 201
   expect @ann.post("{order}/revisions/1/approval", yes).status() == 200
   expect @operator.post("{order}/revisions/1/trial", yes).status() == 200
   order
+}
+
+const readme_denim = Fabric {
+  max_design_mm: 300,
+  max_stitch_mm: 7,
+  max_stitches_per_patch: 20,
+  max_sewing_minutes: 90,
+  stitches_per_minute: 750,
+}
+
+// This needs 92 mm of a hoop.
+const chevron = "thread #1f3a93\nstitch 40 0\nstitch 43 4\nstitch 46 0\n"
+
+fn Shop.set_square_hoop(self, name: Str, side_mm: Int) {
+  hoop = json.object().put("width_mm", side_mm).put("height_mm", side_mm).finish()
+  expect @owner.put("/hoops/{name}", hoop).status() == 200
+}
+
+fn open_the_readme_shop() -> Shop {
+  shop = open_the_shop()
+  shop.set_square_hoop("small", 100)
+  expect shop.owner.put("/fabrics/denim", json.encode(readme_denim)).status() == 200
+  shop
 }
 
 // ## The catalog
@@ -461,6 +484,26 @@ test "a recolored order is sewn at its approved price with no new trial, and is 
     expect shop.ann.post("{second}/approval", no).text_at("error") == "in_production"
     expect shop.operator.post("{second}/trial", no).text_at("error") == "in_production"
     expect shop.operator.post("{second}/production", "").text_at("error") == "in_production"
+  })
+}
+
+test "a verdict that's sent to the release is refused" with scenarios {
+  with_server(() => {
+    shop = open_the_readme_shop()
+    order = shop.ready_order(chevron)
+    release = "{order}/revisions/1/production"
+    expect shop.operator.post(release, `{"approved":false,"note":"Puckers"}`).status() == 400
+    expect shop.operator.post(release, yes).status() == 400
+    expect shop.operator.post(release, "no", :text).status() == 400
+    expect shop.stage(order) == "ready"
+
+    released = shop.operator.post(release, `{}`)
+    expect released.status() == 200 and released.json_at("production.price") == "105.15"
+    expect shop.stage(order) == "in_production"
+
+    other = shop.ready_order(chevron)
+    expect shop.operator.post("{other}/revisions/1/production", "").status() == 200
+    expect shop.stage(other) == "in_production"
   })
 }
 
