@@ -4,7 +4,7 @@ import json
 import tasks
 import server/access_test { Customer }
 import server/request_search
-import server/scenarios { Reply, TestClient, anonymous, as_user, power_loss, start }
+import server/scenarios { BodyType, Reply, TestClient, anonymous, as_user, power_loss, start }
 import server/two_worlds
 import ./catalog { Fabric, Money }
 import ./model { Catalog, Cloth, Draft, Frame, Garments, Model, Shape, Thread }
@@ -504,6 +504,55 @@ test "a verdict that's sent to the release is refused" with scenarios {
     other = shop.ready_order(chevron)
     expect shop.operator.post("{other}/revisions/1/production", "").status() == 200
     expect shop.stage(other) == "in_production"
+  })
+}
+
+// Sends the body to each step of an order that's ready, as the one who takes that step.
+fn Shop.expect_only_a_plain_release_to_sew(self, body: Str, body_type: BodyType) {
+  is_plain = body == "" or body.words().list().join("") == `{}`
+  for (who, step) in [(@ann, "approval"), (@operator, "trial"), (@operator, "production")] {
+    order = @ready_order()
+    revision = "{order}/revisions/1"
+    before = (@ann.get(order).body, @ann.get(revision).body)
+    status = who.post("{revision}/{step}", body, body_type).status()
+    expect (@stage(order) == "in_production") == (step == "production" and is_plain)
+    if step == "production" {
+      expect status == if is_plain { 200 } else { 400 }
+    }
+
+    if status != 200 {
+      expect (@ann.get(order).body, @ann.get(revision).body) == before
+    }
+  }
+}
+
+test "whatever JSON is sent to a step, only an empty release starts production" (sent: json.Sample)
+    with scenarios {
+  with_server(() => {
+    open_the_shop().expect_only_a_plain_release_to_sew(json.encode(sent.tree()), :json)
+  })
+}
+
+test "only no body or an empty object is a release, whatever its content type" with scenarios {
+  bodies = [
+    "",
+    `{}`,
+    " \{\r\n}\n",
+    " ",
+    `{`,
+    `[]`,
+    `{}{}`,
+    `{} no`,
+    `{"note":"Puckers"}`,
+    `{"approved":null}`,
+    `{"approved":false,"approved":true}`,
+    "approved=false",
+    no,
+  ]
+
+  with_server(() => {
+    (shop, body_type) = (open_the_shop(), each(BodyType.json, :form, :text, :bytes))
+    for body in bodies { shop.expect_only_a_plain_release_to_sew(body, body_type) }
   })
 }
 
