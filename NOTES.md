@@ -11,7 +11,6 @@ Each has the answer that the service uses today.
 - **Is a stitch as long as the path of its jumps?** No, it's the straight line between its holes. So an untrimmed jump 40 mm out and back passes as a 1 mm stitch, though it may leave a loop of thread. The alternative is to add up the path.
 - **How does the shop know whose account a name is?** It has to ask. Whoever joins first gets a name, and two can look alike, such as `ann` with a Latin or a Cyrillic a. An order that's opened for the wrong account can't be moved or removed. The alternative is for the shop to invite its customers.
 - **Can an owner be dismissed?** No, so one who leaves, or whose password is stolen, keeps the role. The alternative is a route by which a newer owner disables an older one.
-- **Should a release have to be confirmed?** No. It takes no body and ignores one, so `{"approved":false}`, sent to `production` in place of `trial`, releases the order for good. The alternative is to refuse a body there.
 
 ## Rules that must always hold
 1. A design that exceeds the hoop never reaches production.
@@ -20,6 +19,7 @@ Each has the answer that the service uses today.
 4. I pay the price that I approved, and it comes from the exact stitch count of that revision.
 5. Nobody approves in my place, and no other customer sees my order.
 6. A revision doesn't change once it's submitted, and an order doesn't change once it's in production.
+7. A request that says no never sends an order to production.
 
 ## Other rules
 - The customer or an operator may reject a revision at any time before production, even one that's been approved. The rejection replaces that approval, and stands until the next revision, which asks again.

@@ -86,7 +86,7 @@ A revision keeps an approval of the one before it, unless this table says to rep
 | `GET REVISION`, `REVISION/design`, `REVISION/picture` | staff, customer | Its checks, price and approvals; its commands; an SVG |
 | `POST REVISION/approval` | customer | `approved`, true or false, and an optional `note` |
 | `POST REVISION/trial` | operator | The same, for the trial |
-| `POST REVISION/production` | operator | Releases it for sewing |
+| `POST REVISION/production` | operator | Releases it for sewing. It takes no body, or `{}`, and any other gets 400 |
 | `GET /healthz` | anyone | Whether the server is up |
 
 An order's stage is `needs_design`, `failed_checks`, `needs_customer`, `needs_trial`, `rejected`, `ready` or `in_production`. A step that's out of turn gets 409, with the stage as its `error`, or `superseded` if there's a newer revision. If the owner changes or removes the hoop or the fabric, the order is `outdated`, and can't be released until the design is submitted again or the change is undone. Its stage and `steps_left` don't show that.
@@ -122,6 +122,7 @@ The proofs take the store and sign-in on trust. They start from a design that ha
 
 **Only tested:**
 - That each route passes on the caller, the order, the revision and the answer that it was sent, and writes its reply correctly. The server is compared with a plain model of an order (src/model.tests), and every route is tried as every kind of caller.
+- That a release is refused if its body says anything, so that a "no" never starts production.
 - Reading a design, writing it back as text and drawing it.
 - The measurements as they're shown, and the counts and lists of faults. Only whether each check passes is proved.
 - An order's title, customer's name, stage and `outdated` as they're shown, and whether `steps_left` has the shop checks.

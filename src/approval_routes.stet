@@ -1,4 +1,5 @@
 // The routes by which people take a revision to production.
+import error
 import json { Json }
 import server/http { Request, Response, SignedIn }
 import server/verbs { Verbs }
@@ -48,7 +49,22 @@ fn decide(
   })
 }
 
-fn release(caller: SignedIn<Text>, request: Request, id: Str, number: Int) -> Response {
+data EmptyObject is Json {}
+
+fn release(
+  caller: SignedIn<Text>,
+  request: Request,
+  id: Str,
+  number: Int,
+  body: http.Body,
+) -> Response {
+  // A release can't be undone, and whoever sends one with something in it may have meant "no".
+  if not body.bytes.is_empty() {
+    _ = json.decode_strict<EmptyObject>(body.bytes) catch _ {
+      fail error.bad_request("a release takes no body but \{}, so send a verdict to the trial")
+    }
+  }
+
   database.write(request, caller, (state, tx) => {
     state.release(tx, id, number)
     http.json_of(200, views.of_order(state, id, state.order(state.writer(tx), id)))

@@ -948,5 +948,6 @@ test "Bo can't tell whether Ann approved or rejected" with scenarios {
     )
 
     for answer in [yes, no] { expect bo.post(approval, answer).status() == 404 }
+    expect bo.post("{order}/revisions/1/production", `{}`).status() == 403
   })
 }
