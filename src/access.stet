@@ -90,6 +90,10 @@ pub fn State.page_of_orders(
     is_shown_to(viewer, item.1) and @orders.row(item.0) == item.1
   }
 
+  claim if stage == :ready {
+    every item in result.items { @may_release(item.1) }
+  }
+
   customer_id = if viewer.works_here() { "" } else { viewer.id }
   rows = @orders.all_with_key(it => it.lists, (customer_id, stage?.name else "")).reversed()
   rows.page(cursor, limit, (id, row) => if viewer.may_see(row) { (id, row) } else { none })
@@ -254,12 +258,9 @@ pub fn State.release(edit self, tx: Tx, id: Str, number: Int) {
   claim succeeds
     == ((old self).duties_of(tx.user_id).is_operator
       and old @orders.row(id) is some(row)
-      and row.released is none
       and row.latest is some(sewn)
       and 1 <= number == sewn.number
-      and order_rules.may_be_sewn(sewn)
-      and old @hoops.row(sewn.proposal.terms.hoop_name) == sewn.proposal.terms.hoop
-      and old @fabrics.row(sewn.proposal.terms.fabric_name) == sewn.proposal.terms.fabric)
+      and (old self).may_release(row))
   claim if succeeds {
     @orders.differs_only_at(old @orders, id) and @orders.row(id)?.released is not none
   }

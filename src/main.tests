@@ -743,6 +743,7 @@ type Action =
   | raise_prices
   | widen_hoop
   | speed_up_denim
+  | restore_catalog
   | lose_power
 
 type Actions = List<Action> where it.size <= 14
@@ -792,26 +793,36 @@ fn Shop.act(self, order: Str, edit plain: Model, action: Action) {
       }
 
       expect reply.status() == plain.decide(number, is_trial, is_approved)
+      if reply.status() == 409 { expect_conflict(reply, plain.conflict(number)) }
+      if reply.status() == 200 {
+        expect reply.json_at("steps_left") == json.encode(plain.steps_left(number))
+      }
     }
     :release(offset) => {
       number = plain.versions.size + offset
-      expect @operator.post("{order}/revisions/{number}/production", "").status()
-        == plain.release(number)
+      reply = @operator.post("{order}/revisions/{number}/production", "")
+      expect reply.status() == plain.release(number)
+      if reply.status() == 409 { expect_conflict(reply, plain.conflict(number)) }
     }
     :raise_prices => plain.catalog.per_order += 1
     :widen_hoop => plain.catalog.small_width += 1
     :speed_up_denim => plain.catalog.denim_speed += 1
+    :restore_catalog => plain.catalog = Catalog {}
     :lose_power => {
       power_loss()
       start([])
     }
   }
 
-  if action is :raise_prices | :widen_hoop | :speed_up_denim { @enter(plain.catalog) }
+  if action is :raise_prices | :widen_hoop | :speed_up_denim | :restore_catalog {
+    @enter(plain.catalog)
+  }
+
   shown = @ann.get(order)
   expect shown.text_at("stage") == plain.stage()
   expect shown.int_at("latest_revision") == plain.versions.size
   expect shown.json_at("outdated") == "{plain.is_outdated()}"
+  expect model.stages.filter(stage => listed(@ann, "stage={stage}").has(order)) == [plain.stage()]
 }
 
 fn Shop.expect_history(self, order: Str, plain: Model) {
@@ -822,6 +833,7 @@ fn Shop.expect_history(self, order: Str, plain: Model) {
     expect shown.json_at("price") == price
     expect shown.text_at("customer_approval.status") == version.customer.name
     expect shown.text_at("trial.status") == version.trial.name
+    expect shown.json_at("steps_left") == json.encode(plain.steps_left(at + 1))
     expect @operator.get("{path}/design").body == draft.text()
     drawing = @ann.get("{path}/picture")
     expect drawing.contains(draft.color()) and drawing.contains("L60 0") == (draft.shape == :long)
@@ -849,6 +861,7 @@ test "the server agrees with a plain model of an order" (actions: Actions) with 
     shop.act(order, edit plain, :release(0))
 
     shop.expect_history(order, plain)
+    shop.enter(Catalog {})  // A change to the catalog outdates the bystander too.
     expect shop.ann.get("{bystander}/revisions/1").body == untouched
   })
 }
@@ -888,6 +901,36 @@ test "when a release races with a withdrawal or a revision, just one of them hap
     } else {
       expect statuses[0] == 409 and statuses[2] == 201 and shop.stage(order) == "needs_customer"
     }
+  })
+}
+
+test "a step that races with a smaller hoop is taken before it or not at all" with scenarios {
+  with_server(() => {
+    shop = open_the_readme_shop()
+    (untried, ready) = (shop.submitted_order(chevron), shop.ready_order(chevron))
+    expect shop.ann.post("{untried}/revisions/1/approval", yes).status() == 200
+    replies = simulate(only: [], () => tasks.map_index(4, i => match i {
+      0 => shop.operator.post("{untried}/revisions/1/trial", yes)
+      1 => shop.operator.post("{ready}/revisions/1/production", "")
+      2 => shop.operator.get("/orders?stage=ready")
+      else => shop.owner.put("/hoops/small", `{"width_mm":80,"height_mm":80}`)
+    }))
+
+    (is_tried, is_sewn) = (replies[0].status() == 200, replies[1].status() == 200)
+    if is_tried {
+      expect replies[0].json_at("steps_left") == `[]`
+    } else {
+      expect_conflict(replies[0], "outdated")
+    }
+
+    if not is_sewn { expect_conflict(replies[1], "outdated") }
+    expect replies[2].status() == 200 and not replies[2].contains(`"outdated":true`)
+    expect listed(shop.operator, "stage=outdated")
+      == if is_sewn { [untried] } else { [ready, untried] }
+
+    shop.set_square_hoop("small", 100)
+    expect shop.stage(untried) == if is_tried { "ready" } else { "needs_trial" }
+    expect shop.stage(ready) == if is_sewn { "in_production" } else { "ready" }
   })
 }
 

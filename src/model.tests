@@ -41,6 +41,8 @@ pub fn Version.cents(self) -> Int {
   100 * @catalog.per_order + @draft.garments * (200 + stitches)
 }
 
+fn Version.fails_checks(self) -> Bool { @draft.shape == :outside and @draft.frame == :small }
+
 // Whether the hoop and the fabric that it uses are the same in this catalog.
 fn Version.is_current_in(self, catalog: Catalog) -> Bool {
   (@draft.frame != :small or @catalog.small_width == catalog.small_width)
@@ -53,17 +55,40 @@ pub data Model {
   is_sewn: Bool = false,
 }
 
+pub const stages: List<Text> = [
+  "needs_design", "failed_checks", "rejected", "outdated", "needs_customer", "needs_trial", "ready",
+  "in_production",
+]
+
 pub fn Model.stage(self) -> Text {
   if @is_sewn { return "in_production" }
   latest = @versions.last() else return "needs_design"
-  if latest.draft.shape == :outside and latest.draft.frame == :small { return "failed_checks" }
+  if latest.fails_checks() { return "failed_checks" }
   if latest.customer == :rejected or latest.trial == :rejected { return "rejected" }
+  if @is_outdated() { return "outdated" }
   if latest.customer == :pending { return "needs_customer" }
   if latest.trial == :pending { "needs_trial" } else { "ready" }
 }
 
 pub fn Model.is_outdated(self) -> Bool {
   not @is_sewn and @versions.last() is some(latest) and not latest.is_current_in(@catalog)
+}
+
+pub fn Model.steps_left(self, number: Int) -> List<Text> {
+  version = @versions[number - 1]
+  var steps = List<Text>()
+  if version.fails_checks() or (number == @versions.size and @is_outdated()) {
+    steps.push("shop_checks")
+  }
+
+  if version.customer != :approved { steps.push("customer_approval") }
+  if version.trial != :approved { steps.push("trial") }
+  steps
+}
+
+// The error of a 409 for a step on that revision.
+pub fn Model.conflict(self, number: Int) -> Text {
+  if number < @versions.size { "superseded" } else { @stage() }
 }
 
 // Each of these steps returns the status of the reply.
@@ -101,7 +126,7 @@ pub fn Model.decide(edit self, number: Int, is_trial: Bool, is_approved: Bool) -
 
 pub fn Model.release(edit self, number: Int) -> Int {
   if number < 1 or number > @versions.size { return 404 }
-  if number < @versions.size or @stage() != "ready" or @is_outdated() { return 409 }
+  if number < @versions.size or @stage() != "ready" { return 409 }
   @is_sewn = true
   200
 }

@@ -88,6 +88,11 @@ pub fn approves_in_turn(was: Revision, now: Revision) -> Bool {
     and (not operator_approves or was.customer is :approved(_))
 }
 
+pub fn gains_an_approval(was: Revision?, now: Revision) -> Bool {
+  (now.customer is :approved(_) and was?.customer != now.customer)
+    or (now.trial is :approved(_) and was?.trial != now.trial)
+}
+
 // Each step that's new since `was` has this signature, and a decision names its own revision.
 pub fn is_signed(was: Order?, now: Order, signature: Signature) -> Bool {
   latest = now.latest else return true

@@ -59,6 +59,20 @@ pub fn State.is_outdated(self, row: Order) -> Bool {
       or @fabrics.get(terms.fabric_name) != terms.fabric)
 }
 
+// Whether the catalog still has the hoop and the fabric that this revision was checked against.
+pub spec fn State.is_current(self, revision: Revision) -> Bool {
+  terms = revision.proposal.terms
+  @hoops.row(terms.hoop_name) == terms.hoop and @fabrics.row(terms.fabric_name) == terms.fabric
+}
+
+// Whether an operator's release of the order's latest revision would be taken.
+pub spec fn State.may_release(self, row: Order) -> Bool {
+  row.released is none
+    and row.latest is some(sewn)
+    and order_rules.may_be_sewn(sewn)
+    and @is_current(sewn)
+}
+
 // Whether every revision is stored under its own number, with the moves that it was measured and
 // priced from. A new store starts that way, and `rules` has every change prove that it stays so.
 pub spec fn State.has_true_moves(self) -> Bool {
@@ -202,6 +216,18 @@ pub State is saved_state.Stored {
     kept_in_turn =
       tx.keeps_rule("the checks come first, then the customer, then the trial", in_turn)
     proved require kept_in_turn
+
+    approvals_are_current = orders.all_changes(before.orders, (_, was, now) => {
+      latest = now?.latest else return true
+      terms = latest.proposal.terms
+      not order_rules.gains_an_approval(was?.latest, latest)
+        or (hoops.get(terms.hoop_name) == terms.hoop
+          and fabrics.get(terms.fabric_name) == terms.fabric)
+    })
+
+    kept_approvals_current =
+      tx.keeps_rule("an outdated order isn't approved", approvals_are_current)
+    proved require kept_approvals_current
 
     took_every_step = orders.all_changes(before.orders, (_, was, now) => {
       if now?.released is none { return true }

@@ -217,10 +217,16 @@ test "a revision keeps the approvals that still apply" {
 
 // Returns the rule that's broken if `user_id` sets a verdict, without asking whether they may.
 fn broken_by_verdict(row: Order, user_id: Str, approval: Approval, verdict: Verdict) -> Text? {
-  broken_by_edit(row, user_id, it => it.edit_latest(latest => match approval {
-    :customer => latest.customer = verdict
-    :trial => latest.trial = verdict
-  }))
+  broken_by_verdict_in(shop_with(row), user_id, approval, verdict)
+}
+
+fn broken_by_verdict_in(shop: State, user_id: Str, approval: Approval, verdict: Verdict) -> Text? {
+  broken_rule(shop, user_id, 0, state => {
+    _ = state.orders.update("1", it => it.edit_latest(latest => match approval {
+      :customer => latest.customer = verdict
+      :trial => latest.trial = verdict
+    }))
+  })
 }
 
 // Returns the rule that's broken if `user_id` makes `next` the latest revision, in a shop whose
@@ -300,6 +306,28 @@ test "the checks come first, then the customer, then the trial" {
     ..second_leaf(),
     customer: :approved(decided(2, "dee")),
   }) == rule
+}
+
+// The ways in which the owner can outdate an order.
+fn outdate(edit state: State, way: Int) {
+  match way {
+    0 => state.hoops.remove("small")
+    1 => state.fabrics.remove("denim")
+    2 => state.hoops.put("small", Hoop { ..samples.hoop, width_mm: 200 })
+    else => state.fabrics.put("denim", Fabric { ..samples.fabric, max_stitch_mm: 9 })
+  }
+}
+
+test "an outdated order isn't approved, but may be rejected" {
+  approval = each(Approval.all)
+  name = decider_of(approval)
+  var row = submitted(leaf)
+  if approval == :trial { row.approve(:customer, decided(1)) }
+  var shop = shop_with(row)
+  outdate(edit shop, each(0..4))
+  expect broken_by_verdict_in(shop, name, approval, :approved(decided(1, name)))
+    == "an outdated order isn't approved"
+  expect broken_by_verdict_in(shop, name, approval, :rejected(decided(1, name))) is none
 }
 
 test "a step is signed by whoever took it" {

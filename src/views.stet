@@ -27,6 +27,7 @@ pub OrderView is Json { writes_null = true }
 
 pub fn of_order(state: State, id: Str, shown: Order) -> OrderView {
   claim result.id == id and result.production == of_production(shown)
+  claim (result.stage == :ready) == state.may_release(shown)
 
   OrderView {
     id,
