@@ -7,7 +7,6 @@ Each has the answer that the service uses today.
 - **Is a design centered in the hoop for the designer?** No. Positions are measured from the hoop's center, so a small design that's far off center exceeds the hoop. Hoops are rectangles.
 - **Does going back to an older revision bring back its approvals?** No. A revision is compared only with the one just before it, so red, then blue, then red asks the customer three times.
 - **Can a thread differ in anything but color?** No. A metallic or heavier thread would need a new trial, and a design can't name one.
-- **May an outdated order still be approved and tried?** Yes, only its release is refused. So an operator can be asked for a trial of a design that no longer fits its hoop, and the order is then listed as `ready` with no steps left. That trial counts for the hoop and the speed that the revision was submitted with, and it's released if the owner changes them back. The alternative is to refuse a trial while the order is outdated, and list the shop checks in `steps_left`.
 - **Is a stitch as long as the path of its jumps?** No, it's the straight line between its holes. So an untrimmed jump 40 mm out and back passes as a 1 mm stitch, though it may leave a loop of thread. The alternative is to add up the path.
 - **How does the shop know whose account a name is?** It has to ask. Whoever joins first gets a name, and two can look alike, such as `ann` with a Latin or a Cyrillic a. An order that's opened for the wrong account can't be moved or removed. The alternative is for the shop to invite its customers.
 - **Can an owner be dismissed?** No, so one who leaves, or whose password is stolen, keeps the role. The alternative is a route by which a newer owner disables an older one.
@@ -20,10 +19,13 @@ Each has the answer that the service uses today.
 5. Nobody approves in my place, and no other customer sees my order.
 6. A revision doesn't change once it's submitted, and an order doesn't change once it's in production.
 7. A request that says no never sends an order to production.
+8. No approval is given, and nothing is released, while an order is outdated.
+9. An order that's listed as `ready` is one that an operator can release at that moment.
 
 ## Other rules
 - The customer or an operator may reject a revision at any time before production, even one that's been approved. The rejection replaces that approval, and stands until the next revision, which asks again.
 - The trial can only be approved after the customer has approved.
+- Any change to the entry of an order's hoop or fabric outdates it, even a looser limit. A change of prices doesn't.
 - A revision that fails the shop checks is saved, and can be looked at, but not approved.
 - A revision is priced at the rates of the moment when it's saved, and later rates don't change it. Half a cent rounds up. Prices have no currency and no tax.
 - A measurement that's exactly at its limit passes.

@@ -89,7 +89,13 @@ A revision keeps an approval of the one before it, unless this table says to rep
 | `POST REVISION/production` | operator | Releases it for sewing. It takes no body, or `{}`, and any other gets 400 |
 | `GET /healthz` | anyone | Whether the server is up |
 
-An order's stage is `needs_design`, `failed_checks`, `needs_customer`, `needs_trial`, `rejected`, `ready` or `in_production`. A step that's out of turn gets 409, with the stage as its `error`, or `superseded` if there's a newer revision. If the owner changes or removes the hoop or the fabric, the order is `outdated`, and can't be released until the design is submitted again or the change is undone. Its stage and `steps_left` don't show that.
+An order's stage is `needs_design`, `failed_checks`, `needs_customer`, `needs_trial`, `rejected`, `outdated`, `ready` or `in_production`. A step that's out of turn gets 409, with the stage as its `error`, or `superseded` if there's a newer revision.
+
+If the owner changes or removes the hoop or the fabric of an order that isn't in production, it has `"outdated":true` until the design is submitted again or the change is undone. Meanwhile:
+- Its stage is `outdated` in place of `needs_customer`, `needs_trial` or `ready`, so `GET /orders?stage=outdated` lists what to submit again. One that's `failed_checks` or `rejected` keeps that stage.
+- Its latest revision's `steps_left` begins with `shop_checks`. Its `checks` still shows the limits that it was submitted under.
+- It can be rejected, but not approved or released. The customer waits too, because submitting again may change the price.
+- The approvals that it has aren't lost. They count again if the change is undone, and a new revision keeps or repeats them by the table above.
 
 A write may have an `idempotency-key` header, and a retry within a day then gets the first reply. That doesn't cover the four routes for accounts, so if the reply to one of those is lost, log in.
 
@@ -104,13 +110,15 @@ The proofs take the store and sign-in on trust. They start from a design that ha
 - Only a designer opens an order or submits a revision. An order stays its customer's. Revisions are numbered from 1, and none is lost or made up, or changes in anything but its verdicts.
 - A new revision has the rates, the hoop and the fabric that the catalog has when it's saved.
 - Only the order's customer approves or rejects the look and price, and only an operator the trial. The checks come first, then the customer, then the trial. A rejection is never cleared or rewritten, and an approval gives way only to a rejection.
+- No approval is given while an order is outdated.
 - Each submission, verdict and release has the name of whoever made it, and the time.
 - A new revision keeps an approval exactly when the table above says so, and keeps no rejection. So a change of thread color alone needs the customer again, and keeps an approved trial.
 - An order goes to production only by an operator, with all five checks passed, both approvals, and its hoop and fabric still as they are in the catalog. After that it never changes.
 - Every revision is stored with the moves that its checks, its stitch count and its price came from. So the moves of an order in production fit its hoop. This proof starts from an empty store, and so doesn't cover one that has revisions from before it was written.
 
 **Proved of the functions that the routes call** (src/access.stet, src/privacy.stet, src/views.stet):
-- A submission, a verdict or a release is accepted exactly when the right person makes it at the right stage, and for a release, the order isn't outdated. It saves the design or the answer that it was given, and changes no other order.
+- A submission, a verdict or a release is accepted exactly when the right person makes it at the right stage, and for an approval or a release, the order isn't outdated. It saves the design or the answer that it was given, and changes no other order.
+- An order is shown as `ready` exactly when an operator's release of its latest revision would be accepted, and the list of `ready` has only such orders.
 - A lookup gives the order, the revision or the moves and colors that were asked for, to staff and to the order's customer, and refuses everyone else. To another customer, that refusal is the same as for an order that doesn't exist. A list has only stored orders that its reader may see.
 - The price that a customer is shown before approving is the revision's, and is the formula's for the stitches, garments and rates that are shown with it. An order in production shows its revision's price, stitches and garments.
 
@@ -125,7 +133,7 @@ The proofs take the store and sign-in on trust. They start from a design that ha
 - That a release is refused if its body says anything, so that a "no" never starts production.
 - Reading a design, writing it back as text and drawing it.
 - The measurements as they're shown, and the counts and lists of faults. Only whether each check passes is proved.
-- An order's title, customer's name, stage and `outdated` as they're shown, and whether `steps_left` has the shop checks.
+- An order's title, customer's name, `outdated` and any stage but `ready` as they're shown, and whether `steps_left` has the shop checks.
 - That a retry gets the first reply, and that whoever can join can be given an order.
 - That a list of orders is complete and newest first, and that nothing in it gives away another customer's order. How long a reply takes isn't tested.
 - That each rule in `State.rules` refuses a bad change. A rule that allowed too much would still be proved.

@@ -90,13 +90,20 @@ pub fn State.page_of_orders(
     is_shown_to(viewer, item.1) and @orders.row(item.0) == item.1
   }
 
+  claim if stage is some(wanted) {
+    every item in result.items { @stage_of(item.1) == wanted }
+  }
+
   claim if stage == :ready {
     every item in result.items { @may_release(item.1) }
   }
 
   customer_id = if viewer.works_here() { "" } else { viewer.id }
   rows = @orders.all_with_key(it => it.lists, (customer_id, stage?.name else "")).reversed()
-  rows.page(cursor, limit, (id, row) => if viewer.may_see(row) { (id, row) } else { none })
+  rows.page(cursor, limit, (id, row) => {
+    is_wanted = stage is none or stage == @stage_of(row)
+    if is_wanted and viewer.may_see(row) { (id, row) } else { none }
+  })
 }
 
 pub fn State.revision(self, viewer: Viewer, id: Str, number: Int) -> Revision {
@@ -214,7 +221,7 @@ pub fn State.decide(
       and row.latest is some(latest)
       and 1 <= number == latest.number
       and if is_approved {
-        latest.is_ready_for(approval)
+        latest.is_ready_for(approval) and (old self).is_current(latest)
       } else {
         latest.verdict(approval) is not :rejected(_)
       })
@@ -241,11 +248,12 @@ pub fn State.decide(
   }
 
   decision = Decision { revision: number, by: signature(tx), note }
+  is_outdated = @is_outdated(decided)
   {
     if is_approved {
-      decided.approve(approval, decision)
+      decided.approve(approval, decision, is_outdated)
     } else {
-      decided.reject(approval, decision)
+      decided.reject(approval, decision, is_outdated)
     }
   } catch refusal {
     fail conflict(refusal)
@@ -269,14 +277,7 @@ pub fn State.release(edit self, tx: Tx, id: Str, number: Int) {
   writer.permit(:operate)
   var released = @order_with_revision(writer, id, number)
   is_outdated = @is_outdated(released)
-  released.release(number, signature(tx)) catch refusal { fail conflict(refusal) }
-  if is_outdated {
-    fail error.conflict(
-      "its hoop or fabric has changed, so submit the design again",
-      code: "outdated",
-    )
-  }
-
+  released.release(number, signature(tx), is_outdated) catch refusal { fail conflict(refusal) }
   @orders.put(id, released)
 }
 

@@ -45,7 +45,7 @@ fn decide(
 ) -> Response {
   database.write(request, caller, (state, tx) => {
     state.decide(tx, id, number, approval, answer.approved, answer.note)
-    http.json_of(200, views.of_revision(state.revision(state.writer(tx), id, number)))
+    http.json_of(200, views.look_up_revision(state, state.writer(tx), id, number))
   })
 }
 

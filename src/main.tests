@@ -699,6 +699,17 @@ test "an outdated order that failed its checks keeps that stage" with scenarios 
   })
 }
 
+test "an earlier revision of an outdated order doesn't ask for the shop checks" with scenarios {
+  with_server(() => {
+    shop = open_the_readme_shop()
+    order = shop.ready_order(chevron)
+    expect shop.submit(order, chevron).status() == 201
+    shop.set_square_hoop("small", 80)
+    expect shop.steps_left(order, 1) == `[]` and shop.steps_left(order, 2) == `["shop_checks"]`
+    expect_conflict(shop.operator.post("{order}/revisions/1/production", ""), "superseded")
+  })
+}
+
 test "outdated orders are listed newest first, in pages, whatever they waited for" with scenarios {
   with_server(() => {
     shop = open_the_readme_shop()

@@ -47,25 +47,28 @@ pub table Stage  | words: Literal {
   needs_design   | "no design has been submitted"
   failed_checks  | "the revision failed the shop checks"
   rejected       | "the revision was rejected, so it takes a new one"
+  outdated       | "its hoop or fabric has changed, so submit the design again"
   needs_customer | "the revision is waiting for the customer's approval"
   needs_trial    | "the customer has approved, and the revision is waiting for a trial"
   ready          | "the revision has both approvals"
   in_production  | "the order is in production"
 }
 
-pub fn Order.stage(self) -> Stage {
+// Whether an order is outdated depends on the catalog, so it comes from `State.is_outdated`.
+pub fn Order.stage(self, is_outdated: Bool) -> Stage {
   if @released is not none { return :in_production }
   latest = @latest else return :needs_design
   if not latest.proposal.passes_checks() { return :failed_checks }
-  stage_of_verdicts(latest.customer, latest.trial)
+  stage_of_verdicts(latest.customer, latest.trial, is_outdated)
 }
 
-table stage_of_verdicts(customer: Verdict, trial: Verdict) -> Stage {
-  :rejected(_) | _            => :rejected
-  _            | :rejected(_) => :rejected
-  :pending     | _            => :needs_customer
-  :approved(_) | :pending     => :needs_trial
-  :approved(_) | :approved(_) => :ready
+table stage_of_verdicts(customer: Verdict, trial: Verdict, is_outdated: Bool) -> Stage {
+  :rejected(_) | _            | _     => :rejected
+  _            | :rejected(_) | _     => :rejected
+  _            | _            | true  => :outdated
+  :pending     | _            | false => :needs_customer
+  :approved(_) | :pending     | false => :needs_trial
+  :approved(_) | :approved(_) | false => :ready
 }
 
 // ## Steps
@@ -74,7 +77,9 @@ pub type Refusal = superseded | wrong_stage(Stage)
 
 // Makes the proposal the latest revision, and returns that.
 pub fn Order.revise(edit self, proposal: Proposal, by: Signature) -> Revision {
-  claim if fails :wrong_stage(named) { named == @stage() }
+  claim if fails :wrong_stage(named) {
+    every is_outdated: Bool { named == @stage(is_outdated) }
+  }
 
   if @released is not none { fail Refusal.wrong_stage(:in_production) }
   revision = @next_revision(proposal, by)
@@ -123,49 +128,59 @@ pub spec fn Revision.is_ready_for(self, approval: Approval) -> Bool {
   }
 }
 
-pub fn Order.approve(edit self, approval: Approval, decision: Decision) {
+pub fn Order.approve(edit self, approval: Approval, decision: Decision, is_outdated: Bool) {
   claim succeeds
     == (old @released is none
+      and not is_outdated
       and old @latest is some(latest)
       and latest.number == decision.revision
       and latest.is_ready_for(approval))
-  claim if fails :wrong_stage(named) { named == @stage() }
+  claim if fails :wrong_stage(named) { named == @stage(is_outdated) }
 
   @refuse_unless_latest(decision.revision)
   due: Stage = if approval == :customer { :needs_customer } else { :needs_trial }
-  if @stage() != due { fail Refusal.wrong_stage(@stage()) }
+  @refuse_unless_at(due, is_outdated)
   @record(approval, :approved(decision))
 }
 
 // This also takes back an approval. It's final for the revision, so an approval that's slow to
 // arrive can't undo it.
-pub fn Order.reject(edit self, approval: Approval, decision: Decision) {
-  claim if fails :wrong_stage(named) { named == @stage() }
+pub fn Order.reject(edit self, approval: Approval, decision: Decision, is_outdated: Bool) {
+  claim if fails :wrong_stage(named) { named == @stage(is_outdated) }
 
   @refuse_unless_latest(decision.revision)
   if @released is not none { fail Refusal.wrong_stage(:in_production) }
-  if @latest?.verdict(approval) is some(:rejected(_)) { fail Refusal.wrong_stage(@stage()) }
+  if @latest?.verdict(approval) is some(:rejected(_)) {
+    fail Refusal.wrong_stage(@stage(is_outdated))
+  }
+
   @record(approval, :rejected(decision))
 }
 
-pub fn Order.release(edit self, number: Int, by: Signature) {
+pub fn Order.release(edit self, number: Int, by: Signature, is_outdated: Bool) {
   claim succeeds
     == (old @released is none
+      and not is_outdated
       and old @latest is some(latest)
       and latest.number == number
       and latest.proposal.passes_checks()
       and latest.customer is :approved(_)
       and latest.trial is :approved(_))
-  claim if fails :wrong_stage(named) { named == @stage() }
+  claim if fails :wrong_stage(named) { named == @stage(is_outdated) }
 
   @refuse_unless_latest(number)
-  if @stage() != :ready { fail Refusal.wrong_stage(@stage()) }
+  @refuse_unless_at(:ready, is_outdated)
   @released = by
 }
 
 // A step names its revision, so that nobody approves one that came in while they were looking.
 fn Order.refuse_unless_latest(self, number: Int) {
   if @latest?.number != number { fail Refusal.superseded }
+}
+
+fn Order.refuse_unless_at(self, due: Stage, is_outdated: Bool) {
+  stage = @stage(is_outdated)
+  if stage != due { fail Refusal.wrong_stage(stage) }
 }
 
 fn Order.record(edit self, approval: Approval, take verdict: Verdict) {

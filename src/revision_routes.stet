@@ -40,7 +40,8 @@ fn submit(
       :done(measured) => {
         // The owner may have changed the catalog in the meantime.
         submitted = measured.under(look_up(state, choices))
-        Created(views.of_revision(state.add_revision(tx, id, submitted))).respond()
+        revision = state.add_revision(tx, id, submitted)
+        Created(views.of_revision(revision, is_outdated: false)).respond()
       }
     }
   })
@@ -81,10 +82,7 @@ fn read_design(body: [u8]) -> Design {
 }
 
 fn show(caller: SignedIn<Text>, request: Request, id: Str, number: Int) -> RevisionView {
-  database.read(
-    request,
-    state => views.of_revision(state.revision(state.viewer(caller), id, number)),
-  )
+  database.read(request, state => views.look_up_revision(state, state.viewer(caller), id, number))
 }
 
 fn show_design(caller: SignedIn<Text>, request: Request, id: Str, number: Int) -> Response {

@@ -49,8 +49,8 @@ pub fn submitted(text: Str) -> Order {
 
 pub fn approved(text: Str) -> Order {
   var row = submitted(text)
-  row.approve(:customer, decided(1))
-  row.approve(:trial, decided(1))
+  row.approve(:customer, decided(1), is_outdated: false)
+  row.approve(:trial, decided(1), is_outdated: false)
   row
 }
 

@@ -15,15 +15,16 @@ import ./proposal { Proposal, Submission }
 pub const owner_role = 1
 
 // The lists that an order is in, by its customer's id and its stage's name. "" stands for any.
+// An index can't see the catalog, so an order is under its stage both as current and as outdated,
+// and `page_of_orders` leaves it out of the list that doesn't apply.
 pub data OrderIndexes { lists: store.Index<(Text, Text)> }
 
 pub OrderIndexes is store.Indexes<Text, Order> {
   fn add_keys(edit self, _id: Text, row: Order) {
-    stage = row.stage().name
-    @lists.add(("", ""))
-    @lists.add(("", stage))
-    @lists.add((row.customer_id, ""))
-    @lists.add((row.customer_id, stage))
+    for stage in ["", row.stage(is_outdated: false).name, row.stage(is_outdated: true).name] {
+      @lists.add(("", stage))
+      @lists.add((row.customer_id, stage))
+    }
   }
 }
 
@@ -53,11 +54,15 @@ pub fn State.add_order(edit self, id: Str, take new: Order) { @orders.insert(id,
 // Whether the owner has changed or removed the hoop or the fabric since the order's latest revision
 // was checked against them. That no longer matters once it's in production.
 pub fn State.is_outdated(self, row: Order) -> Bool {
+  claim result == (row.released is none and row.latest is some(latest) and not @is_current(latest))
+
   terms = row.latest?.proposal.terms else return false
   row.released is none
     and (@hoops.get(terms.hoop_name) != terms.hoop
       or @fabrics.get(terms.fabric_name) != terms.fabric)
 }
+
+pub fn State.stage_of(self, row: Order) -> Stage { row.stage(@is_outdated(row)) }
 
 // Whether the catalog still has the hoop and the fabric that this revision was checked against.
 pub spec fn State.is_current(self, revision: Revision) -> Bool {

@@ -159,9 +159,16 @@ fn broken_by_keeping(approval: Approval, proposed: Proposal) -> Text? {
 test "the customer approved this look and price" {
   rule = "the customer approved this look and price"
   approve = submitted(leaf)
-  expect broken_by_edit(approve, "ann", it => it.approve(:customer, decided(1, "ann")) catch _ {})
-    is none
-  expect broken_by_edit(approve, "dee", it => it.approve(:customer, decided(1)) catch _ {}) == rule
+  expect broken_by_edit(
+    approve,
+    "ann",
+    it => it.approve(:customer, decided(1, "ann"), is_outdated: false) catch _ {},
+  ) is none
+  expect broken_by_edit(
+    approve,
+    "dee",
+    it => it.approve(:customer, decided(1), is_outdated: false) catch _ {},
+  ) == rule
 
   expect broken_by_keeping(:customer, proposal_of(leaf, Terms { ..terms, hoop_name: "magnetic" }))
     is none
@@ -184,10 +191,17 @@ test "the customer approved this look and price" {
 test "an operator approved a trial of this sewing" {
   rule = "an operator approved a trial of this sewing"
   var row = submitted(leaf)
-  row.approve(:customer, decided(1))
-  expect broken_by_edit(row, "otto", it => it.approve(:trial, decided(1, "otto")) catch _ {})
-    is none
-  expect broken_by_edit(row, "dee", it => it.approve(:trial, decided(1)) catch _ {}) == rule
+  row.approve(:customer, decided(1), is_outdated: false)
+  expect broken_by_edit(
+    row,
+    "otto",
+    it => it.approve(:trial, decided(1, "otto"), is_outdated: false) catch _ {},
+  ) is none
+  expect broken_by_edit(
+    row,
+    "dee",
+    it => it.approve(:trial, decided(1), is_outdated: false) catch _ {},
+  ) == rule
 
   expect broken_by_keeping(:trial, proposal_of(leaf.replace("#008000", "#0000ff"))) is none
   changed = [
@@ -262,7 +276,7 @@ test "only whoever decides a step rejects it" {
 
 test "a new revision doesn't start out rejected" {
   var row = submitted(leaf)
-  row.reject(:customer, decided(1))
+  row.reject(:customer, decided(1), is_outdated: false)
   expect broken_by_revision(row, second_leaf()) is none
   expect broken_by_revision(row, Revision { ..second_leaf(), customer: :rejected(decided(1)) })
     == "only whoever decides a step rejects it"
@@ -276,7 +290,7 @@ test "a verdict isn't cleared or rewritten" {
     expect broken_by_verdict(row, name, approval, verdict) == rule
   }
 
-  row.reject(approval, decided(1))
+  row.reject(approval, decided(1), is_outdated: false)
   for verdict in [Verdict.pending, :approved(decided(1, name)), :rejected(decided(1, name))] {
     expect broken_by_verdict(row, name, approval, verdict) == rule
   }
@@ -289,9 +303,9 @@ test "the checks come first, then the customer, then the trial" {
   expect broken_by_verdict(submitted(leaf), "otto", :trial, by_otto) == rule
 
   var unwanted = submitted(leaf), puckered = submitted(leaf)
-  unwanted.reject(:customer, decided(1))
+  unwanted.reject(:customer, decided(1), is_outdated: false)
   expect broken_by_verdict(unwanted, "otto", :trial, by_otto) == rule
-  puckered.reject(:trial, decided(1))
+  puckered.reject(:trial, decided(1), is_outdated: false)
   expect broken_by_verdict(puckered, "ann", :customer, by_ann) == rule
 
   // Someone who is both the customer and an operator still takes one step at a time.
@@ -322,7 +336,7 @@ test "an outdated order isn't approved, but may be rejected" {
   approval = each(Approval.all)
   name = decider_of(approval)
   var row = submitted(leaf)
-  if approval == :trial { row.approve(:customer, decided(1)) }
+  if approval == :trial { row.approve(:customer, decided(1), is_outdated: false) }
   var shop = shop_with(row)
   outdate(edit shop, each(0..4))
   expect broken_by_verdict_in(shop, name, approval, :approved(decided(1, name)))
@@ -365,7 +379,7 @@ test "production takes the checks and both approvals" {
   expect broken_by_release(samples.approved(leaf), "dee", leaf) == rule
 
   var withdrawn = samples.approved(leaf)
-  withdrawn.reject(each(Approval.all), decided(1))
+  withdrawn.reject(each(Approval.all), decided(1), is_outdated: false)
   expect broken_by_release(withdrawn, "otto", leaf) == rule
 
   var too_wide = samples.approved(leaf)
@@ -374,9 +388,9 @@ test "production takes the checks and both approvals" {
   expect broken_by_release(too_wide, "otto", leaf + "jump 50.1 0") == rule
 
   var untried = submitted(leaf)
-  untried.approve(:customer, decided(1))
+  untried.approve(:customer, decided(1), is_outdated: false)
   expect broken_by_edit(untried, "otto", it => {
-    it.approve(:trial, decided(1, "otto")) catch _ {}
+    it.approve(:trial, decided(1, "otto"), is_outdated: false) catch _ {}
     it.released = signed("otto")
   }) == rule
 }
@@ -441,7 +455,7 @@ test "production uses the hoop and fabric that were checked" {
     Terms { ..terms, fabric_name: "silk" },
   )
   _ = row.revise(proposal_of(leaf, chosen), signed("dee"))
-  for approval in Approval.all { row.approve(approval, decided(1)) }
+  for approval in Approval.all { row.approve(approval, decided(1), is_outdated: false) }
   expect broken_by_release(row, "otto", leaf)
     == "production uses the hoop and fabric that were checked"
 }

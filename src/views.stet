@@ -8,7 +8,7 @@ import ./design { Move }
 import ./measure { Extent, Strand }
 import ./order { Decision, Order, Revision, Signature, Stage, Verdict }
 import ./proposal { Proposal }
-import ./state { State }
+import ./state { State, Viewer }
 
 // ## Orders
 
@@ -34,7 +34,7 @@ pub fn of_order(state: State, id: Str, shown: Order) -> OrderView {
     title: shown.title,
     customer: shown.customer_name,
     opened_at: shown.opened_at,
-    stage: shown.stage(),
+    stage: state.stage_of(shown),
     outdated: state.is_outdated(shown),
     latest_revision: shown.latest?.number,
     production: of_production(shown),
@@ -96,7 +96,14 @@ pub data RevisionView is Json {
   trial: VerdictView,
 }
 
-pub fn of_revision(revision: Revision) -> RevisionView {
+// Only an order's latest revision is shown as outdated, since no earlier one has a step to take.
+pub fn look_up_revision(state: State, viewer: Viewer, id: Str, number: Int) -> RevisionView {
+  row = state.order(viewer, id)
+  is_outdated = row.latest?.number == number and state.is_outdated(row)
+  of_revision(state.revision(viewer, id, number), is_outdated)
+}
+
+pub fn of_revision(revision: Revision, is_outdated: Bool) -> RevisionView {
   // The customer can work out the price from the numbers beside it, and it's the one that's saved.
   claim every moves: List<Move> {
     if revision.proposal.describes(moves) {
@@ -112,6 +119,8 @@ pub fn of_revision(revision: Revision) -> RevisionView {
     result.checks.failed.has(check) != revision.proposal.passes(check)
   }
 
+  claim result.steps_left.has(:shop_checks)
+    == (is_outdated or not revision.proposal.passes_checks())
   claim result.steps_left.has(:customer_approval) == (revision.customer is not :approved(_))
   claim result.steps_left.has(:trial) == (revision.trial is not :approved(_))
 
@@ -119,7 +128,7 @@ pub fn of_revision(revision: Revision) -> RevisionView {
   RevisionView {
     number: revision.number,
     submitted: of_signature(revision.submitted),
-    steps_left: steps_left(revision),
+    steps_left: steps_left(revision, is_outdated),
     fabric: proposed.terms.fabric_name,
     hoop: proposed.terms.hoop_name,
     garments: proposed.terms.garments,
@@ -135,9 +144,9 @@ pub fn of_revision(revision: Revision) -> RevisionView {
 
 pub type Step = shop_checks | customer_approval | trial
 
-fn steps_left(revision: Revision) -> List<Step> {
+fn steps_left(revision: Revision, is_outdated: Bool) -> List<Step> {
   Step.all.filter(step => match step {
-    :shop_checks => not revision.proposal.passes_checks()
+    :shop_checks => is_outdated or not revision.proposal.passes_checks()
     :customer_approval => revision.customer is not :approved(_)
     :trial => revision.trial is not :approved(_)
   })

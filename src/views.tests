@@ -20,7 +20,10 @@ fn revision_of(text: Str) -> Revision {
 fn one_line(lines: Str) -> Text { lines.lines().map(line => line.trim()).join("") }
 
 test "a revision shows its terms, its price, its measurements and its verdicts" {
-  shown = of_revision(revision_of(samples.leaf + "stitch 51 2\n".repeat(7) + "stitch 45 -1"))
+  shown = of_revision(
+    revision_of(samples.leaf + "stitch 51 2\n".repeat(7) + "stitch 45 -1"),
+    is_outdated: false,
+  )
   expect json.encode(shown) == one_line(`
     {"number":3,"submitted":{"by":"dee","at":"1970-01-01T00:02:00.000Z"},
     "steps_left":["shop_checks","customer_approval"],
@@ -45,7 +48,7 @@ test "a revision shows its terms, its price, its measurements and its verdicts" 
 test "a revision counts the faults that it doesn't list" {
   var text = "thread #000000\n"
   for i in 0..30 { text.add("stitch {i * 10} 0\n".repeat(5)) }
-  shown = of_revision(revision_of(text)).checks
+  shown = of_revision(revision_of(text), is_outdated: false).checks
   expect shown.long_stitches.count == 29 and shown.long_stitches.worst.size == 20
   expect shown.crowded_patches.count == 30 and shown.crowded_patches.worst.size == 20
 }
