@@ -1,15 +1,7 @@
 # Notes
 
 ## Open questions about the spec
-Each has the answer that the service uses today.
-- **Are the shop checks a person's step?** No. The service runs them on every revision, and nobody can waive one. To allow more, the owner changes the fabric's limits.
-- **What are the limits and the prices?** The spec gives no numbers, so the owner enters the shop's hoops, fabrics and prices.
-- **Is a design centered in the hoop for the designer?** No. Positions are measured from the hoop's center, so a small design that's far off center exceeds the hoop. Hoops are rectangles.
-- **Does going back to an older revision bring back its approvals?** No. A revision is compared only with the one just before it, so red, then blue, then red asks the customer three times.
-- **Can a thread differ in anything but color?** No. A metallic or heavier thread would need a new trial, and a design can't name one.
-- **Is a stitch as long as the path of its jumps?** No, it's the straight line between its holes. So an untrimmed jump 40 mm out and back passes as a 1 mm stitch, though it may leave a loop of thread. The alternative is to add up the path.
-- **How does the shop know whose account a name is?** It has to ask. Whoever joins first gets a name, and two can look alike, such as `ann` with a Latin or a Cyrillic a. An order that's opened for the wrong account can't be moved or removed. The alternative is for the shop to invite its customers.
-- **Can an owner be dismissed?** No, so one who leaves, or whose password is stolen, keeps the role. The alternative is a route by which a newer owner disables an older one.
+- **Can a release say no anywhere but in its body?** Today it can't. No route reads a verdict from the query string, so a release with no body is taken even if its address ends in `?approved=false`. The alternative is to refuse a release that has a query.
 
 ## Rules that must always hold
 1. A design that exceeds the hoop never reaches production.
@@ -23,6 +15,14 @@ Each has the answer that the service uses today.
 9. An order that's listed as `ready` is one that an operator can release at that moment.
 
 ## Other rules
+- The shop checks are automatic, and nobody can waive one. To allow more, the owner changes the fabric's limits.
+- The owner enters the limits and the prices, and the service has none of its own.
+- Positions are from the center of a rectangular hoop, so a small design that's far off center exceeds it.
+- A revision is compared only with the one just before it, so red, then blue, then red asks the customer three times.
+- Threads differ only in color, so a design can't name a metallic or a heavier one.
+- A stitch is as long as the straight line between its holes. A loop that's left by a jump is for the trial to show.
+- Whoever joins first gets a name, so the designer asks the customer for theirs.
+- An owner can't be dismissed.
 - The customer or an operator may reject a revision at any time before production, even one that's been approved. The rejection replaces that approval, and stands until the next revision, which asks again.
 - The trial can only be approved after the customer has approved.
 - Any change to the entry of an order's hoop or fabric outdates it, even a looser limit. A change of prices doesn't.

@@ -99,6 +99,11 @@ If the owner changes or removes the hoop or the fabric of an order that isn't in
 
 A write may have an `idempotency-key` header, and a retry within a day then gets the first reply. That doesn't cover the four routes for accounts, so if the reply to one of those is lost, log in.
 
+## Limits to know about
+- **The shop checks don't see a loop of thread.** A stitch is as long as the straight line between its holes, so an untrimmed jump 40 mm out and back passes as a 1 mm stitch. Look for loops at the trial.
+- **Whoever joins first gets a name,** and two names can look alike. So ask the customer for theirs before you open an order, since one that's opened for the wrong account can't be moved or removed.
+- **An owner can't be dismissed.** One who leaves the shop, or whose password is stolen, keeps the role.
+
 ## What's proved, and what's tested
 The proofs take the store and sign-in on trust. They start from a design that has been read, and end at the values in a reply. They're about calls that return, so they don't rule out a panic or a timeout.
 
