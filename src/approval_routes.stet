@@ -59,6 +59,7 @@ fn release(
   body: http.Body,
 ) -> Response {
   // A release can't be undone, and whoever sends one with something in it may have meant "no".
+  if request.target().has('?') { fail error.bad_request("a release takes no query") }
   if not body.bytes.is_empty() {
     _ = json.decode_strict<EmptyObject>(body.bytes) catch _ {
       fail error.bad_request("a release takes no body but \{}, so send a verdict to the trial")

@@ -556,6 +556,22 @@ test "only no body or an empty object is a release, whatever its content type" w
   })
 }
 
+test "a release with any query is refused" with scenarios {
+  with_server(() => {
+    shop = open_the_shop()
+    order = shop.ready_order()
+    release = "{order}/revisions/1/production"
+    for query in ["approved=false", "placement=main", "no", "no=", "=", "&", "%", ""] {
+      for body in ["", `{}`] {
+        expect shop.operator.post("{release}?{query}", body).status() == 400
+      }
+    }
+
+    expect shop.stage(order) == "ready"
+    expect shop.operator.post(release, "").status() == 200
+  })
+}
+
 test "a design that exceeds the hoop gets no further, even if it was approved in a larger one"
     with scenarios {
   with_server(() => {
