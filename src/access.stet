@@ -116,22 +116,34 @@ pub fn State.revision(self, viewer: Viewer, id: Str, number: Int) -> Revision {
   error.found(@superseded.get((id, number)))
 }
 
-pub fn State.design(self, viewer: Viewer, id: Str, number: Int) -> Design {
+pub fn State.designs(self, viewer: Viewer, id: Str, number: Int) -> List<Placed> {
   spec wanted = numbered(number, @orders.row(id), @superseded.row((id, number)))
   claim succeeds == (is_shown_to(viewer, @orders.row(id)) and wanted is not none)
-  claim if succeeds and wanted?.proposal is some(shown) {
-    result.colors == shown.colors and @patterns.row((id, shown.fingerprint))?.moves == result.moves
-  }
+  claim if succeeds and wanted?.proposal is some(shown) { @has_stored(id, shown, result) }
 
   // What's drawn and downloaded is what was measured and priced.
-  claim if succeeds and @has_true_moves() and wanted is some(shown) {
-    shown.proposal.describes(result.moves)
-  }
+  claim if succeeds and @has_true_moves() and wanted is some(shown) { shown.proposal.is_of(result) }
 
-  proposed = @revision(viewer, id, number).proposal
-  pattern =
-    @patterns.get((id, proposed.fingerprint)) else panic("a revision is saved with its moves")
-  Design { moves: pattern.moves, colors: proposed.colors }
+  @revision(viewer, id, number).proposal.placements.map(placement => {
+    pattern =
+      @patterns.get((id, placement.fingerprint)) else panic("a revision is saved with its moves")
+    Placed {
+      name: placement.name,
+      hoop_name: placement.hoop_name,
+      design: Design { moves: pattern.moves, colors: placement.colors },
+    }
+  })
+}
+
+// Whether these are the designs that are stored for the proposal, in its order.
+spec fn State.has_stored(self, id: Str, proposed: Proposal, designs: [Placed]) -> Bool {
+  designs.size == proposed.placements.size and every at, placement in proposed.placements {
+    placed = designs[at]
+    placed.name == placement.name
+      and placed.hoop_name == placement.hoop_name
+      and placed.design.colors == placement.colors
+      and @patterns.row((id, placement.fingerprint))?.moves == placed.design.moves
+  }
 }
 
 // ## Steps
@@ -144,12 +156,6 @@ fn signature(tx: Tx) -> Signature {
 pub fn State.add_revision(edit self, tx: Tx, id: Str, submitted: Submission) -> Revision {
   spec was = (old @orders).row(id)
   spec previous = was?.latest
-  spec previous_moves = if previous is some(earlier) {
-    (old @patterns).row((id, earlier.proposal.fingerprint))?.moves
-  } else {
-    none
-  }
-
   spec had_true_moves = (old self).has_true_moves()
 
   claim succeeds
@@ -159,36 +165,53 @@ pub fn State.add_revision(edit self, tx: Tx, id: Str, submitted: Submission) -> 
     @orders.differs_only_at(old @orders, id)
       and @orders.row(id)?.latest == result
       and result.proposal == submitted.proposal
-      and @patterns.row((id, result.proposal.fingerprint))?.moves == submitted.design.moves
+      and @has_stored(id, result.proposal, submitted.designs)
   }
 
   // A change of thread color alone needs the customer again, but no new trial.
-  claim if succeeds
-      and had_true_moves
-      and previous is some(earlier)
-      and previous_moves == submitted.design.moves
-      and earlier.proposal.terms == submitted.proposal.terms
-      and earlier.proposal.colors != submitted.design.colors {
-    result.customer is :pending
-      and (earlier.trial is not :approved(_) or result.trial == earlier.trial)
+  claim every designs: List<Placed> {
+    if succeeds
+        and had_true_moves
+        and previous is some(earlier)
+        and (old self).has_stored(id, earlier.proposal, designs)
+        and order.differ_only_in_color(designs, submitted.designs)
+        and earlier.proposal.terms == submitted.proposal.terms
+        and earlier.proposal.hoops() == submitted.proposal.hoops() {
+      result.customer is :pending
+        and (earlier.trial is not :approved(_) or result.trial == earlier.trial)
+    }
   }
 
   // No approval is kept for moves that differ in any way from those that were approved.
-  claim if succeeds and had_true_moves and previous_moves != submitted.design.moves {
-    result.customer is :pending and result.trial is :pending
+  claim if succeeds and had_true_moves {
+    every placed in submitted.designs {
+      if not (old self).has_moves_in(id, previous, placed.design.moves) {
+        result.customer is :pending and result.trial is :pending
+      }
+    }
   }
 
   writer = @writer(tx)
   writer.permit(:design)
   var revised = @order(writer, id)
   if revised.latest is some(previous) { @superseded.insert((id, previous.number), previous) }
-  @keep_moves(id, submitted.proposal.fingerprint, submitted.design.moves)
+  for at, placement in submitted.proposal.placements {
+    @keep_moves(id, placement.fingerprint, submitted.designs[at].design.moves)
+  }
+
   revision = revised.revise(submitted.proposal, signature(tx)) catch refusal {
     fail conflict(refusal)
   }
 
   @orders.put(id, revised)
   revision
+}
+
+// Whether one of the revision's placements is stored with just these moves.
+spec fn State.has_moves_in(self, id: Str, revision: Revision?, moves: [Move]) -> Bool {
+  revision is some(stored) and any placement in stored.proposal.placements {
+    @patterns.row((id, placement.fingerprint))?.moves == moves
+  }
 }
 
 // This compares the moves, so that no rule rests on the fingerprint alone.

@@ -10,6 +10,7 @@ import ./catalog { Millimeters }
 // Several times what the back of a jacket takes.
 pub const max_moves = 500_000
 pub const max_threads = 500
+pub const max_placements = 8
 
 // Tenths of a millimeter from the hoop's center. x goes right, and y goes up.
 pub type Coordinate = Int where -max_coordinate <= it <= max_coordinate
@@ -31,6 +32,18 @@ fn is_color(text: Str) -> Bool {
 // differ only in color have equal moves.
 pub data Design { moves: List<Move>, colors: List<Color> }
   where moves.size <= max_moves and colors.size == moves.count(move => move is :change_thread)
+
+pub type PlacementName = Text where is_placement_name(it)
+
+fn is_placement_name(text: Str) -> Bool {
+  1 <= text.size <= 30 and text.bytes.all(byte => byte is 'a'..='z' | '0'..='9' | '-')
+}
+
+// What a design is called if it has no `place` line.
+pub const main_name: PlacementName = "main"
+
+// The design for one place on the garment, such as the chest.
+pub data Placed { name: PlacementName, hoop_name: Text, design: Design }
 
 // ## Reading
 

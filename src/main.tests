@@ -748,6 +748,49 @@ test "outdated orders are listed newest first, in pages, whatever they waited fo
   })
 }
 
+// ## Orders that were saved before there were placements
+
+const chest = "thread #1f3a93\nstitch 0 0\nstitch 3 4\nstitch 6 0\n"
+const back = "thread #ffffff\nstitch 60 0\nstitch 63 4\nstitch 66 0\nstitch 69 4\n"
+
+// The last build without placements wrote these files, in README.md's shop with a large hoop too.
+const old_data = embed "../test/before_placements/"
+
+// The scene gets the paths of two orders. The first is `chest` in the small hoop, and is ready. The
+// second is `back`, which was rejected in the small hoop and then released in the large one.
+fn with_old_orders(scene: fn(Shop, Text, Text)) {
+  paths = old_data.map(((name, _)) => "data/{name}")
+  files = List.filled_by(paths.size, at => (paths[at][..], old_data[at].1))
+  scenarios.run(
+    main,
+    settings: ["OWNER_NAME=nora", "OWNER_PASSWORD=nora password"],
+    files: files,
+    () => {
+      // No password that was saved outside a test works in one, so a new owner does everything.
+      nora = log_in("nora")
+      expect nora.put("/staff/nora", `{"designer":true,"operator":true}`).status() == 200
+      [sewn, ready] = listed(nora, "limit=2") else panic("there are two orders")
+      scene(Shop { owner: nora, designer: nora, operator: nora, ann: nora }, ready, sewn)
+    },
+  )
+}
+
+test "old orders keep their history, and go on from where they were" with scenarios {
+  with_old_orders((shop, ready, sewn) => {
+    first = shop.ann.get("{sewn}/revisions/1")
+    expect first.text_at("hoop") == "small" and first.json_at("colors") == `["#ffffff"]`
+    expect first.json_at("checks.hoop") == `{"needed_mm":[138.0,8.0],"limit_mm":[100.0,100.0]}`
+    expect first.text_at("trial.status") == "rejected" and first.text_at("trial.note") == "Too wide"
+    expect shop.ann.get("{sewn}/revisions/1/design").body.contains("stitch 69.0 4.0")
+    expect shop.ann.get(sewn).json_at("production.price") == "105.20"
+    expect shop.ann.get(sewn).int_at("production.stitches") == 4
+
+    expect listed(shop.operator, "stage=ready") == [ready]
+    expect shop.operator.post("{ready}/revisions/1/production", "").json_at("production.price")
+      == "105.15"
+  })
+}
+
 // ## The server against a plain model
 
 // Each revision changes one thing at most, so that approvals are often kept.

@@ -1,5 +1,6 @@
 // An order, and the steps that take it to production.
-import ./design { Design }
+import ./catalog { Hoop }
+import ./design { Placed }
 import ./proposal { Proposal, Terms }
 
 pub type Title = Text where 1 <= it.char_count() <= 200 and not it.is_blank()
@@ -96,7 +97,7 @@ fn Order.next_revision(self, proposal: Proposal, by: Signature) -> Revision {
     proposal,
     submitted: by,
     customer: previous.customer.kept_if(proposal.has_same_look_and_price(previous.proposal)),
-    trial: previous.trial.kept_if(proposal.has_same_sewing(previous.proposal)),
+    trial: previous.trial.kept_if(proposal.sewing(0) == previous.proposal.sewing(0)),
   }
 }
 
@@ -107,17 +108,29 @@ fn Verdict.kept_if(self, still_applies: Bool) -> Verdict {
 
 pub proof fn color_alone_needs_the_customer_but_no_trial(
   order: Order,
-  first: Design,
-  recolored: Design,
+  first: List<Placed>,
+  recolored: List<Placed>,
+  hoops: List<Hoop>,
   terms: Terms,
   by: Signature,
 ) {
-  require recolored.moves == first.moves and recolored.colors != first.colors
-  require order.latest?.proposal == Proposal(first, terms)
-  claim order.next_revision(Proposal(recolored, terms), by).customer is :pending
+  require hoops.size == first.size and differ_only_in_color(first, recolored)
+  require order.latest?.proposal == Proposal(first, hoops, terms)
+  claim order.next_revision(Proposal(recolored, hoops, terms), by).customer is :pending
   claim if order.latest?.trial is some(:approved(_)) {
-    order.next_revision(Proposal(recolored, terms), by).trial is :approved(_)
+    order.next_revision(Proposal(recolored, hoops, terms), by).trial is :approved(_)
   }
+}
+
+pub spec fn differ_only_in_color(first: [Placed], second: [Placed]) -> Bool {
+  first.size == second.size
+    and (any at, one in first { one.design.colors != second[at].design.colors })
+    and every at, one in first {
+      other = second[at]
+      one.name == other.name
+        and one.hoop_name == other.hoop_name
+        and one.design.moves == other.design.moves
+    }
 }
 
 // The customer comes before the trial, so that no scrap is sewn for a look that they don't want.

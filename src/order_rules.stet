@@ -1,9 +1,10 @@
 // What `State.rules` asks of each change to an order. These spell out their own comparisons, and
 // don't call the functions that make the changes, so that one slip can't be in both.
+import ./catalog { Fabric }
 import ./design { Move }
 import ./measure
 import ./order { Order, Revision, Signature, Verdict }
-import ./proposal { Proposal }
+import ./proposal { Placement, Proposal }
 
 // An approval is given by the customer, of the proposal that's there, or else it's kept from a
 // revision that looked the same and cost the same.
@@ -18,11 +19,17 @@ pub fn has_true_customer_approval(was: Revision?, now: Revision, is_the_customer
 }
 
 fn looks_and_costs_the_same(seen: Proposal, proposed: Proposal) -> Bool {
-  seen.fingerprint == proposed.fingerprint
-    and seen.colors == proposed.colors
+  (seen.placements.all(was => proposed.placements.any(now => look_the_same(was, now))))
+    and (proposed.placements.all(now => seen.placements.any(was => look_the_same(was, now))))
     and seen.terms.fabric_name == proposed.terms.fabric_name
     and seen.terms.garments == proposed.terms.garments
     and seen.price == proposed.price
+}
+
+fn look_the_same(seen: Placement, proposed: Placement) -> Bool {
+  seen.name == proposed.name
+    and seen.fingerprint == proposed.fingerprint
+    and seen.colors == proposed.colors
 }
 
 // The same for an operator's approval, which is kept only if the machine would sew the same.
@@ -34,11 +41,12 @@ pub fn has_true_trial(was: Revision?, now: Revision, is_an_operator: Bool) -> Bo
 }
 
 fn sews_the_same(tried: Proposal, proposed: Proposal) -> Bool {
-  tried.fingerprint == proposed.fingerprint
+  (was, now) = (tried.placements[0], proposed.placements[0])
+  was.fingerprint == now.fingerprint
     and tried.terms.fabric_name == proposed.terms.fabric_name
     and tried.terms.fabric.stitches_per_minute == proposed.terms.fabric.stitches_per_minute
-    and tried.terms.hoop_name == proposed.terms.hoop_name
-    and tried.terms.hoop == proposed.terms.hoop
+    and was.hoop_name == now.hoop_name
+    and was.hoop == now.hoop
 }
 
 // The other half of those two: a new revision doesn't lose an approval that still applies.
@@ -118,24 +126,30 @@ pub fn may_be_sewn(revision: Revision) -> Bool {
 }
 
 fn passes_every_check(proposed: Proposal) -> Bool {
-  proposed.passes(:hoop)
-    and proposed.passes(:size)
-    and proposed.passes(:long_stitches)
-    and proposed.passes(:crowded_patches)
-    and proposed.passes(:sewing_time)
+  fabric = proposed.terms.fabric
+  seconds = proposed.placements.sum(placement => placement.report.sewing_seconds)
+  seconds <= 60 * fabric.max_sewing_minutes and proposed.placements.all(placement => {
+    placement.passes(:hoop, fabric)
+      and placement.passes(:size, fabric)
+      and placement.passes(:long_stitches, fabric)
+      and placement.passes(:crowded_patches, fabric)
+      and placement.passes(:sewing_time, fabric)
+  })
 }
 
 // A last look at the stored moves, which are what the operator downloads and sews.
-pub fn are_as_proposed(moves: [Move], proposed: Proposal) -> Bool {
-  spec hoop = proposed.terms.hoop
+pub fn are_as_proposed(moves: [Move], proposed: Placement) -> Bool {
+  spec hoop = proposed.hoop
   claim if result {
     measure.stays_within(moves, hoop.width_mm.units, hoop.height_mm.units)
       and proposed.report.stitches == moves.count(move => move is :stitch(_))
   }
 
-  claim if proposed.describes(moves) and proposed.passes(:hoop) { result }
+  claim every fabric: Fabric {
+    if proposed.describes(moves, fabric) and proposed.passes(:hoop, fabric) { result }
+  }
 
-  (width, height) = (proposed.terms.hoop.width_mm.units, proposed.terms.hoop.height_mm.units)
+  (width, height) = (proposed.hoop.width_mm.units, proposed.hoop.height_mm.units)
   proposal.fingerprint(moves) == proposed.fingerprint
     and moves.count(move => move is :stitch(_)) == proposed.report.stitches
     and moves.all(move => match move {

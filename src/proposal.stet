@@ -4,80 +4,116 @@ import sha256
 import server/store
 import ./catalog { Count, Fabric, Hoop, Money, Prices }
 import ./checks { Check, Report }
-import ./design { Color, Design, Move }
+import ./design { Color, Move, Placed, PlacementName }
 
-// What the designer chose. It copies the catalog's entries, which the owner may change later.
-pub data Terms {
-  fabric_name: Text,
-  fabric: Fabric,
-  hoop_name: Text,
-  hoop: Hoop,
-  prices: Prices,
-  garments: Count,
-}
+// What the designer chose for all placements. It copies the catalog's entries, which the owner may
+// change later.
+pub data Terms { fabric_name: Text, fabric: Fabric, prices: Prices, garments: Count }
 
-// Only this module makes one, so the report and the price are always those of the fingerprinted
-// moves.
-pub type Proposal {
+// One design in its hoop. Only this module makes one, so the report is always that of the
+// fingerprinted moves.
+pub type Placement {
+  pub readonly name: PlacementName,
+  pub readonly hoop_name: Text,
+  pub readonly hoop: Hoop,
   pub readonly fingerprint: Text,
   pub readonly colors: List<Color>,
-  pub readonly terms: Terms,
   pub readonly report: Report,
-  pub readonly price: Money,
 }
 
-pub Proposal is store.Row, Equal
+pub Placement is store.Row, Equal
 
-pub fn Proposal.new(design: Design, terms: Terms) -> Proposal {
-  claim result.terms == terms and result.colors == design.colors
-  claim result.describes(design.moves)
+fn Placement.new(placed: Placed, hoop: Hoop, fabric: Fabric) -> Placement {
+  claim result.is_of(placed, fabric) and result.hoop == hoop
 
-  report = checks.inspect(design.moves, terms.fabric)
-  Proposal {
-    fingerprint: fingerprint(design.moves),
-    colors: design.colors,
-    terms,
-    report,
-    price: price(report.stitches, terms),
+  Placement {
+    name: placed.name,
+    hoop_name: placed.hoop_name,
+    hoop,
+    fingerprint: fingerprint(placed.design.moves),
+    colors: placed.design.colors,
+    report: checks.inspect(placed.design.moves, fabric),
   }
 }
 
-// Whether its fingerprint, its stitch count, its checks and its price are those of these moves.
-pub spec fn Proposal.describes(self, moves: [Move]) -> Bool {
+// Whether its fingerprint, its stitch count and its checks are those of these moves.
+pub spec fn Placement.describes(self, moves: [Move], fabric: Fabric) -> Bool {
   opaque
-  stitches = moves.count(move => move is :stitch(_))
   moves.size <= design.max_moves
     and @fingerprint == fingerprint(moves)
     and @colors.size == moves.count(move => move is :change_thread)
-    and @report.stitches == stitches
-    and is_exact_price(@price, stitches, @terms.garments, @terms.prices)
+    and @report.stitches == moves.count(move => move is :stitch(_))
     and every check: Check {
-      @passes(check) == checks.is_met(check, moves, @terms.hoop, @terms.fabric)
+      @passes(check, fabric) == checks.is_met(check, moves, @hoop, fabric)
     }
 }
 
-// A design with its proposal, so that one design's moves can't be saved with another's report.
-pub type Submission { pub readonly design: Design, pub readonly proposal: Proposal }
-  claim @proposal.describes(@design.moves) and @proposal.colors == @design.colors
-
-pub fn Submission.new(take design: Design, terms: Terms) -> Submission {
-  claim result.design == design and result.proposal.terms == terms
-
-  proposal = Proposal(design, terms)
-  Submission { design, proposal }
+pub spec fn Placement.is_of(self, placed: Placed, fabric: Fabric) -> Bool {
+  @name == placed.name
+    and @hoop_name == placed.hoop_name
+    and @colors == placed.design.colors
+    and @describes(placed.design.moves, fabric)
 }
 
-// The same design on other terms. It's measured again only for another fabric or hoop.
-pub fn Submission.under(self, terms: Terms) -> Submission {
-  claim result.design == @design and result.proposal.terms == terms
+pub type Placements = List<Placement>
+  where 1 <= it.size <= design.max_placements and have_own_names(it)
 
-  checked = @proposal.terms
-  if terms.fabric != checked.fabric or terms.hoop != checked.hoop {
-    return Submission(@design, terms)
+fn have_own_names(placements: [Placement]) -> Bool {
+  every at in 0..placements.size {
+    every earlier in 0..at { placements[earlier].name != placements[at].name }
+  }
+}
+
+// Only this module makes one, so the price is always that of the placements' stitches.
+pub type Proposal {
+  pub readonly terms: Terms,
+  pub readonly placements: Placements,
+  pub readonly price: Money,
+}
+
+pub Proposal is Equal
+
+// Each design goes in the hoop that has the same position in `hoops`.
+pub fn Proposal.new(designs: [Placed], hoops: [Hoop], terms: Terms) -> Proposal {
+  require hoops.size == designs.size
+  claim result.terms == terms and result.hoops() == hoops and result.is_of(designs)
+
+  placements = List.filled_by(designs.size, at => Placement(designs[at], hoops[at], terms.fabric))
+  priced(placements, terms)
+}
+
+pub fn Proposal.hoops(self) -> List<Hoop> { @placements.map(placement => placement.hoop) }
+
+pub spec fn Proposal.is_of(self, designs: [Placed]) -> Bool {
+  @placements.size == designs.size
+    and @has_exact_price()
+    and every at, placement in @placements { placement.is_of(designs[at], @terms.fabric) }
+}
+
+// Designs with their proposal, so that one design's moves can't be saved with another's report.
+pub type Submission { pub readonly designs: List<Placed>, pub readonly proposal: Proposal }
+  claim @proposal.is_of(@designs)
+
+pub fn Submission.new(take designs: List<Placed>, hoops: [Hoop], terms: Terms) -> Submission {
+  require hoops.size == designs.size
+  claim result.designs == designs
+  claim result.proposal.terms == terms and result.proposal.hoops() == hoops
+
+  proposal = Proposal(designs, hoops, terms)
+  Submission { designs, proposal }
+}
+
+// The same designs on other terms. They're measured again only for another fabric or hoop.
+pub fn Submission.under(self, hoops: [Hoop], terms: Terms) -> Submission {
+  require hoops.size == @designs.size
+  claim result.designs == @designs
+  claim result.proposal.terms == terms and result.proposal.hoops() == hoops
+
+  if terms.fabric != @proposal.terms.fabric or hoops != @proposal.hoops() {
+    return Submission(@designs, hoops, terms)
   }
 
-  proposal = Proposal { ..@proposal, terms, price: price(@proposal.report.stitches, terms) }
-  Submission { design: @design, proposal }
+  Submission { designs: @designs, proposal: priced(@proposal.placements, terms) }
 }
 
 // The same for two designs that differ only in their colors, comments or spacing. It's taken of
@@ -105,8 +141,18 @@ pub fn fingerprint(moves: [Move]) -> Text {
 
 // ## Shop checks
 
+pub fn Placement.passes(self, check: Check, fabric: Fabric) -> Bool {
+  @report.passes(check, @hoop, fabric)
+}
+
+// Each placement is checked as it would be alone, and the time also for all of them together.
 pub fn Proposal.passes(self, check: Check) -> Bool {
-  @report.passes(check, @terms.hoop, @terms.fabric)
+  @placements.all(placement => placement.passes(check, @terms.fabric))
+    and (check != :sewing_time or @sewing_seconds() <= @terms.fabric.max_sewing_minutes * 60)
+}
+
+pub fn Proposal.sewing_seconds(self) -> Int {
+  @placements.sum(placement => placement.report.sewing_seconds)
 }
 
 pub fn Proposal.passes_checks(self) -> Bool {
@@ -116,6 +162,20 @@ pub fn Proposal.passes_checks(self) -> Bool {
 }
 
 // ## Price
+
+fn priced(take placements: Placements, terms: Terms) -> Proposal {
+  claim result.placements == placements and result.terms == terms and result.has_exact_price()
+
+  total = price(placements.sum(placement => placement.report.stitches), terms)
+  Proposal { terms, placements, price: total }
+}
+
+pub fn Proposal.stitches(self) -> Int { @placements.sum(placement => placement.report.stitches) }
+
+pub spec fn Proposal.has_exact_price(self) -> Bool {
+  stitches = @placements.sum(placement => placement.report.stitches)
+  is_exact_price(@price, stitches, @terms.garments, @terms.prices)
+}
 
 // The stitches of the whole order are priced together, so there's one rounding, to the nearest
 // cent.
@@ -138,20 +198,76 @@ pub spec fn is_exact_price(total: Money, stitches: Int, garments: Int, prices: P
 
 // ## What each approval covers
 
-// The customer approves how it looks and what it costs. The hoop changes neither.
+// The customer approves how it looks and what it costs. Neither a hoop nor the order of the
+// placements changes those.
 pub fn Proposal.has_same_look_and_price(self, other: Proposal) -> Bool {
-  @fingerprint == other.fingerprint
-    and @colors == other.colors
+  @has_every_look_of(other)
+    and other.has_every_look_of(self)
     and @terms.fabric_name == other.terms.fabric_name
     and @terms.garments == other.terms.garments
     and @price == other.price
 }
 
-// A trial shows how the machine sews. Colors, quantities and prices don't change that.
-pub fn Proposal.has_same_sewing(self, other: Proposal) -> Bool {
-  @fingerprint == other.fingerprint
-    and @terms.fabric_name == other.terms.fabric_name
-    and @terms.fabric.stitches_per_minute == other.terms.fabric.stitches_per_minute
-    and @terms.hoop_name == other.terms.hoop_name
-    and @terms.hoop == other.terms.hoop
+fn Proposal.has_every_look_of(self, other: Proposal) -> Bool {
+  other.placements.all(theirs => @placements.any(ours => {
+    ours.name == theirs.name
+      and ours.fingerprint == theirs.fingerprint
+      and ours.colors == theirs.colors
+  }))
+}
+
+// A trial shows how the machine sews. Names, colors, quantities and prices don't change that.
+pub data Sewing { fingerprint: Text, fabric_name: Text, speed: Count, hoop_name: Text, hoop: Hoop }
+
+pub fn Proposal.sewing(self, at: Size) -> Sewing {
+  require at < @placements.size
+
+  Placement { fingerprint: moves, hoop_name, hoop, .. } = @placements[at]
+  Sewing {
+    fingerprint: moves,
+    fabric_name: @terms.fabric_name,
+    speed: @terms.fabric.stitches_per_minute,
+    hoop_name,
+    hoop,
+  }
+}
+
+// ## Proposals that were saved before there were placements
+
+pub Proposal is store.Row {
+  version = 2
+
+  fn upgrade(take old: ProposalV1) -> Proposal {
+    TermsV1 { fabric_name, fabric, hoop_name, hoop, prices, garments } = old.terms
+    only = Placement {
+      name: design.main_name,
+      hoop_name,
+      hoop,
+      fingerprint: old.fingerprint,
+      colors: old.colors,
+      report: old.report,
+    }
+
+    terms = Terms { fabric_name, fabric, prices, garments }
+    Proposal { terms, placements: [only], price: old.price }
+  }
+}
+
+data ProposalV1 {
+  fingerprint: Text,
+  colors: List<Color>,
+  terms: TermsV1,
+  report: Report,
+  price: Money,
+}
+
+pub ProposalV1 is store.Row
+
+data TermsV1 {
+  fabric_name: Text,
+  fabric: Fabric,
+  hoop_name: Text,
+  hoop: Hoop,
+  prices: Prices,
+  garments: Count,
 }

@@ -1,3 +1,4 @@
+import ./catalog
 import ./samples { leaf, proposal_of, terms }
 
 test "every stitch is priced, and the order's total is rounded once" {
@@ -13,10 +14,15 @@ test "the dearest order can be priced" {
 }
 
 // Says which approvals of the leaf would still hold after a change.
-fn still_covered(text: Str, new_terms: Terms = terms) -> Text {
+fn still_covered(
+  text: Str,
+  new_terms: Terms = terms,
+  hoop_name: Str = "small",
+  size: Hoop = samples.hoop,
+) -> Text {
   before = proposal_of(leaf)
-  after = proposal_of(text, new_terms)
-  match (after.has_same_look_and_price(before), after.has_same_sewing(before)) {
+  after = proposal_of(text, new_terms, hoop_name, size)
+  match (after.has_same_look_and_price(before), after.sewing(0) == before.sewing(0)) {
     (true, true) => "both"
     (true, false) => "customer"
     (false, true) => "trial"
@@ -49,9 +55,8 @@ test "a change of terms keeps the approvals that it has no bearing on" {
   expect still_covered(leaf, Terms { ..terms, prices: Prices { ..terms.prices, per_order: 26 } })
     == "trial"
 
-  expect still_covered(leaf, Terms { ..terms, hoop_name: "magnetic" }) == "customer"
-  expect still_covered(leaf, Terms { ..terms, hoop: Hoop { width_mm: 90, height_mm: 60 } })
-    == "customer"
+  expect still_covered(leaf, hoop_name: "magnetic") == "customer"
+  expect still_covered(leaf, size: Hoop { width_mm: 90, height_mm: 60 }) == "customer"
 
   faster = Fabric { ..terms.fabric, stitches_per_minute: 900 }
   expect still_covered(leaf, Terms { ..terms, fabric: faster }) == "customer"
@@ -59,14 +64,61 @@ test "a change of terms keeps the approvals that it has no bearing on" {
   expect still_covered(leaf, Terms { ..terms, fabric: stricter }) == "both"
 }
 
+// Each has a name, a hoop's width and a design.
+fn placed(parts: [(PlacementName, catalog.Length, Str)], chosen: Terms = terms) -> Proposal {
+  designs = parts.map(((name, width, text)) => {
+    Placed { ..samples.designs_of(text, "{width} wide")[0], name }
+  })
+
+  Proposal(designs, parts.map(part => Hoop { width_mm: part.1, height_mm: 60 }), chosen)
+}
+
+const dot = "thread #000000\nstitch 20 0\n"
+
+test "each placement is checked in its own hoop" {
+  expect placed([("chest", 18, leaf), ("back", 40, dot)]).passes_checks()
+  swapped = placed([("chest", 40, leaf), ("back", 18, dot)])
+  expect Check.all.filter(check => not swapped.passes(check)) == [:hoop]
+}
+
+test "the placements' times together may reach the limit, but not pass it" {
+  minute = dot + "jump 0 0\n".repeat(39)
+  expect placed([("left", 40, minute), ("right", 40, minute)]).passes_checks()
+  longer = placed([("left", 40, minute), ("right", 40, minute + "jump 0 0")])
+  expect Check.all.filter(check => not longer.passes(check)) == [:sewing_time]
+}
+
+test "the placements' stitches are priced together, and rounded once" {
+  one_garment = Terms { ..terms, garments: 1 }
+  expect placed([("left", 40, leaf), ("right", 40, leaf)], one_garment).price == 27.01
+}
+
+test "the look is each name's design, in any order and any hoop" {
+  free = Terms { ..terms, prices: Prices { ..terms.prices, per_thousand_stitches: 0 } }
+  seen = placed([("chest", 40, leaf), ("back", 40, dot)], free)
+  expect placed([("back", 50, dot), ("chest", 60, leaf)], free).has_same_look_and_price(seen)
+
+  changed = [
+    placed([("chest", 40, leaf)], free),
+    placed([("chest", 40, leaf), ("back", 40, dot), ("sleeve", 40, dot)], free),
+    placed([("chest", 40, leaf), ("sleeve", 40, dot)], free),
+    placed([("back", 40, leaf), ("chest", 40, dot)], free),
+    placed([("chest", 40, leaf), ("back", 40, dot + "trim")], free),
+    placed([("chest", 40, leaf), ("back", 40, dot.replace("#000000", "#000001"))], free),
+  ]
+
+  for proposed in changed { expect not proposed.has_same_look_and_price(seen) }
+}
+
 test "a submission on other terms is just what it would have been from the start" {
   chosen = each(
     terms,
     Terms { ..terms, prices: Prices { ..terms.prices, per_thousand_stitches: 9 } },
-    Terms { ..terms, hoop: Hoop { width_mm: 10, height_mm: 10 } },
     Terms { ..terms, fabric: Fabric { ..terms.fabric, max_stitch_mm: 1, stitches_per_minute: 9 } },
   )
-  expect Submission(design.parse(leaf), terms).under(chosen).proposal == proposal_of(leaf, chosen)
+  size = each(samples.hoop, Hoop { width_mm: 10, height_mm: 10 })
+  measured = Submission(samples.designs_of(leaf), [samples.hoop], terms)
+  expect measured.under([size], chosen).proposal == proposal_of(leaf, chosen, size: size)
 }
 
 test "a fingerprint stays the same from release to release" {

@@ -2,8 +2,8 @@
 import error
 import server/http { Created, Reply, Request, Response, SignedIn }
 import server/verbs { Verbs }
-import ./catalog { Count }
-import ./design { Design }
+import ./catalog { Count, Hoop }
+import ./design { Design, Placed }
 import ./picture
 import ./proposal { Submission, Terms }
 import ./state { database, State }
@@ -39,7 +39,8 @@ fn submit(
       :refused(e) => fail e
       :done(measured) => {
         // The owner may have changed the catalog in the meantime.
-        submitted = measured.under(look_up(state, choices))
+        terms = look_up(state, choices)
+        submitted = measured.under(look_up_hoops(state, measured.designs), terms)
         revision = state.add_revision(tx, id, submitted)
         Created(views.of_revision(revision, is_outdated: false)).respond()
       }
@@ -51,34 +52,51 @@ type Measuring = done(Frozen<Submission>) | refused(error.Error)
 
 fn measure(request: Request, choices: Choices, body: http.Body) -> Frozen<Submission> {
   terms = database.read(request, state => look_up(state, choices))
-  request.compute(() => Frozen.of(Submission(read_design(body.bytes), terms)))
+  designs = request.compute(() => Frozen.of(read_designs(body.bytes, choices.hoop)))
+  hoops = database.read(request, state => look_up_hoops(state, designs))
+  request.compute(() => Frozen.of(Submission(designs, hoops, terms)))
 }
 
 fn look_up(state: State, choices: Choices) -> Terms {
   claim if succeeds {
     result.fabric_name == choices.fabric
       and result.fabric == state.fabrics.row(choices.fabric)
-      and result.hoop_name == choices.hoop
-      and result.hoop == state.hoops.row(choices.hoop)
       and result.prices == state.prices
       and result.garments == choices.garments
   }
 
+  fabric = error.check_field("fabric", state.fabrics.get(choices.fabric), "isn't in the catalog")
+
+  // A mistake in the address is reported before any in the design.
+  _ = look_up_hoop(state, choices.hoop)
   Terms {
     fabric_name: choices.fabric,
-    fabric: error.check_field("fabric", state.fabrics.get(choices.fabric), "isn't in the catalog"),
-    hoop_name: choices.hoop,
-    hoop: error.check_field("hoop", state.hoops.get(choices.hoop), "isn't in the catalog"),
+    fabric,
     prices: state.prices else fail error.conflict("the owner hasn't set prices", code: "no_prices"),
     garments: choices.garments,
   }
 }
 
-fn read_design(body: [u8]) -> Design {
+fn look_up_hoops(state: State, designs: [Placed]) -> List<Hoop> {
+  claim if succeeds {
+    result.size == designs.size
+      and every at, placed in designs { result[at] == state.hoops.row(placed.hoop_name) }
+  }
+
+  designs.map(placed => look_up_hoop(state, placed.hoop_name))
+}
+
+fn look_up_hoop(state: State, name: Str) -> Hoop {
+  error.check_field("hoop", state.hoops.get(name), "isn't in the catalog")
+}
+
+fn read_designs(body: [u8], hoop_name: Str) -> List<Placed> {
   text = body.utf8() else fail error.bad_request("a design is UTF-8 text", code: "bad_design")
-  design.parse(text) catch e {
+  only = design.parse(text) catch e {
     fail error.bad_request("line {e.line}: {e.mistake.words}", code: "bad_design")
   }
+
+  [Placed { name: design.main_name, hoop_name, design: only }]
 }
 
 fn show(caller: SignedIn<Text>, request: Request, id: Str, number: Int) -> RevisionView {
@@ -86,11 +104,17 @@ fn show(caller: SignedIn<Text>, request: Request, id: Str, number: Int) -> Revis
 }
 
 fn show_design(caller: SignedIn<Text>, request: Request, id: Str, number: Int) -> Response {
-  text = database.read(request, state => state.design(state.viewer(caller), id, number).to_text())
+  text = database.read(
+    request,
+    state => state.designs(state.viewer(caller), id, number)[0].design.to_text(),
+  )
   http.text(200, text)
 }
 
 fn show_picture(caller: SignedIn<Text>, request: Request, id: Str, number: Int) -> Response {
-  svg = database.read(request, state => picture.svg(state.design(state.viewer(caller), id, number)))
+  svg = database.read(
+    request,
+    state => picture.svg(state.designs(state.viewer(caller), id, number)[0].design),
+  )
   http.bytes(200, "image/svg+xml", svg.into_bytes())
 }

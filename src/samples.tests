@@ -1,6 +1,6 @@
 // Values that several modules' tests share.
 import ./catalog { Fabric, Hoop, Prices }
-import ./design { Color, Design, Move, Point }
+import ./design { Color, Design, Move, Placed, Point }
 import ./order { Decision, Order, Signature }
 import ./proposal { Proposal, Terms }
 
@@ -16,19 +16,22 @@ pub const fabric = Fabric {
 
 pub const prices = Prices { per_order: 25, per_garment: 2, per_thousand_stitches: 1.25 }
 
-pub const terms = Terms {
-  fabric_name: "denim",
-  fabric,
-  hoop_name: "small",
-  hoop,
-  prices,
-  garments: 40,
-}
+pub const terms = Terms { fabric_name: "denim", fabric, prices, garments: 40 }
 
 pub const leaf = "thread #008000\nstitch 0 0\nstitch 3 0\nthread #a52a2a\nstitch 6 0\nstitch 9 0\n"
 
-pub fn proposal_of(text: Str, chosen: Terms = terms) -> Proposal {
-  Proposal(design.parse(text), chosen)
+pub fn designs_of(text: Str, hoop_name: Str = "small") -> List<Placed> {
+  [Placed { name: design.main_name, hoop_name, design: design.parse(text) }]
+}
+
+pub fn proposal_of(
+  text: Str,
+  chosen: Terms = terms,
+  hoop_name: Str = "small",
+  size: Hoop = hoop,
+) -> Proposal {
+  designs = designs_of(text, hoop_name)
+  Proposal(designs, designs.map(_ => size), chosen)
 }
 
 pub fn signed(name: Str) -> Signature { Signature { name, at: Moment.epoch() } }

@@ -6,7 +6,7 @@ import server/http
 import server/saved_state { Tx }
 import server/store
 import ./catalog { Fabric, Hoop, Prices }
-import ./design { Design, Move }
+import ./design { Design, Move, Placed }
 import ./order { Approval, Decision, Note, Order, Refusal, Revision, Signature, Stage }
 import ./order_rules
 import ./proposal { Proposal, Submission }
@@ -41,7 +41,7 @@ pub type State {
   // Every revision but an order's latest, by the order's id and the revision's number.
   superseded: store.Table<(Text, Int), Revision, store.OnDisk> = store.Table(),
 
-  // By the order's id and a proposal's fingerprint, so revisions with the same moves share a row.
+  // By the order's id and a placement's fingerprint, so those with the same moves share a row.
   patterns: store.Table<(Text, Text), Pattern, store.OnDisk> = store.Table(),
 }
 
@@ -51,23 +51,27 @@ pub const database = saved_state.Database<State>.new()
 
 pub fn State.add_order(edit self, id: Str, take new: Order) { @orders.insert(id, new) }
 
-// Whether the owner has changed or removed the hoop or the fabric since the order's latest revision
+// Whether the owner has changed or removed a hoop or the fabric since the order's latest revision
 // was checked against them. That no longer matters once it's in production.
 pub fn State.is_outdated(self, row: Order) -> Bool {
   claim result == (row.released is none and row.latest is some(latest) and not @is_current(latest))
 
-  terms = row.latest?.proposal.terms else return false
+  latest = row.latest else return false
+  Proposal { terms, placements, .. } = latest.proposal
   row.released is none
-    and (@hoops.get(terms.hoop_name) != terms.hoop
+    and (placements.any(placement => @hoops.get(placement.hoop_name) != placement.hoop)
       or @fabrics.get(terms.fabric_name) != terms.fabric)
 }
 
 pub fn State.stage_of(self, row: Order) -> Stage { row.stage(@is_outdated(row)) }
 
-// Whether the catalog still has the hoop and the fabric that this revision was checked against.
+// Whether the catalog still has the hoops and the fabric that this revision was checked against.
 pub spec fn State.is_current(self, revision: Revision) -> Bool {
   terms = revision.proposal.terms
-  @hoops.row(terms.hoop_name) == terms.hoop and @fabrics.row(terms.fabric_name) == terms.fabric
+  @fabrics.row(terms.fabric_name) == terms.fabric
+    and every placement in revision.proposal.placements {
+      @hoops.row(placement.hoop_name) == placement.hoop
+    }
 }
 
 // Whether an operator's release of the order's latest revision would be taken.
@@ -82,23 +86,29 @@ pub spec fn State.may_release(self, row: Order) -> Bool {
 // priced from. A new store starts that way, and `rules` has every change prove that it stays so.
 pub spec fn State.has_true_moves(self) -> Bool {
   latest_are_true = every id: Text {
-    if @orders.row(id)?.latest is some(latest) {
-      is_made_from(latest, @patterns.row((id, latest.proposal.fingerprint)))
-    }
+    if @orders.row(id)?.latest is some(latest) { @has_moves_of(id, latest.proposal) }
   }
 
   earlier_are_true = every id: Text, number: Int {
     if @superseded.row((id, number)) is some(earlier) {
-      earlier.number == number
-        and is_made_from(earlier, @patterns.row((id, earlier.proposal.fingerprint)))
+      earlier.number == number and @has_moves_of(id, earlier.proposal)
     }
   }
 
   latest_are_true and earlier_are_true
 }
 
-spec fn is_made_from(revision: Revision, stored: Pattern?) -> Bool {
-  stored is some(pattern) and revision.proposal.describes(pattern.moves)
+spec fn State.has_moves_of(self, id: Str, proposed: Proposal) -> Bool {
+  proposed.has_exact_price() and every placement in proposed.placements {
+    @patterns.row((id, placement.fingerprint)) is some(pattern)
+      and placement.describes(pattern.moves, proposed.terms.fabric)
+  }
+}
+
+// The rules' own test of what `is_outdated` finds out for the routes.
+fn State.has_hoops_and_fabric_of(self, proposed: Proposal) -> Bool {
+  @fabrics.get(proposed.terms.fabric_name) == proposed.terms.fabric
+    and proposed.placements.all(placement => @hoops.get(placement.hoop_name) == placement.hoop)
 }
 
 pub proof fn new_state_has_true_moves() { claim State {}.has_true_moves() }
@@ -164,10 +174,8 @@ pub State is saved_state.Stored {
 
     terms_are_current = orders.all_changes(before.orders, (_, was, now) => {
       if was?.latest?.number == now?.latest?.number { return true }
-      terms = now?.latest?.proposal.terms else return false
-      prices == terms.prices
-        and hoops.get(terms.hoop_name) == terms.hoop
-        and fabrics.get(terms.fabric_name) == terms.fabric
+      proposed = now?.latest?.proposal else return false
+      prices == proposed.terms.prices and after.has_hoops_and_fabric_of(proposed)
     })
 
     kept_terms = tx.keeps_rule("a new revision uses the catalog as it is", terms_are_current)
@@ -224,10 +232,8 @@ pub State is saved_state.Stored {
 
     approvals_are_current = orders.all_changes(before.orders, (_, was, now) => {
       latest = now?.latest else return true
-      terms = latest.proposal.terms
       not order_rules.gains_an_approval(was?.latest, latest)
-        or (hoops.get(terms.hoop_name) == terms.hoop
-          and fabrics.get(terms.fabric_name) == terms.fabric)
+        or after.has_hoops_and_fabric_of(latest.proposal)
     })
 
     kept_approvals_current =
@@ -246,8 +252,7 @@ pub State is saved_state.Stored {
 
     checks_are_current = orders.all_changes(before.orders, (_, _, now) => {
       if now?.released is none { return true }
-      terms = now?.latest?.proposal.terms else return false
-      hoops.get(terms.hoop_name) == terms.hoop and fabrics.get(terms.fabric_name) == terms.fabric
+      after.has_hoops_and_fabric_of(now?.latest?.proposal else return false)
     })
 
     kept_current =
@@ -271,8 +276,10 @@ pub State is saved_state.Stored {
     moves_agree = orders.all_changes(before.orders, (id, _, now) => {
       if now?.released is none { return true }
       sewn = now?.latest?.proposal else return false
-      patterns.get((id, sewn.fingerprint)) is some(pattern)
-        and order_rules.are_as_proposed(pattern.moves, sewn)
+      sewn.placements.all(placement => {
+        patterns.get((id, placement.fingerprint)) is some(pattern)
+          and order_rules.are_as_proposed(pattern.moves, placement)
+      })
     })
 
     tx.guard_rule("the moves in production are those that were approved", moves_agree)

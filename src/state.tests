@@ -124,22 +124,22 @@ test "only a designer opens an order or submits to one" {
   ) == rule
 }
 
-fn broken_by_terms(chosen: Terms) -> Text? {
+fn broken_by_proposing(proposed: Proposal) -> Text? {
   broken_by_edit(samples.new_order(), "dee", it => {
-    _ = it.revise(proposal_of(leaf, chosen), signed("dee")) catch _ { return }
+    _ = it.revise(proposed, signed("dee")) catch _ { return }
   })
 }
 
 test "a new revision uses the catalog as it is" {
-  expect broken_by_terms(terms) is none
+  expect broken_by_proposing(proposal_of(leaf)) is none
   stale = each(
-    Terms { ..terms, prices: Prices { ..terms.prices, per_order: 26 } },
-    Terms { ..terms, hoop: Hoop { width_mm: 200, height_mm: 60 } },
-    Terms { ..terms, hoop_name: "magnetic" },
-    Terms { ..terms, fabric: Fabric { ..terms.fabric, max_stitch_mm: 9 } },
-    Terms { ..terms, fabric_name: "silk" },
+    proposal_of(leaf, Terms { ..terms, prices: Prices { ..terms.prices, per_order: 26 } }),
+    proposal_of(leaf, size: Hoop { width_mm: 200, height_mm: 60 }),
+    proposal_of(leaf, hoop_name: "magnetic"),
+    proposal_of(leaf, Terms { ..terms, fabric: Fabric { ..terms.fabric, max_stitch_mm: 9 } }),
+    proposal_of(leaf, Terms { ..terms, fabric_name: "silk" }),
   )
-  expect broken_by_terms(stale) == "a new revision uses the catalog as it is"
+  expect broken_by_proposing(stale) == "a new revision uses the catalog as it is"
 }
 
 // Returns the rule that's broken by a new revision that keeps one approval, whatever has changed.
@@ -170,8 +170,7 @@ test "the customer approved this look and price" {
     it => it.approve(:customer, decided(1), is_outdated: false) catch _ {},
   ) == rule
 
-  expect broken_by_keeping(:customer, proposal_of(leaf, Terms { ..terms, hoop_name: "magnetic" }))
-    is none
+  expect broken_by_keeping(:customer, proposal_of(leaf, hoop_name: "magnetic")) is none
   changed = [
     proposal_of(leaf + "trim"),
     proposal_of(leaf.replace("#008000", "#0000ff")),
@@ -207,8 +206,8 @@ test "an operator approved a trial of this sewing" {
   changed = [
     proposal_of(leaf + "trim"),
     proposal_of(leaf, Terms { ..terms, fabric_name: "silk" }),
-    proposal_of(leaf, Terms { ..terms, hoop_name: "magnetic" }),
-    proposal_of(leaf, Terms { ..terms, hoop: Hoop { width_mm: 90, height_mm: 60 } }),
+    proposal_of(leaf, hoop_name: "magnetic"),
+    proposal_of(leaf, size: Hoop { width_mm: 90, height_mm: 60 }),
     proposal_of(leaf, Terms {
       ..terms,
       fabric: Fabric { ..terms.fabric, stitches_per_minute: 90 },
@@ -248,7 +247,7 @@ fn broken_by_verdict_in(shop: State, user_id: Str, approval: Approval, verdict: 
 fn broken_by_revision(row: Order, next: Revision, user_id: Str = "dee") -> Text? {
   var shop = shop_with(row)
   chosen = next.proposal.terms
-  shop.hoops.put(chosen.hoop_name, chosen.hoop)
+  for placement in next.proposal.placements { shop.hoops.put(placement.hoop_name, placement.hoop) }
   shop.fabrics.put(chosen.fabric_name, chosen.fabric)
   shop.prices = chosen.prices
   broken_rule(shop, user_id, 0, state => {
@@ -363,9 +362,10 @@ test "a step is signed by whoever took it" {
 fn broken_by_release(row: Order, user_id: Str, stored: Str) -> Text? {
   var shop = shop_with(row)
   latest = row.latest else panic("it was submitted")
-  shop.patterns.put(("1", latest.proposal.fingerprint), Pattern {
-    moves: design.parse(stored).moves,
-  })
+  for at, placed in samples.designs_of(stored) {
+    key = ("1", latest.proposal.placements[at].fingerprint)
+    shop.patterns.put(key, Pattern { moves: placed.design.moves })
+  }
 
   broken_rule(shop, user_id, 0, state => state.orders.put("1", Order {
     ..row,
@@ -434,7 +434,7 @@ test "the moves in production are those that were approved" {
 
 test "the last look at the moves refuses those that leave the hoop" {
   text = leaf + each("jump 50.1 0", "jump -50.1 0", "stitch 0 30.1", "stitch 0 -30.1")
-  expect not order_rules.are_as_proposed(design.parse(text).moves, proposal_of(text))
+  expect not order_rules.are_as_proposed(design.parse(text).moves, proposal_of(text).placements[0])
 }
 
 fn keep_twice(first: Str, second: Str) {
@@ -450,11 +450,11 @@ test "two designs don't share moves just because they have the same fingerprint"
 
 test "production uses the hoop and fabric that were checked" {
   var row = samples.new_order()
-  chosen = each(
-    Terms { ..terms, hoop: Hoop { width_mm: 200, height_mm: 60 } },
-    Terms { ..terms, fabric_name: "silk" },
+  proposed = each(
+    proposal_of(leaf, size: Hoop { width_mm: 200, height_mm: 60 }),
+    proposal_of(leaf, Terms { ..terms, fabric_name: "silk" }),
   )
-  _ = row.revise(proposal_of(leaf, chosen), signed("dee"))
+  _ = row.revise(proposed, signed("dee"))
   for approval in Approval.all { row.approve(approval, decided(1), is_outdated: false) }
   expect broken_by_release(row, "otto", leaf)
     == "production uses the hoop and fabric that were checked"

@@ -1,13 +1,13 @@
 // What the API shows of an order. These are separate from the stored types, so that a field that's
 // added to one of those isn't sent by accident.
 import json { Json }
-import ./catalog { Millimeters, Money, Prices }
+import ./catalog { Fabric, Millimeters, Money, Prices }
 import ./checks { Check, Report }
 import ./crowding { Patch, patch_side }
-import ./design { Move }
+import ./design { Placed }
 import ./measure { Extent, Strand }
 import ./order { Decision, Order, Revision, Signature, Stage, Verdict }
-import ./proposal { Proposal }
+import ./proposal { Placement, Proposal }
 import ./state { State, Viewer }
 
 // ## Orders
@@ -56,7 +56,7 @@ fn of_production(shown: Order) -> ProductionView? {
     shown.latest is some(sewn)
       and view.revision == sewn.number
       and view.garments == sewn.proposal.terms.garments
-      and view.stitches == sewn.proposal.report.stitches
+      and view.stitches == sewn.proposal.placements.sum(placement => placement.report.stitches)
       and view.price == sewn.proposal.price
   }
 
@@ -67,7 +67,7 @@ fn of_production(shown: Order) -> ProductionView? {
     revision: number,
     released: of_signature(released),
     garments: approved.terms.garments,
-    stitches: approved.report.stitches,
+    stitches: approved.stitches(),
     price: approved.price,
   }
 }
@@ -105,9 +105,10 @@ pub fn look_up_revision(state: State, viewer: Viewer, id: Str, number: Int) -> R
 
 pub fn of_revision(revision: Revision, is_outdated: Bool) -> RevisionView {
   // The customer can work out the price from the numbers beside it, and it's the one that's saved.
-  claim every moves: List<Move> {
-    if revision.proposal.describes(moves) {
-      result.stitches == moves.count(move => move is :stitch(_))
+  claim every designs: List<Placed> {
+    if revision.proposal.is_of(designs) {
+      result.stitches
+          == designs.sum(placed => placed.design.moves.count(move => move is :stitch(_)))
         and proposal.is_exact_price(result.price, result.stitches, result.garments, result.rates)
     }
   }
@@ -125,18 +126,19 @@ pub fn of_revision(revision: Revision, is_outdated: Bool) -> RevisionView {
   claim result.steps_left.has(:trial) == (revision.trial is not :approved(_))
 
   proposed = revision.proposal
+  only = proposed.placements[0]
   RevisionView {
     number: revision.number,
     submitted: of_signature(revision.submitted),
     steps_left: steps_left(revision, is_outdated),
     fabric: proposed.terms.fabric_name,
-    hoop: proposed.terms.hoop_name,
+    hoop: only.hoop_name,
     garments: proposed.terms.garments,
-    colors: proposed.colors.map(color => Text(color)),
-    stitches: proposed.report.stitches,
+    colors: only.colors.map(color => Text(color)),
+    stitches: proposed.stitches(),
     price: proposed.price,
     rates: proposed.terms.prices,
-    checks: of_checks(proposed),
+    checks: of_checks(only, proposed.terms.fabric),
     customer_approval: of_verdict(revision.customer),
     trial: of_verdict(revision.trial),
   }
@@ -203,10 +205,10 @@ pub data StrandView {
 pub data CrowdingView { most_stitches: Int, limit: Int, count: Int, worst: List<PatchView> }
 pub data PatchView { center_mm: [Millimeters; 2], stitches: Int }
 
-fn of_checks(proposed: Proposal) -> ChecksView {
-  (report, hoop, fabric) = (proposed.report, proposed.terms.hoop, proposed.terms.fabric)
+fn of_checks(placement: Placement, fabric: Fabric) -> ChecksView {
+  Placement { report, hoop, .. } = placement
   ChecksView {
-    failed: Check.all.filter(check => not proposed.passes(check)),
+    failed: Check.all.filter(check => not placement.passes(check, fabric)),
     hoop: HoopView {
       needed_mm: [mm(report.hoop_needed.width), mm(report.hoop_needed.height)],
       limit_mm: [hoop.width_mm, hoop.height_mm],
