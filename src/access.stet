@@ -177,16 +177,15 @@ pub fn State.add_revision(edit self, tx: Tx, id: Str, submitted: Submission) -> 
         and order.differ_only_in_color(designs, submitted.designs)
         and earlier.proposal.terms == submitted.proposal.terms
         and earlier.proposal.hoops() == submitted.proposal.hoops() {
-      result.customer is :pending
-        and (earlier.trial is not :approved(_) or result.trial == earlier.trial)
+      result.customer is :pending and earlier.keeps_trials_in(result)
     }
   }
 
   // No approval is kept for moves that differ in any way from those that were approved.
   claim if succeeds and had_true_moves {
-    every placed in submitted.designs {
+    every at, placed in submitted.designs {
       if not (old self).has_moves_in(id, previous, placed.design.moves) {
-        result.customer is :pending and result.trial is :pending
+        result.customer is :pending and result.trials[at] is :pending
       }
     }
   }
@@ -222,6 +221,33 @@ fn State.keep_moves(edit self, id: Str, fingerprint: Str, moves: [Move]) {
   }
 }
 
+// The trial that an operator's verdict names. It needn't name a revision's only placement.
+pub fn State.trial_named(self, viewer: Viewer, id: Str, number: Int, name: Text?) -> Approval {
+  spec wanted = numbered(number, @orders.row(id), @superseded.row((id, number)))
+  claim succeeds
+    == (viewer.duties.is_operator
+      and is_shown_to(viewer, @orders.row(id))
+      and wanted?.proposal.placements is some(all)
+      and if name is none {
+        all.size == 1
+      } else {
+        any placement in all { placement.name == name }
+      })
+
+  claim if succeeds {
+    result is :trial(at)
+      and wanted?.proposal.placements.get(at) is some(tried)
+      and (name is none or tried.name == name)
+  }
+
+  viewer.permit(:operate)
+  placements = @revision(viewer, id, number).proposal.placements
+  if name is none and placements.size == 1 { return :trial(0) }
+  given = error.check_field("placement", name, "is needed, since the revision has several")
+  found = placements.find_where(placement => placement.name == given)
+  :trial(error.check_field("placement", found, "isn't in the revision"))
+}
+
 pub fn State.decide(
   edit self,
   tx: Tx,
@@ -234,7 +260,7 @@ pub fn State.decide(
   spec was = (old @orders).row(id)
   spec may_decide = match approval {
     :customer => was?.customer_id == tx.user_id
-    :trial => (old self).duties_of(tx.user_id).is_operator
+    :trial(_) => (old self).duties_of(tx.user_id).is_operator
   }
 
   claim succeeds
@@ -246,17 +272,17 @@ pub fn State.decide(
       and if is_approved {
         latest.is_ready_for(approval) and (old self).is_current(latest)
       } else {
-        latest.verdict(approval) is not :rejected(_)
+        latest.verdict(approval) is not some(:rejected(_))
       })
 
-  // It saves the answer that was given, and leaves the other verdict and other orders alone.
+  // It saves the answer that was given, and leaves the other verdicts and other orders alone.
   claim if succeeds {
     @orders.differs_only_at(old @orders, id)
       and @orders.row(id)?.latest is some(latest)
       and match latest.verdict(approval) {
-        :pending => false
-        :approved(decision) => is_approved and decision.note == note
-        :rejected(decision) => not is_approved and decision.note == note
+        none | some(:pending) => false
+        some(:approved(decision)) => is_approved and decision.note == note
+        some(:rejected(decision)) => not is_approved and decision.note == note
       }
       and every other: Approval {
         other == approval or was?.latest?.verdict(other) == latest.verdict(other)
@@ -264,7 +290,7 @@ pub fn State.decide(
   }
 
   writer = @writer(tx)
-  if approval == :trial { writer.permit(:operate) }
+  if approval is :trial(_) { writer.permit(:operate) }
   var decided = @order_with_revision(writer, id, number)
   if approval == :customer and decided.customer_id != writer.id {
     fail error.forbidden("only the order's customer can do that")

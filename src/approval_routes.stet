@@ -3,7 +3,7 @@ import error
 import json { Json }
 import server/http { Request, Response, SignedIn }
 import server/verbs { Verbs }
-import ./order { Approval, Note }
+import ./order { Note }
 import ./state { database }
 import ./views
 
@@ -22,29 +22,24 @@ fn decide_look_and_price(
   number: Int,
   answer: Answer,
 ) -> Response {
-  decide(caller, request, id, number, :customer, answer)
+  database.write(request, caller, (state, tx) => {
+    state.decide(tx, id, number, :customer, answer.approved, answer.note)
+    http.json_of(200, views.look_up_revision(state, state.writer(tx), id, number))
+  })
 }
+
+data TrialAnswer is Json { approved: Bool, note: Note = "", placement: Text? }
 
 fn decide_trial(
   caller: SignedIn<Text>,
   request: Request,
   id: Str,
   number: Int,
-  answer: Answer,
-) -> Response {
-  decide(caller, request, id, number, :trial, answer)
-}
-
-fn decide(
-  caller: SignedIn<Text>,
-  request: Request,
-  id: Str,
-  number: Int,
-  approval: Approval,
-  answer: Answer,
+  answer: TrialAnswer,
 ) -> Response {
   database.write(request, caller, (state, tx) => {
-    state.decide(tx, id, number, approval, answer.approved, answer.note)
+    trial = state.trial_named(state.writer(tx), id, number, answer.placement)
+    state.decide(tx, id, number, trial, answer.approved, answer.note)
     http.json_of(200, views.look_up_revision(state, state.writer(tx), id, number))
   })
 }

@@ -414,6 +414,26 @@ test "only the customer approves the look, and only an operator the trial" with 
   })
 }
 
+test "a trial may name the only placement, and the customer's approval names none" with scenarios {
+  with_server(() => {
+    shop = open_the_shop()
+    order = shop.submitted_order(leaf)
+    for_main = `{"approved":true,"placement":"main"}`
+    expect shop.ann.post("{order}/revisions/1/approval", for_main).status() == 400
+    expect shop.ann.post("{order}/revisions/1/approval", yes).status() == 200
+
+    for name in ["chest", "Main", ""] {
+      (trial, answer) = ("{order}/revisions/1/trial", for_main.replace("main", name))
+      refused = shop.operator.post(trial, answer)
+      expect refused.status() == 400 and refused.text_at("field") == "placement"
+      expect shop.ann.post(trial, answer).status() == 403
+    }
+
+    expect shop.operator.post("{order}/revisions/1/trial", for_main).status() == 200
+    expect shop.stage(order) == "ready"
+  })
+}
+
 test "a revision says which steps have to be repeated" with scenarios {
   with_server(() => {
     shop = open_the_shop()

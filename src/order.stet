@@ -1,7 +1,8 @@
 // An order, and the steps that take it to production.
+import server/store
 import ./catalog { Hoop }
 import ./design { Placed }
-import ./proposal { Proposal, Terms }
+import ./proposal { Proposal, Sewing, Terms }
 
 pub type Title = Text where 1 <= it.char_count() <= 200 and not it.is_blank()
 pub type Note = Text where it.char_count() <= 2_000
@@ -9,8 +10,9 @@ pub type Note = Text where it.char_count() <= 2_000
 // Who took a step, by their account's name, and when.
 pub data Signature { name: Text, at: Moment }
 
-// The two steps that a person decides. The service makes the shop checks itself, on every revision.
-pub type Approval = customer | trial
+// The steps that a person decides. The service makes the shop checks itself, on every revision.
+// A trial is of the placement at that position.
+pub type Approval = customer | trial(Size)
 
 // `revision` is the one that was decided, which for an approval that was kept is an earlier one.
 pub data Decision { revision: Int, by: Signature, note: Note }
@@ -22,14 +24,23 @@ pub data Revision {
   proposal: Proposal,
   submitted: Signature,
   customer: Verdict = :pending,
-  trial: Verdict = :pending,
-}
+  trials: List<Verdict>,  // one for each placement, in the same order
+} where trials.size == proposal.placements.size
 
-pub fn Revision.verdict(self, approval: Approval) -> Verdict {
+// It's none for a placement that the revision doesn't have.
+pub fn Revision.verdict(self, approval: Approval) -> Verdict? {
   match approval {
     :customer => @customer
-    :trial => @trial
+    :trial(at) => @trials.get(at)
   }
+}
+
+pub type Status = pending | approved | rejected
+
+// How the trials stand when they're taken together.
+pub fn Revision.trial_status(self) -> Status {
+  if @trials.any(trial => trial is :rejected(_)) { return :rejected }
+  if @trials.any(trial => trial is :pending) { :pending } else { :approved }
 }
 
 pub data Order {
@@ -60,16 +71,16 @@ pub fn Order.stage(self, is_outdated: Bool) -> Stage {
   if @released is not none { return :in_production }
   latest = @latest else return :needs_design
   if not latest.proposal.passes_checks() { return :failed_checks }
-  stage_of_verdicts(latest.customer, latest.trial, is_outdated)
+  stage_of_verdicts(latest.customer, latest.trial_status(), is_outdated)
 }
 
-table stage_of_verdicts(customer: Verdict, trial: Verdict, is_outdated: Bool) -> Stage {
-  :rejected(_) | _            | _     => :rejected
-  _            | :rejected(_) | _     => :rejected
-  _            | _            | true  => :outdated
-  :pending     | _            | false => :needs_customer
-  :approved(_) | :pending     | false => :needs_trial
-  :approved(_) | :approved(_) | false => :ready
+table stage_of_verdicts(customer: Verdict, trials: Status, is_outdated: Bool) -> Stage {
+  :rejected(_) | _         | _     => :rejected
+  _            | :rejected | _     => :rejected
+  _            | _         | true  => :outdated
+  :pending     | _         | false => :needs_customer
+  :approved(_) | :pending  | false => :needs_trial
+  :approved(_) | :approved | false => :ready
 }
 
 // ## Steps
@@ -91,19 +102,41 @@ pub fn Order.revise(edit self, proposal: Proposal, by: Signature) -> Revision {
 // It keeps each approval of the revision before it, if nothing that the approval covers has
 // changed.
 fn Order.next_revision(self, proposal: Proposal, by: Signature) -> Revision {
-  previous = @latest else return Revision { number: 1, proposal, submitted: by }
+  previous = @latest else {
+    trials = proposal.placements.map(_ => Verdict.pending)
+    return Revision { number: 1, proposal, submitted: by, trials }
+  }
+
   Revision {
     number: previous.number + 1,
     proposal,
     submitted: by,
     customer: previous.customer.kept_if(proposal.has_same_look_and_price(previous.proposal)),
-    trial: previous.trial.kept_if(proposal.sewing(0) == previous.proposal.sewing(0)),
+    trials: List.filled_by(proposal.placements.size, at => {
+      previous.trial_kept_for(proposal.placements[at].name, proposal.sewing(at))
+    }),
   }
 }
 
 // A rejection is never kept, since a new revision asks again.
 fn Verdict.kept_if(self, still_applies: Bool) -> Verdict {
   if self is :approved(_) and still_applies { self } else { :pending }
+}
+
+// An approved trial of this sewing, unless another of it was rejected. Of several, it's the one
+// under this name, or else the first.
+fn Revision.trial_kept_for(self, name: Str, sewing: Sewing) -> Verdict {
+  var kept = Verdict.pending
+  for at, trial in @trials {
+    if @proposal.sewing(at) != sewing { continue }
+    match trial {
+      :rejected(_) => return :pending
+      :approved(_) => if kept is :pending or @proposal.placements[at].name == name { kept = trial }
+      :pending => {}
+    }
+  }
+
+  kept
 }
 
 pub proof fn color_alone_needs_the_customer_but_no_trial(
@@ -117,9 +150,22 @@ pub proof fn color_alone_needs_the_customer_but_no_trial(
   require hoops.size == first.size and differ_only_in_color(first, recolored)
   require order.latest?.proposal == Proposal(first, hoops, terms)
   claim order.next_revision(Proposal(recolored, hoops, terms), by).customer is :pending
-  claim if order.latest?.trial is some(:approved(_)) {
-    order.next_revision(Proposal(recolored, hoops, terms), by).trial is :approved(_)
+  claim if order.latest is some(previous) {
+    previous.keeps_trials_in(order.next_revision(Proposal(recolored, hoops, terms), by))
   }
+}
+
+// Whether each approved trial is still at its position in `next`, unless that sewing was rejected.
+pub spec fn Revision.keeps_trials_in(self, next: Revision) -> Bool {
+  every at, trial in @trials {
+    if trial is :approved(_) and not @has_rejected(@proposal.sewing(at)) {
+      next.trials.get(at) == trial
+    }
+  }
+}
+
+pub spec fn Revision.has_rejected(self, sewing: Sewing) -> Bool {
+  any at, trial in @trials { trial is :rejected(_) and @proposal.sewing(at) == sewing }
 }
 
 pub spec fn differ_only_in_color(first: [Placed], second: [Placed]) -> Bool {
@@ -135,10 +181,10 @@ pub spec fn differ_only_in_color(first: [Placed], second: [Placed]) -> Bool {
 
 // The customer comes before the trial, so that no scrap is sewn for a look that they don't want.
 pub spec fn Revision.is_ready_for(self, approval: Approval) -> Bool {
-  @proposal.passes_checks() and match approval {
-    :customer => @customer is :pending and @trial is not :rejected(_)
-    :trial => @customer is :approved(_) and @trial is :pending
-  }
+  @proposal.passes_checks()
+    and @verdict(approval) is some(:pending)
+    and (approval == :customer or @customer is :approved(_))
+    and every trial in @trials { trial is not :rejected(_) }
 }
 
 pub fn Order.approve(edit self, approval: Approval, decision: Decision, is_outdated: Bool) {
@@ -153,6 +199,7 @@ pub fn Order.approve(edit self, approval: Approval, decision: Decision, is_outda
   @refuse_unless_latest(decision.revision)
   due: Stage = if approval == :customer { :needs_customer } else { :needs_trial }
   @refuse_unless_at(due, is_outdated)
+  if @latest?.verdict(approval) is not some(:pending) { fail Refusal.wrong_stage(due) }
   @record(approval, :approved(decision))
 }
 
@@ -178,7 +225,7 @@ pub fn Order.release(edit self, number: Int, by: Signature, is_outdated: Bool) {
       and latest.number == number
       and latest.proposal.passes_checks()
       and latest.customer is :approved(_)
-      and latest.trial is :approved(_))
+      and every trial in latest.trials { trial is :approved(_) })
   claim if fails :wrong_stage(named) { named == @stage(is_outdated) }
 
   @refuse_unless_latest(number)
@@ -200,6 +247,28 @@ fn Order.record(edit self, approval: Approval, take verdict: Verdict) {
   edit latest = @latest else panic("only a revision gets a verdict")
   match approval {
     :customer => latest.customer = verdict
-    :trial => latest.trial = verdict
+    :trial(at) => latest.trials[at] = verdict
   }
 }
+
+// ## Revisions that were saved before there were placements
+
+pub Revision is store.Row {
+  version = 2
+
+  // Its proposal has been read as a lone `main`.
+  fn upgrade(take old: RevisionV1) -> Revision {
+    RevisionV1 { number, proposal, submitted, customer, trial } = old
+    Revision { number, proposal, submitted, customer, trials: proposal.placements.map(_ => trial) }
+  }
+}
+
+data RevisionV1 {
+  number: Int,
+  proposal: Proposal,
+  submitted: Signature,
+  customer: Verdict = :pending,
+  trial: Verdict = :pending,
+}
+
+pub RevisionV1 is store.Row

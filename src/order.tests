@@ -1,18 +1,20 @@
-import ./samples { decided, leaf, proposal_of, signed, submitted }
+import ./samples { decided, dot, leaf, placed, proposal_of, signed, submitted }
 
 test "the customer approves before the trial, and each only once" {
   expect samples.new_order().stage(is_outdated: false) == :needs_design
   var order = submitted(leaf)
-  expect order.approve(:trial, decided(1), is_outdated: false) fails :wrong_stage(:needs_customer)
+  expect order.approve(:trial(0), decided(1), is_outdated: false) fails :wrong_stage(
+    :needs_customer
+  )
   order.approve(:customer, decided(1), is_outdated: false)
   expect order.approve(:customer, decided(1), is_outdated: false) fails :wrong_stage(:needs_trial)
-  order.approve(:trial, decided(1), is_outdated: false)
-  expect order.approve(:trial, decided(1), is_outdated: false) fails :wrong_stage(:ready)
+  order.approve(:trial(0), decided(1), is_outdated: false)
+  expect order.approve(:trial(0), decided(1), is_outdated: false) fails :wrong_stage(:ready)
 }
 
 test "a revision that failed a check can't be approved" {
   var order = submitted(leaf + "stitch 20 0")
-  expect order.approve(each(Approval.all), decided(1), is_outdated: false) fails :wrong_stage(
+  expect order.approve(each(samples.approvals), decided(1), is_outdated: false) fails :wrong_stage(
     :failed_checks
   )
 }
@@ -33,7 +35,7 @@ test "only the latest revision can be decided" {
 
 test "an approval can be taken back, and a rejection stands until the next revision" {
   var order = samples.approved(leaf)
-  approval = each(Approval.all)
+  approval = each(samples.approvals)
   order.reject(approval, decided(1), is_outdated: false)
   expect order.approve(approval, decided(1), is_outdated: false) fails :wrong_stage(:rejected)
   expect order.reject(approval, decided(1), is_outdated: false) fails :wrong_stage(:rejected)
@@ -60,5 +62,71 @@ test "a trial outlasts any number of colors, and going back to one asks the cust
   order.reject(:customer, decided(2), is_outdated: false)
   expect stage_after(edit order, leaf) == :needs_customer
   order.approve(:customer, decided(3), is_outdated: false)
-  expect order.stage(is_outdated: false) == :ready and order.latest?.trial == :approved(decided(1))
+  expect order.stage(is_outdated: false) == :ready
+    and order.latest?.trials == [:approved(decided(1))]
+}
+
+// Returns an order whose customer has approved. `verdicts` has a letter for each placement's trial,
+// which is decided in that placement's name: a for approved, r for rejected and - for pending.
+fn tried(proposed: Proposal, verdicts: Str) -> Order {
+  var order = samples.new_order()
+  _ = order.revise(proposed, signed("dee"))
+  order.approve(:customer, decided(1), is_outdated: false)
+  for wanted in "ar".bytes {
+    for at, letter in verdicts.bytes {
+      if letter != wanted { continue }
+      decision = decided(1, proposed.placements[at].name)
+      if letter == 'a' {
+        order.approve(:trial(at), decision, is_outdated: false)
+      } else {
+        order.reject(:trial(at), decision, is_outdated: false)
+      }
+    }
+  }
+
+  order
+}
+
+test "each placement is tried once, in any order" {
+  var order = tried(placed([("chest", 40, leaf), ("back", 40, dot)]), "-a")
+  expect order.approve(:trial(1), decided(1), is_outdated: false) fails :wrong_stage(:needs_trial)
+  expect order.release(1, signed("otto"), is_outdated: false) fails :wrong_stage(:needs_trial)
+  order.approve(:trial(0), decided(1), is_outdated: false)
+  expect order.stage(is_outdated: false) == :ready
+}
+
+test "after one placement is rejected, another can be rejected but not approved" {
+  var order = tried(placed([("chest", 40, leaf), ("back", 40, dot)]), "-r")
+  expect order.approve(:trial(0), decided(1), is_outdated: false) fails :wrong_stage(:rejected)
+  expect order.reject(:trial(1), decided(1), is_outdated: false) fails :wrong_stage(:rejected)
+  order.reject(:trial(0), decided(1), is_outdated: false)
+}
+
+// Says whose trial each placement of the next revision keeps.
+fn kept(take order: Order, next: Proposal) -> Text {
+  order.revise(next, signed("dee")).trials
+    .map(trial => match trial {
+      :approved(decision) => decision.by.name
+      :pending => "-"
+      :rejected(_) => "rejected"
+    })
+    .join(" ")
+}
+
+test "a placement keeps the trial under its own name, or else the first of that sewing" {
+  triplets = placed([("a", 40, dot), ("b", 40, dot), ("c", 40, dot)])
+  next = placed([("c", 40, dot), ("d", 40, dot), ("a", 40, dot), ("b", 41, dot)])
+  expect kept(tried(triplets, "aaa"), next) == "c a a -"
+  expect kept(tried(triplets, "-aa"), next) == "c b b -"
+  expect kept(tried(triplets, "---"), next) == "- - - -"
+}
+
+test "a trial goes with its sewing, and not with its name" {
+  order = tried(placed([("chest", 40, leaf), ("back", 40, dot)]), "aa")
+  expect kept(order, placed([("chest", 40, dot), ("back", 40, leaf)])) == "back chest"
+}
+
+test "a rejection costs every placement of that sewing its trial, and no other" {
+  proposed = placed([("left", 40, dot), ("back", 40, leaf), ("right", 40, dot), ("wide", 50, dot)])
+  expect kept(tried(proposed, each("aara", "raaa")), proposed) == "- back - wide"
 }

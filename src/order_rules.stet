@@ -32,16 +32,37 @@ fn look_the_same(seen: Placement, proposed: Placement) -> Bool {
     and seen.colors == proposed.colors
 }
 
-// The same for an operator's approval, which is kept only if the machine would sew the same.
-pub fn has_true_trial(was: Revision?, now: Revision, is_an_operator: Bool) -> Bool {
-  if now.trial is not :approved(_) { return true }
-  earlier = was else return false
-  if earlier.trial != now.trial { return is_an_operator and earlier.proposal == now.proposal }
-  sews_the_same(earlier.proposal, now.proposal)
+// The same for an operator's approvals. One is kept only if the machine would sew the same, and
+// that sewing wasn't also rejected.
+pub fn has_true_trials(was: Revision?, now: Revision, is_an_operator: Bool) -> Bool {
+  every at in 0..now.trials.size {
+    now.trials[at] is not :approved(_) or is_true_trial(was, now, at, is_an_operator)
+  }
 }
 
-fn sews_the_same(tried: Proposal, proposed: Proposal) -> Bool {
-  (was, now) = (tried.placements[0], proposed.placements[0])
+fn is_true_trial(was: Revision?, now: Revision, at: Size, is_an_operator: Bool) -> Bool {
+  earlier = was else return false
+  if earlier.number == now.number {
+    return earlier.proposal == now.proposal
+      and (is_an_operator or earlier.trials[at] == now.trials[at])
+  }
+
+  any from in 0..earlier.trials.size {
+    earlier.trials[from] == now.trials[at] and may_keep(earlier, from, now, at)
+  }
+}
+
+// Whether the trial at position `from` is one that the next revision may keep at position `at`.
+fn may_keep(was: Revision, from: Size, now: Revision, at: Size) -> Bool {
+  was.trials[from] is :approved(_)
+    and sews_the_same(was.proposal, from, now.proposal, at)
+    and not any other in 0..was.trials.size {
+      was.trials[other] is :rejected(_) and sews_the_same(was.proposal, other, now.proposal, at)
+    }
+}
+
+fn sews_the_same(tried: Proposal, from: Size, proposed: Proposal, at: Size) -> Bool {
+  (was, now) = (tried.placements[from], proposed.placements[at])
   was.fingerprint == now.fingerprint
     and tried.terms.fabric_name == proposed.terms.fabric_name
     and tried.terms.fabric.stitches_per_minute == proposed.terms.fabric.stitches_per_minute
@@ -54,8 +75,21 @@ pub fn repeats_no_step_needlessly(was: Revision, now: Revision) -> Bool {
   if was.number == now.number { return true }
   still_wanted =
     was.customer is :approved(_) and looks_and_costs_the_same(was.proposal, now.proposal)
-  still_tried = was.trial is :approved(_) and sews_the_same(was.proposal, now.proposal)
-  (not still_wanted or now.customer == was.customer) and (not still_tried or now.trial == was.trial)
+  (not still_wanted or now.customer == was.customer) and every at in 0..now.trials.size {
+    every from in 0..was.trials.size {
+      not is_the_one_to_keep(was, from, now, at) or now.trials[at] == was.trials[from]
+    }
+  }
+}
+
+// Of the trials that may be kept, it's the one under the placement's own name, or else the first.
+fn is_the_one_to_keep(was: Revision, from: Size, now: Revision, at: Size) -> Bool {
+  if not may_keep(was, from, now, at) { return false }
+  name = now.proposal.placements[at].name
+  was.proposal.placements[from].name == name or every other in 0..was.trials.size {
+    not may_keep(was, other, now, at)
+      or (from <= other and was.proposal.placements[other].name != name)
+  }
 }
 
 // A rejection is of a revision that's already there, and comes from whoever decides that step.
@@ -65,17 +99,27 @@ pub fn has_true_rejections(
   is_the_customer: Bool,
   is_an_operator: Bool,
 ) -> Bool {
-  if now.customer is not :rejected(_) and now.trial is not :rejected(_) { return true }
+  if now.customer is not :rejected(_) and not has_a_rejected_trial(now) { return true }
   earlier = was else return false
   earlier.number == now.number
     and (now.customer is not :rejected(_) or now.customer == earlier.customer or is_the_customer)
-    and (now.trial is not :rejected(_) or now.trial == earlier.trial or is_an_operator)
+    and every at in 0..now.trials.size {
+      now.trials[at] is not :rejected(_)
+        or now.trials[at] == earlier.trials.get(at)
+        or is_an_operator
+    }
+}
+
+fn has_a_rejected_trial(revision: Revision) -> Bool {
+  revision.trials.any(trial => trial is :rejected(_))
 }
 
 // While a revision is the latest, the only way to undo a verdict is to reject what was approved.
 pub fn keeps_verdicts(was: Revision, now: Revision) -> Bool {
-  was.number != now.number
-    or (may_follow(was.customer, now.customer) and may_follow(was.trial, now.trial))
+  if was.number != now.number { return true }
+  may_follow(was.customer, now.customer) and every at in 0..was.trials.size {
+    now.trials.get(at) is some(trial) and may_follow(was.trials[at], trial)
+  }
 }
 
 fn may_follow(was: Verdict, now: Verdict) -> Bool {
@@ -86,19 +130,31 @@ fn may_follow(was: Verdict, now: Verdict) -> Bool {
 // A trial also needs the customer's approval to stand.
 pub fn approves_in_turn(was: Revision, now: Revision) -> Bool {
   customer_approves = now.customer is :approved(_) and now.customer != was.customer
-  operator_approves = now.trial is :approved(_) and now.trial != was.trial
+  operator_approves = gains_a_trial(was, now)
   if not customer_approves and not operator_approves { return true }
 
   was.number == now.number
     and passes_every_check(now.proposal)
-    and now.trial is not :rejected(_)
+    and not has_a_rejected_trial(now)
     and now.customer is :approved(_)
     and (not operator_approves or was.customer is :approved(_))
 }
 
 pub fn gains_an_approval(was: Revision?, now: Revision) -> Bool {
-  (now.customer is :approved(_) and was?.customer != now.customer)
-    or (now.trial is :approved(_) and was?.trial != now.trial)
+  (now.customer is :approved(_) and was?.customer != now.customer) or gains_a_trial(was, now)
+}
+
+fn gains_a_trial(was: Revision?, now: Revision) -> Bool {
+  any at in 0..now.trials.size {
+    now.trials[at] is :approved(_) and is_new_trial(was, now, at)
+  }
+}
+
+// A new revision may take a trial from any position, but within one revision they stay in place.
+fn is_new_trial(was: Revision?, now: Revision, at: Size) -> Bool {
+  earlier = was else return true
+  if earlier.number == now.number { return earlier.trials.get(at) != now.trials[at] }
+  not earlier.trials.has(now.trials[at])
 }
 
 // Each step that's new since `was` has this signature, and a decision names its own revision.
@@ -108,7 +164,9 @@ pub fn is_signed(was: Order?, now: Order, signature: Signature) -> Bool {
   (now.released == was?.released or now.released == signature)
     and (earlier?.number == latest.number or latest.submitted == signature)
     and (earlier?.customer == latest.customer or is_from(latest.customer, latest.number, signature))
-    and (earlier?.trial == latest.trial or is_from(latest.trial, latest.number, signature))
+    and every at in 0..latest.trials.size {
+      not is_new_trial(earlier, latest, at) or is_from(latest.trials[at], latest.number, signature)
+    }
 }
 
 fn is_from(verdict: Verdict, number: Int, signature: Signature) -> Bool {
@@ -122,7 +180,7 @@ fn is_from(verdict: Verdict, number: Int, signature: Signature) -> Bool {
 pub fn may_be_sewn(revision: Revision) -> Bool {
   passes_every_check(revision.proposal)
     and revision.customer is :approved(_)
-    and revision.trial is :approved(_)
+    and revision.trials.all(trial => trial is :approved(_))
 }
 
 fn passes_every_check(proposed: Proposal) -> Bool {

@@ -1,5 +1,4 @@
-import ./catalog
-import ./samples { leaf, proposal_of, terms }
+import ./samples { dot, leaf, placed, proposal_of, terms }
 
 test "every stitch is priced, and the order's total is rounded once" {
   expect price(8_000, terms) == 505.00  // 25 + 40 * (2 + 8 * 1.25)
@@ -63,17 +62,6 @@ test "a change of terms keeps the approvals that it has no bearing on" {
   stricter = Fabric { ..terms.fabric, max_stitch_mm: 4 }
   expect still_covered(leaf, Terms { ..terms, fabric: stricter }) == "both"
 }
-
-// Each has a name, a hoop's width and a design.
-fn placed(parts: [(PlacementName, catalog.Length, Str)], chosen: Terms = terms) -> Proposal {
-  designs = parts.map(((name, width, text)) => {
-    Placed { ..samples.designs_of(text, "{width} wide")[0], name }
-  })
-
-  Proposal(designs, parts.map(part => Hoop { width_mm: part.1, height_mm: 60 }), chosen)
-}
-
-const dot = "thread #000000\nstitch 20 0\n"
 
 test "each placement is checked in its own hoop" {
   expect placed([("chest", 18, leaf), ("back", 40, dot)]).passes_checks()

@@ -1,7 +1,7 @@
 // Values that several modules' tests share.
-import ./catalog { Fabric, Hoop, Prices }
-import ./design { Color, Design, Move, Placed, Point }
-import ./order { Decision, Order, Signature }
+import ./catalog { Fabric, Hoop, Length, Prices }
+import ./design { Color, Design, Move, Placed, PlacementName, Point }
+import ./order { Approval, Decision, Order, Signature }
 import ./proposal { Proposal, Terms }
 
 pub const hoop = Hoop { width_mm: 100, height_mm: 60 }
@@ -34,6 +34,19 @@ pub fn proposal_of(
   Proposal(designs, designs.map(_ => size), chosen)
 }
 
+// Each has a name, a hoop's width and a design.
+pub fn placed(parts: [(PlacementName, Length, Str)], chosen: Terms = terms) -> Proposal {
+  designs =
+    parts.map(((name, width, text)) => { Placed { ..designs_of(text, "{width} wide")[0], name } })
+
+  Proposal(designs, parts.map(part => Hoop { width_mm: part.1, height_mm: 60 }), chosen)
+}
+
+pub const dot = "thread #000000\nstitch 20 0\n"
+
+// The approvals of a revision that has one placement.
+pub const approvals: List<Approval> = [:customer, :trial(0)]
+
 pub fn signed(name: Str) -> Signature { Signature { name, at: Moment.epoch() } }
 
 pub fn new_order() -> Order {
@@ -53,7 +66,7 @@ pub fn submitted(text: Str) -> Order {
 pub fn approved(text: Str) -> Order {
   var row = submitted(text)
   row.approve(:customer, decided(1), is_outdated: false)
-  row.approve(:trial, decided(1), is_outdated: false)
+  row.approve(:trial(0), decided(1), is_outdated: false)
   row
 }
 

@@ -192,7 +192,7 @@ pub State is saved_state.Stored {
 
     is_an_operator = before.duties_of(tx.user_id).is_operator
     was_tried = orders.all_changes(before.orders, (_, was, now) => {
-      order_rules.has_true_trial(was?.latest, now?.latest else return true, is_an_operator)
+      order_rules.has_true_trials(was?.latest, now?.latest else return true, is_an_operator)
     })
 
     kept_was_tried = tx.keeps_rule("an operator approved a trial of this sewing", was_tried)

@@ -146,11 +146,11 @@ test "a new revision uses the catalog as it is" {
 fn broken_by_keeping(approval: Approval, proposed: Proposal) -> Text? {
   row = samples.approved(leaf)
   previous = row.latest else panic("it was submitted")
-  var next = Revision { number: 2, proposal: proposed, submitted: signed("dee") }
+  var next = Revision { ..second_leaf(), proposal: proposed }
   if approval == :customer {
     next.customer = previous.customer
   } else {
-    next.trial = previous.trial
+    next.trials = previous.trials
   }
 
   broken_by_revision(row, next)
@@ -194,15 +194,15 @@ test "an operator approved a trial of this sewing" {
   expect broken_by_edit(
     row,
     "otto",
-    it => it.approve(:trial, decided(1, "otto"), is_outdated: false) catch _ {},
+    it => it.approve(:trial(0), decided(1, "otto"), is_outdated: false) catch _ {},
   ) is none
   expect broken_by_edit(
     row,
     "dee",
-    it => it.approve(:trial, decided(1), is_outdated: false) catch _ {},
+    it => it.approve(:trial(0), decided(1), is_outdated: false) catch _ {},
   ) == rule
 
-  expect broken_by_keeping(:trial, proposal_of(leaf.replace("#008000", "#0000ff"))) is none
+  expect broken_by_keeping(:trial(0), proposal_of(leaf.replace("#008000", "#0000ff"))) is none
   changed = [
     proposal_of(leaf + "trim"),
     proposal_of(leaf, Terms { ..terms, fabric_name: "silk" }),
@@ -214,12 +214,12 @@ test "an operator approved a trial of this sewing" {
     }),
   ]
 
-  for proposed in changed { expect broken_by_keeping(:trial, proposed) == rule }
+  for proposed in changed { expect broken_by_keeping(:trial(0), proposed) == rule }
 }
 
 test "a revision keeps the approvals that still apply" {
   rule = "a revision keeps the approvals that still apply"
-  expect broken_by_keeping(each(Approval.all), proposal_of(leaf)) == rule
+  expect broken_by_keeping(each(samples.approvals), proposal_of(leaf)) == rule
   recolored = Revision {
     ..second_leaf(),
     proposal: proposal_of(leaf.replace("#008000", "#0000ff")),
@@ -237,7 +237,7 @@ fn broken_by_verdict_in(shop: State, user_id: Str, approval: Approval, verdict: 
   broken_rule(shop, user_id, 0, state => {
     _ = state.orders.update("1", it => it.edit_latest(latest => match approval {
       :customer => latest.customer = verdict
-      :trial => latest.trial = verdict
+      :trial(at) => latest.trials[at] = verdict
     }))
   })
 }
@@ -257,7 +257,7 @@ fn broken_by_revision(row: Order, next: Revision, user_id: Str = "dee") -> Text?
 }
 
 fn second_leaf() -> Revision {
-  Revision { number: 2, proposal: proposal_of(leaf), submitted: signed("dee") }
+  Revision { number: 2, proposal: proposal_of(leaf), submitted: signed("dee"), trials: [:pending] }
 }
 
 fn decider_of(approval: Approval) -> Text {
@@ -265,7 +265,7 @@ fn decider_of(approval: Approval) -> Text {
 }
 
 test "only whoever decides a step rejects it" {
-  (rule, approval) = ("only whoever decides a step rejects it", each(Approval.all))
+  (rule, approval) = ("only whoever decides a step rejects it", each(samples.approvals))
   row = if each(true, false) { submitted(leaf) } else { samples.approved(leaf) }
   for name in ["ann", "otto", "dee", "bo"] {
     expect broken_by_verdict(row, name, approval, :rejected(decided(1, name)))
@@ -282,7 +282,7 @@ test "a new revision doesn't start out rejected" {
 }
 
 test "a verdict isn't cleared or rewritten" {
-  (rule, approval) = ("a verdict isn't cleared or rewritten", each(Approval.all))
+  (rule, approval) = ("a verdict isn't cleared or rewritten", each(samples.approvals))
   name = decider_of(approval)
   var row = samples.approved(leaf)
   for verdict in [Verdict.pending, :approved(decided(1, name))] {
@@ -299,18 +299,18 @@ test "the checks come first, then the customer, then the trial" {
   rule = "the checks come first, then the customer, then the trial"
   (by_ann, by_otto) = (Verdict.approved(decided(1, "ann")), Verdict.approved(decided(1, "otto")))
   expect broken_by_verdict(submitted(leaf + "stitch 20 0"), "ann", :customer, by_ann) == rule
-  expect broken_by_verdict(submitted(leaf), "otto", :trial, by_otto) == rule
+  expect broken_by_verdict(submitted(leaf), "otto", :trial(0), by_otto) == rule
 
   var unwanted = submitted(leaf), puckered = submitted(leaf)
   unwanted.reject(:customer, decided(1), is_outdated: false)
-  expect broken_by_verdict(unwanted, "otto", :trial, by_otto) == rule
-  puckered.reject(:trial, decided(1), is_outdated: false)
+  expect broken_by_verdict(unwanted, "otto", :trial(0), by_otto) == rule
+  puckered.reject(:trial(0), decided(1), is_outdated: false)
   expect broken_by_verdict(puckered, "ann", :customer, by_ann) == rule
 
   // Someone who is both the customer and an operator still takes one step at a time.
   ottos = Order { ..submitted(leaf), customer_id: "otto" }
   expect broken_by_edit(ottos, "otto", it => it.edit_latest(latest => {
-    (latest.customer, latest.trial) = (by_otto, by_otto)
+    (latest.customer, latest.trials[0]) = (by_otto, by_otto)
   })) == rule
 
   // Nor can a designer who is the customer submit a revision that's already approved.
@@ -332,10 +332,10 @@ fn outdate(edit state: State, way: Int) {
 }
 
 test "an outdated order isn't approved, but may be rejected" {
-  approval = each(Approval.all)
+  approval = each(samples.approvals)
   name = decider_of(approval)
   var row = submitted(leaf)
-  if approval == :trial { row.approve(:customer, decided(1), is_outdated: false) }
+  if approval is :trial(_) { row.approve(:customer, decided(1), is_outdated: false) }
   var shop = shop_with(row)
   outdate(edit shop, each(0..4))
   expect broken_by_verdict_in(shop, name, approval, :approved(decided(1, name)))
@@ -344,7 +344,7 @@ test "an outdated order isn't approved, but may be rejected" {
 }
 
 test "a step is signed by whoever took it" {
-  (rule, approval) = ("a step is signed by whoever took it", each(Approval.all))
+  (rule, approval) = ("a step is signed by whoever took it", each(samples.approvals))
   name = decider_of(approval)
   backdated = Decision { ..decided(1), by: Signature { name, at: Moment.epoch() - 1s } }
   for decision in [decided(1, "bo"), decided(2, name), backdated] {
@@ -379,7 +379,7 @@ test "production takes the checks and both approvals" {
   expect broken_by_release(samples.approved(leaf), "dee", leaf) == rule
 
   var withdrawn = samples.approved(leaf)
-  withdrawn.reject(each(Approval.all), decided(1), is_outdated: false)
+  withdrawn.reject(each(samples.approvals), decided(1), is_outdated: false)
   expect broken_by_release(withdrawn, "otto", leaf) == rule
 
   var too_wide = samples.approved(leaf)
@@ -390,7 +390,7 @@ test "production takes the checks and both approvals" {
   var untried = submitted(leaf)
   untried.approve(:customer, decided(1), is_outdated: false)
   expect broken_by_edit(untried, "otto", it => {
-    it.approve(:trial, decided(1, "otto"), is_outdated: false) catch _ {}
+    it.approve(:trial(0), decided(1, "otto"), is_outdated: false) catch _ {}
     it.released = signed("otto")
   }) == rule
 }
@@ -455,7 +455,7 @@ test "production uses the hoop and fabric that were checked" {
     proposal_of(leaf, Terms { ..terms, fabric_name: "silk" }),
   )
   _ = row.revise(proposed, signed("dee"))
-  for approval in Approval.all { row.approve(approval, decided(1), is_outdated: false) }
+  for approval in samples.approvals { row.approve(approval, decided(1), is_outdated: false) }
   expect broken_by_release(row, "otto", leaf)
     == "production uses the hoop and fabric that were checked"
 }

@@ -123,7 +123,8 @@ pub fn of_revision(revision: Revision, is_outdated: Bool) -> RevisionView {
   claim result.steps_left.has(:shop_checks)
     == (is_outdated or not revision.proposal.passes_checks())
   claim result.steps_left.has(:customer_approval) == (revision.customer is not :approved(_))
-  claim result.steps_left.has(:trial) == (revision.trial is not :approved(_))
+  claim result.steps_left.has(:trial)
+    == (any trial in revision.trials { trial is not :approved(_) })
 
   proposed = revision.proposal
   only = proposed.placements[0]
@@ -140,7 +141,7 @@ pub fn of_revision(revision: Revision, is_outdated: Bool) -> RevisionView {
     rates: proposed.terms.prices,
     checks: of_checks(only, proposed.terms.fabric),
     customer_approval: of_verdict(revision.customer),
-    trial: of_verdict(revision.trial),
+    trial: of_verdict(revision.trials[0]),
   }
 }
 
@@ -150,7 +151,7 @@ fn steps_left(revision: Revision, is_outdated: Bool) -> List<Step> {
   Step.all.filter(step => match step {
     :shop_checks => is_outdated or not revision.proposal.passes_checks()
     :customer_approval => revision.customer is not :approved(_)
-    :trial => revision.trial is not :approved(_)
+    :trial => revision.trial_status() != :approved
   })
 }
 

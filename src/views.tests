@@ -12,7 +12,7 @@ fn revision_of(text: Str) -> Revision {
     proposal: samples.proposal_of(text),
     submitted: signed("dee", 2),
     customer: :rejected(Decision { revision: 3, by: signed("ann", 3), note: "Too dark" }),
-    trial: :approved(Decision { revision: 2, by: signed("otto", 1), note: "Lies flat" }),
+    trials: [:approved(Decision { revision: 2, by: signed("otto", 1), note: "Lies flat" })],
   }
 }
 
