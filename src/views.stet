@@ -6,7 +6,7 @@ import ./checks { Check, Report }
 import ./crowding { Patch, patch_side }
 import ./design { Placed }
 import ./measure { Extent, Strand }
-import ./order { Decision, Order, Revision, Signature, Stage, Verdict }
+import ./order { Decision, Order, Revision, Signature, Stage, Status, Verdict }
 import ./proposal { Placement, Proposal }
 import ./state { State, Viewer }
 
@@ -80,12 +80,12 @@ fn of_signature(signature: Signature) -> SignatureView {
 
 // ## Revisions
 
-pub data RevisionView is Json {
+pub data RevisionView {
   number: Int,
   submitted: SignatureView,
   steps_left: List<Step>,
   fabric: Text,
-  hoop: Text,
+  hoop: Text?,
   garments: Int,
   colors: List<Text>,
   stitches: Int,
@@ -93,6 +93,18 @@ pub data RevisionView is Json {
   rates: Prices,
   checks: ChecksView,
   customer_approval: VerdictView,
+  trial: VerdictView,
+  placements: List<PlacementView>,
+}
+
+pub RevisionView is Json { writes_null = true }
+
+pub data PlacementView {
+  name: Text,
+  hoop: Text,
+  colors: List<Text>,
+  stitches: Int,
+  checks: ChecksView,
   trial: VerdictView,
 }
 
@@ -127,21 +139,41 @@ pub fn of_revision(revision: Revision, is_outdated: Bool) -> RevisionView {
     == (any trial in revision.trials { trial is not :approved(_) })
 
   proposed = revision.proposal
-  only = proposed.placements[0]
+  placements = List.filled_by(proposed.placements.size, at => {
+    of_placement(proposed.placements[at], proposed.terms.fabric, revision.trials[at])
+  })
+
+  (hoop, checks, trial): (Text?, ChecksView, VerdictView) = match placements {
+    [only] => (only.hoop, only.checks, only.trial)
+    else => (none, of_total_checks(proposed), VerdictView { status: revision.trial_status() })
+  }
+
   RevisionView {
     number: revision.number,
     submitted: of_signature(revision.submitted),
     steps_left: steps_left(revision, is_outdated),
     fabric: proposed.terms.fabric_name,
-    hoop: only.hoop_name,
+    hoop,
     garments: proposed.terms.garments,
-    colors: only.colors.map(color => Text(color)),
+    colors: placements.flat_map(placement => placement.colors),
     stitches: proposed.stitches(),
     price: proposed.price,
     rates: proposed.terms.prices,
-    checks: of_checks(only, proposed.terms.fabric),
+    checks,
     customer_approval: of_verdict(revision.customer),
-    trial: of_verdict(revision.trials[0]),
+    trial,
+    placements,
+  }
+}
+
+fn of_placement(placement: Placement, fabric: Fabric, trial: Verdict) -> PlacementView {
+  PlacementView {
+    name: placement.name,
+    hoop: placement.hoop_name,
+    colors: placement.colors.map(color => Text(color)),
+    stitches: placement.report.stitches,
+    checks: of_checks(placement, fabric),
+    trial: of_verdict(trial),
   }
 }
 
@@ -155,33 +187,38 @@ fn steps_left(revision: Revision, is_outdated: Bool) -> List<Step> {
   })
 }
 
-pub type VerdictView = pending | approved(DecisionView) | rejected(DecisionView)
-pub VerdictView is Json { tag = :member("status") }
-
-pub data DecisionView { revision: Int, by: Text, at: Moment, note: Text }
+// A pending verdict has only a status, and so do several trials that are taken together.
+pub data VerdictView is Json {
+  status: Status,
+  revision: Int? = none,
+  by: Text? = none,
+  at: Moment? = none,
+  note: Text? = none,
+}
 
 fn of_verdict(verdict: Verdict) -> VerdictView {
   match verdict {
-    :pending => :pending
-    :approved(decision) => :approved(of_decision(decision))
-    :rejected(decision) => :rejected(of_decision(decision))
+    :pending => VerdictView { status: :pending }
+    :approved(decision) => of_decision(:approved, decision)
+    :rejected(decision) => of_decision(:rejected, decision)
   }
 }
 
-fn of_decision(decision: Decision) -> DecisionView {
+fn of_decision(status: Status, decision: Decision) -> VerdictView {
   Decision { revision, by, note } = decision
-  DecisionView { revision, by: by.name, at: by.at, note }
+  VerdictView { status, revision, by: by.name, at: by.at, note }
 }
 
 // ## Shop checks
 // Each has what was measured beside its limit.
 
-pub data ChecksView {
+// Of several placements together, only the time is measured.
+pub data ChecksView is Json {
   failed: List<Check>,
-  hoop: HoopView,
-  size: SizeView,
-  long_stitches: LongStitchesView,
-  crowded_patches: CrowdingView,
+  hoop: HoopView? = none,
+  size: SizeView? = none,
+  long_stitches: LongStitchesView? = none,
+  crowded_patches: CrowdingView? = none,
   sewing_time: TimeView,
 }
 
@@ -231,11 +268,19 @@ fn of_checks(placement: Placement, fabric: Fabric) -> ChecksView {
       count: report.crowded_patches,
       worst: report.worst_patches.map(of_patch),
     },
-    sewing_time: TimeView {
-      seconds: report.sewing_seconds,
-      limit_seconds: fabric.max_sewing_minutes * 60,
-    },
+    sewing_time: of_time(report.sewing_seconds, fabric),
   }
+}
+
+fn of_total_checks(proposed: Proposal) -> ChecksView {
+  ChecksView {
+    failed: Check.all.filter(check => not proposed.passes(check)),
+    sewing_time: of_time(proposed.sewing_seconds(), proposed.terms.fabric),
+  }
+}
+
+fn of_time(seconds: Int, fabric: Fabric) -> TimeView {
+  TimeView { seconds, limit_seconds: fabric.max_sewing_minutes * 60 }
 }
 
 fn of_strand(strand: Strand) -> StrandView {

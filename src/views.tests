@@ -24,12 +24,8 @@ test "a revision shows its terms, its price, its measurements and its verdicts" 
     revision_of(samples.leaf + "stitch 51 2\n".repeat(7) + "stitch 45 -1"),
     is_outdated: false,
   )
-  expect json.encode(shown) == one_line(`
-    {"number":3,"submitted":{"by":"dee","at":"1970-01-01T00:02:00.000Z"},
-    "steps_left":["shop_checks","customer_approval"],
-    "fabric":"denim","hoop":"small","garments":40,"colors":["#008000","#a52a2a"],"stitches":12,
-    "price":105.60,"rates":{"per_order":25.00,"per_garment":2.00,"per_thousand_stitches":1.25},
-    "checks":{"failed":["hoop","long_stitches","crowded_patches"],
+  checks = one_line(`
+    {"failed":["hoop","long_stitches","crowded_patches"],
       "hoop":{"needed_mm":[102.0,4.0],"limit_mm":[100.0,60.0]},
       "size":{"width_mm":51.0,"height_mm":3.0,"limit_mm":80.0},
       "long_stitches":{"longest_mm":42.1,"limit_mm":5.0,"count":2,"worst":[
@@ -37,20 +33,87 @@ test "a revision shows its terms, its price, its measurements and its verdicts" 
         {"stitch":12,"length_mm":6.8,"from_mm":[51.0,2.0],"to_mm":[45.0,-1.0]}]},
       "crowded_patches":{"most_stitches":7,"limit":4,"count":1,"worst":[
         {"center_mm":[52.0,1.1],"stitches":7}]},
-      "sewing_time":{"seconds":52,"limit_seconds":120}},
+      "sewing_time":{"seconds":52,"limit_seconds":120}}
+    `)
+  trial = one_line(`
+    {"status":"approved","revision":2,
+      "by":"otto","at":"1970-01-01T00:01:00.000Z","note":"Lies flat"}
+    `)
+  expect json.encode(shown)
+    == one_line(`
+      {"number":3,"submitted":{"by":"dee","at":"1970-01-01T00:02:00.000Z"},
+      "steps_left":["shop_checks","customer_approval"],
+      "fabric":"denim","hoop":"small","garments":40,"colors":["#008000","#a52a2a"],"stitches":12,
+      "price":105.60,"rates":{"per_order":25.00,"per_garment":2.00,"per_thousand_stitches":1.25},
+      "checks":CHECKS,
+      "customer_approval":{"status":"rejected","revision":3,
+        "by":"ann","at":"1970-01-01T00:03:00.000Z","note":"Too dark"},
+      "trial":TRIAL,
+      "placements":[{"name":"main","hoop":"small","colors":["#008000","#a52a2a"],"stitches":12,
+        "checks":CHECKS,"trial":TRIAL}]}
+      `)
+      .replace("CHECKS", checks)
+      .replace("TRIAL", trial)
+}
+
+const long_leaf = samples.leaf + "stitch 15 0"
+const wide_leaf = samples.leaf + samples.dot
+
+// The first has a long stitch, and the second leaves its hoop.
+fn two_placements(take trials: List<Verdict>) -> Revision {
+  proposed = samples.placed([("back", 40, long_leaf), ("chest", 30, wide_leaf)])
+  Revision { ..revision_of(samples.leaf), proposal: proposed, trials }
+}
+
+test "a revision with several placements shows their totals, and each as it would be alone" {
+  revision = two_placements([:pending, revision_of(samples.leaf).trials[0]])
+  shown = of_revision(revision, is_outdated: false)
+  expect json.encode(RevisionView { ..shown, placements: [] }) == one_line(`
+    {"number":3,"submitted":{"by":"dee","at":"1970-01-01T00:02:00.000Z"},
+    "steps_left":["shop_checks","customer_approval","trial"],
+    "fabric":"denim","hoop":null,"garments":40,
+    "colors":["#008000","#a52a2a","#008000","#a52a2a","#000000"],"stitches":10,
+    "price":105.50,"rates":{"per_order":25.00,"per_garment":2.00,"per_thousand_stitches":1.25},
+    "checks":{"failed":["hoop","long_stitches"],"sewing_time":{"seconds":110,"limit_seconds":120}},
     "customer_approval":{"status":"rejected","revision":3,
       "by":"ann","at":"1970-01-01T00:03:00.000Z","note":"Too dark"},
-    "trial":{"status":"approved","revision":2,
-      "by":"otto","at":"1970-01-01T00:01:00.000Z","note":"Lies flat"}}
+    "trial":{"status":"pending"},"placements":[]}
     `)
+
+  alone = [samples.placed([("back", 40, long_leaf)]), samples.placed([("chest", 30, wide_leaf)])]
+  for at, proposed in alone {
+    by_itself = Revision { ..revision, proposal: proposed, trials: [revision.trials[at]] }
+    expect of_revision(by_itself, is_outdated: false).placements == [shown.placements[at]]
+  }
+}
+
+test "several trials are rejected if any is, or else pending if any is" {
+  decision = samples.decided(3)
+  (no, waiting, yes) = (Verdict.rejected(decision), Verdict.pending, Verdict.approved(decision))
+  cases = [
+    (no, no, "rejected"),
+    (no, waiting, "rejected"),
+    (no, yes, "rejected"),
+    (waiting, waiting, "pending"),
+    (waiting, yes, "pending"),
+    (yes, yes, "approved"),
+  ]
+  is_swapped = each(false, true)
+  for (one, other, status) in cases {
+    shown = of_revision(
+      two_placements(if is_swapped { [other, one] } else { [one, other] }),
+      is_outdated: false,
+    )
+    expect json.encode(shown.trial) == json.object().put("status", status).finish()
+  }
 }
 
 test "a revision counts the faults that it doesn't list" {
   var text = "thread #000000\n"
   for i in 0..30 { text.add("stitch {i * 10} 0\n".repeat(5)) }
-  shown = of_revision(revision_of(text), is_outdated: false).checks
-  expect shown.long_stitches.count == 29 and shown.long_stitches.worst.size == 20
-  expect shown.crowded_patches.count == 30 and shown.crowded_patches.worst.size == 20
+  shown = of_revision(revision_of(text), is_outdated: false).placements[0].checks
+  expect shown.long_stitches?.count == 29 and shown.long_stitches?.worst.size == 20
+  expect shown.crowded_patches?.count == 30 and shown.crowded_patches?.worst.size == 20
 }
 
 test "an order in production shows what's being sewn, and what it costs" {
