@@ -45,6 +45,9 @@ pub const main_name: PlacementName = "main"
 // The design for one place on the garment, such as the chest.
 pub data Placed { name: PlacementName, hoop_name: Text, design: Design }
 
+// What one text or one picture holds.
+pub type Layout = plain(Design) | placed(List<Placed>)
+
 // ## Reading
 
 pub table Mistake | words: Literal {
@@ -99,6 +102,15 @@ fn parse_coordinate(word: Str) -> Coordinate {
 }
 
 // ## Writing
+
+pub fn Layout.to_text(self) -> Text {
+  match self {
+    :plain(design) => design.to_text()
+    :placed(designs) => designs.map(placed => placed.to_text()).join("")
+  }
+}
+
+fn Placed.to_text(self) -> Text { "place {@name} {@hoop_name}\n{@design.to_text()}" }
 
 pub fn Design.to_text(self) -> Text {
   var text = "", threads_used = 0

@@ -61,6 +61,16 @@ test "a design reads back as it was written, unless it has too many threads" (mo
   }
 }
 
+test "each placement is written after its own `place` line" {
+  dot = samples.design_in_black("stitch 1 2")
+  designs = [
+    Placed { name: "left", hoop_name: "5 by 7", design: dot },
+    Placed { name: "right", hoop_name: "small", design: dot },
+  ]
+  expect Layout.placed(designs).to_text()
+    == "place left 5 by 7\n{dot.to_text()}place right small\n{dot.to_text()}"
+}
+
 table Ending | bytes: Str {
   lf         | "\n"
   cr_lf      | "\r\n"

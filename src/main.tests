@@ -378,6 +378,20 @@ test "the customer gets a picture of the revision" with scenarios {
   })
 }
 
+test "a design without a `place` line can be asked for as `main`, and by no other name"
+    with scenarios {
+  with_server(() => {
+    shop = open_the_shop()
+    order = shop.submitted_order(leaf)
+    for path in ["{order}/revisions/1/design", "{order}/revisions/1/picture"] {
+      expect shop.ann.get("{path}?placement=main").body == shop.ann.get(path).body
+      for name in ["chest", "Main", ""] {
+        expect shop.ann.get("{path}?placement={name}").status() == 404
+      }
+    }
+  })
+}
+
 // ## Approvals
 
 test "only the customer approves the look, and only an operator the trial" with scenarios {

@@ -3,7 +3,7 @@ import error
 import server/http { Created, Reply, Request, Response, SignedIn }
 import server/verbs { Verbs }
 import ./catalog { Count, Hoop }
-import ./design { Design, Placed }
+import ./design { Layout, Placed }
 import ./picture
 import ./proposal { Submission, Terms }
 import ./state { database, State }
@@ -103,18 +103,44 @@ fn show(caller: SignedIn<Text>, request: Request, id: Str, number: Int) -> Revis
   database.read(request, state => views.look_up_revision(state, state.viewer(caller), id, number))
 }
 
-fn show_design(caller: SignedIn<Text>, request: Request, id: Str, number: Int) -> Response {
-  text = database.read(
-    request,
-    state => state.designs(state.viewer(caller), id, number)[0].design.to_text(),
-  )
+data Wanted { placement: Text? }
+Wanted is http.Query { null_is_none = false }
+
+fn show_design(
+  caller: SignedIn<Text>,
+  request: Request,
+  id: Str,
+  number: Int,
+  wanted: Wanted,
+) -> Response {
+  text = database.read(request, state => {
+    layout_of(state.designs(state.viewer(caller), id, number), wanted).to_text()
+  })
+
   http.text(200, text)
 }
 
-fn show_picture(caller: SignedIn<Text>, request: Request, id: Str, number: Int) -> Response {
-  svg = database.read(
-    request,
-    state => picture.svg(state.designs(state.viewer(caller), id, number)[0].design),
-  )
+fn show_picture(
+  caller: SignedIn<Text>,
+  request: Request,
+  id: Str,
+  number: Int,
+  wanted: Wanted,
+) -> Response {
+  svg = database.read(request, state => {
+    picture.svg(layout_of(state.designs(state.viewer(caller), id, number), wanted))
+  })
+
   http.bytes(200, "image/svg+xml", svg.into_bytes())
+}
+
+// A placement that's asked for, or a lone `main`, is given without its name.
+fn layout_of(take designs: List<Placed>, wanted: Wanted) -> Layout {
+  if wanted.placement is some(name) {
+    at = error.found(designs.find_where(placed => placed.name == name))
+    return :plain(designs.remove(at).design)
+  }
+
+  if designs is [only] and only.name == design.main_name { return :plain(only.design) }
+  :placed(designs)
 }
