@@ -5,9 +5,11 @@
 //     stitch -10 0
 //     stitch -7.5 0.4
 //     trim
+//
+// A text may hold several, each after a line such as `place chest small`.
 import ./catalog { Millimeters }
 
-// Several times what the back of a jacket takes.
+// Several times what the back of a jacket takes. These cover all placements together.
 pub const max_moves = 500_000
 pub const max_threads = 500
 pub const max_placements = 8
@@ -58,25 +60,87 @@ pub table Mistake | words: Literal {
   no_stitches     | "the design ends without a stitch"
   too_many_moves  | "a design has at most 500,000 commands"
   too_many_colors | "a design has at most 500 threads"
+  bad_place       | "write `place NAME HOOP`, with 1 to 30 lowercase letters, digits or hyphens as NAME"
+  late_place      | "a submission that has a `place` begins with one"
+  same_name       | "each placement needs its own name"
+  too_many_places | "a submission has at most 8 placements"
 }
 
 pub data Unreadable { line: Int, mistake: Mistake }
 
-pub fn parse(text: Str) -> Design {
-  var moves = List<Move>(), colors = List<Color>(), line = 0
+pub fn parse(text: Str) -> Layout {
+  var reader = Reader {}, line = 0
   with_line_feeds = text.replace("\r\n", "\n").replace("\r", "\n")
   for words in with_line_feeds.trim_prefix("\u{feff}").trim_end().split('\n') {
     line += 1
     if words.is_blank() or words.trim_start().starts_with("//") { continue }
-    move = parse_command(words, edit colors) catch mistake { fail Unreadable { line, mistake } }
-    if colors.is_empty() { fail Unreadable { line, mistake: :no_thread } }
-    if colors.size > max_threads { fail Unreadable { line, mistake: :too_many_colors } }
-    if moves.size == max_moves { fail Unreadable { line, mistake: :too_many_moves } }
-    moves.push(move)
+    reader.read(words) catch mistake { fail Unreadable { line, mistake } }
   }
 
-  if not moves.any(move => move is :stitch(_)) { fail Unreadable { line, mistake: :no_stitches } }
-  Design { moves, colors }
+  reader.finish() catch mistake { fail Unreadable { line, mistake } }
+}
+
+// What a `place` line says.
+data Heading { name: PlacementName, hoop_name: Text }
+
+data Reader {
+  finished: List<Placed> = [],
+
+  // The design that's being read.
+  heading: Heading? = none,
+  moves: List<Move> = [],
+  colors: List<Color> = [],
+
+  // What the finished designs have left of the limits.
+  moves_allowed: Int = max_moves,
+  threads_allowed: Int = max_threads,
+}
+
+fn Reader.read(edit self, line: Str) {
+  if line.words().first() == "place" { return @begin_placement(parse_heading(line)) }
+  move = parse_command(line, edit @colors)
+  if @colors.is_empty() { fail Mistake.no_thread }
+  if @colors.size > @threads_allowed { fail Mistake.too_many_colors }
+  if @moves.size == @moves_allowed { fail Mistake.too_many_moves }
+  @moves.push(move)
+}
+
+fn Reader.begin_placement(edit self, take next: Heading) {
+  match replace(edit @heading, none) {
+    some(heading) => @end_placement(heading)
+    none => if not @moves.is_empty() { fail Mistake.late_place }
+  }
+
+  if @finished.size == max_placements { fail Mistake.too_many_places }
+  if @finished.any(placed => placed.name == next.name) { fail Mistake.same_name }
+  @heading = next
+}
+
+fn Reader.end_placement(edit self, heading: Heading) {
+  design = @end_design()
+  @finished.push(Placed { name: heading.name, hoop_name: heading.hoop_name, design })
+}
+
+fn Reader.end_design(edit self) -> Design {
+  if not @moves.any(move => move is :stitch(_)) { fail Mistake.no_stitches }
+  @moves_allowed -= @moves.size
+  @threads_allowed -= @colors.size
+  Design { moves: replace(edit @moves, []), colors: replace(edit @colors, []) }
+}
+
+fn Reader.finish(edit self) -> Layout {
+  heading = replace(edit @heading, none) else return :plain(@end_design())
+  @end_placement(heading)
+  :placed(replace(edit @finished, []))
+}
+
+// A hoop's name may have spaces in it, so it's the whole rest of the line.
+fn parse_heading(line: Str) -> Heading {
+  rest = line.trim().trim_prefix("place").trim_start()
+  name = rest.words().first() else fail Mistake.bad_place
+  hoop_name = rest.trim_prefix(name).trim_start()
+  if hoop_name.is_empty() { fail Mistake.bad_place }
+  Heading { name: PlacementName.of(name) else fail Mistake.bad_place, hoop_name }
 }
 
 // A change of thread also adds its color to `colors`.

@@ -2,7 +2,7 @@ import ./samples
 
 test "each command is read, whatever the spacing, the comments and the line endings" {
   text = "\u{feff}// A leaf\r\nthread #00AA7f\r\n\r\n  jump\t-1000 1000\r\nstitch 2.5  -0.1\r\ntrim"
-  expect parse(text) == Design {
+  expect samples.design_from(text) == Design {
     moves: [
       :change_thread,
       :jump(Point { x: -10_000, y: 10_000 }),
@@ -15,7 +15,7 @@ test "each command is read, whatever the spacing, the comments and the line endi
 
 test "a comment ends at a carriage return" {
   text = "thread #000000\nstitch 0 0\n// The stem\rstitch 1 1\rstitch 2 2\r"
-  expect parse(text).moves.count(move => move is :stitch(_)) == 3
+  expect samples.design_from(text).moves.count(move => move is :stitch(_)) == 3
 }
 
 fn mistake_in(text: Str) -> (Int, Mistake)? {
@@ -55,7 +55,7 @@ test "a design may reach each limit, but not pass it" {
 test "a design reads back as it was written, unless it has too many threads" (moves: List<Move>) {
   design = samples.design_of(moves)
   if design.colors.size <= 500 {
-    expect parse(design.to_text()) == design
+    expect parse(design.to_text()) == :plain(design)
   } else {
     expect parse(design.to_text()) fails Unreadable { mistake: :too_many_colors, .. }
   }
@@ -71,6 +71,55 @@ test "each placement is written after its own `place` line" {
     == "place left 5 by 7\n{dot.to_text()}place right small\n{dot.to_text()}"
 }
 
+test "a `place` line has a name, and the rest of it is a hoop's" {
+  text = "\u{feff}// A jacket\n\n  place\tleft-2  5 by  7 \r{samples.dot}place place place\n{samples.leaf}"
+  expect parse(text) == :placed([
+    Placed { name: "left-2", hoop_name: "5 by  7", design: samples.design_from(samples.dot) },
+    Placed { name: "place", hoop_name: "place", design: samples.design_from(samples.leaf) },
+  ])
+}
+
+test "a mistake in a placement is reported with its line" {
+  first = "place a small\n{samples.dot}"
+  for rest in ["", " b", " b ", " B small", " b_2 small", " é small", " {"b".repeat(31)} small"] {
+    expect mistake_in("{first}place{rest}\n{samples.dot}") == (4, :bad_place)
+  }
+
+  expect mistake_in("{first}place {"b".repeat(30)} small\n{samples.dot}") is none
+  expect mistake_in("{first}places b small") == (4, :unknown_command)
+  expect mistake_in(first + first) == (4, :same_name)
+  expect mistake_in(samples.dot + first) == (3, :late_place)
+  expect mistake_in("{first}place b small\nstitch 0 0") == (5, :no_thread)
+  expect mistake_in("{first}place b small\nthread #000000") == (5, :no_stitches)
+  expect mistake_in("{first}place b small") == (4, :no_stitches)
+  expect mistake_in("place b small\n{first}") == (2, :no_stitches)
+}
+
+test "the limits cover all placements together, and `place` is no command" {
+  eight = List.filled_by(8, i => "place p{i} small\n{samples.dot}").join("")
+  expect mistake_in(eight) is none
+  expect mistake_in("{eight}place p8 small\n{samples.dot}") == (25, :too_many_places)
+
+  most_threads = eight + "thread #000000\n".repeat(492)
+  expect mistake_in(most_threads) is none
+  expect mistake_in(most_threads + "thread #000000") == (517, :too_many_colors)
+
+  most_moves = eight + "trim\n".repeat(499_984)
+  expect mistake_in(most_moves) is none
+  expect mistake_in(most_moves + "trim") == (500_009, :too_many_moves)
+}
+
+type FewMoves = List<Move> where it.size <= 60
+
+test "placements read back as they were written" (first: FewMoves, second: FewMoves) {
+  layout = Layout.placed([
+    Placed { name: "7", hoop_name: "// größer  1", design: samples.design_of(first) },
+    Placed { name: main_name, hoop_name: "small", design: samples.design_of(second) },
+  ])
+
+  expect parse(layout.to_text()) == layout
+}
+
 table Ending | bytes: Str {
   lf         | "\n"
   cr_lf      | "\r\n"
@@ -84,6 +133,6 @@ test "however each line ends, every stitch is read and a mistake has its own lin
 ) {
   var text = "thread #000000\nstitch 0 0\n"
   for ending in endings { text.add("// Next{ending.bytes}stitch 1 1{ending.bytes}") }
-  expect parse(text).moves.count(move => move is :stitch(_)) == 1 + endings.size
+  expect samples.design_from(text).moves.count(move => move is :stitch(_)) == 1 + endings.size
   expect mistake_in(text + "sew") == (3 + 2 * endings.size, :unknown_command)
 }

@@ -782,10 +782,125 @@ test "outdated orders are listed newest first, in pages, whatever they waited fo
   })
 }
 
-// ## Orders that were saved before there were placements
+// ## Placements
 
 const chest = "thread #1f3a93\nstitch 0 0\nstitch 3 4\nstitch 6 0\n"
 const back = "thread #ffffff\nstitch 60 0\nstitch 63 4\nstitch 66 0\nstitch 69 4\n"
+const jacket = "place chest small\n" + chest + "place back large\n" + back
+const no_hoop = "fabric=denim&garments=40"
+
+fn open_the_jacket_shop() -> Shop {
+  shop = open_the_readme_shop()
+  shop.set_square_hoop("large", 200)
+  shop
+}
+
+fn verdict_on(name: Str, is_approved: Bool = true) -> Text {
+  json.object().put("approved", is_approved).put("placement", name).finish()
+}
+
+// A field of each of a revision's placements, with spaces between them.
+fn of_placements(revision: Reply, field: Str) -> Text {
+  List
+    .filled_by(
+      revision.int_at("placements.size"),
+      at => revision.text_at("placements.{at}.{field}"),
+    )
+    .join(" ")
+}
+
+test "a jacket has one price and one approval, and is released once both placements are tried"
+    with scenarios {
+  with_server(() => {
+    shop = open_the_jacket_shop()
+    order = shop.open_order()
+    shown = shop.submit(order, jacket, no_hoop)
+    expect shown.status() == 201 and shown.int_at("stitches") == 7
+    expect shown.json_at("price") == "105.35" and shown.json_at("hoop") == "null"
+    expect shown.json_at("colors") == `["#1f3a93","#ffffff"]`
+    expect shown.json_at("checks")
+      == `{"failed":[],"sewing_time":{"seconds":42,"limit_seconds":5400}}`
+    expect of_placements(shown, "name") == "chest back"
+      and of_placements(shown, "hoop") == "small large"
+    expect of_placements(shown, "stitches") == "3 4"
+    expect of_placements(shown, "checks.sewing_time.seconds") == "21 21"
+    expect shown.json_at("placements.1.checks.hoop.needed_mm") == "[138.0,8.0]"
+
+    (trial, release) = ("{order}/revisions/1/trial", "{order}/revisions/1/production")
+    expect shop.ann.post("{order}/revisions/1/approval", yes).status() == 200
+    tried = shop.operator.post(trial, verdict_on("back"))
+    expect tried.json_at("trial") == `{"status":"pending"}`
+      and tried.json_at("steps_left") == `["trial"]`
+    expect of_placements(tried, "trial.status") == "pending approved"
+    expect shop.stage(order) == "needs_trial"
+    expect_conflict(shop.operator.post(release, ""), "needs_trial")
+    expect_conflict(shop.operator.post(trial, verdict_on("back")), "needs_trial")
+    for answer in [yes, no, verdict_on("sleeve"), `{"approved":true,"placement":null}`] {
+      expect shop.operator.post(trial, answer).status() == 400
+    }
+
+    expect shop.operator.post(trial, verdict_on("chest")).json_at("trial")
+      == `{"status":"approved"}`
+    for query in ["placement=chest", "approved=false"] {
+      expect shop.operator.post("{release}?{query}", "").status() == 400
+    }
+
+    expect shop.stage(order) == "ready"
+    released = shop.operator.post(release, "")
+    expect released.status() == 200 and released.int_at("production.stitches") == 7
+    expect released.json_at("production.price") == "105.35"
+  })
+}
+
+test "a revision fails what a placement fails, and the time of all together" with scenarios {
+  with_server(() => {
+    shop = open_the_jacket_shop()
+    order = shop.open_order()
+    cramped = shop.submit(order, jacket.replace("back large", "back small"), no_hoop)
+    expect shop.stage(order) == "failed_checks" and cramped.json_at("checks.failed") == `["hoop"]`
+    expect cramped.json_at("placements.0.checks.failed") == `[]`
+    expect cramped.json_at("placements.1.checks.failed") == `["hoop"]`
+
+    hurried = Fabric { ..readme_denim, max_sewing_minutes: 1 }
+    expect shop.owner.put("/fabrics/denim", json.encode(hurried)).status() == 200
+    expect shop.submit(order, jacket, no_hoop).json_at("checks")
+      == `{"failed":[],"sewing_time":{"seconds":42,"limit_seconds":60}}`
+    slow = shop.submit(order, "{jacket}place sleeve small\n{chest}", no_hoop)
+    expect slow.json_at("checks")
+      == `{"failed":["sewing_time"],"sewing_time":{"seconds":63,"limit_seconds":60}}`
+    for at in 0..3 { expect slow.json_at("placements.{at}.checks.failed") == `[]` }
+    expect_conflict(shop.ann.post("{order}/revisions/3/approval", yes), "failed_checks")
+  })
+}
+
+test "a submission with a mistake in its placements is refused, and leaves no revision"
+    with scenarios {
+  with_server(() => {
+    shop = open_the_jacket_shop()
+    order = shop.open_order()
+    late = "{chest}place back large\n{back}"
+    cases: List<(Text, Text)> = [
+      (jacket, usual_choices),
+      (jacket, "{no_hoop}&hoop="),
+      (chest, no_hoop),
+      (late, usual_choices),
+      (late, no_hoop),
+      (jacket.replace("place back", "place chest"), no_hoop),
+      (jacket.replace("place chest", "place Chest"), no_hoop),
+      (List.filled_by(9, i => "place p{i} small\n{chest}").join(""), no_hoop),
+      (jacket.replace("back large", "back huge"), no_hoop),
+      (jacket.replace("thread #ffffff\n", ""), no_hoop),
+      (jacket.replace(back, "thread #ffffff\njump 60 0\n"), no_hoop),
+    ]
+
+    for (text, choices) in cases { expect shop.submit(order, text, choices).status() == 400 }
+    expect shop.submit(order, jacket).text_at("field") == "hoop"
+    expect shop.submit(order, chest, no_hoop).text_at("field") == "hoop"
+    expect shop.ann.get(order).json_at("latest_revision") == "null"
+  })
+}
+
+// ## Orders that were saved before there were placements
 
 // The last build without placements wrote these files, in README.md's shop with a large hoop too.
 const old_data = embed "../test/before_placements/"

@@ -7,7 +7,7 @@ test "thread is drawn across a jump, but not across a cut" {
 }
 
 test "the picture has each thread in its color, at its real size" {
-  image = svg(:plain(design.parse(samples.leaf + "stitch 9 2")))
+  image = svg(design.parse(samples.leaf + "stitch 9 2"))
   expect image.contains(`width="15.0mm" height="8.0mm" viewBox="-30 -50 150 80"`)
   expect image.contains(`<path d="M0 0h0L30 0" stroke="#008000"`)
   expect image.contains(`<path d="M60 0h0L90 0L90 -20" stroke="#a52a2a"`)

@@ -110,6 +110,6 @@ test "a submission on other terms is just what it would have been from the start
 }
 
 test "a fingerprint stays the same from release to release" {
-  expect fingerprint(design.parse("thread #000000\njump -1 2\nstitch 3 4\ntrim").moves)
+  expect fingerprint(samples.design_from("thread #000000\njump -1 2\nstitch 3 4\ntrim").moves)
     == "da4e3eec3a771a4f5afc27fa46c5ff07be30f23b7ddd04acf632c28c413db250"
 }

@@ -20,7 +20,9 @@ pub fn add_routes(edit router: http.Router<Text>) {
   router.read("GET /orders/:id/revisions/:number/picture", show_picture)
 }
 
-data Choices is http.Query { fabric: Text, hoop: Text, garments: Count }
+// `hoop` is for a design that has no `place` lines.
+data Choices { fabric: Text, hoop: Text?, garments: Count }
+Choices is http.Query { null_is_none = false }
 
 fn submit(
   caller: SignedIn<Text>,
@@ -68,7 +70,7 @@ fn look_up(state: State, choices: Choices) -> Terms {
   fabric = error.check_field("fabric", state.fabrics.get(choices.fabric), "isn't in the catalog")
 
   // A mistake in the address is reported before any in the design.
-  _ = look_up_hoop(state, choices.hoop)
+  if choices.hoop is some(name) { _ = look_up_hoop(state, name) }
   Terms {
     fabric_name: choices.fabric,
     fabric,
@@ -90,13 +92,22 @@ fn look_up_hoop(state: State, name: Str) -> Hoop {
   error.check_field("hoop", state.hoops.get(name), "isn't in the catalog")
 }
 
-fn read_designs(body: [u8], hoop_name: Str) -> List<Placed> {
+fn read_designs(body: [u8], chosen_hoop: Text?) -> List<Placed> {
   text = body.utf8() else fail error.bad_request("a design is UTF-8 text", code: "bad_design")
-  only = design.parse(text) catch e {
+  layout = design.parse(text) catch e {
     fail error.bad_request("line {e.line}: {e.mistake.words}", code: "bad_design")
   }
 
-  [Placed { name: design.main_name, hoop_name, design: only }]
+  match take layout {
+    :plain(only) => {
+      hoop_name = error.check_field("hoop", chosen_hoop, "it is needed")
+      [Placed { name: design.main_name, hoop_name, design: only }]
+    }
+    :placed(designs) => {
+      if chosen_hoop is none { return designs }
+      fail error.with_field(error.bad_request("hoop: each `place` line names its own"), "hoop")
+    }
+  }
 }
 
 fn show(caller: SignedIn<Text>, request: Request, id: Str, number: Int) -> RevisionView {

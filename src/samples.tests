@@ -20,8 +20,16 @@ pub const terms = Terms { fabric_name: "denim", fabric, prices, garments: 40 }
 
 pub const leaf = "thread #008000\nstitch 0 0\nstitch 3 0\nthread #a52a2a\nstitch 6 0\nstitch 9 0\n"
 
+pub fn design_from(text: Str) -> Design {
+  :plain(only) = design.parse(text) else panic("it has no `place` line")
+  only
+}
+
 pub fn designs_of(text: Str, hoop_name: Str = "small") -> List<Placed> {
-  [Placed { name: design.main_name, hoop_name, design: design.parse(text) }]
+  match design.parse(text) {
+    :plain(only) => [Placed { name: design.main_name, hoop_name, design: only }]
+    :placed(designs) => designs
+  }
 }
 
 pub fn proposal_of(
@@ -80,5 +88,5 @@ pub fn design_of(moves: [Move]) -> Design {
 
 // The commands are separated by semicolons.
 pub fn design_in_black(commands: Str) -> Design {
-  design.parse("thread #000000\n" + commands.replace(";", "\n"))
+  design_from("thread #000000\n" + commands.replace(";", "\n"))
 }

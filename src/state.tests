@@ -434,12 +434,17 @@ test "the moves in production are those that were approved" {
 
 test "the last look at the moves refuses those that leave the hoop" {
   text = leaf + each("jump 50.1 0", "jump -50.1 0", "stitch 0 30.1", "stitch 0 -30.1")
-  expect not order_rules.are_as_proposed(design.parse(text).moves, proposal_of(text).placements[0])
+  expect not order_rules.are_as_proposed(
+    samples.design_from(text).moves,
+    proposal_of(text).placements[0],
+  )
 }
 
 fn keep_twice(first: Str, second: Str) {
   var state = State {}
-  for text in [first, second] { state.keep_moves("1", "the same", design.parse(text).moves) }
+  for text in [first, second] {
+    state.keep_moves("1", "the same", samples.design_from(text).moves)
+  }
 }
 
 test "two designs don't share moves just because they have the same fingerprint" {
