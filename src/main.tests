@@ -900,6 +900,152 @@ test "a submission with a mistake in its placements is refused, and leaves no re
   })
 }
 
+// Gives a revision whatever approvals it lacks.
+fn Shop.approve_the_rest(self, order: Str, shown: Reply) {
+  revision = "{order}/revisions/{shown.int_at("number")}"
+  if shown.text_at("customer_approval.status") == "pending" {
+    expect @ann.post("{revision}/approval", yes).status() == 200
+  }
+
+  for at in 0..shown.int_at("placements.size") {
+    if shown.text_at("placements.{at}.trial.status") == "pending" {
+      answer = verdict_on(shown.text_at("placements.{at}.name"))
+      expect @operator.post("{revision}/trial", answer).status() == 200
+    }
+  }
+
+  expect @stage(order) == "ready"
+}
+
+fn Shop.ready_jacket(self) -> Text {
+  order = @open_order()
+  @approve_the_rest(order, @submit(order, jacket, no_hoop))
+  order
+}
+
+// Returns the new revision as it was before it got the approvals that it lacked.
+fn Shop.revise_and_approve(self, order: Str, text: Str) -> Reply {
+  shown = @submit(order, text, no_hoop)
+  @approve_the_rest(order, shown)
+  shown
+}
+
+test "each change to a jacket repeats only the steps that it bears on" with scenarios {
+  with_server(() => {
+    shop = open_the_jacket_shop()
+    order = shop.ready_jacket()
+    red = back.replace("#ffffff", "#c0392b")
+    recolored = shop.revise_and_approve(order, "place chest small\n{chest}place back large\n{red}")
+    expect recolored.json_at("steps_left") == `["customer_approval"]`
+
+    moved = red.replace("69 4", "69 3")
+    restitched =
+      shop.revise_and_approve(order, "place chest small\n{chest}place back large\n{moved}")
+    expect restitched.json_at("steps_left") == `["customer_approval","trial"]`
+    expect of_placements(restitched, "trial.status") == "approved pending"
+    expect restitched.int_at("placements.0.trial.revision") == 1
+
+    rehooped = shop.revise_and_approve(order, "place chest large\n{chest}place back large\n{moved}")
+    expect rehooped.json_at("steps_left") == `["trial"]`
+    expect of_placements(rehooped, "trial.status") == "pending approved"
+
+    reordered =
+      shop.revise_and_approve(order, "place back large\n{moved}place chest large\n{chest}")
+    expect reordered.json_at("steps_left") == `[]`
+      and of_placements(reordered, "trial.revision") == "3 4"
+
+    swapped = shop.revise_and_approve(order, "place chest large\n{moved}place back large\n{chest}")
+    expect swapped.json_at("steps_left") == `["customer_approval"]`
+
+    fewer = shop.revise_and_approve(order, "place back large\n{chest}")
+    expect fewer.json_at("steps_left") == `["customer_approval"]`
+    expect fewer.json_at("price") == "105.15" and fewer.text_at("hoop") == "large"
+  })
+}
+
+test "a rejected back stops the order, and leaves the chest its trial" with scenarios {
+  with_server(() => {
+    shop = open_the_jacket_shop()
+    order = shop.submitted_order(jacket, no_hoop)
+    expect shop.ann.post("{order}/revisions/1/approval", yes).status() == 200
+    expect shop.operator.post("{order}/revisions/1/trial", verdict_on("chest")).status() == 200
+    rejected = shop.operator.post("{order}/revisions/1/trial", verdict_on("back", false))
+    expect shop.stage(order) == "rejected" and rejected.json_at("trial") == `{"status":"rejected"}`
+    expect of_placements(rejected, "trial.status") == "approved rejected"
+    expect_conflict(shop.operator.post("{order}/revisions/1/production", ""), "rejected")
+
+    again = shop.submit(order, jacket, no_hoop)
+    expect again.json_at("steps_left") == `["trial"]`
+    expect of_placements(again, "trial.status") == "approved pending"
+  })
+}
+
+test "two placements of one sewing are each tried, and one's rejection costs both" with scenarios {
+  with_server(() => {
+    shop = open_the_jacket_shop()
+    (order, one) = (shop.open_order(), "fabric=denim&garments=1")
+    cuffs = "place left small\n{chest}place right small\n{chest}"
+    expect shop.submit(order, cuffs, one).json_at("price") == "27.01"
+    expect shop.ann.post("{order}/revisions/1/approval", yes).status() == 200
+    tried = shop.operator.post("{order}/revisions/1/trial", verdict_on("left"))
+    expect of_placements(tried, "trial.status") == "approved pending"
+    expect shop.operator.post("{order}/revisions/1/trial", verdict_on("right", false)).status()
+      == 200
+
+    again = shop.submit(order, cuffs, one)
+    expect again.json_at("steps_left") == `["trial"]`
+    expect of_placements(again, "trial.status") == "pending pending"
+  })
+}
+
+test "a change to the back's hoop outdates a jacket, and repeats only that trial" with scenarios {
+  with_server(() => {
+    shop = open_the_jacket_shop()
+    order = shop.ready_jacket()
+    shop.set_square_hoop("large", 150)
+    expect shop.stage(order) == "outdated" and listed(shop.designer, "stage=outdated") == [order]
+    expect listed(shop.operator, "stage=ready").is_empty()
+    expect_conflict(shop.operator.post("{order}/revisions/1/production", ""), "outdated")
+
+    again = shop.submit(order, jacket, no_hoop)
+    expect again.json_at("steps_left") == `["trial"]`
+    expect of_placements(again, "trial.status") == "approved pending"
+  })
+}
+
+test "a jacket's design and picture are given whole, or a placement at a time" with scenarios {
+  with_server(() => {
+    (shop, bo) = (open_the_jacket_shop(), sign_up("bo"))
+    order = shop.ready_jacket()
+    alone = shop.submitted_order(back, "{no_hoop}&hoop=large")
+    for route in ["design", "picture"] {
+      path = "{order}/revisions/1/{route}"
+      expect shop.ann.get("{path}?placement=back").body
+        == shop.ann.get("{alone}/revisions/1/{route}").body
+      expect shop.ann.get("{path}?placement=sleeve").status() == 404
+      expect bo.get("{path}?placement=back").status() == 404
+    }
+
+    picture = shop.ann.get("{order}/revisions/1/picture").body
+    for part in [">chest<", ">back<", "#1f3a93", "#ffffff"] { expect picture.contains(part) }
+    whole = shop.ann.get("{order}/revisions/1/design").body
+    expect shop.submit(order, whole, no_hoop).json_at("steps_left") == `[]`
+  })
+}
+
+test "a lone placement is given with its name, unless that's `main`" with scenarios {
+  with_server(() => {
+    shop = open_the_jacket_shop()
+    name = each("main", "chest")
+    order = shop.submitted_order("place {name} small\n{chest}", no_hoop)
+    expect shop.ann.get("{order}/revisions/1/design").body.starts_with("place chest small\n")
+      == (name == "chest")
+    expect shop.ann.get("{order}/revisions/1/picture").body.contains("<text") == (name == "chest")
+    expect shop.ann.post("{order}/revisions/1/approval", yes).status() == 200
+    expect shop.operator.post("{order}/revisions/1/trial", yes).text_at("trial.by") == "otto"
+  })
+}
+
 // ## Orders that were saved before there were placements
 
 // The last build without placements wrote these files, in README.md's shop with a large hoop too.
@@ -937,6 +1083,26 @@ test "old orders keep their history, and go on from where they were" with scenar
     expect listed(shop.operator, "stage=ready") == [ready]
     expect shop.operator.post("{ready}/revisions/1/production", "").json_at("production.price")
       == "105.15"
+  })
+}
+
+test "an old order is one placement named `main`, whose trial a jacket's chest keeps"
+    with scenarios {
+  with_old_orders((shop, order, _) => {
+    first = shop.ann.get("{order}/revisions/1")
+    expect of_placements(first, "name") == "main"
+      and of_placements(first, "trial.note") == "Lies flat"
+    expect shop.submit(order, "place main small\n{chest}", no_hoop).json_at("steps_left") == `[]`
+    third = shop.submit(order, jacket, no_hoop)
+    expect third.json_at("steps_left") == `["customer_approval","trial"]`
+    expect of_placements(third, "trial.status") == "approved pending"
+    expect third.json_at("placements.0.trial") == first.json_at("trial")
+
+    power_loss()
+    start([])
+    expect shop.ann.get("{order}/revisions/1").body == first.body
+    expect shop.steps_left(order, 2) == `[]`
+    expect shop.ann.get("{order}/revisions/3").body == third.body
   })
 }
 
@@ -1153,6 +1319,37 @@ test "a step that races with a smaller hoop is taken before it or not at all" wi
   })
 }
 
+test "verdicts on two placements that race are both kept, and a release waits for both"
+    with scenarios {
+  with_server(() => {
+    shop = open_the_jacket_shop()
+    order = shop.submitted_order(jacket, no_hoop)
+    expect shop.ann.post("{order}/revisions/1/approval", yes).status() == 200
+    is_back_good = each(true, false)
+    statuses = simulate(only: [], () => tasks.map_index(3, i => match i {
+      0 => shop.operator.post("{order}/revisions/1/trial", verdict_on("chest")).status()
+      1 => shop.operator.post("{order}/revisions/1/trial", verdict_on("back", is_back_good))
+        .status()
+      else => shop.operator.post("{order}/revisions/1/production", "").status()
+    }))
+
+    trials = of_placements(shop.ann.get("{order}/revisions/1"), "trial.status")
+    if is_back_good {
+      expect trials == "approved approved"
+      expect statuses
+        == if shop.stage(order) == "ready" { [200, 200, 409] } else { [200, 200, 200] }
+    } else {
+      expect shop.stage(order) == "rejected"
+      expect (trials, statuses)
+        == if statuses[0] == 200 {
+          ("approved rejected", [200, 200, 409])
+        } else {
+          ("pending rejected", [409, 200, 409])
+        }
+    }
+  })
+}
+
 fn numbered_design(i: Int) -> Text { "thread #000000\nstitch {i}.0 0.0\n" }
 
 fn Shop.submit_with_key(self, order: Str, i: Int) -> Reply {
@@ -1265,9 +1462,15 @@ fn set_up_customer(name: Str) -> Customer {
   }
 
   (sewn, waiting) = (shop.open_order(name), shop.open_order(name))
-  for order in [sewn, waiting] { expect shop.submit(order, design_for(name)).status() == 201 }
+  expect shop.submit(sewn, design_for(name)).status() == 201
+  placed = "place chest small\n{design_for(name)}place back small\n{design_for(name)}"
+  expect shop.submit(waiting, placed, no_hoop).status() == 201
+  for route in ["design", "picture"] {
+    expect shop.ann.get("{waiting}/revisions/1/{route}?placement=back").status() == 200
+  }
+
   expect shop.ann.post("{sewn}/revisions/1/approval", yes).status() == 200
-  expect shop.operator.post("{sewn}/revisions/1/trial", yes).status() == 200
+  expect shop.operator.post("{sewn}/revisions/1/trial", verdict_on("main")).status() == 200
   expect shop.operator.post("{sewn}/revisions/1/production", "").status() == 200
 
   spare = log_in(name)
