@@ -7,7 +7,7 @@ import server/request_search
 import server/scenarios { BodyType, Reply, TestClient, anonymous, as_user, power_loss, start }
 import server/two_worlds
 import ./catalog { Fabric, Money }
-import ./model { Catalog, Cloth, Draft, Frame, Garments, Model, Shape, Thread }
+import ./model { Catalog, Cloth, Draft, Frame, Garments, Model, Piece, Shape, Spot, Step, Thread }
 import ./samples { leaf }
 
 fn with_server(scene: fn()) {
@@ -1111,11 +1111,17 @@ test "an old order is one placement named `main`, whose trial a jacket's chest k
 // Each revision changes one thing at most, so that approvals are often kept.
 type Change =
   | none_at_all
-  | shape(Shape)
-  | thread(Thread)
+  | shape(Position, Shape)
+  | thread(Position, Thread)
   | cloth(Cloth)
-  | frame(Frame)
+  | frame(Position, Frame)
   | garments(Garments)
+  | add_or_remove(Spot)
+  | swap_names(Spot, Spot)
+  | reorder
+
+// Which placement is changed. With fewer than three, it counts round again.
+type Position = Int where 0 <= it <= 2
 
 // The revision that a step names, counted from the latest.
 type Offset = Int where -1 <= it <= 1
@@ -1123,7 +1129,7 @@ type Offset = Int where -1 <= it <= 1
 type Action =
   | revise(Change)
   | revise_and_approve(Change)
-  | decide(offset: Offset, is_trial: Bool, is_approved: Bool)
+  | decide(offset: Offset, step: Step, is_approved: Bool)
   | release(Offset)
   | raise_prices
   | widen_hoop
@@ -1131,17 +1137,31 @@ type Action =
   | restore_catalog
   | lose_power
 
+// How many placements the first revision has besides `main`.
+type Extra = Int where 0 <= it <= 2
+
 type Actions = List<Action> where it.size <= 14
 
 fn changed(take draft: Draft, change: Change) -> Draft {
+  count = draft.pieces.size
   match change {
-    :none_at_all => draft
-    :shape(shape) => Draft { ..draft, shape }
-    :thread(thread) => Draft { ..draft, thread }
-    :cloth(cloth) => Draft { ..draft, cloth }
-    :frame(frame) => Draft { ..draft, frame }
-    :garments(garments) => Draft { ..draft, garments }
+    :none_at_all => {}
+    :shape(at, shape) => draft.pieces[at % count].shape = shape
+    :thread(at, thread) => draft.pieces[at % count].thread = thread
+    :cloth(cloth) => draft.cloth = cloth
+    :frame(at, frame) => draft.pieces[at % count].frame = frame
+    :garments(garments) => draft.garments = garments
+    :add_or_remove(spot) => match draft.find(spot) {
+      none => draft.pieces.push(Piece { ..draft.pieces[0], spot })
+      some(at) => if count > 1 { _ = draft.pieces.remove(at) }
+    }
+    :swap_names(one, other) => for edit piece in draft.pieces {
+      if piece.spot == one { piece.spot = other } else if piece.spot == other { piece.spot = one }
+    }
+    :reorder => draft.pieces.reverse()
   }
+
+  draft
 }
 
 fn Shop.enter(self, catalog: Catalog) {
@@ -1161,23 +1181,28 @@ fn Shop.act(self, order: Str, edit plain: Model, action: Action) {
   match action {
     :revise(change) => {
       draft = changed(plain.versions.last()?.draft else Draft {}, change)
-      choices = "fabric={draft.cloth}&hoop={draft.frame}&garments={draft.garments}"
-      expect @submit(order, draft.text(), choices).status() == plain.submit(draft)
+      expect @submit(order, draft.text(), draft.choices()).status() == plain.submit(draft)
     }
     :revise_and_approve(change) => {
       @act(order, edit plain, :revise(change))
-      for is_trial in [false, true] { @act(order, edit plain, :decide(0, is_trial, true)) }
+      @act(order, edit plain, :decide(0, :customer, true))
+      for spot in plain.versions[plain.versions.size - 1].draft.pieces.map(piece => piece.spot) {
+        @act(order, edit plain, :decide(0, :trial(spot), true))
+      }
     }
-    :decide(offset, is_trial, is_approved) => {
+    :decide(offset, step, is_approved) => {
       number = plain.versions.size + offset
-      answer = if is_approved { yes } else { no }
-      reply = if is_trial {
-        @operator.post("{order}/revisions/{number}/trial", answer)
-      } else {
-        @ann.post("{order}/revisions/{number}/approval", answer)
+      note = if step is :trial(some(spot)) { "{spot} of {number}" } else { "all of {number}" }
+      answer = json.object().put("approved", is_approved).put("note", note)
+      path = "{order}/revisions/{number}"
+      reply = match step {
+        :customer => @ann.post("{path}/approval", answer.finish())
+        :trial(none) => @operator.post("{path}/trial", answer.finish())
+        :trial(some(spot)) =>
+          @operator.post("{path}/trial", answer.put("placement", spot.name).finish())
       }
 
-      expect reply.status() == plain.decide(number, is_trial, is_approved)
+      expect reply.status() == plain.decide(number, step, is_approved, note)
       if reply.status() == 409 { expect_conflict(reply, plain.conflict(number)) }
       if reply.status() == 200 {
         expect reply.json_at("steps_left") == json.encode(plain.steps_left(number))
@@ -1217,11 +1242,22 @@ fn Shop.expect_history(self, order: Str, plain: Model) {
     expect shown.int_at("number") == at + 1 and shown.int_at("garments") == draft.garments
     expect shown.json_at("price") == price
     expect shown.text_at("customer_approval.status") == version.customer.name
-    expect shown.text_at("trial.status") == version.trial.name
+    expect shown.text_at("trial.status") == version.trial().name
     expect shown.json_at("steps_left") == json.encode(plain.steps_left(at + 1))
     expect @operator.get("{path}/design").body == draft.text()
     drawing = @ann.get("{path}/picture")
-    expect drawing.contains(draft.color()) and drawing.contains("L60 0") == (draft.shape == :long)
+    expect drawing.contains("L60 0") == draft.pieces.any(piece => piece.shape == :long)
+    expect shown.int_at("placements.size") == draft.pieces.size
+    for i, piece in draft.pieces {
+      (placement, trial) = ("placements.{i}", version.trials[i])
+      expect shown.text_at("{placement}.name") == piece.spot.name
+      expect shown.text_at("{placement}.hoop") == piece.frame.name
+      expect shown.text_at("{placement}.trial.status") == trial.answer.name
+      expect trial.answer == :pending or shown.text_at("{placement}.trial.note") == trial.note
+      expect @operator.get("{path}/design?placement={piece.spot}").body == piece.text()
+      expect drawing.contains(piece.color())
+    }
+
     if plain.is_sewn and at + 1 == plain.versions.size {
       expect @ann.get(order).json_at("production.price") == price
       expect @ann.get(order).int_at("production.garments") == draft.garments
@@ -1229,18 +1265,24 @@ fn Shop.expect_history(self, order: Str, plain: Model) {
   }
 }
 
-test "the server agrees with a plain model of an order" (actions: Actions) with scenarios {
+test "the server agrees with a plain model of an order" (extra: Extra, actions: Actions)
+    with scenarios {
   set_time_limit(5m)
   with_server(() => {
     shop = open_the_shop()
     var plain = Model {}
     shop.enter(plain.catalog)
-    expect shop.owner.put("/fabrics/twill", json.encode(samples.fabric)).status() == 200
+    twill = Fabric { ..samples.fabric, max_sewing_minutes: 1 }
+    expect shop.owner.put("/fabrics/twill", json.encode(twill)).status() == 200
     expect shop.owner.put("/hoops/large", `{"width_mm":200,"height_mm":200}`).status() == 200
     (order, bystander) = (shop.open_order(), shop.ready_order())
     untouched = shop.ann.get("{bystander}/revisions/1").body
 
     // It starts from an approved revision, and ends by trying to release whatever it has come to.
+    for spot in Spot.all[1..1 + extra] {
+      shop.act(order, edit plain, :revise(:add_or_remove(spot)))
+    }
+
     shop.act(order, edit plain, :revise_and_approve(:none_at_all))
     for action in actions { shop.act(order, edit plain, action) }
     shop.act(order, edit plain, :release(0))

@@ -3,24 +3,24 @@
 
 pub type Shape = short | long | outside  // The last doesn't fit the small hoop.
 pub type Thread = red | blue
-pub type Cloth = denim | twill
+pub type Cloth = denim | twill  // Twill allows the time for two placements, but not three.
 pub type Frame = small | large
 pub type Garments = Int where 1 <= it <= 2
 
-// What the designer sends.
-pub data Draft {
+pub type Spot = main | left | right
+
+pub data Piece {
+  spot: Spot = :main,
   shape: Shape = :short,
   thread: Thread = :red,
-  cloth: Cloth = :denim,
   frame: Frame = :small,
-  garments: Garments = 1,
 }
 
-pub fn Draft.color(self) -> Text {
+pub fn Piece.color(self) -> Text {
   if @thread == :red { "#ff0000" } else { "#0000ff" }
 }
 
-pub fn Draft.text(self) -> Text {
+pub fn Piece.text(self) -> Text {
   ending = match @shape {
     :short => ""
     :long => "stitch 6.0 0.0\n"
@@ -30,23 +30,77 @@ pub fn Draft.text(self) -> Text {
   "thread {@color()}\nstitch 0.0 0.0\nstitch 3.0 0.0\n{ending}"
 }
 
+// What the designer sends.
+pub data Draft { pieces: List<Piece> = [Piece {}], cloth: Cloth = :denim, garments: Garments = 1 }
+
+pub fn Draft.find(self, spot: Spot) -> Size? { @pieces.find_where(piece => piece.spot == spot) }
+
+fn Draft.is_plain(self) -> Bool { @pieces.map(piece => piece.spot) == [:main] }
+
+pub fn Draft.text(self) -> Text {
+  if @is_plain() { return @pieces[0].text() }
+  @pieces.map(piece => "place {piece.spot} {piece.frame}\n{piece.text()}").join("")
+}
+
+pub fn Draft.choices(self) -> Text {
+  hoop = if @is_plain() { "&hoop={@pieces[0].frame}" } else { "" }
+  "fabric={@cloth}&garments={@garments}{hoop}"
+}
+
+fn Draft.looks(self) -> List<Text> {
+  @pieces.map(piece => "{piece.spot} {piece.shape} {piece.thread}").sorted()
+}
+
 // What the owner changes. The other prices are 2 for a garment and a cent for a stitch.
 pub data Catalog { per_order: Int = 25, small_width: Int = 100, denim_speed: Int = 60 }
 
 pub type Answer = pending | approved | rejected
-pub data Version { draft: Draft, catalog: Catalog, customer: Answer, trial: Answer }
+
+// The note tells one trial from another.
+pub data Trial { answer: Answer = :pending, note: Text = "" }
+
+pub data Version { draft: Draft, catalog: Catalog, customer: Answer, trials: List<Trial> }
 
 pub fn Version.cents(self) -> Int {
-  stitches = if @draft.shape == :long { 3 } else { 2 }
+  stitches = @draft.pieces.sum(piece => if piece.shape == :long { 3 } else { 2 })
   100 * @catalog.per_order + @draft.garments * (200 + stitches)
 }
 
-fn Version.fails_checks(self) -> Bool { @draft.shape == :outside and @draft.frame == :small }
+pub fn Version.trial(self) -> Answer {
+  answers = @trials.map(trial => trial.answer)
+  if answers.has(:rejected) {
+    :rejected
+  } else if answers.has(:pending) {
+    :pending
+  } else {
+    :approved
+  }
+}
 
-// Whether the hoop and the fabric that it uses are the same in this catalog.
+fn Version.fails_checks(self) -> Bool {
+  @draft.pieces.any(piece => piece.shape == :outside and piece.frame == :small)
+    or (@draft.cloth == :twill and @draft.pieces.size == 3)
+}
+
+// The piece's moves, with its hoop and its fabric as this catalog has them.
+fn Version.sewing(self, piece: Piece, catalog: Catalog) -> Text {
+  width = if piece.frame == :small { catalog.small_width } else { 200 }
+  speed = if @draft.cloth == :denim { catalog.denim_speed } else { 60 }
+  "{piece.shape} in {piece.frame} {width} on {@draft.cloth} {speed}"
+}
+
+// Whether the hoops and the fabric that it uses are the same in this catalog.
 fn Version.is_current_in(self, catalog: Catalog) -> Bool {
-  (@draft.frame != :small or @catalog.small_width == catalog.small_width)
-    and (@draft.cloth != :denim or @catalog.denim_speed == catalog.denim_speed)
+  @draft.pieces.all(piece => @sewing(piece, @catalog) == @sewing(piece, catalog))
+}
+
+fn Version.trial_for(self, spot: Spot, sewing: Str) -> Trial {
+  all = List.filled_by(@trials.size, at => (@draft.pieces[at], @trials[at]))
+  same = all.filter(((piece, _)) => @sewing(piece, @catalog) == sewing)
+  if same.any(((_, trial)) => trial.answer == :rejected) { return Trial {} }
+  good = same.filter(((_, trial)) => trial.answer == :approved)
+  if good.first_where(((piece, _)) => piece.spot == spot) is some((_, own)) { return own }
+  if good.first() is some((_, first)) { first } else { Trial {} }
 }
 
 pub data Model {
@@ -64,10 +118,10 @@ pub fn Model.stage(self) -> Text {
   if @is_sewn { return "in_production" }
   latest = @versions.last() else return "needs_design"
   if latest.fails_checks() { return "failed_checks" }
-  if latest.customer == :rejected or latest.trial == :rejected { return "rejected" }
+  if latest.customer == :rejected or latest.trial() == :rejected { return "rejected" }
   if @is_outdated() { return "outdated" }
   if latest.customer == :pending { return "needs_customer" }
-  if latest.trial == :pending { "needs_trial" } else { "ready" }
+  if latest.trial() == :pending { "needs_trial" } else { "ready" }
 }
 
 pub fn Model.is_outdated(self) -> Bool {
@@ -82,7 +136,7 @@ pub fn Model.steps_left(self, number: Int) -> List<Text> {
   }
 
   if version.customer != :approved { steps.push("customer_approval") }
-  if version.trial != :approved { steps.push("trial") }
+  if version.trial() != :approved { steps.push("trial") }
   steps
 }
 
@@ -95,32 +149,43 @@ pub fn Model.conflict(self, number: Int) -> Text {
 
 pub fn Model.submit(edit self, draft: Draft) -> Int {
   if @is_sewn { return 409 }
-  var next = Version { draft, catalog: @catalog, customer: :pending, trial: :pending }
-  if @versions.last() is some(was)
-      and was.draft.shape == draft.shape
-      and was.draft.cloth == draft.cloth {
-    same_look = was.draft.thread == draft.thread and was.draft.garments == draft.garments
-    if was.customer == :approved and same_look and was.cents() == next.cents() {
-      next.customer = :approved
-    }
-
-    if was.trial == :approved and was.draft.frame == draft.frame and was.is_current_in(@catalog) {
-      next.trial = :approved
-    }
+  trials = draft.pieces.map(_ => Trial {})
+  var next = Version { draft, catalog: @catalog, customer: :pending, trials }
+  if @versions.last() is some(was) {
+    same_look = was.draft.looks() == draft.looks() and was.draft.cloth == draft.cloth
+    same_bill = was.draft.garments == draft.garments and was.cents() == next.cents()
+    if was.customer == :approved and same_look and same_bill { next.customer = :approved }
+    next.trials = draft.pieces.map(piece => was.trial_for(piece.spot, next.sewing(piece, @catalog)))
   }
 
   @versions.push(next)
   201
 }
 
-pub fn Model.decide(edit self, number: Int, is_trial: Bool, is_approved: Bool) -> Int {
+// A trial may name a placement.
+pub type Step = customer | trial(Spot?)
+
+pub fn Model.decide(edit self, number: Int, step: Step, is_approved: Bool, note: Str) -> Int {
   if number < 1 or number > @versions.size { return 404 }
+  draft = @versions[number - 1].draft
+  tried: Size? = match step {
+    :customer => none
+    :trial(some(spot)) => some(draft.find(spot) else return 400)
+    :trial(none) => if draft.pieces.size == 1 { 0 } else { return 400 }
+  }
+
   if number < @versions.size or @is_sewn { return 409 }
-  is_due = @stage() == if is_trial { "needs_trial" } else { "needs_customer" }
+  is_due = @stage() == if step == :customer { "needs_customer" } else { "needs_trial" }
   edit latest = @versions[number - 1]
-  edit answer = if is_trial { latest.trial } else { latest.customer }
-  if answer == :rejected or (is_approved and not is_due) { return 409 }
-  answer = if is_approved { :approved } else { :rejected }
+  was = if tried is some(at) { latest.trials[at].answer } else { latest.customer }
+  if was == :rejected or (is_approved and (was == :approved or not is_due)) { return 409 }
+  answer: Answer = if is_approved { :approved } else { :rejected }
+  if tried is some(at) {
+    latest.trials[at] = Trial { answer, note }
+  } else {
+    latest.customer = answer
+  }
+
   200
 }
 

@@ -5,7 +5,7 @@ import tasks
 import ./checks { Check }
 import ./order { Verdict }
 import ./proposal { Terms }
-import ./samples { decided, leaf, proposal_of, signed, submitted, terms }
+import ./samples { decided, dot, leaf, proposal_of, signed, submitted, terms }
 
 // Returns the name of the rule that the edit breaks, if any.
 fn broken_rule(before: State, user_id: Str, role: Int = 0, make_edit: fn(edit State)) -> Text? {
@@ -469,4 +469,127 @@ test "an order in production doesn't change" {
   row = Order { ..samples.approved(leaf), released: signed("otto") }
   expect broken_by_edit(row, "otto", it => { it.released = none })
     == "an order in production doesn't change"
+}
+
+// ## Several placements
+// Each of these breaks a rule in a placement that isn't the first.
+
+const cuffs = "place left small\n" + dot + "place right small\n" + dot
+const jacket = "place chest small\n" + leaf + "place back small\n" + dot
+
+// An order that the customer has approved, whose trials stand like this.
+fn tried(text: Str, take trials: List<Verdict>) -> Order {
+  first = Revision {
+    number: 1,
+    proposal: proposal_of(text),
+    submitted: signed("dee"),
+    customer: :approved(decided(1)),
+    trials,
+  }
+
+  Order { ..samples.new_order(), latest: first }
+}
+
+fn good(name: Str) -> Verdict { :approved(decided(1, name)) }
+fn bad(name: Str) -> Verdict { :rejected(decided(1, name)) }
+
+fn second(text: Str, customer: Verdict, take trials: List<Verdict>) -> Revision {
+  Revision { number: 2, proposal: proposal_of(text), submitted: signed("dee"), customer, trials }
+}
+
+test "the customer approved every placement, and no others" {
+  row = tried(cuffs, [:pending, :pending])
+  changed = [
+    cuffs.replace("right", "collar"),
+    cuffs.replace("right small\nthread #000000", "right small\nthread #000001"),
+    cuffs + "trim",
+  ]
+
+  for text in changed {
+    expect broken_by_revision(row, second(text, good("someone"), [:pending, :pending]))
+      == "the customer approved this look and price"
+  }
+
+  reordered = "place right small\n{dot}place left small\n{dot}"
+  expect broken_by_revision(row, second(reordered, good("someone"), [:pending, :pending])) is none
+  expect broken_by_revision(row, second(reordered, :pending, [:pending, :pending]))
+    == "a revision keeps the approvals that still apply"
+}
+
+test "a placement is neither added nor removed behind the customer's back, even for free" {
+  free = Terms { ..terms, prices: Prices { ..terms.prices, per_thousand_stitches: 0 } }
+  (one, two) = (proposal_of("place left small\n{dot}", free), proposal_of(cuffs, free))
+  (was, now) = each((one, two), (two, one))
+  var row = samples.new_order()
+  first = row.revise(was, signed("dee"))
+  row.approve(:customer, decided(1), is_outdated: false)
+  trials = now.placements.map(_ => Verdict.pending)
+  next = Revision { ..first, number: 2, proposal: now, customer: good("someone"), trials }
+  expect broken_by_revision(row, next) == "the customer approved this look and price"
+}
+
+test "a placement doesn't keep another sewing's trial, or one of a sewing that was rejected" {
+  (rule, customer) = ("an operator approved a trial of this sewing", good("someone"))
+  row = tried(jacket, [good("a"), :pending])
+  expect broken_by_revision(row, second(jacket, customer, [good("a"), :pending])) is none
+  expect broken_by_revision(row, second(jacket, customer, [good("a"), good("a")])) == rule
+  expect broken_by_revision(
+    tried(cuffs, [bad("a"), good("b")]),
+    second(cuffs, customer, [:pending, good("b")]),
+  ) == rule
+  expect broken_by_verdict(row, "dee", :trial(1), good("a")) == rule
+}
+
+test "a placement keeps its own trial, or else the first" {
+  (rule, row) =
+    ("a revision keeps the approvals that still apply", tried(cuffs, [good("a"), good("b")]))
+  three = "{cuffs}place collar small\n{dot}"
+  expect broken_by_revision(row, second(three, :pending, [good("a"), good("b"), good("a")])) is none
+  wrong: List<List<Verdict>> = [
+    [good("a"), :pending, good("a")],
+    [good("a"), good("a"), good("a")],
+    [good("a"), good("b"), good("b")],
+    [good("a"), good("b"), :pending],
+  ]
+
+  for trials in wrong {
+    expect broken_by_revision(row, second(three, :pending, trials)) == rule
+  }
+}
+
+test "each placement's verdict is an operator's, is signed, comes in turn and stands" {
+  row = tried(cuffs, [good("a"), :pending])
+  expect broken_by_verdict(row, "otto", :trial(1), good("otto")) is none
+  expect broken_by_verdict(row, "otto", :trial(1), good("a"))
+    == "a step is signed by whoever took it"
+  expect broken_by_verdict(row, "dee", :trial(1), bad("dee"))
+    == "only whoever decides a step rejects it"
+  expect broken_by_verdict(tried(cuffs, [:pending, bad("a")]), "otto", :trial(0), good("otto"))
+    == "the checks come first, then the customer, then the trial"
+  expect broken_by_verdict(tried(cuffs, [:pending, bad("a")]), "otto", :trial(1), :pending)
+    == "a verdict isn't cleared or rewritten"
+}
+
+test "a change to any placement's hoop stops an approval" {
+  row = tried(jacket.replace("back small", "back spare"), [:pending, :pending])
+  expect broken_by_verdict(row, "otto", :trial(each(0, 1)), good("otto"))
+    == "an outdated order isn't approved"
+}
+
+test "production takes every placement's checks, trial, hoop and moves" {
+  (rule, both) = ("production takes the checks and both approvals", [good("a"), good("b")])
+  expect broken_by_release(tried(jacket, both), "otto", jacket) is none
+  for last in [Verdict.pending, bad("b")] {
+    expect broken_by_release(tried(jacket, [good("a"), last]), "otto", jacket) == rule
+  }
+
+  // The second is too slow only when both placements are counted.
+  for text in [jacket + "jump 50.1 0", jacket + "trim\n".repeat(12)] {
+    expect broken_by_release(tried(text, both), "otto", text) == rule
+  }
+
+  expect broken_by_release(tried(jacket.replace("back small", "back spare"), both), "otto", jacket)
+    == "production uses the hoop and fabric that were checked"
+  expect broken_by_release(tried(jacket, both), "otto", jacket + "trim")
+    == "the moves in production are those that were approved"
 }
