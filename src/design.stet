@@ -125,6 +125,8 @@ fn Reader.end_design(edit self) -> Design {
   if not @moves.any(move => move is :stitch(_)) { fail Mistake.no_stitches }
   @moves_allowed -= @moves.size
   @threads_allowed -= @colors.size
+
+  // allow(slow-guard): it's one quick pass over moves that took far longer to read.
   Design { moves: replace(edit @moves, []), colors: replace(edit @colors, []) }
 }
 

@@ -105,7 +105,7 @@ fn read_designs(body: [u8], chosen_hoop: Text?) -> List<Placed> {
     }
     :placed(designs) => {
       if chosen_hoop is none { return designs }
-      fail error.with_field(error.bad_request("hoop: each `place` line names its own"), "hoop")
+      fail error.with_field(error.bad_request("each `place` line names its own"), "hoop")
     }
   }
 }

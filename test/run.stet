@@ -48,9 +48,9 @@ fn submit(designer: web.Client, id: Str, design: Str) -> json.Doc {
 }
 
 // Rows of 1,000 stitches, which go back and forth.
-fn field_of_stitches(pitch_mm: Int) -> Text {
+fn field_of_stitches(pitch_mm: Int, stitches: Int = most_stitches) -> Text {
   var text = "thread #1f3a93\n"
-  for i in 0..most_stitches {
+  for i in 0..stitches {
     row = i / 1_000
     column = if row % 2 == 0 { i % 1_000 } else { 999 - i % 1_000 }
     text.add("stitch {(column - 500) * pitch_mm}.0 {(row - 250) * pitch_mm}.0\n")
@@ -102,6 +102,41 @@ fn raise_rates(olga: web.Client, id: Str, rises: Int) {
   }
 }
 
+// Each has that many commands, and ends in a stitch of its own, so that no two share their moves.
+fn placements(count: Int, commands: Int) -> Text {
+  field = field_of_stitches(2, commands - 3)
+  List.filled_by(count, i => "place p{i} huge\n{field}trim\nstitch {i}.0 900.0\n").join("")
+}
+
+fn sew_the_largest_placements(olga: web.Client, ann: web.Client, count: Int) {
+  id = send(olga, "POST", "/orders", `{"customer":"ann","title":"Coats"}`).at("id").text()
+  path: Url = "/orders/{id}/revisions?fabric=canvas&garments=40"
+  commands = 500_000 / count
+  too_many = web.Request {
+    method: "POST",
+    body: :bytes("text/plain", placements(count, commands + 1)),
+  }
+
+  check(olga.send(path, too_many).status() == 400, "the limit on commands covers all placements")
+
+  design = placements(count, commands)
+  padded = "\n".repeat((16 << 20) - design.size) + design
+  revision = json.parse(olga.post(path, :bytes("text/plain", padded)).body)
+  check(revision.at("number").int() == 1, "the refused one left no revision")
+  check(ann.get("/orders/{id}/revisions/1/design").body == design.bytes, "each design is intact")
+  lines = ann.get("/orders/{id}/revisions/1/picture").body.count(byte => byte == 'L')
+  check(lines == 2 * count * (commands - 4), "each is drawn")
+
+  _ = send(ann, "POST", "/orders/{id}/revisions/1/approval", `{"approved":true}`)
+  for i in 0..count {
+    verdict = json.object().put("approved", true).put("placement", "p{i}").finish()
+    _ = send(olga, "POST", "/orders/{id}/revisions/1/trial", verdict)
+  }
+
+  released = send(olga, "POST", "/orders/{id}/revisions/1/production", "")
+  check(released.at("production").at("stitches").int() == count * (commands - 2), "all are sewn")
+}
+
 fn main() {
   var server = start()
   (olga, ann) = (sign_in("/login", "olga"), sign_in("/join", "ann"))
@@ -143,6 +178,7 @@ fn main() {
   check(released.at("production").at("price").json() == "25104.95", "each stitch is priced")
   check(olga.get("/orders/{id}/revisions/2/design").body == design.bytes, "the design is intact")
 
+  for count in [2, 8] { sew_the_largest_placements(olga, ann, count) }
   race_with_rising_rates(olga)
   check(exec.stop(server, :term, 10s) is :exited(0), "the server stops cleanly")
 }
