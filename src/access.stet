@@ -168,17 +168,24 @@ pub fn State.add_revision(edit self, tx: Tx, id: Str, submitted: Submission) -> 
       and @has_stored(id, result.proposal, submitted.designs)
   }
 
-  // A change of thread color alone needs the customer again, but no new trial.
-  claim every designs: List<Placed> {
-    if succeeds
-        and had_true_moves
-        and previous is some(earlier)
-        and (old self).has_stored(id, earlier.proposal, designs)
-        and order.differ_only_in_color(designs, submitted.designs)
-        and earlier.proposal.terms == submitted.proposal.terms
-        and earlier.proposal.hoops() == submitted.proposal.hoops() {
-      result.customer is :pending and earlier.keeps_trials_in(result)
-    }
+  // These three are for the proofs of `State.rules`.
+  claim if succeeds {
+    order_rules.has_true_trials(previous, result, (old self).duties_of(tx.user_id).is_operator)
+  }
+
+  claim if succeeds {
+    order_rules.are_trials_signed(previous, result, result.submitted)
+  }
+
+  claim if succeeds and previous is some(earlier) {
+    order_rules.repeats_no_step_needlessly(earlier, result)
+  }
+
+  // A change of thread color alone needs the customer again, but no new trial. And changing one
+  // placement never costs another its trial. Both leave out a sewing that was also rejected.
+  claim if succeeds and had_true_moves and previous is some(earlier) {
+    (old self).handles_recoloring(id, earlier, submitted, result)
+      and (old self).keeps_unchanged_trials(id, earlier, submitted, result)
   }
 
   // No approval is kept for moves that differ in any way from those that were approved.
@@ -194,22 +201,36 @@ pub fn State.add_revision(edit self, tx: Tx, id: Str, submitted: Submission) -> 
   writer.permit(:design)
   var revised = @order(writer, id)
   if revised.latest is some(previous) { @superseded.insert((id, previous.number), previous) }
-  for at, placement in submitted.proposal.placements {
-    @keep_moves(id, placement.fingerprint, submitted.designs[at].design.moves)
-  }
-
+  @keep_designs(id, submitted)
   revision = revised.revise(submitted.proposal, signature(tx)) catch refusal {
     fail conflict(refusal)
   }
 
+  proof order.following_keeps_the_rules(previous, revision)
+  proof repeats_no_trial_needlessly(old self, id, previous, submitted, revision)
   @orders.put(id, revised)
   revision
 }
 
-// Whether one of the revision's placements is stored with just these moves.
-spec fn State.has_moves_in(self, id: Str, revision: Revision?, moves: [Move]) -> Bool {
-  revision is some(stored) and any placement in stored.proposal.placements {
-    @patterns.row((id, placement.fingerprint))?.moves == moves
+fn State.keep_designs(edit self, id: Str, submitted: Submission) {
+  claim identical(self, State { ..old self, patterns: @patterns })
+  claim @has_stored(id, submitted.proposal, submitted.designs)
+  claim every key: (Text, Text) {
+    (old @patterns).row(key) is none or @patterns.row(key) == (old @patterns).row(key)
+  }
+
+  placements = submitted.proposal.placements
+  for at, placement in placements {
+    invariant every done in 0..at {
+      @patterns.row((id, placements[done].fingerprint))?.moves
+        == submitted.designs[done].design.moves
+    }
+
+    invariant every key: (Text, Text) {
+      (old @patterns).row(key) is none or @patterns.row(key) == (old @patterns).row(key)
+    }
+
+    @keep_moves(id, placement.fingerprint, submitted.designs[at].design.moves)
   }
 }
 

@@ -23,6 +23,7 @@ pub data Report {
 
 pub fn inspect(moves: [Move], fabric: Fabric) -> Report {
   claim result.stitches == moves.count(move => move is :stitch(_))
+  claim is_time_for(result.sewing_seconds, moves, fabric)
   claim every check: Check, hoop: Hoop {
     result.passes(check, hoop, fabric) == is_met(check, moves, hoop, fabric)
   }
@@ -60,8 +61,14 @@ pub spec fn is_met(check: Check, moves: [Move], hoop: Hoop, fabric: Fabric) -> B
       crowding.has_no_patch_over(holes, fabric.max_stitches_per_patch)
     }
     :sewing_time =>
-      measure.is_sewn_within(moves, fabric.stitches_per_minute, fabric.max_sewing_minutes)
+      measure.is_sewn_within(moves, fabric.stitches_per_minute, 60 * fabric.max_sewing_minutes)
   }
+}
+
+// Whether this is the time that the moves take, rounded up to a second.
+pub spec fn is_time_for(seconds: Int, moves: [Move], fabric: Fabric) -> Bool {
+  measure.is_sewn_within(moves, fabric.stitches_per_minute, seconds)
+    and not measure.is_sewn_within(moves, fabric.stitches_per_minute, seconds - 1)
 }
 
 // A measurement that's exactly at its limit passes.

@@ -147,17 +147,17 @@ const seconds_per_trim = 5
 const seconds_per_thread = 20
 
 // Whether the needle's cycles fit in the time that the trims and the threads leave.
-pub spec fn is_sewn_within(moves: [Move], stitches_per_minute: Int, minutes: Int) -> Bool {
+pub spec fn is_sewn_within(moves: [Move], stitches_per_minute: Int, seconds: Int) -> Bool {
   pauses = 5 * moves.count(move => move is :trim) + 20 * moves.count(move => move is :change_thread)
   cycles = moves.count(move => move is :stitch(_) | :jump(_))
-  60 * cycles <= (60 * minutes - pauses) * stitches_per_minute
+  60 * cycles <= (seconds - pauses) * stitches_per_minute
 }
 
 // How long one garment takes, rounded up. A jump takes as long as a stitch.
 pub fn sewing_seconds(moves: [Move], stitches_per_minute: Int) -> Int {
   require stitches_per_minute > 0
-  claim every minutes: Size {
-    (result <= 60 * minutes) == is_sewn_within(moves, stitches_per_minute, minutes)
+  claim every seconds: Int {
+    (result <= seconds) == is_sewn_within(moves, stitches_per_minute, seconds)
   }
 
   cycles = moves.count(move => move is :stitch(_) | :jump(_))

@@ -1,8 +1,10 @@
 // An order, and the steps that take it to production.
+part order_proofs
+
 import server/store
-import ./catalog { Hoop }
 import ./design { Placed }
-import ./proposal { Proposal, Sewing, Terms }
+import ./order_rules
+import ./proposal { Proposal, Sewing }
 
 pub type Title = Text where 1 <= it.char_count() <= 200 and not it.is_blank()
 pub type Note = Text where it.char_count() <= 2_000
@@ -89,6 +91,7 @@ pub type Refusal = superseded | wrong_stage(Stage)
 
 // Makes the proposal the latest revision, and returns that.
 pub fn Order.revise(edit self, proposal: Proposal, by: Signature) -> Revision {
+  claim if succeeds { result.follows(old @latest) }
   claim if fails :wrong_stage(named) {
     every is_outdated: Bool { named == @stage(is_outdated) }
   }
@@ -102,6 +105,8 @@ pub fn Order.revise(edit self, proposal: Proposal, by: Signature) -> Revision {
 // It keeps each approval of the revision before it, if nothing that the approval covers has
 // changed.
 fn Order.next_revision(self, proposal: Proposal, by: Signature) -> Revision {
+  claim result.proposal == proposal and result.follows(@latest)
+
   previous = @latest else {
     trials = proposal.placements.map(_ => Verdict.pending)
     return Revision { number: 1, proposal, submitted: by, trials }
@@ -126,57 +131,33 @@ fn Verdict.kept_if(self, still_applies: Bool) -> Verdict {
 // An approved trial of this sewing, unless another of it was rejected. Of several, it's the one
 // under this name, or else the first.
 fn Revision.trial_kept_for(self, name: Str, sewing: Sewing) -> Verdict {
+  claim @passes_on(result, name, sewing)
+
   var kept = Verdict.pending
+  spec var source = 0
   for at, trial in @trials {
+    invariant every i in 0..at {
+      @trials[i] is not :rejected(_) or @proposal.sewing(i) != sewing
+    }
+
+    invariant if kept is :pending {
+      every i in 0..at { not @has_approved(i, sewing) }
+    } else {
+      0 <= source < at and kept == @trials[source] and @is_best_among(at, source, name, sewing)
+    }
+
     if @proposal.sewing(at) != sewing { continue }
     match trial {
       :rejected(_) => return :pending
-      :approved(_) => if kept is :pending or @proposal.placements[at].name == name { kept = trial }
+      :approved(_) => if kept is :pending or @proposal.placements[at].name == name {
+        kept = trial
+        spec source = at
+      }
       :pending => {}
     }
   }
 
   kept
-}
-
-pub proof fn color_alone_needs_the_customer_but_no_trial(
-  order: Order,
-  first: List<Placed>,
-  recolored: List<Placed>,
-  hoops: List<Hoop>,
-  terms: Terms,
-  by: Signature,
-) {
-  require hoops.size == first.size and differ_only_in_color(first, recolored)
-  require order.latest?.proposal == Proposal(first, hoops, terms)
-  claim order.next_revision(Proposal(recolored, hoops, terms), by).customer is :pending
-  claim if order.latest is some(previous) {
-    previous.keeps_trials_in(order.next_revision(Proposal(recolored, hoops, terms), by))
-  }
-}
-
-// Whether each approved trial is still at its position in `next`, unless that sewing was rejected.
-pub spec fn Revision.keeps_trials_in(self, next: Revision) -> Bool {
-  every at, trial in @trials {
-    if trial is :approved(_) and not @has_rejected(@proposal.sewing(at)) {
-      next.trials.get(at) == trial
-    }
-  }
-}
-
-pub spec fn Revision.has_rejected(self, sewing: Sewing) -> Bool {
-  any at, trial in @trials { trial is :rejected(_) and @proposal.sewing(at) == sewing }
-}
-
-pub spec fn differ_only_in_color(first: [Placed], second: [Placed]) -> Bool {
-  first.size == second.size
-    and (any at, one in first { one.design.colors != second[at].design.colors })
-    and every at, one in first {
-      other = second[at]
-      one.name == other.name
-        and one.hoop_name == other.hoop_name
-        and one.design.moves == other.design.moves
-    }
 }
 
 // The customer comes before the trial, so that no scrap is sewn for a look that they don't want.

@@ -164,9 +164,13 @@ pub fn is_signed(was: Order?, now: Order, signature: Signature) -> Bool {
   (now.released == was?.released or now.released == signature)
     and (earlier?.number == latest.number or latest.submitted == signature)
     and (earlier?.customer == latest.customer or is_from(latest.customer, latest.number, signature))
-    and every at in 0..latest.trials.size {
-      not is_new_trial(earlier, latest, at) or is_from(latest.trials[at], latest.number, signature)
-    }
+    and are_trials_signed(earlier, latest, signature)
+}
+
+pub fn are_trials_signed(was: Revision?, now: Revision, signature: Signature) -> Bool {
+  every at in 0..now.trials.size {
+    not is_new_trial(was, now, at) or is_from(now.trials[at], now.number, signature)
+  }
 }
 
 fn is_from(verdict: Verdict, number: Int, signature: Signature) -> Bool {
@@ -185,7 +189,7 @@ pub fn may_be_sewn(revision: Revision) -> Bool {
 
 fn passes_every_check(proposed: Proposal) -> Bool {
   fabric = proposed.terms.fabric
-  seconds = proposed.placements.sum(placement => placement.report.sewing_seconds)
+  seconds = proposed.placements.sum(placement => i128(placement.report.sewing_seconds))
   seconds <= 60 * fabric.max_sewing_minutes and proposed.placements.all(placement => {
     placement.passes(:hoop, fabric)
       and placement.passes(:size, fabric)

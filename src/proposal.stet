@@ -36,13 +36,14 @@ fn Placement.new(placed: Placed, hoop: Hoop, fabric: Fabric) -> Placement {
   }
 }
 
-// Whether its fingerprint, its stitch count and its checks are those of these moves.
+// Whether its fingerprint, its stitch count, its time and its checks are those of these moves.
 pub spec fn Placement.describes(self, moves: [Move], fabric: Fabric) -> Bool {
   opaque
   moves.size <= design.max_moves
     and @fingerprint == fingerprint(moves)
     and @colors.size == moves.count(move => move is :change_thread)
     and @report.stitches == moves.count(move => move is :stitch(_))
+    and checks.is_time_for(@report.sewing_seconds, moves, fabric)
     and every check: Check {
       @passes(check, fabric) == checks.is_met(check, moves, @hoop, fabric)
     }
@@ -147,12 +148,18 @@ pub fn Placement.passes(self, check: Check, fabric: Fabric) -> Bool {
 
 // Each placement is checked as it would be alone, and the time also for all of them together.
 pub fn Proposal.passes(self, check: Check) -> Bool {
+  spec seconds = @placements.sum(placement => placement.report.sewing_seconds)
+  claim never panics
+  claim result
+    == ((check != :sewing_time or seconds <= 60 * @terms.fabric.max_sewing_minutes)
+      and every placement in @placements { placement.passes(check, @terms.fabric) })
+
   @placements.all(placement => placement.passes(check, @terms.fabric))
     and (check != :sewing_time or @sewing_seconds() <= @terms.fabric.max_sewing_minutes * 60)
 }
 
-pub fn Proposal.sewing_seconds(self) -> Int {
-  @placements.sum(placement => placement.report.sewing_seconds)
+pub fn Proposal.sewing_seconds(self) -> i128 {
+  @placements.sum(placement => i128(placement.report.sewing_seconds))
 }
 
 pub fn Proposal.passes_checks(self) -> Bool {
@@ -170,7 +177,15 @@ fn priced(take placements: Placements, terms: Terms) -> Proposal {
   Proposal { terms, placements, price: total }
 }
 
-pub fn Proposal.stitches(self) -> Int { @placements.sum(placement => placement.report.stitches) }
+pub fn Proposal.stitches(self) -> Int {
+  claim every designs: List<Placed> {
+    if @is_of(designs) {
+      result == designs.sum(placed => placed.design.moves.count(move => move is :stitch(_)))
+    }
+  }
+
+  @placements.sum(placement => placement.report.stitches)
+}
 
 pub spec fn Proposal.has_exact_price(self) -> Bool {
   stitches = @placements.sum(placement => placement.report.stitches)

@@ -1,5 +1,5 @@
 // The stored data, and the rules that every change to it has to follow.
-part access, privacy
+part access, access_proofs, privacy
 
 import error
 import server/http

@@ -139,10 +139,7 @@ pub fn of_revision(revision: Revision, is_outdated: Bool) -> RevisionView {
     == (any trial in revision.trials { trial is not :approved(_) })
 
   proposed = revision.proposal
-  placements = List.filled_by(proposed.placements.size, at => {
-    of_placement(proposed.placements[at], proposed.terms.fabric, revision.trials[at])
-  })
-
+  placements = of_placements(revision)
   (hoop, checks, trial): (Text?, ChecksView, VerdictView) = match placements {
     [only] => (only.hoop, only.checks, only.trial)
     else => (none, of_total_checks(proposed), VerdictView { status: revision.trial_status() })
@@ -164,6 +161,24 @@ pub fn of_revision(revision: Revision, is_outdated: Bool) -> RevisionView {
     trial,
     placements,
   }
+}
+
+fn of_placements(revision: Revision) -> List<PlacementView> {
+  spec proposed = revision.proposal
+  claim result.size == proposed.placements.size
+  claim every at, placement in proposed.placements {
+    result[at].name == placement.name
+      and result[at].stitches == placement.report.stitches
+      and every check: Check {
+        result[at].checks.failed.has(check) != placement.passes(check, proposed.terms.fabric)
+      }
+  }
+
+  Proposal { terms, placements, .. } = revision.proposal
+  List.filled_by(
+    placements.size,
+    at => of_placement(placements[at], terms.fabric, revision.trials[at]),
+  )
 }
 
 fn of_placement(placement: Placement, fabric: Fabric, trial: Verdict) -> PlacementView {
@@ -244,6 +259,8 @@ pub data CrowdingView { most_stitches: Int, limit: Int, count: Int, worst: List<
 pub data PatchView { center_mm: [Millimeters; 2], stitches: Int }
 
 fn of_checks(placement: Placement, fabric: Fabric) -> ChecksView {
+  claim every check: Check { result.failed.has(check) != placement.passes(check, fabric) }
+
   Placement { report, hoop, .. } = placement
   ChecksView {
     failed: Check.all.filter(check => not placement.passes(check, fabric)),
@@ -273,9 +290,11 @@ fn of_checks(placement: Placement, fabric: Fabric) -> ChecksView {
 }
 
 fn of_total_checks(proposed: Proposal) -> ChecksView {
+  claim every check: Check { result.failed.has(check) != proposed.passes(check) }
+
   ChecksView {
     failed: Check.all.filter(check => not proposed.passes(check)),
-    sewing_time: of_time(proposed.sewing_seconds(), proposed.terms.fabric),
+    sewing_time: of_time(Int(proposed.sewing_seconds()), proposed.terms.fabric),
   }
 }
 
