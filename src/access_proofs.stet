@@ -101,6 +101,7 @@ proof fn repeats_no_trial_needlessly(
       }
     }
   } by {
+    // Equal moves have equal fingerprints, so the sewing is the same.
     order.unchanged_placement_keeps_its_trial(earlier, from, next, at)
   }
 }

@@ -134,25 +134,15 @@ fn Revision.trial_kept_for(self, name: Str, sewing: Sewing) -> Verdict {
   claim @passes_on(result, name, sewing)
 
   var kept = Verdict.pending
-  spec var source = 0
   for at, trial in @trials {
     invariant every i in 0..at {
       @trials[i] is not :rejected(_) or @proposal.sewing(i) != sewing
     }
 
-    invariant if kept is :pending {
-      every i in 0..at { not @has_approved(i, sewing) }
-    } else {
-      0 <= source < at and kept == @trials[source] and @is_best_among(at, source, name, sewing)
-    }
-
     if @proposal.sewing(at) != sewing { continue }
     match trial {
       :rejected(_) => return :pending
-      :approved(_) => if kept is :pending or @proposal.placements[at].name == name {
-        kept = trial
-        spec source = at
-      }
+      :approved(_) => if kept is :pending or @proposal.placements[at].name == name { kept = trial }
       :pending => {}
     }
   }

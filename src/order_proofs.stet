@@ -18,15 +18,12 @@ spec fn Revision.passes_on(self, kept: Verdict, name: Str, sewing: Sewing) -> Bo
     return kept is :pending
   }
 
-  any at, trial in @trials {
-    kept == trial and @is_best_among(@trials.size, at, name, sewing)
-  }
+  any at, trial in @trials { kept == trial and @is_the_one_to_keep(at, name, sewing) }
 }
 
-// Whether the trial at `best` is the one to keep, of the first `count`.
-spec fn Revision.is_best_among(self, count: Int, best: Int, name: Str, sewing: Sewing) -> Bool {
+spec fn Revision.is_the_one_to_keep(self, best: Int, name: Str, sewing: Sewing) -> Bool {
   @has_approved(best, sewing)
-    and (@proposal.placements[best].name == name or every at in 0..count {
+    and (@proposal.placements[best].name == name or every at in 0..@trials.size {
       if @has_approved(at, sewing) { best <= at and @proposal.placements[at].name != name }
     })
 }
@@ -47,13 +44,6 @@ pub proof fn color_alone_needs_the_customer_but_no_trial(
   claim now.customer is :pending and was.keeps_trials_in(now)
 
   prove every at in 0..first.size { was.proposal.sewing(at) == now.proposal.sewing(at) }
-  prove every at in 0..first.size {
-    if was.trials[at] is :approved(_) and not was.has_rejected(was.proposal.sewing(at)) {
-      now.trials[at] == was.trials[at]
-    }
-  } by {
-    unchanged_placement_keeps_its_trial(was, at, now, at)
-  }
 }
 
 // Whether each approved trial is still at its position in `next`, unless that sewing was rejected.

@@ -19,8 +19,8 @@ pub fn has_true_customer_approval(was: Revision?, now: Revision, is_the_customer
 }
 
 fn looks_and_costs_the_same(seen: Proposal, proposed: Proposal) -> Bool {
-  (seen.placements.all(was => proposed.placements.any(now => look_the_same(was, now))))
-    and (proposed.placements.all(now => seen.placements.any(was => look_the_same(was, now))))
+  seen.placements.all(was => proposed.placements.any(now => look_the_same(was, now)))
+    and proposed.placements.all(now => seen.placements.any(was => look_the_same(was, now)))
     and seen.terms.fabric_name == proposed.terms.fabric_name
     and seen.terms.garments == proposed.terms.garments
     and seen.price == proposed.price
