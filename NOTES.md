@@ -6,7 +6,7 @@ None.
 ## Rules that must always hold
 1. A design that exceeds its hoop never reaches production.
 2. Nothing is sewn on my garments until every placement has passed the shop checks in its own hoop, I've approved that look and price, and each placement has an operator's approved trial of those stitches on that fabric in that hoop.
-3. A change of thread color alone needs the customer again, but no new trial.
+3. A change of thread color alone needs the customer again, but no new trial, unless that same sewing was rejected.
 4. I pay one price, which I approved, for the exact stitches of all of that revision's placements.
 5. Nobody approves in my place, and no other customer sees my order.
 6. A revision doesn't change once it's submitted, and an order doesn't change once it's in production.

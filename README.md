@@ -9,6 +9,8 @@ Build it with `stet build`, and start it with the name and password of the shop'
 
 It listens on 127.0.0.1:8080 and keeps its data in data/. `HOST`, `PORT` and `DATA` change those. Starting it with another `OWNER_NAME` adds a second owner, and the first stays one. A new `OWNER_PASSWORD` doesn't change an owner's password.
 
+Data from before there were placements opens as it is, but that older build can't start on it afterward. So take a backup before you upgrade.
+
 ## An order, from start to finish
 ```sh
 url=127.0.0.1:8080
@@ -37,6 +39,15 @@ as $otto $order/revisions/1/trial --json '{"approved":true,"note":"Lies flat"}'
 printf 'thread #c0392b\nstitch 0 0\nstitch 3 4\nstitch 6 0\n' | submit
 as $ann $order/revisions/2/approval --json '{"approved":true}'
 as $otto $order/revisions/2/production -X POST
+
+# A chest and a back in one order have one price and one approval, and a trial each.
+order=/orders/$(as $dee /orders --json '{"customer":"ann","title":"Club jackets"}' | field id)
+printf 'place %s small\nthread #1f3a93\nstitch 0 0\nstitch 3 %s\n' chest 4 back 5 |
+  as $dee "$order/revisions?fabric=denim&garments=40" --data-binary @-
+as $ann $order/revisions/1/approval --json '{"approved":true}'
+as $otto $order/revisions/1/trial --json '{"approved":true,"placement":"back"}'
+as $otto $order/revisions/1/trial --json '{"approved":true,"placement":"chest"}'
+as $otto $order/revisions/1/production -X POST
 ```
 
 ## Designs
@@ -49,7 +60,7 @@ A design is plain text, with one command on each line, and it begins with a thre
 | `jump X Y` | Go there without a stitch, pulling the thread along |
 | `trim` | Cut the thread |
 
-Every revision gets five shop checks. Its `checks` shows each measurement beside its limit, and where the worst faults are.
+Every design gets five shop checks. Its `checks` shows each measurement beside its limit, and where the worst faults are.
 
 | Check | It fails if |
 |-|-|
@@ -66,8 +77,33 @@ A revision keeps an approval of the one before it, unless this table says to rep
 | What changed | Customer | Trial |
 |-|-|-|
 | Thread colors, the number of garments, or the price | again | kept |
-| The hoop, or the fabric's speed | kept | again |
-| Any move, or the choice of fabric | again | again |
+| A placement is added, removed or renamed | again | kept, and needed for new sewing |
+| The order of the placements | kept | kept |
+| A hoop | kept | again, in that placement |
+| The fabric's speed | kept | again |
+| Any move | again | again, in that placement |
+| The choice of fabric | again | again |
+
+A trial is of the sewing, whatever its name. So a placement keeps one exactly when the revision before had an approved trial of the same moves, fabric, speed and hoop, and no rejected one. Of several, it keeps the one under its own name, or else the first.
+
+## Placements
+A revision may hold up to 8 designs, such as a chest and a back. Each follows a line `place NAME HOOP`, and is measured from that hoop's center. NAME is 1 to 30 lowercase ASCII letters, digits or hyphens, and no two are the same. The rest of the line names a hoop in the catalog. Such a submission begins with `place`, and has no `hoop` in its address. A design without `place` is one placement named `main`.
+
+- Placements share the fabric and the garments, and the price is of their total stitches. The limits on commands, threads and bytes cover them all together.
+- Each is checked as it would be alone. The revision fails any check that a placement fails, and fails `sewing_time` if their seconds together pass the limit.
+- The customer approves the whole revision once. Operators then try each placement, in any order, and name it in the verdict's `placement`, which may be left out if there's only one. One rejection makes the order `rejected`, and leaves the other verdicts standing.
+- A release covers every placement, so it waits until all of their trials are approved.
+
+A revision's `placements` has each one's `name`, `hoop`, `colors`, `stitches`, `checks` and `trial`, in the order submitted. With one placement, the revision repeats those last five as its own. With several:
+
+| The revision's | Is |
+|-|-|
+| `stitches`, `colors` | the total, and all of them in order |
+| `hoop` | null |
+| `checks` | only `failed` and the total `sewing_time` |
+| `trial` | only `status`, which is `rejected` if any is, else `pending` if any is, else `approved` |
+
+With `?placement=NAME`, `design` and `picture` give that placement alone, as if it had no `place` line, or 404 if there's none. That's also how they give a lone `main`. Otherwise the design has its `place` lines, ready to submit again, and the picture has the placements side by side, at their real sizes and under their names.
 
 ## Routes
 `REVISION` stands for `/orders/:id/revisions/:number`. Staff are the owner, designers and operators. They see every order, and a customer sees only their own.
@@ -82,16 +118,16 @@ A revision keeps an approval of the one before it, unless this table says to rep
 | `POST /orders` | designer | Opens an order for a `customer`, with a `title` |
 | `GET /orders?stage=&limit=&from=` | staff, customer | Newest first. Pass a page's `next` as `from` |
 | `GET /orders/:id` | staff, customer | Its stage, and once it's in production, the final price |
-| `POST /orders/:id/revisions?fabric=&hoop=&garments=` | designer | The body is the design |
+| `POST /orders/:id/revisions?fabric=&hoop=&garments=` | designer | The body is the design. Leave out `hoop` if it has `place` lines |
 | `GET REVISION`, `REVISION/design`, `REVISION/picture` | staff, customer | Its checks, price and approvals; its commands; an SVG |
 | `POST REVISION/approval` | customer | `approved`, true or false, and an optional `note` |
-| `POST REVISION/trial` | operator | The same, for the trial |
-| `POST REVISION/production` | operator | Releases it for sewing. It takes no body, or `{}`, and any other gets 400 |
+| `POST REVISION/trial` | operator | The same, for the trial of a `placement` |
+| `POST REVISION/production` | operator | Releases it for sewing. It takes no body, or `{}`. Any other body, or any query, gets 400 |
 | `GET /healthz` | anyone | Whether the server is up |
 
 An order's stage is `needs_design`, `failed_checks`, `needs_customer`, `needs_trial`, `rejected`, `outdated`, `ready` or `in_production`. A step that's out of turn gets 409, with the stage as its `error`, or `superseded` if there's a newer revision.
 
-If the owner changes or removes the hoop or the fabric of an order that isn't in production, it has `"outdated":true` until the design is submitted again or the change is undone. Meanwhile:
+If the owner changes or removes the fabric or any hoop of an order that isn't in production, it has `"outdated":true` until the design is submitted again or the change is undone. Meanwhile:
 - Its stage is `outdated` in place of `needs_customer`, `needs_trial` or `ready`, so `GET /orders?stage=outdated` lists what to submit again. One that's `failed_checks` or `rejected` keeps that stage.
 - Its latest revision's `steps_left` begins with `shop_checks`. Its `checks` still shows the limits that it was submitted under.
 - It can be rejected, but not approved or released. The customer waits too, because submitting again may change the price.
@@ -108,39 +144,43 @@ A write may have an `idempotency-key` header, and a retry within a day then gets
 The proofs take the store and sign-in on trust. They start from a design that has been read, and end at the values in a reply. They're about calls that return, so they don't rule out a panic or a timeout.
 
 **Proved for every design** (src/checks.stet, src/proposal.stet):
-- Each of the five shop checks fails exactly when the table above says that it does.
-- The price is the formula's, for the exact number of stitches, to the nearest cent.
+- Each of a placement's five shop checks fails exactly when the table above says that it does, in that placement's own hoop.
+- A revision fails just the checks that a placement fails, and `sewing_time` if their times together pass the limit. Each of those times is rounded up to a second.
+- The price is the formula's, for the exact number of stitches in all placements, to the nearest cent.
 
 **Proved for every route,** including any that's added later (`State.rules` in src/state.stet):
 - Only a designer opens an order or submits a revision. An order stays its customer's. Revisions are numbered from 1, and none is lost or made up, or changes in anything but its verdicts.
-- A new revision has the rates, the hoop and the fabric that the catalog has when it's saved.
-- Only the order's customer approves or rejects the look and price, and only an operator the trial. The checks come first, then the customer, then the trial. A rejection is never cleared or rewritten, and an approval gives way only to a rejection.
+- A new revision has the rates, the hoops and the fabric that the catalog has when it's saved.
+- Only the order's customer approves or rejects the look and price, and only an operator a trial. The checks come first, then the customer, then the trials. A rejection is never cleared or rewritten, and an approval gives way only to a rejection.
 - No approval is given while an order is outdated.
 - Each submission, verdict and release has the name of whoever made it, and the time.
-- A new revision keeps an approval exactly when the table above says so, and keeps no rejection. So a change of thread color alone needs the customer again, and keeps an approved trial.
-- An order goes to production only by an operator, with all five checks passed, both approvals, and its hoop and fabric still as they are in the catalog. After that it never changes.
-- Every revision is stored with the moves that its checks, its stitch count and its price came from. So the moves of an order in production fit its hoop. This proof starts from an empty store, and so doesn't cover one that has revisions from before it was written.
+- A new revision keeps an approval exactly when the table above and the rule under it say so, and keeps no rejection. So a change of thread color alone needs the customer again and keeps the approved trials, and changing one placement never costs another its trial. Neither holds for a trial whose sewing was also rejected in another placement.
+- An order goes to production only by an operator, with the customer's approval, all five checks passed and an approved trial in every placement, the total time within its limit, and its hoops and fabric still as they are in the catalog. After that it never changes.
+- Every revision is stored with the moves that its checks, its stitch count and its price came from. So in production, each placement's moves fit its hoop. This proof starts from an empty store, and so doesn't cover one that has revisions from before there were placements.
 
 **Proved of the functions that the routes call** (src/access.stet, src/privacy.stet, src/views.stet):
-- A submission, a verdict or a release is accepted exactly when the right person makes it at the right stage, and for an approval or a release, the order isn't outdated. It saves the design or the answer that it was given, and changes no other order.
+- A submission, a verdict or a release is accepted exactly when the right person makes it at the right stage, and for an approval or a release, the order isn't outdated. It saves the designs or the answer that it was given, and changes no other order. A verdict changes no other verdict.
+- A trial is looked up as the placement that was named, or as the only one, and any other name is refused.
 - An order is shown as `ready` exactly when an operator's release of its latest revision would be accepted, and the list of `ready` has only such orders.
-- A lookup gives the order, the revision or the moves and colors that were asked for, to staff and to the order's customer, and refuses everyone else. To another customer, that refusal is the same as for an order that doesn't exist. A list has only stored orders that its reader may see.
+- A lookup gives the order, the revision or the placements' moves and colors that were asked for, to staff and to the order's customer, and refuses everyone else. To another customer, that refusal is the same as for an order that doesn't exist. A list has only stored orders that its reader may see.
 - The price that a customer is shown before approving is the revision's, and is the formula's for the stitches, garments and rates that are shown with it. An order in production shows its revision's price, stitches and garments.
 
 **Checked at run time:**
 - On every write, that only the owner changes the catalog and the staff.
 - On every submission, that moves with the same SHA-256 fingerprint as earlier ones in the order are the same moves. The proofs about stored moves and kept approvals rest on that check, and not on SHA-256.
-- On every release, even of an older revision, that the stored moves have the approved fingerprint, fit the hoop and have as many stitches as were priced.
+- On every release, even of an older revision, that each placement's stored moves have the approved fingerprint, fit its hoop and have as many stitches as were priced.
 - On every write, all but the last of the rules that are proved for every route.
 
 **Only tested:**
-- That each route passes on the caller, the order, the revision and the answer that it was sent, and writes its reply correctly. The server is compared with a plain model of an order (src/model.tests), and every route is tried as every kind of caller.
-- That a release is refused if its body says anything, so that a "no" never starts production.
-- Reading a design, writing it back as text and drawing it.
+- That each route passes on the caller, the order, the revision, the placement and the answer that it was sent, and writes its reply correctly. The server is compared with a plain model of an order (src/model.tests), and every route is tried as every kind of caller.
+- That a release is refused if its body says anything or it has a query, so that a "no" never starts production.
+- Reading a design and its `place` lines, writing it back as text, drawing it, and picking out one placement to give.
+- That a revision from before there were placements is read as a lone `main`. The test starts on files that the older build wrote, in test/before_placements/.
 - The measurements as they're shown, and the counts and lists of faults. Only whether each check passes is proved.
+- A revision's `placements`, `hoop`, `colors` and `trial` as they're shown.
 - An order's title, customer's name, `outdated` and any stage but `ready` as they're shown, and whether `steps_left` has the shop checks.
 - That a retry gets the first reply, and that whoever can join can be given an order.
 - That a list of orders is complete and newest first, and that nothing in it gives away another customer's order. How long a reply takes isn't tested.
 - That each rule in `State.rules` refuses a bad change. A rule that allowed too much would still be proved.
 - Races between people, and crashes, power failures and full disks while a revision is saved.
-- Designs of the largest size, which test/run.stet takes through the built server.
+- Designs of the largest size, alone and in 2 or 8 placements, which test/run.stet takes through the built server.
