@@ -6,7 +6,7 @@ None.
 ## Rules that must always hold
 1. A design that exceeds its hoop never reaches production.
 2. Nothing is sewn on my garments until every placement has passed the shop checks in its own hoop, I've approved that look and price, and each placement has an operator's approved trial of those stitches on that fabric in that hoop.
-3. A change of thread color alone needs the customer again, but no new trial, unless that same sewing was rejected.
+3. A change of thread color alone needs the customer again, but no new trial.
 4. I pay one price, which I approved, for the exact stitches of all of that revision's placements.
 5. Nobody approves in my place, and no other customer sees my order.
 6. A revision doesn't change once it's submitted, and an order doesn't change once it's in production.
@@ -27,7 +27,7 @@ None.
 - The customer or an operator may reject a revision at any time before production, even one that's been approved. The rejection replaces that approval, leaves the other verdicts as they are, and stands until the next revision, which asks again. Once one placement is rejected, the others can still be rejected, but not approved.
 - A trial can only be approved after the customer has approved.
 - A trial's `placement` is looked up in the revision that its address names, before the stage is. So a wrong name gets 400 even if that revision has been superseded.
-- Two placements with the same sewing are each tried, but in the next revision one's approved trial serves both, unless either was rejected.
+- Two placements with the same sewing are each tried, but in the next revision one's approved trial serves both. If either was rejected, both are tried again, and a change of color doesn't get around that.
 - A release with any query is refused, even a bare `?`.
 - Any change to the entry of an order's fabric, or of any of its hoops, outdates it, even a looser limit. A change of prices doesn't.
 - A revision that fails the shop checks is saved, and can be looked at, but not approved.

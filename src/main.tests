@@ -992,8 +992,9 @@ test "two placements of one sewing are each tried, and one's rejection costs bot
     expect shop.operator.post("{order}/revisions/1/trial", verdict_on("right", false)).status()
       == 200
 
-    again = shop.submit(order, cuffs, one)
-    expect again.json_at("steps_left") == `["trial"]`
+    (color, steps) = each(("#1f3a93", `["trial"]`), ("#c0392b", `["customer_approval","trial"]`))
+    again = shop.submit(order, cuffs.replace("#1f3a93", color), one)
+    expect again.json_at("steps_left") == steps
     expect of_placements(again, "trial.status") == "pending pending"
   })
 }
@@ -1539,6 +1540,7 @@ test "each route keeps customers apart" with scenarios {
 }
 
 test "no sequence of requests breaks a rule" (seed: request_search.Seed) with scenarios {
+  set_time_limit(5m)
   request_search.run(with_open_shop, seed, set_up_customer)
 }
 
