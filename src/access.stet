@@ -351,6 +351,15 @@ pub fn State.release(edit self, tx: Tx, id: Str, number: Int) {
   @orders.put(id, released)
 }
 
+pub fn State.move_order(edit self, tx: Tx, id: Str, customer: Member) {
+  writer = @writer(tx)
+  writer.permit(:design)
+  var moved = @order(writer, id)
+  if moved.customer_id == customer.id { return }
+  moved.move_to(customer.id, customer.name) catch refusal { fail conflict(refusal) }
+  @orders.put(id, moved)
+}
+
 // A revision that never existed gets 404, where one that's been superseded goes on to get 409.
 fn State.order_with_revision(self, viewer: Viewer, id: Str, number: Int) -> Order {
   found = @order(viewer, id)

@@ -4,7 +4,7 @@ import json
 import tasks
 import server/access_test { Customer }
 import server/request_search
-import server/scenarios { BodyType, Reply, TestClient, anonymous, as_user, power_loss, start }
+import server/scenarios { BodyType, Reply, TestClient, anonymous, as_user, power_loss, start, wait }
 import server/two_worlds
 import ./catalog { Fabric, Money }
 import ./model { Catalog, Cloth, Draft, Frame, Garments, Model, Piece, Shape, Spot, Step, Thread }
@@ -1047,6 +1047,184 @@ test "a lone placement is given with its name, unless that's `main`" with scenar
   })
 }
 
+// ## Moving an order
+
+const to_bo = `{"customer":"bo"}`
+
+fn Shop.move_order(self, order: Str, customer: Str) -> Reply {
+  @designer.put("{order}/customer", json.object().put("customer", customer).finish())
+}
+
+test "a moved order is the new customer's, and is otherwise as it was" with scenarios {
+  with_server(() => {
+    (shop, bo) = (open_the_readme_shop(), sign_up("bo"))
+    order = shop.open_order()
+    before = shop.ann.get(order).body
+    wait(1m)
+    moved = shop.move_order(order, each("bo", "Bo"))
+    expect moved.status() == 200 and moved.text_at("stage") == "needs_design"
+    expect moved.body == before.replace(`"customer":"ann"`, `"customer":"bo"`)
+    expect bo.get(order).body == moved.body and shop.ann.get(order).status() == 404
+  })
+}
+
+test "the new customer gets every revision at its old price, and the earlier one gets none"
+    with scenarios {
+  with_server(() => {
+    (shop, bo) = (open_the_readme_shop(), sign_up("bo"))
+    order = shop.submitted_order(chest.replace("#1f3a93", "#c0392b"))
+    expect shop.submit(order, chest).status() == 201
+    paths = ["1", "1/design", "1/picture", "2", "2/design", "2/picture"].map(
+      end => "{order}/revisions/{end}"
+    )
+    before = paths.map(path => shop.ann.get(path).body)
+    dearer = `{"per_order":30,"per_garment":2,"per_thousand_stitches":1.25}`
+    expect shop.owner.put("/prices", dearer).status() == 200
+
+    moved = shop.move_order(order, "bo")
+    expect moved.text_at("stage") == "needs_customer" and moved.int_at("latest_revision") == 2
+    expect paths.map(path => bo.get(path).body) == before
+    for number in [1, 2] {
+      expect bo.get("{order}/revisions/{number}").json_at("price") == "105.15"
+    }
+
+    for path in paths { expect shop.ann.get(path).status() == 404 }
+
+    second = "{order}/revisions/2"
+    expect shop.ann.post("{second}/approval", yes).status() == 404
+    expect bo.post("{second}/approval", yes).status() == 200
+    expect shop.operator.post("{second}/trial", yes).status() == 200
+    released = shop.operator.post("{second}/production", "")
+    expect released.status() == 200 and released.int_at("production.stitches") == 3
+    expect released.json_at("production.price") == "105.15"
+  })
+}
+
+test "a moved order keeps its place in the lists" with scenarios {
+  with_server(() => {
+    (shop, bo) = (open_the_readme_shop(), sign_up("bo"))
+    (x, y, z) = (shop.open_order("bo"), shop.open_order("ann"), shop.open_order("bo"))
+    expect shop.move_order(y, "bo").status() == 200
+    if each(false, true) {
+      power_loss()
+      start([])
+    }
+
+    for query in ["limit=50", "stage=needs_design", "limit=1"] {
+      expect listed(bo, query) == [z, y, x] and listed(shop.designer, query) == [z, y, x]
+      expect listed(shop.ann, query).is_empty()
+    }
+  })
+}
+
+test "only a designer moves an order, and only to an account" with scenarios {
+  with_server(() => {
+    (shop, bo) = (open_the_readme_shop(), sign_up("bo"))
+    order = shop.open_order()
+    before = shop.ann.get(order).body
+    mistakes: List<Text> = [
+      `{"customer":"nobody"}`,
+      `{}`,
+      `{"customer":"bo","title":"Caps"}`,
+      `{"customer":null}`,
+      `{"customer":""}`,
+      "",
+    ]
+    for body in mistakes + [to_bo, `{"customer":"ann"}`] {
+      for other in [shop.ann, bo, shop.operator, shop.owner] {
+        for path in [order, "/orders/none"] {
+          expect other.put("{path}/customer", body).status() == 403
+        }
+      }
+
+      expect shop.designer.put("/orders/none/customer", body).status() == 404
+    }
+
+    for body in mistakes {
+      expect shop.designer.put("{order}/customer", body).status() == 400
+    }
+
+    expect anonymous().put("{order}/customer", to_bo).status() == 401
+    expect shop.ann.get(order).body == before and bo.get(order).status() == 404
+  })
+}
+
+test "a retry of a move gets its first reply, and doesn't move the order again" with scenarios {
+  with_server(() => {
+    (shop, bo) = (open_the_readme_shop(), sign_up("bo"))
+    order = shop.submitted_order(chest)
+    before = shop.ann.get(order).body
+    unmoved = shop.move_order(order, "ann")
+    expect unmoved.status() == 200 and unmoved.body == before
+
+    keyed = shop.designer.with_header("idempotency-key", "k")
+    first = keyed.put("{order}/customer", to_bo)
+    expect first.text_at("customer") == "bo" and shop.move_order(order, "ann").status() == 200
+    retry = keyed.put("{order}/customer", to_bo)
+    expect retry.status() == 200 and retry.body == first.body
+    expect shop.ann.get(order).body == before and bo.get(order).status() == 404
+  })
+}
+
+test "an order that failed its checks or is outdated keeps that stage when it's moved"
+    with scenarios {
+  with_server(() => {
+    (shop, bo) = (open_the_readme_shop(), sign_up("bo"))
+    (failed, outdated) = (shop.submitted_order(chest + "stitch 60 0"), shop.submitted_order(chest))
+    shop.set_square_hoop("small", 150)
+    for (order, stage) in [(failed, "failed_checks"), (outdated, "outdated")] {
+      expect shop.move_order(order, "bo").text_at("stage") == stage
+      expect listed(bo, "stage={stage}") == [order] and listed(shop.ann, "stage={stage}").is_empty()
+    }
+  })
+}
+
+test "a moved order keeps its trials, but isn't sewn until the new customer approves"
+    with scenarios {
+  with_server(() => {
+    (shop, bo) = (open_the_jacket_shop(), sign_up("bo"))
+    order = shop.ready_jacket()
+    first = "{order}/revisions/1"
+    before = shop.ann.get(first)
+    expect shop.move_order(order, "ann").text_at("stage") == "ready"
+    expect shop.ann.get(first).body == before.body
+
+    expect shop.move_order(order, "bo").text_at("stage") == "needs_customer"
+    expect bo.get(first).json_at("customer_approval") == `{"status":"pending"}`
+    expect bo.get(first).json_at("placements") == before.json_at("placements")
+    expect listed(shop.operator, "stage=ready").is_empty()
+    expect_conflict(shop.operator.post("{first}/production", ""), "needs_customer")
+
+    // Submitting it again doesn't bring Ann's approval back.
+    expect shop.submit(order, jacket, no_hoop).json_at("steps_left") == `["customer_approval"]`
+    expect bo.post("{order}/revisions/2/approval", yes).json_at("steps_left") == `[]`
+    expect shop.operator.post("{order}/revisions/2/production", "").status() == 200
+  })
+}
+
+test "a designer can't approve for a customer by borrowing the order" with scenarios {
+  with_server(() => {
+    shop = open_the_readme_shop()
+    order = shop.submitted_order(chest)
+    expect shop.move_order(order, "dee").status() == 200
+    expect shop.designer.post("{order}/revisions/1/approval", yes).status() == 200
+    expect shop.move_order(order, "ann").text_at("stage") == "needs_customer"
+  })
+}
+
+test "an order in production isn't moved" with scenarios {
+  with_server(() => {
+    (shop, bo) = (open_the_readme_shop(), sign_up("bo"))
+    order = shop.ready_order(chest)
+    released = shop.operator.post("{order}/revisions/1/production", "")
+    expect_conflict(shop.move_order(order, "bo"), "in_production")
+    expect shop.move_order(order, "nobody").status() == 400
+    unmoved = shop.move_order(order, "ann")
+    expect unmoved.status() == 200 and unmoved.body == released.body
+    expect shop.ann.get(order).body == released.body and bo.get(order).status() == 404
+  })
+}
+
 // ## Orders that were saved before there were placements
 
 // The last build without placements wrote these files, in README.md's shop with a large hoop too.
@@ -1505,6 +1683,7 @@ fn set_up_customer(name: Str) -> Customer {
   }
 
   (sewn, waiting) = (shop.open_order(name), shop.open_order(name))
+  for customer in ["olga", name] { expect shop.move_order(waiting, customer).status() == 200 }
   expect shop.submit(sewn, design_for(name)).status() == 201
   placed = "place chest small\n{design_for(name)}place back small\n{design_for(name)}"
   expect shop.submit(waiting, placed, no_hoop).status() == 201
@@ -1526,6 +1705,7 @@ fn set_up_customer(name: Str) -> Customer {
       "/prices",
       "/staff/*",
       "POST /orders",
+      "PUT /orders/:id/customer",
       "POST /orders/:id/revisions",
       "/orders/:id/revisions/:number/trial",
       "/orders/:id/revisions/:number/production",

@@ -204,6 +204,15 @@ pub fn Order.release(edit self, number: Int, by: Signature, is_outdated: Bool) {
   @released = by
 }
 
+// The new customer hasn't approved anything, so they're asked. A trial is of the sewing, whoever
+// it's for, and a rejection stands until the next revision.
+pub fn Order.move_to(edit self, customer_id: Str, customer_name: Str) {
+  if @released is not none { fail Refusal.wrong_stage(:in_production) }
+  @customer_id = customer_id
+  @customer_name = customer_name
+  if @latest?.customer is some(:approved(_)) { @record(:customer, :pending) }
+}
+
 // A step names its revision, so that nobody approves one that came in while they were looking.
 fn Order.refuse_unless_latest(self, number: Int) {
   if @latest?.number != number { fail Refusal.superseded }

@@ -1,7 +1,9 @@
-// The routes that open, list and show orders.
+// The routes that open, move, list and show orders.
 import error
 import json { Json }
 import server/http { Created, Reply, Request, Response, SignedIn }
+import server/members { Member }
+import server/saved_state { Tx }
 import server/verbs { Verbs }
 import ./order { Order, Stage, Title }
 import ./state { database }
@@ -11,6 +13,7 @@ pub fn add_routes(edit router: http.Router<Text>) {
   router.write("POST /orders", open)
   router.read("GET /orders", list)
   router.read("GET /orders/:id", show)
+  router.write("PUT /orders/:id/customer", move_order)
 }
 
 data NewOrder is Json { customer: Text, title: Title }
@@ -18,7 +21,7 @@ data NewOrder is Json { customer: Text, title: Title }
 fn open(caller: SignedIn<Text>, request: Request, new: NewOrder) -> Response {
   database.write(request, caller, (state, tx) => {
     state.writer(tx).permit(:design)
-    customer = error.check_field("customer", tx.members.by_name(new.customer), "has no account")
+    customer = look_up_customer(tx, new.customer)
     id = tx.new_id()
     opened = Order {
       customer_id: customer.id,
@@ -29,6 +32,29 @@ fn open(caller: SignedIn<Text>, request: Request, new: NewOrder) -> Response {
 
     state.add_order(id, opened)
     Created(views.of_order(state, id, opened)).respond()
+  })
+}
+
+fn look_up_customer(tx: Tx, name: Str) -> Member {
+  error.check_field("customer", tx.members.by_name(name), "has no account")
+}
+
+data NewCustomer is Json { customer: Text }
+
+fn move_order(
+  caller: SignedIn<Text>,
+  request: Request,
+  id: Str,
+  sent: http.Later<NewCustomer>,
+) -> Response {
+  database.write(request, caller, (state, tx) => {
+    // A wrong caller or a wrong order is reported before any mistake in the body.
+    writer = state.writer(tx)
+    writer.permit(:design)
+    _ = state.order(writer, id)
+
+    state.move_order(tx, id, look_up_customer(tx, sent.read().customer))
+    http.json_of(200, views.of_order(state, id, state.order(writer, id)))
   })
 }
 

@@ -6,6 +6,22 @@ import ./measure
 import ./order { Order, Revision, Signature, Verdict }
 import ./proposal { Placement, Proposal }
 
+// Whether an order that was already there has another customer now.
+pub fn is_moved(was: Order?, now: Order?) -> Bool {
+  was is not none
+    and (was?.customer_id != now?.customer_id or was?.customer_name != now?.customer_name)
+}
+
+// Besides the customer, all that differs is that the earlier one's approval is gone.
+pub fn keeps_the_work(was: Order, now: Order) -> Bool {
+  var expected = Order { ..was, customer_id: now.customer_id, customer_name: now.customer_name }
+  if was.latest is some(latest) and latest.customer is :approved(_) {
+    expected.latest = Revision { ..latest, customer: :pending }
+  }
+
+  now == expected
+}
+
 // An approval is given by the customer, of the proposal that's there, or else it's kept from a
 // revision that looked the same and cost the same.
 pub fn has_true_customer_approval(was: Revision?, now: Revision, is_the_customer: Bool) -> Bool {

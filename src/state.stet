@@ -3,6 +3,7 @@ part access, access_proofs, privacy
 
 import error
 import server/http
+import server/members { Member }
 import server/saved_state { Tx }
 import server/store
 import ./catalog { Fabric, Hoop, Prices }
@@ -129,12 +130,33 @@ pub State is saved_state.Stored {
     same_staff = staff.all_changes(before.staff, (_, _, _) => false)
     tx.guard_rule("only the owner appoints staff", same_staff or tx.role >= owner_role)
 
+    none_removed =
+      orders.all_changes(before.orders, (_, was, now) => was is none or now is not none)
+    kept_orders = tx.keeps_rule("an order is never removed", none_removed)
+    proved require kept_orders
+
+    is_a_designer = before.duties_of(tx.user_id).is_designer
     stays_theirs = orders.all_changes(before.orders, (_, was, now) => {
-      was is none or now?.customer_id == was?.customer_id
+      is_a_designer or not order_rules.is_moved(was, now)
     })
 
-    kept_stays_theirs = tx.keeps_rule("an order stays its customer's", stays_theirs)
+    kept_stays_theirs = tx.keeps_rule("only a designer changes whose order it is", stays_theirs)
     proved require kept_stays_theirs
+
+    none_inherited = orders.all_changes(before.orders, (_, was, now) => {
+      not order_rules.is_moved(was, now) or now?.latest?.customer is not some(:approved(_))
+    })
+
+    kept_none_inherited = tx.keeps_rule("nobody inherits a customer's approval", none_inherited)
+    proved require kept_none_inherited
+
+    moves_keep_the_work = orders.all_changes(before.orders, (_, was, now) => {
+      not order_rules.is_moved(was, now)
+        or order_rules.keeps_the_work(was else return false, now else return false)
+    })
+
+    kept_work = tx.keeps_rule("a move keeps the work that was done", moves_keep_the_work)
+    proved require kept_work
 
     // The latest revision's verdicts may change, but not what it proposes.
     history_is_fixed = superseded.all_old_rows(before.superseded, _ => false)
@@ -164,7 +186,6 @@ pub State is saved_state.Stored {
     kept_true_history = tx.keeps_rule("no earlier revision is made up", history_is_true)
     proved require kept_true_history
 
-    is_a_designer = before.duties_of(tx.user_id).is_designer
     is_designed = orders.all_changes(before.orders, (_, was, now) => {
       is_a_designer or (was is not none and was?.latest?.number == now?.latest?.number)
     })
@@ -215,8 +236,10 @@ pub State is saved_state.Stored {
     kept_rejections = tx.keeps_rule("only whoever decides a step rejects it", rejections_are_true)
     proved require kept_rejections
 
+    // What a move may do to them is in "a move keeps the work that was done".
     verdicts_stand = orders.all_changes(before.orders, (_, was, now) => {
-      order_rules.keeps_verdicts(was?.latest else return true, now?.latest else return false)
+      order_rules.is_moved(was, now)
+        or order_rules.keeps_verdicts(was?.latest else return true, now?.latest else return false)
     })
 
     kept_verdicts = tx.keeps_rule("a verdict isn't cleared or rewritten", verdicts_stand)

@@ -54,11 +54,9 @@ fn broken_by_edit(row: Order, user_id: Str, make_edit: fn(edit Order)) -> Text? 
   broken_rule(shop_with(row), user_id, 0, state => { _ = state.orders.update("1", make_edit) })
 }
 
-test "an order stays its customer's" {
-  rule = "an order stays its customer's"
-  expect broken_by_edit(samples.new_order(), "dee", row => { row.customer_id = "bo" }) == rule
+test "an order is never removed" {
   expect broken_rule(shop_with(samples.new_order()), "dee", 0, state => state.orders.remove("1"))
-    == rule
+    == "an order is never removed"
 }
 
 fn Order.edit_latest(edit self, make_edit: fn(edit Revision)) {
@@ -592,4 +590,58 @@ test "production takes every placement's checks, trial, hoop and moves" {
     == "production uses the hoop and fabric that were checked"
   expect broken_by_release(tried(jacket, both), "otto", jacket + "trim")
     == "the moves in production are those that were approved"
+}
+
+// ## Moving an order
+
+fn as_bos(row: Order) -> Order { Order { ..row, customer_id: "bo", customer_name: "bo" } }
+
+// Returns the rule that's broken if the designer moves the order to bo, and also edits it.
+fn broken_by_move(row: Order, make_edit: fn(edit Order)) -> Text? {
+  var moved = as_bos(row)
+  make_edit(edit moved)
+  broken_by_edit(row, "dee", it => { it = copy moved })
+}
+
+test "only a designer changes whose order it is" {
+  row = samples.new_order()
+  moved =
+    each(as_bos(row), Order { ..row, customer_id: "bo" }, Order { ..row, customer_name: "bo" })
+  expect broken_by_edit(row, "dee", it => { it = moved }) is none
+  for (name, role) in [("ann", 0), ("bo", 0), ("otto", 0), ("olga", owner_role)] {
+    expect broken_rule(shop_with(row), name, role, state => state.orders.put("1", moved))
+      == "only a designer changes whose order it is"
+  }
+}
+
+test "nobody inherits a customer's approval" {
+  (rule, row) = ("nobody inherits a customer's approval", samples.approved(leaf))
+  expect broken_by_move(row, _ => {}) == rule
+  expect broken_by_move(row, it => it.edit_latest(latest => { latest.customer = :pending })) is none
+
+  // Nor can a designer who is the customer approve in the change that gives the order away.
+  dees = Order { ..submitted(leaf), customer_id: "dee" }
+  expect broken_by_move(dees, it => it.edit_latest(latest => latest.customer = good("dee"))) == rule
+}
+
+test "a move keeps the work that was done" {
+  rule = "a move keeps the work that was done"
+  var row = samples.approved(leaf)
+  row.reject(:customer, decided(1), is_outdated: false)
+  expect broken_by_move(row, _ => {}) is none
+  expect broken_by_move(row, it => { it.title = "Caps" }) == rule
+  expect broken_by_move(row, it => { it.opened_at = Moment.epoch() + 1s }) == rule
+  expect broken_by_move(row, it => { it.latest = second_leaf() }) == rule
+  expect broken_by_move(row, it => it.edit_latest(latest => { latest.customer = :pending })) == rule
+  expect broken_by_move(row, it => it.edit_latest(latest => { latest.trials[0] = :pending }))
+    == rule
+
+  dearer = proposal_of(leaf, Terms { ..terms, prices: Prices { ..terms.prices, per_order: 26 } })
+  expect broken_by_move(row, it => it.edit_latest(latest => { latest.proposal = dearer })) == rule
+}
+
+test "an order in production isn't moved, even without its approval" {
+  row = Order { ..samples.approved(leaf), released: signed("otto") }
+  expect broken_by_move(row, it => it.edit_latest(latest => { latest.customer = :pending }))
+    == "production takes the checks and both approvals"
 }
