@@ -47,6 +47,7 @@
 - A name can't look like an email address, with an @ after its first character, since nothing checks whose address it is. Anyone who already has such an account has to join again to be given an order or a duty.
 - Anyone may make an account, and is a customer until the owner appoints them. The owner can design or operate only by appointing themselves, and can never approve for a customer.
 - A move is refused for its caller first (403), then its order (404), its body (400) and its stage (409). Naming the customer that an order already has gets 200 even in production.
+- If the earlier customer retries a verdict on a moved order, they get 404 and not their first reply.
 - A move leaves superseded revisions as they were, so they still show who approved or rejected them. Nothing records the move itself.
 - What a designer or an operator has done still stands after they're dismissed.
 - Accounts and orders can't be removed, and a forgotten password can't be reset.

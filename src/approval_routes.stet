@@ -22,10 +22,17 @@ fn decide_look_and_price(
   number: Int,
   answer: Answer,
 ) -> Response {
-  database.write(request, caller, (state, tx) => {
+  response = database.write(request, caller, (state, tx) => {
     state.decide(tx, id, number, :customer, answer.approved, answer.note)
     http.json_of(200, views.look_up_revision(state, state.writer(tx), id, number))
   })
+
+  // A retry's stored reply shows the revision, and the order may since have been moved.
+  if response.is_repeat {
+    _ = database.read(request, state => state.order(state.viewer(caller), id))
+  }
+
+  response
 }
 
 data TrialAnswer is Json { approved: Bool, note: Note = "", placement: Text? }

@@ -1212,6 +1212,27 @@ test "a designer can't approve for a customer by borrowing the order" with scena
   })
 }
 
+test "the earlier customer can't see a moved order by repeating an old request" with scenarios {
+  with_server(() => {
+    (shop, bo) = (open_the_readme_shop(), sign_up("bo"))
+    (order, kept) = (shop.submitted_order(chest), shop.submitted_order(chest))
+    (approval, answer) = ("{order}/revisions/1/approval", each(yes, no))
+    keyed = shop.ann.with_header("idempotency-key", "moved")
+    other_keyed = shop.ann.with_header("idempotency-key", "kept")
+    expect keyed.post(approval, answer).json_at("price") == "105.15"
+    other = other_keyed.post("{kept}/revisions/1/approval", answer)
+
+    expect shop.move_order(order, "bo").status() == 200
+    retry = keyed.post(approval, answer)
+    expect retry.status() == 404
+    expect retry.body == bo.post("{kept}/revisions/1/approval", answer).body
+
+    // The move doesn't cost her the first reply about an order that's still hers.
+    other_retry = other_keyed.post("{kept}/revisions/1/approval", answer)
+    expect other_retry.status() == 200 and other_retry.body == other.body
+  })
+}
+
 test "an order in production isn't moved" with scenarios {
   with_server(() => {
     (shop, bo) = (open_the_readme_shop(), sign_up("bo"))
