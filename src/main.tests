@@ -7,7 +7,9 @@ import server/request_search
 import server/scenarios { BodyType, Reply, TestClient, anonymous, as_user, power_loss, start, wait }
 import server/two_worlds
 import ./catalog { Fabric, Money }
-import ./model { Catalog, Cloth, Draft, Frame, Garments, Model, Piece, Shape, Spot, Step, Thread }
+import ./model {
+  Account, Catalog, Cloth, Draft, Frame, Garments, Model, Piece, Shape, Spot, Step, Thread,
+}
 import ./samples { leaf }
 
 fn with_server(scene: fn()) {
@@ -1202,6 +1204,19 @@ test "a moved order keeps its trials, but isn't sewn until the new customer appr
   })
 }
 
+test "a rejection outlasts a move, until the next revision" with scenarios {
+  with_server(() => {
+    (shop, bo) = (open_the_readme_shop(), sign_up("bo"))
+    order = shop.submitted_order(chest)
+    (decider, step) = each((shop.ann, "approval"), (shop.operator, "trial"))
+    rejected = decider.post("{order}/revisions/1/{step}", no)
+    expect shop.move_order(order, "bo").text_at("stage") == "rejected"
+    expect bo.get("{order}/revisions/1").body == rejected.body
+    expect_conflict(bo.post("{order}/revisions/1/approval", yes), "rejected")
+    expect shop.submit(order, chest).status() == 201 and shop.stage(order) == "needs_customer"
+  })
+}
+
 test "a designer can't approve for a customer by borrowing the order" with scenarios {
   with_server(() => {
     shop = open_the_readme_shop()
@@ -1306,6 +1321,16 @@ test "an old order is one placement named `main`, whose trial a jacket's chest k
   })
 }
 
+test "an old order can be moved, and keeps its trial" with scenarios {
+  with_old_orders((shop, ready, sewn) => {
+    bo = sign_up("bo")
+    expect_conflict(shop.move_order(sewn, "bo"), "in_production")
+    expect shop.move_order(ready, "bo").text_at("stage") == "needs_customer"
+    expect bo.post("{ready}/revisions/1/approval", yes).text_at("trial.note") == "Lies flat"
+    expect listed(bo, "stage=ready") == [ready]
+  })
+}
+
 // ## The server against a plain model
 
 // Each revision changes one thing at most, so that approvals are often kept.
@@ -1331,6 +1356,7 @@ type Action =
   | revise_and_approve(Change)
   | decide(offset: Offset, step: Step, is_approved: Bool)
   | release(Offset)
+  | move_to(Account)
   | raise_prices
   | widen_hoop
   | speed_up_denim
@@ -1376,18 +1402,23 @@ fn Shop.enter(self, catalog: Catalog) {
   expect @owner.put("/prices", prices.finish()).status() == 200
 }
 
+// Whoever the model says is the order's customer, and then the other one.
+fn Shop.customer_and_stranger(self, bo: TestClient, plain: Model) -> (TestClient, TestClient) {
+  if plain.customer == :ann { (@ann, bo) } else { (bo, @ann) }
+}
+
 // Takes the action on the server and in the model, and expects the same status from each.
-fn Shop.act(self, order: Str, edit plain: Model, action: Action) {
+fn Shop.act(self, bo: TestClient, order: Str, edit plain: Model, action: Action) {
   match action {
     :revise(change) => {
       draft = changed(plain.versions.last()?.draft else Draft {}, change)
       expect @submit(order, draft.text(), draft.choices()).status() == plain.submit(draft)
     }
     :revise_and_approve(change) => {
-      @act(order, edit plain, :revise(change))
-      @act(order, edit plain, :decide(0, :customer, true))
+      @act(bo, order, edit plain, :revise(change))
+      @act(bo, order, edit plain, :decide(0, :customer, true))
       for spot in plain.versions[plain.versions.size - 1].draft.pieces.map(piece => piece.spot) {
-        @act(order, edit plain, :decide(0, :trial(spot), true))
+        @act(bo, order, edit plain, :decide(0, :trial(spot), true))
       }
     }
     :decide(offset, step, is_approved) => {
@@ -1396,7 +1427,7 @@ fn Shop.act(self, order: Str, edit plain: Model, action: Action) {
       answer = json.object().put("approved", is_approved).put("note", note)
       path = "{order}/revisions/{number}"
       reply = match step {
-        :customer => @ann.post("{path}/approval", answer.finish())
+        :customer => @customer_and_stranger(bo, plain).0.post("{path}/approval", answer.finish())
         :trial(none) => @operator.post("{path}/trial", answer.finish())
         :trial(some(spot)) =>
           @operator.post("{path}/trial", answer.put("placement", spot.name).finish())
@@ -1414,6 +1445,7 @@ fn Shop.act(self, order: Str, edit plain: Model, action: Action) {
       expect reply.status() == plain.release(number)
       if reply.status() == 409 { expect_conflict(reply, plain.conflict(number)) }
     }
+    :move_to(account) => expect @move_order(order, account.name).status() == plain.move_to(account)
     :raise_prices => plain.catalog.per_order += 1
     :widen_hoop => plain.catalog.small_width += 1
     :speed_up_denim => plain.catalog.denim_speed += 1
@@ -1428,24 +1460,28 @@ fn Shop.act(self, order: Str, edit plain: Model, action: Action) {
     @enter(plain.catalog)
   }
 
-  shown = @ann.get(order)
+  (customer, stranger) = @customer_and_stranger(bo, plain)
+  expect stranger.get(order).status() == 404 and not listed(stranger, "limit=50").has(order)
+  shown = customer.get(order)
+  expect shown.text_at("customer") == plain.customer.name
   expect shown.text_at("stage") == plain.stage()
   expect shown.int_at("latest_revision") == plain.versions.size
   expect shown.json_at("outdated") == "{plain.is_outdated()}"
-  expect model.stages.filter(stage => listed(@ann, "stage={stage}").has(order)) == [plain.stage()]
+  expect model.stages.filter(stage => listed(customer, "stage={stage}").has(order))
+    == [plain.stage()]
 }
 
-fn Shop.expect_history(self, order: Str, plain: Model) {
+fn Shop.expect_history(self, customer: TestClient, order: Str, plain: Model) {
   for at, version in plain.versions {
     (path, draft) = ("{order}/revisions/{at + 1}", version.draft)
-    (shown, price) = (@ann.get(path), "{Money.units(version.cents())}")
+    (shown, price) = (customer.get(path), "{Money.units(version.cents())}")
     expect shown.int_at("number") == at + 1 and shown.int_at("garments") == draft.garments
     expect shown.json_at("price") == price
     expect shown.text_at("customer_approval.status") == version.customer.name
     expect shown.text_at("trial.status") == version.trial().name
     expect shown.json_at("steps_left") == json.encode(plain.steps_left(at + 1))
     expect @operator.get("{path}/design").body == draft.text()
-    drawing = @ann.get("{path}/picture")
+    drawing = customer.get("{path}/picture")
     expect drawing.contains("L60 0") == draft.pieces.any(piece => piece.shape == :long)
     expect shown.int_at("placements.size") == draft.pieces.size
     for i, piece in draft.pieces {
@@ -1459,8 +1495,8 @@ fn Shop.expect_history(self, order: Str, plain: Model) {
     }
 
     if plain.is_sewn and at + 1 == plain.versions.size {
-      expect @ann.get(order).json_at("production.price") == price
-      expect @ann.get(order).int_at("production.garments") == draft.garments
+      expect customer.get(order).json_at("production.price") == price
+      expect customer.get(order).int_at("production.garments") == draft.garments
     }
   }
 }
@@ -1469,7 +1505,7 @@ test "the server agrees with a plain model of an order" (extra: Extra, actions: 
     with scenarios {
   set_time_limit(5m)
   with_server(() => {
-    shop = open_the_shop()
+    (shop, bo) = (open_the_shop(), sign_up("bo"))
     var plain = Model {}
     shop.enter(plain.catalog)
     twill = Fabric { ..samples.fabric, max_sewing_minutes: 1 }
@@ -1480,14 +1516,14 @@ test "the server agrees with a plain model of an order" (extra: Extra, actions: 
 
     // It starts from an approved revision, and ends by trying to release whatever it has come to.
     for spot in Spot.all[1..1 + extra] {
-      shop.act(order, edit plain, :revise(:add_or_remove(spot)))
+      shop.act(bo, order, edit plain, :revise(:add_or_remove(spot)))
     }
 
-    shop.act(order, edit plain, :revise_and_approve(:none_at_all))
-    for action in actions { shop.act(order, edit plain, action) }
-    shop.act(order, edit plain, :release(0))
+    shop.act(bo, order, edit plain, :revise_and_approve(:none_at_all))
+    for action in actions { shop.act(bo, order, edit plain, action) }
+    shop.act(bo, order, edit plain, :release(0))
 
-    shop.expect_history(order, plain)
+    shop.expect_history(shop.customer_and_stranger(bo, plain).0, order, plain)
     shop.enter(Catalog {})  // A change to the catalog outdates the bystander too.
     expect shop.ann.get("{bystander}/revisions/1").body == untouched
   })
@@ -1588,6 +1624,37 @@ test "verdicts on two placements that race are both kept, and a release waits fo
         } else {
           ("pending rejected", [409, 200, 409])
         }
+    }
+  })
+}
+
+test "an approval that races with a move never counts for the new customer" with scenarios {
+  with_server(() => {
+    (shop, bo) = (open_the_shop(), sign_up("bo"))
+    order = shop.submitted_order(leaf)
+    statuses = simulate(only: [], () => tasks.map_index(2, i => match i {
+      0 => shop.ann.post("{order}/revisions/1/approval", yes).status()
+      else => shop.move_order(order, "bo").status()
+    }))
+
+    expect statuses == [200, 200] or statuses == [404, 200]
+    expect bo.get(order).text_at("stage") == "needs_customer"
+  })
+}
+
+test "when a release races with a move, just one of them happens" with scenarios {
+  with_server(() => {
+    (shop, bo) = (open_the_shop(), sign_up("bo"))
+    order = shop.ready_order()
+    statuses = simulate(only: [], () => tasks.map_index(2, i => match i {
+      0 => shop.operator.post("{order}/revisions/1/production", "").status()
+      else => shop.move_order(order, "bo").status()
+    }))
+
+    if shop.stage(order) == "in_production" {
+      expect statuses == [200, 409] and shop.ann.get(order).status() == 200
+    } else {
+      expect statuses == [409, 200] and bo.get(order).text_at("stage") == "needs_customer"
     }
   })
 }

@@ -103,7 +103,10 @@ fn Version.trial_for(self, spot: Spot, sewing: Str) -> Trial {
   if good.first() is some((_, first)) { first } else { Trial {} }
 }
 
+pub type Account = ann | bo
+
 pub data Model {
+  customer: Account = :ann,
   catalog: Catalog = Catalog {},
   versions: List<Version> = [],
   is_sewn: Bool = false,
@@ -193,5 +196,16 @@ pub fn Model.release(edit self, number: Int) -> Int {
   if number < 1 or number > @versions.size { return 404 }
   if number < @versions.size or @stage() != "ready" { return 409 }
   @is_sewn = true
+  200
+}
+
+pub fn Model.move_to(edit self, customer: Account) -> Int {
+  if customer == @customer { return 200 }
+  if @is_sewn { return 409 }
+  @customer = customer
+  if edit @versions.last() is some(latest) and latest.customer == :approved {
+    latest.customer = :pending
+  }
+
   200
 }

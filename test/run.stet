@@ -109,7 +109,7 @@ fn placements(count: Int, commands: Int) -> Text {
 }
 
 fn sew_the_largest_placements(olga: web.Client, ann: web.Client, count: Int) {
-  id = send(olga, "POST", "/orders", `{"customer":"ann","title":"Coats"}`).at("id").text()
+  id = send(olga, "POST", "/orders", `{"customer":"olga","title":"Coats"}`).at("id").text()
   path: Url = "/orders/{id}/revisions?fabric=canvas&garments=40"
   commands = 500_000 / count
   too_many = web.Request {
@@ -123,6 +123,9 @@ fn sew_the_largest_placements(olga: web.Client, ann: web.Client, count: Int) {
   padded = "\n".repeat((16 << 20) - design.size) + design
   revision = json.parse(olga.post(path, :bytes("text/plain", padded)).body)
   check(revision.at("number").int() == 1, "the refused one left no revision")
+
+  // It was opened for the wrong account, so Ann sees it only from here on.
+  _ = send(olga, "PUT", "/orders/{id}/customer", `{"customer":"ann"}`)
   check(ann.get("/orders/{id}/revisions/1/design").body == design.bytes, "each design is intact")
   lines = ann.get("/orders/{id}/revisions/1/picture").body.count(byte => byte == 'L')
   check(lines == 2 * count * (commands - 4), "each is drawn")
