@@ -352,6 +352,32 @@ pub fn State.release(edit self, tx: Tx, id: Str, number: Int) {
 }
 
 pub fn State.move_order(edit self, tx: Tx, id: Str, customer: Member) {
+  spec was = (old @orders).row(id)
+  spec is_already_theirs = was?.customer_id == customer.id
+
+  claim succeeds
+    == ((old self).duties_of(tx.user_id).is_designer
+      and was is some(row)
+      and (is_already_theirs or row.released is none))
+  claim if fails or is_already_theirs { identical(self, old self) }
+  claim if succeeds and not is_already_theirs {
+    @orders.row(id) is some(now)
+      and now.customer_id == customer.id
+      and now.customer_name == customer.name
+  }
+
+  // It changes no design, no price and no other order.
+  claim identical(self, State { ..old self, orders: @orders })
+  claim @orders.row(id)?.latest?.proposal == was?.latest?.proposal
+  claim every other: Text {
+    other == id or @orders.row(other) == (old @orders).row(other)
+  }
+
+  // Nobody is handed an order that could be sewn before they've had their say.
+  claim if succeeds and not is_already_theirs and @orders.row(id) is some(now) {
+    not @may_release(now)
+  }
+
   writer = @writer(tx)
   writer.permit(:design)
   var moved = @order(writer, id)
