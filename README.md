@@ -105,6 +105,14 @@ A revision's `placements` has each one's `name`, `hoop`, `colors`, `stitches`, `
 
 With `?placement=NAME`, `design` and `picture` give that placement alone, as if it had no `place` line, or 404 if there's none. That's also how they give a lone `main`. Otherwise the design has its `place` lines, ready to submit again, and the picture has the placements side by side, at their real sizes and under their names.
 
+## Moving an order
+If an order was opened for the wrong account, a designer sends `{"customer":"bo"}` to `PUT /orders/:id/customer`. The new customer then sees it and all of its revisions, and to the earlier one it's like any other customer's order. It can be moved again, or back. Naming the customer that it already has changes nothing.
+
+- It keeps its id, title, `opened_at` and place in a list. Its revisions keep their numbers, designs, checks, prices and trials.
+- The earlier customer's approval of the latest revision is dropped, even if the order is later moved back. So an order that was `needs_trial` or `ready` is `needs_customer` again.
+- A rejection stands, whoever gave it, until the design is submitted again.
+- An order in production can't change hands, and gets 409.
+
 ## Routes
 `REVISION` stands for `/orders/:id/revisions/:number`. Staff are the owner, designers and operators. They see every order, and a customer sees only their own.
 
@@ -118,6 +126,7 @@ With `?placement=NAME`, `design` and `picture` give that placement alone, as if 
 | `POST /orders` | designer | Opens an order for a `customer`, with a `title` |
 | `GET /orders?stage=&limit=&from=` | staff, customer | Newest first. Pass a page's `next` as `from` |
 | `GET /orders/:id` | staff, customer | Its stage, and once it's in production, the final price |
+| `PUT /orders/:id/customer` | designer | Moves the order to another `customer`, and answers with the order |
 | `POST /orders/:id/revisions?fabric=&hoop=&garments=` | designer | The body is the design. Leave out `hoop` if it has `place` lines |
 | `GET REVISION`, `REVISION/design`, `REVISION/picture` | staff, customer | Its checks, price and approvals; its commands; an SVG |
 | `POST REVISION/approval` | customer | `approved`, true or false, and an optional `note` |
@@ -133,11 +142,11 @@ If the owner changes or removes the fabric or any hoop of an order that isn't in
 - It can be rejected, but not approved or released. The customer waits too, because submitting again may change the price.
 - The approvals that it has aren't lost. They count again if the change is undone, and a new revision keeps or repeats them by the table above.
 
-A write may have an `idempotency-key` header, and a retry within a day then gets the first reply. That doesn't cover the four routes for accounts, so if the reply to one of those is lost, log in.
+A write may have an `idempotency-key` header, and a retry within a day then gets the first reply. That doesn't cover the four routes for accounts, so if the reply to one of those is lost, log in. Nor does it show an order to a customer from whom it has since been moved.
 
 ## Limits to know about
 - **The shop checks don't see a loop of thread.** A stitch is as long as the straight line between its holes, so an untrimmed jump 40 mm out and back passes as a 1 mm stitch. Look for loops at the trial.
-- **Whoever joins first gets a name,** and two names can look alike. So ask the customer for theirs before you open an order, since one that's opened for the wrong account can't be moved or removed.
+- **Whoever joins first gets a name,** and two names can look alike. So ask the customer for theirs before you open an order. The wrong account sees the order until you move it, which you have to do before it goes to production.
 - **An owner can't be dismissed.** One who leaves the shop, or whose password is stolen, keeps the role.
 
 ## What's proved, and what's tested
@@ -149,9 +158,10 @@ The proofs take the store and sign-in on trust. They start from a design that ha
 - The price is the formula's, for the exact number of stitches in all placements, to the nearest cent.
 
 **Proved for every route,** including any that's added later (`State.rules` in src/state.stet):
-- Only a designer opens an order or submits a revision. An order stays its customer's. Revisions are numbered from 1, and none is lost or made up, or changes in anything but its verdicts.
+- Only a designer opens an order, submits a revision or changes whose order it is. No order is removed. Revisions are numbered from 1, and none is lost or made up, or changes in anything but its verdicts.
+- A move drops the earlier customer's approval of the latest revision, so nobody inherits one. It changes nothing else in the order but its customer.
 - A new revision has the rates, the hoops and the fabric that the catalog has when it's saved.
-- Only the order's customer approves or rejects the look and price, and only an operator a trial. The checks come first, then the customer, then the trials. A rejection is never cleared or rewritten, and an approval gives way only to a rejection.
+- Only the order's customer approves or rejects the look and price, and only an operator a trial. The checks come first, then the customer, then the trials. A rejection is never cleared or rewritten, and an approval gives way only to a rejection or, if it's the customer's, to a move.
 - No approval is given while an order is outdated.
 - Each submission, verdict and release has the name of whoever made it, and the time.
 - A new revision keeps an approval exactly when the table above and the rule under it say so, and keeps no rejection. So a change of thread color alone needs the customer again and keeps the approved trials, and changing one placement never costs another its trial. Neither holds for a trial whose sewing was also rejected in another placement.
@@ -160,6 +170,7 @@ The proofs take the store and sign-in on trust. They start from a design that ha
 
 **Proved of the functions that the routes call** (src/access.stet, src/privacy.stet, src/views.stet):
 - A submission, a verdict or a release is accepted exactly when the right person makes it at the right stage, and for an approval or a release, the order isn't outdated. It saves the designs or the answer that it was given, and changes no other order. A verdict changes no other verdict.
+- A move is accepted exactly when a designer makes it, and the order exists and either isn't in production or is already that customer's. It gives the order to the account that it was given, and changes no design, no price and no other order. One that's refused, or that names the same customer, changes nothing.
 - A trial is looked up as the placement that was named, or as the only one, and any other name is refused.
 - An order is shown as `ready` exactly when an operator's release of its latest revision would be accepted, and the list of `ready` has only such orders.
 - A lookup gives the order, the revision or the placements' moves and colors that were asked for, to staff and to the order's customer, and refuses everyone else. To another customer, that refusal is the same as for an order that doesn't exist. A list has only stored orders that its reader may see.
@@ -172,15 +183,15 @@ The proofs take the store and sign-in on trust. They start from a design that ha
 - On every write, all but the last of the rules that are proved for every route.
 
 **Only tested:**
-- That each route passes on the caller, the order, the revision, the placement and the answer that it was sent, and writes its reply correctly. The server is compared with a plain model of an order (src/model.tests), and every route is tried as every kind of caller.
+- That each route passes on the caller, the order, the revision, the placement, the account and the answer that it was sent, and writes its reply correctly. The server is compared with a plain model of an order (src/model.tests), and every route is tried as every kind of caller.
 - That a release is refused if its body says anything or it has a query, so that a "no" never starts production.
 - Reading a design and its `place` lines, writing it back as text, drawing it, and picking out one placement to give.
 - That a revision from before there were placements is read as a lone `main`. The test starts on files that the older build wrote, in test/before_placements/.
 - The measurements as they're shown, and the counts and lists of faults. Only whether each check passes is proved.
 - A revision's `placements`, `hoop`, `colors` and `trial` as they're shown.
 - An order's title, customer's name, `outdated` and any stage but `ready` as they're shown, and whether `steps_left` has the shop checks.
-- That a retry gets the first reply, and that whoever can join can be given an order.
-- That a list of orders is complete and newest first, and that nothing in it gives away another customer's order. How long a reply takes isn't tested.
+- That a retry gets the first reply, unless that would show a moved order to its earlier customer, and that whoever can join can be given an order.
+- That a list of orders is complete and newest first, even after a move, and that nothing in it gives away another customer's order. How long a reply takes isn't tested.
 - That each rule in `State.rules` refuses a bad change. A rule that allowed too much would still be proved.
 - Races between people, and crashes, power failures and full disks while a revision is saved.
 - Designs of the largest size, alone and in 2 or 8 placements, which test/run.stet takes through the built server.
