@@ -150,10 +150,12 @@ A write may have an `idempotency-key` header, and a retry within a day then gets
 - **An owner can't be dismissed.** One who leaves the shop, or whose password is stolen, keeps the role.
 
 ## What's proved, and what's tested
-The proofs take the store and sign-in on trust. They start from a design that has been read, and end at the values in a reply. They're about calls that return, so they don't rule out a panic or a timeout.
+The proofs take the store and sign-in on trust. They start from a design that has been read, and cover only those values in a reply that are named below. They don't rule out a panic or a timeout. Two more limits apply throughout:
+- "The customer" is whoever has the order at that moment. Nothing stops a designer from moving an order to their own account and approving it there.
+- That a revision's checks, stitch count and price agree with its stored moves is proved from an empty store. So it isn't proved for a store that has revisions from before there were placements.
 
 **Proved for every design** (src/checks.stet, src/proposal.stet):
-- Each of a placement's five shop checks fails exactly when the table above says that it does, in that placement's own hoop.
+- Each of a placement's five shop checks fails exactly when the table of checks says that it does, in that placement's own hoop.
 - A revision fails just the checks that a placement fails, and `sewing_time` if their times together pass the limit. Each of those times is rounded up to a second.
 - The price is the formula's, for the exact number of stitches in all placements, to the nearest cent.
 
@@ -161,19 +163,21 @@ The proofs take the store and sign-in on trust. They start from a design that ha
 - Only a designer opens an order, submits a revision or changes whose order it is. No order is removed. Revisions are numbered from 1, and none is lost or made up, or changes in anything but its verdicts.
 - A move drops the earlier customer's approval of the latest revision, so nobody inherits one. It changes nothing else in the order but its customer.
 - A new revision has the rates, the hoops and the fabric that the catalog has when it's saved.
-- Only the order's customer approves or rejects the look and price, and only an operator a trial. The checks come first, then the customer, then the trials. A rejection is never cleared or rewritten, and an approval gives way only to a rejection or, if it's the customer's, to a move.
-- No approval is given while an order is outdated.
-- Each submission, verdict and release has the name of whoever made it, and the time.
-- A new revision keeps an approval exactly when the table above and the rule under it say so, and keeps no rejection. So a change of thread color alone needs the customer again and keeps the approved trials, and changing one placement never costs another its trial. Neither holds for a trial whose sewing was also rejected in another placement.
+- Only the order's customer approves or rejects the look and price, and only an operator a trial.
+- The customer approves only after the checks have passed, and an operator only after the customer. No approval is given while an order is outdated.
+- Within a revision, a rejection is final. An approval can only be replaced by a rejection or, if it's the customer's, dropped by a move.
+- Each submission, verdict and release is stored with the name of whoever made it, and the time.
+- A new revision keeps an approval exactly when the table of changes under "Designs" and the rule below it say so, and keeps no rejection.
+- So a change of thread color alone always needs the customer again. It costs no placement its approved trial, and nor does a change to another placement, unless that same sewing was also rejected.
 - An order goes to production only by an operator, with the customer's approval, all five checks passed and an approved trial in every placement, the total time within its limit, and its hoops and fabric still as they are in the catalog. After that it never changes.
-- Every revision is stored with the moves that its checks, its stitch count and its price came from. So in production, each placement's moves fit its hoop. This proof starts from an empty store, and so doesn't cover one that has revisions from before there were placements.
+- Every revision is stored with the moves that its checks, its stitch count and its price came from. So in production, each placement's moves fit its hoop.
 
 **Proved of the functions that the routes call** (src/access.stet, src/privacy.stet, src/views.stet):
 - A submission, a verdict or a release is accepted exactly when the right person makes it at the right stage, and for an approval or a release, the order isn't outdated. It saves the designs or the answer that it was given, and changes no other order. A verdict changes no other verdict.
 - A move is accepted exactly when a designer makes it, and the order exists and either isn't in production or is already that customer's. It gives the order to the account that it was given, and changes no design, no price and no other order. One that's refused, or that names the same customer, changes nothing.
-- A trial is looked up as the placement that was named, or as the only one, and any other name is refused.
+- An operator's verdict goes to the placement that it names, or to the only one if it names none. Any other name is refused.
 - An order is shown as `ready` exactly when an operator's release of its latest revision would be accepted, and the list of `ready` has only such orders.
-- A lookup gives the order, the revision or the placements' moves and colors that were asked for, to staff and to the order's customer, and refuses everyone else. To another customer, that refusal is the same as for an order that doesn't exist. A list has only stored orders that its reader may see.
+- Staff and the order's customer get the order, the revision or the designs that they ask to see. Anyone else is refused, just as for an order that doesn't exist. A list has only stored orders that its reader may see.
 - The price that a customer is shown before approving is the revision's, and is the formula's for the stitches, garments and rates that are shown with it. An order in production shows its revision's price, stitches and garments.
 
 **Checked at run time:**
@@ -183,14 +187,16 @@ The proofs take the store and sign-in on trust. They start from a design that ha
 - On every write, all but the last of the rules that are proved for every route.
 
 **Only tested:**
-- That each route passes on the caller, the order, the revision, the placement, the account and the answer that it was sent, and writes its reply correctly. The server is compared with a plain model of an order (src/model.tests), and every route is tried as every kind of caller.
+- That each route passes on the caller, the order, the revision, the placement, the account, the fabric, the hoop, the number of garments and the answer that it was sent, and writes its reply correctly. The server is compared with a plain model of an order (src/model.tests), and every route is tried as every kind of caller.
 - That a release is refused if its body says anything or it has a query, so that a "no" never starts production.
 - Reading a design and its `place` lines, writing it back as text, drawing it, and picking out one placement to give.
 - That a revision from before there were placements is read as a lone `main`. The test starts on files that the older build wrote, in test/before_placements/.
 - The measurements as they're shown, and the counts and lists of faults. Only whether each check passes is proved.
-- A revision's `placements`, `hoop`, `colors` and `trial` as they're shown.
+- A revision's `placements`, `fabric`, `hoop`, `colors`, `customer_approval` and `trial` as they're shown, and every name, time and note that's shown with a step.
 - An order's title, customer's name, `outdated` and any stage but `ready` as they're shown, and whether `steps_left` has the shop checks.
-- That a retry gets the first reply, unless that would show a moved order to its earlier customer, and that whoever can join can be given an order.
+- That a retry gets the first reply. It's refused instead if it would show a moved order to its earlier customer, and may be if the owner has since taken away one of the caller's duties.
+- That a refused verdict tells another customer nothing about the order.
+- That whoever can join can be given an order.
 - That a list of orders is complete and newest first, even after a move, and that nothing in it gives away another customer's order. How long a reply takes isn't tested.
 - That each rule in `State.rules` refuses a bad change. A rule that allowed too much would still be proved.
 - Races between people, and crashes, power failures and full disks while a revision is saved.
