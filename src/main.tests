@@ -1227,6 +1227,37 @@ test "a designer can't approve for a customer by borrowing the order" with scena
   })
 }
 
+test "an order isn't moved to anyone who is then staff" with scenarios {
+  with_server(() => {
+    shop = open_the_readme_shop()
+    order = shop.submitted_order(chest)
+    expect shop.ann.post("{order}/revisions/1/approval", yes).status() == 200
+    for name in ["dee", "otto", "olga", "Olga"] {
+      refused = shop.move_order(order, name)
+      expect refused.status() == 400 and refused.text_at("field") == "customer"
+    }
+
+    shown = shop.ann.get(order)
+    expect shown.text_at("customer") == "ann" and shown.text_at("stage") == "needs_trial"
+
+    expect shop.owner.put("/staff/otto", dismissed).status() == 200
+    expect shop.move_order(order, "otto").text_at("customer") == "otto"
+  })
+}
+
+test "an order can be opened for staff, and left with them or moved to a customer" with scenarios {
+  with_server(() => {
+    (shop, bo) = (open_the_readme_shop(), sign_up("bo"))
+    opened = shop.designer.post("/orders", `{"customer":"dee","title":"Aprons"}`)
+    expect opened.status() == 201
+    order = "/orders/{opened.text_at("id")}"
+    unmoved = shop.move_order(order, "dee")
+    expect unmoved.status() == 200 and unmoved.body == opened.body
+    expect shop.move_order(order, "bo").status() == 200 and bo.get(order).status() == 200
+    expect shop.move_order(order, "dee").status() == 400
+  })
+}
+
 test "the earlier customer can't see a moved order by repeating an old request" with scenarios {
   with_server(() => {
     (shop, bo) = (open_the_readme_shop(), sign_up("bo"))
