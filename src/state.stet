@@ -143,6 +143,18 @@ pub State is saved_state.Stored {
     kept_stays_theirs = tx.keeps_rule("only a designer changes whose order it is", stays_theirs)
     proved require kept_stays_theirs
 
+    // Whoever is given an order approves it, so staff could otherwise sew it on their own word.
+    none_go_to_staff = orders.all_changes(before.orders, (_, was, now) => {
+      if not order_rules.is_moved(was, now) { return true }
+      id = now?.customer_id else return false
+      duties = before.duties_of(id)
+      not (duties.is_designer or duties.is_operator)
+        and (tx.members.get(id)?.role else 0) < owner_role
+    })
+
+    kept_from_staff = tx.keeps_rule("an order isn't moved to staff", none_go_to_staff)
+    proved require kept_from_staff
+
     none_inherited = orders.all_changes(before.orders, (_, was, now) => {
       not order_rules.is_moved(was, now) or now?.latest?.customer is not some(:approved(_))
     })

@@ -614,6 +614,13 @@ test "only a designer changes whose order it is" {
   }
 }
 
+test "an order isn't moved to staff" {
+  (row, name) = (samples.new_order(), each("dee", "otto"))
+  moved = Order { ..row, customer_id: name, customer_name: name }
+  expect broken_by_edit(row, "dee", it => { it = copy moved }) == "an order isn't moved to staff"
+  expect broken_rule(shop_with(row), "dee", 0, state => state.add_order("2", moved)) is none
+}
+
 test "nobody inherits a customer's approval" {
   (rule, row) = ("nobody inherits a customer's approval", samples.approved(leaf))
   expect broken_by_move(row, _ => {}) == rule
