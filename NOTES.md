@@ -1,9 +1,7 @@
 # Notes
 
 ## Open questions about the spec
-- **Should an order in production be movable?** The ticket on moves makes no exception, but rule 6 does. So today that move gets 409 `in_production`, and the wrong account goes on seeing the order.
-- **Should the earlier customer's approval outlast a move?** By rules 2 and 5 it can't count for the new customer. So today the move is taken, and that approval is dropped for good, even if the order is moved back. The trials are kept.
-- **Should the earlier customer's rejection outlast a move?** Today it stands until the next revision, as any rejection does. So the designer submits again, at that day's rates, and the new customer can read the rejection's name and note.
+None.
 
 ## Rules that must always hold
 1. A design that exceeds its hoop never reaches production.
@@ -16,7 +14,7 @@
 8. No approval is given, and nothing is released, while an order is outdated.
 9. An order that's listed as `ready` is one that an operator can release at that moment.
 10. Changing one placement never costs another its approved trial, unless that same sewing was rejected.
-11. Only a designer changes whose order it is.
+11. Only a designer changes whose order it is, and never to an owner, a designer or an operator.
 12. A move changes no design, no price and no other order.
 
 ## Other rules
@@ -46,7 +44,7 @@
 - Nothing says where on the garment a placement goes, so nothing checks whether two overlap.
 - A name can't look like an email address, with an @ after its first character, since nothing checks whose address it is. Anyone who already has such an account has to join again to be given an order or a duty.
 - Anyone may make an account, and is a customer until the owner appoints them. The owner can design or operate only by appointing themselves, and can never approve for a customer.
-- A move is refused for its caller first (403), then its order (404), its body (400) and its stage (409). Naming the customer that an order already has gets 200 even in production.
+- A move is refused for its caller first (403), then its order (404), its body or a name that's staff's (400) and its stage (409). Naming the customer that an order already has gets 200 even in production.
 - If the earlier customer retries a verdict on a moved order, they get 404 and not their first reply.
 - A move leaves superseded revisions as they were, so they still show who approved or rejected them. Nothing records the move itself.
 - What a designer or an operator has done still stands after they're dismissed.

@@ -111,6 +111,7 @@ If an order was opened for the wrong account, a designer sends `{"customer":"bo"
 - It keeps its id, title, `opened_at` and place in a list. Its revisions keep their numbers, designs, checks, prices and trials.
 - The earlier customer's approval of the latest revision is dropped, even if the order is later moved back. So an order that was `needs_trial` or `ready` is `needs_customer` again.
 - A rejection stands, whoever gave it, until the design is submitted again.
+- A move to anyone who is then an owner, a designer or an operator gets 400, as a name with no account does. An order can still be opened for one of them.
 - An order in production can't change hands, and gets 409.
 
 ## Routes
@@ -147,11 +148,12 @@ A write may have an `idempotency-key` header, and a retry within a day then gets
 ## Limits to know about
 - **The shop checks don't see a loop of thread.** A stitch is as long as the straight line between its holes, so an untrimmed jump 40 mm out and back passes as a 1 mm stitch. Look for loops at the trial.
 - **Whoever joins first gets a name,** and two names can look alike. So ask the customer for theirs before you open an order. The wrong account sees the order until you move it, which you have to do before it goes to production.
+- **Nothing can tell a designer's second account from a customer's.** A designer who joins under another name can move an order to it and approve it there. So can one who is also an owner, with a colleague whom they dismiss first.
 - **An owner can't be dismissed.** One who leaves the shop, or whose password is stolen, keeps the role.
 
 ## What's proved, and what's tested
 The proofs take the store and sign-in on trust. They start from a design that has been read, and cover only those values in a reply that are named below. They don't rule out a panic or a timeout. Two more limits apply throughout:
-- "The customer" is whoever has the order at that moment. Nothing stops a designer from moving an order to their own account and approving it there.
+- "The customer" is whoever has the order at that moment. That may be a designer's second account.
 - That a revision's checks, stitch count and price agree with its stored moves is proved from an empty store. So it isn't proved for a store that has revisions from before there were placements.
 
 **Proved for every design** (src/checks.stet, src/proposal.stet):
@@ -161,6 +163,7 @@ The proofs take the store and sign-in on trust. They start from a design that ha
 
 **Proved for every route,** including any that's added later (`State.rules` in src/state.stet):
 - Only a designer opens an order, submits a revision or changes whose order it is. No order is removed. Revisions are numbered from 1, and none is lost or made up, or changes in anything but its verdicts.
+- No order is moved to an account that's then an owner, a designer or an operator.
 - A move drops the earlier customer's approval of the latest revision, so nobody inherits one. It changes nothing else in the order but its customer.
 - A new revision has the rates, the hoops and the fabric that the catalog has when it's saved.
 - Only the order's customer approves or rejects the look and price, and only an operator a trial.
@@ -174,7 +177,7 @@ The proofs take the store and sign-in on trust. They start from a design that ha
 
 **Proved of the functions that the routes call** (src/access.stet, src/privacy.stet, src/views.stet):
 - A submission, a verdict or a release is accepted exactly when the right person makes it at the right stage, and for an approval or a release, the order isn't outdated. It saves the designs or the answer that it was given, and changes no other order. A verdict changes no other verdict.
-- A move is accepted exactly when a designer makes it, and the order exists and either isn't in production or is already that customer's. It gives the order to the account that it was given, and changes no design, no price and no other order. One that's refused, or that names the same customer, changes nothing.
+- A move is accepted exactly when a designer makes it, the order exists, and either it's already that account's, or it isn't in production and the account isn't staff. It gives the order to the account that it was given, and changes no design, no price and no other order. One that's refused, or that names the same customer, changes nothing.
 - An operator's verdict goes to the placement that it names, or to the only one if it names none. Any other name is refused.
 - An order is shown as `ready` exactly when an operator's release of its latest revision would be accepted, and the list of `ready` has only such orders.
 - Staff and the order's customer get the order, the revision or the designs that they ask to see. Anyone else is refused, just as for an order that doesn't exist. A list has only stored orders that its reader may see.

@@ -21,6 +21,10 @@ pub fn State.appoint(edit self, member_id: Str, duties: Duties) {
 // The ids of those who have a duty.
 pub fn State.staff_ids(self) -> List<Text> { @staff.all().keys() }
 
+fn is_owner(tx: Tx, member_id: Str) -> Bool {
+  tx.members.get(member_id) is some(member) and member.role >= owner_role
+}
+
 // ## Callers
 
 // Who is asking. Only this module can make one, so a handler can't ask as someone else.
@@ -354,11 +358,14 @@ pub fn State.release(edit self, tx: Tx, id: Str, number: Int) {
 pub fn State.move_order(edit self, tx: Tx, id: Str, customer: Member) {
   spec was = (old @orders).row(id)
   spec is_already_theirs = was?.customer_id == customer.id
+  spec duties = (old self).duties_of(customer.id)
+  spec role = tx.members.get(customer.id)?.role else 0
+  spec is_staff = duties.is_designer or duties.is_operator or role >= owner_role
 
   claim succeeds
     == ((old self).duties_of(tx.user_id).is_designer
       and was is some(row)
-      and (is_already_theirs or row.released is none))
+      and (is_already_theirs or (not is_staff and row.released is none)))
   claim if fails or is_already_theirs { identical(self, old self) }
   claim if succeeds and not is_already_theirs {
     @orders.row(id) is some(now)
@@ -382,6 +389,10 @@ pub fn State.move_order(edit self, tx: Tx, id: Str, customer: Member) {
   writer.permit(:design)
   var moved = @order(writer, id)
   if moved.customer_id == customer.id { return }
+  if is_owner(tx, customer.id) or @duties_of(customer.id) != Duties {} {
+    fail error.with_field(error.bad_request("an order can't be moved to staff"), "customer")
+  }
+
   moved.move_to(customer.id, customer.name) catch refusal { fail conflict(refusal) }
   @orders.put(id, moved)
 }

@@ -1217,11 +1217,11 @@ test "a rejection outlasts a move, until the next revision" with scenarios {
   })
 }
 
-test "a designer can't approve for a customer by borrowing the order" with scenarios {
+test "a designer can't approve for a customer by having the order first" with scenarios {
   with_server(() => {
     shop = open_the_readme_shop()
-    order = shop.submitted_order(chest)
-    expect shop.move_order(order, "dee").status() == 200
+    order = shop.open_order("dee")
+    expect shop.submit(order, chest).status() == 201
     expect shop.designer.post("{order}/revisions/1/approval", yes).status() == 200
     expect shop.move_order(order, "ann").text_at("stage") == "needs_customer"
   })
@@ -1285,7 +1285,7 @@ test "an order in production isn't moved" with scenarios {
     order = shop.ready_order(chest)
     released = shop.operator.post("{order}/revisions/1/production", "")
     expect_conflict(shop.move_order(order, "bo"), "in_production")
-    expect shop.move_order(order, "nobody").status() == 400
+    for name in ["nobody", "otto"] { expect shop.move_order(order, name).status() == 400 }
     unmoved = shop.move_order(order, "ann")
     expect unmoved.status() == 200 and unmoved.body == released.body
     expect shop.ann.get(order).body == released.body and bo.get(order).status() == 404
@@ -1673,6 +1673,20 @@ test "an approval that races with a move never counts for the new customer" with
   })
 }
 
+test "a move that races with an appointment is taken before it or not at all" with scenarios {
+  with_server(() => {
+    (shop, _) = (open_the_shop(), sign_up("bo"))
+    order = shop.submitted_order(leaf)
+    statuses = simulate(only: [], () => tasks.map_index(2, i => match i {
+      0 => shop.owner.put("/staff/bo", as_operator).status()
+      else => shop.move_order(order, "bo").status()
+    }))
+
+    is_moved = shop.owner.get(order).text_at("customer") == "bo"
+    expect statuses == if is_moved { [200, 200] } else { [200, 400] }
+  })
+}
+
 test "when a release races with a move, just one of them happens" with scenarios {
   with_server(() => {
     (shop, bo) = (open_the_shop(), sign_up("bo"))
@@ -1801,8 +1815,8 @@ fn set_up_customer(name: Str) -> Customer {
     ann: log_in(name),
   }
 
-  (sewn, waiting) = (shop.open_order(name), shop.open_order(name))
-  for customer in ["olga", name] { expect shop.move_order(waiting, customer).status() == 200 }
+  (sewn, waiting) = (shop.open_order(name), shop.open_order("olga"))
+  expect shop.move_order(waiting, name).status() == 200
   expect shop.submit(sewn, design_for(name)).status() == 201
   placed = "place chest small\n{design_for(name)}place back small\n{design_for(name)}"
   expect shop.submit(waiting, placed, no_hoop).status() == 201

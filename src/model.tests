@@ -103,7 +103,7 @@ fn Version.trial_for(self, spot: Spot, sewing: Str) -> Trial {
   if good.first() is some((_, first)) { first } else { Trial {} }
 }
 
-pub type Account = ann | bo
+pub type Account = ann | bo | dee | otto | olga  // The last three are staff.
 
 pub data Model {
   customer: Account = :ann,
@@ -201,6 +201,7 @@ pub fn Model.release(edit self, number: Int) -> Int {
 
 pub fn Model.move_to(edit self, customer: Account) -> Int {
   if customer == @customer { return 200 }
+  if customer is :dee | :otto | :olga { return 400 }
   if @is_sewn { return 409 }
   @customer = customer
   if edit @versions.last() is some(latest) and latest.customer == :approved {
