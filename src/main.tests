@@ -766,7 +766,6 @@ test "outdated orders are listed newest first, in pages, whatever they waited fo
   with_server(() => {
     shop = open_the_readme_shop()
     shop.set_square_hoop("large", 200)
-    in_large = "fabric=denim&hoop=large&garments=40"
     (a, b) = (shop.ready_order(chevron), shop.ready_order(chevron, in_large))
     (c, d) = (shop.submitted_order(chevron), shop.submitted_order(chevron))
     expect shop.ann.post("{d}/revisions/1/approval", yes).status() == 200
@@ -1046,6 +1045,97 @@ test "a lone placement is given with its name, unless that's `main`" with scenar
     expect shop.ann.get("{order}/revisions/1/picture").body.contains("<text") == (name == "chest")
     expect shop.ann.post("{order}/revisions/1/approval", yes).status() == 200
     expect shop.operator.post("{order}/revisions/1/trial", yes).text_at("trial.by") == "otto"
+  })
+}
+
+// ## Taking back an approval that a later revision kept
+
+const in_large = "fabric=denim&hoop=large&garments=40"
+const red_chest = chest.replace("#1f3a93", "#c0392b")
+const wide_chest = chest.replace("stitch 3 4", "stitch 3 5")
+const puckered = `{"approved":false,"note":"Puckered in the wash"}`
+
+test "a late rejection of a trial stops the revision that kept it" with scenarios {
+  with_server(() => {
+    shop = open_the_jacket_shop()
+    order = shop.ready_order(chest)
+    (first, second) = ("{order}/revisions/1", "{order}/revisions/2")
+    expect shop.submit(order, red_chest).status() == 201
+    expect shop.ann.post("{second}/approval", yes).status() == 200
+    before = shop.ann.get(first)
+
+    keyed = shop.operator.with_header("idempotency-key", "k")
+    rejected = keyed.post("{first}/trial", puckered)
+    expect rejected.status() == 200 and rejected.int_at("number") == 2
+    expect rejected.text_at("trial.status") == "rejected" and rejected.int_at("trial.revision") == 2
+    expect rejected.text_at("trial.note") == "Puckered in the wash"
+    expect shop.stage(order) == "rejected"
+    expect_conflict(shop.operator.post("{second}/production", ""), "rejected")
+    expect shop.ann.get(first).body == before.body and before.text_at("trial.status") == "approved"
+
+    expect keyed.post("{first}/trial", puckered).body == rejected.body
+    expect_conflict(shop.operator.post("{first}/trial", puckered), "superseded")
+    expect shop.submit(order, red_chest).json_at("steps_left") == `["trial"]`
+  })
+}
+
+test "the customer can take back an approval at any revision that kept it" with scenarios {
+  with_server(() => {
+    (shop, bo) = (open_the_jacket_shop(), sign_up("bo"))
+    order = shop.submitted_order(chest)
+    expect shop.ann.post("{order}/revisions/1/approval", yes).status() == 200
+    expect shop.submit(order, chest, in_large).status() == 201
+    expect shop.submit(order, chest).int_at("customer_approval.revision") == 1
+
+    approval = "{order}/revisions/{each(1, 2)}/approval"
+    expect_conflict(shop.ann.post(approval, yes), "superseded")
+    expect bo.post(approval, no).status() == 404
+    expect shop.designer.post(approval, no).status() == 403
+    rejected = shop.ann.post(approval, no)
+    expect rejected.status() == 200 and rejected.int_at("number") == 3
+    expect rejected.int_at("customer_approval.revision") == 3 and shop.stage(order) == "rejected"
+  })
+}
+
+test "a late rejection reaches every placement that kept the trial, and no other" with scenarios {
+  with_server(() => {
+    shop = open_the_jacket_shop()
+    (order, same_back) = (shop.open_order(), "place back large\n{wide_chest}")
+    _ = shop.revise_and_approve(order, "place chest small\n{chest}{same_back}")
+    cuffs = "place left small\n{chest}place right small\n{chest}"
+    expect shop.submit(order, cuffs + same_back, no_hoop).status() == 201
+
+    trial = "{order}/revisions/1/trial"
+    expect shop.operator.post(trial, verdict_on("left", false)).status() == 400
+    rejected = shop.operator.post(trial, verdict_on("chest", false))
+    expect rejected.status() == 200 and rejected.int_at("number") == 2
+    expect of_placements(rejected, "trial.status") == "rejected rejected approved"
+  })
+}
+
+test "a late rejection is refused if the approval wasn't kept, or the order is in production"
+    with scenarios {
+  with_server(() => {
+    shop = open_the_jacket_shop()
+    (changed, restored, sewn) =
+      (shop.ready_order(chest), shop.ready_order(chest), shop.ready_order(chest))
+    for order in [changed, restored] { expect shop.submit(order, wide_chest).status() == 201 }
+    shop.approve_the_rest(restored, shop.submit(restored, chest))
+    shop.approve_the_rest(sewn, shop.submit(sewn, red_chest))
+    expect shop.operator.post("{sewn}/revisions/2/production", "").status() == 200
+
+    cases: List<(Text, Int, Text)> = [
+      (changed, 2, "needs_customer"),
+      (restored, 3, "ready"),
+      (sewn, 2, "in_production"),
+    ]
+    for (order, latest, stage) in cases {
+      paths = ["{order}/revisions/1", "{order}/revisions/{latest}"]
+      before = paths.map(path => shop.ann.get(path).body)
+      expect_conflict(shop.ann.post("{order}/revisions/1/approval", no), "superseded")
+      expect_conflict(shop.operator.post("{order}/revisions/1/trial", no), "superseded")
+      expect paths.map(path => shop.ann.get(path).body) == before and shop.stage(order) == stage
+    }
   })
 }
 
