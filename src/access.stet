@@ -273,6 +273,14 @@ pub fn State.trial_named(self, viewer: Viewer, id: Str, number: Int, name: Text?
   :trial(error.check_field("placement", found, "isn't in the revision"))
 }
 
+spec fn is_answer(verdict: Verdict?, is_approved: Bool, note: Note) -> Bool {
+  match verdict {
+    none | some(:pending) => false
+    some(:approved(decision)) => is_approved and decision.note == note
+    some(:rejected(decision)) => not is_approved and decision.note == note
+  }
+}
+
 pub fn State.decide(
   edit self,
   tx: Tx,
@@ -288,13 +296,18 @@ pub fn State.decide(
     :trial(_) => (old self).duties_of(tx.user_id).is_operator
   }
 
+  spec earlier = (old @superseded).row((id, number))
+
+  // Until the release, an approval that still counts can be taken back at any revision that had it.
   claim succeeds
     == (may_decide
       and was is some(row)
       and row.released is none
       and row.latest is some(latest)
-      and 1 <= number == latest.number
-      and if is_approved {
+      and 1 <= number <= latest.number
+      and if number < latest.number {
+        not is_approved and latest.still_has(earlier, approval)
+      } else if is_approved {
         latest.is_ready_for(approval) and (old self).is_current(latest)
       } else {
         latest.verdict(approval) is not some(:rejected(_))
@@ -303,16 +316,25 @@ pub fn State.decide(
   // It saves the answer that was given, and leaves the other verdicts and other orders alone.
   claim if succeeds {
     @orders.differs_only_at(old @orders, id)
+      and was?.latest is some(before)
       and @orders.row(id)?.latest is some(latest)
-      and match latest.verdict(approval) {
-        none | some(:pending) => false
-        some(:approved(decision)) => is_approved and decision.note == note
-        some(:rejected(decision)) => not is_approved and decision.note == note
-      }
-      and every other: Approval {
-        other == approval or was?.latest?.verdict(other) == latest.verdict(other)
+      and every step: Approval {
+        is_meant = if number < before.number {
+          before.has_at(step, earlier, approval)
+        } else {
+          step == approval
+        }
+
+        if is_meant {
+          is_answer(latest.verdict(step), is_approved, note)
+        } else {
+          latest.verdict(step) == before.verdict(step)
+        }
       }
   }
+
+  // Nothing can be sewn after a no that was taken.
+  claim if succeeds and not is_approved and @orders.row(id) is some(now) { not @may_release(now) }
 
   writer = @writer(tx)
   if approval is :trial(_) { writer.permit(:operate) }

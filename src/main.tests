@@ -1470,7 +1470,7 @@ type Change =
 type Position = Int where 0 <= it <= 2
 
 // The revision that a step names, counted from the latest.
-type Offset = Int where -1 <= it <= 1
+type Offset = Int where -3 <= it <= 1
 
 type Action =
   | revise(Change)
@@ -1557,7 +1557,8 @@ fn Shop.act(self, bo: TestClient, order: Str, edit plain: Model, action: Action)
       expect reply.status() == plain.decide(number, step, is_approved, note)
       if reply.status() == 409 { expect_conflict(reply, plain.conflict(number)) }
       if reply.status() == 200 {
-        expect reply.json_at("steps_left") == json.encode(plain.steps_left(number))
+        expect reply.int_at("number") == plain.versions.size
+        expect reply.json_at("steps_left") == json.encode(plain.steps_left(plain.versions.size))
       }
     }
     :release(offset) => {
@@ -1598,7 +1599,7 @@ fn Shop.expect_history(self, customer: TestClient, order: Str, plain: Model) {
     (shown, price) = (customer.get(path), "{Money.units(version.cents())}")
     expect shown.int_at("number") == at + 1 and shown.int_at("garments") == draft.garments
     expect shown.json_at("price") == price
-    expect shown.text_at("customer_approval.status") == version.customer.name
+    expect shown.text_at("customer_approval.status") == version.customer.answer.name
     expect shown.text_at("trial.status") == version.trial().name
     expect shown.json_at("steps_left") == json.encode(plain.steps_left(at + 1))
     expect @operator.get("{path}/design").body == draft.text()
@@ -1622,9 +1623,7 @@ fn Shop.expect_history(self, customer: TestClient, order: Str, plain: Model) {
   }
 }
 
-test "the server agrees with a plain model of an order" (extra: Extra, actions: Actions)
-    with scenarios {
-  set_time_limit(5m)
+fn expect_agreement(extra: Extra, actions: [Action]) {
   with_server(() => {
     (shop, bo) = (open_the_shop(), sign_up("bo"))
     var plain = Model {}
@@ -1648,6 +1647,27 @@ test "the server agrees with a plain model of an order" (extra: Extra, actions: 
     shop.enter(Catalog {})  // A change to the catalog outdates the bystander too.
     expect shop.ann.get("{bystander}/revisions/1").body == untouched
   })
+}
+
+test "the server agrees with a plain model of an order" (extra: Extra, actions: Actions)
+    with scenarios {
+  set_time_limit(5m)
+  expect_agreement(extra, actions)
+}
+
+type Changes = List<Change> where 1 <= it.size <= 3
+
+// Every revision is approved in full, so only the rejection can keep the order from being sewn.
+test "a rejection of any revision stops just what still has that approval" (
+  extra: Extra,
+  changes: Changes,
+  offset: Offset,
+  step: Step,
+) with scenarios {
+  set_time_limit(5m)
+  var actions = changes.map(change => Action.revise_and_approve(change))
+  actions.push(:decide(offset, step, false))
+  expect_agreement(extra, actions)
 }
 
 // ## Races and failures

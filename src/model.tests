@@ -56,10 +56,10 @@ pub data Catalog { per_order: Int = 25, small_width: Int = 100, denim_speed: Int
 
 pub type Answer = pending | approved | rejected
 
-// The note tells one trial from another.
-pub data Trial { answer: Answer = :pending, note: Text = "" }
+// Verdicts are numbered as they're given, and one that's kept keeps its number.
+pub data Verdict { answer: Answer = :pending, note: Text = "", serial: Int = 0 }
 
-pub data Version { draft: Draft, catalog: Catalog, customer: Answer, trials: List<Trial> }
+pub data Version { draft: Draft, catalog: Catalog, customer: Verdict, trials: List<Verdict> }
 
 pub fn Version.cents(self) -> Int {
   stitches = @draft.pieces.sum(piece => if piece.shape == :long { 3 } else { 2 })
@@ -94,13 +94,13 @@ fn Version.is_current_in(self, catalog: Catalog) -> Bool {
   @draft.pieces.all(piece => @sewing(piece, @catalog) == @sewing(piece, catalog))
 }
 
-fn Version.trial_for(self, spot: Spot, sewing: Str) -> Trial {
+fn Version.trial_for(self, spot: Spot, sewing: Str) -> Verdict {
   all = List.filled_by(@trials.size, at => (@draft.pieces[at], @trials[at]))
   same = all.filter(((piece, _)) => @sewing(piece, @catalog) == sewing)
-  if same.any(((_, trial)) => trial.answer == :rejected) { return Trial {} }
+  if same.any(((_, trial)) => trial.answer == :rejected) { return Verdict {} }
   good = same.filter(((_, trial)) => trial.answer == :approved)
   if good.first_where(((piece, _)) => piece.spot == spot) is some((_, own)) { return own }
-  if good.first() is some((_, first)) { first } else { Trial {} }
+  if good.first() is some((_, first)) { first } else { Verdict {} }
 }
 
 pub type Account = ann | bo | dee | otto | olga  // The last three are staff.
@@ -109,6 +109,7 @@ pub data Model {
   customer: Account = :ann,
   catalog: Catalog = Catalog {},
   versions: List<Version> = [],
+  verdicts_given: Int = 0,
   is_sewn: Bool = false,
 }
 
@@ -121,9 +122,9 @@ pub fn Model.stage(self) -> Text {
   if @is_sewn { return "in_production" }
   latest = @versions.last() else return "needs_design"
   if latest.fails_checks() { return "failed_checks" }
-  if latest.customer == :rejected or latest.trial() == :rejected { return "rejected" }
+  if latest.customer.answer == :rejected or latest.trial() == :rejected { return "rejected" }
   if @is_outdated() { return "outdated" }
-  if latest.customer == :pending { return "needs_customer" }
+  if latest.customer.answer == :pending { return "needs_customer" }
   if latest.trial() == :pending { "needs_trial" } else { "ready" }
 }
 
@@ -138,7 +139,7 @@ pub fn Model.steps_left(self, number: Int) -> List<Text> {
     steps.push("shop_checks")
   }
 
-  if version.customer != :approved { steps.push("customer_approval") }
+  if version.customer.answer != :approved { steps.push("customer_approval") }
   if version.trial() != :approved { steps.push("trial") }
   steps
 }
@@ -152,12 +153,12 @@ pub fn Model.conflict(self, number: Int) -> Text {
 
 pub fn Model.submit(edit self, draft: Draft) -> Int {
   if @is_sewn { return 409 }
-  trials = draft.pieces.map(_ => Trial {})
-  var next = Version { draft, catalog: @catalog, customer: :pending, trials }
+  trials = draft.pieces.map(_ => Verdict {})
+  var next = Version { draft, catalog: @catalog, customer: Verdict {}, trials }
   if @versions.last() is some(was) {
     same_look = was.draft.looks() == draft.looks() and was.draft.cloth == draft.cloth
     same_bill = was.draft.garments == draft.garments and was.cents() == next.cents()
-    if was.customer == :approved and same_look and same_bill { next.customer = :approved }
+    if was.customer.answer == :approved and same_look and same_bill { next.customer = was.customer }
     next.trials = draft.pieces.map(piece => was.trial_for(piece.spot, next.sewing(piece, @catalog)))
   }
 
@@ -177,16 +178,32 @@ pub fn Model.decide(edit self, number: Int, step: Step, is_approved: Bool, note:
     :trial(none) => if draft.pieces.size == 1 { 0 } else { return 400 }
   }
 
-  if number < @versions.size or @is_sewn { return 409 }
-  is_due = @stage() == if step == :customer { "needs_customer" } else { "needs_trial" }
-  edit latest = @versions[number - 1]
-  was = if tried is some(at) { latest.trials[at].answer } else { latest.customer }
-  if was == :rejected or (is_approved and (was == :approved or not is_due)) { return 409 }
+  if @is_sewn { return 409 }
+  named = @versions[number - 1]
+  was = if tried is some(at) { named.trials[at] } else { named.customer }
+  @verdicts_given += 1
   answer: Answer = if is_approved { :approved } else { :rejected }
-  if tried is some(at) {
-    latest.trials[at] = Trial { answer, note }
-  } else {
-    latest.customer = answer
+  given = Verdict { answer, note, serial: @verdicts_given }
+  if number < @versions.size {
+    return if not is_approved and was.answer == :approved { @take_back(was, given) } else { 409 }
+  }
+
+  is_due = @stage() == if step == :customer { "needs_customer" } else { "needs_trial" }
+  if was.answer == :rejected or (is_approved and (was.answer == :approved or not is_due)) {
+    return 409
+  }
+
+  edit latest = @versions[number - 1]
+  if tried is some(at) { latest.trials[at] = given } else { latest.customer = given }
+  200
+}
+
+fn Model.take_back(edit self, approval: Verdict, rejection: Verdict) -> Int {
+  edit latest = @versions[@versions.size - 1]
+  if latest.customer != approval and not latest.trials.has(approval) { return 409 }
+  if latest.customer == approval { latest.customer = rejection }
+  for edit trial in latest.trials {
+    if trial == approval { trial = rejection }
   }
 
   200
@@ -204,8 +221,8 @@ pub fn Model.move_to(edit self, customer: Account) -> Int {
   if customer is :dee | :otto | :olga { return 400 }
   if @is_sewn { return 409 }
   @customer = customer
-  if edit @versions.last() is some(latest) and latest.customer == :approved {
-    latest.customer = :pending
+  if edit @versions.last() is some(latest) and latest.customer.answer == :approved {
+    latest.customer = Verdict {}
   }
 
   200

@@ -32,6 +32,23 @@ spec fn Revision.has_approved(self, at: Int, sewing: Sewing) -> Bool {
   @trials.get(at) is some(:approved(_)) and @proposal.sewing(at) == sewing
 }
 
+// Whether this revision has, anywhere, the very approval that `earlier` has as its `approval`.
+pub spec fn Revision.still_has(self, earlier: Revision?, approval: Approval) -> Bool {
+  @has_at(:customer, earlier, approval)
+    or any at in 0..@trials.size { @has_at(:trial(at), earlier, approval) }
+}
+
+pub spec fn Revision.has_at(self, step: Approval, earlier: Revision?, approval: Approval) -> Bool {
+  was = earlier else return false
+  was.verdict(approval) is some(:approved(given))
+    and @verdict(step) == Verdict.approved(given)
+    and match (approval, step) {
+      (:customer, :customer) => true
+      (:trial(from), :trial(at)) => was.proposal.sewing(from) == @proposal.sewing(at)
+      else => false
+    }
+}
+
 pub proof fn color_alone_needs_the_customer_but_no_trial(
   was: Revision,
   first: [Placed],
