@@ -16,6 +16,7 @@ None.
 10. Changing one placement never costs another its approved trial, unless that same sewing was rejected.
 11. Only a designer changes whose order it is, and never to an owner, a designer or an operator.
 12. A move changes no design, no price and no other order.
+13. Nothing is sewn on an approval that was taken back before the release.
 
 ## Other rules
 - The shop checks are automatic, and nobody can waive one. To allow more, the owner changes the fabric's limits.
@@ -27,6 +28,7 @@ None.
 - Whoever joins first gets a name, so the designer asks the customer for theirs.
 - An owner can't be dismissed.
 - The customer or an operator may reject a revision at any time before production, even one that's been approved. The rejection replaces that approval, leaves the other verdicts as they are, and stands until the next revision, which asks again. Once one placement is rejected, the others can still be rejected, but not approved.
+- A rejection of an earlier revision takes back only the approval that the named step has there. So it gets 409 `superseded` if that step was pending or rejected there, or if the latest revision has only a twin's trial of the same sewing. In data from before decisions recorded their placement, twins' trials with the same operator, note and millisecond count as one.
 - A trial can only be approved after the customer has approved.
 - A trial's `placement` is looked up in the revision that its address names, before the stage is. So a wrong name gets 400 even if that revision has been superseded.
 - Two placements with the same sewing are each tried, but in the next revision one's approved trial serves both. If either was rejected, both are tried again, and a change of color doesn't get around that.

@@ -86,6 +86,8 @@ A revision keeps an approval of the one before it, unless this table says to rep
 
 A trial is of the sewing, whatever its name. So a placement keeps one exactly when the revision before had an approved trial of the same moves, fabric, speed and hoop, and no rejected one. Of several, it keeps the one under its own name, or else the first.
 
+An approval that was kept can be taken back at any revision that has it. If the latest revision still has that very approval, a rejection of the earlier one is taken as if it had been sent to the latest, and the reply is the latest. For a trial, that's in every placement that kept it, whatever its name now. Earlier revisions stay as they were. Any other step on an earlier revision gets 409 `superseded`, and so does this one once the order is in production.
+
 ## Placements
 A revision may hold up to 8 designs, such as a chest and a back. Each follows a line `place NAME HOOP`, and is measured from that hoop's center. NAME is 1 to 30 lowercase ASCII letters, digits or hyphens, and no two are the same. The rest of the line names a hoop in the catalog. Such a submission begins with `place`, and has no `hoop` in its address. A design without `place` is one placement named `main`.
 
@@ -135,7 +137,7 @@ If an order was opened for the wrong account, a designer sends `{"customer":"bo"
 | `POST REVISION/production` | operator | Releases it for sewing. It takes no body, or `{}`. Any other body, or any query, gets 400 |
 | `GET /healthz` | anyone | Whether the server is up |
 
-An order's stage is `needs_design`, `failed_checks`, `needs_customer`, `needs_trial`, `rejected`, `outdated`, `ready` or `in_production`. A step that's out of turn gets 409, with the stage as its `error`, or `superseded` if there's a newer revision.
+An order's stage is `needs_design`, `failed_checks`, `needs_customer`, `needs_trial`, `rejected`, `outdated`, `ready` or `in_production`. A step that's out of turn gets 409, with the stage as its `error`, or `superseded` if there's a newer revision and it doesn't take back an approval that was kept.
 
 If the owner changes or removes the fabric or any hoop of an order that isn't in production, it has `"outdated":true` until the design is submitted again or the change is undone. Meanwhile:
 - Its stage is `outdated` in place of `needs_customer`, `needs_trial` or `ready`, so `GET /orders?stage=outdated` lists what to submit again. One that's `failed_checks` or `rejected` keeps that stage.
@@ -176,7 +178,8 @@ The proofs take the store and sign-in on trust. They start from a design that ha
 - Every revision is stored with the moves that its checks, its stitch count and its price came from. So in production, each placement's moves fit its hoop.
 
 **Proved of the functions that the routes call** (src/access.stet, src/privacy.stet, src/views.stet):
-- A submission, a verdict or a release is accepted exactly when the right person makes it at the right stage, and for an approval or a release, the order isn't outdated. It saves the designs or the answer that it was given, and changes no other order. A verdict changes no other verdict.
+- A submission, a verdict on the latest revision or a release is accepted exactly when the right person makes it at the right stage, and for an approval or a release, the order isn't outdated. It saves the designs or the answer that it was given, and changes no other order. A verdict changes no other verdict.
+- A rejection of an earlier revision is accepted exactly when the right person makes it, the order isn't in production, and the latest revision still has that approval. It's saved everywhere that the latest has it, and nowhere else. No order can be released just after a rejection was accepted.
 - A move is accepted exactly when a designer makes it, the order exists, and either it's already that account's, or it isn't in production and the account isn't staff. It gives the order to the account that it was given, and changes no design, no price and no other order. One that's refused, or that names the same customer, changes nothing.
 - An operator's verdict goes to the placement that it names, or to the only one if it names none. Any other name is refused.
 - An order is shown as `ready` exactly when an operator's release of its latest revision would be accepted, and the list of `ready` has only such orders.

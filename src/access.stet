@@ -281,6 +281,7 @@ spec fn is_answer(verdict: Verdict?, is_approved: Bool, note: Note) -> Bool {
   }
 }
 
+// Returns the number of the revision that got the verdict, which is always the latest.
 pub fn State.decide(
   edit self,
   tx: Tx,
@@ -289,7 +290,7 @@ pub fn State.decide(
   approval: Approval,
   is_approved: Bool,
   note: Note,
-) {
+) -> Int {
   spec was = (old @orders).row(id)
   spec may_decide = match approval {
     :customer => was?.customer_id == tx.user_id
@@ -318,6 +319,7 @@ pub fn State.decide(
     @orders.differs_only_at(old @orders, id)
       and was?.latest is some(before)
       and @orders.row(id)?.latest is some(latest)
+      and result == latest.number
       and every step: Approval {
         is_meant = if number < before.number {
           before.has_at(step, earlier, approval)
@@ -343,19 +345,25 @@ pub fn State.decide(
     fail error.forbidden("only the order's customer can do that")
   }
 
+  latest_number = decided.latest?.number else panic("it has that revision")
   decision = Decision { revision: number, by: signature(tx), note }
   is_outdated = @is_outdated(decided)
   {
     if is_approved {
-      decided.approve(approval, decision, is_outdated)
+      position: Size? = if approval is :trial(at) { at } else { none }
+      decided.approve(approval, Decision { ..decision, position }, is_outdated)
+    } else if number < latest_number {
+      named = @revision(writer, id, number)
+      decided.take_back(named, approval, Decision { ..decision, revision: latest_number })
     } else {
       decided.reject(approval, decision, is_outdated)
     }
-  } catch refusal {
+  } catch Refusal(refusal) {
     fail conflict(refusal)
   }
 
   @orders.put(id, decided)
+  latest_number
 }
 
 pub fn State.release(edit self, tx: Tx, id: Str, number: Int) {

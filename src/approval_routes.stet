@@ -23,8 +23,8 @@ fn decide_look_and_price(
   answer: Answer,
 ) -> Response {
   response = database.write(request, caller, (state, tx) => {
-    state.decide(tx, id, number, :customer, answer.approved, answer.note)
-    http.json_of(200, views.look_up_revision(state, state.writer(tx), id, number))
+    decided = state.decide(tx, id, number, :customer, answer.approved, answer.note)
+    http.json_of(200, views.look_up_revision(state, state.writer(tx), id, decided))
   })
 
   // A retry's stored reply shows the revision, and the order may since have been moved.
@@ -46,8 +46,8 @@ fn decide_trial(
 ) -> Response {
   database.write(request, caller, (state, tx) => {
     trial = state.trial_named(state.writer(tx), id, number, answer.placement)
-    state.decide(tx, id, number, trial, answer.approved, answer.note)
-    http.json_of(200, views.look_up_revision(state, state.writer(tx), id, number))
+    decided = state.decide(tx, id, number, trial, answer.approved, answer.note)
+    http.json_of(200, views.look_up_revision(state, state.writer(tx), id, decided))
   })
 }
 

@@ -4,7 +4,9 @@ import json
 import tasks
 import server/access_test { Customer }
 import server/request_search
-import server/scenarios { BodyType, Reply, TestClient, anonymous, as_user, power_loss, start, wait }
+import server/scenarios {
+  BodyType, Reply, TestClient, anonymous, as_user, move_clock, power_loss, start, wait,
+}
 import server/two_worlds
 import ./catalog { Fabric, Money }
 import ./model {
@@ -1113,6 +1115,27 @@ test "a late rejection reaches every placement that kept the trial, and no other
   })
 }
 
+test "a late rejection leaves a twin its own trial, though both were approved at one moment"
+    with scenarios {
+  with_server(() => {
+    shop = open_the_jacket_shop()
+    (left, right) = ("place left small\n{chest}", "place right small\n{chest}")
+    move_clock(-30s)  // The store's time then stands still.
+    (both, fewer) = (shop.open_order(), shop.open_order())
+    for order in [both, fewer] { _ = shop.revise_and_approve(order, left + right) }
+    first = shop.ann.get("{both}/revisions/1")
+    expect first.json_at("placements.0.trial") == first.json_at("placements.1.trial")
+
+    expect shop.submit(both, right + left, no_hoop).status() == 201
+    rejected = shop.operator.post("{both}/revisions/1/trial", verdict_on("left", false))
+    expect of_placements(rejected, "trial.status") == "approved rejected"
+
+    expect shop.submit(fewer, right, no_hoop).status() == 201
+    refused = shop.operator.post("{fewer}/revisions/1/trial", verdict_on("left", false))
+    expect_conflict(refused, "superseded")
+  })
+}
+
 test "a late rejection is refused if the approval wasn't kept, or the order is in production"
     with scenarios {
   with_server(() => {
@@ -1442,6 +1465,14 @@ test "an old order is one placement named `main`, whose trial a jacket's chest k
   })
 }
 
+test "an old order's trial can be taken back from a revision that kept it" with scenarios {
+  with_old_orders((shop, order, _) => {
+    expect shop.submit(order, jacket, no_hoop).status() == 201
+    rejected = shop.operator.post("{order}/revisions/1/trial", puckered)
+    expect of_placements(rejected, "trial.status") == "rejected pending"
+  })
+}
+
 test "an old order can be moved, and keeps its trial" with scenarios {
   with_old_orders((shop, ready, sewn) => {
     bo = sign_up("bo")
@@ -1705,6 +1736,25 @@ test "when a release races with a withdrawal or a revision, just one of them hap
     } else {
       expect statuses[0] == 409 and statuses[2] == 201 and shop.stage(order) == "needs_customer"
     }
+  })
+}
+
+test "a no that races with a revision and its release is refused only if that came first"
+    with scenarios {
+  with_server(() => {
+    shop = open_the_shop()
+    order = shop.ready_order()
+    (decider, step) = each((shop.ann, "approval"), (shop.operator, "trial"))
+    statuses = simulate(only: [], () => tasks.map_index(2, i => {
+      if i == 0 {
+        return decider.post("{order}/revisions/1/{step}", no).status()
+      }
+
+      expect shop.submit(order, leaf).status() == 201
+      shop.operator.post("{order}/revisions/2/production", "").status()
+    }))
+
+    expect statuses == if shop.stage(order) == "in_production" { [409, 200] } else { [200, 409] }
   })
 }
 

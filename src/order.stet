@@ -17,7 +17,16 @@ pub data Signature { name: Text, at: Moment }
 pub type Approval = customer | trial(Size)
 
 // `revision` is the one that was decided, which for an approval that was kept is an earlier one.
-pub data Decision { revision: Int, by: Signature, note: Note }
+pub data Decision {
+  revision: Int,
+  by: Signature,
+  note: Note,
+
+  // Which of that revision's placements an approved trial was of, so that two which one operator
+  // approved in the same millisecond aren't equal. Earlier builds didn't save it.
+  position: Size? = none,
+}
+
 pub type Verdict = pending | approved(Decision) | rejected(Decision)
 
 // An order's revisions are numbered from 1.
@@ -186,6 +195,33 @@ pub fn Order.reject(edit self, approval: Approval, decision: Decision, is_outdat
   }
 
   @record(approval, :rejected(decision))
+}
+
+// Takes back an approval of an earlier revision, by rejecting the latest wherever that has kept it.
+pub fn Order.take_back(edit self, earlier: Revision, approval: Approval, decision: Decision) {
+  if @released is not none or earlier.verdict(approval) is not some(:approved(_)) {
+    fail Refusal.superseded
+  }
+
+  edit latest = @latest else panic("an earlier revision has a later one")
+  match approval {
+    :customer => {
+      if latest.customer != earlier.customer { fail Refusal.superseded }
+      latest.customer = :rejected(decision)
+    }
+    :trial(from) => {
+      has_it = List.filled_by(latest.trials.size, at => latest.has_trial_of(at, earlier, from))
+      if not has_it.has(true) { fail Refusal.superseded }
+      latest.trials = List.filled_by(has_it.size, at => {
+        if has_it[at] { Verdict.rejected(decision) } else { latest.trials[at] }
+      })
+    }
+  }
+}
+
+// The sewing tells apart two decisions that are equal because they have no `position`.
+fn Revision.has_trial_of(self, at: Size, earlier: Revision, from: Size) -> Bool {
+  @trials[at] == earlier.trials[from] and @proposal.sewing(at) == earlier.proposal.sewing(from)
 }
 
 pub fn Order.release(edit self, number: Int, by: Signature, is_outdated: Bool) {

@@ -102,6 +102,16 @@ test "after one placement is rejected, another can be rejected but not approved"
   order.reject(:trial(0), decided(1), is_outdated: false)
 }
 
+test "a trial that has no position is taken back only from its own sewing" {
+  proposed = placed([("chest", 40, leaf), ("back", 40, dot)])
+  var order = tried(proposed, "--")
+  for at in 0..2 { order.approve(:trial(at), decided(1), is_outdated: false) }
+  first = order.latest else panic("it was submitted")
+  _ = order.revise(proposed, signed("dee"))
+  order.take_back(first, :trial(1), decided(2))
+  expect order.latest?.trials == [:approved(decided(1)), :rejected(decided(2))]
+}
+
 // Says whose trial each placement of the next revision keeps.
 fn kept(take order: Order, next: Proposal) -> Text {
   order.revise(next, signed("dee")).trials

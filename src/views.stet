@@ -220,7 +220,7 @@ fn of_verdict(verdict: Verdict) -> VerdictView {
 }
 
 fn of_decision(status: Status, decision: Decision) -> VerdictView {
-  Decision { revision, by, note } = decision
+  Decision { revision, by, note, .. } = decision
   VerdictView { status, revision, by: by.name, at: by.at, note }
 }
 
