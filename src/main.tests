@@ -1330,6 +1330,46 @@ test "a rejection outlasts a move, until the next revision" with scenarios {
   })
 }
 
+// A verdict as it's shown to a customer who didn't give it.
+fn unsigned(revision: Reply) -> Text {
+  json.object()
+    .put("status", revision.text_at("customer_approval.status"))
+    .put("revision", revision.int_at("customer_approval.revision"))
+    .put("at", revision.text_at("customer_approval.at"))
+    .finish()
+}
+
+test "a customer doesn't see the name or the note on an earlier customer's verdict" with scenarios {
+  with_server(() => {
+    (shop, bo) = (open_the_readme_shop(), sign_up("bo"))
+    order = shop.submitted_order(chest)
+    (first, second, third) = ("{order}/revisions/1", "{order}/revisions/2", "{order}/revisions/3")
+    approved = shop.ann.post("{first}/approval", `{"approved":true,"note":"Ship to 4 Elm St"}`)
+    expect shop.submit(order, red_chest).status() == 201
+    rejected =
+      shop.ann.post("{second}/approval", `{"approved":false,"note":"Not mine. Call 555-0100"}`)
+    expect approved.text_at("customer_approval.note") == "Ship to 4 Elm St"
+    expect rejected.text_at("customer_approval.by") == "ann"
+    anns = [(first, approved), (second, rejected)]
+
+    expect shop.move_order(order, "bo").status() == 200
+    for (path, whole) in anns {
+      expect bo.get(path).body
+        == whole.body.replace(whole.json_at("customer_approval"), unsigned(whole))
+      for staff in [shop.designer, shop.operator, shop.owner] {
+        expect staff.get(path).body == whole.body
+      }
+    }
+
+    expect shop.submit(order, chest).status() == 201
+    ours = bo.post("{third}/approval", `{"approved":true,"note":"Ours"}`)
+    expect ours.text_at("customer_approval.note") == "Ours"
+    expect shop.move_order(order, "ann").status() == 200
+    for (path, whole) in anns { expect shop.ann.get(path).body == whole.body }
+    expect shop.ann.get(third).json_at("customer_approval") == `{"status":"pending"}`
+  })
+}
+
 test "a designer can't approve for a customer by having the order first" with scenarios {
   with_server(() => {
     shop = open_the_readme_shop()
