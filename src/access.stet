@@ -73,6 +73,16 @@ spec fn numbered(number: Int, row: Order?, superseded: Revision?) -> Revision? {
   if row?.latest?.number == number { row?.latest } else { superseded }
 }
 
+// These two are for the claim on `views.look_up_revision`, which can't name the tables.
+pub spec fn State.stored_revision(self, id: Str, number: Int) -> Revision? {
+  numbered(number, @orders.row(id), @superseded.row((id, number)))
+}
+
+pub spec fn State.is_staff_or_named(self, viewer: Viewer, id: Str, name: Str) -> Bool {
+  row = @orders.row(id)
+  viewer.works_here() or (row?.customer_id == viewer.id and row?.customer_name == name)
+}
+
 // Another customer's order gets 404, as if it didn't exist.
 pub fn State.order(self, viewer: Viewer, id: Str) -> Order {
   claim succeeds == is_shown_to(viewer, @orders.row(id))

@@ -2098,3 +2098,37 @@ test "Bo can't tell whether Ann approved or rejected" with scenarios {
     expect bo.post("{order}/revisions/1/production", `{}`).status() == 403
   })
 }
+
+test "once an order is Bo's, he can't tell who gave a verdict before him, or what they wrote"
+    with scenarios {
+  set_time_limit(5m)
+  is_approved = each(true, false)
+  two_worlds.run(with_server, worlds => {
+    (shop, bo, cy) = (open_the_shop(), sign_up("bo"), sign_up("cy"))
+    order = shop.open_order("dee")
+    expect shop.submit(order, leaf).status() == 201
+    _ = worlds.secretly_either(
+      owner: shop.designer,
+      outsiders: [bo, anonymous()],
+      () => shop.pass_through(order, shop.ann, is_approved, "Ship to 4 Elm St"),
+      () => shop.pass_through(order, cy, is_approved, "Call 555-0100"),
+    )
+
+    worlds.also_get(["{order}/revisions/1", "{order}/revisions/2"])
+  })
+}
+
+// Gives the order to the customer for a verdict, submits it again, and then moves it to Bo.
+fn Shop.pass_through(
+  self,
+  order: Str,
+  customer: TestClient,
+  is_approved: Bool,
+  note: Str,
+) -> Reply {
+  expect @move_order(order, customer.name).status() == 200
+  answer = json.object().put("approved", is_approved).put("note", note).finish()
+  expect customer.post("{order}/revisions/1/approval", answer).status() == 200
+  expect @submit(order, leaf).status() == 201
+  @move_order(order, "bo")
+}

@@ -110,6 +110,20 @@ pub data PlacementView {
 
 // Only an order's latest revision is shown as outdated, since no earlier one has a step to take.
 pub fn look_up_revision(state: State, viewer: Viewer, id: Str, number: Int) -> RevisionView {
+  // A verdict's name and note are for staff and for whoever gave it, and the rest for any reader.
+  claim if succeeds
+      and state.stored_revision(id, number)?.customer is some(:approved(given) | :rejected(given)) {
+    is_whole = state.is_staff_or_named(viewer, id, given.by.name)
+    shown = result.customer_approval
+    shown.revision == given.revision
+      and shown.at == given.by.at
+      and if is_whole {
+        shown.by == given.by.name and shown.note == given.note
+      } else {
+        shown.by is none and shown.note is none
+      }
+  }
+
   row = state.order(viewer, id)
   is_outdated = row.latest?.number == number and state.is_outdated(row)
   of_revision(state.revision(viewer, id, number), is_outdated)
