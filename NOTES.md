@@ -17,6 +17,7 @@ None.
 11. Only a designer changes whose order it is, and never to an owner, a designer or an operator.
 12. A move changes no design, no price and no other order.
 13. Nothing is sewn on an approval that was taken back before the release.
+14. No customer sees the name or note on another customer's verdict.
 
 ## Other rules
 - The shop checks are automatic, and nobody can waive one. To allow more, the owner changes the fabric's limits.
@@ -48,6 +49,6 @@ None.
 - Anyone may make an account, and is a customer until the owner appoints them. The owner can design or operate only by appointing themselves, and can never approve for a customer.
 - A move is refused for its caller first (403), then its order (404), its body or a name that's staff's (400) and its stage (409). Naming the customer that an order already has gets 200 even in production.
 - If the earlier customer retries a verdict on a moved order, they get 404 and not their first reply.
-- A move leaves superseded revisions as they were, so they still show who approved or rejected them. Nothing records the move itself.
+- A move leaves superseded revisions as they were, so they still show staff who approved or rejected them. Nothing records the move itself.
 - What a designer or an operator has done still stands after they're dismissed.
 - Accounts and orders can't be removed, and a forgotten password can't be reset.

@@ -113,6 +113,7 @@ If an order was opened for the wrong account, a designer sends `{"customer":"bo"
 - It keeps its id, title, `opened_at` and place in a list. Its revisions keep their numbers, designs, checks, prices and trials.
 - The earlier customer's approval of the latest revision is dropped, even if the order is later moved back. So an order that was `needs_trial` or `ready` is `needs_customer` again.
 - A rejection stands, whoever gave it, until the design is submitted again.
+- To anyone who isn't staff, a `customer_approval` that another account gave has only `status`, `revision` and `at`. Staff, and the account that gave it, see its `by` and `note` too.
 - A move to anyone who is then an owner, a designer or an operator gets 400, as a name with no account does. An order can still be opened for one of them.
 - An order in production can't change hands, and gets 409.
 
@@ -184,6 +185,7 @@ The proofs take the store and sign-in on trust. They start from a design that ha
 - An operator's verdict goes to the placement that it names, or to the only one if it names none. Any other name is refused.
 - An order is shown as `ready` exactly when an operator's release of its latest revision would be accepted, and the list of `ready` has only such orders.
 - Staff and the order's customer get the order, the revision or the designs that they ask to see. Anyone else is refused, just as for an order that doesn't exist. A list has only stored orders that its reader may see.
+- A revision shows the name and the note on its `customer_approval` to staff, and to its customer if that name is theirs. It shows neither to anyone else. That no two accounts have one name is taken on trust.
 - The price that a customer is shown before approving is the revision's, and is the formula's for the stitches, garments and rates that are shown with it. An order in production shows its revision's price, stitches and garments.
 
 **Checked at run time:**
@@ -198,10 +200,10 @@ The proofs take the store and sign-in on trust. They start from a design that ha
 - Reading a design and its `place` lines, writing it back as text, drawing it, and picking out one placement to give.
 - That a revision from before there were placements is read as a lone `main`. The test starts on files that the older build wrote, in test/before_placements/.
 - The measurements as they're shown, and the counts and lists of faults. Only whether each check passes is proved.
-- A revision's `placements`, `fabric`, `hoop`, `colors`, `customer_approval` and `trial` as they're shown, and every name, time and note that's shown with a step.
+- A revision's `placements`, `fabric`, `hoop`, `colors` and `trial` as they're shown, the `status` of its `customer_approval`, and the name, time and note that are shown with any other step.
 - An order's title, customer's name, `outdated` and any stage but `ready` as they're shown, and whether `steps_left` has the shop checks.
 - That a retry gets the first reply. It's refused instead if it would show a moved order to its earlier customer, and may be if the owner has since taken away one of the caller's duties.
-- That a refused verdict tells another customer nothing about the order.
+- That a refused verdict tells another customer nothing about the order, and that no other reply gives away who an earlier customer was, or what they wrote.
 - That whoever can join can be given an order.
 - That a list of orders is complete and newest first, even after a move, and that nothing in it gives away another customer's order. How long a reply takes isn't tested.
 - That each rule in `State.rules` refuses a bad change. A rule that allowed too much would still be proved.

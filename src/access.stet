@@ -54,7 +54,7 @@ pub fn Viewer.permit(self, work: Work) {
   }
 }
 
-fn Viewer.works_here(self) -> Bool {
+pub fn Viewer.works_here(self) -> Bool {
   claim result == (@is_owner or @duties.is_designer or @duties.is_operator)
 
   @is_owner or @duties != Duties {}

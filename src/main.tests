@@ -1317,6 +1317,15 @@ test "a moved order keeps its trials, but isn't sewn until the new customer appr
   })
 }
 
+// The revision as it's shown to a customer who didn't give its verdict.
+fn unsigned(revision: Reply) -> Text {
+  verdict = json.object()
+    .put("status", revision.text_at("customer_approval.status"))
+    .put("revision", revision.int_at("customer_approval.revision"))
+    .put("at", revision.text_at("customer_approval.at"))
+  revision.body.replace(revision.json_at("customer_approval"), verdict.finish())
+}
+
 test "a rejection outlasts a move, until the next revision" with scenarios {
   with_server(() => {
     (shop, bo) = (open_the_readme_shop(), sign_up("bo"))
@@ -1324,19 +1333,12 @@ test "a rejection outlasts a move, until the next revision" with scenarios {
     (decider, step) = each((shop.ann, "approval"), (shop.operator, "trial"))
     rejected = decider.post("{order}/revisions/1/{step}", no)
     expect shop.move_order(order, "bo").text_at("stage") == "rejected"
-    expect bo.get("{order}/revisions/1").body == rejected.body
+    expect shop.designer.get("{order}/revisions/1").body == rejected.body
+    expect bo.get("{order}/revisions/1").body
+      == if step == "trial" { rejected.body } else { unsigned(rejected) }
     expect_conflict(bo.post("{order}/revisions/1/approval", yes), "rejected")
     expect shop.submit(order, chest).status() == 201 and shop.stage(order) == "needs_customer"
   })
-}
-
-// A verdict as it's shown to a customer who didn't give it.
-fn unsigned(revision: Reply) -> Text {
-  json.object()
-    .put("status", revision.text_at("customer_approval.status"))
-    .put("revision", revision.int_at("customer_approval.revision"))
-    .put("at", revision.text_at("customer_approval.at"))
-    .finish()
 }
 
 test "a customer doesn't see the name or the note on an earlier customer's verdict" with scenarios {
@@ -1354,8 +1356,7 @@ test "a customer doesn't see the name or the note on an earlier customer's verdi
 
     expect shop.move_order(order, "bo").status() == 200
     for (path, whole) in anns {
-      expect bo.get(path).body
-        == whole.body.replace(whole.json_at("customer_approval"), unsigned(whole))
+      expect bo.get(path).body == unsigned(whole)
       for staff in [shop.designer, shop.operator, shop.owner] {
         expect staff.get(path).body == whole.body
       }
@@ -1367,6 +1368,25 @@ test "a customer doesn't see the name or the note on an earlier customer's verdi
     expect shop.move_order(order, "ann").status() == 200
     for (path, whole) in anns { expect shop.ann.get(path).body == whole.body }
     expect shop.ann.get(third).json_at("customer_approval") == `{"status":"pending"}`
+  })
+}
+
+test "a dismissed operator who is given an order can't read its verdicts by a retry"
+    with scenarios {
+  with_server(() => {
+    shop = open_the_readme_shop()
+    order = shop.submitted_order(chest)
+    approved = shop.ann.post("{order}/revisions/1/approval", `{"approved":true,"note":"4 Elm St"}`)
+    (keyed, trial) =
+      (shop.operator.with_header("idempotency-key", "k"), "{order}/revisions/1/trial")
+    tried = keyed.post(trial, yes)
+    expect tried.json_at("customer_approval") == approved.json_at("customer_approval")
+    expect shop.submit(order, chest).status() == 201
+
+    expect shop.owner.put("/staff/otto", dismissed).status() == 200
+    expect shop.move_order(order, "otto").status() == 200
+    expect_conflict(keyed.post(trial, yes), "already_done")
+    expect shop.operator.get("{order}/revisions/1").body == unsigned(tried)
   })
 }
 
@@ -2114,6 +2134,7 @@ test "once an order is Bo's, he can't tell who gave a verdict before him, or wha
       () => shop.pass_through(order, cy, is_approved, "Call 555-0100"),
     )
 
+    expect bo.post("{order}/revisions/2/production", `{}`).status() == 403
     worlds.also_get(["{order}/revisions/1", "{order}/revisions/2"])
   })
 }

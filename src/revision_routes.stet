@@ -44,7 +44,7 @@ fn submit(
         terms = look_up(state, choices)
         submitted = measured.under(look_up_hoops(state, measured.designs), terms)
         revision = state.add_revision(tx, id, submitted)
-        Created(views.of_revision(revision, is_outdated: false)).respond()
+        Created(views.look_up_revision(state, state.writer(tx), id, revision.number)).respond()
       }
     }
   })

@@ -126,10 +126,18 @@ pub fn look_up_revision(state: State, viewer: Viewer, id: Str, number: Int) -> R
 
   row = state.order(viewer, id)
   is_outdated = row.latest?.number == number and state.is_outdated(row)
-  of_revision(state.revision(viewer, id, number), is_outdated)
+  var view = of_revision(state.revision(viewer, id, number), is_outdated)
+
+  // A reader who isn't staff is the order's customer, and no two accounts have one name.
+  if not viewer.works_here() and view.customer_approval.by != row.customer_name {
+    view.customer_approval = VerdictView { ..view.customer_approval, by: none, note: none }
+  }
+
+  view
 }
 
-pub fn of_revision(revision: Revision, is_outdated: Bool) -> RevisionView {
+// This is private, since it shows every verdict whole.
+fn of_revision(revision: Revision, is_outdated: Bool) -> RevisionView {
   // The customer can work out the price from the numbers beside it, and it's the one that's saved.
   claim every designs: List<Placed> {
     if revision.proposal.is_of(designs) {
