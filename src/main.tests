@@ -202,6 +202,53 @@ test "the owner appoints and dismisses staff" with scenarios {
   })
 }
 
+// ## Owners
+
+fn restart_with_owner(name: Str) {
+  start(["OWNER_NAME={name}", "OWNER_PASSWORD={name} password"])
+}
+
+const free_prices = `{"per_order":0,"per_garment":0,"per_thousand_stitches":0}`
+
+fn expect_no_power(client: TestClient, anns_order: Str) {
+  expect client.get(anns_order).status() == 404 and client.get("/orders").json_at("orders") == "[]"
+  expect client.put("/prices", free_prices).status() == 403
+  expect client.get("/staff").status() == 403
+  expect client.post("/orders", `{"customer":"ann","title":"Caps"}`).status() == 403
+}
+
+test "an owner whom another dismisses is a customer for good" with scenarios {
+  with_server(() => {
+    shop = open_the_readme_shop()
+    (olga, order) = (shop.owner, shop.open_order())
+    expect olga.put("/staff/olga", as_designer).status() == 200
+    restart_with_owner("olive")
+    olive = log_in("olive")
+    expect olive.put("/staff/olive", dismissed).status() == 200
+    expect olive.get("/staff").status() == 200
+
+    expect olive.put("/staff/olga", dismissed).status() == 200
+    for client in [olga, log_in("olga")] { expect_no_power(client, order) }
+    restart_with_owner("olive")
+    for client in [olga, log_in("olga")] { expect_no_power(client, order) }
+  })
+}
+
+test "the owner whom OWNER_NAME names can't be dismissed by another" with scenarios {
+  with_server(() => {
+    olga = log_in("olga")
+    start(["OWNER_NAME={each("olive", "Olive")}", "OWNER_PASSWORD=olive password"])
+    olive = log_in("olive")
+    expect olga.put("/staff/olive", as_operator).status() == 200
+    before = olive.get("/staff").body
+    for name in ["olive", "OLIVE"] {
+      expect_conflict(olga.put("/staff/{name}", dismissed), "named_owner")
+    }
+
+    expect olive.get("/staff").body == before
+  })
+}
+
 // ## Orders
 
 test "a designer opens an order for someone who has an account" with scenarios {
