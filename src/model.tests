@@ -1,5 +1,5 @@
-// A plain model of one order, written from README.md and NOTES.md. It calls none of the service's
-// code, and main.tests compares the server with it.
+// Plain models of one order and of the staff, written from README.md and NOTES.md. They call none
+// of the service's code, and main.tests compares the server with them.
 
 pub type Shape = short | long | outside  // The last doesn't fit the small hoop.
 pub type Thread = red | blue
@@ -225,5 +225,30 @@ pub fn Model.move_to(edit self, customer: Account) -> Int {
     latest.customer = Verdict {}
   }
 
+  200
+}
+
+// ## The staff
+
+pub type Person = olga | olive | pia | dee
+pub data Standing { is_owner: Bool = false, designer: Bool = false, operator: Bool = false }
+
+pub data Roster {
+  accounts: Map<Person, Standing>,
+  named: Person,  // by OWNER_NAME, at the latest start
+}
+
+pub fn Roster.restart(edit self, named: Person) {
+  if not @accounts.has(named) { @accounts[named] = Standing { is_owner: true } }
+  @named = named
+}
+
+// Returns the status of the reply.
+pub fn Roster.appoint(edit self, by: Person, whom: Person, designer: Bool, operator: Bool) -> Int {
+  if @accounts.get(by)?.is_owner != true { return 403 }
+  was_owner = @accounts.get(whom)?.is_owner else return 404
+  is_ousted = was_owner and by != whom and not designer and not operator
+  if is_ousted and whom == @named { return 409 }
+  @accounts[whom] = Standing { is_owner: was_owner and not is_ousted, designer, operator }
   200
 }
