@@ -18,6 +18,7 @@ None.
 12. A move changes no design, no price and no other order.
 13. Nothing is sewn on an approval that was taken back before the release.
 14. No customer sees the name or note on another customer's verdict.
+15. A dismissed owner can do no more than any customer, and a dismissal never leaves the shop without an owner.
 
 ## Other rules
 - The shop checks are automatic, and nobody can waive one. To allow more, the owner changes the fabric's limits.
@@ -27,7 +28,8 @@ None.
 - Threads differ only in color, so a design can't name a metallic or a heavier one.
 - A stitch is as long as the straight line between its holes. A loop that's left by a jump is for the trial to show.
 - Whoever joins first gets a name, so the designer asks the customer for theirs.
-- An owner can't be dismissed.
+- A dismissed owner keeps their password, their sessions and any order that's theirs, and can be given a duty like any customer. What they changed still stands, including whom they appointed.
+- If `OWNER_NAME` isn't set, any owner can dismiss any other.
 - The customer or an operator may reject a revision at any time before production, even one that's been approved. The rejection replaces that approval, leaves the other verdicts as they are, and stands until the next revision, which asks again. Once one placement is rejected, the others can still be rejected, but not approved.
 - A rejection of an earlier revision takes back only the approval that the named step has there. So it gets 409 `superseded` if that step was pending or rejected there, or if the latest revision has only a twin's trial of the same sewing. In data from before decisions recorded their placement, twins' trials with the same operator, note and millisecond count as one.
 - A trial can only be approved after the customer has approved.

@@ -7,9 +7,9 @@ Build it with `stet build`, and start it with the name and password of the shop'
 
     OWNER_NAME=olga OWNER_PASSWORD='a long password' tmp/main
 
-It listens on 127.0.0.1:8080 and keeps its data in data/. `HOST`, `PORT` and `DATA` change those. Starting it with another `OWNER_NAME` adds a second owner, and the first stays one. A new `OWNER_PASSWORD` doesn't change an owner's password.
+It listens on 127.0.0.1:8080 and keeps its data in data/. `HOST`, `PORT` and `DATA` change those. Starting it with another `OWNER_NAME` adds a second owner, and the first stays one until they're dismissed. A new `OWNER_PASSWORD` doesn't change an owner's password.
 
-Data from before there were placements opens as it is, but that older build can't start on it afterward. So take a backup before you upgrade.
+Data from an older build opens as it is, but that build may not start on it afterward. So take a backup before you upgrade.
 
 ## An order, from start to finish
 ```sh
@@ -117,6 +117,14 @@ If an order was opened for the wrong account, a designer sends `{"customer":"bo"
 - A move to anyone who is then an owner, a designer or an operator gets 400, as a name with no account does. An order can still be opened for one of them.
 - An order in production can't change hands, and gets 409.
 
+## Dismissing an owner, and getting a shop back
+When one owner sends `{"designer":false,"operator":false}` to `PUT /staff/:name` for another, that account becomes an ordinary customer for good, from its next request. If it's the account that `OWNER_NAME` named at this start, the dismissal gets 409 `named_owner` and changes nothing. An owner who names themselves changes only their duties.
+
+So if an owner's password is stolen or lost:
+1. Restart the server with an `OWNER_NAME` that nobody has joined under, and a new `OWNER_PASSWORD`. Keep that name for later starts.
+2. Log in as the new owner, and dismiss the old one.
+3. Look through `GET /staff` and `GET /catalog`, and the orders that aren't yet in production, since what a thief did still stands. `GET /staff` lists only those who have a duty, so it may not show every owner.
+
 ## Routes
 `REVISION` stands for `/orders/:id/revisions/:number`. Staff are the owner, designers and operators. They see every order, and a customer sees only their own.
 
@@ -152,7 +160,6 @@ A write may have an `idempotency-key` header, and a retry within a day then gets
 - **The shop checks don't see a loop of thread.** A stitch is as long as the straight line between its holes, so an untrimmed jump 40 mm out and back passes as a 1 mm stitch. Look for loops at the trial.
 - **Whoever joins first gets a name,** and two names can look alike. So ask the customer for theirs before you open an order. The wrong account sees the order until you move it, which you have to do before it goes to production.
 - **Nothing can tell a designer's second account from a customer's.** A designer who joins under another name can move an order to it and approve it there. So can one who is also an owner, with a colleague whom they dismiss first.
-- **An owner can't be dismissed.** One who leaves the shop, or whose password is stolen, keeps the role.
 
 ## What's proved, and what's tested
 The proofs take the store and sign-in on trust. They start from a design that has been read, and cover only those values in a reply that are named below. They don't rule out a panic or a timeout. Two more limits apply throughout:
@@ -190,6 +197,7 @@ The proofs take the store and sign-in on trust. They start from a design that ha
 
 **Checked at run time:**
 - On every write, that only the owner changes the catalog and the staff.
+- On every write that changes a role, that whoever made it is still an owner. So a dismissal never leaves the shop without one.
 - On every submission, that moves with the same SHA-256 fingerprint as earlier ones in the order are the same moves. The proofs about stored moves and kept approvals rest on that check, and not on SHA-256.
 - On every release, even of an older revision, that each placement's stored moves have the approved fingerprint, fit its hoop and have as many stitches as were priced.
 - On every write, all but the last of the rules that are proved for every route.
@@ -202,9 +210,10 @@ The proofs take the store and sign-in on trust. They start from a design that ha
 - The measurements as they're shown, and the counts and lists of faults. Only whether each check passes is proved.
 - A revision's `placements`, `fabric`, `hoop`, `colors` and `trial` as they're shown, the `status` of its `customer_approval`, and the name, time and note that are shown with any other step.
 - An order's title, customer's name, `outdated` and any stage but `ready` as they're shown, and whether `steps_left` has the shop checks.
-- That a retry gets the first reply. It's refused instead if it would show a moved order to its earlier customer, and may be if the owner has since taken away one of the caller's duties.
+- That a retry gets the first reply. It's refused instead if it would show a moved order to its earlier customer, and may be if an owner has since dismissed the caller or taken away one of their duties.
 - That a refused verdict tells another customer nothing about the order, and that no other reply gives away who an earlier customer was, or what they wrote.
 - That whoever can join can be given an order.
+- That a dismissed owner can do no more than any customer, and that the one whom `OWNER_NAME` names can't be dismissed. The server is compared with a plain model of the staff.
 - That a list of orders is complete and newest first, even after a move, and that nothing in it gives away another customer's order. How long a reply takes isn't tested.
 - That each rule in `State.rules` refuses a bad change. A rule that allowed too much would still be proved.
 - Races between people, and crashes, power failures and full disks while a revision is saved.

@@ -1,14 +1,25 @@
 // Signing up, logging in and changing a password.
 import error
 import json { Json }
+import settings
 import server/account { Password }
 import server/http { Anyone, NoLimit, Request, Response, SignedIn }
 import server/members
 import server/verbs { Verbs }
-import ./state { database }
+import ./state { database, owner_role }
 
 // The library's staff role is the owner's (see `staff_role` in main.stet).
 pub type Owner = http.Staff<Text>
+
+// The account that OWNER_NAME named at this start, if any. No other owner can dismiss it.
+pub data NamedOwner { id: Text? }
+
+// Makes that account, if there's none of that name yet.
+pub fn set_up_owner() -> NamedOwner {
+  members.add_admin_from_env("OWNER_NAME", "OWNER_PASSWORD", database, owner_role)
+  name = settings.text("OWNER_NAME") else return NamedOwner { id: none }
+  NamedOwner { id: database.members().by_name(name)?.id }
+}
 
 pub fn add_routes(edit router: http.Router<Text>) {
   router.write("POST /logout", log_out)

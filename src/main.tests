@@ -251,6 +251,32 @@ test "the owner whom OWNER_NAME names can't be dismissed by another" with scenar
   })
 }
 
+test "a dismissed owner gets nothing from a retry, or from a write that was under way"
+    with scenarios {
+  with_server(() => {
+    shop = open_the_readme_shop()
+    expect shop.owner.put("/staff/olga", as_designer).status() == 200
+    (keyed, caps) =
+      (shop.owner.with_header("idempotency-key", "k"), `{"customer":"ann","title":"Caps"}`)
+    expect keyed.post("/orders", caps).status() == 201
+    restart_with_owner("olive")
+    olive = log_in("olive")
+
+    // If the body took more than a few seconds, the library has her send it again.
+    (delay, refusal) = each((1s, 403), (10s, 503))
+    slow = shop.owner.with_slow_body(delay)
+    statuses = tasks.map_index(2, i => {
+      if i == 0 { return slow.put("/prices", free_prices).status() }
+      wait(100ms)
+      olive.put("/staff/olga", dismissed).status()
+    })
+
+    expect statuses == [refusal, 200]
+    expect olive.get("/catalog").json_at("prices") == json.encode(samples.prices)
+    expect_conflict(keyed.post("/orders", caps), "role_lowered")
+  })
+}
+
 type StaffEvent =
   | restart(Person)
   | appoint(by: Person, whom: Person, designer: Bool, operator: Bool)
@@ -2021,6 +2047,20 @@ test "a move that races with an appointment is taken before it or not at all" wi
 
     is_moved = shop.owner.get(order).text_at("customer") == "bo"
     expect statuses == if is_moved { [200, 200] } else { [200, 400] }
+  })
+}
+
+test "when two owners dismiss each other at once, one of them is left" with scenarios {
+  with_server(() => {
+    restart_with_owner("olive")
+    start(["OWNER_NAME="])  // so that neither is the named one
+    owners = [log_in("olga"), log_in("olive")]
+    statuses = simulate(only: [], () => tasks.map_index(2, i => {
+      owners[i].put("/staff/{owners[1 - i].name}", dismissed).status()
+    }))
+
+    expect statuses.sorted() == [200, 403]
+    expect owners.map(owner => owner.get("/staff").status()) == statuses
   })
 }
 

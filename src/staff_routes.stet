@@ -1,10 +1,13 @@
-// The routes by which the owner appoints designers and machine operators.
+// The routes by which the owner appoints designers and machine operators, and dismisses anyone.
 import error
 import json { Json }
+import settings
 import server/http { Request, Response }
+import server/members { Member }
+import server/saved_state { Tx }
 import server/verbs { Verbs }
-import ./accounts { Owner }
-import ./state { database, Duties }
+import ./accounts { NamedOwner, Owner }
+import ./state { database, Duties, owner_role }
 
 pub fn add_routes(edit router: http.Router<Text>) {
   router.read("GET /staff", list)
@@ -27,9 +30,22 @@ fn appoint(caller: Owner, request: Request, name: Str, sent: Appointment) -> Res
   database.write(request, caller, (state, tx) => {
     member = error.found(tx.members.by_name(name))
     state.appoint(member.id, Duties { is_designer: sent.designer, is_operator: sent.operator })
-
-    // Someone who has been dismissed mustn't see an order again by repeating an old request.
-    if not sent.designer and not sent.operator { tx.withhold_stored_responses(member.id) }
+    if not sent.designer and not sent.operator { dismiss(edit tx, member) }
     http.json_of(200, sent)
   })
+}
+
+// Takes away what someone has besides their duties. An owner who names themselves stays one.
+fn dismiss(edit tx: Tx, member: Member) {
+  if member.role >= owner_role and member.id != tx.user_id {
+    if member.id == settings.Given<NamedOwner>.get().id {
+      fail error.conflict("OWNER_NAME names that owner", code: "named_owner")
+    }
+
+    // The library's `as_staff` doesn't cover a peer. `State.rules` checks that an owner is left.
+    members.set_role(edit tx, member.id, 0, members.allowed_by_app(), database)
+  }
+
+  // They mustn't see an order again by repeating an old request.
+  tx.withhold_stored_responses(member.id)
 }

@@ -130,6 +130,9 @@ pub State is saved_state.Stored {
     same_staff = staff.all_changes(before.staff, (_, _, _) => false)
     tx.guard_rule("only the owner appoints staff", same_staff or tx.role >= owner_role)
 
+    keeps_an_owner = tx.members.new_roles().is_empty() or is_owner(tx, tx.user_id)
+    tx.guard_rule("whoever changes a role is still an owner afterward", keeps_an_owner)
+
     none_removed =
       orders.all_changes(before.orders, (_, was, now) => was is none or now is not none)
     kept_orders = tx.keeps_rule("an order is never removed", none_removed)

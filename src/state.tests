@@ -38,6 +38,15 @@ test "only the owner appoints staff" {
     == "only the owner appoints staff"
 }
 
+test "whoever changes a role is still an owner afterward" {
+  var tx = saved_state.fake_tx("", Moment.epoch(), owner_role)
+  olga = members.add_account(edit tx, "olga", members.no_password(), database)
+  members.set_role(edit tx, olga.id, 0, members.allowed_by_app(), database)
+  saved_state.run_rules(State {}, State {}, edit tx)
+  expect tx.broken_rule.map(failure => "{failure.text()}")
+    == "whoever changes a role is still an owner afterward"
+}
+
 fn shop_with(take row: Order) -> State {
   var state = State {}
   state.appoint("dee", Duties { is_designer: true })
