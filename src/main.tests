@@ -5,8 +5,8 @@ import tasks
 import server/access_test { Customer }
 import server/request_search
 import server/scenarios {
-  BodyType, Reply, TestClient, anonymous, as_user, move_clock, power_loss, served_routes, start,
-  wait,
+  BodyType, Reply, TestClient, anonymous, as_user, becomes_true, move_clock, power_loss,
+  send_sigterm, served_routes, start, start_command, wait,
 }
 import server/two_worlds
 import ./catalog { Fabric, Money }
@@ -248,6 +248,40 @@ test "the owner whom OWNER_NAME names can't be dismissed by another" with scenar
     }
 
     expect olive.get("/staff").body == before
+  })
+}
+
+// Stops the server, and expects that it won't start under this name.
+fn expect_refused_start(name: Str) {
+  send_sigterm()
+  server = start_command("OWNER_NAME={name} OWNER_PASSWORD=anothers-password")
+  expect becomes_true(10s, () => server.exit_code() is not none)
+  expect server.exit_code() == 2 and server.stdout().is_empty()
+  expect server.stderr().contains("OWNER_NAME: it needs another name")
+}
+
+test "the server doesn't start if OWNER_NAME names someone who isn't an owner" with scenarios {
+  with_server(() => {
+    shop = open_the_readme_shop()
+    _ = shop.ready_order(chest)
+    before = (shop.owner.get("/orders").body, shop.owner.get("/staff").body)
+    expect_refused_start(each("dee", "Dee", "ann"))
+
+    restart_with_owner("olga")
+    expect (shop.owner.get("/orders").body, shop.owner.get("/staff").body) == before
+    for name in ["dee", "ann"] { expect log_in(name).get("/staff").status() == 403 }
+  })
+}
+
+test "a restart doesn't bring back a dismissed owner" with scenarios {
+  with_server(() => {
+    order = open_the_readme_shop().open_order()
+    restart_with_owner("olive")
+    expect log_in("olive").put("/staff/olga", dismissed).status() == 200
+    expect_refused_start("olga")
+
+    restart_with_owner("olive")
+    expect_no_power(log_in("olga"), order)
   })
 }
 
