@@ -322,10 +322,10 @@ type StaffEvents = List<StaffEvent> where 4 <= it.size <= 10
 fn Roster.act(edit self, edit clients: Map<Person, TestClient>, event: StaffEvent) {
   match event {
     :restart(named) => {
-      if @accounts.get(named)?.is_owner == false { return }
-      @restart(named)
-      restart_with_owner(named.name)
+      if not @restart(named) { expect_refused_start(named.name) }
+      restart_with_owner(@named.name)
       if not clients.has(named) { clients[named] = log_in(named.name) }
+      expect clients[@named].get("/staff").status() == 200
     }
     :appoint(by, whom, designer, operator) => {
       caller = clients.get(by) else return
@@ -367,7 +367,7 @@ test "everyone has just the powers that they've been left, and someone is always
     ])
     var plain = Roster { accounts, named: :olga }
     for named in [Person.olive, Person.pia] { plain.act(edit clients, :restart(named)) }
-    for event in events {
+    for event in events + Person.all.map(named => StaffEvent.restart(named)) {
       plain.act(edit clients, event)
       expect clients.any((_, client) => client.get("/staff").status() == 200)
       for person, client in clients { expect_powers(client, plain.accounts[person], order) }

@@ -238,9 +238,12 @@ pub data Roster {
   named: Person,  // by OWNER_NAME, at the latest start
 }
 
-pub fn Roster.restart(edit self, named: Person) {
+// Returns whether the server starts.
+pub fn Roster.restart(edit self, named: Person) -> Bool {
   if not @accounts.has(named) { @accounts[named] = Standing { is_owner: true } }
+  if not @accounts[named].is_owner { return false }
   @named = named
+  true
 }
 
 // Returns the status of the reply.
