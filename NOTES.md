@@ -1,7 +1,8 @@
 # Notes
 
 ## Open questions about the spec
-None.
+- **Should the server also refuse to start if a new owner can't be made?** The ticket stops it only for an `OWNER_NAME` that names someone else's account. If the name is new, but it or `OWNER_PASSWORD` can't be used, a shop that has accounts still starts without that owner, and only its log warns.
+- **Should a late rejection reach a placement that was never tried itself?** Say that `left` is approved and its twin `right` is pending, and the next revision gives both the trial of `left`. A rejection of the earlier `right` takes back no approval, so today it gets 409, and the operator has to reject the latest.
 
 ## Rules that must always hold
 1. A design that exceeds its hoop never reaches production.
@@ -29,7 +30,7 @@ None.
 - A stitch is as long as the straight line between its holes. A loop that's left by a jump is for the trial to show.
 - Whoever joins first gets a name, so the designer asks the customer for theirs.
 - A dismissed owner keeps their password, their sessions and any order that's theirs, and can be given a duty like any customer. What they changed still stands, including whom they appointed.
-- If `OWNER_NAME` isn't set, any owner can dismiss any other.
+- If `OWNER_NAME` isn't set, or named no account at the start, any owner can dismiss any other.
 - The customer or an operator may reject a revision at any time before production, even one that's been approved. The rejection replaces that approval, leaves the other verdicts as they are, and stands until the next revision, which asks again. Once one placement is rejected, the others can still be rejected, but not approved.
 - A rejection of an earlier revision takes back only the approval that the named step has there. So it gets 409 `superseded` if that step was pending or rejected there, or if the latest revision has only a twin's trial of the same sewing. In data from before decisions recorded their placement, twins' trials with the same operator, note and millisecond count as one.
 - A trial can only be approved after the customer has approved.

@@ -7,7 +7,7 @@ Build it with `stet build`, and start it with the name and password of the shop'
 
     OWNER_NAME=olga OWNER_PASSWORD='a long password' tmp/main
 
-It listens on 127.0.0.1:8080 and keeps its data in data/. `HOST`, `PORT` and `DATA` change those. Starting it with another `OWNER_NAME` adds a second owner, and the first stays one until they're dismissed. A new `OWNER_PASSWORD` doesn't change an owner's password.
+It listens on 127.0.0.1:8080 and keeps its data in data/. `HOST`, `PORT` and `DATA` change those. Starting it with another `OWNER_NAME` adds a second owner, and the first stays one until they're dismissed. A new `OWNER_PASSWORD` doesn't change an owner's password. If `OWNER_NAME` names an account that isn't an owner, such as one that has joined or been dismissed, the server serves nothing and exits with status 2, saying that it needs another name.
 
 Data from an older build opens as it is, but that build may not start on it afterward. So take a backup before you upgrade.
 
@@ -121,7 +121,7 @@ If an order was opened for the wrong account, a designer sends `{"customer":"bo"
 When one owner sends `{"designer":false,"operator":false}` to `PUT /staff/:name` for another, that account becomes an ordinary customer for good, from its next request. If it's the account that `OWNER_NAME` named at this start, the dismissal gets 409 `named_owner` and changes nothing. An owner who names themselves changes only their duties.
 
 So if an owner's password is stolen or lost:
-1. Restart the server with an `OWNER_NAME` that nobody has joined under, and a new `OWNER_PASSWORD`. Keep that name for later starts.
+1. Restart the server with an `OWNER_NAME` that no account has, and a new `OWNER_PASSWORD` of at least 8 characters. Keep that name for later starts.
 2. Log in as the new owner, and dismiss the old one.
 3. Look through `GET /staff` and `GET /catalog`, and the orders that aren't yet in production, since what a thief did still stands. `GET /staff` lists only those who have a duty, so it may not show every owner.
 
@@ -213,7 +213,7 @@ The proofs take the store and sign-in on trust. They start from a design that ha
 - That a retry gets the first reply. It's refused instead if it would show a moved order to its earlier customer, and may be if an owner has since dismissed the caller or taken away one of their duties.
 - That a refused verdict tells another customer nothing about the order, and that no other reply gives away who an earlier customer was, or what they wrote.
 - That whoever can join can be given an order.
-- That a dismissed owner can do no more than any customer, and that the one whom `OWNER_NAME` names can't be dismissed. The server is compared with a plain model of the staff.
+- That a dismissed owner can do no more than any customer, that the one whom `OWNER_NAME` names can't be dismissed, and that the server doesn't start if that account isn't an owner. The server is compared with a plain model of the staff.
 - That a list of orders is complete and newest first, even after a move, and that nothing in it gives away another customer's order. How long a reply takes isn't tested.
 - That each rule in `State.rules` refuses a bad change. A rule that allowed too much would still be proved.
 - Races between people, and crashes, power failures and full disks while a revision is saved.

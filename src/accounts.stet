@@ -14,11 +14,19 @@ pub type Owner = http.Staff<Text>
 // The account that OWNER_NAME named at this start, if any. No other owner can dismiss it.
 pub data NamedOwner { id: Text? }
 
-// Makes that account, if there's none of that name yet.
+// Makes that account if there's none of that name yet, and fails if there's one that isn't an
+// owner.
 pub fn set_up_owner() -> NamedOwner {
   members.add_admin_from_env("OWNER_NAME", "OWNER_PASSWORD", database, owner_role)
   name = settings.text("OWNER_NAME") else return NamedOwner { id: none }
-  NamedOwner { id: database.members().by_name(name)?.id }
+
+  // `by_name` would miss an account that an early build let someone name by an email address.
+  named = database.members().any_by_name(name)
+  if named is some(member) and member.role < owner_role {
+    fail settings.invalid("OWNER_NAME", "it needs another name, since that account isn't an owner")
+  }
+
+  NamedOwner { id: named?.id }
 }
 
 pub fn add_routes(edit router: http.Router<Text>) {
