@@ -159,6 +159,7 @@ A write may have an `idempotency-key` header, and a retry within a day then gets
 ## Limits to know about
 - **The shop checks don't see a loop of thread.** A stitch is as long as the straight line between its holes, so an untrimmed jump 40 mm out and back passes as a 1 mm stitch. Look for loops at the trial.
 - **Whoever joins first gets a name,** and two names can look alike. So ask the customer for theirs before you open an order. The wrong account sees the order until you move it, which you have to do before it goes to production.
+- **A hoop's or a fabric's name can't have a slash,** even as `%2F`. So write "65-35 twill" for "65/35 twill".
 - **Nothing can tell a designer's second account from a customer's.** A designer who joins under another name can move an order to it and approve it there. So can one who is also an owner, with a colleague whom they dismiss first.
 
 ## What's proved, and what's tested

@@ -120,6 +120,15 @@ test "only the owner adds a hoop, and it has to have a size" with scenarios {
   })
 }
 
+test "a hoop's or a fabric's name can't have a slash" with scenarios {
+  with_server(() => {
+    (table_name, entry) = each(("hoops", small_hoop), ("fabrics", json.encode(samples.fabric)))
+    owner = log_in("olga")
+    expect owner.put("/{table_name}/65%2F35%20twill", entry).status() == 400
+    expect owner.put("/{table_name}/65-35%20twill", entry).status() == 200
+  })
+}
+
 test "the catalog shows what the owner has entered and not removed" with scenarios {
   with_server(() => {
     ann = sign_up("ann")
