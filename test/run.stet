@@ -108,6 +108,11 @@ fn placements(count: Int, commands: Int) -> Text {
   List.filled_by(count, i => "place p{i} huge\n{field}trim\nstitch {i}.0 900.0\n").join("")
 }
 
+fn decide_trial(olga: web.Client, id: Str, number: Int, name: Str, is_approved: Bool) -> json.Doc {
+  verdict = json.object().put("approved", is_approved).put("placement", name).finish()
+  send(olga, "POST", "/orders/{id}/revisions/{number}/trial", verdict)
+}
+
 fn sew_the_largest_placements(olga: web.Client, ann: web.Client, count: Int) {
   id = send(olga, "POST", "/orders", `{"customer":"olga","title":"Coats"}`).at("id").text()
   path: Url = "/orders/{id}/revisions?fabric=canvas&garments=40"
@@ -131,12 +136,17 @@ fn sew_the_largest_placements(olga: web.Client, ann: web.Client, count: Int) {
   check(lines == 2 * count * (commands - 4), "each is drawn")
 
   _ = send(ann, "POST", "/orders/{id}/revisions/1/approval", `{"approved":true}`)
-  for i in 0..count {
-    verdict = json.object().put("approved", true).put("placement", "p{i}").finish()
-    _ = send(olga, "POST", "/orders/{id}/revisions/1/trial", verdict)
-  }
+  for i in 0..count { _ = decide_trial(olga, id, 1, "p{i}", true) }
 
-  released = send(olga, "POST", "/orders/{id}/revisions/1/production", "")
+  // The second revision keeps every trial, and one of them is then taken back at the first.
+  _ = olga.post(path, :bytes("text/plain", design))
+  rejected = decide_trial(olga, id, 1, "p1", false)
+  check(rejected.at("number").int() == 2, "a late rejection is of the latest revision")
+  check(rejected.at("trial").at("status").text() == "rejected", "it stops that revision")
+  _ = olga.post(path, :bytes("text/plain", design))
+  _ = decide_trial(olga, id, 3, "p1", true)
+
+  released = send(olga, "POST", "/orders/{id}/revisions/3/production", "")
   check(released.at("production").at("stitches").int() == count * (commands - 2), "all are sewn")
 }
 
