@@ -126,7 +126,7 @@ So if an owner's password is stolen or lost:
 3. Look through `GET /staff` and `GET /catalog`, and the orders that aren't yet in production, since what a thief did still stands. `GET /staff` lists only those who have a duty, so it may not show every owner.
 
 ## Routes
-`REVISION` stands for `/orders/:id/revisions/:number`. Staff are the owner, designers and operators. They see every order, and a customer sees only their own.
+`REVISION` stands for `/orders/:id/revisions/:number`. Staff are the owners, designers and operators. They see every order, and a customer sees only their own.
 
 | Route | Who | What |
 |-|-|-|
@@ -164,7 +164,7 @@ A write may have an `idempotency-key` header, and a retry within a day then gets
 
 ## What's proved, and what's tested
 The proofs take the store and sign-in on trust. They start from a design that has been read, and cover only those values in a reply that are named below. They don't rule out a panic or a timeout. Two more limits apply throughout:
-- "The customer" is whoever has the order at that moment. That may be a designer's second account.
+- "The customer" is whoever has the order at that moment. That may be a designer's second account, or staff for whom the order was opened.
 - That a revision's checks, stitch count and price agree with its stored moves is proved from an empty store. So it isn't proved for a store that has revisions from before there were placements.
 
 **Proved for every design** (src/checks.stet, src/proposal.stet):
@@ -213,6 +213,7 @@ The proofs take the store and sign-in on trust. They start from a design that ha
 - An order's title, customer's name, `outdated` and any stage but `ready` as they're shown, and whether `steps_left` has the shop checks.
 - That a retry gets the first reply. It's refused instead if it would show a moved order to its earlier customer, and may be if an owner has since dismissed the caller or taken away one of their duties.
 - That a refused verdict tells another customer nothing about the order, and that no other reply gives away who an earlier customer was, or what they wrote.
+- That two placements of one sewing that were each tried have different approvals, even in the same millisecond, so that a late rejection of one leaves the other.
 - That whoever can join can be given an order.
 - That a dismissed owner can do no more than any customer, that the one whom `OWNER_NAME` names can't be dismissed, and that the server doesn't start if that account isn't an owner. The server is compared with a plain model of the staff.
 - That a list of orders is complete and newest first, even after a move, and that nothing in it gives away another customer's order. How long a reply takes isn't tested.

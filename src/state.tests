@@ -630,6 +630,23 @@ test "an order isn't moved to staff" {
   expect broken_rule(shop_with(row), "dee", 0, state => state.add_order("2", moved)) is none
 }
 
+test "an order isn't moved to an owner who has no duty" {
+  var setup = saved_state.fake_tx("", Moment.epoch(), owner_role)
+  [olga, olive] = ["olga", "olive"].map(name => {
+    id = members.add_account(edit setup, name, members.no_password(), database).id
+    members.set_role(edit setup, id, owner_role, members.allowed_by_app(), database)
+    id
+  }) else panic("there are two")
+
+  var before = shop_with(samples.new_order())
+  before.appoint(olga, Duties { is_designer: true })
+  var after = copy before, tx = saved_state.fake_tx(olga, Moment.epoch(), owner_role)
+  tx.members = setup.members
+  after.orders.put("1", Order { ..samples.new_order(), customer_id: olive, customer_name: "olive" })
+  saved_state.run_rules(before, after, edit tx)
+  expect tx.broken_rule.map(failure => "{failure.text()}") == "an order isn't moved to staff"
+}
+
 test "nobody inherits a customer's approval" {
   (rule, row) = ("nobody inherits a customer's approval", samples.approved(leaf))
   expect broken_by_move(row, _ => {}) == rule
