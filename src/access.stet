@@ -182,9 +182,15 @@ pub fn State.add_revision(edit self, tx: Tx, id: Str, submitted: Submission) -> 
       and @has_stored(id, result.proposal, submitted.designs)
   }
 
-  // These three are for the proofs of `State.rules`.
+  // These four are for the proofs of `State.rules`.
   claim if succeeds {
     order_rules.has_true_trials(previous, result, (old self).duties_of(tx.user_id).is_operator)
+  }
+
+  claim if succeeds {
+    is_the_customer = was?.customer_id == tx.user_id
+    is_an_operator = (old self).duties_of(tx.user_id).is_operator
+    order_rules.has_true_rejections(previous, result, is_the_customer, is_an_operator)
   }
 
   claim if succeeds {
