@@ -34,20 +34,13 @@ const as_designer = `{"designer":true,"operator":false}`
 const as_operator = `{"designer":false,"operator":true}`
 const dismissed = `{"designer":false,"operator":false}`
 
-// Enters the sample catalog, and returns the owner.
-fn stock_the_shop() -> TestClient {
-  owner = log_in("olga")
-  expect owner.put("/hoops/small", small_hoop).status() == 200
-  expect owner.put("/fabrics/denim", json.encode(samples.fabric)).status() == 200
-  expect owner.put("/prices", json.encode(samples.prices)).status() == 200
-  owner
-}
-
+// Each of these is signed in. `ann` is ann's own account, whoever has the order.
 data Shop { owner: TestClient, designer: TestClient, operator: TestClient, ann: TestClient }
 
+// The shop in README.md, whose hoop `small` is 100 by 100, with a hoop `large` of 200 by 200 too.
 fn open_the_shop() -> Shop {
   shop = Shop {
-    owner: stock_the_shop(),
+    owner: log_in("olga"),
     designer: sign_up("dee"),
     operator: sign_up("otto"),
     ann: sign_up("ann"),
@@ -55,6 +48,10 @@ fn open_the_shop() -> Shop {
 
   expect shop.owner.put("/staff/dee", as_designer).status() == 200
   expect shop.owner.put("/staff/otto", as_operator).status() == 200
+  shop.set_square_hoop("small", 100)
+  shop.set_square_hoop("large", 200)
+  shop.set_fabric("denim", denim)
+  expect shop.owner.put("/prices", json.encode(samples.prices)).status() == 200
   shop
 }
 
@@ -75,16 +72,34 @@ const no = `{"approved":false,"note":"Too dark"}`
 
 fn Shop.stage(self, order: Str) -> Text { @owner.get(order).text_at("stage") }
 
-// Returns the path of an order whose first revision has both approvals.
+// Returns the new revision as it was before it got the approvals that it lacked.
+fn Shop.submit_and_approve(self, order: Str, text: Str, choices: Str = usual_choices) -> Reply {
+  shown = @submit(order, text, choices)
+  expect shown.status() == 201
+  revision = "{order}/revisions/{shown.int_at("number")}"
+  if shown.text_at("customer_approval.status") == "pending" {
+    expect @ann.post("{revision}/approval", yes).status() == 200
+  }
+
+  for at in 0..shown.int_at("placements.size") {
+    if shown.text_at("placements.{at}.trial.status") == "pending" {
+      answer = verdict_on(shown.text_at("placements.{at}.name"))
+      expect @operator.post("{revision}/trial", answer).status() == 200
+    }
+  }
+
+  expect @stage(order) == "ready"
+  shown
+}
+
+// Returns the path of an order whose first revision has every approval.
 fn Shop.ready_order(self, text: Str = leaf, choices: Str = usual_choices) -> Text {
   order = @open_order()
-  expect @submit(order, text, choices).status() == 201
-  expect @ann.post("{order}/revisions/1/approval", yes).status() == 200
-  expect @operator.post("{order}/revisions/1/trial", yes).status() == 200
+  _ = @submit_and_approve(order, text, choices)
   order
 }
 
-const readme_denim = Fabric {
+const denim = Fabric {
   max_design_mm: 300,
   max_stitch_mm: 7,
   max_stitches_per_patch: 20,
@@ -100,11 +115,18 @@ fn Shop.set_square_hoop(self, name: Str, side_mm: Int) {
   expect @owner.put("/hoops/{name}", hoop).status() == 200
 }
 
-fn open_the_readme_shop() -> Shop {
-  shop = open_the_shop()
-  shop.set_square_hoop("small", 100)
-  expect shop.owner.put("/fabrics/denim", json.encode(readme_denim)).status() == 200
-  shop
+fn Shop.set_fabric(self, name: Str, fabric: Fabric) {
+  expect @owner.put("/fabrics/{name}", json.encode(fabric)).status() == 200
+}
+
+fn Shop.raise_prices(self) {
+  dearer = `{"per_order":30,"per_garment":3,"per_thousand_stitches":2.50}`
+  expect @owner.put("/prices", dearer).status() == 200
+}
+
+fn restart_after_power_loss() {
+  power_loss()
+  start([])
 }
 
 // ## The catalog
@@ -134,7 +156,10 @@ test "the catalog shows what the owner has entered and not removed" with scenari
     ann = sign_up("ann")
     expect ann.get("/catalog").body == `{"hoops":{},"fabrics":{},"prices":null}`
 
-    owner = stock_the_shop()
+    owner = log_in("olga")
+    expect owner.put("/hoops/small", small_hoop).status() == 200
+    expect owner.put("/fabrics/denim", json.encode(samples.fabric)).status() == 200
+    expect owner.put("/prices", json.encode(samples.prices)).status() == 200
     catalog = ann.get("/catalog")
     expect catalog.json_at("hoops.small") == json.encode(samples.hoop)
     expect catalog.json_at("fabrics.denim") == json.encode(samples.fabric)
@@ -230,7 +255,7 @@ fn expect_no_power(client: TestClient, anns_order: Str) {
 
 test "an owner whom another dismisses is a customer for good" with scenarios {
   with_server(() => {
-    shop = open_the_readme_shop()
+    shop = open_the_shop()
     (olga, order) = (shop.owner, shop.open_order())
     expect olga.put("/staff/olga", as_designer).status() == 200
     restart_with_owner("olive")
@@ -271,7 +296,7 @@ fn expect_refused_start(name: Str) {
 
 test "the server doesn't start if OWNER_NAME names someone who isn't an owner" with scenarios {
   with_server(() => {
-    shop = open_the_readme_shop()
+    shop = open_the_shop()
     _ = shop.ready_order(chest)
     before = (shop.owner.get("/orders").body, shop.owner.get("/staff").body)
     expect_refused_start(each("dee", "Dee", "ann"))
@@ -284,7 +309,7 @@ test "the server doesn't start if OWNER_NAME names someone who isn't an owner" w
 
 test "a restart doesn't bring back a dismissed owner" with scenarios {
   with_server(() => {
-    order = open_the_readme_shop().open_order()
+    order = open_the_shop().open_order()
     restart_with_owner("olive")
     expect log_in("olive").put("/staff/olga", dismissed).status() == 200
     expect_refused_start("olga")
@@ -297,7 +322,7 @@ test "a restart doesn't bring back a dismissed owner" with scenarios {
 test "a dismissed owner gets nothing from a retry, or from a write that was under way"
     with scenarios {
   with_server(() => {
-    shop = open_the_readme_shop()
+    shop = open_the_shop()
     expect shop.owner.put("/staff/olga", as_designer).status() == 200
     (keyed, caps) =
       (shop.owner.with_header("idempotency-key", "k"), `{"customer":"ann","title":"Caps"}`)
@@ -454,9 +479,8 @@ test "each revision is measured and priced, and keeps its price when the rates c
     expect first.json_at("price") == "105.20" and first.json_at("checks.failed") == "[]"
     expect first.json_at("rates") == json.encode(samples.prices)
 
-    dearer = `{"per_order":30,"per_garment":2,"per_thousand_stitches":1.25}`
-    expect shop.owner.put("/prices", dearer).status() == 200
-    expect shop.submit(order, leaf + "stitch 9 1").json_at("price") == "110.25"
+    shop.raise_prices()
+    expect shop.submit(order, leaf + "stitch 9 1").json_at("price") == "150.50"
     expect shop.ann.get(order).int_at("latest_revision") == 2
     expect shop.ann.get("{order}/revisions/1").body == first.body
     for number in [0, 3] {
@@ -468,6 +492,8 @@ test "each revision is measured and priced, and keeps its price when the rates c
 test "a failed check says what was measured, and where" with scenarios {
   with_server(() => {
     shop = open_the_shop()
+    expect shop.owner.put("/hoops/small", json.encode(samples.hoop)).status() == 200
+    shop.set_fabric("denim", samples.fabric)
     reply = shop.submit(shop.open_order(), leaf + "stitch 51 2\n".repeat(5))
     expect reply.json_at("checks.failed") == `["hoop","long_stitches","crowded_patches"]`
     expect reply.json_at("checks.hoop") == `{"needed_mm":[102.0,4.0],"limit_mm":[100.0,60.0]}`
@@ -546,8 +572,7 @@ test "each revision's design comes back in its own colors, after a power failure
     ]
 
     for text in designs { expect shop.submit(order, text).status() == 201 }
-    power_loss()
-    start([])
+    restart_after_power_loss()
     for at, text in designs {
       expect shop.operator.get("{order}/revisions/{at + 1}/design").body == text
     }
@@ -641,9 +666,8 @@ test "a trial may name the only placement, and the customer's approval names non
 test "a revision says which steps have to be repeated" with scenarios {
   with_server(() => {
     shop = open_the_shop()
-    expect shop.owner.put("/fabrics/twill", json.encode(samples.fabric)).status() == 200
-    expect shop.owner.put("/hoops/tiny", `{"width_mm":10,"height_mm":10}`).status() == 200
-    expect shop.owner.put("/hoops/large", `{"width_mm":200,"height_mm":200}`).status() == 200
+    shop.set_fabric("twill", denim)
+    shop.set_square_hoop("tiny", 10)
 
     cases: List<(Text, Text, Text)> = [
       (leaf, usual_choices, `[]`),
@@ -691,8 +715,7 @@ test "a recolored order is sewn at its approved price with no new trial, and is 
     expect shop.operator.post("{second}/production", "").text_at("error") == "needs_customer"
     expect shop.ann.post("{second}/approval", yes).status() == 200
 
-    dearer = `{"per_order":90,"per_garment":9,"per_thousand_stitches":9}`
-    expect shop.owner.put("/prices", dearer).status() == 200
+    shop.raise_prices()
     for other in [shop.owner, shop.designer, shop.ann] {
       expect other.post("{second}/production", "").status() == 403
     }
@@ -713,7 +736,7 @@ test "a recolored order is sewn at its approved price with no new trial, and is 
 
 test "a verdict that's sent to the release is refused" with scenarios {
   with_server(() => {
-    shop = open_the_readme_shop()
+    shop = open_the_shop()
     order = shop.ready_order(chevron)
     release = "{order}/revisions/1/production"
     expect shop.operator.post(release, `{"approved":false,"note":"Puckers"}`).status() == 400
@@ -825,8 +848,7 @@ test "after a fabric's limits change, the same design is checked again and keeps
   with_server(() => {
     shop = open_the_shop()
     order = shop.ready_order()
-    stricter = json.encode(samples.fabric).replace(`"max_stitch_mm":5.0`, `"max_stitch_mm":3`)
-    expect shop.owner.put("/fabrics/denim", stricter).status() == 200
+    shop.set_fabric("denim", Fabric { ..denim, max_stitch_mm: 3 })
     expect shop.operator.post("{order}/revisions/1/production", "").text_at("error") == "outdated"
     expect shop.submit(order, leaf).json_at("steps_left") == "[]"
     expect shop.operator.post("{order}/revisions/2/production", "").status() == 200
@@ -866,7 +888,7 @@ fn expect_conflict(reply: Reply, code: Str) {
 
 test "an order whose hoop has shrunk isn't tried until that's undone" with scenarios {
   with_server(() => {
-    shop = open_the_readme_shop()
+    shop = open_the_shop()
     order = shop.submitted_order(chevron)
     (trial, release) = ("{order}/revisions/1/trial", "{order}/revisions/1/production")
     expect shop.ann.post("{order}/revisions/1/approval", yes).status() == 200
@@ -893,7 +915,7 @@ test "an order whose hoop has shrunk isn't tried until that's undone" with scena
 
 test "the customer can reject an outdated order, but not approve it" with scenarios {
   with_server(() => {
-    shop = open_the_readme_shop()
+    shop = open_the_shop()
     order = shop.submitted_order(chevron)
     expect shop.owner.delete("/fabrics/denim").status() == 204
     expect shop.steps_left(order) == `["shop_checks","customer_approval","trial"]`
@@ -910,14 +932,10 @@ test "the customer can reject an outdated order, but not approve it" with scenar
 
 test "an outdated order isn't listed as ready until it's submitted again" with scenarios {
   with_server(() => {
-    shop = open_the_readme_shop()
+    shop = open_the_shop()
     order = shop.ready_order(chevron)
-    slower = Fabric { ..readme_denim, max_sewing_minutes: 120 }
-    expect shop.owner.put("/fabrics/denim", json.encode(slower)).status() == 200
-    if each(false, true) {
-      power_loss()
-      start([])
-    }
+    shop.set_fabric("denim", Fabric { ..denim, max_sewing_minutes: 120 })
+    if each(false, true) { restart_after_power_loss() }
 
     expect listed(shop.operator, "stage=ready").is_empty()
     expect shop.stage(order) == "outdated" and shop.steps_left(order) == `["shop_checks"]`
@@ -930,7 +948,7 @@ test "an outdated order isn't listed as ready until it's submitted again" with s
 
 test "an outdated order that failed its checks keeps that stage" with scenarios {
   with_server(() => {
-    shop = open_the_readme_shop()
+    shop = open_the_shop()
     order = shop.submitted_order("thread #1f3a93\nstitch 60 0\n")
     shop.set_square_hoop("small", 200)
     expect shop.stage(order) == "failed_checks"
@@ -941,7 +959,7 @@ test "an outdated order that failed its checks keeps that stage" with scenarios 
 
 test "an earlier revision of an outdated order doesn't ask for the shop checks" with scenarios {
   with_server(() => {
-    shop = open_the_readme_shop()
+    shop = open_the_shop()
     order = shop.ready_order(chevron)
     expect shop.submit(order, chevron).status() == 201
     shop.set_square_hoop("small", 80)
@@ -952,8 +970,7 @@ test "an earlier revision of an outdated order doesn't ask for the shop checks" 
 
 test "outdated orders are listed newest first, in pages, whatever they waited for" with scenarios {
   with_server(() => {
-    shop = open_the_readme_shop()
-    shop.set_square_hoop("large", 200)
+    shop = open_the_shop()
     (a, b) = (shop.ready_order(chevron), shop.ready_order(chevron, in_large))
     (c, d) = (shop.submitted_order(chevron), shop.submitted_order(chevron))
     expect shop.ann.post("{d}/revisions/1/approval", yes).status() == 200
@@ -978,12 +995,6 @@ const back = "thread #ffffff\nstitch 60 0\nstitch 63 4\nstitch 66 0\nstitch 69 4
 const jacket = "place chest small\n" + chest + "place back large\n" + back
 const no_hoop = "fabric=denim&garments=40"
 
-fn open_the_jacket_shop() -> Shop {
-  shop = open_the_readme_shop()
-  shop.set_square_hoop("large", 200)
-  shop
-}
-
 fn verdict_on(name: Str, is_approved: Bool = true) -> Text {
   json.object().put("approved", is_approved).put("placement", name).finish()
 }
@@ -1001,7 +1012,7 @@ fn of_placements(revision: Reply, field: Str) -> Text {
 test "a jacket has one price and one approval, and is released once both placements are tried"
     with scenarios {
   with_server(() => {
-    shop = open_the_jacket_shop()
+    shop = open_the_shop()
     order = shop.open_order()
     shown = shop.submit(order, jacket, no_hoop)
     expect shown.status() == 201 and shown.int_at("stitches") == 7
@@ -1043,15 +1054,14 @@ test "a jacket has one price and one approval, and is released once both placeme
 
 test "a revision fails what a placement fails, and the time of all together" with scenarios {
   with_server(() => {
-    shop = open_the_jacket_shop()
+    shop = open_the_shop()
     order = shop.open_order()
     cramped = shop.submit(order, jacket.replace("back large", "back small"), no_hoop)
     expect shop.stage(order) == "failed_checks" and cramped.json_at("checks.failed") == `["hoop"]`
     expect cramped.json_at("placements.0.checks.failed") == `[]`
     expect cramped.json_at("placements.1.checks.failed") == `["hoop"]`
 
-    hurried = Fabric { ..readme_denim, max_sewing_minutes: 1 }
-    expect shop.owner.put("/fabrics/denim", json.encode(hurried)).status() == 200
+    shop.set_fabric("denim", Fabric { ..denim, max_sewing_minutes: 1 })
     expect shop.submit(order, jacket, no_hoop).json_at("checks")
       == `{"failed":[],"sewing_time":{"seconds":42,"limit_seconds":60}}`
     slow = shop.submit(order, "{jacket}place sleeve small\n{chest}", no_hoop)
@@ -1065,7 +1075,7 @@ test "a revision fails what a placement fails, and the time of all together" wit
 test "a submission with a mistake in its placements is refused, and leaves no revision"
     with scenarios {
   with_server(() => {
-    shop = open_the_jacket_shop()
+    shop = open_the_shop()
     order = shop.open_order()
     late = "{chest}place back large\n{back}"
     cases: List<(Text, Text)> = [
@@ -1089,64 +1099,37 @@ test "a submission with a mistake in its placements is refused, and leaves no re
   })
 }
 
-// Gives a revision whatever approvals it lacks.
-fn Shop.approve_the_rest(self, order: Str, shown: Reply) {
-  revision = "{order}/revisions/{shown.int_at("number")}"
-  if shown.text_at("customer_approval.status") == "pending" {
-    expect @ann.post("{revision}/approval", yes).status() == 200
-  }
-
-  for at in 0..shown.int_at("placements.size") {
-    if shown.text_at("placements.{at}.trial.status") == "pending" {
-      answer = verdict_on(shown.text_at("placements.{at}.name"))
-      expect @operator.post("{revision}/trial", answer).status() == 200
-    }
-  }
-
-  expect @stage(order) == "ready"
-}
-
-fn Shop.ready_jacket(self) -> Text {
-  order = @open_order()
-  @approve_the_rest(order, @submit(order, jacket, no_hoop))
-  order
-}
-
-// Returns the new revision as it was before it got the approvals that it lacked.
-fn Shop.revise_and_approve(self, order: Str, text: Str) -> Reply {
-  shown = @submit(order, text, no_hoop)
-  @approve_the_rest(order, shown)
-  shown
-}
-
 test "each change to a jacket repeats only the steps that it bears on" with scenarios {
   with_server(() => {
-    shop = open_the_jacket_shop()
-    order = shop.ready_jacket()
+    shop = open_the_shop()
+    order = shop.ready_order(jacket, no_hoop)
     red = back.replace("#ffffff", "#c0392b")
-    recolored = shop.revise_and_approve(order, "place chest small\n{chest}place back large\n{red}")
+    recolored =
+      shop.submit_and_approve(order, "place chest small\n{chest}place back large\n{red}", no_hoop)
     expect recolored.json_at("steps_left") == `["customer_approval"]`
 
     moved = red.replace("69 4", "69 3")
     restitched =
-      shop.revise_and_approve(order, "place chest small\n{chest}place back large\n{moved}")
+      shop.submit_and_approve(order, "place chest small\n{chest}place back large\n{moved}", no_hoop)
     expect restitched.json_at("steps_left") == `["customer_approval","trial"]`
     expect of_placements(restitched, "trial.status") == "approved pending"
     expect restitched.int_at("placements.0.trial.revision") == 1
 
-    rehooped = shop.revise_and_approve(order, "place chest large\n{chest}place back large\n{moved}")
+    rehooped =
+      shop.submit_and_approve(order, "place chest large\n{chest}place back large\n{moved}", no_hoop)
     expect rehooped.json_at("steps_left") == `["trial"]`
     expect of_placements(rehooped, "trial.status") == "pending approved"
 
     reordered =
-      shop.revise_and_approve(order, "place back large\n{moved}place chest large\n{chest}")
+      shop.submit_and_approve(order, "place back large\n{moved}place chest large\n{chest}", no_hoop)
     expect reordered.json_at("steps_left") == `[]`
       and of_placements(reordered, "trial.revision") == "3 4"
 
-    swapped = shop.revise_and_approve(order, "place chest large\n{moved}place back large\n{chest}")
+    swapped =
+      shop.submit_and_approve(order, "place chest large\n{moved}place back large\n{chest}", no_hoop)
     expect swapped.json_at("steps_left") == `["customer_approval"]`
 
-    fewer = shop.revise_and_approve(order, "place back large\n{chest}")
+    fewer = shop.submit_and_approve(order, "place back large\n{chest}", no_hoop)
     expect fewer.json_at("steps_left") == `["customer_approval"]`
     expect fewer.json_at("price") == "105.15" and fewer.text_at("hoop") == "large"
   })
@@ -1154,7 +1137,7 @@ test "each change to a jacket repeats only the steps that it bears on" with scen
 
 test "a rejected back stops the order, and leaves the chest its trial" with scenarios {
   with_server(() => {
-    shop = open_the_jacket_shop()
+    shop = open_the_shop()
     order = shop.submitted_order(jacket, no_hoop)
     expect shop.ann.post("{order}/revisions/1/approval", yes).status() == 200
     expect shop.operator.post("{order}/revisions/1/trial", verdict_on("chest")).status() == 200
@@ -1171,7 +1154,7 @@ test "a rejected back stops the order, and leaves the chest its trial" with scen
 
 test "two placements of one sewing are each tried, and one's rejection costs both" with scenarios {
   with_server(() => {
-    shop = open_the_jacket_shop()
+    shop = open_the_shop()
     (order, one) = (shop.open_order(), "fabric=denim&garments=1")
     cuffs = "place left small\n{chest}place right small\n{chest}"
     expect shop.submit(order, cuffs, one).json_at("price") == "27.01"
@@ -1190,8 +1173,8 @@ test "two placements of one sewing are each tried, and one's rejection costs bot
 
 test "a change to the back's hoop outdates a jacket, and repeats only that trial" with scenarios {
   with_server(() => {
-    shop = open_the_jacket_shop()
-    order = shop.ready_jacket()
+    shop = open_the_shop()
+    order = shop.ready_order(jacket, no_hoop)
     shop.set_square_hoop("large", 150)
     expect shop.stage(order) == "outdated" and listed(shop.designer, "stage=outdated") == [order]
     expect listed(shop.operator, "stage=ready").is_empty()
@@ -1205,8 +1188,8 @@ test "a change to the back's hoop outdates a jacket, and repeats only that trial
 
 test "a jacket's design and picture are given whole, or a placement at a time" with scenarios {
   with_server(() => {
-    (shop, bo) = (open_the_jacket_shop(), sign_up("bo"))
-    order = shop.ready_jacket()
+    (shop, bo) = (open_the_shop(), sign_up("bo"))
+    order = shop.ready_order(jacket, no_hoop)
     alone = shop.submitted_order(back, "{no_hoop}&hoop=large")
     for route in ["design", "picture"] {
       path = "{order}/revisions/1/{route}"
@@ -1225,7 +1208,7 @@ test "a jacket's design and picture are given whole, or a placement at a time" w
 
 test "a lone placement is given with its name, unless that's `main`" with scenarios {
   with_server(() => {
-    shop = open_the_jacket_shop()
+    shop = open_the_shop()
     name = each("main", "chest")
     order = shop.submitted_order("place {name} small\n{chest}", no_hoop)
     expect shop.ann.get("{order}/revisions/1/design").body.starts_with("place chest small\n")
@@ -1245,7 +1228,7 @@ const puckered = `{"approved":false,"note":"Puckered in the wash"}`
 
 test "a late rejection of a trial stops the revision that kept it" with scenarios {
   with_server(() => {
-    shop = open_the_jacket_shop()
+    shop = open_the_shop()
     order = shop.ready_order(chest)
     (first, second) = ("{order}/revisions/1", "{order}/revisions/2")
     expect shop.submit(order, red_chest).status() == 201
@@ -1269,7 +1252,7 @@ test "a late rejection of a trial stops the revision that kept it" with scenario
 
 test "the customer can take back an approval at any revision that kept it" with scenarios {
   with_server(() => {
-    (shop, bo) = (open_the_jacket_shop(), sign_up("bo"))
+    (shop, bo) = (open_the_shop(), sign_up("bo"))
     order = shop.submitted_order(chest)
     expect shop.ann.post("{order}/revisions/1/approval", yes).status() == 200
     expect shop.submit(order, chest, in_large).status() == 201
@@ -1287,9 +1270,9 @@ test "the customer can take back an approval at any revision that kept it" with 
 
 test "a late rejection reaches every placement that kept the trial, and no other" with scenarios {
   with_server(() => {
-    shop = open_the_jacket_shop()
+    shop = open_the_shop()
     (order, same_back) = (shop.open_order(), "place back large\n{wide_chest}")
-    _ = shop.revise_and_approve(order, "place chest small\n{chest}{same_back}")
+    _ = shop.submit_and_approve(order, "place chest small\n{chest}{same_back}", no_hoop)
     cuffs = "place left small\n{chest}place right small\n{chest}"
     expect shop.submit(order, cuffs + same_back, no_hoop).status() == 201
 
@@ -1304,11 +1287,11 @@ test "a late rejection reaches every placement that kept the trial, and no other
 test "a late rejection leaves a twin its own trial, though both were approved at one moment"
     with scenarios {
   with_server(() => {
-    shop = open_the_jacket_shop()
+    shop = open_the_shop()
     (left, right) = ("place left small\n{chest}", "place right small\n{chest}")
     move_clock(-30s)  // The store's time then stands still.
     (both, fewer) = (shop.open_order(), shop.open_order())
-    for order in [both, fewer] { _ = shop.revise_and_approve(order, left + right) }
+    for order in [both, fewer] { _ = shop.submit_and_approve(order, left + right, no_hoop) }
     first = shop.ann.get("{both}/revisions/1")
     expect first.json_at("placements.0.trial") == first.json_at("placements.1.trial")
 
@@ -1325,12 +1308,12 @@ test "a late rejection leaves a twin its own trial, though both were approved at
 test "a late rejection is refused if the approval wasn't kept, or the order is in production"
     with scenarios {
   with_server(() => {
-    shop = open_the_jacket_shop()
+    shop = open_the_shop()
     (changed, restored, sewn) =
       (shop.ready_order(chest), shop.ready_order(chest), shop.ready_order(chest))
     for order in [changed, restored] { expect shop.submit(order, wide_chest).status() == 201 }
-    shop.approve_the_rest(restored, shop.submit(restored, chest))
-    shop.approve_the_rest(sewn, shop.submit(sewn, red_chest))
+    _ = shop.submit_and_approve(restored, chest)
+    _ = shop.submit_and_approve(sewn, red_chest)
     expect shop.operator.post("{sewn}/revisions/2/production", "").status() == 200
 
     cases: List<(Text, Int, Text)> = [
@@ -1358,7 +1341,7 @@ fn Shop.move_order(self, order: Str, customer: Str) -> Reply {
 
 test "a moved order is the new customer's, and is otherwise as it was" with scenarios {
   with_server(() => {
-    (shop, bo) = (open_the_readme_shop(), sign_up("bo"))
+    (shop, bo) = (open_the_shop(), sign_up("bo"))
     order = shop.open_order()
     before = shop.ann.get(order).body
     wait(1m)
@@ -1372,15 +1355,14 @@ test "a moved order is the new customer's, and is otherwise as it was" with scen
 test "the new customer gets every revision at its old price, and the earlier one gets none"
     with scenarios {
   with_server(() => {
-    (shop, bo) = (open_the_readme_shop(), sign_up("bo"))
+    (shop, bo) = (open_the_shop(), sign_up("bo"))
     order = shop.submitted_order(chest.replace("#1f3a93", "#c0392b"))
     expect shop.submit(order, chest).status() == 201
     paths = ["1", "1/design", "1/picture", "2", "2/design", "2/picture"].map(
       end => "{order}/revisions/{end}"
     )
     before = paths.map(path => shop.ann.get(path).body)
-    dearer = `{"per_order":30,"per_garment":2,"per_thousand_stitches":1.25}`
-    expect shop.owner.put("/prices", dearer).status() == 200
+    shop.raise_prices()
 
     moved = shop.move_order(order, "bo")
     expect moved.text_at("stage") == "needs_customer" and moved.int_at("latest_revision") == 2
@@ -1403,13 +1385,10 @@ test "the new customer gets every revision at its old price, and the earlier one
 
 test "a moved order keeps its place in the lists" with scenarios {
   with_server(() => {
-    (shop, bo) = (open_the_readme_shop(), sign_up("bo"))
+    (shop, bo) = (open_the_shop(), sign_up("bo"))
     (x, y, z) = (shop.open_order("bo"), shop.open_order("ann"), shop.open_order("bo"))
     expect shop.move_order(y, "bo").status() == 200
-    if each(false, true) {
-      power_loss()
-      start([])
-    }
+    if each(false, true) { restart_after_power_loss() }
 
     for query in ["limit=50", "stage=needs_design", "limit=1"] {
       expect listed(bo, query) == [z, y, x] and listed(shop.designer, query) == [z, y, x]
@@ -1420,7 +1399,7 @@ test "a moved order keeps its place in the lists" with scenarios {
 
 test "only a designer moves an order, and only to an account" with scenarios {
   with_server(() => {
-    (shop, bo) = (open_the_readme_shop(), sign_up("bo"))
+    (shop, bo) = (open_the_shop(), sign_up("bo"))
     order = shop.open_order()
     before = shop.ann.get(order).body
     mistakes: List<Text> = [
@@ -1452,7 +1431,7 @@ test "only a designer moves an order, and only to an account" with scenarios {
 
 test "a retry of a move gets its first reply, and doesn't move the order again" with scenarios {
   with_server(() => {
-    (shop, bo) = (open_the_readme_shop(), sign_up("bo"))
+    (shop, bo) = (open_the_shop(), sign_up("bo"))
     order = shop.submitted_order(chest)
     before = shop.ann.get(order).body
     unmoved = shop.move_order(order, "ann")
@@ -1470,7 +1449,7 @@ test "a retry of a move gets its first reply, and doesn't move the order again" 
 test "an order that failed its checks or is outdated keeps that stage when it's moved"
     with scenarios {
   with_server(() => {
-    (shop, bo) = (open_the_readme_shop(), sign_up("bo"))
+    (shop, bo) = (open_the_shop(), sign_up("bo"))
     (failed, outdated) = (shop.submitted_order(chest + "stitch 60 0"), shop.submitted_order(chest))
     shop.set_square_hoop("small", 150)
     for (order, stage) in [(failed, "failed_checks"), (outdated, "outdated")] {
@@ -1483,8 +1462,8 @@ test "an order that failed its checks or is outdated keeps that stage when it's 
 test "a moved order keeps its trials, but isn't sewn until the new customer approves"
     with scenarios {
   with_server(() => {
-    (shop, bo) = (open_the_jacket_shop(), sign_up("bo"))
-    order = shop.ready_jacket()
+    (shop, bo) = (open_the_shop(), sign_up("bo"))
+    order = shop.ready_order(jacket, no_hoop)
     first = "{order}/revisions/1"
     before = shop.ann.get(first)
     expect shop.move_order(order, "ann").text_at("stage") == "ready"
@@ -1514,7 +1493,7 @@ fn unsigned(revision: Reply) -> Text {
 
 test "a rejection outlasts a move, until the next revision" with scenarios {
   with_server(() => {
-    (shop, bo) = (open_the_readme_shop(), sign_up("bo"))
+    (shop, bo) = (open_the_shop(), sign_up("bo"))
     order = shop.submitted_order(chest)
     (decider, step) = each((shop.ann, "approval"), (shop.operator, "trial"))
     rejected = decider.post("{order}/revisions/1/{step}", no)
@@ -1529,7 +1508,7 @@ test "a rejection outlasts a move, until the next revision" with scenarios {
 
 test "a customer doesn't see the name or the note on an earlier customer's verdict" with scenarios {
   with_server(() => {
-    (shop, bo) = (open_the_readme_shop(), sign_up("bo"))
+    (shop, bo) = (open_the_shop(), sign_up("bo"))
     order = shop.submitted_order(chest)
     (first, second, third) = ("{order}/revisions/1", "{order}/revisions/2", "{order}/revisions/3")
     approved = shop.ann.post("{first}/approval", `{"approved":true,"note":"Ship to 4 Elm St"}`)
@@ -1560,7 +1539,7 @@ test "a customer doesn't see the name or the note on an earlier customer's verdi
 test "a dismissed operator who is given an order can't read its verdicts by a retry"
     with scenarios {
   with_server(() => {
-    shop = open_the_readme_shop()
+    shop = open_the_shop()
     order = shop.submitted_order(chest)
     approved = shop.ann.post("{order}/revisions/1/approval", `{"approved":true,"note":"4 Elm St"}`)
     (keyed, trial) =
@@ -1578,7 +1557,7 @@ test "a dismissed operator who is given an order can't read its verdicts by a re
 
 test "a designer can't approve for a customer by having the order first" with scenarios {
   with_server(() => {
-    shop = open_the_readme_shop()
+    shop = open_the_shop()
     order = shop.open_order("dee")
     expect shop.submit(order, chest).status() == 201
     expect shop.designer.post("{order}/revisions/1/approval", yes).status() == 200
@@ -1588,7 +1567,7 @@ test "a designer can't approve for a customer by having the order first" with sc
 
 test "an order isn't moved to anyone who is then staff" with scenarios {
   with_server(() => {
-    shop = open_the_readme_shop()
+    shop = open_the_shop()
     order = shop.submitted_order(chest)
     expect shop.ann.post("{order}/revisions/1/approval", yes).status() == 200
     for name in ["dee", "otto", "olga", "Olga"] {
@@ -1606,7 +1585,7 @@ test "an order isn't moved to anyone who is then staff" with scenarios {
 
 test "an order can be opened for staff, and left with them or moved to a customer" with scenarios {
   with_server(() => {
-    (shop, bo) = (open_the_readme_shop(), sign_up("bo"))
+    (shop, bo) = (open_the_shop(), sign_up("bo"))
     opened = shop.designer.post("/orders", `{"customer":"dee","title":"Aprons"}`)
     expect opened.status() == 201
     order = "/orders/{opened.text_at("id")}"
@@ -1619,7 +1598,7 @@ test "an order can be opened for staff, and left with them or moved to a custome
 
 test "the earlier customer can't see a moved order by repeating an old request" with scenarios {
   with_server(() => {
-    (shop, bo) = (open_the_readme_shop(), sign_up("bo"))
+    (shop, bo) = (open_the_shop(), sign_up("bo"))
     (order, kept) = (shop.submitted_order(chest), shop.submitted_order(chest))
     (approval, answer) = ("{order}/revisions/1/approval", each(yes, no))
     keyed = shop.ann.with_header("idempotency-key", "moved")
@@ -1640,7 +1619,7 @@ test "the earlier customer can't see a moved order by repeating an old request" 
 
 test "an order in production isn't moved" with scenarios {
   with_server(() => {
-    (shop, bo) = (open_the_readme_shop(), sign_up("bo"))
+    (shop, bo) = (open_the_shop(), sign_up("bo"))
     order = shop.ready_order(chest)
     released = shop.operator.post("{order}/revisions/1/production", "")
     expect_conflict(shop.move_order(order, "bo"), "in_production")
@@ -1666,24 +1645,25 @@ fn with_old_orders(scene: fn(Shop, Text, Text)) {
     settings: ["OWNER_NAME=nora", "OWNER_PASSWORD=nora password"],
     files: files,
     () => {
-      // No password that was saved outside a test works in one, so a new owner does everything.
+      // No password that was saved outside a test works in one, so ann can't sign in, and a new
+      // owner does all of the staff's work.
       nora = log_in("nora")
       expect nora.put("/staff/nora", `{"designer":true,"operator":true}`).status() == 200
       [sewn, ready] = listed(nora, "limit=2") else panic("there are two orders")
-      scene(Shop { owner: nora, designer: nora, operator: nora, ann: nora }, ready, sewn)
+      scene(Shop { owner: nora, designer: nora, operator: nora, ann: as_user("ann") }, ready, sewn)
     },
   )
 }
 
 test "old orders keep their history, and go on from where they were" with scenarios {
   with_old_orders((shop, ready, sewn) => {
-    first = shop.ann.get("{sewn}/revisions/1")
+    first = shop.owner.get("{sewn}/revisions/1")
     expect first.text_at("hoop") == "small" and first.json_at("colors") == `["#ffffff"]`
     expect first.json_at("checks.hoop") == `{"needed_mm":[138.0,8.0],"limit_mm":[100.0,100.0]}`
     expect first.text_at("trial.status") == "rejected" and first.text_at("trial.note") == "Too wide"
-    expect shop.ann.get("{sewn}/revisions/1/design").body.contains("stitch 69.0 4.0")
-    expect shop.ann.get(sewn).json_at("production.price") == "105.20"
-    expect shop.ann.get(sewn).int_at("production.stitches") == 4
+    expect shop.owner.get("{sewn}/revisions/1/design").body.contains("stitch 69.0 4.0")
+    expect shop.owner.get(sewn).json_at("production.price") == "105.20"
+    expect shop.owner.get(sewn).int_at("production.stitches") == 4
 
     expect listed(shop.operator, "stage=ready") == [ready]
     expect shop.operator.post("{ready}/revisions/1/production", "").json_at("production.price")
@@ -1694,7 +1674,7 @@ test "old orders keep their history, and go on from where they were" with scenar
 test "an old order is one placement named `main`, whose trial a jacket's chest keeps"
     with scenarios {
   with_old_orders((shop, order, _) => {
-    first = shop.ann.get("{order}/revisions/1")
+    first = shop.owner.get("{order}/revisions/1")
     expect of_placements(first, "name") == "main"
       and of_placements(first, "trial.note") == "Lies flat"
     expect shop.submit(order, "place main small\n{chest}", no_hoop).json_at("steps_left") == `[]`
@@ -1703,11 +1683,10 @@ test "an old order is one placement named `main`, whose trial a jacket's chest k
     expect of_placements(third, "trial.status") == "approved pending"
     expect third.json_at("placements.0.trial") == first.json_at("trial")
 
-    power_loss()
-    start([])
-    expect shop.ann.get("{order}/revisions/1").body == first.body
-    expect shop.steps_left(order, 2) == `[]`
-    expect shop.ann.get("{order}/revisions/3").body == third.body
+    restart_after_power_loss()
+    expect shop.owner.get("{order}/revisions/1").body == first.body
+    expect shop.owner.get("{order}/revisions/2").json_at("steps_left") == `[]`
+    expect shop.owner.get("{order}/revisions/3").body == third.body
   })
 }
 
@@ -1790,13 +1769,12 @@ fn changed(take draft: Draft, change: Change) -> Draft {
 
 fn Shop.enter(self, catalog: Catalog) {
   hoop = json.object().put("width_mm", catalog.small_width).put("height_mm", 60)
-  denim = Fabric { ..samples.fabric, stitches_per_minute: catalog.denim_speed }
   prices = json.object()
     .put("per_order", catalog.per_order)
     .put("per_garment", 2)
     .put("per_thousand_stitches", 10)
   expect @owner.put("/hoops/small", hoop.finish()).status() == 200
-  expect @owner.put("/fabrics/denim", json.encode(denim)).status() == 200
+  @set_fabric("denim", Fabric { ..samples.fabric, stitches_per_minute: catalog.denim_speed })
   expect @owner.put("/prices", prices.finish()).status() == 200
 }
 
@@ -1849,10 +1827,7 @@ fn Shop.act(self, bo: TestClient, order: Str, edit plain: Model, action: Action)
     :widen_hoop => plain.catalog.small_width += 1
     :speed_up_denim => plain.catalog.denim_speed += 1
     :restore_catalog => plain.catalog = Catalog {}
-    :lose_power => {
-      power_loss()
-      start([])
-    }
+    :lose_power => restart_after_power_loss()
   }
 
   if action is :raise_prices | :widen_hoop | :speed_up_denim | :restore_catalog {
@@ -1905,9 +1880,7 @@ fn expect_agreement(extra: Extra, actions: [Action]) {
     (shop, bo) = (open_the_shop(), sign_up("bo"))
     var plain = Model {}
     shop.enter(plain.catalog)
-    twill = Fabric { ..samples.fabric, max_sewing_minutes: 1 }
-    expect shop.owner.put("/fabrics/twill", json.encode(twill)).status() == 200
-    expect shop.owner.put("/hoops/large", `{"width_mm":200,"height_mm":200}`).status() == 200
+    shop.set_fabric("twill", Fabric { ..samples.fabric, max_sewing_minutes: 1 })
     (order, bystander) = (shop.open_order(), shop.ready_order())
     untouched = shop.ann.get("{bystander}/revisions/1").body
 
@@ -2006,7 +1979,7 @@ test "a no that races with a revision and its release is refused only if that ca
 
 test "a step that races with a smaller hoop is taken before it or not at all" with scenarios {
   with_server(() => {
-    shop = open_the_readme_shop()
+    shop = open_the_shop()
     (untried, ready) = (shop.submitted_order(chevron), shop.ready_order(chevron))
     expect shop.ann.post("{untried}/revisions/1/approval", yes).status() == 200
     replies = simulate(only: [], () => tasks.map_index(4, i => match i {
@@ -2037,7 +2010,7 @@ test "a step that races with a smaller hoop is taken before it or not at all" wi
 test "verdicts on two placements that race are both kept, and a release waits for both"
     with scenarios {
   with_server(() => {
-    shop = open_the_jacket_shop()
+    shop = open_the_shop()
     order = shop.submitted_order(jacket, no_hoop)
     expect shop.ann.post("{order}/revisions/1/approval", yes).status() == 200
     is_back_good = each(true, false)
@@ -2166,19 +2139,15 @@ type Meanwhile =
   | power_lost
 
 fn Shop.let_happen(self, order: Str, event: Meanwhile) {
-  dearer = `{"per_order":90,"per_garment":9,"per_thousand_stitches":9}`
   match event {
     :hoop_removed => expect @owner.delete("/hoops/small").status() == 204
     :fabric_removed => expect @owner.delete("/fabrics/denim").status() == 204
     :hoop_shrunk =>
       expect @owner.put("/hoops/small", `{"width_mm":1,"height_mm":1}`).status() == 200
-    :rates_raised => expect @owner.put("/prices", dearer).status() == 200
+    :rates_raised => @raise_prices()
     :revised => expect @submit(order, leaf).status() == 201
     :released => expect @operator.post("{order}/revisions/1/production", "").status() == 200
-    :power_lost => {
-      power_loss()
-      start([])
-    }
+    :power_lost => restart_after_power_loss()
   }
 }
 
@@ -2232,25 +2201,26 @@ fn set_up_customer(name: Str) -> Customer {
     owner: log_in("olga"),
     designer: log_in("dee"),
     operator: log_in("otto"),
-    ann: log_in(name),
+    ann: log_in("ann"),
   }
 
+  customer = log_in(name)
   (sewn, waiting) = (shop.open_order(name), shop.open_order("olga"))
   expect shop.move_order(waiting, name).status() == 200
   expect shop.submit(sewn, design_for(name)).status() == 201
   placed = "place chest small\n{design_for(name)}place back small\n{design_for(name)}"
   expect shop.submit(waiting, placed, no_hoop).status() == 201
   for route in ["design", "picture"] {
-    expect shop.ann.get("{waiting}/revisions/1/{route}?placement=back").status() == 200
+    expect customer.get("{waiting}/revisions/1/{route}?placement=back").status() == 200
   }
 
-  expect shop.ann.post("{sewn}/revisions/1/approval", yes).status() == 200
+  expect customer.post("{sewn}/revisions/1/approval", yes).status() == 200
   expect shop.operator.post("{sewn}/revisions/1/trial", verdict_on("main")).status() == 200
   expect shop.operator.post("{sewn}/revisions/1/production", "").status() == 200
 
   spare = log_in(name)
   Customer {
-    people: [shop.ann],
+    people: [customer],
     staff: [shop.owner, shop.designer, shop.operator],
     staff_only: [
       "/hoops/*",
