@@ -15,119 +15,17 @@ import ./model {
   Standing, Step, Thread,
 }
 import ./samples { leaf }
+import ./scenes/shop {
+  Shop, as_designer, as_operator, back, chest, chevron, denim, dismissed, expect_conflict, in_large,
+  jacket, listed, log_in, no, no_hoop, of_placements, open_the_shop, puckered, red_chest,
+  restart_after_power_loss, restart_with_owner, sign_up, usual_choices, verdict_on, wide_chest, yes,
+}
 
 fn with_server(scene: fn()) {
   scenarios.run(main, settings: ["OWNER_NAME=olga", "OWNER_PASSWORD=olga password"], scene)
 }
 
-fn sign_up(name: Str) -> TestClient {
-  as_user(name).with_login(anonymous().post("/join", "name={name}&password={name}+password", :form))
-}
-
-fn log_in(name: Str) -> TestClient {
-  as_user(name)
-    .with_login(anonymous().post("/login", "name={name}&password={name}+password", :form))
-}
-
 const small_hoop = `{"width_mm":100,"height_mm":60}`
-const as_designer = `{"designer":true,"operator":false}`
-const as_operator = `{"designer":false,"operator":true}`
-const dismissed = `{"designer":false,"operator":false}`
-
-// Each of these is signed in. `ann` is ann's own account, whoever has the order.
-data Shop { owner: TestClient, designer: TestClient, operator: TestClient, ann: TestClient }
-
-// The shop in README.md, whose hoop `small` is 100 by 100, with a hoop `large` of 200 by 200 too.
-fn open_the_shop() -> Shop {
-  shop = Shop {
-    owner: log_in("olga"),
-    designer: sign_up("dee"),
-    operator: sign_up("otto"),
-    ann: sign_up("ann"),
-  }
-
-  expect shop.owner.put("/staff/dee", as_designer).status() == 200
-  expect shop.owner.put("/staff/otto", as_operator).status() == 200
-  shop.set_square_hoop("small", 100)
-  shop.set_square_hoop("large", 200)
-  shop.set_fabric("denim", denim)
-  expect shop.owner.put("/prices", json.encode(samples.prices)).status() == 200
-  shop
-}
-
-// Returns the order's path.
-fn Shop.open_order(self, customer: Str = "ann") -> Text {
-  body = json.object().put("customer", customer).put("title", "Jackets for {customer}").finish()
-  "/orders/{@designer.post("/orders", body).text_at("id")}"
-}
-
-const usual_choices = "fabric=denim&hoop=small&garments=40"
-
-fn Shop.submit(self, order: Str, text: Str, choices: Str = usual_choices) -> Reply {
-  @designer.post("{order}/revisions?{choices}", text, :text)
-}
-
-const yes = `{"approved":true}`
-const no = `{"approved":false,"note":"Too dark"}`
-
-fn Shop.stage(self, order: Str) -> Text { @owner.get(order).text_at("stage") }
-
-// Returns the new revision as it was before it got the approvals that it lacked.
-fn Shop.submit_and_approve(self, order: Str, text: Str, choices: Str = usual_choices) -> Reply {
-  shown = @submit(order, text, choices)
-  expect shown.status() == 201
-  revision = "{order}/revisions/{shown.int_at("number")}"
-  if shown.text_at("customer_approval.status") == "pending" {
-    expect @ann.post("{revision}/approval", yes).status() == 200
-  }
-
-  for at in 0..shown.int_at("placements.size") {
-    if shown.text_at("placements.{at}.trial.status") == "pending" {
-      answer = verdict_on(shown.text_at("placements.{at}.name"))
-      expect @operator.post("{revision}/trial", answer).status() == 200
-    }
-  }
-
-  expect @stage(order) == "ready"
-  shown
-}
-
-// Returns the path of an order whose first revision has every approval.
-fn Shop.ready_order(self, text: Str = leaf, choices: Str = usual_choices) -> Text {
-  order = @open_order()
-  _ = @submit_and_approve(order, text, choices)
-  order
-}
-
-const denim = Fabric {
-  max_design_mm: 300,
-  max_stitch_mm: 7,
-  max_stitches_per_patch: 20,
-  max_sewing_minutes: 90,
-  stitches_per_minute: 750,
-}
-
-// This needs 92 mm of a hoop.
-const chevron = "thread #1f3a93\nstitch 40 0\nstitch 43 4\nstitch 46 0\n"
-
-fn Shop.set_square_hoop(self, name: Str, side_mm: Int) {
-  hoop = json.object().put("width_mm", side_mm).put("height_mm", side_mm).finish()
-  expect @owner.put("/hoops/{name}", hoop).status() == 200
-}
-
-fn Shop.set_fabric(self, name: Str, fabric: Fabric) {
-  expect @owner.put("/fabrics/{name}", json.encode(fabric)).status() == 200
-}
-
-fn Shop.raise_prices(self) {
-  dearer = `{"per_order":30,"per_garment":3,"per_thousand_stitches":2.50}`
-  expect @owner.put("/prices", dearer).status() == 200
-}
-
-fn restart_after_power_loss() {
-  power_loss()
-  start([])
-}
 
 // ## The catalog
 
@@ -239,10 +137,6 @@ test "the owner appoints and dismisses staff" with scenarios {
 }
 
 // ## Owners
-
-fn restart_with_owner(name: Str) {
-  start(["OWNER_NAME={name}", "OWNER_PASSWORD={name} password"])
-}
 
 const free_prices = `{"per_order":0,"per_garment":0,"per_thousand_stitches":0}`
 
@@ -860,30 +754,8 @@ test "after a fabric's limits change, the same design is checked again and keeps
 
 // ## Outdated orders
 
-// Returns the path of an order whose first revision nobody has decided.
-fn Shop.submitted_order(self, text: Str, choices: Str = usual_choices) -> Text {
-  order = @open_order()
-  expect @submit(order, text, choices).status() == 201
-  order
-}
-
 fn Shop.steps_left(self, order: Str, number: Int = 1) -> Text {
   @ann.get("{order}/revisions/{number}").json_at("steps_left")
-}
-
-// Follows the pages of a list, and returns the paths of its orders.
-fn listed(reader: TestClient, query: Str) -> List<Text> {
-  var paths = List<Text>(), cursor = ""
-  loop {
-    page = reader.get("/orders?{query}&from={cursor}")
-    for i in 0..page.int_at("orders.size") { paths.push("/orders/{page.text_at("orders.{i}.id")}") }
-    if page.json_at("next") == "null" { return paths }
-    cursor = page.text_at("next")
-  }
-}
-
-fn expect_conflict(reply: Reply, code: Str) {
-  expect reply.status() == 409 and reply.text_at("error") == code
 }
 
 test "an order whose hoop has shrunk isn't tried until that's undone" with scenarios {
@@ -989,25 +861,6 @@ test "outdated orders are listed newest first, in pages, whatever they waited fo
 }
 
 // ## Placements
-
-const chest = "thread #1f3a93\nstitch 0 0\nstitch 3 4\nstitch 6 0\n"
-const back = "thread #ffffff\nstitch 60 0\nstitch 63 4\nstitch 66 0\nstitch 69 4\n"
-const jacket = "place chest small\n" + chest + "place back large\n" + back
-const no_hoop = "fabric=denim&garments=40"
-
-fn verdict_on(name: Str, is_approved: Bool = true) -> Text {
-  json.object().put("approved", is_approved).put("placement", name).finish()
-}
-
-// A field of each of a revision's placements, with spaces between them.
-fn of_placements(revision: Reply, field: Str) -> Text {
-  List
-    .filled_by(
-      revision.int_at("placements.size"),
-      at => revision.text_at("placements.{at}.{field}"),
-    )
-    .join(" ")
-}
 
 test "a jacket has one price and one approval, and is released once both placements are tried"
     with scenarios {
@@ -1221,11 +1074,6 @@ test "a lone placement is given with its name, unless that's `main`" with scenar
 
 // ## Taking back an approval that a later revision kept
 
-const in_large = "fabric=denim&hoop=large&garments=40"
-const red_chest = chest.replace("#1f3a93", "#c0392b")
-const wide_chest = chest.replace("stitch 3 4", "stitch 3 5")
-const puckered = `{"approved":false,"note":"Puckered in the wash"}`
-
 test "a late rejection of a trial stops the revision that kept it" with scenarios {
   with_server(() => {
     shop = open_the_shop()
@@ -1334,10 +1182,6 @@ test "a late rejection is refused if the approval wasn't kept, or the order is i
 // ## Moving an order
 
 const to_bo = `{"customer":"bo"}`
-
-fn Shop.move_order(self, order: Str, customer: Str) -> Reply {
-  @designer.put("{order}/customer", json.object().put("customer", customer).finish())
-}
 
 test "a moved order is the new customer's, and is otherwise as it was" with scenarios {
   with_server(() => {
