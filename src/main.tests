@@ -4,24 +4,18 @@ import json
 import tasks
 import server/access_test { Customer }
 import server/request_search
-import server/scenarios {
-  BodyType, Reply, TestClient, anonymous, as_user, becomes_true, move_clock, power_loss,
-  send_sigterm, served_routes, start, start_command, wait,
-}
+import server/scenarios { BodyType, Reply, TestClient, anonymous, as_user, move_clock, start, wait }
 import server/two_worlds
-import ./catalog { Fabric, Money }
-import ./model {
-  Account, Catalog, Cloth, Draft, Frame, Garments, Model, Person, Piece, Roster, Shape, Spot,
-  Standing, Step, Thread,
-}
+import ./catalog { Fabric }
 import ./samples { leaf }
 import ./scenes/shop {
-  Shop, as_designer, as_operator, back, chest, chevron, denim, dismissed, expect_conflict, in_large,
-  jacket, listed, log_in, no, no_hoop, of_placements, open_the_shop, puckered, red_chest,
-  restart_after_power_loss, restart_with_owner, sign_up, usual_choices, verdict_on, wide_chest, yes,
+  Shop, as_designer, as_operator, back, chest, chevron, denim, dismissed, expect_conflict,
+  expect_refused_start, in_large, jacket, listed, log_in, no, no_hoop, of_placements, open_the_shop,
+  puckered, red_chest, restart_after_power_loss, restart_with_owner, sign_up, usual_choices,
+  verdict_on, wide_chest, yes,
 }
 
-fn with_server(scene: fn()) {
+pub fn with_server(scene: fn()) {
   scenarios.run(main, settings: ["OWNER_NAME=olga", "OWNER_PASSWORD=olga password"], scene)
 }
 
@@ -179,15 +173,6 @@ test "the owner whom OWNER_NAME names can't be dismissed by another" with scenar
   })
 }
 
-// Stops the server, and expects that it won't start under this name.
-fn expect_refused_start(name: Str) {
-  send_sigterm()
-  server = start_command("OWNER_NAME={name} OWNER_PASSWORD=anothers-password")
-  expect becomes_true(10s, () => server.exit_code() is not none)
-  expect server.exit_code() == 2 and server.stdout().is_empty()
-  expect server.stderr().contains("OWNER_NAME: it needs another name")
-}
-
 test "the server doesn't start if OWNER_NAME names someone who isn't an owner" with scenarios {
   with_server(() => {
     shop = open_the_shop()
@@ -236,74 +221,6 @@ test "a dismissed owner gets nothing from a retry, or from a write that was unde
     expect statuses == [refusal, 200]
     expect olive.get("/catalog").json_at("prices") == json.encode(samples.prices)
     expect_conflict(keyed.post("/orders", caps), "role_lowered")
-  })
-}
-
-type StaffEvent =
-  | restart(Person)
-  | appoint(by: Person, whom: Person, designer: Bool, operator: Bool)
-  | dismiss(by: Person, whom: Person)
-
-type StaffEvents = List<StaffEvent> where 4 <= it.size <= 10
-
-// Takes the event on the server and in the model. Everyone keeps the token that they first got.
-fn Roster.act(edit self, edit clients: Map<Person, TestClient>, event: StaffEvent) {
-  match event {
-    :restart(named) => {
-      if not @restart(named) { expect_refused_start(named.name) }
-      restart_with_owner(@named.name)
-      if not clients.has(named) { clients[named] = log_in(named.name) }
-      expect clients[@named].get("/staff").status() == 200
-    }
-    :appoint(by, whom, designer, operator) => {
-      caller = clients.get(by) else return
-      duties = json.object().put("designer", designer).put("operator", operator).finish()
-      expect caller.put("/staff/{whom}", duties).status() == @appoint(by, whom, designer, operator)
-    }
-    :dismiss(by, whom) => @act(edit clients, :appoint(by, whom, false, false))
-  }
-}
-
-fn expect_powers(client: TestClient, standing: Standing, anns_order: Str) {
-  expect (client.get("/staff").status() == 200) == standing.is_owner
-  expect (client.get(anns_order).status() == 200) == (standing != Standing {})
-  expect (client.put("{anns_order}/customer", `{}`).status() != 403) == standing.designer
-  expect (client.post("{anns_order}/revisions/9/trial", no).status() != 403) == standing.operator
-}
-
-// Tries every route but the one that would end their sessions.
-fn expect_same_replies(one: TestClient, other: TestClient, order: Str) {
-  for (method, pattern) in served_routes() {
-    if pattern == "/logout" { continue }
-    path = pattern.replace("/orders/:id", order).replace(":number", "1").replace(":name", "dee")
-    body = if method == "GET" { "" } else { no }
-    expect one.call(method, path, body).body == other.call(method, path, body).body
-  }
-}
-
-test "everyone has just the powers that they've been left, and someone is always an owner" (
-  events: StaffEvents,
-) with scenarios {
-  set_time_limit(5m)
-  with_server(() => {
-    (shop, bo) = (open_the_shop(), sign_up("bo"))
-    order = shop.ready_order()
-    var clients = Map.of_pairs([(Person.olga, shop.owner), (Person.dee, shop.designer)])
-    accounts = Map.of_pairs([
-      (Person.olga, Standing { is_owner: true }),
-      (Person.dee, Standing { designer: true }),
-    ])
-    var plain = Roster { accounts, named: :olga }
-    for named in [Person.olive, Person.pia] { plain.act(edit clients, :restart(named)) }
-    for event in events + Person.all.map(named => StaffEvent.restart(named)) {
-      plain.act(edit clients, event)
-      expect clients.any((_, client) => client.get("/staff").status() == 200)
-      for person, client in clients { expect_powers(client, plain.accounts[person], order) }
-    }
-
-    for person, client in clients {
-      if plain.accounts[person] == Standing {} { expect_same_replies(client, bo, order) }
-    }
   })
 }
 
@@ -1550,218 +1467,6 @@ test "an old order can be moved, and keeps its trial" with scenarios {
     expect bo.post("{ready}/revisions/1/approval", yes).text_at("trial.note") == "Lies flat"
     expect listed(bo, "stage=ready") == [ready]
   })
-}
-
-// ## The server against a plain model
-
-// Each revision changes one thing at most, so that approvals are often kept.
-type Change =
-  | none_at_all
-  | shape(Position, Shape)
-  | thread(Position, Thread)
-  | cloth(Cloth)
-  | frame(Position, Frame)
-  | garments(Garments)
-  | add_or_remove(Spot)
-  | swap_names(Spot, Spot)
-  | reorder
-
-// Which placement is changed. With fewer than three, it counts round again.
-type Position = Int where 0 <= it <= 2
-
-// The revision that a step names, counted from the latest.
-type Offset = Int where -3 <= it <= 1
-
-type Action =
-  | revise(Change)
-  | revise_and_approve(Change)
-  | decide(offset: Offset, step: Step, is_approved: Bool)
-  | release(Offset)
-  | move_to(Account)
-  | raise_prices
-  | widen_hoop
-  | speed_up_denim
-  | restore_catalog
-  | lose_power
-
-// How many placements the first revision has besides `main`.
-type Extra = Int where 0 <= it <= 2
-
-type Actions = List<Action> where it.size <= 14
-
-fn changed(take draft: Draft, change: Change) -> Draft {
-  count = draft.pieces.size
-  match change {
-    :none_at_all => {}
-    :shape(at, shape) => draft.pieces[at % count].shape = shape
-    :thread(at, thread) => draft.pieces[at % count].thread = thread
-    :cloth(cloth) => draft.cloth = cloth
-    :frame(at, frame) => draft.pieces[at % count].frame = frame
-    :garments(garments) => draft.garments = garments
-    :add_or_remove(spot) => match draft.find(spot) {
-      none => draft.pieces.push(Piece { ..draft.pieces[0], spot })
-      some(at) => if count > 1 { _ = draft.pieces.remove(at) }
-    }
-    :swap_names(one, other) => for edit piece in draft.pieces {
-      if piece.spot == one { piece.spot = other } else if piece.spot == other { piece.spot = one }
-    }
-    :reorder => draft.pieces.reverse()
-  }
-
-  draft
-}
-
-fn Shop.enter(self, catalog: Catalog) {
-  hoop = json.object().put("width_mm", catalog.small_width).put("height_mm", 60)
-  prices = json.object()
-    .put("per_order", catalog.per_order)
-    .put("per_garment", 2)
-    .put("per_thousand_stitches", 10)
-  expect @owner.put("/hoops/small", hoop.finish()).status() == 200
-  @set_fabric("denim", Fabric { ..samples.fabric, stitches_per_minute: catalog.denim_speed })
-  expect @owner.put("/prices", prices.finish()).status() == 200
-}
-
-// Whoever the model says is the order's customer, and then the other one.
-fn Shop.customer_and_stranger(self, bo: TestClient, plain: Model) -> (TestClient, TestClient) {
-  if plain.customer == :ann { (@ann, bo) } else { (bo, @ann) }
-}
-
-// Takes the action on the server and in the model, and expects the same status from each.
-fn Shop.act(self, bo: TestClient, order: Str, edit plain: Model, action: Action) {
-  match action {
-    :revise(change) => {
-      draft = changed(plain.versions.last()?.draft else Draft {}, change)
-      expect @submit(order, draft.text(), draft.choices()).status() == plain.submit(draft)
-    }
-    :revise_and_approve(change) => {
-      @act(bo, order, edit plain, :revise(change))
-      @act(bo, order, edit plain, :decide(0, :customer, true))
-      for spot in plain.versions[plain.versions.size - 1].draft.pieces.map(piece => piece.spot) {
-        @act(bo, order, edit plain, :decide(0, :trial(spot), true))
-      }
-    }
-    :decide(offset, step, is_approved) => {
-      number = plain.versions.size + offset
-      note = if step is :trial(some(spot)) { "{spot} of {number}" } else { "all of {number}" }
-      answer = json.object().put("approved", is_approved).put("note", note)
-      path = "{order}/revisions/{number}"
-      reply = match step {
-        :customer => @customer_and_stranger(bo, plain).0.post("{path}/approval", answer.finish())
-        :trial(none) => @operator.post("{path}/trial", answer.finish())
-        :trial(some(spot)) =>
-          @operator.post("{path}/trial", answer.put("placement", spot.name).finish())
-      }
-
-      expect reply.status() == plain.decide(number, step, is_approved, note)
-      if reply.status() == 409 { expect_conflict(reply, plain.conflict(number)) }
-      if reply.status() == 200 {
-        expect reply.int_at("number") == plain.versions.size
-        expect reply.json_at("steps_left") == json.encode(plain.steps_left(plain.versions.size))
-      }
-    }
-    :release(offset) => {
-      number = plain.versions.size + offset
-      reply = @operator.post("{order}/revisions/{number}/production", "")
-      expect reply.status() == plain.release(number)
-      if reply.status() == 409 { expect_conflict(reply, plain.conflict(number)) }
-    }
-    :move_to(account) => expect @move_order(order, account.name).status() == plain.move_to(account)
-    :raise_prices => plain.catalog.per_order += 1
-    :widen_hoop => plain.catalog.small_width += 1
-    :speed_up_denim => plain.catalog.denim_speed += 1
-    :restore_catalog => plain.catalog = Catalog {}
-    :lose_power => restart_after_power_loss()
-  }
-
-  if action is :raise_prices | :widen_hoop | :speed_up_denim | :restore_catalog {
-    @enter(plain.catalog)
-  }
-
-  (customer, stranger) = @customer_and_stranger(bo, plain)
-  expect stranger.get(order).status() == 404 and not listed(stranger, "limit=50").has(order)
-  shown = customer.get(order)
-  expect shown.text_at("customer") == plain.customer.name
-  expect shown.text_at("stage") == plain.stage()
-  expect shown.int_at("latest_revision") == plain.versions.size
-  expect shown.json_at("outdated") == "{plain.is_outdated()}"
-  expect model.stages.filter(stage => listed(customer, "stage={stage}").has(order))
-    == [plain.stage()]
-}
-
-fn Shop.expect_history(self, customer: TestClient, order: Str, plain: Model) {
-  for at, version in plain.versions {
-    (path, draft) = ("{order}/revisions/{at + 1}", version.draft)
-    (shown, price) = (customer.get(path), "{Money.units(version.cents())}")
-    expect shown.int_at("number") == at + 1 and shown.int_at("garments") == draft.garments
-    expect shown.json_at("price") == price
-    expect shown.text_at("customer_approval.status") == version.customer.answer.name
-    expect shown.text_at("trial.status") == version.trial().name
-    expect shown.json_at("steps_left") == json.encode(plain.steps_left(at + 1))
-    expect @operator.get("{path}/design").body == draft.text()
-    drawing = customer.get("{path}/picture")
-    expect drawing.contains("L60 0") == draft.pieces.any(piece => piece.shape == :long)
-    expect shown.int_at("placements.size") == draft.pieces.size
-    for i, piece in draft.pieces {
-      (placement, trial) = ("placements.{i}", version.trials[i])
-      expect shown.text_at("{placement}.name") == piece.spot.name
-      expect shown.text_at("{placement}.hoop") == piece.frame.name
-      expect shown.text_at("{placement}.trial.status") == trial.answer.name
-      expect trial.answer == :pending or shown.text_at("{placement}.trial.note") == trial.note
-      expect @operator.get("{path}/design?placement={piece.spot}").body == piece.text()
-      expect drawing.contains(piece.color())
-    }
-
-    if plain.is_sewn and at + 1 == plain.versions.size {
-      expect customer.get(order).json_at("production.price") == price
-      expect customer.get(order).int_at("production.garments") == draft.garments
-    }
-  }
-}
-
-fn expect_agreement(extra: Extra, actions: [Action]) {
-  with_server(() => {
-    (shop, bo) = (open_the_shop(), sign_up("bo"))
-    var plain = Model {}
-    shop.enter(plain.catalog)
-    shop.set_fabric("twill", Fabric { ..samples.fabric, max_sewing_minutes: 1 })
-    (order, bystander) = (shop.open_order(), shop.ready_order())
-    untouched = shop.ann.get("{bystander}/revisions/1").body
-
-    // It starts from an approved revision, and ends by trying to release whatever it has come to.
-    for spot in Spot.all[1..1 + extra] {
-      shop.act(bo, order, edit plain, :revise(:add_or_remove(spot)))
-    }
-
-    shop.act(bo, order, edit plain, :revise_and_approve(:none_at_all))
-    for action in actions { shop.act(bo, order, edit plain, action) }
-    shop.act(bo, order, edit plain, :release(0))
-
-    shop.expect_history(shop.customer_and_stranger(bo, plain).0, order, plain)
-    shop.enter(Catalog {})  // A change to the catalog outdates the bystander too.
-    expect shop.ann.get("{bystander}/revisions/1").body == untouched
-  })
-}
-
-test "the server agrees with a plain model of an order" (extra: Extra, actions: Actions)
-    with scenarios {
-  set_time_limit(5m)
-  expect_agreement(extra, actions)
-}
-
-type Changes = List<Change> where 1 <= it.size <= 3
-
-// Every revision is approved in full, so only the rejection can keep the order from being sewn.
-test "a rejection of any revision stops just what still has that approval" (
-  extra: Extra,
-  changes: Changes,
-  offset: Offset,
-  step: Step,
-) with scenarios {
-  set_time_limit(5m)
-  var actions = changes.map(change => Action.revise_and_approve(change))
-  actions.push(:decide(offset, step, false))
-  expect_agreement(extra, actions)
 }
 
 // ## Races and failures

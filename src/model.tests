@@ -1,5 +1,5 @@
 // Plain models of one order and of the staff, written from README.md and NOTES.md. They call none
-// of the service's code, and main.tests compares the server with them.
+// of the service's code, and the `against_` files in scenes/ compare the server with them.
 
 pub type Shape = short | long | outside  // The last doesn't fit the small hoop.
 pub type Thread = red | blue

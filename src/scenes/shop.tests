@@ -1,7 +1,10 @@
 // What the scenes in this folder share. A scene runs the real server, and each of the other files
 // has one subject's. A helper that only one subject needs is in that subject's file.
 import json
-import server/scenarios { Reply, TestClient, anonymous, as_user, power_loss, start }
+import server/scenarios {
+  Reply, TestClient, anonymous, as_user, becomes_true, power_loss, send_sigterm, start,
+  start_command,
+}
 import ../catalog { Fabric }
 import ../samples { leaf }
 
@@ -9,6 +12,15 @@ import ../samples { leaf }
 
 pub fn restart_with_owner(name: Str) {
   start(["OWNER_NAME={name}", "OWNER_PASSWORD={name} password"])
+}
+
+// Stops the server, and expects that it won't start under this name.
+pub fn expect_refused_start(name: Str) {
+  send_sigterm()
+  server = start_command("OWNER_NAME={name} OWNER_PASSWORD=anothers-password")
+  expect becomes_true(10s, () => server.exit_code() is not none)
+  expect server.exit_code() == 2 and server.stdout().is_empty()
+  expect server.stderr().contains("OWNER_NAME: it needs another name")
 }
 
 pub fn restart_after_power_loss() {
