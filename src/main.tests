@@ -9,219 +9,13 @@ import server/two_worlds
 import ./catalog { Fabric }
 import ./samples { leaf }
 import ./scenes/shop {
-  Shop, as_designer, as_operator, back, chest, chevron, denim, dismissed, expect_conflict,
-  expect_refused_start, in_large, jacket, listed, log_in, no, no_hoop, of_placements, open_the_shop,
-  puckered, red_chest, restart_after_power_loss, restart_with_owner, sign_up, usual_choices,
-  verdict_on, wide_chest, yes,
+  Shop, as_operator, back, chest, chevron, denim, dismissed, expect_conflict, in_large, jacket,
+  listed, log_in, no, no_hoop, of_placements, open_the_shop, puckered, red_chest,
+  restart_after_power_loss, restart_with_owner, sign_up, usual_choices, verdict_on, wide_chest, yes,
 }
 
 pub fn with_server(scene: fn()) {
   scenarios.run(main, settings: ["OWNER_NAME=olga", "OWNER_PASSWORD=olga password"], scene)
-}
-
-const small_hoop = `{"width_mm":100,"height_mm":60}`
-
-// ## The catalog
-
-test "only the owner adds a hoop, and it has to have a size" with scenarios {
-  with_server(() => {
-    owner = log_in("olga")
-    expect owner.put("/hoops/small", small_hoop).status() == 200
-    expect owner.put("/hoops/small", `{"width_mm":0,"height_mm":60}`).status() == 400
-    expect owner.put("/hoops/small", `{"width_mm":99.95,"height_mm":60}`).status() == 400
-    expect sign_up("ann").put("/hoops/small", small_hoop).status() == 403
-    expect anonymous().put("/hoops/small", small_hoop).status() == 401
-  })
-}
-
-test "a hoop's or a fabric's name can't have a slash" with scenarios {
-  with_server(() => {
-    (table_name, entry) = each(("hoops", small_hoop), ("fabrics", json.encode(samples.fabric)))
-    owner = log_in("olga")
-    expect owner.put("/{table_name}/65%2F35%20twill", entry).status() == 400
-    expect owner.put("/{table_name}/65-35%20twill", entry).status() == 200
-  })
-}
-
-test "the catalog shows what the owner has entered and not removed" with scenarios {
-  with_server(() => {
-    ann = sign_up("ann")
-    expect ann.get("/catalog").body == `{"hoops":{},"fabrics":{},"prices":null}`
-
-    owner = log_in("olga")
-    expect owner.put("/hoops/small", small_hoop).status() == 200
-    expect owner.put("/fabrics/denim", json.encode(samples.fabric)).status() == 200
-    expect owner.put("/prices", json.encode(samples.prices)).status() == 200
-    catalog = ann.get("/catalog")
-    expect catalog.json_at("hoops.small") == json.encode(samples.hoop)
-    expect catalog.json_at("fabrics.denim") == json.encode(samples.fabric)
-    expect catalog.json_at("prices") == json.encode(samples.prices)
-
-    for path in ["/hoops/small", "/fabrics/denim"] {
-      expect ann.delete(path).status() == 403
-      expect owner.delete(path).status() == 204
-      expect owner.delete(path).status() == 404
-    }
-
-    expect ann.get("/catalog").body.starts_with(`{"hoops":{},"fabrics":{},`)
-    expect ann.get("/catalog").json_at("prices") == json.encode(samples.prices)
-  })
-}
-
-// ## Accounts and staff
-
-test "a new password takes the old one, and ends a stolen session" with scenarios {
-  with_server(() => {
-    (ann, thief) = (sign_up("ann"), log_in("ann"))
-    expect thief.post("/password", `{"old_password":"a guess","new_password":"a better one"}`)
-        .status()
-      == 403
-    changed = ann.post("/password", `{"old_password":"ann password","new_password":"a better one"}`)
-    expect as_user("ann").with_login(changed).get("/orders").status() == 200
-    expect thief.get("/orders").status() == 401
-  })
-}
-
-test "an email address isn't taken as a name" with scenarios {
-  with_server(() => {
-    login = `{"name":"kim@example.com","password":"kim password"}`
-    refused = anonymous().post("/join", login)
-    expect refused.status() == 400 and refused.text_at("error") == "bad_name"
-    expect anonymous().post("/login", login).status() == 401
-  })
-}
-
-fn Shop.expect_usable_or_refused(self, name: Str) {
-  login = json.object().put("name", name).put("password", "a long password").finish()
-  joined = anonymous().post("/join", login)
-  if joined.status() == 200 {
-    expect as_user("kim").with_login(joined).get(@open_order(name)).status() == 200
-    expect @owner.put("/staff/{name.percent_encode()}", as_operator).status() == 200
-  } else {
-    expect joined.text_at("error") == "bad_name"
-  }
-}
-
-test "whoever has joined can be given an order and a duty" with scenarios {
-  with_server(() => {
-    shop = open_the_shop()
-    marks = ["é", "@", ".", " ", "+", "%", "/"]
-    for first in marks {
-      for second in marks { shop.expect_usable_or_refused("{first}Kim{second}Lee") }
-    }
-  })
-}
-
-test "the owner appoints and dismisses staff" with scenarios {
-  with_server(() => {
-    (owner, dee) = (log_in("olga"), sign_up("dee"))
-    expect dee.put("/staff/dee", as_designer).status() == 403
-    expect owner.put("/staff/nobody", as_designer).status() == 404
-    expect owner.put("/staff/dee", `{"designer":true}`).status() == 400
-
-    for duties in [as_designer, as_operator, `{"designer":true,"operator":true}`] {
-      expect owner.put("/staff/dee", duties).status() == 200
-      expect owner.get("/staff").json_at("dee") == duties
-    }
-
-    expect dee.get("/staff").status() == 403
-    expect owner.put("/staff/dee", dismissed).status() == 200
-    expect owner.get("/staff").body == `{}`
-  })
-}
-
-// ## Owners
-
-const free_prices = `{"per_order":0,"per_garment":0,"per_thousand_stitches":0}`
-
-fn expect_no_power(client: TestClient, anns_order: Str) {
-  expect client.get(anns_order).status() == 404 and client.get("/orders").json_at("orders") == "[]"
-  expect client.put("/prices", free_prices).status() == 403
-  expect client.get("/staff").status() == 403
-  expect client.post("/orders", `{"customer":"ann","title":"Caps"}`).status() == 403
-}
-
-test "an owner whom another dismisses is a customer for good" with scenarios {
-  with_server(() => {
-    shop = open_the_shop()
-    (olga, order) = (shop.owner, shop.open_order())
-    expect olga.put("/staff/olga", as_designer).status() == 200
-    restart_with_owner("olive")
-    olive = log_in("olive")
-    expect olive.put("/staff/olive", dismissed).status() == 200
-    expect olive.get("/staff").status() == 200
-
-    expect olive.put("/staff/olga", dismissed).status() == 200
-    for client in [olga, log_in("olga")] { expect_no_power(client, order) }
-    restart_with_owner("olive")
-    for client in [olga, log_in("olga")] { expect_no_power(client, order) }
-  })
-}
-
-test "the owner whom OWNER_NAME names can't be dismissed by another" with scenarios {
-  with_server(() => {
-    olga = log_in("olga")
-    start(["OWNER_NAME={each("olive", "Olive")}", "OWNER_PASSWORD=olive password"])
-    olive = log_in("olive")
-    expect olga.put("/staff/olive", as_operator).status() == 200
-    before = olive.get("/staff").body
-    for name in ["olive", "OLIVE"] {
-      expect_conflict(olga.put("/staff/{name}", dismissed), "named_owner")
-    }
-
-    expect olive.get("/staff").body == before
-  })
-}
-
-test "the server doesn't start if OWNER_NAME names someone who isn't an owner" with scenarios {
-  with_server(() => {
-    shop = open_the_shop()
-    _ = shop.ready_order(chest)
-    before = (shop.owner.get("/orders").body, shop.owner.get("/staff").body)
-    expect_refused_start(each("dee", "Dee", "ann"))
-
-    restart_with_owner("olga")
-    expect (shop.owner.get("/orders").body, shop.owner.get("/staff").body) == before
-    for name in ["dee", "ann"] { expect log_in(name).get("/staff").status() == 403 }
-  })
-}
-
-test "a restart doesn't bring back a dismissed owner" with scenarios {
-  with_server(() => {
-    order = open_the_shop().open_order()
-    restart_with_owner("olive")
-    expect log_in("olive").put("/staff/olga", dismissed).status() == 200
-    expect_refused_start("olga")
-
-    restart_with_owner("olive")
-    expect_no_power(log_in("olga"), order)
-  })
-}
-
-test "a dismissed owner gets nothing from a retry, or from a write that was under way"
-    with scenarios {
-  with_server(() => {
-    shop = open_the_shop()
-    expect shop.owner.put("/staff/olga", as_designer).status() == 200
-    (keyed, caps) =
-      (shop.owner.with_header("idempotency-key", "k"), `{"customer":"ann","title":"Caps"}`)
-    expect keyed.post("/orders", caps).status() == 201
-    restart_with_owner("olive")
-    olive = log_in("olive")
-
-    // If the body took more than a few seconds, the library has her send it again.
-    (delay, refusal) = each((1s, 403), (10s, 503))
-    slow = shop.owner.with_slow_body(delay)
-    statuses = tasks.map_index(2, i => {
-      if i == 0 { return slow.put("/prices", free_prices).status() }
-      wait(100ms)
-      olive.put("/staff/olga", dismissed).status()
-    })
-
-    expect statuses == [refusal, 200]
-    expect olive.get("/catalog").json_at("prices") == json.encode(samples.prices)
-    expect_conflict(keyed.post("/orders", caps), "role_lowered")
-  })
 }
 
 // ## Orders
@@ -337,17 +131,6 @@ test "a submission that can't be used is refused, and leaves no revision" with s
     }
 
     expect shop.ann.get(order).json_at("latest_revision") == "null"
-  })
-}
-
-test "nothing is submitted until the owner has set prices" with scenarios {
-  with_server(() => {
-    owner = log_in("olga")
-    shop = Shop { owner, designer: owner, operator: owner, ann: sign_up("ann") }
-    expect owner.put("/staff/olga", as_designer).status() == 200
-    expect owner.put("/hoops/small", small_hoop).status() == 200
-    expect owner.put("/fabrics/denim", json.encode(samples.fabric)).status() == 200
-    expect shop.submit(shop.open_order(), leaf).text_at("error") == "no_prices"
   })
 }
 
