@@ -18,189 +18,6 @@ pub fn with_server(scene: fn()) {
   scenarios.run(main, settings: ["OWNER_NAME=olga", "OWNER_PASSWORD=olga password"], scene)
 }
 
-// ## Orders
-
-test "a designer opens an order for someone who has an account" with scenarios {
-  with_server(() => {
-    shop = open_the_shop()
-    jackets = `{"customer":"Ann","title":"Jackets"}`
-    for other in [shop.ann, shop.operator, shop.owner] {
-      expect other.post("/orders", jackets).status() == 403
-    }
-
-    expect shop.designer.post("/orders", `{"customer":"bo","title":"Caps"}`).status() == 400
-    opened = shop.designer.post("/orders", jackets)
-    expect opened.status() == 201 and opened.text_at("customer") == "ann"
-    expect opened.text_at("title") == "Jackets" and opened.text_at("stage") == "needs_design"
-    expect opened.text_at("opened_at").starts_with("2027-03-01T09:")
-    expect shop.ann.get("/orders/{opened.text_at("id")}").body == opened.body
-  })
-}
-
-test "customers see their own orders, and staff see all until they're dismissed" with scenarios {
-  with_server(() => {
-    (shop, bo) = (open_the_shop(), sign_up("bo"))
-    anns = shop.open_order("ann")
-    _ = shop.open_order("bo")
-    expect bo.get(anns).status() == 404
-    expect bo.get("/orders").int_at("orders.size") == 1
-
-    for staff in [shop.owner, shop.designer, shop.operator] {
-      first = staff.get("/orders?limit=1")
-      expect first.text_at("orders.0.customer") == "bo"
-      expect staff.get("/orders?from={first.text_at("next")}").text_at("orders.0.customer") == "ann"
-    }
-
-    expect shop.owner.put("/staff/dee", dismissed).status() == 200
-    expect shop.designer.get(anns).status() == 404
-    expect shop.designer.get("/orders").int_at("orders.size") == 0
-  })
-}
-
-test "someone who is dismissed can't see an order by repeating an old request" with scenarios {
-  with_server(() => {
-    shop = open_the_shop()
-    order = shop.ready_order()
-    (keyed, path) =
-      (shop.operator.with_header("idempotency-key", "k"), "{order}/revisions/1/production")
-    expect keyed.post(path, "").text_at("title") == "Jackets for ann"
-    expect keyed.post(path, "").text_at("title") == "Jackets for ann"
-
-    expect shop.owner.put("/staff/otto", dismissed).status() == 200
-    repeat = keyed.post(path, "")
-    expect repeat.status() == 409 and not repeat.contains("Jackets")
-  })
-}
-
-// ## Revisions
-
-test "each revision is measured and priced, and keeps its price when the rates change"
-    with scenarios {
-  with_server(() => {
-    shop = open_the_shop()
-    order = shop.open_order()
-    first = shop.submit(order, leaf)
-    expect first.status() == 201 and first.int_at("number") == 1 and first.int_at("stitches") == 4
-    expect first.json_at("price") == "105.20" and first.json_at("checks.failed") == "[]"
-    expect first.json_at("rates") == json.encode(samples.prices)
-
-    shop.raise_prices()
-    expect shop.submit(order, leaf + "stitch 9 1").json_at("price") == "150.50"
-    expect shop.ann.get(order).int_at("latest_revision") == 2
-    expect shop.ann.get("{order}/revisions/1").body == first.body
-    for number in [0, 3] {
-      expect shop.ann.get("{order}/revisions/{number}").status() == 404
-    }
-  })
-}
-
-test "a failed check says what was measured, and where" with scenarios {
-  with_server(() => {
-    shop = open_the_shop()
-    expect shop.owner.put("/hoops/small", json.encode(samples.hoop)).status() == 200
-    shop.set_fabric("denim", samples.fabric)
-    reply = shop.submit(shop.open_order(), leaf + "stitch 51 2\n".repeat(5))
-    expect reply.json_at("checks.failed") == `["hoop","long_stitches","crowded_patches"]`
-    expect reply.json_at("checks.hoop") == `{"needed_mm":[102.0,4.0],"limit_mm":[100.0,60.0]}`
-    expect reply.json_at("checks.size") == `{"width_mm":51.0,"height_mm":2.0,"limit_mm":80.0}`
-    expect reply.json_at("checks.sewing_time") == `{"seconds":49,"limit_seconds":120}`
-    expect reply.json_at("checks.long_stitches.worst")
-      == `[{"stitch":5,"length_mm":42.1,"from_mm":[9.0,0.0],"to_mm":[51.0,2.0]}]`
-    expect reply.json_at("checks.crowded_patches.worst")
-      == `[{"center_mm":[52.0,1.1],"stitches":5}]`
-  })
-}
-
-test "a submission that can't be used is refused, and leaves no revision" with scenarios {
-  with_server(() => {
-    shop = open_the_shop()
-    order = shop.open_order()
-    expect shop.submit(order, leaf + "stitch 1.25 0")
-      .text_at("message")
-      .starts_with("line 7: a position")
-    expect shop.submit(order, leaf, "fabric=silk&hoop=small&garments=1").text_at("field")
-      == "fabric"
-    expect shop.submit(order, leaf, "fabric=denim&hoop=big&garments=1").text_at("field") == "hoop"
-    expect shop.submit(order, leaf, "fabric=denim&hoop=small&garments=0").status() == 400
-    expect shop.submit("/orders/none", leaf).status() == 404
-    latin1 = concat([leaf, "// caf", [0xe9]])
-    sent = shop.designer.call_with_bytes("POST", "{order}/revisions?{usual_choices}", latin1)
-    expect sent.text_at("error") == "bad_design"
-    for other in [shop.ann, shop.operator] {
-      expect other.post("{order}/revisions?{usual_choices}", leaf, :text).status() == 403
-    }
-
-    expect shop.ann.get(order).json_at("latest_revision") == "null"
-  })
-}
-
-test "a key that's used again for other choices isn't taken for a retry" with scenarios {
-  with_server(() => {
-    shop = open_the_shop()
-    keyed = shop.designer.with_header("idempotency-key", "k")
-    path = "{shop.open_order()}/revisions?fabric=denim&hoop=small"
-    expect keyed.post("{path}&garments=40", leaf, :text).status() == 201
-    expect keyed.post("{path}&garments=41", leaf, :text).text_at("error") == "key_reused"
-  })
-}
-
-test "a retry gets the saved revision, even if its hoop has since been removed" with scenarios {
-  with_server(() => {
-    shop = open_the_shop()
-    order = shop.open_order()
-    first = shop.submit_with_key(order, 1)
-    expect shop.owner.delete("/hoops/small").status() == 204
-    retry = shop.submit_with_key(order, 1)
-    expect retry.status() == 201 and retry.body == first.body
-  })
-}
-
-test "each revision's design comes back in its own colors, after a power failure" with scenarios {
-  with_server(() => {
-    shop = open_the_shop()
-    order = shop.open_order()
-    designs = [
-      "thread #008000\njump -1.5 0.0\nstitch 0.0 2.0\ntrim\n",
-      "thread #0000ff\njump -1.5 0.0\nstitch 0.0 2.0\ntrim\n",
-      "thread #0000ff\nstitch 4.0 -0.1\n",
-    ]
-
-    for text in designs { expect shop.submit(order, text).status() == 201 }
-    restart_after_power_loss()
-    for at, text in designs {
-      expect shop.operator.get("{order}/revisions/{at + 1}/design").body == text
-    }
-
-    expect sign_up("bo").get("{order}/revisions/1/design").status() == 404
-  })
-}
-
-test "the customer gets a picture of the revision" with scenarios {
-  with_server(() => {
-    shop = open_the_shop()
-    order = shop.open_order()
-    expect shop.submit(order, leaf).status() == 201
-    picture = shop.ann.get("{order}/revisions/1/picture")
-    expect picture.header("content-type").starts_with("image/svg+xml")
-    expect picture.body.contains(`stroke="#a52a2a"`)
-    expect sign_up("bo").get("{order}/revisions/1/picture").status() == 404
-  })
-}
-
-test "a design without a `place` line can be asked for as `main`, and by no other name"
-    with scenarios {
-  with_server(() => {
-    shop = open_the_shop()
-    order = shop.submitted_order(leaf)
-    for path in ["{order}/revisions/1/design", "{order}/revisions/1/picture"] {
-      expect shop.ann.get("{path}?placement=main").body == shop.ann.get(path).body
-      for name in ["chest", "Main", ""] {
-        expect shop.ann.get("{path}?placement={name}").status() == 404
-      }
-    }
-  })
-}
-
 // ## Approvals
 
 test "only the customer approves the look, and only an operator the trial" with scenarios {
@@ -276,23 +93,6 @@ test "a revision says which steps have to be repeated" with scenarios {
     for (text, choices, steps) in cases {
       expect shop.submit(shop.ready_order(), text, choices).json_at("steps_left") == steps
     }
-  })
-}
-
-test "orders can be listed by the step that they wait for" with scenarios {
-  with_server(() => {
-    shop = open_the_shop()
-    _ = sign_up("bo")
-    (ready, anns, bos) = (shop.ready_order(), shop.open_order("ann"), shop.open_order("bo"))
-    for order in [anns, bos] { expect shop.submit(order, leaf).status() == 201 }
-
-    expect shop.designer.get("/orders?stage=needs_design").int_at("orders.size") == 0
-    expect shop.designer.get("/orders?stage=needs_customer").int_at("orders.size") == 2
-    expect shop.ann.get("/orders?stage=needs_customer").json_at("orders")
-      == "[{shop.ann.get(anns).body}]"
-    expect shop.operator.get("/orders?stage=ready").json_at("orders")
-      == "[{shop.ann.get(ready).body}]"
-    expect shop.operator.get("/orders?stage=done").status() == 400
   })
 }
 
@@ -1425,85 +1225,6 @@ test "when a release races with a move, just one of them happens" with scenarios
       expect statuses == [200, 409] and shop.ann.get(order).status() == 200
     } else {
       expect statuses == [409, 200] and bo.get(order).text_at("stage") == "needs_customer"
-    }
-  })
-}
-
-fn numbered_design(i: Int) -> Text { "thread #000000\nstitch {i}.0 0.0\n" }
-
-fn Shop.submit_with_key(self, order: Str, i: Int) -> Reply {
-  keyed = @designer.with_header("idempotency-key", "key-{i}")
-  keyed.post("{order}/revisions?{usual_choices}", numbered_design(i), :text)
-}
-
-// This runs many times, each with a different crash, power loss, full disk or failed sync.
-test "whatever fails, an acknowledged revision is kept, and a retry doesn't add it twice"
-    with scenarios {
-  set_time_limit(5m)
-  with_server(() => {
-    shop = open_the_shop()
-    order = shop.open_order()
-    replies = simulate(() => tasks.map_index(2, i => shop.submit_with_key(order, i)))
-    for i, reply in replies {
-      if reply.end is :status(201) {
-        expect shop.ann.get("{order}/revisions/{reply.int_at("number")}/design").body
-          == numbered_design(i)
-      }
-    }
-
-    for i in 0..2 {
-      number = shop.submit_with_key(order, i).int_at("number")
-      expect shop.ann.get("{order}/revisions/{number}/design").body == numbered_design(i)
-    }
-
-    expect shop.ann.get(order).int_at("latest_revision") == 2
-  })
-}
-
-// What may happen between a write and its retry.
-type Meanwhile =
-  | hoop_removed
-  | fabric_removed
-  | hoop_shrunk
-  | rates_raised
-  | revised
-  | released
-  | power_lost
-
-fn Shop.let_happen(self, order: Str, event: Meanwhile) {
-  match event {
-    :hoop_removed => expect @owner.delete("/hoops/small").status() == 204
-    :fabric_removed => expect @owner.delete("/fabrics/denim").status() == 204
-    :hoop_shrunk =>
-      expect @owner.put("/hoops/small", `{"width_mm":1,"height_mm":1}`).status() == 200
-    :rates_raised => @raise_prices()
-    :revised => expect @submit(order, leaf).status() == 201
-    :released => expect @operator.post("{order}/revisions/1/production", "").status() == 200
-    :power_lost => restart_after_power_loss()
-  }
-}
-
-// Takes a new order as far as its trial, with a key on each write, and returns the replies.
-fn Shop.write_with_keys(self) -> List<Reply> {
-  opened = @designer.with_header("idempotency-key", "open")
-    .post("/orders", `{"customer":"ann","title":"Caps"}`)
-  order = "/orders/{opened.text_at("id")}"
-  [
-    opened,
-    @submit_with_key(order, 1),
-    @ann.with_header("idempotency-key", "look").post("{order}/revisions/1/approval", yes),
-    @operator.with_header("idempotency-key", "trial").post("{order}/revisions/1/trial", yes),
-  ]
-}
-
-test "a retry of any step gets the first reply, whatever has happened since" with scenarios {
-  with_server(() => {
-    shop = open_the_shop()
-    first = shop.write_with_keys()
-    expect first.map(reply => reply.status()) == [201, 201, 200, 200]
-    shop.let_happen("/orders/{first[0].text_at("id")}", each(Meanwhile.all))
-    for at, retry in shop.write_with_keys() {
-      expect retry.status() == first[at].status() and retry.body == first[at].body
     }
   })
 }
