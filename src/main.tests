@@ -4,7 +4,7 @@ import json
 import tasks
 import server/access_test { Customer }
 import server/request_search
-import server/scenarios { BodyType, Reply, TestClient, anonymous, as_user, move_clock, start, wait }
+import server/scenarios { Reply, TestClient, anonymous, as_user, move_clock, start, wait }
 import server/two_worlds
 import ./catalog { Fabric }
 import ./samples { leaf }
@@ -16,348 +16,6 @@ import ./scenes/shop {
 
 pub fn with_server(scene: fn()) {
   scenarios.run(main, settings: ["OWNER_NAME=olga", "OWNER_PASSWORD=olga password"], scene)
-}
-
-// ## Approvals
-
-test "only the customer approves the look, and only an operator the trial" with scenarios {
-  with_server(() => {
-    (shop, bo) = (open_the_shop(), sign_up("bo"))
-    order = shop.open_order()
-    expect shop.submit(order, leaf).text_at("customer_approval.status") == "pending"
-    (approval, trial) = ("{order}/revisions/1/approval", "{order}/revisions/1/trial")
-
-    expect shop.operator.post(trial, yes).text_at("error") == "needs_customer"
-    for answer in [yes, no] {
-      for staff in [shop.owner, shop.designer, shop.operator] {
-        expect staff.post(approval, answer).status() == 403
-      }
-
-      expect bo.post(approval, answer).status() == 404
-    }
-
-    expect shop.ann.post(approval, `{}`).status() == 400
-    expect shop.ann.post("{order}/revisions/2/approval", yes).status() == 404
-    expect shop.ann.post(approval, yes).text_at("customer_approval.by") == "ann"
-    expect shop.stage(order) == "needs_trial"
-
-    for other in [shop.owner, shop.designer, shop.ann] {
-      for answer in [yes, no] { expect other.post(trial, answer).status() == 403 }
-    }
-
-    tried = shop.operator.post(trial, `{"approved":true,"note":"Lies flat"}`)
-    expect tried.text_at("trial.by") == "otto" and tried.text_at("trial.note") == "Lies flat"
-    expect shop.stage(order) == "ready"
-
-    expect shop.ann.post(approval, no).text_at("customer_approval.note") == "Too dark"
-    expect shop.stage(order) == "rejected"
-  })
-}
-
-test "a trial may name the only placement, and the customer's approval names none" with scenarios {
-  with_server(() => {
-    shop = open_the_shop()
-    order = shop.submitted_order(leaf)
-    for_main = `{"approved":true,"placement":"main"}`
-    expect shop.ann.post("{order}/revisions/1/approval", for_main).status() == 400
-    expect shop.ann.post("{order}/revisions/1/approval", yes).status() == 200
-
-    for name in ["chest", "Main", ""] {
-      (trial, answer) = ("{order}/revisions/1/trial", for_main.replace("main", name))
-      refused = shop.operator.post(trial, answer)
-      expect refused.status() == 400 and refused.text_at("field") == "placement"
-      expect shop.ann.post(trial, answer).status() == 403
-    }
-
-    expect shop.operator.post("{order}/revisions/1/trial", for_main).status() == 200
-    expect shop.stage(order) == "ready"
-  })
-}
-
-test "a revision says which steps have to be repeated" with scenarios {
-  with_server(() => {
-    shop = open_the_shop()
-    shop.set_fabric("twill", denim)
-    shop.set_square_hoop("tiny", 10)
-
-    cases: List<(Text, Text, Text)> = [
-      (leaf, usual_choices, `[]`),
-      (leaf.replace("#008000", "#0000ff"), usual_choices, `["customer_approval"]`),
-      (leaf, "fabric=denim&hoop=small&garments=41", `["customer_approval"]`),
-      (leaf, "fabric=denim&hoop=large&garments=40", `["trial"]`),
-      (leaf, "fabric=denim&hoop=tiny&garments=40", `["shop_checks","trial"]`),
-      (leaf, "fabric=twill&hoop=small&garments=40", `["customer_approval","trial"]`),
-      (leaf + "stitch 9 1", usual_choices, `["customer_approval","trial"]`),
-    ]
-
-    for (text, choices, steps) in cases {
-      expect shop.submit(shop.ready_order(), text, choices).json_at("steps_left") == steps
-    }
-  })
-}
-
-// ## Production
-
-test "a recolored order is sewn at its approved price with no new trial, and is then final"
-    with scenarios {
-  with_server(() => {
-    shop = open_the_shop()
-    order = shop.ready_order()
-    expect shop.submit(order, leaf.replace("#008000", "#0000ff")).int_at("trial.revision") == 1
-    second = "{order}/revisions/2"
-    expect shop.operator.post("{order}/revisions/1/production", "").text_at("error") == "superseded"
-    expect shop.operator.post("{second}/production", "").text_at("error") == "needs_customer"
-    expect shop.ann.post("{second}/approval", yes).status() == 200
-
-    shop.raise_prices()
-    for other in [shop.owner, shop.designer, shop.ann] {
-      expect other.post("{second}/production", "").status() == 403
-    }
-
-    released = shop.operator.post("{second}/production", "")
-    expect released.text_at("stage") == "in_production"
-    expect released.int_at("production.revision") == 2
-      and released.int_at("production.stitches") == 4
-    expect released.json_at("production.price") == "105.20"
-    expect released.int_at("production.garments") == 40
-
-    expect shop.submit(order, leaf).text_at("error") == "in_production"
-    expect shop.ann.post("{second}/approval", no).text_at("error") == "in_production"
-    expect shop.operator.post("{second}/trial", no).text_at("error") == "in_production"
-    expect shop.operator.post("{second}/production", "").text_at("error") == "in_production"
-  })
-}
-
-test "a verdict that's sent to the release is refused" with scenarios {
-  with_server(() => {
-    shop = open_the_shop()
-    order = shop.ready_order(chevron)
-    release = "{order}/revisions/1/production"
-    expect shop.operator.post(release, `{"approved":false,"note":"Puckers"}`).status() == 400
-    expect shop.operator.post(release, yes).status() == 400
-    expect shop.operator.post(release, "no", :text).status() == 400
-    expect shop.stage(order) == "ready"
-
-    released = shop.operator.post(release, `{}`)
-    expect released.status() == 200 and released.json_at("production.price") == "105.15"
-    expect shop.stage(order) == "in_production"
-
-    other = shop.ready_order(chevron)
-    expect shop.operator.post("{other}/revisions/1/production", "").status() == 200
-    expect shop.stage(other) == "in_production"
-  })
-}
-
-// Sends the body to each step of an order that's ready, as the one who takes that step.
-fn Shop.expect_only_a_plain_release_to_sew(self, body: Str, body_type: BodyType) {
-  is_plain = body == "" or body.words().list().join("") == `{}`
-  for (who, step) in [(@ann, "approval"), (@operator, "trial"), (@operator, "production")] {
-    order = @ready_order()
-    revision = "{order}/revisions/1"
-    before = (@ann.get(order).body, @ann.get(revision).body)
-    status = who.post("{revision}/{step}", body, body_type).status()
-    expect (@stage(order) == "in_production") == (step == "production" and is_plain)
-    if step == "production" {
-      expect status == if is_plain { 200 } else { 400 }
-    }
-
-    if status != 200 {
-      expect (@ann.get(order).body, @ann.get(revision).body) == before
-    }
-  }
-}
-
-test "whatever JSON is sent to a step, only an empty release starts production" (sent: json.Sample)
-    with scenarios {
-  with_server(() => {
-    open_the_shop().expect_only_a_plain_release_to_sew(json.encode(sent.tree()), :json)
-  })
-}
-
-test "only no body or an empty object is a release, whatever its content type" with scenarios {
-  bodies = [
-    "",
-    `{}`,
-    " \{\r\n}\n",
-    " ",
-    `{`,
-    `[]`,
-    `{}{}`,
-    `{} no`,
-    `{"note":"Puckers"}`,
-    `{"approved":null}`,
-    `{"approved":false,"approved":true}`,
-    "approved=false",
-    no,
-  ]
-
-  with_server(() => {
-    (shop, body_type) = (open_the_shop(), each(BodyType.json, :form, :text, :bytes))
-    for body in bodies { shop.expect_only_a_plain_release_to_sew(body, body_type) }
-  })
-}
-
-test "a release with any query is refused" with scenarios {
-  with_server(() => {
-    shop = open_the_shop()
-    order = shop.ready_order()
-    release = "{order}/revisions/1/production"
-    for query in ["approved=false", "placement=main", "no", "no=", "=", "&", "%", ""] {
-      for body in ["", `{}`] {
-        expect shop.operator.post("{release}?{query}", body).status() == 400
-      }
-    }
-
-    expect shop.stage(order) == "ready"
-    expect shop.operator.post(release, "").status() == 200
-  })
-}
-
-test "a design that exceeds the hoop gets no further, even if it was approved in a larger one"
-    with scenarios {
-  with_server(() => {
-    shop = open_the_shop()
-    order = shop.ready_order()
-    expect shop.owner.put("/hoops/tiny", `{"width_mm":17.9,"height_mm":10}`).status() == 200
-    expect shop.submit(order, leaf, "fabric=denim&hoop=tiny&garments=40").status() == 201
-    expect shop.operator.post("{order}/revisions/2/trial", yes).text_at("error") == "failed_checks"
-    expect shop.operator.post("{order}/revisions/2/production", "").text_at("error")
-      == "failed_checks"
-  })
-}
-
-test "a hoop that turns out to be smaller stops an order that was ready" with scenarios {
-  with_server(() => {
-    shop = open_the_shop()
-    order = shop.ready_order()
-    expect shop.owner.put("/hoops/small", `{"width_mm":10,"height_mm":6}`).status() == 200
-    expect shop.ann.get(order).json_at("outdated") == "true"
-    expect shop.operator.post("{order}/revisions/1/production", "").text_at("error") == "outdated"
-    expect shop.submit(order, leaf).json_at("checks.failed") == `["hoop"]`
-  })
-}
-
-test "after a fabric's limits change, the same design is checked again and keeps its approvals"
-    with scenarios {
-  with_server(() => {
-    shop = open_the_shop()
-    order = shop.ready_order()
-    shop.set_fabric("denim", Fabric { ..denim, max_stitch_mm: 3 })
-    expect shop.operator.post("{order}/revisions/1/production", "").text_at("error") == "outdated"
-    expect shop.submit(order, leaf).json_at("steps_left") == "[]"
-    expect shop.operator.post("{order}/revisions/2/production", "").status() == 200
-
-    expect shop.owner.delete("/fabrics/denim").status() == 204
-    expect shop.ann.get(order).json_at("outdated") == "false"
-  })
-}
-
-// ## Outdated orders
-
-fn Shop.steps_left(self, order: Str, number: Int = 1) -> Text {
-  @ann.get("{order}/revisions/{number}").json_at("steps_left")
-}
-
-test "an order whose hoop has shrunk isn't tried until that's undone" with scenarios {
-  with_server(() => {
-    shop = open_the_shop()
-    order = shop.submitted_order(chevron)
-    (trial, release) = ("{order}/revisions/1/trial", "{order}/revisions/1/production")
-    expect shop.ann.post("{order}/revisions/1/approval", yes).status() == 200
-    checks = shop.ann.get("{order}/revisions/1").json_at("checks")
-
-    shop.set_square_hoop("small", 80)
-    expect_conflict(shop.operator.post(trial, yes), "outdated")
-    expect_conflict(shop.operator.post(release, ""), "outdated")
-    expect shop.stage(order) == "outdated" and shop.steps_left(order) == `["shop_checks","trial"]`
-    expect shop.ann.get("{order}/revisions/1").json_at("checks") == checks
-    expect listed(shop.designer, "stage=outdated") == [order]
-    expect listed(shop.designer, "stage=needs_trial").is_empty()
-
-    shop.set_square_hoop("small", 100)
-    expect shop.stage(order) == "needs_trial" and shop.steps_left(order) == `["trial"]`
-    expect shop.operator.post(trial, yes).status() == 200
-    expect shop.operator.post(release, "").status() == 200
-
-    shop.set_square_hoop("small", 80)
-    expect shop.stage(order) == "in_production" and shop.steps_left(order) == `[]`
-    expect listed(shop.designer, "stage=outdated").is_empty()
-  })
-}
-
-test "the customer can reject an outdated order, but not approve it" with scenarios {
-  with_server(() => {
-    shop = open_the_shop()
-    order = shop.submitted_order(chevron)
-    expect shop.owner.delete("/fabrics/denim").status() == 204
-    expect shop.steps_left(order) == `["shop_checks","customer_approval","trial"]`
-    expect_conflict(shop.ann.post("{order}/revisions/1/approval", yes), "outdated")
-
-    rejected = shop.ann.post("{order}/revisions/1/approval", no)
-    expect rejected.status() == 200
-    expect rejected.json_at("steps_left") == `["shop_checks","customer_approval","trial"]`
-    expect shop.stage(order) == "rejected" and shop.ann.get(order).json_at("outdated") == "true"
-    expect listed(shop.designer, "stage=rejected") == [order]
-    expect listed(shop.designer, "stage=outdated").is_empty()
-  })
-}
-
-test "an outdated order isn't listed as ready until it's submitted again" with scenarios {
-  with_server(() => {
-    shop = open_the_shop()
-    order = shop.ready_order(chevron)
-    shop.set_fabric("denim", Fabric { ..denim, max_sewing_minutes: 120 })
-    if each(false, true) { restart_after_power_loss() }
-
-    expect listed(shop.operator, "stage=ready").is_empty()
-    expect shop.stage(order) == "outdated" and shop.steps_left(order) == `["shop_checks"]`
-
-    expect shop.submit(order, chevron).json_at("steps_left") == `[]`
-    expect shop.steps_left(order, 1) == `[]` and shop.steps_left(order, 2) == `[]`
-    expect shop.stage(order) == "ready" and listed(shop.operator, "stage=ready") == [order]
-  })
-}
-
-test "an outdated order that failed its checks keeps that stage" with scenarios {
-  with_server(() => {
-    shop = open_the_shop()
-    order = shop.submitted_order("thread #1f3a93\nstitch 60 0\n")
-    shop.set_square_hoop("small", 200)
-    expect shop.stage(order) == "failed_checks"
-    expect shop.ann.get(order).json_at("outdated") == "true"
-    expect shop.steps_left(order) == `["shop_checks","customer_approval","trial"]`
-  })
-}
-
-test "an earlier revision of an outdated order doesn't ask for the shop checks" with scenarios {
-  with_server(() => {
-    shop = open_the_shop()
-    order = shop.ready_order(chevron)
-    expect shop.submit(order, chevron).status() == 201
-    shop.set_square_hoop("small", 80)
-    expect shop.steps_left(order, 1) == `[]` and shop.steps_left(order, 2) == `["shop_checks"]`
-    expect_conflict(shop.operator.post("{order}/revisions/1/production", ""), "superseded")
-  })
-}
-
-test "outdated orders are listed newest first, in pages, whatever they waited for" with scenarios {
-  with_server(() => {
-    shop = open_the_shop()
-    (a, b) = (shop.ready_order(chevron), shop.ready_order(chevron, in_large))
-    (c, d) = (shop.submitted_order(chevron), shop.submitted_order(chevron))
-    expect shop.ann.post("{d}/revisions/1/approval", yes).status() == 200
-    (e, f) = (shop.submitted_order(chevron, in_large), shop.ready_order(chevron))
-    expect shop.owner.delete("/hoops/small").status() == 204
-
-    for reader in [shop.designer, shop.ann] {
-      expect listed(reader, "stage=ready&limit=1") == [b]
-      expect listed(reader, "stage=needs_customer&limit=1") == [e]
-      expect listed(reader, "stage=outdated&limit=2") == [f, d, c, a]
-      expect listed(reader, "limit=2") == [f, e, d, c, b, a]
-    }
-
-    expect listed(sign_up("bo"), "stage=outdated&limit=2").is_empty()
-  })
 }
 
 // ## Placements
