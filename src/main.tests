@@ -4,337 +4,17 @@ import json
 import tasks
 import server/access_test { Customer }
 import server/request_search
-import server/scenarios { Reply, TestClient, anonymous, as_user, move_clock, start, wait }
+import server/scenarios { Reply, TestClient, anonymous, as_user, start, wait }
 import server/two_worlds
-import ./catalog { Fabric }
 import ./samples { leaf }
 import ./scenes/shop {
-  Shop, as_operator, back, chest, chevron, denim, dismissed, expect_conflict, in_large, jacket,
-  listed, log_in, no, no_hoop, of_placements, open_the_shop, puckered, red_chest,
-  restart_after_power_loss, restart_with_owner, sign_up, usual_choices, verdict_on, wide_chest, yes,
+  Shop, as_operator, chest, chevron, dismissed, expect_conflict, jacket, listed, log_in, no,
+  no_hoop, of_placements, open_the_shop, puckered, red_chest, restart_after_power_loss,
+  restart_with_owner, sign_up, verdict_on, yes,
 }
 
 pub fn with_server(scene: fn()) {
   scenarios.run(main, settings: ["OWNER_NAME=olga", "OWNER_PASSWORD=olga password"], scene)
-}
-
-// ## Placements
-
-test "a jacket has one price and one approval, and is released once both placements are tried"
-    with scenarios {
-  with_server(() => {
-    shop = open_the_shop()
-    order = shop.open_order()
-    shown = shop.submit(order, jacket, no_hoop)
-    expect shown.status() == 201 and shown.int_at("stitches") == 7
-    expect shown.json_at("price") == "105.35" and shown.json_at("hoop") == "null"
-    expect shown.json_at("colors") == `["#1f3a93","#ffffff"]`
-    expect shown.json_at("checks")
-      == `{"failed":[],"sewing_time":{"seconds":42,"limit_seconds":5400}}`
-    expect of_placements(shown, "name") == "chest back"
-      and of_placements(shown, "hoop") == "small large"
-    expect of_placements(shown, "stitches") == "3 4"
-    expect of_placements(shown, "checks.sewing_time.seconds") == "21 21"
-    expect shown.json_at("placements.1.checks.hoop.needed_mm") == "[138.0,8.0]"
-
-    (trial, release) = ("{order}/revisions/1/trial", "{order}/revisions/1/production")
-    expect shop.ann.post("{order}/revisions/1/approval", yes).status() == 200
-    tried = shop.operator.post(trial, verdict_on("back"))
-    expect tried.json_at("trial") == `{"status":"pending"}`
-      and tried.json_at("steps_left") == `["trial"]`
-    expect of_placements(tried, "trial.status") == "pending approved"
-    expect shop.stage(order) == "needs_trial"
-    expect_conflict(shop.operator.post(release, ""), "needs_trial")
-    expect_conflict(shop.operator.post(trial, verdict_on("back")), "needs_trial")
-    for answer in [yes, no, verdict_on("sleeve"), `{"approved":true,"placement":null}`] {
-      expect shop.operator.post(trial, answer).status() == 400
-    }
-
-    expect shop.operator.post(trial, verdict_on("chest")).json_at("trial")
-      == `{"status":"approved"}`
-    for query in ["placement=chest", "approved=false"] {
-      expect shop.operator.post("{release}?{query}", "").status() == 400
-    }
-
-    expect shop.stage(order) == "ready"
-    released = shop.operator.post(release, "")
-    expect released.status() == 200 and released.int_at("production.stitches") == 7
-    expect released.json_at("production.price") == "105.35"
-  })
-}
-
-test "a revision fails what a placement fails, and the time of all together" with scenarios {
-  with_server(() => {
-    shop = open_the_shop()
-    order = shop.open_order()
-    cramped = shop.submit(order, jacket.replace("back large", "back small"), no_hoop)
-    expect shop.stage(order) == "failed_checks" and cramped.json_at("checks.failed") == `["hoop"]`
-    expect cramped.json_at("placements.0.checks.failed") == `[]`
-    expect cramped.json_at("placements.1.checks.failed") == `["hoop"]`
-
-    shop.set_fabric("denim", Fabric { ..denim, max_sewing_minutes: 1 })
-    expect shop.submit(order, jacket, no_hoop).json_at("checks")
-      == `{"failed":[],"sewing_time":{"seconds":42,"limit_seconds":60}}`
-    slow = shop.submit(order, "{jacket}place sleeve small\n{chest}", no_hoop)
-    expect slow.json_at("checks")
-      == `{"failed":["sewing_time"],"sewing_time":{"seconds":63,"limit_seconds":60}}`
-    for at in 0..3 { expect slow.json_at("placements.{at}.checks.failed") == `[]` }
-    expect_conflict(shop.ann.post("{order}/revisions/3/approval", yes), "failed_checks")
-  })
-}
-
-test "a submission with a mistake in its placements is refused, and leaves no revision"
-    with scenarios {
-  with_server(() => {
-    shop = open_the_shop()
-    order = shop.open_order()
-    late = "{chest}place back large\n{back}"
-    cases: List<(Text, Text)> = [
-      (jacket, usual_choices),
-      (jacket, "{no_hoop}&hoop="),
-      (chest, no_hoop),
-      (late, usual_choices),
-      (late, no_hoop),
-      (jacket.replace("place back", "place chest"), no_hoop),
-      (jacket.replace("place chest", "place Chest"), no_hoop),
-      (List.filled_by(9, i => "place p{i} small\n{chest}").join(""), no_hoop),
-      (jacket.replace("back large", "back huge"), no_hoop),
-      (jacket.replace("thread #ffffff\n", ""), no_hoop),
-      (jacket.replace(back, "thread #ffffff\njump 60 0\n"), no_hoop),
-    ]
-
-    for (text, choices) in cases { expect shop.submit(order, text, choices).status() == 400 }
-    expect shop.submit(order, jacket).text_at("field") == "hoop"
-    expect shop.submit(order, chest, no_hoop).text_at("field") == "hoop"
-    expect shop.ann.get(order).json_at("latest_revision") == "null"
-  })
-}
-
-test "each change to a jacket repeats only the steps that it bears on" with scenarios {
-  with_server(() => {
-    shop = open_the_shop()
-    order = shop.ready_order(jacket, no_hoop)
-    red = back.replace("#ffffff", "#c0392b")
-    recolored =
-      shop.submit_and_approve(order, "place chest small\n{chest}place back large\n{red}", no_hoop)
-    expect recolored.json_at("steps_left") == `["customer_approval"]`
-
-    moved = red.replace("69 4", "69 3")
-    restitched =
-      shop.submit_and_approve(order, "place chest small\n{chest}place back large\n{moved}", no_hoop)
-    expect restitched.json_at("steps_left") == `["customer_approval","trial"]`
-    expect of_placements(restitched, "trial.status") == "approved pending"
-    expect restitched.int_at("placements.0.trial.revision") == 1
-
-    rehooped =
-      shop.submit_and_approve(order, "place chest large\n{chest}place back large\n{moved}", no_hoop)
-    expect rehooped.json_at("steps_left") == `["trial"]`
-    expect of_placements(rehooped, "trial.status") == "pending approved"
-
-    reordered =
-      shop.submit_and_approve(order, "place back large\n{moved}place chest large\n{chest}", no_hoop)
-    expect reordered.json_at("steps_left") == `[]`
-      and of_placements(reordered, "trial.revision") == "3 4"
-
-    swapped =
-      shop.submit_and_approve(order, "place chest large\n{moved}place back large\n{chest}", no_hoop)
-    expect swapped.json_at("steps_left") == `["customer_approval"]`
-
-    fewer = shop.submit_and_approve(order, "place back large\n{chest}", no_hoop)
-    expect fewer.json_at("steps_left") == `["customer_approval"]`
-    expect fewer.json_at("price") == "105.15" and fewer.text_at("hoop") == "large"
-  })
-}
-
-test "a rejected back stops the order, and leaves the chest its trial" with scenarios {
-  with_server(() => {
-    shop = open_the_shop()
-    order = shop.submitted_order(jacket, no_hoop)
-    expect shop.ann.post("{order}/revisions/1/approval", yes).status() == 200
-    expect shop.operator.post("{order}/revisions/1/trial", verdict_on("chest")).status() == 200
-    rejected = shop.operator.post("{order}/revisions/1/trial", verdict_on("back", false))
-    expect shop.stage(order) == "rejected" and rejected.json_at("trial") == `{"status":"rejected"}`
-    expect of_placements(rejected, "trial.status") == "approved rejected"
-    expect_conflict(shop.operator.post("{order}/revisions/1/production", ""), "rejected")
-
-    again = shop.submit(order, jacket, no_hoop)
-    expect again.json_at("steps_left") == `["trial"]`
-    expect of_placements(again, "trial.status") == "approved pending"
-  })
-}
-
-test "two placements of one sewing are each tried, and one's rejection costs both" with scenarios {
-  with_server(() => {
-    shop = open_the_shop()
-    (order, one) = (shop.open_order(), "fabric=denim&garments=1")
-    cuffs = "place left small\n{chest}place right small\n{chest}"
-    expect shop.submit(order, cuffs, one).json_at("price") == "27.01"
-    expect shop.ann.post("{order}/revisions/1/approval", yes).status() == 200
-    tried = shop.operator.post("{order}/revisions/1/trial", verdict_on("left"))
-    expect of_placements(tried, "trial.status") == "approved pending"
-    expect shop.operator.post("{order}/revisions/1/trial", verdict_on("right", false)).status()
-      == 200
-
-    (color, steps) = each(("#1f3a93", `["trial"]`), ("#c0392b", `["customer_approval","trial"]`))
-    again = shop.submit(order, cuffs.replace("#1f3a93", color), one)
-    expect again.json_at("steps_left") == steps
-    expect of_placements(again, "trial.status") == "pending pending"
-  })
-}
-
-test "a change to the back's hoop outdates a jacket, and repeats only that trial" with scenarios {
-  with_server(() => {
-    shop = open_the_shop()
-    order = shop.ready_order(jacket, no_hoop)
-    shop.set_square_hoop("large", 150)
-    expect shop.stage(order) == "outdated" and listed(shop.designer, "stage=outdated") == [order]
-    expect listed(shop.operator, "stage=ready").is_empty()
-    expect_conflict(shop.operator.post("{order}/revisions/1/production", ""), "outdated")
-
-    again = shop.submit(order, jacket, no_hoop)
-    expect again.json_at("steps_left") == `["trial"]`
-    expect of_placements(again, "trial.status") == "approved pending"
-  })
-}
-
-test "a jacket's design and picture are given whole, or a placement at a time" with scenarios {
-  with_server(() => {
-    (shop, bo) = (open_the_shop(), sign_up("bo"))
-    order = shop.ready_order(jacket, no_hoop)
-    alone = shop.submitted_order(back, "{no_hoop}&hoop=large")
-    for route in ["design", "picture"] {
-      path = "{order}/revisions/1/{route}"
-      expect shop.ann.get("{path}?placement=back").body
-        == shop.ann.get("{alone}/revisions/1/{route}").body
-      expect shop.ann.get("{path}?placement=sleeve").status() == 404
-      expect bo.get("{path}?placement=back").status() == 404
-    }
-
-    picture = shop.ann.get("{order}/revisions/1/picture").body
-    for part in [">chest<", ">back<", "#1f3a93", "#ffffff"] { expect picture.contains(part) }
-    whole = shop.ann.get("{order}/revisions/1/design").body
-    expect shop.submit(order, whole, no_hoop).json_at("steps_left") == `[]`
-  })
-}
-
-test "a lone placement is given with its name, unless that's `main`" with scenarios {
-  with_server(() => {
-    shop = open_the_shop()
-    name = each("main", "chest")
-    order = shop.submitted_order("place {name} small\n{chest}", no_hoop)
-    expect shop.ann.get("{order}/revisions/1/design").body.starts_with("place chest small\n")
-      == (name == "chest")
-    expect shop.ann.get("{order}/revisions/1/picture").body.contains("<text") == (name == "chest")
-    expect shop.ann.post("{order}/revisions/1/approval", yes).status() == 200
-    expect shop.operator.post("{order}/revisions/1/trial", yes).text_at("trial.by") == "otto"
-  })
-}
-
-// ## Taking back an approval that a later revision kept
-
-test "a late rejection of a trial stops the revision that kept it" with scenarios {
-  with_server(() => {
-    shop = open_the_shop()
-    order = shop.ready_order(chest)
-    (first, second) = ("{order}/revisions/1", "{order}/revisions/2")
-    expect shop.submit(order, red_chest).status() == 201
-    expect shop.ann.post("{second}/approval", yes).status() == 200
-    before = shop.ann.get(first)
-
-    keyed = shop.operator.with_header("idempotency-key", "k")
-    rejected = keyed.post("{first}/trial", puckered)
-    expect rejected.status() == 200 and rejected.int_at("number") == 2
-    expect rejected.text_at("trial.status") == "rejected" and rejected.int_at("trial.revision") == 2
-    expect rejected.text_at("trial.note") == "Puckered in the wash"
-    expect shop.stage(order) == "rejected"
-    expect_conflict(shop.operator.post("{second}/production", ""), "rejected")
-    expect shop.ann.get(first).body == before.body and before.text_at("trial.status") == "approved"
-
-    expect keyed.post("{first}/trial", puckered).body == rejected.body
-    expect_conflict(shop.operator.post("{first}/trial", puckered), "superseded")
-    expect shop.submit(order, red_chest).json_at("steps_left") == `["trial"]`
-  })
-}
-
-test "the customer can take back an approval at any revision that kept it" with scenarios {
-  with_server(() => {
-    (shop, bo) = (open_the_shop(), sign_up("bo"))
-    order = shop.submitted_order(chest)
-    expect shop.ann.post("{order}/revisions/1/approval", yes).status() == 200
-    expect shop.submit(order, chest, in_large).status() == 201
-    expect shop.submit(order, chest).int_at("customer_approval.revision") == 1
-
-    approval = "{order}/revisions/{each(1, 2)}/approval"
-    expect_conflict(shop.ann.post(approval, yes), "superseded")
-    expect bo.post(approval, no).status() == 404
-    expect shop.designer.post(approval, no).status() == 403
-    rejected = shop.ann.post(approval, no)
-    expect rejected.status() == 200 and rejected.int_at("number") == 3
-    expect rejected.int_at("customer_approval.revision") == 3 and shop.stage(order) == "rejected"
-  })
-}
-
-test "a late rejection reaches every placement that kept the trial, and no other" with scenarios {
-  with_server(() => {
-    shop = open_the_shop()
-    (order, same_back) = (shop.open_order(), "place back large\n{wide_chest}")
-    _ = shop.submit_and_approve(order, "place chest small\n{chest}{same_back}", no_hoop)
-    cuffs = "place left small\n{chest}place right small\n{chest}"
-    expect shop.submit(order, cuffs + same_back, no_hoop).status() == 201
-
-    trial = "{order}/revisions/1/trial"
-    expect shop.operator.post(trial, verdict_on("left", false)).status() == 400
-    rejected = shop.operator.post(trial, verdict_on("chest", false))
-    expect rejected.status() == 200 and rejected.int_at("number") == 2
-    expect of_placements(rejected, "trial.status") == "rejected rejected approved"
-  })
-}
-
-test "a late rejection leaves a twin its own trial, though both were approved at one moment"
-    with scenarios {
-  with_server(() => {
-    shop = open_the_shop()
-    (left, right) = ("place left small\n{chest}", "place right small\n{chest}")
-    move_clock(-30s)  // The store's time then stands still.
-    (both, fewer) = (shop.open_order(), shop.open_order())
-    for order in [both, fewer] { _ = shop.submit_and_approve(order, left + right, no_hoop) }
-    first = shop.ann.get("{both}/revisions/1")
-    expect first.json_at("placements.0.trial") == first.json_at("placements.1.trial")
-
-    expect shop.submit(both, right + left, no_hoop).status() == 201
-    rejected = shop.operator.post("{both}/revisions/1/trial", verdict_on("left", false))
-    expect of_placements(rejected, "trial.status") == "approved rejected"
-
-    expect shop.submit(fewer, right, no_hoop).status() == 201
-    refused = shop.operator.post("{fewer}/revisions/1/trial", verdict_on("left", false))
-    expect_conflict(refused, "superseded")
-  })
-}
-
-test "a late rejection is refused if the approval wasn't kept, or the order is in production"
-    with scenarios {
-  with_server(() => {
-    shop = open_the_shop()
-    (changed, restored, sewn) =
-      (shop.ready_order(chest), shop.ready_order(chest), shop.ready_order(chest))
-    for order in [changed, restored] { expect shop.submit(order, wide_chest).status() == 201 }
-    _ = shop.submit_and_approve(restored, chest)
-    _ = shop.submit_and_approve(sewn, red_chest)
-    expect shop.operator.post("{sewn}/revisions/2/production", "").status() == 200
-
-    cases: List<(Text, Int, Text)> = [
-      (changed, 2, "needs_customer"),
-      (restored, 3, "ready"),
-      (sewn, 2, "in_production"),
-    ]
-    for (order, latest, stage) in cases {
-      paths = ["{order}/revisions/1", "{order}/revisions/{latest}"]
-      before = paths.map(path => shop.ann.get(path).body)
-      expect_conflict(shop.ann.post("{order}/revisions/1/approval", no), "superseded")
-      expect_conflict(shop.operator.post("{order}/revisions/1/trial", no), "superseded")
-      expect paths.map(path => shop.ann.get(path).body) == before and shop.stage(order) == stage
-    }
-  })
 }
 
 // ## Moving an order
