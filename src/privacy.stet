@@ -1,6 +1,6 @@
 // Proves that a customer who asks about an order learns nothing of another customer's, even from a
 // refusal. Nothing calls this code. The list of orders is left to the two-world tests in
-// main.tests.
+// scenes/privacy.tests.
 part of state
 
 // Every lookup by id that a route makes. Add a case for each new one.
