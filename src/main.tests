@@ -4,6 +4,6 @@ import server/scenarios
 
 // Runs the real server on a simulated network, disk and clock.
 pub fn with_server(owner: Str = "olga", files: [(Str, [u8])] = [], scene: fn()) {
-  settings = ["OWNER_NAME={owner}", "OWNER_PASSWORD={owner} password"]
-  scenarios.run(main, settings: settings.map(setting => setting[..]), files: files, scene)
+  (name, password) = ("OWNER_NAME={owner}", "OWNER_PASSWORD={owner} password")
+  scenarios.run(main, settings: [name, password], files: files, scene)
 }

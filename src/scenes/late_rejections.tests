@@ -110,3 +110,76 @@ test "a late rejection is refused if the approval wasn't kept, or the order is i
     }
   })
 }
+
+test "a late rejection names a placement as the earlier revision has it" {
+  with_server(() => {
+    shop = open_the_shop()
+    order = shop.ready_order(chest)
+    both = "place chest small\n{chest}place back large\n{wide_chest}"
+    expect shop.submit(order, both, no_hoop).status() == 201
+    (first, second) = ("{order}/revisions/1/trial", "{order}/revisions/2/trial")
+    expect shop.operator.post(first, verdict_on("chest", false)).status() == 400
+    expect shop.operator.post(second, no).status() == 400
+
+    rejected = shop.operator.post(first, no)
+    expect rejected.status() == 200 and rejected.int_at("number") == 2
+    expect of_placements(rejected, "trial.status") == "rejected pending"
+  })
+}
+
+test "a late rejection of a twin that wasn't tried itself takes nothing back" {
+  with_server(() => {
+    shop = open_the_shop()
+    cuffs = "place left small\n{chest}place right small\n{chest}"
+    order = shop.submitted_order(cuffs, no_hoop)
+    trial = "{order}/revisions/1/trial"
+    expect shop.ann.post("{order}/revisions/1/approval", yes).status() == 200
+    expect shop.operator.post(trial, verdict_on("left")).status() == 200
+    expect shop.submit(order, cuffs, no_hoop).json_at("steps_left") == `[]`
+
+    expect_conflict(shop.operator.post(trial, verdict_on("right", false)), "superseded")
+    expect shop.stage(order) == "ready"
+    rejected = shop.operator.post(trial, verdict_on("left", false))
+    expect rejected.status() == 200 and rejected.int_at("number") == 2
+    expect of_placements(rejected, "trial.status") == "rejected rejected"
+  })
+}
+
+test "once an order has another customer, only its trial can be taken back at an earlier revision" {
+  with_server(() => {
+    (shop, bo) = (open_the_shop(), sign_up("bo"))
+    order = shop.ready_order(chest)
+    expect shop.submit(order, chest).status() == 201
+    expect shop.move_order(order, "bo").status() == 200
+    expect bo.post("{order}/revisions/2/approval", yes).status() == 200
+
+    expect_conflict(bo.post("{order}/revisions/1/approval", no), "superseded")
+    expect shop.ann.post("{order}/revisions/1/approval", no).status() == 404
+    expect shop.stage(order) == "ready"
+
+    rejected = shop.operator.post("{order}/revisions/1/trial", no)
+    expect rejected.status() == 200 and rejected.int_at("number") == 2
+    expect shop.stage(order) == "rejected"
+    expect rejected.text_at("customer_approval.status") == "approved"
+    expect rejected.text_at("customer_approval.by") == "bo"
+  })
+}
+
+test "a late rejection of an outdated order is taken, and stands when the hoop is restored" {
+  with_server(() => {
+    shop = open_the_shop()
+    order = shop.ready_order(chest)
+    expect shop.submit(order, chest).status() == 201
+    shop.set_square_hoop("small", 90)
+    expect shop.stage(order) == "outdated"
+
+    rejected = shop.ann.post("{order}/revisions/1/approval", no)
+    expect rejected.status() == 200 and rejected.int_at("number") == 2
+    expect rejected.json_at("steps_left") == `["shop_checks","customer_approval"]`
+    expect shop.stage(order) == "rejected" and shop.ann.get(order).json_at("outdated") == "true"
+
+    shop.set_square_hoop("small", 100)
+    expect shop.stage(order) == "rejected" and shop.ann.get(order).json_at("outdated") == "false"
+    expect shop.submit(order, chest).json_at("steps_left") == `["customer_approval"]`
+  })
+}

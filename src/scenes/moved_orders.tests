@@ -3,8 +3,8 @@ import json
 import server/scenarios { Reply, anonymous, wait }
 import ../main { with_server }
 import ./shop {
-  chest, dismissed, expect_conflict, jacket, listed, no, no_hoop, open_the_shop, red_chest,
-  restart_after_power_loss, sign_up, yes,
+  as_operator, chest, dismissed, expect_conflict, jacket, listed, no, no_hoop, open_the_shop,
+  red_chest, restart_after_power_loss, sign_up, yes,
 }
 
 with scenarios
@@ -295,5 +295,26 @@ test "an order in production isn't moved" {
     unmoved = shop.move_order(order, "ann")
     expect unmoved.status() == 200 and unmoved.body == released.body
     expect shop.ann.get(order).body == released.body and bo.get(order).status() == 404
+  })
+}
+
+test "a customer sees an earlier customer's name and note just while they're staff" {
+  with_server(() => {
+    (shop, bo) = (open_the_shop(), sign_up("bo"))
+    order = shop.submitted_order(chest)
+    first = "{order}/revisions/1"
+    approved = shop.ann.post("{first}/approval", `{"approved":true,"note":"Ship to 4 Elm St"}`)
+    expect approved.text_at("customer_approval.by") == "ann"
+    expect approved.text_at("customer_approval.note") == "Ship to 4 Elm St"
+    expect shop.submit(order, red_chest).status() == 201
+    expect shop.move_order(order, "bo").status() == 200
+    expect bo.get(first).body == unsigned(approved)
+
+    expect shop.owner.put("/staff/bo", as_operator).status() == 200
+    expect bo.get(first).body == approved.body
+    expect shop.move_order(order, "bo").status() == 200
+
+    expect shop.owner.put("/staff/bo", dismissed).status() == 200
+    expect bo.get(first).body == unsigned(approved)
   })
 }

@@ -1,12 +1,12 @@
 // A second owner, dismissing one, and what OWNER_NAME does at a start.
 import json
 import tasks
-import server/scenarios { TestClient, start, wait }
+import server/scenarios { TestClient, anonymous, checkpoint, start, wait }
 import ../main { with_server }
 import ../samples
 import ./shop {
-  as_designer, as_operator, chest, dismissed, expect_conflict, expect_refused_start, log_in,
-  open_the_shop, restart_with_owner,
+  as_designer, as_operator, chest, dismissed, expect_conflict, expect_refused_start, listed, log_in,
+  open_the_shop, restart_with_owner, yes,
 }
 
 with scenarios
@@ -99,5 +99,42 @@ test "a dismissed owner gets nothing from a retry, or from a write that was unde
     expect statuses == [refusal, 200]
     expect olive.get("/catalog").json_at("prices") == json.encode(samples.prices)
     expect_conflict(keyed.post("/orders", caps), "role_lowered")
+  })
+}
+
+test "a dismissed owner keeps her own order, and can be given another and a duty" {
+  with_server(() => {
+    shop = open_the_shop()
+    (olga, hers, anns) = (shop.owner, shop.open_order("olga"), shop.open_order("ann"))
+    expect shop.submit(hers, chest).status() == 201
+    restart_with_owner("olive")
+    olive = log_in("olive")
+    expect olive.put("/staff/olga", as_designer).status() == 200
+    expect olga.get("/staff").status() == 200
+    expect shop.move_order(anns, "olga").status() == 400
+
+    expect olive.put("/staff/olga", dismissed).status() == 200
+    expect listed(olga, "limit=50") == [hers]
+    expect olga.post("{hers}/revisions/1/approval", yes).status() == 200
+    expect shop.move_order(anns, "olga").status() == 200
+
+    expect olive.put("/staff/olga", as_designer).status() == 200
+    expect olga.post("/orders", `{"customer":"ann","title":"Caps"}`).status() == 201
+    expect olga.get("/staff").status() == 403
+  })
+}
+
+test "a shop starts without a new owner whose password can't be used, and warns" {
+  with_server(() => {
+    olga = open_the_shop().owner
+    since = checkpoint()
+    start(["OWNER_NAME=pia", "OWNER_PASSWORD=short"])
+    warnings = since.log_lines().filter(line => line.contains("WARNING"))
+    expect warnings.any(line => line.contains("OWNER_PASSWORD"))
+    expect anonymous().post("/login", `{"name":"pia","password":"short"}`).status() == 401
+    expect olga.get("/staff").status() == 200
+
+    restart_with_owner("pia")
+    expect log_in("pia").get("/staff").status() == 200
   })
 }
