@@ -1,6 +1,6 @@
 import ./samples { fabric, hoop }
 
-fn report_on(commands: Str) -> Report { inspect(samples.design_in_black(commands).moves, fabric) }
+fn report_on(commands: Str) -> Report { inspect(samples.parse_in_black(commands).moves, fabric) }
 
 fn failed(commands: Str) -> List<Check> {
   report = report_on(commands)

@@ -2,7 +2,7 @@ import ./samples
 
 test "each command is read, whatever the spacing, the comments and the line endings" {
   text = "\u{feff}// A leaf\r\nthread #00AA7f\r\n\r\n  jump\t-1000 1000\r\nstitch 2.5  -0.1\r\ntrim"
-  expect samples.design_from(text) == Design {
+  expect samples.parse_design(text) == Design {
     moves: [
       :change_thread,
       :jump(Point { x: -10_000, y: 10_000 }),
@@ -15,7 +15,7 @@ test "each command is read, whatever the spacing, the comments and the line endi
 
 test "a comment ends at a carriage return" {
   text = "thread #000000\nstitch 0 0\n// The stem\rstitch 1 1\rstitch 2 2\r"
-  expect samples.design_from(text).moves.count(move => move is :stitch(_)) == 3
+  expect samples.parse_design(text).moves.count(move => move is :stitch(_)) == 3
 }
 
 fn mistake_in(text: Str) -> (Int, Mistake)? {
@@ -52,8 +52,16 @@ test "a design may reach each limit, but not pass it" {
   expect mistake_in(most_moves + "trim") == (500_001, :too_many_moves)
 }
 
+// Makes any moves a design, by starting with a thread and a stitch. Each thread has its own color.
+fn design_ending_in(moves: [Move]) -> Design {
+  var all_moves: List<Move> = [:change_thread, :stitch(Point { x: 0, y: 0 })]
+  all_moves.extend(moves)
+  threads = all_moves.count(move => move is :change_thread)
+  Design { moves: all_moves, colors: List.filled_by(threads, i => Color("#{i.hex(6)}")) }
+}
+
 test "a design reads back as it was written, unless it has too many threads" (moves: List<Move>) {
-  design = samples.design_of(moves)
+  design = design_ending_in(moves)
   if design.colors.size <= 500 {
     expect parse(design.to_text()) == :plain(design)
   } else {
@@ -62,7 +70,7 @@ test "a design reads back as it was written, unless it has too many threads" (mo
 }
 
 test "each placement is written after its own `place` line" {
-  dot = samples.design_in_black("stitch 1 2")
+  dot = samples.parse_in_black("stitch 1 2")
   designs = [
     Placed { name: "left", hoop_name: "5 by 7", design: dot },
     Placed { name: "right", hoop_name: "small", design: dot },
@@ -74,8 +82,8 @@ test "each placement is written after its own `place` line" {
 test "a `place` line has a name, and the rest of it is a hoop's" {
   text = "\u{feff}// A jacket\n\n  place\tleft-2  5 by  7 \r{samples.dot}place place place\n{samples.leaf}"
   expect parse(text) == :placed([
-    Placed { name: "left-2", hoop_name: "5 by  7", design: samples.design_from(samples.dot) },
-    Placed { name: "place", hoop_name: "place", design: samples.design_from(samples.leaf) },
+    Placed { name: "left-2", hoop_name: "5 by  7", design: samples.parse_design(samples.dot) },
+    Placed { name: "place", hoop_name: "place", design: samples.parse_design(samples.leaf) },
   ])
 }
 
@@ -113,8 +121,8 @@ type FewMoves = List<Move> where it.size <= 60
 
 test "placements read back as they were written" (first: FewMoves, second: FewMoves) {
   layout = Layout.placed([
-    Placed { name: "7", hoop_name: "// größer  1", design: samples.design_of(first) },
-    Placed { name: main_name, hoop_name: "small", design: samples.design_of(second) },
+    Placed { name: "7", hoop_name: "// größer  1", design: design_ending_in(first) },
+    Placed { name: main_name, hoop_name: "small", design: design_ending_in(second) },
   ])
 
   expect parse(layout.to_text()) == layout
@@ -133,6 +141,6 @@ test "however each line ends, every stitch is read and a mistake has its own lin
 ) {
   var text = "thread #000000\nstitch 0 0\n"
   for ending in endings { text.add("// Next{ending.bytes}stitch 1 1{ending.bytes}") }
-  expect samples.design_from(text).moves.count(move => move is :stitch(_)) == 1 + endings.size
+  expect samples.parse_design(text).moves.count(move => move is :stitch(_)) == 1 + endings.size
   expect mistake_in(text + "sew") == (3 + 2 * endings.size, :unknown_command)
 }

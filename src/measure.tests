@@ -1,6 +1,6 @@
 import ./samples
 
-fn moves_of(commands: Str) -> List<Move> { samples.design_in_black(commands).moves }
+fn moves_of(commands: Str) -> List<Move> { samples.parse_in_black(commands).moves }
 
 test "only stitches are counted, even those in the same hole" {
   expect stitch_count(moves_of("jump 1 1; stitch 1 1; stitch 1 1; trim; thread #ffffff")) == 2

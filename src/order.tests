@@ -68,7 +68,7 @@ test "a trial outlasts any number of colors, and going back to one asks the cust
 
 // Returns an order whose customer has approved. `verdicts` has a letter for each placement's trial,
 // which is decided in that placement's name: a for approved, r for rejected and - for pending.
-fn tried(proposed: Proposal, verdicts: Str) -> Order {
+fn after_trials(proposed: Proposal, verdicts: Str) -> Order {
   var order = samples.new_order()
   _ = order.revise(proposed, signed("dee"))
   order.approve(:customer, decided(1), is_outdated: false)
@@ -88,7 +88,7 @@ fn tried(proposed: Proposal, verdicts: Str) -> Order {
 }
 
 test "each placement is tried once, in any order" {
-  var order = tried(placed([("chest", 40, leaf), ("back", 40, dot)]), "-a")
+  var order = after_trials(placed([("chest", 40, leaf), ("back", 40, dot)]), "-a")
   expect order.approve(:trial(1), decided(1), is_outdated: false) fails :wrong_stage(:needs_trial)
   expect order.release(1, signed("otto"), is_outdated: false) fails :wrong_stage(:needs_trial)
   order.approve(:trial(0), decided(1), is_outdated: false)
@@ -96,7 +96,7 @@ test "each placement is tried once, in any order" {
 }
 
 test "after one placement is rejected, another can be rejected but not approved" {
-  var order = tried(placed([("chest", 40, leaf), ("back", 40, dot)]), "-r")
+  var order = after_trials(placed([("chest", 40, leaf), ("back", 40, dot)]), "-r")
   expect order.approve(:trial(0), decided(1), is_outdated: false) fails :wrong_stage(:rejected)
   expect order.reject(:trial(1), decided(1), is_outdated: false) fails :wrong_stage(:rejected)
   order.reject(:trial(0), decided(1), is_outdated: false)
@@ -104,7 +104,7 @@ test "after one placement is rejected, another can be rejected but not approved"
 
 test "a trial that has no position is taken back only from its own sewing" {
   proposed = placed([("chest", 40, leaf), ("back", 40, dot)])
-  var order = tried(proposed, "--")
+  var order = after_trials(proposed, "--")
   for at in 0..2 { order.approve(:trial(at), decided(1), is_outdated: false) }
   first = order.latest else panic("it was submitted")
   _ = order.revise(proposed, signed("dee"))
@@ -126,17 +126,17 @@ fn kept(take order: Order, next: Proposal) -> Text {
 test "a placement keeps the trial under its own name, or else the first of that sewing" {
   triplets = placed([("a", 40, dot), ("b", 40, dot), ("c", 40, dot)])
   next = placed([("c", 40, dot), ("d", 40, dot), ("a", 40, dot), ("b", 41, dot)])
-  expect kept(tried(triplets, "aaa"), next) == "c a a -"
-  expect kept(tried(triplets, "-aa"), next) == "c b b -"
-  expect kept(tried(triplets, "---"), next) == "- - - -"
+  expect kept(after_trials(triplets, "aaa"), next) == "c a a -"
+  expect kept(after_trials(triplets, "-aa"), next) == "c b b -"
+  expect kept(after_trials(triplets, "---"), next) == "- - - -"
 }
 
 test "a trial goes with its sewing, and not with its name" {
-  order = tried(placed([("chest", 40, leaf), ("back", 40, dot)]), "aa")
+  order = after_trials(placed([("chest", 40, leaf), ("back", 40, dot)]), "aa")
   expect kept(order, placed([("chest", 40, dot), ("back", 40, leaf)])) == "back chest"
 }
 
 test "a rejection costs every placement of that sewing its trial, and no other" {
   proposed = placed([("left", 40, dot), ("back", 40, leaf), ("right", 40, dot), ("wide", 50, dot)])
-  expect kept(tried(proposed, each("aara", "raaa")), proposed) == "- back - wide"
+  expect kept(after_trials(proposed, each("aara", "raaa")), proposed) == "- back - wide"
 }

@@ -3,7 +3,7 @@ import ./samples
 
 test "thread is drawn across a jump, but not across a cut" {
   commands = "stitch 0 0; jump 1 1; stitch 2 1; trim; stitch 3 0; thread #ffffff; stitch 4 -1"
-  expect outlines(samples.design_in_black(commands).moves) == ["M0 0h0L20 -10M30 0h0", "M40 10h0"]
+  expect outlines(samples.parse_in_black(commands).moves) == ["M0 0h0L20 -10M30 0h0", "M40 10h0"]
 }
 
 test "the picture has each thread in its color, at its real size" {
@@ -14,12 +14,12 @@ test "the picture has each thread in its color, at its real size" {
 }
 
 test "the picture frames the stitches, wherever they begin" {
-  image = svg(:plain(samples.design_in_black("jump 40 40; stitch 1 2; stitch -3 5; stitch 4 -6")))
+  image = svg(:plain(samples.parse_in_black("jump 40 40; stitch 1 2; stitch -3 5; stitch 4 -6")))
   expect image.contains(`width="13.0mm" height="17.0mm" viewBox="-60 -80 130 170"`)
 }
 
 fn in_black(name: PlacementName, commands: Str) -> Placed {
-  Placed { name, hoop_name: "small", design: samples.design_in_black(commands) }
+  Placed { name, hoop_name: "small", design: samples.parse_in_black(commands) }
 }
 
 test "placements are drawn side by side at their real sizes, each under its name" {

@@ -105,11 +105,11 @@ test "a submission on other terms is just what it would have been from the start
     Terms { ..terms, fabric: Fabric { ..terms.fabric, max_stitch_mm: 1, stitches_per_minute: 9 } },
   )
   size = each(samples.hoop, Hoop { width_mm: 10, height_mm: 10 })
-  measured = Submission(samples.designs_of(leaf), [samples.hoop], terms)
+  measured = Submission(samples.parse_placements(leaf), [samples.hoop], terms)
   expect measured.under([size], chosen).proposal == proposal_of(leaf, chosen, size: size)
 }
 
 test "a fingerprint stays the same from release to release" {
-  expect fingerprint(samples.design_from("thread #000000\njump -1 2\nstitch 3 4\ntrim").moves)
+  expect fingerprint(samples.parse_design("thread #000000\njump -1 2\nstitch 3 4\ntrim").moves)
     == "da4e3eec3a771a4f5afc27fa46c5ff07be30f23b7ddd04acf632c28c413db250"
 }

@@ -1,6 +1,6 @@
 // Values that several modules' tests share.
 import ./catalog { Fabric, Hoop, Length, Prices }
-import ./design { Color, Design, Move, Placed, PlacementName, Point }
+import ./design { Design, Placed, PlacementName }
 import ./order { Approval, Decision, Order, Signature }
 import ./proposal { Proposal, Terms }
 
@@ -19,13 +19,21 @@ pub const prices = Prices { per_order: 25, per_garment: 2, per_thousand_stitches
 pub const terms = Terms { fabric_name: "denim", fabric, prices, garments: 40 }
 
 pub const leaf = "thread #008000\nstitch 0 0\nstitch 3 0\nthread #a52a2a\nstitch 6 0\nstitch 9 0\n"
+pub const dot = "thread #000000\nstitch 20 0\n"
 
-pub fn design_from(text: Str) -> Design {
+// The text has no `place` line.
+pub fn parse_design(text: Str) -> Design {
   :plain(only) = design.parse(text) else panic("it has no `place` line")
   only
 }
 
-pub fn designs_of(text: Str, hoop_name: Str = "small") -> List<Placed> {
+// The commands are separated by semicolons, and follow a black thread.
+pub fn parse_in_black(commands: Str) -> Design {
+  parse_design("thread #000000\n" + commands.replace(";", "\n"))
+}
+
+// A text that has no `place` line is a lone `main`, in that hoop.
+pub fn parse_placements(text: Str, hoop_name: Str = "small") -> List<Placed> {
   match design.parse(text) {
     :plain(only) => [Placed { name: design.main_name, hoop_name, design: only }]
     :placed(designs) => designs
@@ -38,24 +46,25 @@ pub fn proposal_of(
   hoop_name: Str = "small",
   size: Hoop = hoop,
 ) -> Proposal {
-  designs = designs_of(text, hoop_name)
+  designs = parse_placements(text, hoop_name)
   Proposal(designs, designs.map(_ => size), chosen)
 }
 
 // Each has a name, a hoop's width and a design.
 pub fn placed(parts: [(PlacementName, Length, Str)], chosen: Terms = terms) -> Proposal {
-  designs =
-    parts.map(((name, width, text)) => { Placed { ..designs_of(text, "{width} wide")[0], name } })
+  designs = parts.map(((name, width, text)) => {
+    Placed { ..parse_placements(text, "{width} wide")[0], name }
+  })
 
   Proposal(designs, parts.map(part => Hoop { width_mm: part.1, height_mm: 60 }), chosen)
 }
 
-pub const dot = "thread #000000\nstitch 20 0\n"
-
 // The approvals of a revision that has one placement.
 pub const approvals: List<Approval> = [:customer, :trial(0)]
 
-pub fn signed(name: Str) -> Signature { Signature { name, at: Moment.epoch() } }
+pub fn signed(name: Str, minute: Int = 0) -> Signature {
+  Signature { name, at: Moment.from_seconds(minute * 60) }
+}
 
 pub fn new_order() -> Order {
   Order { customer_id: "ann", customer_name: "ann", title: "Jackets", opened_at: Moment.epoch() }
@@ -76,17 +85,4 @@ pub fn approved(text: Str) -> Order {
   row.approve(:customer, decided(1), is_outdated: false)
   row.approve(:trial(0), decided(1), is_outdated: false)
   row
-}
-
-// Makes any moves a design, by starting with a thread and a stitch. Each thread has its own color.
-pub fn design_of(moves: [Move]) -> Design {
-  var all_moves: List<Move> = [:change_thread, :stitch(Point { x: 0, y: 0 })]
-  all_moves.extend(moves)
-  threads = all_moves.count(move => move is :change_thread)
-  Design { moves: all_moves, colors: List.filled_by(threads, i => Color("#{i.hex(6)}")) }
-}
-
-// The commands are separated by semicolons.
-pub fn design_in_black(commands: Str) -> Design {
-  design_from("thread #000000\n" + commands.replace(";", "\n"))
 }

@@ -9,7 +9,12 @@ import ./samples { decided, dot, leaf, proposal_of, signed, submitted, terms }
 
 // Returns the name of the rule that the edit breaks, if any.
 fn broken_rule(before: State, user_id: Str, role: Int = 0, make_edit: fn(edit State)) -> Text? {
-  var after = copy before, tx = saved_state.fake_tx(user_id, Moment.epoch(), role)
+  broken_rule_in_tx(before, saved_state.fake_tx(user_id, Moment.epoch(), role), make_edit)
+}
+
+// The same, for a test that sets up the accounts in `tx` itself.
+fn broken_rule_in_tx(before: State, take tx: Tx, make_edit: fn(edit State)) -> Text? {
+  var after = copy before
   make_edit(edit after)
   saved_state.run_rules(before, after, edit tx)
   tx.broken_rule.map(failure => "{failure.text()}")
@@ -42,8 +47,7 @@ test "whoever changes a role is still an owner afterward" {
   var tx = saved_state.fake_tx("", Moment.epoch(), owner_role)
   olga = members.add_account(edit tx, "olga", members.no_password(), database)
   members.set_role(edit tx, olga.id, 0, members.allowed_by_app(), database)
-  saved_state.run_rules(State {}, State {}, edit tx)
-  expect tx.broken_rule.map(failure => "{failure.text()}")
+  expect broken_rule_in_tx(State {}, tx, _ => {})
     == "whoever changes a role is still an owner afterward"
 }
 
@@ -72,6 +76,14 @@ fn Order.edit_latest(edit self, make_edit: fn(edit Revision)) {
   if edit @latest is some(latest) { make_edit(edit latest) }
 }
 
+fn second_revision(
+  text: Str = leaf,
+  customer: Verdict = :pending,
+  trials: [Verdict] = [:pending],
+) -> Revision {
+  Revision { number: 2, proposal: proposal_of(text), submitted: signed("dee"), customer, trials }
+}
+
 test "a revision is never edited or lost" {
   (rule, longer) = ("a revision is never edited or lost", proposal_of(leaf + "stitch 9 1"))
   row = submitted(leaf)
@@ -80,7 +92,7 @@ test "a revision is never edited or lost" {
   expect broken_by_edit(row, "dee", it => it.edit_latest(latest => latest.submitted = signed("bo")))
     == rule
   expect broken_by_edit(row, "dee", it => { it.latest = none }) == rule
-  expect broken_by_revision(row, Revision { ..second_leaf(), number: 3 }) == rule
+  expect broken_by_revision(row, Revision { ..second_revision(), number: 3 }) == rule
   expect broken_by_edit(row, "dee", it => {
     _ = it.revise(longer, signed("dee")) catch _ { return }
   }) == rule
@@ -95,18 +107,18 @@ test "a revision is never edited or lost" {
 test "no earlier revision is made up" {
   (rule, row) = ("no earlier revision is made up", submitted(leaf))
   first = row.latest else panic("it was submitted")
-  for (key, forged) in [(("1", 1), first), (("1", 2), second_leaf()), (("2", 1), first)] {
+  for (key, forged) in [(("1", 1), first), (("1", 2), second_revision()), (("2", 1), first)] {
     expect broken_rule(shop_with(row), "dee", 0, state => state.superseded.insert(key, forged))
       == rule
   }
 
   expect broken_rule(shop_with(row), "dee", 0, state => {
     for number in [0, 1] { state.superseded.insert(("1", number), first) }
-    state.orders.put("1", Order { ..row, latest: second_leaf() })
+    state.orders.put("1", Order { ..row, latest: second_revision() })
   }) == rule
 
   expect broken_by_revision(samples.new_order(), first) is none
-  expect broken_by_revision(samples.new_order(), second_leaf()) == rule
+  expect broken_by_revision(samples.new_order(), second_revision()) == rule
 }
 
 test "only a designer opens an order or submits to one" {
@@ -121,12 +133,12 @@ test "only a designer opens an order or submits to one" {
   expect broken_rule(shop_with(row), name, 0, state => state.add_order("2", row)) == rule
   expect broken_by_revision(
     row,
-    Revision { ..second_leaf(), number: 1, submitted: signed(name) },
+    Revision { ..second_revision(), number: 1, submitted: signed(name) },
     name,
   ) == rule
   expect broken_by_revision(
     submitted(leaf),
-    Revision { ..second_leaf(), submitted: signed(name) },
+    Revision { ..second_revision(), submitted: signed(name) },
     name,
   ) == rule
 }
@@ -153,7 +165,7 @@ test "a new revision uses the catalog as it is" {
 fn broken_by_keeping(approval: Approval, proposed: Proposal) -> Text? {
   row = samples.approved(leaf)
   previous = row.latest else panic("it was submitted")
-  var next = Revision { ..second_leaf(), proposal: proposed }
+  var next = Revision { ..second_revision(), proposal: proposed }
   if approval == :customer {
     next.customer = previous.customer
   } else {
@@ -227,11 +239,7 @@ test "an operator approved a trial of this sewing" {
 test "a revision keeps the approvals that still apply" {
   rule = "a revision keeps the approvals that still apply"
   expect broken_by_keeping(each(samples.approvals), proposal_of(leaf)) == rule
-  recolored = Revision {
-    ..second_leaf(),
-    proposal: proposal_of(leaf.replace("#008000", "#0000ff")),
-  }
-
+  recolored = second_revision(leaf.replace("#008000", "#0000ff"))
   expect broken_by_revision(samples.approved(leaf), recolored) == rule
 }
 
@@ -263,10 +271,6 @@ fn broken_by_revision(row: Order, next: Revision, user_id: Str = "dee") -> Text?
   })
 }
 
-fn second_leaf() -> Revision {
-  Revision { number: 2, proposal: proposal_of(leaf), submitted: signed("dee"), trials: [:pending] }
-}
-
 fn decider_of(approval: Approval) -> Text {
   if approval == :customer { "ann" } else { "otto" }
 }
@@ -283,8 +287,8 @@ test "only whoever decides a step rejects it" {
 test "a new revision doesn't start out rejected" {
   var row = submitted(leaf)
   row.reject(:customer, decided(1), is_outdated: false)
-  expect broken_by_revision(row, second_leaf()) is none
-  expect broken_by_revision(row, Revision { ..second_leaf(), customer: :rejected(decided(1)) })
+  expect broken_by_revision(row, second_revision()) is none
+  expect broken_by_revision(row, second_revision(leaf, :rejected(decided(1))))
     == "only whoever decides a step rejects it"
 }
 
@@ -322,10 +326,7 @@ test "the checks come first, then the customer, then the trial" {
 
   // Nor can a designer who is the customer submit a revision that's already approved.
   dees = Order { ..submitted(leaf), customer_id: "dee" }
-  expect broken_by_revision(dees, Revision {
-    ..second_leaf(),
-    customer: :approved(decided(2, "dee")),
-  }) == rule
+  expect broken_by_revision(dees, second_revision(leaf, :approved(decided(2, "dee")))) == rule
 }
 
 // The ways in which the owner can outdate an order.
@@ -359,8 +360,11 @@ test "a step is signed by whoever took it" {
   }
 
   expect broken_by_verdict(submitted(leaf), "ann", :customer, :approved(decided(1, "bo"))) == rule
-  expect broken_by_revision(submitted(leaf), Revision { ..second_leaf(), submitted: signed("bo") })
-    == rule
+  expect broken_by_revision(submitted(leaf), Revision {
+    ..second_revision(),
+    submitted: signed("bo"),
+  }) == rule
+
   expect broken_by_edit(samples.approved(leaf), "otto", it => { it.released = signed("bo") })
     == rule
 }
@@ -369,7 +373,7 @@ test "a step is signed by whoever took it" {
 fn broken_by_release(row: Order, user_id: Str, stored: Str) -> Text? {
   var shop = shop_with(row)
   latest = row.latest else panic("it was submitted")
-  for at, placed in samples.designs_of(stored) {
+  for at, placed in samples.parse_placements(stored) {
     key = ("1", latest.proposal.placements[at].fingerprint)
     shop.patterns.put(key, Pattern { moves: placed.design.moves })
   }
@@ -424,7 +428,7 @@ test "any one failed check stops both an approval and production" {
 }
 
 test "nobody approves a proposal in the change that submits it" {
-  next = Revision { ..second_leaf(), proposal: proposal_of(leaf + "trim") }
+  next = second_revision(leaf + "trim")
   dees = Order { ..submitted(leaf), customer_id: "dee" }
   expect broken_by_revision(dees, Revision { ..next, customer: :approved(decided(2, "dee")) })
     == "the customer approved this look and price"
@@ -442,7 +446,7 @@ test "the moves in production are those that were approved" {
 test "the last look at the moves refuses those that leave the hoop" {
   text = leaf + each("jump 50.1 0", "jump -50.1 0", "stitch 0 30.1", "stitch 0 -30.1")
   expect not order_rules.are_as_proposed(
-    samples.design_from(text).moves,
+    samples.parse_design(text).moves,
     proposal_of(text).placements[0],
   )
 }
@@ -450,7 +454,7 @@ test "the last look at the moves refuses those that leave the hoop" {
 fn keep_twice(first: Str, second: Str) {
   var state = State {}
   for text in [first, second] {
-    state.keep_moves("1", "the same", samples.design_from(text).moves)
+    state.keep_moves("1", "the same", samples.parse_design(text).moves)
   }
 }
 
@@ -485,7 +489,7 @@ const cuffs = "place left small\n" + dot + "place right small\n" + dot
 const jacket = "place chest small\n" + leaf + "place back small\n" + dot
 
 // An order that the customer has approved, whose trials stand like this.
-fn tried(text: Str, take trials: List<Verdict>) -> Order {
+fn with_trials(text: Str, take trials: List<Verdict>) -> Order {
   first = Revision {
     number: 1,
     proposal: proposal_of(text),
@@ -500,12 +504,8 @@ fn tried(text: Str, take trials: List<Verdict>) -> Order {
 fn good(name: Str) -> Verdict { :approved(decided(1, name)) }
 fn bad(name: Str) -> Verdict { :rejected(decided(1, name)) }
 
-fn second(text: Str, customer: Verdict, take trials: List<Verdict>) -> Revision {
-  Revision { number: 2, proposal: proposal_of(text), submitted: signed("dee"), customer, trials }
-}
-
 test "the customer approved every placement, and no others" {
-  row = tried(cuffs, [:pending, :pending])
+  row = with_trials(cuffs, [:pending, :pending])
   changed = [
     cuffs.replace("right", "collar"),
     cuffs.replace("right small\nthread #000000", "right small\nthread #000001"),
@@ -513,13 +513,14 @@ test "the customer approved every placement, and no others" {
   ]
 
   for text in changed {
-    expect broken_by_revision(row, second(text, good("someone"), [:pending, :pending]))
+    expect broken_by_revision(row, second_revision(text, good("someone"), [:pending, :pending]))
       == "the customer approved this look and price"
   }
 
   reordered = "place right small\n{dot}place left small\n{dot}"
-  expect broken_by_revision(row, second(reordered, good("someone"), [:pending, :pending])) is none
-  expect broken_by_revision(row, second(reordered, :pending, [:pending, :pending]))
+  expect broken_by_revision(row, second_revision(reordered, good("someone"), [:pending, :pending]))
+    is none
+  expect broken_by_revision(row, second_revision(reordered, :pending, [:pending, :pending]))
     == "a revision keeps the approvals that still apply"
 }
 
@@ -537,21 +538,25 @@ test "a placement is neither added nor removed behind the customer's back, even 
 
 test "a placement doesn't keep another sewing's trial, or one of a sewing that was rejected" {
   (rule, customer) = ("an operator approved a trial of this sewing", good("someone"))
-  row = tried(jacket, [good("a"), :pending])
-  expect broken_by_revision(row, second(jacket, customer, [good("a"), :pending])) is none
-  expect broken_by_revision(row, second(jacket, customer, [good("a"), good("a")])) == rule
+  row = with_trials(jacket, [good("a"), :pending])
+  expect broken_by_revision(row, second_revision(jacket, customer, [good("a"), :pending])) is none
+  expect broken_by_revision(row, second_revision(jacket, customer, [good("a"), good("a")])) == rule
   expect broken_by_revision(
-    tried(cuffs, [bad("a"), good("b")]),
-    second(cuffs, customer, [:pending, good("b")]),
+    with_trials(cuffs, [bad("a"), good("b")]),
+    second_revision(cuffs, customer, [:pending, good("b")]),
   ) == rule
   expect broken_by_verdict(row, "dee", :trial(1), good("a")) == rule
 }
 
 test "a placement keeps its own trial, or else the first" {
   (rule, row) =
-    ("a revision keeps the approvals that still apply", tried(cuffs, [good("a"), good("b")]))
+    ("a revision keeps the approvals that still apply", with_trials(cuffs, [good("a"), good("b")]))
   three = "{cuffs}place collar small\n{dot}"
-  expect broken_by_revision(row, second(three, :pending, [good("a"), good("b"), good("a")])) is none
+  expect broken_by_revision(row, second_revision(three, :pending, [
+    good("a"),
+    good("b"),
+    good("a"),
+  ])) is none
   wrong: List<List<Verdict>> = [
     [good("a"), :pending, good("a")],
     [good("a"), good("a"), good("a")],
@@ -560,44 +565,51 @@ test "a placement keeps its own trial, or else the first" {
   ]
 
   for trials in wrong {
-    expect broken_by_revision(row, second(three, :pending, trials)) == rule
+    expect broken_by_revision(row, second_revision(three, :pending, trials)) == rule
   }
 }
 
 test "each placement's verdict is an operator's, is signed, comes in turn and stands" {
-  row = tried(cuffs, [good("a"), :pending])
+  row = with_trials(cuffs, [good("a"), :pending])
   expect broken_by_verdict(row, "otto", :trial(1), good("otto")) is none
   expect broken_by_verdict(row, "otto", :trial(1), good("a"))
     == "a step is signed by whoever took it"
   expect broken_by_verdict(row, "dee", :trial(1), bad("dee"))
     == "only whoever decides a step rejects it"
-  expect broken_by_verdict(tried(cuffs, [:pending, bad("a")]), "otto", :trial(0), good("otto"))
-    == "the checks come first, then the customer, then the trial"
-  expect broken_by_verdict(tried(cuffs, [:pending, bad("a")]), "otto", :trial(1), :pending)
+  expect broken_by_verdict(
+    with_trials(cuffs, [:pending, bad("a")]),
+    "otto",
+    :trial(0),
+    good("otto"),
+  ) == "the checks come first, then the customer, then the trial"
+  expect broken_by_verdict(with_trials(cuffs, [:pending, bad("a")]), "otto", :trial(1), :pending)
     == "a verdict isn't cleared or rewritten"
 }
 
 test "a change to any placement's hoop stops an approval" {
-  row = tried(jacket.replace("back small", "back spare"), [:pending, :pending])
+  row = with_trials(jacket.replace("back small", "back spare"), [:pending, :pending])
   expect broken_by_verdict(row, "otto", :trial(each(0, 1)), good("otto"))
     == "an outdated order isn't approved"
 }
 
 test "production takes every placement's checks, trial, hoop and moves" {
   (rule, both) = ("production takes the checks and both approvals", [good("a"), good("b")])
-  expect broken_by_release(tried(jacket, both), "otto", jacket) is none
+  expect broken_by_release(with_trials(jacket, both), "otto", jacket) is none
   for last in [Verdict.pending, bad("b")] {
-    expect broken_by_release(tried(jacket, [good("a"), last]), "otto", jacket) == rule
+    expect broken_by_release(with_trials(jacket, [good("a"), last]), "otto", jacket) == rule
   }
 
   // The second is too slow only when both placements are counted.
   for text in [jacket + "jump 50.1 0", jacket + "trim\n".repeat(12)] {
-    expect broken_by_release(tried(text, both), "otto", text) == rule
+    expect broken_by_release(with_trials(text, both), "otto", text) == rule
   }
 
-  expect broken_by_release(tried(jacket.replace("back small", "back spare"), both), "otto", jacket)
-    == "production uses the hoop and fabric that were checked"
-  expect broken_by_release(tried(jacket, both), "otto", jacket + "trim")
+  expect broken_by_release(
+    with_trials(jacket.replace("back small", "back spare"), both),
+    "otto",
+    jacket,
+  ) == "production uses the hoop and fabric that were checked"
+  expect broken_by_release(with_trials(jacket, both), "otto", jacket + "trim")
     == "the moves in production are those that were approved"
 }
 
@@ -640,11 +652,11 @@ test "an order isn't moved to an owner who has no duty" {
 
   var before = shop_with(samples.new_order())
   before.appoint(olga, Duties { is_designer: true })
-  var after = copy before, tx = saved_state.fake_tx(olga, Moment.epoch(), owner_role)
+  var tx = saved_state.fake_tx(olga, Moment.epoch(), owner_role)
   tx.members = setup.members
-  after.orders.put("1", Order { ..samples.new_order(), customer_id: olive, customer_name: "olive" })
-  saved_state.run_rules(before, after, edit tx)
-  expect tx.broken_rule.map(failure => "{failure.text()}") == "an order isn't moved to staff"
+  moved = Order { ..samples.new_order(), customer_id: olive, customer_name: "olive" }
+  expect broken_rule_in_tx(before, tx, state => state.orders.put("1", moved))
+    == "an order isn't moved to staff"
 }
 
 test "nobody inherits a customer's approval" {
@@ -664,7 +676,7 @@ test "a move keeps the work that was done" {
   expect broken_by_move(row, _ => {}) is none
   expect broken_by_move(row, it => { it.title = "Caps" }) == rule
   expect broken_by_move(row, it => { it.opened_at = Moment.epoch() + 1s }) == rule
-  expect broken_by_move(row, it => { it.latest = second_leaf() }) == rule
+  expect broken_by_move(row, it => { it.latest = second_revision() }) == rule
   expect broken_by_move(row, it => it.edit_latest(latest => { latest.customer = :pending })) == rule
   expect broken_by_move(row, it => it.edit_latest(latest => { latest.trials[0] = :pending }))
     == rule

@@ -1,9 +1,5 @@
 // These compare whole replies. No two fields have the same value, so none can stand in for another.
-import ./samples
-
-fn signed(name: Str, minute: Int) -> Signature {
-  Signature { name, at: Moment.from_seconds(minute * 60) }
-}
+import ./samples { signed }
 
 // The third revision, whose trial was kept from the second and whose look was rejected.
 fn revision_of(text: Str) -> Revision {
