@@ -10,7 +10,7 @@
 5. **Kept trials.** A change of thread color alone needs my approval again. Neither that nor a change to another placement costs a placement its approved trial, unless that same sewing was rejected.
 6. **Outdated orders.** No approval is given, and nothing is released, while an order is outdated. An order that's listed as `ready` is one that an operator can release at that moment.
 7. **History.** A revision doesn't change once it's submitted, except in its verdicts, and an order doesn't change once it's in production.
-8. **Whose order it is.** Only a designer changes whose order it is, and never to an owner, a designer or an operator. That changes no design, no price and no other order.
+8. **Transfers.** Only a designer changes whose order it is, and never to an owner, a designer or an operator. A transfer changes no design, no price and no other order.
 9. **Privacy.** No other customer sees my order, or the name or note on my verdict.
 10. **Owners.** A dismissed owner can do no more than any customer, and a dismissal never leaves the shop without an owner.
 
@@ -34,9 +34,9 @@
 - A trial's `placement` is looked up in the revision that its address names, before the stage is. So a wrong name gets 400 even if that revision has been superseded.
 - A change of thread is one of the needle's moves. So adding or removing one, or putting it elsewhere, needs a new trial, even between two threads of one color.
 
-### Moving an order
-- A move is refused for its caller first (403), then its order (404), its body or a name that's staff's (400) and its stage (409). Naming the customer that an order already has gets 200, even if they're staff or it's in production.
-- Nothing records the move itself.
+### Transferring an order
+- A transfer is refused for its caller first (403), then its order (404), its body or a name that's staff's (400) and its stage (409). Naming the customer that an order already has gets 200, even if they're staff or it's in production.
+- Nothing records the transfer itself.
 
 ### Accounts and staff
 - Anyone may make an account, and is a customer until an owner appoints them. An owner can design or operate only once they're appointed to, which they can do themselves.

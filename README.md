@@ -81,7 +81,7 @@ A revision keeps an approval of the one before it, unless this table says to rep
 | The order of the placements | kept | kept |
 | A hoop | kept | again, in that placement |
 | The fabric's speed | kept | again |
-| Any move | again | again, in that placement |
+| Any of the needle's moves | again | again, in that placement |
 | The choice of fabric | again | again |
 
 A trial is of the sewing, whatever its name. So a placement keeps one exactly when the revision before had an approved trial of the same moves, fabric, speed and hoop, and no rejected one. Of several, it keeps the one under its own name, or else the first.
@@ -107,14 +107,14 @@ A revision's `placements` has each one's `name`, `hoop`, `colors`, `stitches`, `
 
 With `?placement=NAME`, `design` and `picture` give that placement alone, as if it had no `place` line, or 404 if there's none. That's also how they give a lone `main`. Otherwise the design has its `place` lines, ready to submit again, and the picture has the placements side by side, at their real sizes and under their names.
 
-## Moving an order
-If an order was opened for the wrong account, a designer sends `{"customer":"bo"}` to `PUT /orders/:id/customer`. The new customer then sees it and all of its revisions, and to the earlier one it's like any other customer's order. It can be moved again, or back. Naming the customer that it already has changes nothing.
+## Transferring an order
+If an order was opened for the wrong account, a designer sends `{"customer":"bo"}` to `PUT /orders/:id/customer`. The new customer then sees it and all of its revisions, and to the earlier one it's like any other customer's order. It can be transferred again, or back. Naming the customer that it already has changes nothing.
 
 - It keeps its id, title, `opened_at` and place in a list. Its revisions keep their numbers, designs, checks, prices and trials.
-- The earlier customer's approval of the latest revision is dropped, even if the order is later moved back. So an order that was `needs_trial` or `ready` is `needs_customer` again.
+- The earlier customer's approval of the latest revision is dropped, even if the order is later transferred back. So an order that was `needs_trial` or `ready` is `needs_customer` again.
 - A rejection stands, whoever gave it, until the design is submitted again.
 - To anyone who isn't staff, a `customer_approval` that another account gave has only `status`, `revision` and `at`. Staff, and the account that gave it, see its `by` and `note` too.
-- A move to anyone who is then an owner, a designer or an operator gets 400, as a name with no account does. An order can still be opened for one of them.
+- A transfer to anyone who is then an owner, a designer or an operator gets 400, as a name with no account does. An order can still be opened for one of them.
 - An order in production can't change hands, and gets 409.
 
 ## Dismissing an owner, and getting a shop back
@@ -138,7 +138,7 @@ So if an owner's password is stolen or lost:
 | `POST /orders` | designer | Opens an order for a `customer`, with a `title` |
 | `GET /orders?stage=&limit=&from=` | staff, customer | Newest first. Pass a page's `next` as `from` |
 | `GET /orders/:id` | staff, customer | Its stage, and once it's in production, the final price |
-| `PUT /orders/:id/customer` | designer | Moves the order to another `customer`, and answers with the order |
+| `PUT /orders/:id/customer` | designer | Transfers the order to another `customer`, and answers with the order |
 | `POST /orders/:id/revisions?fabric=&hoop=&garments=` | designer | The body is the design. Leave out `hoop` if it has `place` lines |
 | `GET REVISION`, `REVISION/design`, `REVISION/picture` | staff, customer | Its checks, price and approvals; its commands; an SVG |
 | `POST REVISION/approval` | customer | `approved`, true or false, and an optional `note` |
@@ -154,13 +154,13 @@ If the owner changes or removes the fabric or any hoop of an order that isn't in
 - It can be rejected, but not approved or released. The customer waits too, because submitting again may change the price.
 - The approvals that it has aren't lost. They count again if the change is undone, and a new revision keeps or repeats them by the table above.
 
-A write may have an `idempotency-key` header, and a retry within a day then gets the first reply. That doesn't cover the four routes for accounts, so if the reply to one of those is lost, log in. Nor does it show an order to a customer from whom it has since been moved.
+A write may have an `idempotency-key` header, and a retry within a day then gets the first reply. That doesn't cover the four routes for accounts, so if the reply to one of those is lost, log in. Nor does it show an order to a customer from whom it has since been transferred.
 
 ## Limits to know about
 - **The shop checks don't see a loop of thread.** A stitch is as long as the straight line between its holes, so an untrimmed jump 40 mm out and back passes as a 1 mm stitch. Look for loops at the trial.
-- **Whoever joins first gets a name,** and two names can look alike. So ask the customer for theirs before you open an order. The wrong account sees the order until you move it, which you have to do before it goes to production.
+- **Whoever joins first gets a name,** and two names can look alike. So ask the customer for theirs before you open an order. The wrong account sees the order until you transfer it, which you have to do before it goes to production.
 - **A hoop's or a fabric's name can't have a slash,** even as `%2F`. So write "65-35 twill" for "65/35 twill".
-- **Nothing can tell a designer's second account from a customer's.** A designer who joins under another name can move an order to it and approve it there. So can one who is also an owner, with a colleague whom they dismiss first.
+- **Nothing can tell a designer's second account from a customer's.** A designer who joins under another name can transfer an order to it and approve it there. So can one who is also an owner, with a colleague whom they dismiss first.
 
 ## What's proved, and what's tested
 The proofs take the store and sign-in on trust. They start from a design that has been read, and cover only those values in a reply that are named below. They don't rule out a panic or a timeout. Two more limits apply throughout:
@@ -174,12 +174,12 @@ The proofs take the store and sign-in on trust. They start from a design that ha
 
 **Proved for every route,** including any that's added later (`State.rules` in src/state.stet):
 - Only a designer opens an order, submits a revision or changes whose order it is. No order is removed. Revisions are numbered from 1, and none is lost or made up, or changes in anything but its verdicts.
-- No order is moved to an account that's then an owner, a designer or an operator.
-- A move drops the earlier customer's approval of the latest revision, so nobody inherits one. It changes nothing else in the order but its customer.
+- No order is transferred to an account that's then an owner, a designer or an operator.
+- A transfer drops the earlier customer's approval of the latest revision, so nobody inherits one. It changes nothing else in the order but its customer.
 - A new revision has the rates, the hoops and the fabric that the catalog has when it's saved.
 - Only the order's customer approves or rejects the look and price, and only an operator a trial.
 - The customer approves only after the checks have passed, and an operator only after the customer. No approval is given while an order is outdated.
-- Within a revision, a rejection is final. An approval can only be replaced by a rejection or, if it's the customer's, dropped by a move.
+- Within a revision, a rejection is final. An approval can only be replaced by a rejection or, if it's the customer's, dropped by a transfer.
 - Each submission, verdict and release is stored with the name of whoever made it, and the time.
 - A new revision keeps an approval exactly when the table of changes under "Designs" and the rule below it say so, and keeps no rejection.
 - So a change of thread color alone always needs the customer again. It costs no placement its approved trial, and nor does a change to another placement, unless that same sewing was also rejected.
@@ -189,7 +189,7 @@ The proofs take the store and sign-in on trust. They start from a design that ha
 **Proved of the functions that the routes call** (src/access.stet, src/privacy.stet, src/views.stet):
 - A submission, a verdict on the latest revision or a release is accepted exactly when the right person makes it at the right stage, and for an approval or a release, the order isn't outdated. It saves the designs or the answer that it was given, and changes no other order. A verdict changes no other verdict.
 - A rejection of an earlier revision is accepted exactly when the right person makes it, the order isn't in production, and the latest revision still has that approval. It's saved everywhere that the latest has it, and nowhere else. No order can be released just after a rejection was accepted.
-- A move is accepted exactly when a designer makes it, the order exists, and either it's already that account's, or it isn't in production and the account isn't staff. It gives the order to the account that it was given, and changes no design, no price and no other order. One that's refused, or that names the same customer, changes nothing.
+- A transfer is accepted exactly when a designer makes it, the order exists, and either it's already that account's, or it isn't in production and the account isn't staff. It gives the order to the account that it was given, and changes no design, no price and no other order. One that's refused, or that names the same customer, changes nothing.
 - An operator's verdict goes to the placement that it names, or to the only one if it names none. Any other name is refused.
 - An order is shown as `ready` exactly when an operator's release of its latest revision would be accepted, and the list of `ready` has only such orders.
 - Staff and the order's customer get the order, the revision or the designs that they ask to see. Anyone else is refused, just as for an order that doesn't exist. A list has only stored orders that its reader may see.
@@ -211,12 +211,12 @@ The proofs take the store and sign-in on trust. They start from a design that ha
 - The measurements as they're shown, and the counts and lists of faults. Only whether each check passes is proved.
 - A revision's `placements`, `fabric`, `hoop`, `colors` and `trial` as they're shown, the `status` of its `customer_approval`, and the name, time and note that are shown with any other step.
 - An order's title, customer's name, `outdated` and any stage but `ready` as they're shown, and whether `steps_left` has the shop checks.
-- That a retry gets the first reply. It's refused instead if it would show a moved order to its earlier customer, and may be if an owner has since dismissed the caller or taken away one of their duties.
+- That a retry gets the first reply. It's refused instead if it would show a transferred order to its earlier customer, and may be if an owner has since dismissed the caller or taken away one of their duties.
 - That a refused verdict tells another customer nothing about the order, and that no other reply gives away who an earlier customer was, or what they wrote.
 - That two placements of one sewing that were each tried have different approvals, even in the same millisecond, so that a late rejection of one leaves the other.
 - That whoever can join can be given an order.
 - That a dismissed owner can do no more than any customer, that the one whom `OWNER_NAME` names can't be dismissed, and that the server doesn't start if that account isn't an owner. The server is compared with a plain model of the staff.
-- That a list of orders is complete and newest first, even after a move, and that nothing in it gives away another customer's order. How long a reply takes isn't tested.
+- That a list of orders is complete and newest first, even after a transfer, and that nothing in it gives away another customer's order. How long a reply takes isn't tested.
 - That each rule in `State.rules` refuses a bad change. A rule that allowed too much would still be proved.
 - Races between people, and crashes, power failures and full disks while a revision is saved.
 - Designs of the largest size, alone and in 2 or 8 placements, which test/run.stet takes through the built server.

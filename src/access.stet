@@ -401,7 +401,7 @@ pub fn State.release(edit self, tx: Tx, id: Str, number: Int) {
   @orders.put(id, released)
 }
 
-pub fn State.move_order(edit self, tx: Tx, id: Str, customer: Member) {
+pub fn State.transfer(edit self, tx: Tx, id: Str, customer: Member) {
   spec was = (old @orders).row(id)
   spec is_already_theirs = was?.customer_id == customer.id
   spec duties = (old self).duties_of(customer.id)
@@ -433,14 +433,14 @@ pub fn State.move_order(edit self, tx: Tx, id: Str, customer: Member) {
 
   writer = @writer(tx)
   writer.permit(:design)
-  var moved = @order(writer, id)
-  if moved.customer_id == customer.id { return }
+  var transferred = @order(writer, id)
+  if transferred.customer_id == customer.id { return }
   if is_owner(tx, customer.id) or @duties_of(customer.id) != Duties {} {
     fail error.with_field(error.bad_request("an order can't be moved to staff"), "customer")
   }
 
-  moved.move_to(customer.id, customer.name) catch refusal { fail conflict(refusal) }
-  @orders.put(id, moved)
+  transferred.transfer_to(customer.id, customer.name) catch refusal { fail conflict(refusal) }
+  @orders.put(id, transferred)
 }
 
 // A revision that never existed gets 404, where one that's been superseded goes on to get 409.

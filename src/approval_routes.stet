@@ -27,7 +27,7 @@ fn decide_look_and_price(
     http.json_of(200, views.look_up_revision(state, state.writer(tx), id, decided))
   })
 
-  // A retry's stored reply shows the revision, and the order may since have been moved.
+  // A retry's stored reply shows the revision, and the order may since have been transferred.
   if response.is_repeat {
     _ = database.read(request, state => state.order(state.viewer(caller), id))
   }

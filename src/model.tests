@@ -216,7 +216,7 @@ pub fn Model.release(edit self, number: Int) -> Int {
   200
 }
 
-pub fn Model.move_to(edit self, customer: Account) -> Int {
+pub fn Model.transfer_to(edit self, customer: Account) -> Int {
   if customer == @customer { return 200 }
   if customer is :dee | :otto | :olga { return 400 }
   if @is_sewn { return 409 }

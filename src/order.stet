@@ -242,7 +242,7 @@ pub fn Order.release(edit self, number: Int, by: Signature, is_outdated: Bool) {
 
 // The new customer hasn't approved anything, so they're asked. A trial is of the sewing, whoever
 // it's for, and a rejection stands until the next revision.
-pub fn Order.move_to(edit self, customer_id: Str, customer_name: Str) {
+pub fn Order.transfer_to(edit self, customer_id: Str, customer_name: Str) {
   if @released is not none { fail Refusal.wrong_stage(:in_production) }
   @customer_id = customer_id
   @customer_name = customer_name

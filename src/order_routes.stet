@@ -1,4 +1,4 @@
-// The routes that open, move, list and show orders.
+// The routes that open, transfer, list and show orders.
 import error
 import json { Json }
 import server/http { Created, Reply, Request, Response, SignedIn }
@@ -13,7 +13,7 @@ pub fn add_routes(edit router: http.Router<Text>) {
   router.write("POST /orders", open)
   router.read("GET /orders", list)
   router.read("GET /orders/:id", show)
-  router.write("PUT /orders/:id/customer", move_order)
+  router.write("PUT /orders/:id/customer", transfer)
 }
 
 data NewOrder is Json { customer: Text, title: Title }
@@ -41,7 +41,7 @@ fn look_up_customer(tx: Tx, name: Str) -> Member {
 
 data NewCustomer is Json { customer: Text }
 
-fn move_order(
+fn transfer(
   caller: SignedIn<Text>,
   request: Request,
   id: Str,
@@ -53,7 +53,7 @@ fn move_order(
     writer.permit(:design)
     _ = state.order(writer, id)
 
-    state.move_order(tx, id, look_up_customer(tx, sent.read().customer))
+    state.transfer(tx, id, look_up_customer(tx, sent.read().customer))
     http.json_of(200, views.of_order(state, id, state.order(writer, id)))
   })
 }

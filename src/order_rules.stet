@@ -7,7 +7,7 @@ import ./order { Order, Revision, Signature, Verdict }
 import ./proposal { Placement, Proposal }
 
 // Whether an order that was already there has another customer now.
-pub fn is_moved(was: Order?, now: Order?) -> Bool {
+pub fn is_transferred(was: Order?, now: Order?) -> Bool {
   was is not none
     and (was?.customer_id != now?.customer_id or was?.customer_name != now?.customer_name)
 }

@@ -140,7 +140,7 @@ pub State is saved_state.Stored {
 
     is_a_designer = before.duties_of(tx.user_id).is_designer
     stays_theirs = orders.all_changes(before.orders, (_, was, now) => {
-      is_a_designer or not order_rules.is_moved(was, now)
+      is_a_designer or not order_rules.is_transferred(was, now)
     })
 
     kept_stays_theirs = tx.keeps_rule("only a designer changes whose order it is", stays_theirs)
@@ -148,29 +148,29 @@ pub State is saved_state.Stored {
 
     // Whoever is given an order approves it, so staff could otherwise sew it on their own word.
     none_go_to_staff = orders.all_changes(before.orders, (_, was, now) => {
-      if not order_rules.is_moved(was, now) { return true }
+      if not order_rules.is_transferred(was, now) { return true }
       id = now?.customer_id else return false
       duties = before.duties_of(id)
       not (duties.is_designer or duties.is_operator)
         and (tx.members.get(id)?.role else 0) < owner_role
     })
 
-    kept_from_staff = tx.keeps_rule("an order isn't moved to staff", none_go_to_staff)
+    kept_from_staff = tx.keeps_rule("an order isn't transferred to staff", none_go_to_staff)
     proved require kept_from_staff
 
     none_inherited = orders.all_changes(before.orders, (_, was, now) => {
-      not order_rules.is_moved(was, now) or now?.latest?.customer is not some(:approved(_))
+      not order_rules.is_transferred(was, now) or now?.latest?.customer is not some(:approved(_))
     })
 
     kept_none_inherited = tx.keeps_rule("nobody inherits a customer's approval", none_inherited)
     proved require kept_none_inherited
 
-    moves_keep_the_work = orders.all_changes(before.orders, (_, was, now) => {
-      not order_rules.is_moved(was, now)
+    transfers_keep_the_work = orders.all_changes(before.orders, (_, was, now) => {
+      not order_rules.is_transferred(was, now)
         or order_rules.keeps_the_work(was else return false, now else return false)
     })
 
-    kept_work = tx.keeps_rule("a move keeps the work that was done", moves_keep_the_work)
+    kept_work = tx.keeps_rule("a transfer keeps the work that was done", transfers_keep_the_work)
     proved require kept_work
 
     // The latest revision's verdicts may change, but not what it proposes.
@@ -251,9 +251,9 @@ pub State is saved_state.Stored {
     kept_rejections = tx.keeps_rule("only whoever decides a step rejects it", rejections_are_true)
     proved require kept_rejections
 
-    // What a move may do to them is in "a move keeps the work that was done".
+    // What a transfer may do to them is in "a transfer keeps the work that was done".
     verdicts_stand = orders.all_changes(before.orders, (_, was, now) => {
-      order_rules.is_moved(was, now)
+      order_rules.is_transferred(was, now)
         or order_rules.keeps_verdicts(was?.latest else return true, now?.latest else return false)
     })
 

@@ -613,36 +613,37 @@ test "production takes every placement's checks, trial, hoop and moves" {
     == "the moves in production are those that were approved"
 }
 
-// ## Moving an order
+// ## Transferring an order
 
 fn as_bos(row: Order) -> Order { Order { ..row, customer_id: "bo", customer_name: "bo" } }
 
-// Returns the rule that's broken if the designer moves the order to bo, and also edits it.
-fn broken_by_move(row: Order, make_edit: fn(edit Order)) -> Text? {
-  var moved = as_bos(row)
-  make_edit(edit moved)
-  broken_by_edit(row, "dee", it => { it = copy moved })
+// Returns the rule that's broken if the designer transfers the order to bo, and also edits it.
+fn broken_by_transfer(row: Order, make_edit: fn(edit Order)) -> Text? {
+  var transferred = as_bos(row)
+  make_edit(edit transferred)
+  broken_by_edit(row, "dee", it => { it = copy transferred })
 }
 
 test "only a designer changes whose order it is" {
   row = samples.new_order()
-  moved =
+  transferred =
     each(as_bos(row), Order { ..row, customer_id: "bo" }, Order { ..row, customer_name: "bo" })
-  expect broken_by_edit(row, "dee", it => { it = moved }) is none
+  expect broken_by_edit(row, "dee", it => { it = transferred }) is none
   for (name, role) in [("ann", 0), ("bo", 0), ("otto", 0), ("olga", owner_role)] {
-    expect broken_rule(shop_with(row), name, role, state => state.orders.put("1", moved))
+    expect broken_rule(shop_with(row), name, role, state => state.orders.put("1", transferred))
       == "only a designer changes whose order it is"
   }
 }
 
-test "an order isn't moved to staff" {
+test "an order isn't transferred to staff" {
   (row, name) = (samples.new_order(), each("dee", "otto"))
-  moved = Order { ..row, customer_id: name, customer_name: name }
-  expect broken_by_edit(row, "dee", it => { it = copy moved }) == "an order isn't moved to staff"
-  expect broken_rule(shop_with(row), "dee", 0, state => state.add_order("2", moved)) is none
+  transferred = Order { ..row, customer_id: name, customer_name: name }
+  expect broken_by_edit(row, "dee", it => { it = copy transferred })
+    == "an order isn't transferred to staff"
+  expect broken_rule(shop_with(row), "dee", 0, state => state.add_order("2", transferred)) is none
 }
 
-test "an order isn't moved to an owner who has no duty" {
+test "an order isn't transferred to an owner who has no duty" {
   var setup = saved_state.fake_tx("", Moment.epoch(), owner_role)
   [olga, olive] = ["olga", "olive"].map(name => {
     id = members.add_account(edit setup, name, members.no_password(), database).id
@@ -654,39 +655,43 @@ test "an order isn't moved to an owner who has no duty" {
   before.appoint(olga, Duties { is_designer: true })
   var tx = saved_state.fake_tx(olga, Moment.epoch(), owner_role)
   tx.members = setup.members
-  moved = Order { ..samples.new_order(), customer_id: olive, customer_name: "olive" }
-  expect broken_rule_in_tx(before, tx, state => state.orders.put("1", moved))
-    == "an order isn't moved to staff"
+  transferred = Order { ..samples.new_order(), customer_id: olive, customer_name: "olive" }
+  expect broken_rule_in_tx(before, tx, state => state.orders.put("1", transferred))
+    == "an order isn't transferred to staff"
 }
 
 test "nobody inherits a customer's approval" {
   (rule, row) = ("nobody inherits a customer's approval", samples.approved(leaf))
-  expect broken_by_move(row, _ => {}) == rule
-  expect broken_by_move(row, it => it.edit_latest(latest => { latest.customer = :pending })) is none
+  expect broken_by_transfer(row, _ => {}) == rule
+  expect broken_by_transfer(row, it => it.edit_latest(latest => { latest.customer = :pending }))
+    is none
 
   // Nor can a designer who is the customer approve in the change that gives the order away.
   dees = Order { ..submitted(leaf), customer_id: "dee" }
-  expect broken_by_move(dees, it => it.edit_latest(latest => latest.customer = good("dee"))) == rule
+  expect broken_by_transfer(dees, it => it.edit_latest(latest => latest.customer = good("dee")))
+    == rule
 }
 
-test "a move keeps the work that was done" {
-  rule = "a move keeps the work that was done"
+test "a transfer keeps the work that was done" {
+  rule = "a transfer keeps the work that was done"
   var row = samples.approved(leaf)
   row.reject(:customer, decided(1), is_outdated: false)
-  expect broken_by_move(row, _ => {}) is none
-  expect broken_by_move(row, it => { it.title = "Caps" }) == rule
-  expect broken_by_move(row, it => { it.opened_at = Moment.epoch() + 1s }) == rule
-  expect broken_by_move(row, it => { it.latest = second_revision() }) == rule
-  expect broken_by_move(row, it => it.edit_latest(latest => { latest.customer = :pending })) == rule
-  expect broken_by_move(row, it => it.edit_latest(latest => { latest.trials[0] = :pending }))
+  expect broken_by_transfer(row, _ => {}) is none
+  expect broken_by_transfer(row, it => { it.title = "Caps" }) == rule
+  expect broken_by_transfer(row, it => { it.opened_at = Moment.epoch() + 1s }) == rule
+  expect broken_by_transfer(row, it => { it.latest = second_revision() }) == rule
+  expect broken_by_transfer(row, it => it.edit_latest(latest => { latest.customer = :pending }))
+    == rule
+  expect broken_by_transfer(row, it => it.edit_latest(latest => { latest.trials[0] = :pending }))
     == rule
 
   dearer = proposal_of(leaf, Terms { ..terms, prices: Prices { ..terms.prices, per_order: 26 } })
-  expect broken_by_move(row, it => it.edit_latest(latest => { latest.proposal = dearer })) == rule
+  expect broken_by_transfer(row, it => it.edit_latest(latest => { latest.proposal = dearer }))
+    == rule
 }
 
-test "an order in production isn't moved, even without its approval" {
+test "an order in production isn't transferred, even without its approval" {
   row = Order { ..samples.approved(leaf), released: signed("otto") }
-  expect broken_by_move(row, it => it.edit_latest(latest => { latest.customer = :pending }))
+  expect broken_by_transfer(row, it => it.edit_latest(latest => { latest.customer = :pending }))
     == "production takes the checks and both approvals"
 }

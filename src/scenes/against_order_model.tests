@@ -34,7 +34,7 @@ type Action =
   | revise_and_approve(Change)
   | decide(offset: Offset, step: Step, is_approved: Bool)
   | release(Offset)
-  | move_to(Account)
+  | transfer_to(Account)
   | raise_prices
   | widen_hoop
   | speed_up_denim
@@ -123,7 +123,8 @@ fn Shop.act(self, bo: TestClient, order: Str, edit plain: Model, action: Action)
       expect reply.status() == plain.release(number)
       if reply.status() == 409 { expect_conflict(reply, plain.conflict(number)) }
     }
-    :move_to(account) => expect @move_order(order, account.name).status() == plain.move_to(account)
+    :transfer_to(account) =>
+      expect @transfer(order, account.name).status() == plain.transfer_to(account)
     :raise_prices => plain.catalog.per_order += 1
     :widen_hoop => plain.catalog.small_width += 1
     :speed_up_denim => plain.catalog.denim_speed += 1

@@ -38,7 +38,7 @@ fn set_up_customer(name: Str) -> Customer {
 
   customer = log_in(name)
   (sewn, waiting) = (shop.open_order(name), shop.open_order("olga"))
-  expect shop.move_order(waiting, name).status() == 200
+  expect shop.transfer(waiting, name).status() == 200
   expect shop.submit(sewn, design_for(name)).status() == 201
   placed = "place chest small\n{design_for(name)}place back small\n{design_for(name)}"
   expect shop.submit(waiting, placed, no_hoop).status() == 201

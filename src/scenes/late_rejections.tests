@@ -150,7 +150,7 @@ test "once an order has another customer, only its trial can be taken back at an
     (shop, bo) = (open_the_shop(), sign_up("bo"))
     order = shop.ready_order(chest)
     expect shop.submit(order, chest).status() == 201
-    expect shop.move_order(order, "bo").status() == 200
+    expect shop.transfer(order, "bo").status() == 200
     expect bo.post("{order}/revisions/2/approval", yes).status() == 200
 
     expect_conflict(bo.post("{order}/revisions/1/approval", no), "superseded")

@@ -68,11 +68,11 @@ test "an old order's trial can be taken back from a revision that kept it" {
   })
 }
 
-test "an old order can be moved, and keeps its trial" {
+test "an old order can be transferred, and keeps its trial" {
   with_old_orders((shop, ready, sewn) => {
     bo = sign_up("bo")
-    expect_conflict(shop.move_order(sewn, "bo"), "in_production")
-    expect shop.move_order(ready, "bo").text_at("stage") == "needs_customer"
+    expect_conflict(shop.transfer(sewn, "bo"), "in_production")
+    expect shop.transfer(ready, "bo").text_at("stage") == "needs_customer"
     expect bo.post("{ready}/revisions/1/approval", yes).text_at("trial.note") == "Lies flat"
     expect listed(bo, "stage=ready") == [ready]
   })

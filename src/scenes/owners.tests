@@ -111,12 +111,12 @@ test "a dismissed owner keeps her own order, and can be given another and a duty
     olive = log_in("olive")
     expect olive.put("/staff/olga", as_designer).status() == 200
     expect olga.get("/staff").status() == 200
-    expect shop.move_order(anns, "olga").status() == 400
+    expect shop.transfer(anns, "olga").status() == 400
 
     expect olive.put("/staff/olga", dismissed).status() == 200
     expect listed(olga, "limit=50") == [hers]
     expect olga.post("{hers}/revisions/1/approval", yes).status() == 200
-    expect shop.move_order(anns, "olga").status() == 200
+    expect shop.transfer(anns, "olga").status() == 200
 
     expect olive.put("/staff/olga", as_designer).status() == 200
     expect olga.post("/orders", `{"customer":"ann","title":"Caps"}`).status() == 201

@@ -106,25 +106,37 @@ test "each change to a jacket repeats only the steps that it bears on" {
       shop.submit_and_approve(order, "place chest small\n{chest}place back large\n{red}", no_hoop)
     expect recolored.json_at("steps_left") == `["customer_approval"]`
 
-    moved = red.replace("69 4", "69 3")
-    restitched =
-      shop.submit_and_approve(order, "place chest small\n{chest}place back large\n{moved}", no_hoop)
+    lowered = red.replace("69 4", "69 3")
+    restitched = shop.submit_and_approve(
+      order,
+      "place chest small\n{chest}place back large\n{lowered}",
+      no_hoop,
+    )
     expect restitched.json_at("steps_left") == `["customer_approval","trial"]`
     expect of_placements(restitched, "trial.status") == "approved pending"
     expect restitched.int_at("placements.0.trial.revision") == 1
 
-    rehooped =
-      shop.submit_and_approve(order, "place chest large\n{chest}place back large\n{moved}", no_hoop)
+    rehooped = shop.submit_and_approve(
+      order,
+      "place chest large\n{chest}place back large\n{lowered}",
+      no_hoop,
+    )
     expect rehooped.json_at("steps_left") == `["trial"]`
     expect of_placements(rehooped, "trial.status") == "pending approved"
 
-    reordered =
-      shop.submit_and_approve(order, "place back large\n{moved}place chest large\n{chest}", no_hoop)
+    reordered = shop.submit_and_approve(
+      order,
+      "place back large\n{lowered}place chest large\n{chest}",
+      no_hoop,
+    )
     expect reordered.json_at("steps_left") == `[]`
       and of_placements(reordered, "trial.revision") == "3 4"
 
-    swapped =
-      shop.submit_and_approve(order, "place chest large\n{moved}place back large\n{chest}", no_hoop)
+    swapped = shop.submit_and_approve(
+      order,
+      "place chest large\n{lowered}place back large\n{chest}",
+      no_hoop,
+    )
     expect swapped.json_at("steps_left") == `["customer_approval"]`
 
     fewer = shop.submit_and_approve(order, "place back large\n{chest}", no_hoop)

@@ -67,7 +67,7 @@ test "once an order is Bo's, he can't tell who gave a verdict before him, or wha
   })
 }
 
-// Gives the order to the customer for a verdict, submits it again, and then moves it to Bo.
+// Gives the order to the customer for a verdict, submits it again, and then transfers it to Bo.
 fn Shop.pass_through(
   self,
   order: Str,
@@ -75,9 +75,9 @@ fn Shop.pass_through(
   is_approved: Bool,
   note: Str,
 ) -> Reply {
-  expect @move_order(order, customer.name).status() == 200
+  expect @transfer(order, customer.name).status() == 200
   answer = json.object().put("approved", is_approved).put("note", note).finish()
   expect customer.post("{order}/revisions/1/approval", answer).status() == 200
   expect @submit(order, leaf).status() == 201
-  @move_order(order, "bo")
+  @transfer(order, "bo")
 }

@@ -123,13 +123,13 @@ test "verdicts on two placements that race are both kept, and a release waits fo
   })
 }
 
-test "an approval that races with a move never counts for the new customer" {
+test "an approval that races with a transfer never counts for the new customer" {
   with_server(() => {
     (shop, bo) = (open_the_shop(), sign_up("bo"))
     order = shop.submitted_order(leaf)
     statuses = simulate(only: [], () => tasks.map_index(2, i => match i {
       0 => shop.ann.post("{order}/revisions/1/approval", yes).status()
-      else => shop.move_order(order, "bo").status()
+      else => shop.transfer(order, "bo").status()
     }))
 
     expect statuses == [200, 200] or statuses == [404, 200]
@@ -137,17 +137,17 @@ test "an approval that races with a move never counts for the new customer" {
   })
 }
 
-test "a move that races with an appointment is taken before it or not at all" {
+test "a transfer that races with an appointment is taken before it or not at all" {
   with_server(() => {
     (shop, _) = (open_the_shop(), sign_up("bo"))
     order = shop.submitted_order(leaf)
     statuses = simulate(only: [], () => tasks.map_index(2, i => match i {
       0 => shop.owner.put("/staff/bo", as_operator).status()
-      else => shop.move_order(order, "bo").status()
+      else => shop.transfer(order, "bo").status()
     }))
 
-    is_moved = shop.owner.get(order).text_at("customer") == "bo"
-    expect statuses == if is_moved { [200, 200] } else { [200, 400] }
+    is_transferred = shop.owner.get(order).text_at("customer") == "bo"
+    expect statuses == if is_transferred { [200, 200] } else { [200, 400] }
   })
 }
 
@@ -165,13 +165,13 @@ test "when two owners dismiss each other at once, one of them is left" {
   })
 }
 
-test "when a release races with a move, just one of them happens" {
+test "when a release races with a transfer, just one of them happens" {
   with_server(() => {
     (shop, bo) = (open_the_shop(), sign_up("bo"))
     order = shop.ready_order()
     statuses = simulate(only: [], () => tasks.map_index(2, i => match i {
       0 => shop.operator.post("{order}/revisions/1/production", "").status()
-      else => shop.move_order(order, "bo").status()
+      else => shop.transfer(order, "bo").status()
     }))
 
     if shop.stage(order) == "in_production" {

@@ -160,7 +160,7 @@ pub fn Shop.ready_order(self, text: Str = leaf, choices: Str = usual_choices) ->
   order
 }
 
-pub fn Shop.move_order(self, order: Str, customer: Str) -> Reply {
+pub fn Shop.transfer(self, order: Str, customer: Str) -> Reply {
   @designer.put("{order}/customer", json.object().put("customer", customer).finish())
 }
 

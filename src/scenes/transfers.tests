@@ -1,4 +1,4 @@
-// Moving an order to another customer.
+// Transferring an order to another customer.
 import json
 import server/scenarios { Reply, anonymous, wait }
 import ../main { with_server }
@@ -11,16 +11,16 @@ with scenarios
 
 const to_bo = `{"customer":"bo"}`
 
-test "a moved order is the new customer's, and is otherwise as it was" {
+test "a transferred order is the new customer's, and is otherwise as it was" {
   with_server(() => {
     (shop, bo) = (open_the_shop(), sign_up("bo"))
     order = shop.open_order()
     before = shop.ann.get(order).body
     wait(1m)
-    moved = shop.move_order(order, each("bo", "Bo"))
-    expect moved.status() == 200 and moved.text_at("stage") == "needs_design"
-    expect moved.body == before.replace(`"customer":"ann"`, `"customer":"bo"`)
-    expect bo.get(order).body == moved.body and shop.ann.get(order).status() == 404
+    transferred = shop.transfer(order, each("bo", "Bo"))
+    expect transferred.status() == 200 and transferred.text_at("stage") == "needs_design"
+    expect transferred.body == before.replace(`"customer":"ann"`, `"customer":"bo"`)
+    expect bo.get(order).body == transferred.body and shop.ann.get(order).status() == 404
   })
 }
 
@@ -35,8 +35,9 @@ test "the new customer gets every revision at its old price, and the earlier one
     before = paths.map(path => shop.ann.get(path).body)
     shop.raise_prices()
 
-    moved = shop.move_order(order, "bo")
-    expect moved.text_at("stage") == "needs_customer" and moved.int_at("latest_revision") == 2
+    transferred = shop.transfer(order, "bo")
+    expect transferred.text_at("stage") == "needs_customer"
+      and transferred.int_at("latest_revision") == 2
     expect paths.map(path => bo.get(path).body) == before
     for number in [1, 2] {
       expect bo.get("{order}/revisions/{number}").json_at("price") == "105.15"
@@ -54,11 +55,11 @@ test "the new customer gets every revision at its old price, and the earlier one
   })
 }
 
-test "a moved order keeps its place in the lists" {
+test "a transferred order keeps its place in the lists" {
   with_server(() => {
     (shop, bo) = (open_the_shop(), sign_up("bo"))
     (x, y, z) = (shop.open_order("bo"), shop.open_order("ann"), shop.open_order("bo"))
-    expect shop.move_order(y, "bo").status() == 200
+    expect shop.transfer(y, "bo").status() == 200
     if each(false, true) { restart_after_power_loss() }
 
     for query in ["limit=50", "stage=needs_design", "limit=1"] {
@@ -68,7 +69,7 @@ test "a moved order keeps its place in the lists" {
   })
 }
 
-test "only a designer moves an order, and only to an account" {
+test "only a designer transfers an order, and only to an account" {
   with_server(() => {
     (shop, bo) = (open_the_shop(), sign_up("bo"))
     order = shop.open_order()
@@ -100,45 +101,45 @@ test "only a designer moves an order, and only to an account" {
   })
 }
 
-test "a retry of a move gets its first reply, and doesn't move the order again" {
+test "a retry of a transfer gets its first reply, and doesn't transfer the order again" {
   with_server(() => {
     (shop, bo) = (open_the_shop(), sign_up("bo"))
     order = shop.submitted_order(chest)
     before = shop.ann.get(order).body
-    unmoved = shop.move_order(order, "ann")
-    expect unmoved.status() == 200 and unmoved.body == before
+    unchanged = shop.transfer(order, "ann")
+    expect unchanged.status() == 200 and unchanged.body == before
 
     keyed = shop.designer.with_header("idempotency-key", "k")
     first = keyed.put("{order}/customer", to_bo)
-    expect first.text_at("customer") == "bo" and shop.move_order(order, "ann").status() == 200
+    expect first.text_at("customer") == "bo" and shop.transfer(order, "ann").status() == 200
     retry = keyed.put("{order}/customer", to_bo)
     expect retry.status() == 200 and retry.body == first.body
     expect shop.ann.get(order).body == before and bo.get(order).status() == 404
   })
 }
 
-test "an order that failed its checks or is outdated keeps that stage when it's moved" {
+test "an order that failed its checks or is outdated keeps that stage when it's transferred" {
   with_server(() => {
     (shop, bo) = (open_the_shop(), sign_up("bo"))
     (failed, outdated) = (shop.submitted_order(chest + "stitch 60 0"), shop.submitted_order(chest))
     shop.set_square_hoop("small", 150)
     for (order, stage) in [(failed, "failed_checks"), (outdated, "outdated")] {
-      expect shop.move_order(order, "bo").text_at("stage") == stage
+      expect shop.transfer(order, "bo").text_at("stage") == stage
       expect listed(bo, "stage={stage}") == [order] and listed(shop.ann, "stage={stage}").is_empty()
     }
   })
 }
 
-test "a moved order keeps its trials, but isn't sewn until the new customer approves" {
+test "a transferred order keeps its trials, but isn't sewn until the new customer approves" {
   with_server(() => {
     (shop, bo) = (open_the_shop(), sign_up("bo"))
     order = shop.ready_order(jacket, no_hoop)
     first = "{order}/revisions/1"
     before = shop.ann.get(first)
-    expect shop.move_order(order, "ann").text_at("stage") == "ready"
+    expect shop.transfer(order, "ann").text_at("stage") == "ready"
     expect shop.ann.get(first).body == before.body
 
-    expect shop.move_order(order, "bo").text_at("stage") == "needs_customer"
+    expect shop.transfer(order, "bo").text_at("stage") == "needs_customer"
     expect bo.get(first).json_at("customer_approval") == `{"status":"pending"}`
     expect bo.get(first).json_at("placements") == before.json_at("placements")
     expect listed(shop.operator, "stage=ready").is_empty()
@@ -160,13 +161,13 @@ fn unsigned(revision: Reply) -> Text {
   revision.body.replace(revision.json_at("customer_approval"), verdict.finish())
 }
 
-test "a rejection outlasts a move, until the next revision" {
+test "a rejection outlasts a transfer, until the next revision" {
   with_server(() => {
     (shop, bo) = (open_the_shop(), sign_up("bo"))
     order = shop.submitted_order(chest)
     (decider, step) = each((shop.ann, "approval"), (shop.operator, "trial"))
     rejected = decider.post("{order}/revisions/1/{step}", no)
-    expect shop.move_order(order, "bo").text_at("stage") == "rejected"
+    expect shop.transfer(order, "bo").text_at("stage") == "rejected"
     expect shop.designer.get("{order}/revisions/1").body == rejected.body
     expect bo.get("{order}/revisions/1").body
       == if step == "trial" { rejected.body } else { unsigned(rejected) }
@@ -188,7 +189,7 @@ test "a customer doesn't see the name or the note on an earlier customer's verdi
     expect rejected.text_at("customer_approval.by") == "ann"
     anns = [(first, approved), (second, rejected)]
 
-    expect shop.move_order(order, "bo").status() == 200
+    expect shop.transfer(order, "bo").status() == 200
     for (path, whole) in anns {
       expect bo.get(path).body == unsigned(whole)
       for staff in [shop.designer, shop.operator, shop.owner] {
@@ -199,7 +200,7 @@ test "a customer doesn't see the name or the note on an earlier customer's verdi
     expect shop.submit(order, chest).status() == 201
     ours = bo.post("{third}/approval", `{"approved":true,"note":"Ours"}`)
     expect ours.text_at("customer_approval.note") == "Ours"
-    expect shop.move_order(order, "ann").status() == 200
+    expect shop.transfer(order, "ann").status() == 200
     for (path, whole) in anns { expect shop.ann.get(path).body == whole.body }
     expect shop.ann.get(third).json_at("customer_approval") == `{"status":"pending"}`
   })
@@ -217,7 +218,7 @@ test "a dismissed operator who is given an order can't read its verdicts by a re
     expect shop.submit(order, chest).status() == 201
 
     expect shop.owner.put("/staff/otto", dismissed).status() == 200
-    expect shop.move_order(order, "otto").status() == 200
+    expect shop.transfer(order, "otto").status() == 200
     expect_conflict(keyed.post(trial, yes), "already_done")
     expect shop.operator.get("{order}/revisions/1").body == unsigned(tried)
   })
@@ -229,71 +230,72 @@ test "a designer can't approve for a customer by having the order first" {
     order = shop.open_order("dee")
     expect shop.submit(order, chest).status() == 201
     expect shop.designer.post("{order}/revisions/1/approval", yes).status() == 200
-    expect shop.move_order(order, "ann").text_at("stage") == "needs_customer"
+    expect shop.transfer(order, "ann").text_at("stage") == "needs_customer"
   })
 }
 
-test "an order isn't moved to anyone who is then staff" {
+test "an order isn't transferred to anyone who is then staff" {
   with_server(() => {
     shop = open_the_shop()
     order = shop.submitted_order(chest)
     expect shop.ann.post("{order}/revisions/1/approval", yes).status() == 200
     for name in ["dee", "otto", "olga", "Olga"] {
-      refused = shop.move_order(order, name)
+      refused = shop.transfer(order, name)
       expect refused.status() == 400 and refused.text_at("field") == "customer"
+      expect refused.contains("an order can't be moved to staff")
     }
 
     shown = shop.ann.get(order)
     expect shown.text_at("customer") == "ann" and shown.text_at("stage") == "needs_trial"
 
     expect shop.owner.put("/staff/otto", dismissed).status() == 200
-    expect shop.move_order(order, "otto").text_at("customer") == "otto"
+    expect shop.transfer(order, "otto").text_at("customer") == "otto"
   })
 }
 
-test "an order can be opened for staff, and left with them or moved to a customer" {
+test "an order can be opened for staff, and left with them or transferred to a customer" {
   with_server(() => {
     (shop, bo) = (open_the_shop(), sign_up("bo"))
     opened = shop.designer.post("/orders", `{"customer":"dee","title":"Aprons"}`)
     expect opened.status() == 201
     order = "/orders/{opened.text_at("id")}"
-    unmoved = shop.move_order(order, "dee")
-    expect unmoved.status() == 200 and unmoved.body == opened.body
-    expect shop.move_order(order, "bo").status() == 200 and bo.get(order).status() == 200
-    expect shop.move_order(order, "dee").status() == 400
+    unchanged = shop.transfer(order, "dee")
+    expect unchanged.status() == 200 and unchanged.body == opened.body
+    expect shop.transfer(order, "bo").status() == 200 and bo.get(order).status() == 200
+    expect shop.transfer(order, "dee").status() == 400
   })
 }
 
-test "the earlier customer can't see a moved order by repeating an old request" {
+test "the earlier customer can't see a transferred order by repeating an old request" {
   with_server(() => {
     (shop, bo) = (open_the_shop(), sign_up("bo"))
     (order, kept) = (shop.submitted_order(chest), shop.submitted_order(chest))
     (approval, answer) = ("{order}/revisions/1/approval", each(yes, no))
-    keyed = shop.ann.with_header("idempotency-key", "moved")
+    keyed = shop.ann.with_header("idempotency-key", "transferred")
     other_keyed = shop.ann.with_header("idempotency-key", "kept")
     expect keyed.post(approval, answer).json_at("price") == "105.15"
     other = other_keyed.post("{kept}/revisions/1/approval", answer)
 
-    expect shop.move_order(order, "bo").status() == 200
+    expect shop.transfer(order, "bo").status() == 200
     retry = keyed.post(approval, answer)
     expect retry.status() == 404
     expect retry.body == bo.post("{kept}/revisions/1/approval", answer).body
 
-    // The move doesn't cost her the first reply about an order that's still hers.
+    // The transfer doesn't cost her the first reply about an order that's still hers.
     other_retry = other_keyed.post("{kept}/revisions/1/approval", answer)
     expect other_retry.status() == 200 and other_retry.body == other.body
   })
 }
 
-test "an order in production isn't moved" {
+test "an order in production isn't transferred" {
   with_server(() => {
     (shop, bo) = (open_the_shop(), sign_up("bo"))
     order = shop.ready_order(chest)
     released = shop.operator.post("{order}/revisions/1/production", "")
-    expect_conflict(shop.move_order(order, "bo"), "in_production")
-    for name in ["nobody", "otto"] { expect shop.move_order(order, name).status() == 400 }
-    unmoved = shop.move_order(order, "ann")
-    expect unmoved.status() == 200 and unmoved.body == released.body
+    expect_conflict(shop.transfer(order, "bo"), "in_production")
+    for name in ["nobody", "otto"] { expect shop.transfer(order, name).status() == 400 }
+    unchanged = shop.transfer(order, "ann")
+    expect unchanged.status() == 200 and unchanged.body == released.body
     expect shop.ann.get(order).body == released.body and bo.get(order).status() == 404
   })
 }
@@ -307,12 +309,12 @@ test "a customer sees an earlier customer's name and note just while they're sta
     expect approved.text_at("customer_approval.by") == "ann"
     expect approved.text_at("customer_approval.note") == "Ship to 4 Elm St"
     expect shop.submit(order, red_chest).status() == 201
-    expect shop.move_order(order, "bo").status() == 200
+    expect shop.transfer(order, "bo").status() == 200
     expect bo.get(first).body == unsigned(approved)
 
     expect shop.owner.put("/staff/bo", as_operator).status() == 200
     expect bo.get(first).body == approved.body
-    expect shop.move_order(order, "bo").status() == 200
+    expect shop.transfer(order, "bo").status() == 200
 
     expect shop.owner.put("/staff/bo", dismissed).status() == 200
     expect bo.get(first).body == unsigned(approved)
