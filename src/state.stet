@@ -1,5 +1,5 @@
 // The stored data, and the rules that every change to it has to follow.
-part access, access_proofs, privacy
+part access, privacy, staff, steps, steps_proofs, stored_moves
 
 import error
 import server/http
@@ -83,36 +83,11 @@ pub spec fn State.may_release(self, row: Order) -> Bool {
     and @is_current(sewn)
 }
 
-// Whether every revision is stored under its own number, with the moves that it was measured and
-// priced from. A new store starts that way, and `rules` has every change prove that it stays so.
-pub spec fn State.has_true_moves(self) -> Bool {
-  latest_are_true = every id: Text {
-    if @orders.row(id)?.latest is some(latest) { @has_moves_of(id, latest.proposal) }
-  }
-
-  earlier_are_true = every id: Text, number: Int {
-    if @superseded.row((id, number)) is some(earlier) {
-      earlier.number == number and @has_moves_of(id, earlier.proposal)
-    }
-  }
-
-  latest_are_true and earlier_are_true
-}
-
-spec fn State.has_moves_of(self, id: Str, proposed: Proposal) -> Bool {
-  proposed.has_exact_price() and every placement in proposed.placements {
-    @patterns.row((id, placement.fingerprint)) is some(pattern)
-      and placement.describes(pattern.moves, proposed.terms.fabric)
-  }
-}
-
 // The rules' own test of what `is_outdated` finds out for the routes.
 fn State.has_hoops_and_fabric_of(self, proposed: Proposal) -> Bool {
   @fabrics.get(proposed.terms.fabric_name) == proposed.terms.fabric
     and proposed.placements.all(placement => @hoops.get(placement.hoop_name) == placement.hoop)
 }
-
-pub proof fn new_state_has_true_moves() { claim State {}.has_true_moves() }
 
 pub State is saved_state.Stored {
   keeps_members = true
