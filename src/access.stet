@@ -34,7 +34,7 @@ pub fn Viewer.permit(self, work: Work) {
 pub fn Viewer.works_here(self) -> Bool {
   claim result == (@is_owner or @duties.is_designer or @duties.is_operator)
 
-  @is_owner or @duties != Duties {}
+  is_staff(@is_owner, @duties)
 }
 
 fn Viewer.may_see(self, wanted: Order) -> Bool { @works_here() or wanted.customer_id == @id }
@@ -45,14 +45,10 @@ spec fn is_shown_to(viewer: Viewer, row: Order?) -> Bool {
   row is some(found) and (viewer.works_here() or found.customer_id == viewer.id)
 }
 
-// An order's revision of that number, given what `superseded` has under it.
-spec fn numbered(number: Int, row: Order?, superseded: Revision?) -> Revision? {
-  if row?.latest?.number == number { row?.latest } else { superseded }
-}
-
-// These two are for the claim on `views.look_up_revision`, which can't name the tables.
+// An order's revision of that number, whether it's the latest or has been superseded.
 pub spec fn State.stored_revision(self, id: Str, number: Int) -> Revision? {
-  numbered(number, @orders.row(id), @superseded.row((id, number)))
+  latest = @orders.row(id)?.latest
+  if latest?.number == number { latest } else { @superseded.row((id, number)) }
 }
 
 pub spec fn State.is_staff_or_named(self, viewer: Viewer, id: Str, name: Str) -> Bool {
@@ -98,7 +94,7 @@ pub fn State.page_of_orders(
 }
 
 pub fn State.revision(self, viewer: Viewer, id: Str, number: Int) -> Revision {
-  spec wanted = numbered(number, @orders.row(id), @superseded.row((id, number)))
+  spec wanted = @stored_revision(id, number)
   claim succeeds == (is_shown_to(viewer, @orders.row(id)) and wanted is not none)
   claim if succeeds { result == wanted }
   claim if succeeds and @has_true_moves() { result.number == number }
@@ -108,7 +104,7 @@ pub fn State.revision(self, viewer: Viewer, id: Str, number: Int) -> Revision {
 }
 
 pub fn State.designs(self, viewer: Viewer, id: Str, number: Int) -> List<Placed> {
-  spec wanted = numbered(number, @orders.row(id), @superseded.row((id, number)))
+  spec wanted = @stored_revision(id, number)
   claim succeeds == (is_shown_to(viewer, @orders.row(id)) and wanted is not none)
   claim if succeeds and wanted?.proposal is some(shown) { @has_stored(id, shown, result) }
 

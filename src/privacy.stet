@@ -30,8 +30,8 @@ pub fn State.hides_others_orders(
 ) -> ProofOnly<Bool> fails nothing {
   claim result
 
-  is_staff = viewer.is_owner or viewer.duties.is_designer or viewer.duties.is_operator
-  if is_staff or @orders.get(theirs)?.customer_id == viewer.id or @orders.has(missing) {
+  works_here = viewer.is_owner or viewer.duties.is_designer or viewer.duties.is_operator
+  if works_here or @orders.get(theirs)?.customer_id == viewer.id or @orders.has(missing) {
     return proof_only(true)
   }
 

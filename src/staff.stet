@@ -18,6 +18,8 @@ pub fn State.appoint(edit self, member_id: Str, duties: Duties) {
 // The ids of those who have a duty.
 pub fn State.staff_ids(self) -> List<Text> { @staff.all().keys() }
 
+fn is_staff(is_an_owner: Bool, duties: Duties) -> Bool { is_an_owner or duties != Duties {} }
+
 fn is_owner(tx: Tx, member_id: Str) -> Bool {
   tx.members.get(member_id) is some(member) and member.role >= owner_role
 }

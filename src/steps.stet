@@ -74,7 +74,7 @@ pub fn State.add_revision(edit self, tx: Tx, id: Str, submitted: Submission) -> 
 
 // The trial that an operator's verdict names. It needn't name a revision's only placement.
 pub fn State.trial_named(self, viewer: Viewer, id: Str, number: Int, name: Text?) -> Approval {
-  spec wanted = numbered(number, @orders.row(id), @superseded.row((id, number)))
+  spec wanted = @stored_revision(id, number)
   claim succeeds
     == (viewer.duties.is_operator
       and is_shown_to(viewer, @orders.row(id))
@@ -216,12 +216,12 @@ pub fn State.transfer(edit self, tx: Tx, id: Str, customer: Member) {
   spec is_already_theirs = was?.customer_id == customer.id
   spec duties = (old self).duties_of(customer.id)
   spec role = tx.members.get(customer.id)?.role else 0
-  spec is_staff = duties.is_designer or duties.is_operator or role >= owner_role
+  spec is_to_staff = duties.is_designer or duties.is_operator or role >= owner_role
 
   claim succeeds
     == ((old self).duties_of(tx.user_id).is_designer
       and was is some(row)
-      and (is_already_theirs or (not is_staff and row.released is none)))
+      and (is_already_theirs or (not is_to_staff and row.released is none)))
   claim if fails or is_already_theirs { identical(self, old self) }
   claim if succeeds and not is_already_theirs {
     @orders.row(id) is some(now)
@@ -245,7 +245,7 @@ pub fn State.transfer(edit self, tx: Tx, id: Str, customer: Member) {
   writer.permit(:design)
   var transferred = @order(writer, id)
   if transferred.customer_id == customer.id { return }
-  if is_owner(tx, customer.id) or @duties_of(customer.id) != Duties {} {
+  if is_staff(is_owner(tx, customer.id), @duties_of(customer.id)) {
     fail error.with_field(error.bad_request("an order can't be moved to staff"), "customer")
   }
 
