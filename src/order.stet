@@ -27,6 +27,9 @@ pub data Decision {
   position: Size? = none,
 }
 
+// What comes with a yes or a no. The step that takes it makes it a Decision.
+pub data Remark { by: Signature, note: Note }
+
 pub type Verdict = pending | approved(Decision) | rejected(Decision)
 
 // An order's revisions are numbered from 1.
@@ -167,54 +170,78 @@ pub spec fn Revision.is_ready_for(self, approval: Approval) -> Bool {
     and every trial in @trials { trial is not :rejected(_) }
 }
 
-pub fn Order.approve(edit self, approval: Approval, decision: Decision, is_outdated: Bool) {
+pub fn Order.approve(
+  edit self,
+  number: Int,
+  approval: Approval,
+  remark: Remark,
+  is_outdated: Bool,
+) {
   claim succeeds
     == (old @released is none
       and not is_outdated
       and old @latest is some(latest)
-      and latest.number == decision.revision
+      and latest.number == number
       and latest.is_ready_for(approval))
   claim if fails :wrong_stage(named) { named == @stage(is_outdated) }
 
-  @refuse_unless_latest(decision.revision)
+  @refuse_unless_latest(number)
   due: Stage = if approval == :customer { :needs_customer } else { :needs_trial }
   @refuse_unless_at(due, is_outdated)
   if @latest?.verdict(approval) is not some(:pending) { fail Refusal.wrong_stage(due) }
+
+  position: Size? = if approval is :trial(at) { at } else { none }
+  decision = Decision { revision: number, by: remark.by, note: remark.note, position }
   @record(approval, :approved(decision))
 }
 
 // This also takes back an approval. It's final for the revision, so an approval that's slow to
 // arrive can't undo it.
-pub fn Order.reject(edit self, approval: Approval, decision: Decision, is_outdated: Bool) {
+pub fn Order.reject(edit self, number: Int, approval: Approval, remark: Remark, is_outdated: Bool) {
   claim if fails :wrong_stage(named) { named == @stage(is_outdated) }
 
-  @refuse_unless_latest(decision.revision)
+  @refuse_unless_latest(number)
   if @released is not none { fail Refusal.wrong_stage(:in_production) }
   if @latest?.verdict(approval) is some(:rejected(_)) {
     fail Refusal.wrong_stage(@stage(is_outdated))
   }
 
-  @record(approval, :rejected(decision))
+  @record(approval, rejection(number, remark))
 }
 
 // Takes back an approval of an earlier revision, by rejecting the latest wherever that has kept it.
-pub fn Order.take_back(edit self, earlier: Revision, approval: Approval, decision: Decision) {
-  if @released is not none or earlier.verdict(approval) is not some(:approved(_)) {
-    fail Refusal.superseded
-  }
+pub fn Order.take_back(edit self, earlier: Revision, approval: Approval, remark: Remark) {
+  latest = @latest else panic("an earlier revision has a later one")
+  steps = latest.steps_that_kept(earlier, approval)
+  if @released is not none or steps.is_empty() { fail Refusal.superseded }
 
-  edit latest = @latest else panic("an earlier revision has a later one")
+  rejected = rejection(latest.number, remark)
+  for done, step in steps {
+    invariant @is_with_verdict(old self, steps[..done], rejected)
+
+    @record(step, rejected)
+  }
+}
+
+// The steps at which this revision has the very approval that `earlier` has as its `approval`.
+fn Revision.steps_that_kept(self, earlier: Revision, approval: Approval) -> List<Approval> {
+  claim every step: Approval { result.has(step) == @has_at(step, earlier, approval) }
+  claim result.is_empty() != @still_has(earlier, approval)
+
+  if earlier.verdict(approval) is not some(:approved(_)) { return [] }
   match approval {
-    :customer => {
-      if latest.customer != earlier.customer { fail Refusal.superseded }
-      latest.customer = :rejected(decision)
-    }
+    :customer => if @customer == earlier.customer { [:customer] } else { [] }
     :trial(from) => {
-      has_it = List.filled_by(latest.trials.size, at => latest.has_trial_of(at, earlier, from))
-      if not has_it.has(true) { fail Refusal.superseded }
-      latest.trials = List.filled_by(has_it.size, at => {
-        if has_it[at] { Verdict.rejected(decision) } else { latest.trials[at] }
-      })
+      var steps = List<Approval>()
+      for at in 0..@trials.size {
+        invariant every step: Approval {
+          steps.has(step) == (step is :trial(i) and i < at and @has_trial_of(i, earlier, from))
+        }
+
+        if @has_trial_of(at, earlier, from) { steps.push(:trial(at)) }
+      }
+
+      steps
     }
   }
 }
@@ -222,6 +249,10 @@ pub fn Order.take_back(edit self, earlier: Revision, approval: Approval, decisio
 // The sewing tells apart two decisions that are equal because they have no `position`.
 fn Revision.has_trial_of(self, at: Size, earlier: Revision, from: Size) -> Bool {
   @trials[at] == earlier.trials[from] and @proposal.sewing(at) == earlier.proposal.sewing(from)
+}
+
+fn rejection(number: Int, remark: Remark) -> Verdict {
+  :rejected(Decision { revision: number, by: remark.by, note: remark.note })
 }
 
 pub fn Order.release(edit self, number: Int, by: Signature, is_outdated: Bool) {

@@ -1,44 +1,44 @@
-import ./samples { decided, dot, leaf, placed, proposal_of, signed, submitted }
+import ./samples { decided, dot, leaf, placed, proposal_of, remark, signed, submitted }
 
 test "the customer approves before the trial, and each only once" {
   expect samples.new_order().stage(is_outdated: false) == :needs_design
   var order = submitted(leaf)
-  expect order.approve(:trial(0), decided(1), is_outdated: false) fails :wrong_stage(
+  expect order.approve(1, :trial(0), remark(), is_outdated: false) fails :wrong_stage(
     :needs_customer
   )
-  order.approve(:customer, decided(1), is_outdated: false)
-  expect order.approve(:customer, decided(1), is_outdated: false) fails :wrong_stage(:needs_trial)
-  order.approve(:trial(0), decided(1), is_outdated: false)
-  expect order.approve(:trial(0), decided(1), is_outdated: false) fails :wrong_stage(:ready)
+  order.approve(1, :customer, remark(), is_outdated: false)
+  expect order.approve(1, :customer, remark(), is_outdated: false) fails :wrong_stage(:needs_trial)
+  order.approve(1, :trial(0), remark(), is_outdated: false)
+  expect order.approve(1, :trial(0), remark(), is_outdated: false) fails :wrong_stage(:ready)
 }
 
 test "a revision that failed a check can't be approved" {
   var order = submitted(leaf + "stitch 20 0")
-  expect order.approve(each(samples.approvals), decided(1), is_outdated: false) fails :wrong_stage(
+  expect order.approve(1, each(samples.approvals), remark(), is_outdated: false) fails :wrong_stage(
     :failed_checks
   )
 }
 
 test "a second rejection of a revision that failed a check is refused with its stage" {
   var order = submitted(leaf + "stitch 20 0")
-  order.reject(:customer, decided(1), is_outdated: false)
+  order.reject(1, :customer, remark(), is_outdated: false)
   expect order.stage(is_outdated: false) == :failed_checks
-  expect order.reject(:customer, decided(1), is_outdated: false) fails :wrong_stage(:failed_checks)
+  expect order.reject(1, :customer, remark(), is_outdated: false) fails :wrong_stage(:failed_checks)
 }
 
 test "only the latest revision can be decided" {
   var order = submitted(leaf)
   _ = order.revise(proposal_of(leaf + "trim"), signed("dee"))
-  expect order.approve(:customer, decided(1), is_outdated: false) fails :superseded
-  expect order.reject(:customer, decided(1), is_outdated: false) fails :superseded
+  expect order.approve(1, :customer, remark(), is_outdated: false) fails :superseded
+  expect order.reject(1, :customer, remark(), is_outdated: false) fails :superseded
 }
 
 test "an approval can be taken back, and a rejection stands until the next revision" {
   var order = samples.approved(leaf)
   approval = each(samples.approvals)
-  order.reject(approval, decided(1), is_outdated: false)
-  expect order.approve(approval, decided(1), is_outdated: false) fails :wrong_stage(:rejected)
-  expect order.reject(approval, decided(1), is_outdated: false) fails :wrong_stage(:rejected)
+  order.reject(1, approval, remark(), is_outdated: false)
+  expect order.approve(1, approval, remark(), is_outdated: false) fails :wrong_stage(:rejected)
+  expect order.reject(1, approval, remark(), is_outdated: false) fails :wrong_stage(:rejected)
   expect order.revise(proposal_of(leaf), signed("dee")).verdict(approval) == :pending
 }
 
@@ -52,18 +52,18 @@ test "a change of color doesn't skip the trial that an earlier change of stitche
   longer = leaf + "stitch 9 1"
   expect stage_after(edit order, longer) == :needs_customer
   expect stage_after(edit order, longer.replace("#008000", "#0000ff")) == :needs_customer
-  order.approve(:customer, decided(3), is_outdated: false)
+  order.approve(3, :customer, remark(), is_outdated: false)
   expect order.stage(is_outdated: false) == :needs_trial
 }
 
 test "a trial outlasts any number of colors, and going back to one asks the customer again" {
   var order = samples.approved(leaf)
   expect stage_after(edit order, leaf.replace("#008000", "#0000ff")) == :needs_customer
-  order.reject(:customer, decided(2), is_outdated: false)
+  order.reject(2, :customer, remark(), is_outdated: false)
   expect stage_after(edit order, leaf) == :needs_customer
-  order.approve(:customer, decided(3), is_outdated: false)
+  order.approve(3, :customer, remark(), is_outdated: false)
   expect order.stage(is_outdated: false) == :ready
-    and order.latest?.trials == [:approved(decided(1))]
+    and order.latest?.trials == [:approved(Decision { ..decided(1), position: 0 })]
 }
 
 // Returns an order whose customer has approved. `verdicts` has a letter for each placement's trial,
@@ -71,15 +71,15 @@ test "a trial outlasts any number of colors, and going back to one asks the cust
 fn after_trials(proposed: Proposal, verdicts: Str) -> Order {
   var order = samples.new_order()
   _ = order.revise(proposed, signed("dee"))
-  order.approve(:customer, decided(1), is_outdated: false)
+  order.approve(1, :customer, remark(), is_outdated: false)
   for wanted in "ar".bytes {
     for at, letter in verdicts.bytes {
       if letter != wanted { continue }
-      decision = decided(1, proposed.placements[at].name)
+      named = remark(proposed.placements[at].name)
       if letter == 'a' {
-        order.approve(:trial(at), decision, is_outdated: false)
+        order.approve(1, :trial(at), named, is_outdated: false)
       } else {
-        order.reject(:trial(at), decision, is_outdated: false)
+        order.reject(1, :trial(at), named, is_outdated: false)
       }
     }
   }
@@ -89,26 +89,26 @@ fn after_trials(proposed: Proposal, verdicts: Str) -> Order {
 
 test "each placement is tried once, in any order" {
   var order = after_trials(placed([("chest", 40, leaf), ("back", 40, dot)]), "-a")
-  expect order.approve(:trial(1), decided(1), is_outdated: false) fails :wrong_stage(:needs_trial)
+  expect order.approve(1, :trial(1), remark(), is_outdated: false) fails :wrong_stage(:needs_trial)
   expect order.release(1, signed("otto"), is_outdated: false) fails :wrong_stage(:needs_trial)
-  order.approve(:trial(0), decided(1), is_outdated: false)
+  order.approve(1, :trial(0), remark(), is_outdated: false)
   expect order.stage(is_outdated: false) == :ready
 }
 
 test "after one placement is rejected, another can be rejected but not approved" {
   var order = after_trials(placed([("chest", 40, leaf), ("back", 40, dot)]), "-r")
-  expect order.approve(:trial(0), decided(1), is_outdated: false) fails :wrong_stage(:rejected)
-  expect order.reject(:trial(1), decided(1), is_outdated: false) fails :wrong_stage(:rejected)
-  order.reject(:trial(0), decided(1), is_outdated: false)
+  expect order.approve(1, :trial(0), remark(), is_outdated: false) fails :wrong_stage(:rejected)
+  expect order.reject(1, :trial(1), remark(), is_outdated: false) fails :wrong_stage(:rejected)
+  order.reject(1, :trial(0), remark(), is_outdated: false)
 }
 
 test "a trial that has no position is taken back only from its own sewing" {
   proposed = placed([("chest", 40, leaf), ("back", 40, dot)])
   var order = after_trials(proposed, "--")
-  for at in 0..2 { order.approve(:trial(at), decided(1), is_outdated: false) }
+  for at in 0..2 { order.record(:trial(at), :approved(decided(1))) }
   first = order.latest else panic("it was submitted")
   _ = order.revise(proposed, signed("dee"))
-  order.take_back(first, :trial(1), decided(2))
+  order.take_back(first, :trial(1), remark())
   expect order.latest?.trials == [:approved(decided(1)), :rejected(decided(2))]
 }
 

@@ -49,6 +49,20 @@ pub spec fn Revision.has_at(self, step: Approval, earlier: Revision?, approval: 
     }
 }
 
+// Whether this is `was` with that verdict at each of the steps, and nothing else changed.
+spec fn Order.is_with_verdict(self, was: Order, steps: [Approval], verdict: Verdict) -> Bool {
+  before = was.latest else return false
+  now = @latest else return false
+  identical(self, Order { ..was, latest: now })
+    and now.number == before.number
+    and identical(now.proposal, before.proposal)
+    and now.submitted == before.submitted
+    and now.customer == (if steps.has(:customer) { verdict } else { before.customer })
+    and every at in 0..now.trials.size {
+      now.trials[at] == if steps.has(:trial(at)) { verdict } else { before.trials[at] }
+    }
+}
+
 pub proof fn color_alone_needs_the_customer_but_no_trial(
   was: Revision,
   first: [Placed],

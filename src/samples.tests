@@ -1,7 +1,7 @@
 // Values that several modules' tests share.
 import ./catalog { Fabric, Hoop, Length, Prices }
 import ./design { Design, Placed, PlacementName }
-import ./order { Approval, Decision, Order, Signature }
+import ./order { Approval, Decision, Order, Remark, Signature }
 import ./proposal { Proposal, Terms }
 
 pub const hoop = Hoop { width_mm: 100, height_mm: 60 }
@@ -70,6 +70,8 @@ pub fn new_order() -> Order {
   Order { customer_id: "ann", customer_name: "ann", title: "Jackets", opened_at: Moment.epoch() }
 }
 
+pub fn remark(name: Str = "someone") -> Remark { Remark { by: signed(name), note: "" } }
+
 pub fn decided(revision: Int, name: Str = "someone") -> Decision {
   Decision { revision, by: signed(name), note: "" }
 }
@@ -82,7 +84,7 @@ pub fn submitted(text: Str) -> Order {
 
 pub fn approved(text: Str) -> Order {
   var row = submitted(text)
-  row.approve(:customer, decided(1), is_outdated: false)
-  row.approve(:trial(0), decided(1), is_outdated: false)
+  row.approve(1, :customer, remark(), is_outdated: false)
+  row.approve(1, :trial(0), remark(), is_outdated: false)
   row
 }

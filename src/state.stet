@@ -8,7 +8,7 @@ import server/saved_state { Tx }
 import server/store
 import ./catalog { Fabric, Hoop, Prices }
 import ./design { Design, Move, Placed }
-import ./order { Approval, Decision, Note, Order, Refusal, Revision, Signature, Stage, Verdict }
+import ./order { Approval, Note, Order, Refusal, Remark, Revision, Signature, Stage, Verdict }
 import ./order_rules
 import ./proposal { Proposal, Submission }
 

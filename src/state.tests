@@ -3,9 +3,9 @@
 import sim
 import tasks
 import ./checks { Check }
-import ./order { Verdict }
+import ./order { Decision, Verdict }
 import ./proposal { Terms }
-import ./samples { decided, dot, leaf, proposal_of, signed, submitted, terms }
+import ./samples { decided, dot, leaf, proposal_of, remark, signed, submitted, terms }
 
 // Returns the name of the rule that the edit breaks, if any.
 fn broken_rule(before: State, user_id: Str, role: Int = 0, make_edit: fn(edit State)) -> Text? {
@@ -181,12 +181,12 @@ test "the customer approved this look and price" {
   expect broken_by_edit(
     approve,
     "ann",
-    it => it.approve(:customer, decided(1, "ann"), is_outdated: false) catch _ {},
+    it => it.approve(1, :customer, remark("ann"), is_outdated: false) catch _ {},
   ) is none
   expect broken_by_edit(
     approve,
     "dee",
-    it => it.approve(:customer, decided(1), is_outdated: false) catch _ {},
+    it => it.approve(1, :customer, remark(), is_outdated: false) catch _ {},
   ) == rule
 
   expect broken_by_keeping(:customer, proposal_of(leaf, hoop_name: "magnetic")) is none
@@ -209,16 +209,16 @@ test "the customer approved this look and price" {
 test "an operator approved a trial of this sewing" {
   rule = "an operator approved a trial of this sewing"
   var row = submitted(leaf)
-  row.approve(:customer, decided(1), is_outdated: false)
+  row.approve(1, :customer, remark(), is_outdated: false)
   expect broken_by_edit(
     row,
     "otto",
-    it => it.approve(:trial(0), decided(1, "otto"), is_outdated: false) catch _ {},
+    it => it.approve(1, :trial(0), remark("otto"), is_outdated: false) catch _ {},
   ) is none
   expect broken_by_edit(
     row,
     "dee",
-    it => it.approve(:trial(0), decided(1), is_outdated: false) catch _ {},
+    it => it.approve(1, :trial(0), remark(), is_outdated: false) catch _ {},
   ) == rule
 
   expect broken_by_keeping(:trial(0), proposal_of(leaf.replace("#008000", "#0000ff"))) is none
@@ -286,7 +286,7 @@ test "only whoever decides a step rejects it" {
 
 test "a new revision doesn't start out rejected" {
   var row = submitted(leaf)
-  row.reject(:customer, decided(1), is_outdated: false)
+  row.reject(1, :customer, remark(), is_outdated: false)
   expect broken_by_revision(row, second_revision()) is none
   expect broken_by_revision(row, second_revision(leaf, :rejected(decided(1))))
     == "only whoever decides a step rejects it"
@@ -300,7 +300,7 @@ test "a verdict isn't cleared or rewritten" {
     expect broken_by_verdict(row, name, approval, verdict) == rule
   }
 
-  row.reject(approval, decided(1), is_outdated: false)
+  row.reject(1, approval, remark(), is_outdated: false)
   for verdict in [Verdict.pending, :approved(decided(1, name)), :rejected(decided(1, name))] {
     expect broken_by_verdict(row, name, approval, verdict) == rule
   }
@@ -313,9 +313,9 @@ test "the checks come first, then the customer, then the trial" {
   expect broken_by_verdict(submitted(leaf), "otto", :trial(0), by_otto) == rule
 
   var unwanted = submitted(leaf), puckered = submitted(leaf)
-  unwanted.reject(:customer, decided(1), is_outdated: false)
+  unwanted.reject(1, :customer, remark(), is_outdated: false)
   expect broken_by_verdict(unwanted, "otto", :trial(0), by_otto) == rule
-  puckered.reject(:trial(0), decided(1), is_outdated: false)
+  puckered.reject(1, :trial(0), remark(), is_outdated: false)
   expect broken_by_verdict(puckered, "ann", :customer, by_ann) == rule
 
   // Someone who is both the customer and an operator still takes one step at a time.
@@ -343,7 +343,7 @@ test "an outdated order isn't approved, but may be rejected" {
   approval = each(samples.approvals)
   name = decider_of(approval)
   var row = submitted(leaf)
-  if approval is :trial(_) { row.approve(:customer, decided(1), is_outdated: false) }
+  if approval is :trial(_) { row.approve(1, :customer, remark(), is_outdated: false) }
   var shop = shop_with(row)
   outdate(edit shop, each(0..4))
   expect broken_by_verdict_in(shop, name, approval, :approved(decided(1, name)))
@@ -390,7 +390,7 @@ test "production takes the checks and both approvals" {
   expect broken_by_release(samples.approved(leaf), "dee", leaf) == rule
 
   var withdrawn = samples.approved(leaf)
-  withdrawn.reject(each(samples.approvals), decided(1), is_outdated: false)
+  withdrawn.reject(1, each(samples.approvals), remark(), is_outdated: false)
   expect broken_by_release(withdrawn, "otto", leaf) == rule
 
   var too_wide = samples.approved(leaf)
@@ -399,9 +399,9 @@ test "production takes the checks and both approvals" {
   expect broken_by_release(too_wide, "otto", leaf + "jump 50.1 0") == rule
 
   var untried = submitted(leaf)
-  untried.approve(:customer, decided(1), is_outdated: false)
+  untried.approve(1, :customer, remark(), is_outdated: false)
   expect broken_by_edit(untried, "otto", it => {
-    it.approve(:trial(0), decided(1, "otto"), is_outdated: false) catch _ {}
+    it.approve(1, :trial(0), remark("otto"), is_outdated: false) catch _ {}
     it.released = signed("otto")
   }) == rule
 }
@@ -471,7 +471,7 @@ test "production uses the hoop and fabric that were checked" {
     proposal_of(leaf, Terms { ..terms, fabric_name: "silk" }),
   )
   _ = row.revise(proposed, signed("dee"))
-  for approval in samples.approvals { row.approve(approval, decided(1), is_outdated: false) }
+  for approval in samples.approvals { row.approve(1, approval, remark(), is_outdated: false) }
   expect broken_by_release(row, "otto", leaf)
     == "production uses the hoop and fabric that were checked"
 }
@@ -530,7 +530,7 @@ test "a placement is neither added nor removed behind the customer's back, even 
   (was, now) = each((one, two), (two, one))
   var row = samples.new_order()
   first = row.revise(was, signed("dee"))
-  row.approve(:customer, decided(1), is_outdated: false)
+  row.approve(1, :customer, remark(), is_outdated: false)
   trials = now.placements.map(_ => Verdict.pending)
   next = Revision { ..first, number: 2, proposal: now, customer: good("someone"), trials }
   expect broken_by_revision(row, next) == "the customer approved this look and price"
@@ -675,7 +675,7 @@ test "nobody inherits a customer's approval" {
 test "a transfer keeps the work that was done" {
   rule = "a transfer keeps the work that was done"
   var row = samples.approved(leaf)
-  row.reject(:customer, decided(1), is_outdated: false)
+  row.reject(1, :customer, remark(), is_outdated: false)
   expect broken_by_transfer(row, _ => {}) is none
   expect broken_by_transfer(row, it => { it.title = "Caps" }) == rule
   expect broken_by_transfer(row, it => { it.opened_at = Moment.epoch() + 1s }) == rule

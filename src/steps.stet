@@ -165,31 +165,32 @@ pub fn State.decide(
   claim if succeeds and not is_approved and @orders.row(id) is some(now) { not @may_release(now) }
 
   writer = @writer(tx)
-  if approval is :trial(_) { writer.permit(:operate) }
-  var decided = @order_with_revision(writer, id, number)
-  if approval == :customer and decided.customer_id != writer.id {
-    fail error.forbidden("only the order's customer can do that")
-  }
-
+  var decided = @order_to_decide(writer, id, number, approval)
   latest_number = decided.latest?.number else panic("it has that revision")
-  decision = Decision { revision: number, by: signature(tx), note }
+  remark = Remark { by: signature(tx), note }
   is_outdated = @is_outdated(decided)
-  {
-    if is_approved {
-      position: Size? = if approval is :trial(at) { at } else { none }
-      decided.approve(approval, Decision { ..decision, position }, is_outdated)
-    } else if number < latest_number {
-      named = @revision(writer, id, number)
-      decided.take_back(named, approval, Decision { ..decision, revision: latest_number })
-    } else {
-      decided.reject(approval, decision, is_outdated)
-    }
-  } catch Refusal(refusal) {
-    fail conflict(refusal)
+  if is_approved {
+    decided.approve(number, approval, remark, is_outdated) catch refusal { fail conflict(refusal) }
+  } else if number == latest_number {
+    decided.reject(number, approval, remark, is_outdated) catch refusal { fail conflict(refusal) }
+  } else {
+    named = @revision(writer, id, number)
+    decided.take_back(named, approval, remark) catch refusal { fail conflict(refusal) }
   }
 
   @orders.put(id, decided)
   latest_number
+}
+
+// An operator decides a trial, and the order's customer the look and price.
+fn State.order_to_decide(self, writer: Viewer, id: Str, number: Int, approval: Approval) -> Order {
+  if approval is :trial(_) { writer.permit(:operate) }
+  found = @order_with_revision(writer, id, number)
+  if approval == :customer and found.customer_id != writer.id {
+    fail error.forbidden("only the order's customer can do that")
+  }
+
+  found
 }
 
 pub fn State.release(edit self, tx: Tx, id: Str, number: Int) {
