@@ -31,7 +31,7 @@ pub fn Viewer.permit(self, work: Work) {
   }
 }
 
-pub fn Viewer.works_here(self) -> Bool {
+fn Viewer.works_here(self) -> Bool {
   claim result == (@is_owner or @duties.is_designer or @duties.is_operator)
 
   is_staff(@is_owner, @duties)
@@ -39,21 +39,19 @@ pub fn Viewer.works_here(self) -> Bool {
 
 fn Viewer.may_see(self, wanted: Order) -> Bool { @works_here() or wanted.customer_id == @id }
 
+// Whether the reader of this order gets the name and the note on a customer's verdict in it. One
+// who isn't staff is the order's customer, and no two accounts have one name.
+fn Viewer.may_see_whole(self, row: Order, verdict: Verdict) -> Bool {
+  match verdict {
+    :pending => true
+    :approved(given) | :rejected(given) => @works_here() or given.by.name == row.customer_name
+  }
+}
+
 // ## Orders
 
 spec fn is_shown_to(viewer: Viewer, row: Order?) -> Bool {
   row is some(found) and (viewer.works_here() or found.customer_id == viewer.id)
-}
-
-// An order's revision of that number, whether it's the latest or has been superseded.
-pub spec fn State.stored_revision(self, id: Str, number: Int) -> Revision? {
-  latest = @orders.row(id)?.latest
-  if latest?.number == number { latest } else { @superseded.row((id, number)) }
-}
-
-pub spec fn State.is_staff_or_named(self, viewer: Viewer, id: Str, name: Str) -> Bool {
-  row = @orders.row(id)
-  viewer.works_here() or (row?.customer_id == viewer.id and row?.customer_name == name)
 }
 
 // Another customer's order gets 404, as if it didn't exist.
@@ -93,7 +91,42 @@ pub fn State.page_of_orders(
   })
 }
 
-pub fn State.revision(self, viewer: Viewer, id: Str, number: Int) -> Revision {
+// ## Revisions
+
+// An order's revision of that number, whether it's the latest or has been superseded.
+spec fn State.stored_revision(self, id: Str, number: Int) -> Revision? {
+  latest = @orders.row(id)?.latest
+  if latest?.number == number { latest } else { @superseded.row((id, number)) }
+}
+
+// A revision, with what its reader is to be shown of it. Only this module can make one.
+pub type SeenRevision {
+  pub readonly revision: Revision,
+  pub readonly is_outdated: Bool,     // which only the latest is, since no other has a step to take
+  pub readonly hides_customer: Bool,  // the name and the note on the customer's verdict
+}
+
+pub fn State.revision_seen_by(self, viewer: Viewer, id: Str, number: Int) -> SeenRevision {
+  spec stored = @orders.row(id)
+  spec wanted = @stored_revision(id, number)
+  claim succeeds == (is_shown_to(viewer, stored) and wanted is not none)
+  claim if succeeds { result.revision == wanted }
+
+  // A verdict's name and note are for staff and for whoever gave it.
+  claim if succeeds and wanted?.customer is some(:approved(given) | :rejected(given)) {
+    is_theirs = stored?.customer_id == viewer.id and stored?.customer_name == given.by.name
+    result.hides_customer != (viewer.works_here() or is_theirs)
+  }
+
+  row = @order(viewer, id)
+  revision = @revision(viewer, id, number)
+  is_outdated = row.latest?.number == number and @is_outdated(row)
+  hides_customer = not viewer.may_see_whole(row, revision.customer)
+  SeenRevision { revision, is_outdated, hides_customer }
+}
+
+// This is private, since it gives every verdict whole.
+fn State.revision(self, viewer: Viewer, id: Str, number: Int) -> Revision {
   spec wanted = @stored_revision(id, number)
   claim succeeds == (is_shown_to(viewer, @orders.row(id)) and wanted is not none)
   claim if succeeds { result == wanted }

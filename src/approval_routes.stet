@@ -24,7 +24,7 @@ fn decide_look_and_price(
 ) -> Response {
   response = database.write(request, caller, (state, tx) => {
     decided = state.decide(tx, id, number, :customer, answer.approved, answer.note)
-    http.json_of(200, views.look_up_revision(state, state.writer(tx), id, decided))
+    http.json_of(200, views.of_revision(state.revision_seen_by(state.writer(tx), id, decided)))
   })
 
   // A retry's stored reply shows the revision, and the order may since have been transferred.
@@ -47,7 +47,7 @@ fn decide_trial(
   database.write(request, caller, (state, tx) => {
     trial = state.trial_named(state.writer(tx), id, number, answer.placement)
     decided = state.decide(tx, id, number, trial, answer.approved, answer.note)
-    http.json_of(200, views.look_up_revision(state, state.writer(tx), id, decided))
+    http.json_of(200, views.of_revision(state.revision_seen_by(state.writer(tx), id, decided)))
   })
 }
 

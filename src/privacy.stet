@@ -6,13 +6,13 @@ part of state
 // Every lookup by id that a route makes. Add a case for each new one.
 pub type Lookup = order | revision(Int) | designs(Int)
 
-type Outcome = order(Order) | revision(Revision) | designs(List<Placed>) | refused(error.Error)
+type Outcome = order(Order) | revision(SeenRevision) | designs(List<Placed>) | refused(error.Error)
 
 fn State.outcome(self, viewer: Viewer, id: Str, lookup: Lookup) -> Outcome {
   {
     match lookup {
       :order => Outcome.order(@order(viewer, id))
-      :revision(number) => Outcome.revision(@revision(viewer, id, number))
+      :revision(number) => Outcome.revision(@revision_seen_by(viewer, id, number))
       :designs(number) => Outcome.designs(@designs(viewer, id, number))
     }
   } catch refusal {

@@ -41,10 +41,11 @@ fn submit(
       :refused(e) => fail e
       :done(measured) => {
         // The owner may have changed the catalog in the meantime.
-        terms = look_up(state, choices)
+        terms = look_up_terms(state, choices)
         submitted = measured.under(look_up_hoops(state, measured.designs), terms)
         revision = state.add_revision(tx, id, submitted)
-        Created(views.look_up_revision(state, state.writer(tx), id, revision.number)).respond()
+        seen = state.revision_seen_by(state.writer(tx), id, revision.number)
+        Created(views.of_revision(seen)).respond()
       }
     }
   })
@@ -53,13 +54,13 @@ fn submit(
 type Measuring = done(Frozen<Submission>) | refused(error.Error)
 
 fn measure(request: Request, choices: Choices, body: http.Body) -> Frozen<Submission> {
-  terms = database.read(request, state => look_up(state, choices))
+  terms = database.read(request, state => look_up_terms(state, choices))
   designs = request.compute(() => Frozen.of(read_designs(body.bytes, choices.hoop)))
   hoops = database.read(request, state => look_up_hoops(state, designs))
   request.compute(() => Frozen.of(Submission(designs, hoops, terms)))
 }
 
-fn look_up(state: State, choices: Choices) -> Terms {
+fn look_up_terms(state: State, choices: Choices) -> Terms {
   claim if succeeds {
     result.fabric_name == choices.fabric
       and result.fabric == state.fabrics.row(choices.fabric)
@@ -111,7 +112,10 @@ fn read_designs(body: [u8], chosen_hoop: Text?) -> List<Placed> {
 }
 
 fn show(caller: SignedIn<Text>, request: Request, id: Str, number: Int) -> RevisionView {
-  database.read(request, state => views.look_up_revision(state, state.viewer(caller), id, number))
+  database.read(
+    request,
+    state => views.of_revision(state.revision_seen_by(state.viewer(caller), id, number)),
+  )
 }
 
 data Wanted { placement: Text? }

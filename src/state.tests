@@ -7,6 +7,11 @@ import ./order { Decision, Verdict }
 import ./proposal { Terms }
 import ./samples { decided, dot, leaf, proposal_of, remark, signed, submitted, terms }
 
+// For views.tests, which can't make one.
+pub fn seen_whole(take revision: Revision) -> SeenRevision {
+  SeenRevision { revision, is_outdated: false, hides_customer: false }
+}
+
 // Returns the name of the rule that the edit breaks, if any.
 fn broken_rule(before: State, user_id: Str, role: Int = 0, make_edit: fn(edit State)) -> Text? {
   broken_rule_in_tx(before, saved_state.fake_tx(user_id, Moment.epoch(), role), make_edit)

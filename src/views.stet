@@ -8,7 +8,7 @@ import ./design { Placed }
 import ./measure { Extent, Strand }
 import ./order { Decision, Order, Revision, Signature, Stage, Status, Verdict }
 import ./proposal { Placement, Proposal }
-import ./state { State, Viewer }
+import ./state { SeenRevision, State }
 
 // ## Orders
 
@@ -108,58 +108,43 @@ pub data PlacementView {
   trial: VerdictView,
 }
 
-// Only an order's latest revision is shown as outdated, since no earlier one has a step to take.
-pub fn look_up_revision(state: State, viewer: Viewer, id: Str, number: Int) -> RevisionView {
-  // A verdict's name and note are for staff and for whoever gave it, and the rest for any reader.
-  claim if succeeds
-      and state.stored_revision(id, number)?.customer is some(:approved(given) | :rejected(given)) {
-    is_whole = state.is_staff_or_named(viewer, id, given.by.name)
-    shown = result.customer_approval
-    shown.revision == given.revision
-      and shown.at == given.by.at
-      and if is_whole {
-        shown.by == given.by.name and shown.note == given.note
-      } else {
-        shown.by is none and shown.note is none
-      }
-  }
+pub fn of_revision(seen: SeenRevision) -> RevisionView {
+  spec saved = seen.revision
 
-  row = state.order(viewer, id)
-  is_outdated = row.latest?.number == number and state.is_outdated(row)
-  var view = of_revision(state.revision(viewer, id, number), is_outdated)
-
-  // A reader who isn't staff is the order's customer, and no two accounts have one name.
-  if not viewer.works_here() and view.customer_approval.by != row.customer_name {
-    view.customer_approval = VerdictView { ..view.customer_approval, by: none, note: none }
-  }
-
-  view
-}
-
-// This is private, since it shows every verdict whole.
-fn of_revision(revision: Revision, is_outdated: Bool) -> RevisionView {
   // The customer can work out the price from the numbers beside it, and it's the one that's saved.
   claim every designs: List<Placed> {
-    if revision.proposal.is_of(designs) {
+    if saved.proposal.is_of(designs) {
       result.stitches
           == designs.sum(placed => placed.design.moves.count(move => move is :stitch(_)))
         and proposal.is_exact_price(result.price, result.stitches, result.garments, result.rates)
     }
   }
 
-  claim result.number == revision.number and result.price == revision.proposal.price
-  claim result.garments == revision.proposal.terms.garments
-    and result.rates == revision.proposal.terms.prices
+  claim result.number == saved.number and result.price == saved.proposal.price
+  claim result.garments == saved.proposal.terms.garments
+    and result.rates == saved.proposal.terms.prices
   claim every check: Check {
-    result.checks.failed.has(check) != revision.proposal.passes(check)
+    result.checks.failed.has(check) != saved.proposal.passes(check)
   }
 
   claim result.steps_left.has(:shop_checks)
-    == (is_outdated or not revision.proposal.passes_checks())
-  claim result.steps_left.has(:customer_approval) == (revision.customer is not :approved(_))
-  claim result.steps_left.has(:trial)
-    == (any trial in revision.trials { trial is not :approved(_) })
+    == (seen.is_outdated or not saved.proposal.passes_checks())
+  claim result.steps_left.has(:customer_approval) == (saved.customer is not :approved(_))
+  claim result.steps_left.has(:trial) == (any trial in saved.trials { trial is not :approved(_) })
 
+  // Only the name and the note are ever left out of the customer's verdict.
+  claim if saved.customer is :approved(given) | :rejected(given) {
+    shown = result.customer_approval
+    shown.revision == given.revision
+      and shown.at == given.by.at
+      and if seen.hides_customer {
+        shown.by is none and shown.note is none
+      } else {
+        shown.by == given.by.name and shown.note == given.note
+      }
+  }
+
+  revision = seen.revision
   proposed = revision.proposal
   placements = of_placements(revision)
   (hoop, checks, trial): (Text?, ChecksView, VerdictView) = match placements {
@@ -170,7 +155,7 @@ fn of_revision(revision: Revision, is_outdated: Bool) -> RevisionView {
   RevisionView {
     number: revision.number,
     submitted: of_signature(revision.submitted),
-    steps_left: steps_left(revision, is_outdated),
+    steps_left: steps_left(revision, seen.is_outdated),
     fabric: proposed.terms.fabric_name,
     hoop,
     garments: proposed.terms.garments,
@@ -179,7 +164,7 @@ fn of_revision(revision: Revision, is_outdated: Bool) -> RevisionView {
     price: proposed.price,
     rates: proposed.terms.prices,
     checks,
-    customer_approval: of_verdict(revision.customer),
+    customer_approval: of_verdict(revision.customer, is_whole: not seen.hides_customer),
     trial,
     placements,
   }
@@ -210,7 +195,7 @@ fn of_placement(placement: Placement, fabric: Fabric, trial: Verdict) -> Placeme
     colors: placement.colors.map(color => Text(color)),
     stitches: placement.report.stitches,
     checks: of_checks(placement, fabric),
-    trial: of_verdict(trial),
+    trial: of_verdict(trial, is_whole: true),
   }
 }
 
@@ -233,16 +218,17 @@ pub data VerdictView is Json {
   note: Text? = none,
 }
 
-fn of_verdict(verdict: Verdict) -> VerdictView {
+fn of_verdict(verdict: Verdict, is_whole: Bool) -> VerdictView {
   match verdict {
     :pending => VerdictView { status: :pending }
-    :approved(decision) => of_decision(:approved, decision)
-    :rejected(decision) => of_decision(:rejected, decision)
+    :approved(decision) => of_decision(:approved, decision, is_whole)
+    :rejected(decision) => of_decision(:rejected, decision, is_whole)
   }
 }
 
-fn of_decision(status: Status, decision: Decision) -> VerdictView {
+fn of_decision(status: Status, decision: Decision, is_whole: Bool) -> VerdictView {
   Decision { revision, by, note, .. } = decision
+  if not is_whole { return VerdictView { status, revision, at: by.at } }
   VerdictView { status, revision, by: by.name, at: by.at, note }
 }
 

@@ -1,5 +1,6 @@
 // These compare whole replies. No two fields have the same value, so none can stand in for another.
 import ./samples { signed }
+import ./state { seen_whole }
 
 // The third revision, whose trial was kept from the second and whose look was rejected.
 fn revision_of(text: Str) -> Revision {
@@ -16,10 +17,8 @@ fn revision_of(text: Str) -> Revision {
 fn one_line(lines: Str) -> Text { lines.lines().map(line => line.trim()).join("") }
 
 test "a revision shows its terms, its price, its measurements and its verdicts" {
-  shown = of_revision(
-    revision_of(samples.leaf + "stitch 51 2\n".repeat(7) + "stitch 45 -1"),
-    is_outdated: false,
-  )
+  shown =
+    of_revision(seen_whole(revision_of(samples.leaf + "stitch 51 2\n".repeat(7) + "stitch 45 -1")))
   checks = one_line(`
     {"failed":["hoop","long_stitches","crowded_patches"],
       "hoop":{"needed_mm":[102.0,4.0],"limit_mm":[100.0,60.0]},
@@ -63,7 +62,7 @@ fn two_placements(take trials: List<Verdict>) -> Revision {
 
 test "a revision with several placements shows their totals, and each as it would be alone" {
   revision = two_placements([:pending, revision_of(samples.leaf).trials[0]])
-  shown = of_revision(revision, is_outdated: false)
+  shown = of_revision(seen_whole(revision))
   expect json.encode(RevisionView { ..shown, placements: [] }) == one_line(`
     {"number":3,"submitted":{"by":"dee","at":"1970-01-01T00:02:00.000Z"},
     "steps_left":["shop_checks","customer_approval","trial"],
@@ -79,7 +78,7 @@ test "a revision with several placements shows their totals, and each as it woul
   alone = [samples.placed([("back", 40, long_leaf)]), samples.placed([("chest", 30, wide_leaf)])]
   for at, proposed in alone {
     by_itself = Revision { ..revision, proposal: proposed, trials: [revision.trials[at]] }
-    expect of_revision(by_itself, is_outdated: false).placements == [shown.placements[at]]
+    expect of_revision(seen_whole(by_itself)).placements == [shown.placements[at]]
   }
 }
 
@@ -96,10 +95,8 @@ test "several trials are rejected if any is, or else pending if any is" {
   ]
   is_swapped = each(false, true)
   for (one, other, status) in cases {
-    shown = of_revision(
-      two_placements(if is_swapped { [other, one] } else { [one, other] }),
-      is_outdated: false,
-    )
+    shown =
+      of_revision(seen_whole(two_placements(if is_swapped { [other, one] } else { [one, other] })))
     expect json.encode(shown.trial) == json.object().put("status", status).finish()
   }
 }
@@ -107,7 +104,7 @@ test "several trials are rejected if any is, or else pending if any is" {
 test "a revision counts the faults that it doesn't list" {
   var text = "thread #000000\n"
   for i in 0..30 { text.add("stitch {i * 10} 0\n".repeat(5)) }
-  shown = of_revision(revision_of(text), is_outdated: false).placements[0].checks
+  shown = of_revision(seen_whole(revision_of(text))).placements[0].checks
   expect shown.long_stitches?.count == 29 and shown.long_stitches?.worst.size == 20
   expect shown.crowded_patches?.count == 30 and shown.crowded_patches?.worst.size == 20
 }
