@@ -93,9 +93,15 @@ pub State is saved_state.Stored {
   keeps_members = true
 
   // This runs after every change, which saves nothing if it breaks a rule. state.tests breaks each.
+  // The first that's broken is the one reported. Each heading names the rules in NOTES.md that its
+  // checks serve. It's one function since a `proved require` in a helper isn't left to the routes.
   fn rules(before: State, after: State, edit tx: Tx) {
     // A new table won't compile until it's listed here.
     State { hoops, fabrics, prices, staff, orders, superseded, patterns } = after
+    is_a_designer = before.duties_of(tx.user_id).is_designer
+    is_an_operator = before.duties_of(tx.user_id).is_operator
+
+    // ## The catalog and the staff (NOTES.md: Owners)
 
     same_catalog = hoops.all_changes(before.hoops, (_, _, _) => false)
       and fabrics.all_changes(before.fabrics, (_, _, _) => false)
@@ -108,18 +114,20 @@ pub State is saved_state.Stored {
     keeps_an_owner = tx.members.new_roles().is_empty() or is_owner(tx, tx.user_id)
     tx.guard_rule("whoever changes a role is still an owner afterward", keeps_an_owner)
 
+    // ## Whose order it is (NOTES.md: Transfers, Approval)
+
     none_removed =
       orders.all_changes(before.orders, (_, was, now) => was is none or now is not none)
-    kept_orders = tx.keeps_rule("an order is never removed", none_removed)
-    proved require kept_orders
+    kept_none_removed = tx.keeps_rule("an order is never removed", none_removed)
+    proved require kept_none_removed
 
-    is_a_designer = before.duties_of(tx.user_id).is_designer
-    stays_theirs = orders.all_changes(before.orders, (_, was, now) => {
+    transferred_by_designer = orders.all_changes(before.orders, (_, was, now) => {
       is_a_designer or not order_rules.is_transferred(was, now)
     })
 
-    kept_stays_theirs = tx.keeps_rule("only a designer changes whose order it is", stays_theirs)
-    proved require kept_stays_theirs
+    kept_transferred_by_designer =
+      tx.keeps_rule("only a designer changes whose order it is", transferred_by_designer)
+    proved require kept_transferred_by_designer
 
     // Whoever is given an order approves it, so staff could otherwise sew it on their own word.
     none_go_to_staff = orders.all_changes(before.orders, (_, was, now) => {
@@ -130,23 +138,27 @@ pub State is saved_state.Stored {
         and (tx.members.get(id)?.role else 0) < owner_role
     })
 
-    kept_from_staff = tx.keeps_rule("an order isn't transferred to staff", none_go_to_staff)
-    proved require kept_from_staff
+    kept_none_go_to_staff = tx.keeps_rule("an order isn't transferred to staff", none_go_to_staff)
+    proved require kept_none_go_to_staff
 
-    none_inherited = orders.all_changes(before.orders, (_, was, now) => {
+    no_approval_inherited = orders.all_changes(before.orders, (_, was, now) => {
       not order_rules.is_transferred(was, now) or now?.latest?.customer is not some(:approved(_))
     })
 
-    kept_none_inherited = tx.keeps_rule("nobody inherits a customer's approval", none_inherited)
-    proved require kept_none_inherited
+    kept_no_approval_inherited =
+      tx.keeps_rule("nobody inherits a customer's approval", no_approval_inherited)
+    proved require kept_no_approval_inherited
 
-    transfers_keep_the_work = orders.all_changes(before.orders, (_, was, now) => {
+    work_survives_transfer = orders.all_changes(before.orders, (_, was, now) => {
       not order_rules.is_transferred(was, now)
         or order_rules.keeps_the_work(was else return false, now else return false)
     })
 
-    kept_work = tx.keeps_rule("a transfer keeps the work that was done", transfers_keep_the_work)
-    proved require kept_work
+    kept_work_survives_transfer =
+      tx.keeps_rule("a transfer keeps the work that was done", work_survives_transfer)
+    proved require kept_work_survives_transfer
+
+    // ## Revisions (NOTES.md: History, Price)
 
     // The latest revision's verdicts may change, but not what it proposes.
     history_is_fixed = superseded.all_old_rows(before.superseded, _ => false)
@@ -161,8 +173,8 @@ pub State is saved_state.Stored {
         latest.number == previous.number + 1 and superseded.get((id, previous.number)) == previous
       })
 
-    kept_history = tx.keeps_rule("a revision is never edited or lost", history_is_fixed)
-    proved require kept_history
+    kept_history_is_fixed = tx.keeps_rule("a revision is never edited or lost", history_is_fixed)
+    proved require kept_history_is_fixed
 
     history_is_true = superseded.all_changes(before.superseded, ((id, number), _, now) => {
       now?.number == number
@@ -173,58 +185,66 @@ pub State is saved_state.Stored {
         was?.latest is not none or (now?.latest?.number else 1) == 1
       })
 
-    kept_true_history = tx.keeps_rule("no earlier revision is made up", history_is_true)
-    proved require kept_true_history
+    kept_history_is_true = tx.keeps_rule("no earlier revision is made up", history_is_true)
+    proved require kept_history_is_true
 
-    is_designed = orders.all_changes(before.orders, (_, was, now) => {
+    submitted_by_designer = orders.all_changes(before.orders, (_, was, now) => {
       is_a_designer or (was is not none and was?.latest?.number == now?.latest?.number)
     })
 
-    kept_designed = tx.keeps_rule("only a designer opens an order or submits to one", is_designed)
-    proved require kept_designed
+    kept_submitted_by_designer =
+      tx.keeps_rule("only a designer opens an order or submits to one", submitted_by_designer)
+    proved require kept_submitted_by_designer
 
-    terms_are_current = orders.all_changes(before.orders, (_, was, now) => {
+    terms_from_catalog = orders.all_changes(before.orders, (_, was, now) => {
       if was?.latest?.number == now?.latest?.number { return true }
       proposed = now?.latest?.proposal else return false
       prices == proposed.terms.prices and after.has_hoops_and_fabric_of(proposed)
     })
 
-    kept_terms = tx.keeps_rule("a new revision uses the catalog as it is", terms_are_current)
-    proved require kept_terms
+    kept_terms_from_catalog =
+      tx.keeps_rule("a new revision uses the catalog as it is", terms_from_catalog)
+    proved require kept_terms_from_catalog
 
-    customer_agreed = orders.all_changes(before.orders, (_, was, now) => {
+    // ## Which approvals a revision has (NOTES.md: Approval, Price, Kept trials)
+
+    customer_approved = orders.all_changes(before.orders, (_, was, now) => {
       latest = now?.latest else return true
       order_rules.has_true_customer_approval(was?.latest, latest, was?.customer_id == tx.user_id)
     })
 
-    kept_customer_agreed =
-      tx.keeps_rule("the customer approved this look and price", customer_agreed)
-    proved require kept_customer_agreed
+    kept_customer_approved =
+      tx.keeps_rule("the customer approved this look and price", customer_approved)
+    proved require kept_customer_approved
 
-    is_an_operator = before.duties_of(tx.user_id).is_operator
-    was_tried = orders.all_changes(before.orders, (_, was, now) => {
+    operator_approved = orders.all_changes(before.orders, (_, was, now) => {
       order_rules.has_true_trials(was?.latest, now?.latest else return true, is_an_operator)
     })
 
-    kept_was_tried = tx.keeps_rule("an operator approved a trial of this sewing", was_tried)
-    proved require kept_was_tried
+    kept_operator_approved =
+      tx.keeps_rule("an operator approved a trial of this sewing", operator_approved)
+    proved require kept_operator_approved
 
-    none_repeated = orders.all_changes(before.orders, (_, was, now) => {
+    no_needless_repeat = orders.all_changes(before.orders, (_, was, now) => {
       previous = was?.latest else return true
       order_rules.repeats_no_step_needlessly(previous, now?.latest else return false)
     })
 
-    kept_approvals = tx.keeps_rule("a revision keeps the approvals that still apply", none_repeated)
-    proved require kept_approvals
+    kept_no_needless_repeat =
+      tx.keeps_rule("a revision keeps the approvals that still apply", no_needless_repeat)
+    proved require kept_no_needless_repeat
 
-    rejections_are_true = orders.all_changes(before.orders, (_, was, now) => {
+    // ## Rejections (NOTES.md: Saying no)
+
+    rejected_by_decider = orders.all_changes(before.orders, (_, was, now) => {
       latest = now?.latest else return true
       is_the_customer = was?.customer_id == tx.user_id
       order_rules.has_true_rejections(was?.latest, latest, is_the_customer, is_an_operator)
     })
 
-    kept_rejections = tx.keeps_rule("only whoever decides a step rejects it", rejections_are_true)
-    proved require kept_rejections
+    kept_rejected_by_decider =
+      tx.keeps_rule("only whoever decides a step rejects it", rejected_by_decider)
+    proved require kept_rejected_by_decider
 
     // What a transfer may do to them is in "a transfer keeps the work that was done".
     verdicts_stand = orders.all_changes(before.orders, (_, was, now) => {
@@ -232,61 +252,69 @@ pub State is saved_state.Stored {
         or order_rules.keeps_verdicts(was?.latest else return true, now?.latest else return false)
     })
 
-    kept_verdicts = tx.keeps_rule("a verdict isn't cleared or rewritten", verdicts_stand)
-    proved require kept_verdicts
+    kept_verdicts_stand = tx.keeps_rule("a verdict isn't cleared or rewritten", verdicts_stand)
+    proved require kept_verdicts_stand
 
-    in_turn = orders.all_changes(before.orders, (_, was, now) => {
+    // ## When an approval is given (NOTES.md: Production, Outdated orders)
+
+    approved_in_turn = orders.all_changes(before.orders, (_, was, now) => {
       order_rules.approves_in_turn(was?.latest else return true, now?.latest else return false)
     })
 
-    kept_in_turn =
-      tx.keeps_rule("the checks come first, then the customer, then the trial", in_turn)
-    proved require kept_in_turn
+    kept_approved_in_turn =
+      tx.keeps_rule("the checks come first, then the customer, then the trial", approved_in_turn)
+    proved require kept_approved_in_turn
 
-    approvals_are_current = orders.all_changes(before.orders, (_, was, now) => {
+    no_outdated_approval = orders.all_changes(before.orders, (_, was, now) => {
       latest = now?.latest else return true
       not order_rules.gains_an_approval(was?.latest, latest)
         or after.has_hoops_and_fabric_of(latest.proposal)
     })
 
-    kept_approvals_current =
-      tx.keeps_rule("an outdated order isn't approved", approvals_are_current)
-    proved require kept_approvals_current
+    kept_no_outdated_approval =
+      tx.keeps_rule("an outdated order isn't approved", no_outdated_approval)
+    proved require kept_no_outdated_approval
 
-    took_every_step = orders.all_changes(before.orders, (_, was, now) => {
+    // ## The release (NOTES.md: Production, Outdated orders, History)
+
+    released_after_every_step = orders.all_changes(before.orders, (_, was, now) => {
       if now?.released is none { return true }
       sewn = now?.latest else return false
       is_an_operator and was?.latest == sewn and order_rules.may_be_sewn(sewn)
     })
 
-    kept_every_step =
-      tx.keeps_rule("production takes the checks and both approvals", took_every_step)
-    proved require kept_every_step
+    kept_released_after_every_step =
+      tx.keeps_rule("production takes the checks and both approvals", released_after_every_step)
+    proved require kept_released_after_every_step
 
-    checks_are_current = orders.all_changes(before.orders, (_, _, now) => {
+    no_outdated_release = orders.all_changes(before.orders, (_, _, now) => {
       if now?.released is none { return true }
       after.has_hoops_and_fabric_of(now?.latest?.proposal else return false)
     })
 
-    kept_current =
-      tx.keeps_rule("production uses the hoop and fabric that were checked", checks_are_current)
-    proved require kept_current
+    kept_no_outdated_release =
+      tx.keeps_rule("production uses the hoop and fabric that were checked", no_outdated_release)
+    proved require kept_no_outdated_release
 
-    is_final = orders.all_old_rows(before.orders, row => row.released is none)
-    kept_final = tx.keeps_rule("an order in production doesn't change", is_final)
-    proved require kept_final
+    release_is_final = orders.all_old_rows(before.orders, row => row.released is none)
+    kept_release_is_final = tx.keeps_rule("an order in production doesn't change", release_is_final)
+    proved require kept_release_is_final
+
+    // ## Signatures
 
     // Only a test makes a change for someone who has no account.
     signer = Signature { name: tx.members.get(tx.user_id)?.name else tx.user_id, at: tx.now }
-    is_signed = orders.all_changes(before.orders, (_, was, now) => {
+    steps_are_signed = orders.all_changes(before.orders, (_, was, now) => {
       order_rules.is_signed(was, now else return true, signer)
     })
 
-    kept_signed = tx.keeps_rule("a step is signed by whoever took it", is_signed)
-    proved require kept_signed
+    kept_steps_are_signed = tx.keeps_rule("a step is signed by whoever took it", steps_are_signed)
+    proved require kept_steps_are_signed
+
+    // ## The stored moves (NOTES.md: Production, Price)
 
     // The proof of this starts from an empty store, so it's also checked on each release.
-    moves_agree = orders.all_changes(before.orders, (id, _, now) => {
+    sews_approved_moves = orders.all_changes(before.orders, (id, _, now) => {
       if now?.released is none { return true }
       sewn = now?.latest?.proposal else return false
       sewn.placements.all(placement => {
@@ -295,11 +323,11 @@ pub State is saved_state.Stored {
       })
     })
 
-    tx.guard_rule("the moves in production are those that were approved", moves_agree)
+    tx.guard_rule("the moves in production are those that were approved", sews_approved_moves)
 
     if not tx.skips_proof {
       proved require if before.has_true_moves() { after.has_true_moves() }
-      proved require if before.has_true_moves() { moves_agree }
+      proved require if before.has_true_moves() { sews_approved_moves }
     }
   }
 }
