@@ -32,7 +32,7 @@
 - A rejection of an earlier revision takes back only the approval that the named step has there. So it gets 409 `superseded` if that step was pending or rejected there, even if the next revision gave it the trial of a twin, which is another placement of the same sewing. It also does if the latest revision has only a twin's trial.
 - In data from before decisions recorded their placement, twins' trials with the same operator, note and millisecond count as one.
 - A trial's `placement` is looked up in the revision that its address names, before the stage is. So a wrong name gets 400 even if that revision has been superseded.
-- A change of thread is one of the needle's moves. So adding or removing one, or putting it elsewhere, needs a new trial, even between two threads of one color.
+- Adding or removing a change of thread, or putting one elsewhere, needs a new trial, even between two threads of one color.
 
 ### Transferring an order
 - A transfer is refused for its caller first (403), then its order (404), its body or a name that's staff's (400) and its stage (409). Naming the customer that an order already has gets 200, even if they're staff or it's in production.
