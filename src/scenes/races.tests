@@ -1,5 +1,6 @@
 // People who act at the same time.
 // With `only: []` there are no faults, and just the order of the server's tasks changes.
+// A shorter scene is run in more orders, so these leave out the large hoop unless they need it.
 import tasks
 import server/scenarios { start }
 import ../main { with_server }
@@ -13,7 +14,7 @@ with scenarios
 
 test "an approval that races with a change of color never covers the new color" {
   with_server(() => {
-    shop = open_the_shop()
+    shop = open_the_shop(has_large_hoop: false)
     order = shop.open_order()
     expect shop.submit(order, leaf).status() == 201
     statuses = simulate(only: [], () => tasks.map_index(2, i => match i {
@@ -29,7 +30,7 @@ test "an approval that races with a change of color never covers the new color" 
 
 test "when a release races with a withdrawal or a revision, just one of them happens" {
   with_server(() => {
-    shop = open_the_shop()
+    shop = open_the_shop(has_large_hoop: false)
     order = shop.ready_order()
     statuses = simulate(only: [], () => tasks.map_index(3, i => match i {
       0 => shop.operator.post("{order}/revisions/1/production", "").status()
@@ -47,7 +48,7 @@ test "when a release races with a withdrawal or a revision, just one of them hap
 
 test "a no that races with a revision and its release is refused only if that came first" {
   with_server(() => {
-    shop = open_the_shop()
+    shop = open_the_shop(has_large_hoop: false)
     order = shop.ready_order()
     (decider, step) = each((shop.ann, "approval"), (shop.operator, "trial"))
     statuses = simulate(only: [], () => tasks.map_index(2, i => {
@@ -65,7 +66,7 @@ test "a no that races with a revision and its release is refused only if that ca
 
 test "a step that races with a smaller hoop is taken before it or not at all" {
   with_server(() => {
-    shop = open_the_shop()
+    shop = open_the_shop(has_large_hoop: false)
     (untried, ready) = (shop.submitted_order(chevron), shop.ready_order(chevron))
     expect shop.ann.post("{untried}/revisions/1/approval", yes).status() == 200
     replies = simulate(only: [], () => tasks.map_index(4, i => match i {
@@ -125,7 +126,7 @@ test "verdicts on two placements that race are both kept, and a release waits fo
 
 test "an approval that races with a transfer never counts for the new customer" {
   with_server(() => {
-    (shop, bo) = (open_the_shop(), sign_up("bo"))
+    (shop, bo) = (open_the_shop(has_large_hoop: false), sign_up("bo"))
     order = shop.submitted_order(leaf)
     statuses = simulate(only: [], () => tasks.map_index(2, i => match i {
       0 => shop.ann.post("{order}/revisions/1/approval", yes).status()
@@ -139,7 +140,7 @@ test "an approval that races with a transfer never counts for the new customer" 
 
 test "a transfer that races with an appointment is taken before it or not at all" {
   with_server(() => {
-    (shop, _) = (open_the_shop(), sign_up("bo"))
+    (shop, _) = (open_the_shop(has_large_hoop: false), sign_up("bo"))
     order = shop.submitted_order(leaf)
     statuses = simulate(only: [], () => tasks.map_index(2, i => match i {
       0 => shop.owner.put("/staff/bo", as_operator).status()
@@ -167,7 +168,7 @@ test "when two owners dismiss each other at once, one of them is left" {
 
 test "when a release races with a transfer, just one of them happens" {
   with_server(() => {
-    (shop, bo) = (open_the_shop(), sign_up("bo"))
+    (shop, bo) = (open_the_shop(has_large_hoop: false), sign_up("bo"))
     order = shop.ready_order()
     statuses = simulate(only: [], () => tasks.map_index(2, i => match i {
       0 => shop.operator.post("{order}/revisions/1/production", "").status()

@@ -55,7 +55,7 @@ pub const denim = Fabric {
 pub data Shop { owner: TestClient, designer: TestClient, operator: TestClient, ann: TestClient }
 
 // The shop in README.md, whose hoop `small` is 100 by 100, with a hoop `large` of 200 by 200 too.
-pub fn open_the_shop() -> Shop {
+pub fn open_the_shop(has_large_hoop: Bool = true) -> Shop {
   shop = Shop {
     owner: log_in("olga"),
     designer: sign_up("dee"),
@@ -66,7 +66,7 @@ pub fn open_the_shop() -> Shop {
   expect shop.owner.put("/staff/dee", as_designer).status() == 200
   expect shop.owner.put("/staff/otto", as_operator).status() == 200
   shop.set_square_hoop("small", 100)
-  shop.set_square_hoop("large", 200)
+  if has_large_hoop { shop.set_square_hoop("large", 200) }
   shop.set_fabric("denim", denim)
   expect shop.owner.put("/prices", json.encode(samples.prices)).status() == 200
   shop
